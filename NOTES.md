@@ -1,0 +1,29 @@
+# Notes
+
+## Open questions
+- **Can a request be taken back?** The brief has it count on both days "until answered". An operator who never answers would then hold the room for good, so a request can also be withdrawn. That gives up the new day, and never frees the old one.
+- **Is one piece of work one day?** The brief speaks of a move's old day and new day, so it is here. A campaign of several days is entered a day at a time.
+- **What did an operator refuse?** That piece of work on that day. The work may still be suggested for other days, unless the liaison records that it can't move at all.
+- **What if operators change their own plans?** A liaison edits or cancels the work, even if that overloads a day, since the plan is a fact and not a promise. The work's history shows who did it.
+
+## Rules that must always hold
+Who may do what:
+1. Only people who were invited get in. A visitor, or someone who has been disabled, sees nothing and changes nothing.
+2. Everyone on the team sees all of the areas, operators, work and requests.
+3. A liaison keeps the contact list, enters work, records requests, and records the follow-ups and the answer to anyone's request.
+4. A coordinator does all of that too. Only a coordinator sets the sea areas and their allowances, and invites liaisons. An admin is a coordinator who also gives out roles.
+5. Only the person who recorded a request, or a coordinator, can withdraw it.
+
+Noise and requests:
+
+6. A day's load is the points of the work that's planned on it, plus those of the work that has been asked to move to it. So a requested move counts on both days until it's answered.
+7. A request never takes its new day over the allowance. So two liaisons can't promise the same room.
+8. Only agreement frees the old day. While a request is waiting, its work can't be edited, canceled or asked to go anywhere else.
+9. A move that the operator refused is never suggested or requested again.
+10. A move is suggested, and can be requested, exactly when its day is overloaded, the new day is within the work's reach and has room, neither day has passed, the work isn't canceled or waiting for an answer, and the operator hasn't refused that move.
+11. A piece of work's history is only ever added to, and nobody writes in it under someone else's name.
+12. An area or an operator that has work can't be removed.
+
+## Other rules
+- A day is overloaded when its load is over the allowance. Exactly at the allowance is fine.
+- Days are in UTC, so that the team agrees on "today" on both sides of the sea.
