@@ -14,3 +14,6 @@ fieldset[name=code] { display: contents }
 .me { flex-wrap: nowrap }
 .me > a { display: flex; align-items: center; gap: 0.5rem; min-width: 0; color: inherit; text-decoration: none }
 .me > a > .wide-only { overflow: hidden; text-overflow: ellipsis; white-space: nowrap }
+.sign-in > svg { width: 2.5rem; height: 2.5rem; color: var(--primary-text) }
+main:has(> .sign-in) { padding-top: 12vh }
+form.short { max-width: 28rem }

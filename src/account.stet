@@ -1,6 +1,6 @@
 // Joining, signing in, and a user's own account.
 import calls
-import server/backend { Password, Session, User }
+import server/backend { Password, Session, Tx, User }
 import ../share/joining { anyone_may_join }
 import ./account_mail
 import ./roles { Role }
@@ -12,7 +12,11 @@ pub fn name_of(db: State, user_id: Str) -> Text { db.names.get(user_id) else "" 
 
 export query my_name(user: User, db: State) -> Text { name_of(db, user.id) }
 
-export query is_staff(user: User) -> Bool { user.role >= Role.staff.rank() }
+export mutation rename(edit db: State, edit tx: Tx, name: UserName) {
+  db.names.put(tx.user_id, name)
+}
+
+export query is_coordinator(user: User) -> Bool { user.role >= Role.coordinator.rank() }
 export query is_admin(user: User) -> Bool { user.role >= Role.admin.rank() }
 
 // The page calls this twice: the first call mails a code, and the second brings it. Without that, a

@@ -1,6 +1,9 @@
 // The frame around the screens.
 import avatar { Avatar }
 import icons { Icon }
+import router
+import widgets/dialog
+import widgets/toasts
 import ../../src/account
 import ./sign_in { SignInAgain }
 
@@ -22,6 +25,7 @@ pub view Porch(children: view()) in Layout { <main class="flow narrow">children(
 // Goes around the team's screens.
 pub view Shell(children: view()) in Layout {
   live name = await Server.account.my_name()
+  live is_coordinator = await Server.account.is_coordinator()
 
   // Liaisons compete for the same room, so each screen follows what the others do.
   task live { await Server.follow_changes() }
@@ -29,6 +33,12 @@ pub view Shell(children: view()) in Layout {
   <div class="shell side">
     <header>
       <a class="brand" href="/"><Icon name={icons.waves}/>"Quiet Day"</a>
+      <nav>
+        <NavLink to="/" section=""><Icon name={icons.map}/>"Areas"</NavLink>
+        if @is_coordinator {
+          <NavLink to="/team" section="team"><Icon name={icons.users}/>"Team"</NavLink>
+        }
+      </nav>
       <div class="row me">
         <a href="/account" aria-label="Your account">
           <Avatar name={@name}/>
@@ -42,6 +52,15 @@ pub view Shell(children: view()) in Layout {
     </header>
     <main class="flow">children()</main>
   </div>
+  <dialog.ConfirmDialog/>
+  <toasts.ToastList/>
+}
+
+// `section` is the first part of the address of each screen that the link stands for.
+view NavLink(to: Href, section: Str, children: view()) {
+  <a href={to} aria-current={if (router.segments().first() else "") == section { "page" }}>
+    children()
+  </a>
 }
 
 // An input and its label. If what's typed is refused, Stet puts the reason after the label, inside

@@ -1,22 +1,28 @@
-// The staff's list of accounts. For anyone else the query is refused, and they get the error page.
+// The coordinator's list of the team. For a liaison the query is refused.
 import ../../src/account
 import ../../src/people { Person }
 import ../../src/roles { Role }
 import ./layout { Field, Shell }
 
-view PeopleScreen() at "/people" in Shell {
+view PeopleScreen() at "/team" in Shell {
   live everyone = await Server.people.list()
   live is_admin = await Server.account.is_admin()
 
-  <title>"People"</title>
-  <nav><a href="/account">"Back"</a></nav>
-  <h1>"People"</h1>
+  <title>"Team"</title>
+  <header>
+    <hgroup>
+      <h1>"Team"</h1>
+      <p>
+        "Liaisons enter work and record requests. Coordinators also set allowances and invite people."
+      </p>
+    </hgroup>
+  </header>
   <ul class="list">
     for person in @everyone { <PersonRow person={person} is_admin={@is_admin}/> }
   </ul>
   <h2>"Invite someone"</h2>
   <form
-    class="card"
+    class="card short"
     on.submit={
       await Server.people.invite(form)
       form.reset()
@@ -27,7 +33,7 @@ view PeopleScreen() at "/people" in Shell {
     <label>
       "Their role"
       <select name="role">
-        for role in Role.all.filter(it => @is_admin or it is :member) key role {
+        for role in Role.all.filter(it => @is_admin or it is :liaison) key role {
           <option value={role}>{role.name}</option>
         }
       </select>
@@ -35,7 +41,7 @@ view PeopleScreen() at "/people" in Shell {
     if @is_admin {
       <p class="muted">"An admin can demote or disable any other admin, including you."</p>
     }
-    <button class="primary">"Invite"</button>
+    <footer><button class="primary">"Invite"</button></footer>
   </form>
 }
 
@@ -46,6 +52,7 @@ view PersonRow(person: Person, is_admin: Bool) {
       <small>
         {person.role.name}
         if person.is_invited { ", invited" }
+        if person.is_disabled { ", disabled" }
       </small>
     </div>
     if person.may_change {
