@@ -17,3 +17,6 @@ fieldset[name=code] { display: contents }
 .sign-in > svg { width: 2.5rem; height: 2.5rem; color: var(--primary-text) }
 main:has(> .sign-in) { padding-top: 12vh }
 form.short { max-width: 28rem }
+
+.form-dialog { width: 34rem }
+.form-dialog > h2 { margin-bottom: 1rem }

@@ -1,5 +1,7 @@
-// The sea areas and their daily allowances.
-import server/backend { User }
+// The sea areas and their daily allowances. Everyone reads them, and a coordinator sets them.
+import calls { Edit, Seen }
+import unicode
+import server/backend { Staff, Tx, User }
 import ./access
 import ./state { Allowance, Area, Name, State }
 
@@ -12,4 +14,43 @@ fn AreaDetails.new(area: Area) -> AreaDetails {
 
 export query list(user: User, db: State) -> List<ListedArea> {
   access.areas(db, user).map(((id, area)) => ListedArea { id, details: AreaDetails(area) })
+}
+
+export mutation add(_: Staff, edit db: State, edit tx: Tx, details: AreaDetails) -> Text {
+  id = tx.new_id()
+  save(edit db, id, details)
+  id
+}
+
+// A lower allowance may overload days that requests are already holding room on. Those stand, and
+// the days show up as overloaded.
+export mutation update(
+  staff: Staff,
+  edit db: State,
+  id: Text,
+  change: Edit<AreaDetails>,
+) -> AreaDetails {
+  details = change.over(AreaDetails(access.area_to_change(db, staff, id)))
+  save(edit db, id, details)
+  details
+}
+
+export mutation remove(staff: Staff, edit db: State, seen: Seen<ListedArea>) {
+  id = seen.value.id
+  seen.check_unchanged(ListedArea {
+    id,
+    details: AreaDetails(access.area_to_change(db, staff, id)),
+  })
+
+  db.areas.remove(id)
+}
+
+// Two areas with one name would split a sea's noise between two allowances.
+fn save(edit db: State, id: Str, details: AreaDetails) {
+  if db.areas.find(it => it.name, unicode.name_key(details.name)) is some((other_id, _))
+      and other_id != id {
+    fail calls.invalid("There's already an area with that name.", field: "name")
+  }
+
+  db.areas.put(id, Area { name: details.name, allowance: details.allowance })
 }

@@ -1,5 +1,6 @@
 // What the server saves, and the rules that it follows. Rows are held in memory, and each change is
 // synced to a log on disk before the reply is sent.
+import unicode
 import server/members
 import server/saved_state
 import server/store
@@ -14,10 +15,16 @@ pub type Allowance = Int where 0 <= it <= 1_000_000, "Enter a whole number from 
 
 pub data Area { name: Name, allowance: Allowance }
 
+pub data AreaIndexes { name: store.Index<Text> }
+
+pub AreaIndexes is store.Indexes<Text, Area> {
+  fn add_keys(edit self, _id: Text, area: Area) { @name.add_unique(unicode.name_key(area.name)) }
+}
+
 pub type State {
   // By user id. Show these to others, and not email addresses.
   pub names: store.Table<Text, Name> = store.Table(),
-  pub areas: store.Table<Text, Area> = store.Table(),  // by id
+  pub areas: store.Table<Text, Area, store.InMemory, AreaIndexes> = store.Table(),  // by id
 }
 
 pub State is store.Tables

@@ -1,14 +1,14 @@
 // A user's own account.
 import widgets/toasts
 import ../../src/account
-import ./layout { Field, Shell }
+import ./forms { Field }
+import ./layout { Heading, Shell }
 
 view AccountScreen() at "/account" in Shell {
   live name = await Server.account.my_name()
   var is_changed = false
 
-  <title>"Your account"</title>
-  <h1>"Your account"</h1>
+  <Heading title="Your account" detail="The team sees your name beside what you record."/>
   <form
     class="card short"
     on.submit={

@@ -34,7 +34,8 @@ pub view Shell(children: view()) in Layout {
     <header>
       <a class="brand" href="/"><Icon name={icons.waves}/>"Quiet Day"</a>
       <nav>
-        <NavLink to="/" section=""><Icon name={icons.map}/>"Areas"</NavLink>
+        <NavLink to="/" section=""><Icon name={icons.calendar_range}/>"Overview"</NavLink>
+        <NavLink to="/areas" section="areas"><Icon name={icons.map}/>"Areas"</NavLink>
         if @is_coordinator {
           <NavLink to="/team" section="team"><Icon name={icons.users}/>"Team"</NavLink>
         }
@@ -63,6 +64,11 @@ view NavLink(to: Href, section: Str, children: view()) {
   </a>
 }
 
-// An input and its label. If what's typed is refused, Stet puts the reason after the label, inside
-// the div.
-pub view Field(label: Str, ...input) {<div><label>{label} <input .../></label></div>}
+// The top of a screen. Its children are the screen's buttons.
+pub view Heading(title: Str, detail: Str, children: view()) {
+  <title>"{title} · Quiet Day"</title>
+  <header>
+    <hgroup><h1>{title}</h1><p>{detail}</p></hgroup>
+    children()
+  </header>
+}

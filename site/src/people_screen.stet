@@ -2,21 +2,17 @@
 import ../../src/account
 import ../../src/people { Person }
 import ../../src/roles { Role }
-import ./layout { Field, Shell }
+import ./forms { Field }
+import ./layout { Heading, Shell }
 
 view PeopleScreen() at "/team" in Shell {
   live everyone = await Server.people.list()
   live is_admin = await Server.account.is_admin()
 
-  <title>"Team"</title>
-  <header>
-    <hgroup>
-      <h1>"Team"</h1>
-      <p>
-        "Liaisons enter work and record requests. Coordinators also set allowances and invite people."
-      </p>
-    </hgroup>
-  </header>
+  <Heading
+    title="Team"
+    detail="Liaisons enter work and record requests. Coordinators also set allowances and invite people."
+  />
   <ul class="list">
     for person in @everyone { <PersonRow person={person} is_admin={@is_admin}/> }
   </ul>
