@@ -20,3 +20,9 @@ form.short { max-width: 28rem }
 
 .form-dialog { width: 34rem }
 .form-dialog > h2 { margin-bottom: 1rem }
+.pair { display: grid; grid-template-columns: repeat(auto-fit, minmax(11rem, 1fr)); gap: 1rem; align-items: start }
+
+.note { white-space: pre-line; overflow-wrap: anywhere }
+.contact { display: flex; flex-wrap: wrap; gap: 0.25rem 1.25rem }
+.contact > span { display: inline-flex; align-items: center; gap: 0.4rem; overflow-wrap: anywhere }
+.contact svg { flex: none; width: 1em; height: 1em; color: var(--muted-foreground) }

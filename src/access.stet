@@ -4,7 +4,10 @@
 import calls
 import unicode
 import server/backend { Staff, User }
-import ./state { Area, State }
+import server/private_rows { Private }
+import ./state { Area, Operator, State }
+
+// ## Areas
 
 // Every area with its id, in order of name.
 pub fn areas(db: State, _user: User) -> List<(Text, Area)> {
@@ -14,4 +17,22 @@ pub fn areas(db: State, _user: User) -> List<(Text, Area)> {
 // Only a coordinator has a `Staff`.
 pub fn area_to_change(db: State, _coordinator: Staff, id: Str) -> Area {
   db.areas.get(id) else fail calls.not_found("That sea area has been removed.")
+}
+
+// ## Operators
+
+const team = "team"
+
+pub fn for_the_team(take operator: Operator) -> Private<Operator> { Private(team, operator) }
+
+// This is the only way into an operator's row, and it takes a signed-in user.
+pub fn operator(db: State, _user: User, id: Str) -> Operator {
+  stored = db.operators.get(id) else fail calls.not_found("That operator has been removed.")
+  stored.read(private_rows.read_as(team)) else panic("every operator belongs to the team")
+}
+
+// Every operator with their id, in order of name.
+pub fn operators(db: State, user: User) -> List<(Text, Operator)> {
+  found = db.operators.all().keys().map(id => (id, operator(db, user, id)))
+  found.sorted_by(((_, it)) => unicode.name_key(it.name))
 }

@@ -1,7 +1,9 @@
 // What the server saves, and the rules that it follows. Rows are held in memory, and each change is
 // synced to a log on disk before the reply is sent.
+import email { Email }
 import unicode
 import server/members
+import server/private_rows { Private }
 import server/saved_state
 import server/store
 import ./roles { Role }
@@ -9,6 +11,9 @@ import ./roles { Role }
 // A form shows the message that follows each `where`.
 pub type Name = Text
   where not it.is_blank() and it.char_count() <= 100, "Enter a name of up to 100 characters."
+
+pub type Line = Text where it.char_count() <= 100, "Keep this to 100 characters."
+pub type Note = Text where it.char_count() <= 1_000, "Keep this to 1,000 characters."
 
 // An allowance of 0 closes an area to loud work.
 pub type Allowance = Int where 0 <= it <= 1_000_000, "Enter a whole number from 0 to 1,000,000."
@@ -21,10 +26,15 @@ pub AreaIndexes is store.Indexes<Text, Area> {
   fn add_keys(edit self, _id: Text, area: Area) { @name.add_unique(unicode.name_key(area.name)) }
 }
 
+pub data Operator { name: Name, contact: Line, phone: Line, email: Email?, notes: Note }
+
 pub type State {
   // By user id. Show these to others, and not email addresses.
   pub names: store.Table<Text, Name> = store.Table(),
   pub areas: store.Table<Text, Area, store.InMemory, AreaIndexes> = store.Table(),  // by id
+
+  // By id. These have people's phone numbers and addresses, so only access.stet can open them.
+  pub operators: store.Table<Text, Private<Operator>> = store.Table(),
 }
 
 pub State is store.Tables
@@ -49,7 +59,7 @@ pub State is saved_state.Stored {
   // This runs after every change, whichever mutation, job or sign-up made it. If a rule is broken,
   // nothing is saved. state.tests breaks each one on purpose.
   fn rules(before: State, after: State, edit tx: saved_state.Tx) {
-    State { names, areas } = after
+    State { names, areas, operators: _ } = after
 
     only_own_name = names.all_changes(before.names, (member_id, _, _) => member_id == tx.user_id)
     tx.guard_rule(

@@ -5,6 +5,8 @@ import site
 import ./layout { Porch }
 import ./account_screen
 import ./areas_screen
+import ./operator_screen
+import ./operators_screen
 import ./overview_screen
 import ./people_screen
 import ./reset_screens

@@ -35,6 +35,9 @@ pub view Shell(children: view()) in Layout {
       <a class="brand" href="/"><Icon name={icons.waves}/>"Quiet Day"</a>
       <nav>
         <NavLink to="/" section=""><Icon name={icons.calendar_range}/>"Overview"</NavLink>
+        <NavLink to="/operators" section="operators">
+          <Icon name={icons.contact}/>"Operators"
+        </NavLink>
         <NavLink to="/areas" section="areas"><Icon name={icons.map}/>"Areas"</NavLink>
         if @is_coordinator {
           <NavLink to="/team" section="team"><Icon name={icons.users}/>"Team"</NavLink>

@@ -1,0 +1,62 @@
+// The contact list: the operators, and whom to ask at each. Anyone on the team keeps it.
+import calls { Edit, Seen }
+import email { Email }
+import unicode
+import server/backend { Tx, User }
+import ./access
+import ./state { Line, Name, Note, Operator, State }
+
+pub data OperatorDetails { name: Name, contact: Line, phone: Line, email: Email?, notes: Note }
+pub data ListedOperator { key id: Text, details: OperatorDetails }
+
+fn OperatorDetails.new(operator: Operator) -> OperatorDetails {
+  Operator { name, contact, phone, email, notes } = operator
+  OperatorDetails { name, contact, phone, email, notes }
+}
+
+pub fn listed(db: State, user: User, id: Str) -> ListedOperator {
+  ListedOperator { id, details: OperatorDetails(access.operator(db, user, id)) }
+}
+
+export query list(user: User, db: State) -> List<ListedOperator> {
+  access.operators(db, user)
+    .map(((id, operator)) => ListedOperator { id, details: OperatorDetails(operator) })
+}
+
+export query one(user: User, db: State, id: Text) -> ListedOperator { listed(db, user, id) }
+
+export mutation add(user: User, edit db: State, edit tx: Tx, details: OperatorDetails) -> Text {
+  id = tx.new_id()
+  save(edit db, user, id, details)
+  id
+}
+
+export mutation update(
+  user: User,
+  edit db: State,
+  id: Text,
+  change: Edit<OperatorDetails>,
+) -> OperatorDetails {
+  details = change.over(listed(db, user, id).details)
+  save(edit db, user, id, details)
+  details
+}
+
+export mutation remove(user: User, edit db: State, seen: Seen<ListedOperator>) {
+  id = seen.value.id
+  seen.check_unchanged(listed(db, user, id))
+  db.operators.remove(id)
+}
+
+// An operator who was listed twice could be called twice, by liaisons who didn't know of each
+// other.
+fn save(edit db: State, user: User, id: Str, details: OperatorDetails) {
+  OperatorDetails { name, contact, phone, email, notes } = details
+  for (other_id, other) in access.operators(db, user) {
+    if other_id != id and unicode.name_key(other.name) == unicode.name_key(name) {
+      fail calls.invalid("There's already an operator with that name.", field: "name")
+    }
+  }
+
+  db.operators.put(id, access.for_the_team(Operator { name, contact, phone, email, notes }))
+}

@@ -1,0 +1,68 @@
+import test_tabs { css }
+import server/scenarios { TestClient }
+import ./account { joined }
+import ./main { play }
+
+with scenarios
+
+pub fn add_operator(liaison: TestClient, name: Name) -> Text {
+  details = OperatorDetails {
+    name,
+    contact: "Jo",
+    phone: "+44 1632 960001",
+    email: Email.read("jo@example.com"),
+    notes: "",
+  }
+
+  liaison.send(Server.operators.add(details))
+}
+
+test "a liaison adds an operator, whom the rest of the team can then call" with test_tabs {
+  play(() => {
+    tab = joined("ann").open_tab("/operators")
+    expect tab.is_visible("There are no operators yet.")
+    tab.click("Add operator")
+    tab.type("Company", "Northwind")
+    tab.type("Who to ask", "Ingrid")
+    tab.type("Phone", "+44 (0)1632 960 123")
+    tab.type("Email", "ingrid@example.com")
+    tab.click("Add")
+    expect tab.texts(css(".contact span"))
+      == ["Ingrid", "+44 (0)1632 960 123", "ingrid@example.com"]
+
+    other = joined("bo").open_tab("/operators")
+    expect other.texts(css("tbody a")) == ["Northwind", "+44 (0)1632 960 123", "ingrid@example.com"]
+    expect other.attribute("+44 (0)1632 960 123", "href") == "tel:+441632960123"
+    expect other.attribute("ingrid@example.com", "href") == "mailto:ingrid@example.com"
+  })
+}
+
+test "one liaison's edit doesn't silently undo another's" with test_tabs {
+  play(() => {
+    (ann, bo) = (joined("ann"), joined("bo"))
+    id = add_operator(ann, "Northwind")
+    (anns, bos) = (ann.open_tab("/operators/{id}"), bo.open_tab("/operators/{id}"))
+    anns.click("Edit contact")
+    bos.click("Edit contact")
+    anns.type("Who to ask", "Ingrid")
+    bos.type("Who to ask", "Lars")
+    anns.click("Save")
+    bos.click("Save")
+    expect bos.has_text(css("dialog"), "This changed to “Ingrid” while you were editing")
+    expect ann.send(Server.operators.one(id)).details.contact == "Ingrid"
+  })
+}
+
+test "an operator is listed once, and can be removed" with test_tabs {
+  play(() => {
+    ann = joined("ann")
+    id = add_operator(ann, "Northwind")
+    expect add_operator(ann, "NORTHWIND") fails e
+      and e.message == "There's already an operator with that name."
+
+    tab = ann.open_tab("/operators/{id}")
+    tab.click("Remove operator")
+    tab.click("Remove")
+    expect tab.address() == "/operators" and tab.is_visible("There are no operators yet.")
+  })
+}
