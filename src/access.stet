@@ -2,12 +2,16 @@
 // test the user themselves. Only a signed-in member of the team has a `User`, and the team shares
 // all of its data, so taking one is the whole test for a read.
 import calls
+import time { Date }
 import unicode
-import server/backend { Staff, User }
+import server/backend { Staff, Tx, User }
 import server/private_rows { Private }
 import ./state { Area, Operator, State }
+import ./work { Stamp, Work }
 
 // ## Areas
+
+pub fn area(db: State, _user: User, id: Str) -> Area { saved_area(db, id) }
 
 // Every area with its id, in order of name.
 pub fn areas(db: State, _user: User) -> List<(Text, Area)> {
@@ -15,7 +19,9 @@ pub fn areas(db: State, _user: User) -> List<(Text, Area)> {
 }
 
 // Only a coordinator has a `Staff`.
-pub fn area_to_change(db: State, _coordinator: Staff, id: Str) -> Area {
+pub fn area_to_change(db: State, _coordinator: Staff, id: Str) -> Area { saved_area(db, id) }
+
+fn saved_area(db: State, id: Str) -> Area {
   db.areas.get(id) else fail calls.not_found("That sea area has been removed.")
 }
 
@@ -36,3 +42,17 @@ pub fn operators(db: State, user: User) -> List<(Text, Operator)> {
   found = db.operators.all().keys().map(id => (id, operator(db, user, id)))
   found.sorted_by(((_, it)) => unicode.name_key(it.name))
 }
+
+// ## Work
+
+pub fn work(db: State, _user: User, id: Str) -> Work {
+  db.work.get(id) else fail calls.not_found("There's no such work.")
+}
+
+// The work from `first` on, with its ids, in order of day.
+pub fn work_since(db: State, _user: User, first: Date) -> List<(Text, Work)> {
+  db.work.all_by(it => it.day).from(first).to_list()
+}
+
+// The history names whoever the change is really made for.
+pub fn stamp(tx: Tx) -> Stamp { Stamp { by: tx.user_id, at: tx.now } }

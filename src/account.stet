@@ -5,8 +5,9 @@ import ../share/joining { anyone_may_join }
 import ./account_mail
 import ./roles { Role }
 import ./state { database, State }
+import ./texts
 
-pub type UserName = state.Name
+pub type UserName = texts.Name
 
 pub fn name_of(db: State, user_id: Str) -> Text { db.names.get(user_id) else "" }
 

@@ -3,7 +3,8 @@ import calls { Edit, Seen }
 import unicode
 import server/backend { Staff, Tx, User }
 import ./access
-import ./state { Allowance, Area, Name, State }
+import ./state { Allowance, Area, State }
+import ./texts { Name }
 
 pub data AreaDetails { name: Name, allowance: Allowance }
 pub data ListedArea { key id: Text, details: AreaDetails }
@@ -41,6 +42,10 @@ export mutation remove(staff: Staff, edit db: State, seen: Seen<ListedArea>) {
     id,
     details: AreaDetails(access.area_to_change(db, staff, id)),
   })
+
+  if db.work.count_by(it => it.area, id) > 0 {
+    fail calls.invalid("This area has work on record, so it can't be removed.")
+  }
 
   db.areas.remove(id)
 }

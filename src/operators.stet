@@ -4,7 +4,8 @@ import email { Email }
 import unicode
 import server/backend { Tx, User }
 import ./access
-import ./state { Line, Name, Note, Operator, State }
+import ./state { Operator, State }
+import ./texts { Line, Name, Note }
 
 pub data OperatorDetails { name: Name, contact: Line, phone: Line, email: Email?, notes: Note }
 pub data ListedOperator { key id: Text, details: OperatorDetails }
@@ -45,6 +46,10 @@ export mutation update(
 export mutation remove(user: User, edit db: State, seen: Seen<ListedOperator>) {
   id = seen.value.id
   seen.check_unchanged(listed(db, user, id))
+  if db.work.count_by(it => it.operator, id) > 0 {
+    fail calls.invalid("This operator has work on record, so they can't be removed.")
+  }
+
   db.operators.remove(id)
 }
 

@@ -1,19 +1,16 @@
 // What the server saves, and the rules that it follows. Rows are held in memory, and each change is
 // synced to a log on disk before the reply is sent.
 import email { Email }
+import time { Date }
 import unicode
 import server/members
 import server/private_rows { Private }
 import server/saved_state
 import server/store
 import ./roles { Role }
-
-// A form shows the message that follows each `where`.
-pub type Name = Text
-  where not it.is_blank() and it.char_count() <= 100, "Enter a name of up to 100 characters."
-
-pub type Line = Text where it.char_count() <= 100, "Keep this to 100 characters."
-pub type Note = Text where it.char_count() <= 1_000, "Keep this to 1,000 characters."
+import ./rules
+import ./texts { Line, Name, Note }
+import ./work { Work }
 
 // An allowance of 0 closes an area to loud work.
 pub type Allowance = Int where 0 <= it <= 1_000_000, "Enter a whole number from 0 to 1,000,000."
@@ -28,6 +25,22 @@ pub AreaIndexes is store.Indexes<Text, Area> {
 
 pub data Operator { name: Name, contact: Line, phone: Line, email: Email?, notes: Note }
 
+pub data WorkIndexes {
+  day: store.Index<Date>,
+  area: store.Index<Text>,
+  operator: store.Index<Text>,
+}
+
+pub WorkIndexes is store.Indexes<Text, Work> {
+  fn add_keys(edit self, _id: Text, work: Work) {
+    @day.add(work.plan.day)
+    @area.add(work.plan.area_id)
+    @operator.add(work.plan.operator_id)
+  }
+}
+
+pub type Totals = store.Table<(Text, Date), Int>
+
 pub type State {
   // By user id. Show these to others, and not email addresses.
   pub names: store.Table<Text, Name> = store.Table(),
@@ -35,6 +48,10 @@ pub type State {
 
   // By id. These have people's phone numbers and addresses, so only access.stet can open them.
   pub operators: store.Table<Text, Private<Operator>> = store.Table(),
+  pub work: store.Table<Text, Work, store.InMemory, WorkIndexes> = store.Table(),  // by id
+
+  // The points of the work that's planned on each day, by area id and day.
+  pub planned: Totals = store.Table(),
 }
 
 pub State is store.Tables
@@ -59,7 +76,7 @@ pub State is saved_state.Stored {
   // This runs after every change, whichever mutation, job or sign-up made it. If a rule is broken,
   // nothing is saved. state.tests breaks each one on purpose.
   fn rules(before: State, after: State, edit tx: saved_state.Tx) {
-    State { names, areas, operators: _ } = after
+    State { names, areas, operators: _, work, planned: _ } = after
 
     only_own_name = names.all_changes(before.names, (member_id, _, _) => member_id == tx.user_id)
     tx.guard_rule(
@@ -71,5 +88,61 @@ pub State is saved_state.Stored {
       areas.all_changes(before.areas, (_, _, _) => tx.role >= Role.coordinator.rank())
     kept_areas = tx.keeps_rule("only a coordinator sets the areas and allowances", areas_are_kept)
     proved require kept_areas
+
+    is_recorded =
+      work.all_changes(before.work, (_, was, now) => rules.is_recorded(was, now, tx.user_id))
+    kept_history = tx.keeps_rule("each change to work is added to its history", is_recorded)
+    proved require kept_history
   }
+
+  // A release also tests these on the rows that it starts with.
+  fn invariants(before: State, after: State, edit checks: saved_state.Checks) {
+    State { areas, operators, work, planned, .. } = after
+
+    has_area = work.all_new_values(before.work, it => it.plan.area_id, id => areas.has(id))
+      and areas.all_changes(
+        before.areas,
+        (id, _, _) => areas.has(id) or work.count_by(it => it.area, id) == 0,
+      )
+    kept_areas = checks.keeps_rule("work's area exists", has_area)
+    proved require kept_areas
+
+    has_operator = work.all_new_values(
+      before.work,
+      it => it.plan.operator_id,
+      id => operators.has(id),
+    )
+      and operators.all_changes(
+        before.operators,
+        (id, _, _) => operators.has(id) or work.count_by(it => it.operator, id) == 0,
+      )
+    kept_operators = checks.keeps_rule("work's operator exists", has_operator)
+    proved require kept_operators
+
+    planned_adds_up = work.totals_match(
+      before.work,
+      key: it => (it.plan.area_id, it.plan.day),
+      amount: it => if it.is_canceled { 0 } else { it.plan.points },
+      totals: planned,
+      totals_before: before.planned,
+      total: points => points,
+    )
+    kept_planned = checks.keeps_rule("work counts on the day that it's planned on", planned_adds_up)
+    proved require kept_planned
+  }
+}
+
+// Every change to work is saved by this, which keeps the days' totals in step.
+pub fn State.save_work(edit self, id: Str, take work: Work) {
+  if @work.get(id) is some(was) {
+    add_points(edit @planned, (was.plan.area_id, was.plan.day), -was.planned_points())
+  }
+
+  add_points(edit @planned, (work.plan.area_id, work.plan.day), work.planned_points())
+  @work.put(id, work)
+}
+
+fn add_points(edit totals: Totals, key: (Text, Date), points: Int) {
+  total = (totals.get(key) else 0) + points
+  if total == 0 { totals.remove(key) } else { totals.put(key, total) }
 }

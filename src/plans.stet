@@ -1,0 +1,86 @@
+// Entering operators' planned work, and keeping it up to date. A plan is a fact, so it's saved even
+// if it overloads its day.
+import calls { Edit, Seen }
+import time { Date }
+import server/backend { Now, Tx, User }
+import ./access
+import ./state { State }
+import ./work { Plan, Work }
+
+// A piece of work as the screens show it. They pass it back to say what a decision was based on.
+pub data WorkItem { key id: Text, plan: Plan, operator: Text, area: Text, is_canceled: Bool }
+
+pub fn item(db: State, user: User, id: Str, saved: Work) -> WorkItem {
+  WorkItem {
+    id,
+    plan: saved.plan,
+    operator: access.operator(db, user, saved.plan.operator_id).name,
+    area: access.area(db, user, saved.plan.area_id).name,
+    is_canceled: saved.is_canceled,
+  }
+}
+
+// The work from `since` on, or else from today on, in order of day.
+export query list(user: User, db: State, now: Now, since: Date?) -> List<WorkItem> {
+  found = access.work_since(db, user, since else time.date(now))
+  found.map(((id, saved)) => item(db, user, id, saved))
+}
+
+export mutation add(user: User, edit db: State, edit tx: Tx, plan: Plan) -> Text {
+  check_choices(db, plan)
+  check_not_past(plan.day, tx)
+  id = tx.new_id()
+  if db.work.has(id) { panic("a new id isn't in use") }
+  db.save_work(id, Work(plan, access.stamp(tx)))
+  id
+}
+
+// Work whose day has passed can still be corrected, but none can be put on such a day.
+export mutation update(
+  user: User,
+  edit db: State,
+  edit tx: Tx,
+  id: Text,
+  change: Edit<Plan>,
+) -> Plan {
+  var saved = access.work(db, user, id)
+  plan = change.over(saved.plan)
+  if plan == saved.plan { return plan }
+  check_choices(db, plan)
+  if plan.day != saved.plan.day { check_not_past(plan.day, tx) }
+  saved.replan(plan, access.stamp(tx))
+  db.save_work(id, saved)
+  plan
+}
+
+export mutation set_canceled(
+  user: User,
+  edit db: State,
+  edit tx: Tx,
+  seen: Seen<WorkItem>,
+  is_canceled: Bool,
+) {
+  id = seen.value.id
+  var saved = access.work(db, user, id)
+  seen.check_unchanged(item(db, user, id, saved))
+  if saved.is_canceled == is_canceled { return }
+  saved.set_canceled(is_canceled, access.stamp(tx))
+  db.save_work(id, saved)
+}
+
+// An operator or an area may have been removed while the form was open.
+fn check_choices(db: State, plan: Plan) {
+  if not db.operators.has(plan.operator_id) {
+    fail calls.invalid("Choose an operator from the list.", field: "operator_id")
+  }
+
+  if not db.areas.has(plan.area_id) {
+    fail calls.invalid("Choose a sea area from the list.", field: "area_id")
+  }
+}
+
+fn check_not_past(day: Date, tx: Tx) {
+  if day < time.date(tx.now) {
+    fail calls.invalid("That day has already passed.", field: "day")
+  }
+}

@@ -1,0 +1,76 @@
+import server/scenarios { TestClient, kill, start, wait }
+import ./main { play }
+import ./team { march, new_team }
+import ./areas
+import ./operators
+
+with scenarios
+
+test "work is entered once, even if it's sent again after the server is killed" {
+  play(() => {
+    team = new_team()
+    same_call = team.ann.with_header("idempotency-key", "k1")
+    _ = same_call.send(Server.plans.add(team.plan("Piling", 5, 60)))
+    kill()
+    start([])
+    _ = same_call.send(Server.plans.add(team.plan("Piling", 5, 60)))
+    expect titles(team.bo, none) == ["Piling"]
+  })
+}
+
+fn titles(liaison: TestClient, since: Date?) -> List<Text> {
+  liaison.send(Server.plans.list(since)).map(it => Text(it.plan.title))
+}
+
+test "work can't be put on a day that has passed, but can be corrected afterward" {
+  play(() => {
+    team = new_team()
+    _ = team.enter("Survey", 9, 20)
+    id = team.enter("Piling", 1, 60)
+    wait(48h)
+    expect team.enter("Blasting", 2, 60) fails e and e.message == "That day has already passed."
+    expect titles(team.ann, none) == ["Survey"]
+    expect titles(team.ann, march(1)) == ["Piling", "Survey"]
+
+    was = team.item(id).plan
+    expect team.replan(id, Plan { ..was, day: march(2) }) fails e
+      and e.message == "That day has already passed."
+    team.replan(id, Plan { ..was, points: 55 })
+    expect team.item(id).plan.points == 55
+  })
+}
+
+test "work needs an operator and an area that exist" {
+  play(() => {
+    team = new_team()
+    plan = team.plan("Piling", 5, 60)
+    expect team.ann.send(Server.plans.add(Plan { ..plan, operator_id: "gone" })) fails e
+      and e.message == "Choose an operator from the list."
+    expect team.ann.send(Server.plans.add(Plan { ..plan, area_id: "gone" })) fails e
+      and e.message == "Choose a sea area from the list."
+  })
+}
+
+test "an area or an operator that has work can't be removed" {
+  play(() => {
+    team = new_team()
+    _ = team.enter("Piling", 5, 60)
+    area = Seen.of(team.cora.send(Server.areas.list())[0])
+    expect team.cora.send(Server.areas.remove(area)) fails e
+      and e.message == "This area has work on record, so it can't be removed."
+    operator = Seen.of(team.ann.send(Server.operators.one(team.northwind)))
+    expect team.ann.send(Server.operators.remove(operator)) fails e
+      and e.message == "This operator has work on record, so they can't be removed."
+  })
+}
+
+test "work isn't canceled from a screen that shows an older plan" {
+  play(() => {
+    team = new_team()
+    id = team.enter("Piling", 5, 60)
+    seen = team.item(id)
+    team.replan(id, Plan { ..seen.plan, day: march(6) })
+    expect team.bo.send(Server.plans.set_canceled(Seen.of(seen), true)) fails e
+      and e.code == "changed_elsewhere"
+  })
+}

@@ -1,0 +1,62 @@
+// The team that most scenes start with, and the calls that they often make. A scene begins on
+// Monday 1 March 2027, so days are given by their number in March.
+import calls { Edit }
+import time { Date }
+import server/scenarios { TestClient }
+import ./areas { add_area }
+import ./operators { add_operator }
+import ./people { invited }
+import ./plans { WorkItem }
+import ./texts { Name }
+import ./work { Plan, Points, Reach }
+
+pub fn march(day: Int) -> Date { Date.of(2027, 3, day) else panic("March has no such day") }
+
+// Cora is the coordinator, and Ann and Bo are liaisons. The rest are the ids of an operator, and of
+// an area that allows 100 points a day.
+pub data Team { cora: TestClient, ann: TestClient, bo: TestClient, northwind: Text, dogger: Text }
+
+pub fn new_team() -> Team {
+  (cora, ann, bo) = (invited("cora", :coordinator).0, invited("ann").0, invited("bo").0)
+  (northwind, dogger) = (add_operator(ann, "Northwind"), add_area(cora, "Dogger Bank", 100))
+  Team { cora, ann, bo, northwind, dogger }
+}
+
+pub fn Team.plan(
+  self,
+  title: Name,
+  day: Int,
+  points: Points,
+  earlier: Reach = 0,
+  later: Reach = 0,
+) -> Plan {
+  Plan {
+    title,
+    operator_id: @northwind,
+    area_id: @dogger,
+    day: march(day),
+    points,
+    days_earlier: earlier,
+    days_later: later,
+  }
+}
+
+// Has Ann enter some of Northwind's work on Dogger Bank, and returns its id.
+pub fn Team.enter(
+  self,
+  title: Name,
+  day: Int,
+  points: Points,
+  earlier: Reach = 0,
+  later: Reach = 0,
+) -> Text {
+  @ann.send(Server.plans.add(@plan(title, day, points, earlier, later)))
+}
+
+pub fn Team.item(self, id: Str) -> WorkItem {
+  @ann.send(Server.plans.list(march(1))).first_where(it => it.id == id) else panic("not listed")
+}
+
+pub fn Team.replan(self, id: Str, plan: Plan) {
+  _ = @ann.send(Server.plans.update(id, Edit.of(@item(id).plan, plan)))
+}
