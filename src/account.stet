@@ -1,5 +1,5 @@
 // Joining, signing in, and a user's own account.
-import calls
+import calls { Edit }
 import server/backend { Password, Session, Tx, User }
 import ../share/joining { anyone_may_join }
 import ./account_mail
@@ -11,10 +11,16 @@ pub type UserName = texts.Name
 
 pub fn name_of(db: State, user_id: Str) -> Text { db.names.get(user_id) else "" }
 
-export query my_name(user: User, db: State) -> Text { name_of(db, user.id) }
+export query my_name(user: User, db: State) -> UserName { own_name(db, user.id) }
 
-export mutation rename(edit db: State, edit tx: Tx, name: UserName) {
+fn own_name(db: State, user_id: Str) -> UserName {
+  db.names.get(user_id) else panic("every account has a name")
+}
+
+export mutation rename(edit db: State, edit tx: Tx, change: Edit<UserName>) -> UserName {
+  name = change.over(own_name(db, tx.user_id))
   db.names.put(tx.user_id, name)
+  name
 }
 
 export query is_coordinator(user: User) -> Bool { user.role >= Role.coordinator.rank() }

@@ -1,4 +1,5 @@
 // A user's own account.
+import editing { Draft }
 import widgets/toasts
 import ../../src/account
 import ./forms { Field }
@@ -6,17 +7,20 @@ import ./layout { Heading, Shell }
 
 view AccountScreen() at "/account" in Shell {
   live name = await Server.account.my_name()
+  var draft = Draft.of(@name)
   var is_changed = false
 
   <Heading title="Your account" detail="The team sees your name beside what you record."/>
   <form
     class="card short"
+    edits={edit @draft}
+    key="name"
     on.submit={
       await Server.account.rename(form)
       toasts.show("Your name has been changed.", kind: :success)
     }
   >
-    <Field label="Your name" name="name" value={@name} required autocomplete="name"/>
+    <Field label="Your name" value={edit @draft} required autocomplete="name"/>
     <footer><button>"Change name"</button></footer>
   </form>
   <form
