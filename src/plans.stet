@@ -46,6 +46,7 @@ export mutation update(
   var saved = access.work(db, user, id)
   plan = change.over(saved.plan)
   if plan == saved.plan { return plan }
+  check_not_waiting(saved)
   check_choices(db, plan)
   if plan.day != saved.plan.day { check_not_past(plan.day, tx) }
   saved.replan(plan, access.stamp(tx))
@@ -64,8 +65,17 @@ export mutation set_canceled(
   var saved = access.work(db, user, id)
   seen.check_unchanged(item(db, user, id, saved))
   if saved.is_canceled == is_canceled { return }
+  check_not_waiting(saved)
   saved.set_canceled(is_canceled, access.stamp(tx))
   db.save_work(id, saved)
+}
+
+fn check_not_waiting(saved: Work) {
+  if saved.request is not none {
+    fail calls.invalid(
+      "This work has been asked to move. Record the answer, or withdraw the request, before you change it."
+    )
+  }
 }
 
 // An operator or an area may have been removed while the form was open.

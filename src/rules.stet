@@ -1,6 +1,8 @@
 // The rules about one piece of work, which `State.rules` puts to every change. They're written
 // apart from the code that makes the changes, so that one slip can't be in both.
-import ./work { Work }
+import time { Date }
+import ./state { State }
+import ./work { Move, Work }
 
 // Each change adds one entry to the history, in the name of whoever made it, and leaves the rest.
 pub fn is_recorded(before: Work?, after: Work?, user_id: Str) -> Bool {
@@ -9,4 +11,48 @@ pub fn is_recorded(before: Work?, after: Work?, user_id: Str) -> Bool {
   earlier = work.history[..work.history.size - 1]
   newest.stamp.by == user_id
     and if before is some(was) { earlier == was.history } else { earlier.is_empty() }
+}
+
+// While a request is waiting, the plan and the request stay as they are. It ends with an outcome in
+// the history, and the work is then on the new day if that's agreement, and on the old day if not.
+pub fn moves_only_by_agreement(before: Work?, after: Work?) -> Bool {
+  was = before else return true
+  request = was.request else return true
+  work = after else return false
+  if work.request is not none { return work.request == was.request and work.plan == was.plan }
+
+  :closed(move, outcome) = (work.history.last() else return false).event else return false
+  move == Move { from: was.plan.day, to: request.to }
+    and work.plan.day == (if outcome is :agreed { request.to } else { was.plan.day })
+    and work.plan.area_id == was.plan.area_id
+    and work.plan.points == was.plan.points
+    and not work.is_canceled
+}
+
+// `db` is as the change leaves it, so the load has this request in it, and any made alongside.
+pub fn has_room(db: State, before: Work?, after: Work?) -> Bool {
+  work = after else return true
+  to = newly_asked_day(before, work) else return true
+  area = db.areas.get(work.plan.area_id) else return false
+  key = (work.plan.area_id, to)
+  (db.planned.get(key) else 0) + (db.held.get(key) else 0) <= area.allowance
+}
+
+pub fn respects_refusals(before: Work?, after: Work?) -> Bool {
+  work = after else return true
+  to = newly_asked_day(before, work) else return true
+  not work.history.any(entry => match entry.event {
+    :closed(move, outcome) => move.to == to and outcome is :refused | :cannot_move
+    else => false
+  })
+}
+
+pub fn is_withdrawn_only_by(user_id: Str, before: Work?, after: Work?) -> Bool {
+  request = before?.request else return true
+  newest = after?.history.last() else return true
+  newest.event is not :closed(_, :withdrawn) or request.asked.by == user_id
+}
+
+fn newly_asked_day(before: Work?, after: Work) -> Date? {
+  if after.request == before?.request { none } else { after.request?.to }
 }

@@ -29,6 +29,7 @@ pub data WorkIndexes {
   day: store.Index<Date>,
   area: store.Index<Text>,
   operator: store.Index<Text>,
+  asked_day: store.Index<Date>,  // Only work that's waiting for an answer is in this.
 }
 
 pub WorkIndexes is store.Indexes<Text, Work> {
@@ -36,6 +37,7 @@ pub WorkIndexes is store.Indexes<Text, Work> {
     @day.add(work.plan.day)
     @area.add(work.plan.area_id)
     @operator.add(work.plan.operator_id)
+    if work.request is some(request) { @asked_day.add(request.to) }
   }
 }
 
@@ -50,8 +52,10 @@ pub type State {
   pub operators: store.Table<Text, Private<Operator>> = store.Table(),
   pub work: store.Table<Text, Work, store.InMemory, WorkIndexes> = store.Table(),  // by id
 
-  // The points of the work that's planned on each day, by area id and day.
+  // The two parts of a day's load, by area id and day: the points of the work that's planned on it,
+  // and of the work that has been asked to move to it.
   pub planned: Totals = store.Table(),
+  pub held: Totals = store.Table(),
 }
 
 pub State is store.Tables
@@ -76,7 +80,7 @@ pub State is saved_state.Stored {
   // This runs after every change, whichever mutation, job or sign-up made it. If a rule is broken,
   // nothing is saved. state.tests breaks each one on purpose.
   fn rules(before: State, after: State, edit tx: saved_state.Tx) {
-    State { names, areas, operators: _, work, planned: _ } = after
+    State { names, areas, operators: _, work, planned: _, held: _ } = after
 
     only_own_name = names.all_changes(before.names, (member_id, _, _) => member_id == tx.user_id)
     tx.guard_rule(
@@ -93,11 +97,33 @@ pub State is saved_state.Stored {
       work.all_changes(before.work, (_, was, now) => rules.is_recorded(was, now, tx.user_id))
     kept_history = tx.keeps_rule("each change to work is added to its history", is_recorded)
     proved require kept_history
+
+    is_agreed =
+      work.all_changes(before.work, (_, was, now) => rules.moves_only_by_agreement(was, now))
+    kept_old_days = tx.keeps_rule("only agreement frees the old day", is_agreed)
+    proved require kept_old_days
+
+    has_room = work.all_changes(before.work, (_, was, now) => rules.has_room(after, was, now))
+    kept_room = tx.keeps_rule("a request never takes its new day over the allowance", has_room)
+    proved require kept_room
+
+    is_fresh = work.all_changes(before.work, (_, was, now) => rules.respects_refusals(was, now))
+    kept_refusals = tx.keeps_rule("a move that was refused isn't requested again", is_fresh)
+    proved require kept_refusals
+
+    may_withdraw = tx.role >= Role.coordinator.rank()
+      or work.all_changes(
+        before.work,
+        (_, was, now) => rules.is_withdrawn_only_by(tx.user_id, was, now),
+      )
+    kept_withdrawals =
+      tx.keeps_rule("only its asker or a coordinator withdraws a request", may_withdraw)
+    proved require kept_withdrawals
   }
 
   // A release also tests these on the rows that it starts with.
   fn invariants(before: State, after: State, edit checks: saved_state.Checks) {
-    State { areas, operators, work, planned, .. } = after
+    State { areas, operators, work, planned, held, .. } = after
 
     has_area = work.all_new_values(before.work, it => it.plan.area_id, id => areas.has(id))
       and areas.all_changes(
@@ -129,17 +155,33 @@ pub State is saved_state.Stored {
     )
     kept_planned = checks.keeps_rule("work counts on the day that it's planned on", planned_adds_up)
     proved require kept_planned
+
+    held_adds_up = work.totals_match(
+      before.work,
+      key: it => (it.plan.area_id, it.request?.to else it.plan.day),
+      amount: it => if it.request is none { 0 } else { it.plan.points },
+      totals: held,
+      totals_before: before.held,
+      total: points => points,
+    )
+    kept_held = checks.keeps_rule("a requested move counts on its new day too", held_adds_up)
+    proved require kept_held
   }
 }
 
 // Every change to work is saved by this, which keeps the days' totals in step.
 pub fn State.save_work(edit self, id: Str, take work: Work) {
-  if @work.get(id) is some(was) {
-    add_points(edit @planned, (was.plan.area_id, was.plan.day), -was.planned_points())
-  }
-
-  add_points(edit @planned, (work.plan.area_id, work.plan.day), work.planned_points())
+  if @work.get(id) is some(was) { @add_to_days(was, -was.plan.points) }
+  @add_to_days(work, work.plan.points)
   @work.put(id, work)
+}
+
+fn State.add_to_days(edit self, work: Work, points: Int) {
+  if work.is_canceled { return }
+  add_points(edit @planned, (work.plan.area_id, work.plan.day), points)
+  if work.request is some(request) {
+    add_points(edit @held, (work.plan.area_id, request.to), points)
+  }
 }
 
 fn add_points(edit totals: Totals, key: (Text, Date), points: Int) {

@@ -2,7 +2,7 @@
 // would notice if a rule were weakened or removed.
 
 import ./team { march }
-import ./work { Plan, Stamp }
+import ./work { Outcome, Plan, Request, Stamp }
 
 const coordinator = Role.coordinator.rank()
 const now = march(3).start_of_day()
@@ -10,13 +10,18 @@ const now = march(3).start_of_day()
 fn by(user_id: Str) -> Stamp { Stamp { by: user_id, at: now } }
 
 // Dogger Bank allows 100 points a day. Ann has entered piling of 60 points on 5 March, which could
-// move three days either way.
+// move three days either way. Its operator has refused 4 March. She has also asked for a survey of
+// 40 points to move from 5 to 6 March.
 fn sample_state() -> State {
   var sample = State {}
   sample.areas.insert("dogger", Area { name: "Dogger Bank", allowance: 100 })
   operator = Operator { name: "Northwind", contact: "", phone: "", email: none, notes: "" }
   sample.operators.insert("northwind", Private("team", operator))
   sample.save_work("piling", Work(piling, by("ann")))
+  sample.change_work("piling", it => it.ask(march(4), by("ann"), ""))
+  sample.change_work("piling", it => it.close_request(:refused, by("ann"), ""))
+  sample.save_work("survey", Work(Plan { ..piling, title: "Survey", points: 40 }, by("ann")))
+  sample.change_work("survey", it => it.ask(march(6), by("ann"), ""))
   sample
 }
 
@@ -39,10 +44,10 @@ fn is_allowed(user_id: Str, role: Int = 0, make_edit: fn(edit State)) -> Bool {
   tx.broken_rule is none
 }
 
-fn State.change_piling(edit self, change: fn(edit Work)) {
-  var work = @work.get("piling") else panic("the sample has it")
+fn State.change_work(edit self, id: Str, change: fn(edit Work)) {
+  var work = @work.get(id) else panic("the sample has it")
   change(edit work)
-  @save_work("piling", work)
+  @save_work(id, work)
 }
 
 test "only a coordinator can set someone else's name" {
@@ -62,20 +67,26 @@ test "only a coordinator sets the areas and allowances" {
 }
 
 test "each change to work is added to its history" {
-  expect is_allowed("bo", current => current.change_piling(it => it.set_canceled(true, by("bo"))))
+  expect is_allowed(
+    "bo",
+    current => current.change_work("piling", it => it.set_canceled(true, by("bo"))),
+  )
   expect not is_allowed(
     "bo",
-    current => current.change_piling(it => it.set_canceled(true, by("ann"))),
+    current => current.change_work("piling", it => it.set_canceled(true, by("ann"))),
   )
-  expect not is_allowed("bo", current => current.change_piling(it => { it.is_canceled = true }))
-  expect not is_allowed("bo", current => current.change_piling(it => {
+  expect not is_allowed("bo", current => current.change_work("piling", it => {
+    it.is_canceled = true
+  }))
+
+  expect not is_allowed("bo", current => current.change_work("piling", it => {
     it.history[0].stamp.by = "bo"
     it.set_canceled(true, by("bo"))
   }))
 
   expect not is_allowed("bo", current => {
     current.work.remove("piling")
-    current.planned.remove(("dogger", march(5)))
+    current.planned.put(("dogger", march(5)), 40)
   })
 }
 
@@ -89,4 +100,61 @@ test "work's area and operator exist" {
 test "work counts on the day that it's planned on" {
   expect not is_allowed("ann", current => current.planned.put(("dogger", march(5)), 59))
   expect not is_allowed("ann", current => current.work.put("more", Work(piling, by("ann"))))
+}
+
+test "a requested move counts on its new day too" {
+  sample = sample_state()
+  expect sample.planned.get(("dogger", march(5))) == 100
+    and sample.held.get(("dogger", march(6))) == 40
+  expect not is_allowed("ann", current => current.held.remove(("dogger", march(6))))
+}
+
+fn ask_piling(edit current: State, day: Int) {
+  current.change_work("piling", it => it.ask(march(day), by("bo"), ""))
+}
+
+test "a request never takes its new day over the allowance" {
+  expect is_allowed("bo", current => ask_piling(edit current, 6))
+  expect not is_allowed("bo", current => {
+    current.save_work("small", Work(Plan { ..piling, day: march(6), points: 1 }, by("bo")))
+    ask_piling(edit current, 6)
+  })
+}
+
+test "a move that was refused isn't requested again" {
+  expect is_allowed("bo", current => ask_piling(edit current, 7))
+  expect not is_allowed("bo", current => ask_piling(edit current, 4))
+}
+
+test "only agreement frees the old day" {
+  outcome = each(Outcome.agreed, :refused, :cannot_move, :withdrawn)
+  day = each(5, 6, 7)
+  is_right_day = day == (if outcome is :agreed { 6 } else { 5 })
+  expect is_right_day == is_allowed("ann", current => current.change_work("survey", it => {
+    it.close_request(outcome, by("ann"), "")
+    it.plan.day = march(day)
+  }))
+}
+
+test "work that's waiting can't be changed, or lose its request without an outcome" {
+  fault = each(0..4)
+  expect (fault == 0) == is_allowed("ann", current => current.change_work("survey", it => {
+    it.follow_up(by("ann"), "")
+    match fault {
+      1 => it.plan.points = 1
+      2 => it.request = none
+      3 => it.request = Request { to: march(7), asked: by("ann") }
+      else => {}
+    }
+  }))
+}
+
+fn withdraw_survey(edit current: State, user_id: Str) {
+  current.change_work("survey", it => it.close_request(:withdrawn, by(user_id), ""))
+}
+
+test "only its asker or a coordinator withdraws a request" {
+  expect is_allowed("ann", current => withdraw_survey(edit current, "ann"))
+  expect is_allowed("cora", coordinator, current => withdraw_survey(edit current, "cora"))
+  expect not is_allowed("bo", current => withdraw_survey(edit current, "bo"))
 }

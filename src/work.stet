@@ -16,31 +16,93 @@ pub data Plan {
   days_later: Reach = 0,
 } where days_earlier + days_later <= 60, "The days earlier and later can add up to 60 at most."
 
-pub type Event = entered | edited(was: Plan, now: Plan) | canceled | reinstated
+pub fn Plan.reaches(self, day: Date) -> Bool {
+  -@days_earlier <= time.days_between(@day, day) <= @days_later
+}
+
+// The reach is counted from the new day, so that a series of moves can't stretch it.
+fn Plan.moved_to(self, day: Date) -> Plan {
+  require @reaches(day)
+  claim every other: Date { result.reaches(other) == @reaches(other) }
+
+  shift = time.days_between(@day, day)
+  Plan { ..self, day, days_earlier: @days_earlier + shift, days_later: @days_later - shift }
+}
+
+pub data Move { from: Date, to: Date }
+
+// How a request ends. `cannot_move` is a refusal of every other day too.
+pub type Outcome = agreed | refused | cannot_move | withdrawn
+
+pub type Event =
+  | entered
+  | edited(was: Plan, now: Plan)
+  | canceled
+  | reinstated
+  | asked(Move)
+  | followed_up
+  | closed(move: Move, outcome: Outcome)
 
 // Who did something, and when.
 pub data Stamp { by: Text, at: Moment }
 
 pub data Entry { stamp: Stamp, event: Event, note: Note = "" }
 
+// A request that's waiting for its answer. One that has ended is only in the history.
+pub data Request { to: Date, asked: Stamp }
+
 // Work is never deleted, so that its history lasts. The oldest entry is first.
-pub data Work { plan: Plan, is_canceled: Bool = false, history: List<Entry> }
+pub data Work {
+  plan: Plan,
+  is_canceled: Bool = false,
+  request: Request? = none,
+  history: List<Entry>,
+}
+  where request is not some(waiting)
+    or (not is_canceled and waiting.to != plan.day and plan.reaches(waiting.to))
 
 pub fn Work.new(plan: Plan, stamp: Stamp) -> Work {
   Work { plan, history: [Entry { stamp, event: :entered }] }
 }
 
-// What the work adds to the day that it's planned on.
-pub fn Work.planned_points(self) -> Int {
-  if @is_canceled { 0 } else { @plan.points }
+pub fn Work.was_refused(self, day: Date) -> Bool {
+  @history.any(entry => entry.event is :closed(move, :refused | :cannot_move) and move.to == day)
 }
 
+// ## Changes
+
 pub fn Work.replan(edit self, plan: Plan, stamp: Stamp) {
+  require @request is none
+
   @history.push(Entry { stamp, event: :edited(was: @plan, now: plan) })
   @plan = plan
 }
 
 pub fn Work.set_canceled(edit self, is_canceled: Bool, stamp: Stamp) {
+  require @request is none
+
   @history.push(Entry { stamp, event: if is_canceled { :canceled } else { :reinstated } })
   @is_canceled = is_canceled
+}
+
+pub fn Work.ask(edit self, to: Date, stamp: Stamp, note: Note) {
+  require @request is none
+
+  @history.push(Entry { stamp, event: :asked(Move { from: @plan.day, to }), note })
+  @request = Request { to, asked: stamp }
+}
+
+pub fn Work.follow_up(edit self, stamp: Stamp, note: Note) {
+  @history.push(Entry { stamp, event: :followed_up, note })
+}
+
+pub fn Work.close_request(edit self, outcome: Outcome, stamp: Stamp, note: Note) {
+  to = @request?.to else panic("there's no request to close")
+  @history.push(Entry { stamp, event: :closed(Move { from: @plan.day, to }, outcome), note })
+  @request = none
+  match outcome {
+    :agreed => @plan = @plan.moved_to(to)
+    :cannot_move => @plan = Plan { ..@plan, days_earlier: 0, days_later: 0 }
+    :refused | :withdrawn => {}
+  }
 }
