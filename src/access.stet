@@ -6,6 +6,7 @@ import time { Date }
 import unicode
 import server/backend { Staff, Tx, User }
 import server/private_rows { Private }
+import ./roles { Role }
 import ./state { Area, Operator, State }
 import ./work { Stamp, Work }
 
@@ -52,6 +53,12 @@ pub fn work(db: State, _user: User, id: Str) -> Work {
 // The work from `first` on, with its ids, in order of day.
 pub fn work_since(db: State, _user: User, first: Date) -> List<(Text, Work)> {
   db.work.all_by(it => it.day).from(first).to_list()
+}
+
+// Anyone may record an answer, since an operator rings whoever they know. But someone may still be
+// talking to them, so a request is only withdrawn by its asker or a coordinator.
+pub fn may_withdraw(user_id: Str, role: Int, saved: Work) -> Bool {
+  saved.request?.asked.by == user_id or role >= Role.coordinator.rank()
 }
 
 // The history names whoever the change is really made for.

@@ -5,10 +5,17 @@ import time { Date }
 import server/backend { Now, Tx, User }
 import ./access
 import ./state { State }
-import ./work { Plan, Work }
+import ./work { Plan, Request, Work }
 
 // A piece of work as the screens show it. They pass it back to say what a decision was based on.
-pub data WorkItem { key id: Text, plan: Plan, operator: Text, area: Text, is_canceled: Bool }
+pub data WorkItem {
+  key id: Text,
+  plan: Plan,
+  operator: Text,
+  area: Text,
+  is_canceled: Bool,
+  request: Request?,
+}
 
 pub fn item(db: State, user: User, id: Str, saved: Work) -> WorkItem {
   WorkItem {
@@ -17,6 +24,7 @@ pub fn item(db: State, user: User, id: Str, saved: Work) -> WorkItem {
     operator: access.operator(db, user, saved.plan.operator_id).name,
     area: access.area(db, user, saved.plan.area_id).name,
     is_canceled: saved.is_canceled,
+    request: saved.request,
   }
 }
 

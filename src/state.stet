@@ -7,6 +7,7 @@ import server/members
 import server/private_rows { Private }
 import server/saved_state
 import server/store
+import ../share/load { Load }
 import ./roles { Role }
 import ./rules
 import ./texts { Line, Name, Note }
@@ -166,6 +167,14 @@ pub State is saved_state.Stored {
     )
     kept_held = checks.keeps_rule("a requested move counts on its new day too", held_adds_up)
     proved require kept_held
+  }
+}
+
+pub fn State.load(self, area_id: Str, day: Date) -> Load {
+  Load {
+    allowance: @areas.get(area_id)?.allowance else panic("an area that has work isn't removed"),
+    planned: @planned.get((area_id, day)) else 0,
+    held: @held.get((area_id, day)) else 0,
   }
 }
 

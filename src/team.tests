@@ -1,14 +1,15 @@
 // The team that most scenes start with, and the calls that they often make. A scene begins on
 // Monday 1 March 2027, so days are given by their number in March.
-import calls { Edit }
+import calls { Edit, Seen }
 import time { Date }
 import server/scenarios { TestClient }
 import ./areas { add_area }
 import ./operators { add_operator }
 import ./people { invited }
 import ./plans { WorkItem }
+import ./requests
 import ./texts { Name }
-import ./work { Plan, Points, Reach }
+import ./work { Outcome, Plan, Points, Reach }
 
 pub fn march(day: Int) -> Date { Date.of(2027, 3, day) else panic("March has no such day") }
 
@@ -59,4 +60,14 @@ pub fn Team.item(self, id: Str) -> WorkItem {
 
 pub fn Team.replan(self, id: Str, plan: Plan) {
   _ = @ann.send(Server.plans.update(id, Edit.of(@item(id).plan, plan)))
+}
+
+// Has Ann request a move.
+pub fn Team.ask(self, id: Str, to: Int) {
+  @ann.send(Server.requests.ask(Seen.of(@item(id)), march(to), ""))
+}
+
+// Has Bo record the answer.
+pub fn Team.close(self, id: Str, outcome: Outcome) {
+  @bo.send(Server.requests.close(Seen.of(@item(id)), outcome, ""))
 }

@@ -1,0 +1,93 @@
+// Asking an operator to move work, and following the request to its answer.
+import calls { Seen }
+import time { Date }
+import server/backend { Tx, User }
+import ../share/words
+import ./access
+import ./moves { Obstacle }
+import ./plans { WorkItem }
+import ./state { State }
+import ./texts { Note }
+import ./work { Outcome, Work }
+
+// This checks and saves in one transaction, so of two liaisons who want the same room, the second
+// finds it taken.
+export mutation ask(
+  user: User,
+  edit db: State,
+  edit tx: Tx,
+  seen: Seen<WorkItem>,
+  to: Date,
+  note: Note,
+) {
+  id = seen.value.id
+  var saved = access.work(db, user, id)
+  if moves.obstacle(db, saved, to, time.date(tx.now)) is some(obstacle) {
+    fail calls.invalid(explain(db, saved, to, obstacle))
+  }
+
+  seen.check_unchanged(plans.item(db, user, id, saved))
+  saved.ask(to, access.stamp(tx), note)
+  db.save_work(id, saved)
+}
+
+fn explain(db: State, saved: Work, to: Date, obstacle: Obstacle) -> Text {
+  (old_day, new_day) = (words.day(saved.plan.day), words.day(to))
+  match obstacle {
+    :canceled => "This work has been canceled."
+    :waiting => "This work has already been asked to move, and is waiting for an answer."
+    :work_has_passed => "This work was on {old_day}, which has passed."
+    :day_has_passed => "{new_day} has already passed."
+    :out_of_reach => "This work can't move as far as {new_day}."
+    :refused => "The operator has already refused to move this work to {new_day}."
+    :not_overloaded => "{old_day} is now within its allowance, so there's no need to ask."
+    :no_room => {
+      room = words.points(db.load(saved.plan.area_id, to).room())
+      "{new_day} now has room for {room}, and this work needs {saved.plan.points}."
+    }
+  }
+}
+
+export mutation follow_up(
+  user: User,
+  edit db: State,
+  edit tx: Tx,
+  seen: Seen<WorkItem>,
+  note: Note,
+) {
+  var saved = waiting_work(db, user, seen)
+  saved.follow_up(access.stamp(tx), note)
+  db.save_work(seen.value.id, saved)
+}
+
+// An answer is never turned away for lack of room, since the room was held for it. Nor is a late
+// one, which may have been given on the phone in good time.
+export mutation close(
+  user: User,
+  edit db: State,
+  edit tx: Tx,
+  seen: Seen<WorkItem>,
+  outcome: Outcome,
+  note: Note,
+) {
+  var saved = waiting_work(db, user, seen)
+  if outcome is :withdrawn and not access.may_withdraw(tx.user_id, tx.role, saved) {
+    fail calls.forbidden(
+      "Only the person who recorded this request, or a coordinator, can withdraw it."
+    )
+  }
+
+  saved.close_request(outcome, access.stamp(tx), note)
+  db.save_work(seen.value.id, saved)
+}
+
+// Returns the work if it's still waiting on the very request that the person saw.
+fn waiting_work(db: State, user: User, seen: Seen<WorkItem>) -> Work {
+  saved = access.work(db, user, seen.value.id)
+  if saved.request is none {
+    fail calls.invalid("This request has already been answered or withdrawn.")
+  }
+
+  seen.check_unchanged(plans.item(db, user, seen.value.id, saved))
+  saved
+}
