@@ -26,3 +26,11 @@ form.short { max-width: 28rem }
 .contact { display: flex; flex-wrap: wrap; gap: 0.25rem 1.25rem }
 .contact > span { display: inline-flex; align-items: center; gap: 0.4rem; overflow-wrap: anywhere }
 .contact svg { flex: none; width: 1em; height: 1em; color: var(--muted-foreground) }
+
+label.inline { display: flex; align-items: center; gap: 0.5rem; white-space: nowrap }
+.facts dd { font-size: 1.1rem }
+
+.history { list-style: none; padding: 0 }
+.history > li { position: relative; display: grid; gap: 0.2rem; margin: 0 0 0 0.3rem; padding: 0 0 1.1rem 1.25rem; border-left: 2px solid var(--border) }
+.history > li:last-child { border-color: transparent }
+.history > li::before { content: ""; position: absolute; left: -6px; top: 0.35rem; width: 10px; height: 10px; border-radius: 50%; background: var(--primary) }

@@ -4,8 +4,9 @@ import calls { Edit, Seen }
 import time { Date }
 import server/backend { Now, Tx, User }
 import ./access
+import ./account
 import ./state { State }
-import ./work { Plan, Request, Work }
+import ./work { Event, Plan, Request, Work }
 
 // A piece of work as the screens show it. They pass it back to say what a decision was based on.
 pub data WorkItem {
@@ -32,6 +33,28 @@ pub fn item(db: State, user: User, id: Str, saved: Work) -> WorkItem {
 export query list(user: User, db: State, now: Now, since: Date?) -> List<WorkItem> {
   found = access.work_since(db, user, since else time.date(now))
   found.map(((id, saved)) => item(db, user, id, saved))
+}
+
+// An operator's work from today on, in order of day.
+export query of_operator(user: User, db: State, now: Now, id: Text) -> List<WorkItem> {
+  found = access.work_since(db, user, time.date(now)).filter(((_, it)) => it.plan.operator_id == id)
+  found.map(((work_id, saved)) => item(db, user, work_id, saved))
+}
+
+export query one(user: User, db: State, id: Text) -> WorkItem {
+  item(db, user, id, access.work(db, user, id))
+}
+
+pub data HistoryLine { name: Text, at: Moment, event: Event, note: Text }
+
+// The oldest line is first.
+export query history(user: User, db: State, id: Text) -> List<HistoryLine> {
+  access.work(db, user, id).history.map(entry => HistoryLine {
+    name: account.name_of(db, entry.stamp.by),
+    at: entry.stamp.at,
+    event: entry.event,
+    note: entry.note,
+  })
 }
 
 export mutation add(user: User, edit db: State, edit tx: Tx, plan: Plan) -> Text {

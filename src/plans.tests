@@ -1,8 +1,9 @@
+import test_tabs { css }
 import server/scenarios { TestClient, kill, start, wait }
 import ./main { play }
 import ./team { march, new_team }
 import ./areas
-import ./operators
+import ./operators { add_operator }
 
 with scenarios
 
@@ -72,5 +73,75 @@ test "work isn't canceled from a screen that shows an older plan" {
     team.replan(id, Plan { ..seen.plan, day: march(6) })
     expect team.bo.send(Server.plans.set_canceled(Seen.of(seen), true)) fails e
       and e.code == "changed_elsewhere"
+  })
+}
+
+// ## Through the page
+
+test "a liaison enters work from its operator's screen, and finds it in the list" with test_tabs {
+  play(() => {
+    team = new_team()
+    other = Plan {
+      ..team.plan("Survey", 9, 20, later: 1),
+      operator_id: add_operator(team.ann, "Tern Cables"),
+    }
+
+    _ = team.ann.send(Server.plans.add(other))
+    tab = team.ann.open_tab("/operators/{team.northwind}")
+    expect tab.is_visible("No work is planned.")
+    tab.click("Enter work")
+    tab.type("What is the work?", "Piling")
+    tab.type("Sea area", "Dogger Bank")
+    tab.type("Day", "2027-02-28")
+    tab.type("Noise points", "60")
+    tab.type("Days it could move earlier", "1")
+    tab.type("Days it could move later", "3")
+    tab.click("Add")
+    expect tab.is_visible("That day has already passed.")
+    tab.type("Day", "2027-03-05")
+    tab.click("Add")
+    expect tab.texts(css(".facts dd"))
+      == ["Northwind", "Fri 5 Mar 2027", "60 points", "1 day earlier, 3 later"]
+
+    tab.visit("/work")
+    expect tab.texts(css("tbody td")) == [
+      "Piling",
+      "Fri 5 Mar 2027",
+      "Northwind",
+      "Dogger Bank",
+      "60",
+      "1 day earlier, 3 later",
+      "Planned",
+      "Survey",
+      "Tue 9 Mar 2027",
+      "Tern Cables",
+      "Dogger Bank",
+      "20",
+      "1 day later",
+      "Planned",
+    ]
+    tab.type("Show from", "2027-03-06")
+    expect tab.texts(css("tbody a")) == ["Survey"]
+  })
+}
+
+test "the history says who edited, canceled and reinstated work" with test_tabs {
+  play(() => {
+    team = new_team()
+    tab = team.bo.open_tab("/work/{team.enter("Piling", 5, 60)}")
+    tab.click("Edit plan")
+    tab.type("Day", "2027-03-08")
+    tab.type("Noise points", "45")
+    tab.click("Save")
+    tab.click("Cancel work")
+    tab.click("Yes, cancel it")
+    expect tab.is_visible("This work has been canceled, and doesn't count on any day.")
+    tab.click("Reinstate")
+    expect tab.texts(css(".history p")) == [
+      "ann entered the work.",
+      "bo changed the day from Fri 5 Mar to Mon 8 Mar, the points from 60 to 45.",
+      "bo canceled the work.",
+      "bo reinstated the work.",
+    ]
   })
 }

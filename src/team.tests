@@ -54,9 +54,7 @@ pub fn Team.enter(
   @ann.send(Server.plans.add(@plan(title, day, points, earlier, later)))
 }
 
-pub fn Team.item(self, id: Str) -> WorkItem {
-  @ann.send(Server.plans.list(march(1))).first_where(it => it.id == id) else panic("not listed")
-}
+pub fn Team.item(self, id: Str) -> WorkItem { @ann.send(Server.plans.one(id)) }
 
 pub fn Team.replan(self, id: Str, plan: Plan) {
   _ = @ann.send(Server.plans.update(id, Edit.of(@item(id).plan, plan)))

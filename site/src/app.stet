@@ -11,6 +11,8 @@ import ./overview_screen
 import ./people_screen
 import ./reset_screens
 import ./sign_in { SignInForm }
+import ./work_list_screen
+import ./work_screen
 
 // The page's settings, which an ordinary app leaves as they are.
 const config = site.Config {}

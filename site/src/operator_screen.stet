@@ -1,24 +1,36 @@
-// One operator.
+// One operator: how to reach them, and what they have planned.
 import calls
+import icons { Icon }
 import router
 import widgets/dialog
 import ../../src/operators { ListedOperator }
+import ../../src/plans
 import ./contact { ContactLine }
 import ./layout { Heading, Shell }
 import ./operator_forms { EditOperatorDialog }
+import ./work_forms { NewWorkDialog }
+import ./work_table { WorkTable }
 
 view OperatorScreen(id: Text) at "/operators/{id}" in Shell {
   live operator = await Server.operators.one(id)
+  live items = await Server.plans.of_operator(id)
   var is_editing = false
+  var is_adding = false
 
   <Heading title={@operator.details.name} detail="Operator">
-    <RemoveButton operator={@operator}/>
+    if @items.is_empty() { <RemoveButton operator={@operator}/> }
     <button on.click={@is_editing = true}>"Edit contact"</button>
+    <button class="primary" on.click={@is_adding = true}><Icon name={icons.plus}/>"Enter work"</button>
   </Heading>
   <div class="card stack">
     <ContactLine operator={@operator.details}/>
     if not @operator.details.notes.is_blank() { <p class="note">{@operator.details.notes}</p> }
   </div>
+  <section>
+    <h2>"Their work, from today on"</h2>
+    <WorkTable items={@items} shows_operator={false}/>
+  </section>
+  if @is_adding { <NewWorkDialog operator_id={id} on.close={@is_adding = false}/> }
   if @is_editing {
     <EditOperatorDialog listed={@operator} on.close={@is_editing = false}/>
   }

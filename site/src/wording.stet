@@ -1,0 +1,48 @@
+// How plans and what has happened to them are put into words.
+import ../../share/words
+import ../../src/work { Event, Move, Outcome, Plan }
+
+pub fn days(count: Int) -> Text { count.with_noun("day", "days") }
+
+pub fn reach(plan: Plan) -> Text {
+  match (plan.days_earlier, plan.days_later) {
+    (0, 0) => "Fixed"
+    (0, later) => "{days(later)} later"
+    (earlier, 0) => "{days(earlier)} earlier"
+    (earlier, later) if earlier == later => "{days(later)} either way"
+    (earlier, later) => "{days(earlier)} earlier, {later} later"
+  }
+}
+
+pub fn from_to(move: Move) -> Text { "from {words.day(move.from)} to {words.day(move.to)}" }
+
+// What someone did, to follow their name.
+pub fn deed(event: Event) -> Text {
+  match event {
+    :entered => "entered the work"
+    :edited(was, now) => "changed {changes(was, now).join(", ")}"
+    :canceled => "canceled the work"
+    :reinstated => "reinstated the work"
+    :asked(move) => "asked for a move {from_to(move)}"
+    :followed_up => "followed up"
+    :closed(move, outcome) => "{closing(outcome)} {from_to(move)}"
+  }
+}
+
+table closing(outcome: Outcome) -> Str {
+  :agreed => "recorded agreement to move"
+  :refused => "recorded a refusal to move"
+  :cannot_move => "recorded that it can't move at all, in answer to a move"
+  :withdrawn => "withdrew the request to move"
+}
+
+fn changes(was: Plan, now: Plan) -> List<Text> {
+  var parts = List<Text>()
+  if was.title != now.title { parts.push("the name from “{was.title}”") }
+  if was.operator_id != now.operator_id { parts.push("the operator") }
+  if was.area_id != now.area_id { parts.push("the sea area") }
+  if was.day != now.day { parts.push("the day {from_to(Move { from: was.day, to: now.day })}") }
+  if was.points != now.points { parts.push("the points from {was.points} to {now.points}") }
+  if reach(was) != reach(now) { parts.push("how far it could move to “{reach(now)}”") }
+  parts
+}

@@ -1,0 +1,94 @@
+// The dialogs for entering planned work and changing it.
+import editing { Draft }
+import router
+import ../../src/areas
+import ../../src/operators
+import ../../src/plans { WorkItem }
+import ../../src/work { Plan }
+import ./forms { Field, FormButtons, FormDialog }
+
+// An operator's own screen passes their id, so that they're already chosen.
+pub view NewWorkDialog(operator_id: Str = "", on.close) {
+  var draft = Draft<Plan>.blank().preset((edit plan) => plan.operator_id.set(operator_id))
+
+  <FormDialog title="Enter planned work" on.close={on.close()}>
+    <form
+      edits={edit @draft}
+      key="new"
+      on.submit={
+        id = await Server.plans.add(form)
+        router.push("/work/{id}")
+      }
+    >
+      <PlanFields plan={edit @draft}/>
+      <FormButtons submit="Add" on.cancel={on.close()}/>
+    </form>
+  </FormDialog>
+}
+
+pub view EditWorkDialog(item: WorkItem, on.close) {
+  var draft = Draft.of(item.plan)
+
+  <FormDialog title="Edit the plan" on.close={on.close()}>
+    <p class="muted">
+      "This is for corrections, and for changes that the operator has made by themselves. To ask them to move, record a request."
+    </p>
+    <form
+      edits={edit @draft}
+      key={item.id}
+      on.submit={
+        await Server.plans.update(item.id, form)
+        on.close()
+      }
+    >
+      <PlanFields plan={edit @draft}/>
+      <FormButtons submit="Save" on.cancel={on.close()}/>
+    </form>
+  </FormDialog>
+}
+
+view PlanFields(edit plan: Draft<Plan>) {
+  live all_operators = Server.operators.list()
+  live all_areas = Server.areas.list()
+
+  <Field label="What is the work?" placeholder="Piling, turbine A7" value={edit @plan.title} required autofocus/>
+  <div class="pair">
+    if @all_operators is some(listed) and @all_areas is some(listed_areas) {
+      <Choice
+        label="Operator"
+        options={listed.map(it => Option { id: it.id, name: it.details.name })}
+        if_empty="First add them under Operators."
+        id={edit @plan.operator_id}
+      />
+      <Choice
+        label="Sea area"
+        options={listed_areas.map(it => Option { id: it.id, name: it.details.name })}
+        if_empty="A coordinator has to add one first."
+        id={edit @plan.area_id}
+      />
+    }
+  </div>
+  <div class="pair">
+    <Field label="Day" type="date" value={edit @plan.day} required/>
+    <Field label="Noise points" inputmode="numeric" value={edit @plan.points} required/>
+  </div>
+  <div class="pair">
+    <Field label="Days it could move earlier" inputmode="numeric" value={edit @plan.days_earlier} required/>
+    <Field label="Days it could move later" inputmode="numeric" value={edit @plan.days_later} required/>
+  </div>
+}
+
+data Option { key id: Text, name: Text }
+
+view Choice(label: Str, options: List<Option>, if_empty: Str, edit id: Draft<Text>) {
+  <div>
+    <label>
+      {label}
+      <select value={edit @id} required>
+        <option value="">"Choose…"</option>
+        for option in options { <option value={option.id}>{option.name}</option> }
+      </select>
+    </label>
+    if options.is_empty() { <small class="warning">{if_empty}</small> }
+  </div>
+}

@@ -1,0 +1,66 @@
+// One piece of work, and its history.
+import calls
+import locale
+import widgets/dialog
+import ../../share/words
+import ../../src/plans { HistoryLine, WorkItem }
+import ./layout { Heading, Shell }
+import ./wording
+import ./work_forms { EditWorkDialog }
+
+view WorkScreen(id: Text) at "/work/{id}" in Shell {
+  live item = await Server.plans.one(id)
+  live history = await Server.plans.history(id)
+  live plan = @item.plan
+  var is_editing = false
+
+  <Heading title={@plan.title} detail={@item.area}>
+    if @item.request is none {
+      <CancelButton item={@item}/>
+      <button on.click={@is_editing = true}>"Edit plan"</button>
+    }
+  </Heading>
+  if @item.is_canceled { <p class="alert">"This work has been canceled, and doesn't count on any day."</p> }
+  <dl class="stats facts">
+    <div><dt>"Operator"</dt><dd><a href="/operators/{@plan.operator_id}">{@item.operator}</a></dd></div>
+    <div><dt>"Day"</dt><dd>{words.day_with_year(@plan.day)}</dd></div>
+    <div><dt>"Noise"</dt><dd>{words.points(@plan.points)}</dd></div>
+    <div><dt>"Could move"</dt><dd>{wording.reach(@plan)}</dd></div>
+  </dl>
+  <section>
+    <h2>"History"</h2>
+    <ol class="history">
+      for i, line in @history key i { <HistoryRow line={line}/> }
+    </ol>
+  </section>
+  if @is_editing { <EditWorkDialog item={@item} on.close={@is_editing = false}/> }
+}
+
+view CancelButton(item: WorkItem) {
+  live decision = calls.deciding_on(item)
+
+  if item.is_canceled {
+    <button on.click={await Server.plans.set_canceled(@decision.seen, false)}>"Reinstate"</button>
+  } else {
+    <button
+      class="ghost"
+      on.click={
+        question = "Has {item.operator} called off this work?"
+        detail = "It will stop counting on {words.day(item.plan.day)}."
+        if await dialog.confirm(question, detail, accept: "Yes, cancel it", decline: "Keep it") {
+          await Server.plans.set_canceled(@decision.seen, true)
+        }
+      }
+    >
+      "Cancel work"
+    </button>
+  }
+}
+
+view HistoryRow(line: HistoryLine) {
+  <li>
+    <p><strong>{line.name}</strong>" {wording.deed(line.event)}."</p>
+    if not line.note.is_blank() { <blockquote class="note">{line.note}</blockquote> }
+    <small class="muted">{locale.date_time(line.at)}</small>
+  </li>
+}

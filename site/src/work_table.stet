@@ -1,0 +1,48 @@
+// A table of work, to search, filter and sort.
+import fields
+import time { Date }
+import extra/data_table
+import ../../share/words
+import ../../src/plans { WorkItem }
+import ./wording
+
+data Row { id: Text, day: Date, title: Text, operator: Text, area: Text, points: Int, reach: Text, status: Text }
+
+Row is fields.Fields
+
+fn Row.new(item: WorkItem) -> Row {
+  Row {
+    id: item.id,
+    day: item.plan.day,
+    title: item.plan.title,
+    operator: item.operator,
+    area: item.area,
+    points: item.plan.points,
+    reach: wording.reach(item.plan),
+    status: if item.is_canceled { "Canceled" } else if item.request is none { "Planned" } else { "Asked to move" },
+  }
+}
+
+pub view WorkTable(items: List<WorkItem>, shows_operator: Bool = true) {
+  live columns = [
+    data_table.column("title", "Work"),
+    data_table.column("day", "Day"),
+    data_table.column("operator", "Operator", filter: shows_operator, hidden: not shows_operator),
+    data_table.column("area", "Area", filter: true),
+    data_table.column("points", "Points", numeric: true),
+    data_table.column("reach", "Could move", sortable: false),
+    data_table.column("status", "Status", filter: true),
+  ]
+  live table = data_table.table(items.map(it => Row(it)), row => row.id, @columns, default_sort: "day")
+
+  <data_table.DataTable table={@table} label="Work" empty="No work is planned.">
+    view cell(row, field) {
+      match field {
+        "title" => <a href="/work/{row.id}">{row.title}</a>
+        "day" => "{words.day_with_year(row.day)}"
+        "status" => <span class="status" class.warning={row.status == "Asked to move"} class.success={row.status == "Planned"}>{row.status}</span>
+        else => "{@table.cell_text(row, field)}"
+      }
+    }
+  </data_table.DataTable>
+}
