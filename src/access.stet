@@ -55,6 +55,12 @@ pub fn work_since(db: State, _user: User, first: Date) -> List<(Text, Work)> {
   db.work.all_by(it => it.day).from(first).to_list()
 }
 
+// The work that's planned on one day in one area, with its ids. Canceled work is left out.
+pub fn work_on(db: State, _user: User, area_id: Str, day: Date) -> List<(Text, Work)> {
+  found = db.work.all_with_key(it => it.day, day).to_list()
+  found.filter(((_, it)) => it.plan.area_id == area_id and not it.is_canceled)
+}
+
 // Anyone may record an answer, since an operator rings whoever they know. But someone may still be
 // talking to them, so a request is only withdrawn by its asker or a coordinator.
 pub fn may_withdraw(user_id: Str, role: Int, saved: Work) -> Bool {

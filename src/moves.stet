@@ -84,3 +84,26 @@ pub fn days_in_reach(plan: Plan) -> List<Date> {
   last = plan.day.plus_days(plan.days_later) else Date { year: 9999, month: 12, day: 31 }
   first.through(last)
 }
+
+// Each area id and day, from today on, whose load is over the allowance.
+pub fn overloaded_days(db: State, today: Date) -> List<(Text, Date)> {
+  claim every key: (Text, Date) { result.has(key) == is_overloaded(db, key, today) }
+
+  // A day that's in neither table has no load, which is within any allowance.
+  candidates = db.planned.all().keys() + db.held.all().keys().filter(key => not db.planned.has(key))
+  var found = List<(Text, Date)>()
+  for done, (area_id, day) in candidates {
+    invariant every key: (Text, Date) {
+      found.has(key) == (candidates[..done].has(key) and is_overloaded(db, key, today))
+    }
+
+    if today <= day and db.load(area_id, day).is_over() { found.push((area_id, day)) }
+  }
+
+  found
+}
+
+spec fn is_overloaded(db: State, key: (Text, Date), today: Date) -> Bool {
+  (area_id, day) = key
+  today <= day and db.areas.row(area_id) is some(area) and points_on(db, area_id, day) > area.allowance
+}

@@ -3,11 +3,13 @@
 import calls { Edit, Seen }
 import time { Date }
 import server/scenarios { TestClient }
-import ./areas { add_area }
+import ./areas { AreaDetails, add_area }
+import ./days { DayDetail }
 import ./operators { add_operator }
 import ./people { invited }
 import ./plans { WorkItem }
 import ./requests
+import ./state { Allowance }
 import ./texts { Name }
 import ./work { Outcome, Plan, Points, Reach }
 
@@ -65,7 +67,15 @@ pub fn Team.ask(self, id: Str, to: Int) {
   @ann.send(Server.requests.ask(Seen.of(@item(id)), march(to), ""))
 }
 
-// Has Bo record the answer.
+// Has Cora record the outcome.
 pub fn Team.close(self, id: Str, outcome: Outcome) {
-  @bo.send(Server.requests.close(Seen.of(@item(id)), outcome, ""))
+  @cora.send(Server.requests.close(Seen.of(@item(id)), outcome, ""))
+}
+
+pub fn Team.day(self, day: Int) -> DayDetail { @ann.send(Server.days.one(@dogger, march(day))) }
+pub fn Team.total(self, day: Int) -> Int { @day(day).summary.load.total() }
+
+pub fn Team.set_allowance(self, allowance: Allowance) {
+  was = copy @cora.send(Server.areas.list())[0].details
+  _ = @cora.send(Server.areas.update(@dogger, Edit.of(was, AreaDetails { ..was, allowance })))
 }

@@ -1,0 +1,72 @@
+// What the overview and a day's own screen show.
+import time { Date }
+import server/backend { Now, User }
+import ./access
+import ./moves { Obstacle }
+import ./outlook { DaySummary, Suggestion }
+import ./plans { WorkItem }
+import ./state { State }
+import ./work { Work }
+
+// `nearby` has the day itself, between the days on either side of it.
+pub data DayDetail {
+  summary: DaySummary,
+  nearby: List<DaySummary>,
+  work: List<DayWork>,
+  suggestions: List<Suggestion>,
+}
+
+// `full` and `refused` are the days in the work's reach that aren't suggested, for those reasons.
+pub data DayWork { item: WorkItem, full: List<Date>, refused: List<Date> }
+
+const days_on_each_side = 4
+
+export query one(user: User, db: State, now: Now, area_id: Text, day: Date) -> DayDetail {
+  today = time.date(now)
+  nearby = days_from(day, -days_on_each_side, days_on_each_side)
+  DayDetail {
+    summary: outlook.summary(db, user, area_id, day, today),
+    nearby: nearby.map(it => outlook.summary(db, user, area_id, it, today)),
+    work: access.work_on(db, user, area_id, day).map(((id, work)) => DayWork {
+      item: plans.item(db, user, id, work),
+      full: blocked_days(db, work, today, :no_room),
+      refused: blocked_days(db, work, today, :refused),
+    }),
+    suggestions: outlook.suggestions(db, user, area_id, day, today),
+  }
+}
+
+fn blocked_days(db: State, work: Work, today: Date, reason: Obstacle) -> List<Date> {
+  moves.days_in_reach(work.plan)
+    .filter(to => to != work.plan.day and moves.obstacle(db, work, to, today) == reason)
+}
+
+pub data AreaDays { key id: Text, name: Text, allowance: Int, days: List<DaySummary> }
+
+pub data Overview {
+  today: Date,
+  days: List<Date>,
+  areas: List<AreaDays>,
+  unresolved: List<DaySummary>,
+}
+
+// This has two weeks from `start`, or else from today. `unresolved` isn't limited to those.
+export query overview(user: User, db: State, now: Now, start: Date?) -> Overview {
+  today = time.date(now)
+  days = days_from(start else today, 0, 13)
+  areas = access.areas(db, user).map(((id, area)) => AreaDays {
+    id,
+    name: area.name,
+    allowance: area.allowance,
+    days: days.map(day => outlook.summary(db, user, id, day, today)),
+  })
+
+  Overview { today, days, areas, unresolved: outlook.unresolved(db, user, today) }
+}
+
+// The days from `first` to `last` days after `day`, as far as the calendar goes.
+fn days_from(day: Date, first: Int, last: Int) -> List<Date> {
+  var days = List<Date>()
+  for offset in first..=last { days.push(day.plus_days(offset) else continue) }
+  days
+}

@@ -1,0 +1,72 @@
+// Where each day stands, and which move to ask for first.
+import time { Date }
+import server/backend { User }
+import ../share/load { Load }
+import ./access
+import ./moves
+import ./plans { WorkItem }
+import ./state { State }
+
+pub type Standing =
+  | within   // It isn't overloaded.
+  | to_ask   // It needs more than has been asked for, and some move would help.
+  | waiting  // It will be within its allowance if the requests that have been made are agreed.
+  | stuck    // It needs more than has been asked for, and no single move would help.
+  | passed   // It was overloaded, and it's too late to ask.
+
+// `leaving` is the part of the load that has been asked to move to another day.
+pub data DaySummary { area_id: Text, area: Text, day: Date, load: Load, leaving: Int, standing: Standing }
+
+// `left_over` is how far over the old day would still be, if this and its other requests were
+// agreed.
+pub data Suggestion { item: WorkItem, to: Date, old_load: Load, new_load: Load, left_over: Int }
+
+pub fn summary(db: State, user: User, area_id: Str, day: Date, today: Date) -> DaySummary {
+  area = access.area(db, user, area_id).name
+  load = db.load(area_id, day)
+  leaving = leaving_points(db, user, area_id, day)
+  can_ask = load.is_over() and access.work_on(db, user, area_id, day).any(((_, work)) => not moves.helpful_days(db, work, today).is_empty())
+  standing = standing_of(is_over: load.is_over(), has_passed: day < today, is_covered: leaving >= load.excess(), can_ask: can_ask)
+  DaySummary { area_id, area, day, load, leaving, standing }
+}
+
+table standing_of(is_over: Bool, has_passed: Bool, is_covered: Bool, can_ask: Bool) -> Standing {
+  false | _    | _    | _    => :within
+  _     | true | _    | _    => :passed
+  _     | _    | true | _    => :waiting
+  _     | _    | _    | true => :to_ask
+  _     | _    | _    | _    => :stuck
+}
+
+fn leaving_points(db: State, user: User, area_id: Str, day: Date) -> Int {
+  access.work_on(db, user, area_id, day).sum(((_, work)) => if work.request is none { 0 } else { work.plan.points })
+}
+
+// Every move that would help this day, with the best first.
+pub fn suggestions(db: State, user: User, area_id: Str, day: Date, today: Date) -> List<Suggestion> {
+  old_load = db.load(area_id, day)
+  needed = old_load.excess() - leaving_points(db, user, area_id, day)
+  var found = List<Suggestion>()
+  for (id, work) in access.work_on(db, user, area_id, day) {
+    item = plans.item(db, user, id, work)
+    left_over = max(0, needed - work.plan.points)
+    for to in moves.helpful_days(db, work, today) {
+      found.push(Suggestion { item, to, old_load, new_load: db.load(area_id, to), left_over })
+    }
+  }
+
+  found.sorted_by(rank)
+}
+
+// The best move does the most for the day. Among equals it's the shortest, and then the one that
+// takes the least room. A later day comes before an earlier one, since it gives more notice.
+fn rank(suggestion: Suggestion) -> (Int, Int, Int, Bool) {
+  shift = time.days_between(suggestion.item.plan.day, suggestion.to)
+  (suggestion.left_over, shift.abs(), suggestion.item.plan.points, shift < 0)
+}
+
+// Every overloaded day from today on, however far ahead, with the soonest first.
+pub fn unresolved(db: State, user: User, today: Date) -> List<DaySummary> {
+  found = moves.overloaded_days(db, today).map(((area_id, day)) => summary(db, user, area_id, day, today))
+  found.sorted_by(it => (it.day.day_number(), it.area[..]))
+}
