@@ -34,3 +34,18 @@ label.inline { display: flex; align-items: center; gap: 0.5rem; white-space: now
 .history > li { position: relative; display: grid; gap: 0.2rem; margin: 0 0 0 0.3rem; padding: 0 0 1.1rem 1.25rem; border-left: 2px solid var(--border) }
 .history > li:last-child { border-color: transparent }
 .history > li::before { content: ""; position: absolute; left: -6px; top: 0.35rem; width: 10px; height: 10px; border-radius: 50%; background: var(--primary) }
+
+/* Each standing of a day has one color, wherever it's shown. */
+:root { --quiet: light-dark(#6fb1cc, #3f86a3) }
+.tone-within { --tone: var(--quiet); --tone-text: var(--muted-foreground); --tone-soft: var(--selected) }
+.tone-to_ask { --tone: var(--warning-mark); --tone-text: var(--warning); --tone-soft: var(--warning-soft) }
+.tone-waiting { --tone: light-dark(#7c66d9, #9d8cf0); --tone-text: light-dark(#5540b0, #c0b4fa); --tone-soft: light-dark(#f1eefd, #2b2645) }
+.tone-stuck { --tone: var(--destructive-fill); --tone-text: var(--destructive); --tone-soft: var(--destructive-soft) }
+.tone-passed { --tone: var(--input); --tone-text: var(--foreground); --tone-soft: var(--secondary) }
+.toned { background: var(--tone-soft); color: var(--tone-text) }
+.dot { display: inline-block; width: 0.6rem; height: 0.6rem; margin-inline-end: 0.45rem; border-radius: 50%; background: var(--tone) }
+
+.scrolls { overflow-x: auto }
+.fortnight { display: grid; grid-template-columns: minmax(6rem, 9rem) minmax(min-content, 1fr); row-gap: 0.5rem }
+.fortnight > .area { position: sticky; left: 0; z-index: 1; display: grid; align-content: center; padding-inline-end: 0.5rem; background: var(--background); overflow-wrap: anywhere }
+.unresolved a { font-weight: 600 }

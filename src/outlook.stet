@@ -15,7 +15,14 @@ pub type Standing =
   | passed   // It was overloaded, and it's too late to ask.
 
 // `leaving` is the part of the load that has been asked to move to another day.
-pub data DaySummary { area_id: Text, area: Text, day: Date, load: Load, leaving: Int, standing: Standing }
+pub data DaySummary {
+  area_id: Text,
+  area: Text,
+  day: Date,
+  load: Load,
+  leaving: Int,
+  standing: Standing,
+}
 
 // `left_over` is how far over the old day would still be, if this and its other requests were
 // agreed.
@@ -25,8 +32,15 @@ pub fn summary(db: State, user: User, area_id: Str, day: Date, today: Date) -> D
   area = access.area(db, user, area_id).name
   load = db.load(area_id, day)
   leaving = leaving_points(db, user, area_id, day)
-  can_ask = load.is_over() and access.work_on(db, user, area_id, day).any(((_, work)) => not moves.helpful_days(db, work, today).is_empty())
-  standing = standing_of(is_over: load.is_over(), has_passed: day < today, is_covered: leaving >= load.excess(), can_ask: can_ask)
+  can_ask = load.is_over()
+    and access.work_on(db, user, area_id, day)
+      .any(((_, work)) => not moves.helpful_days(db, work, today).is_empty())
+  standing = standing_of(
+    is_over: load.is_over(),
+    has_passed: day < today,
+    is_covered: leaving >= load.excess(),
+    can_ask: can_ask,
+  )
   DaySummary { area_id, area, day, load, leaving, standing }
 }
 
@@ -39,11 +53,18 @@ table standing_of(is_over: Bool, has_passed: Bool, is_covered: Bool, can_ask: Bo
 }
 
 fn leaving_points(db: State, user: User, area_id: Str, day: Date) -> Int {
-  access.work_on(db, user, area_id, day).sum(((_, work)) => if work.request is none { 0 } else { work.plan.points })
+  access.work_on(db, user, area_id, day)
+    .sum(((_, work)) => if work.request is none { 0 } else { work.plan.points })
 }
 
 // Every move that would help this day, with the best first.
-pub fn suggestions(db: State, user: User, area_id: Str, day: Date, today: Date) -> List<Suggestion> {
+pub fn suggestions(
+  db: State,
+  user: User,
+  area_id: Str,
+  day: Date,
+  today: Date,
+) -> List<Suggestion> {
   old_load = db.load(area_id, day)
   needed = old_load.excess() - leaving_points(db, user, area_id, day)
   var found = List<Suggestion>()
@@ -67,6 +88,7 @@ fn rank(suggestion: Suggestion) -> (Int, Int, Int, Bool) {
 
 // Every overloaded day from today on, however far ahead, with the soonest first.
 pub fn unresolved(db: State, user: User, today: Date) -> List<DaySummary> {
-  found = moves.overloaded_days(db, today).map(((area_id, day)) => summary(db, user, area_id, day, today))
+  found =
+    moves.overloaded_days(db, today).map(((area_id, day)) => summary(db, user, area_id, day, today))
   found.sorted_by(it => (it.day.day_number(), it.area[..]))
 }

@@ -1,8 +1,34 @@
-// How plans and what has happened to them are put into words.
+// How days, plans and what has happened to them are put into words.
+import time { Date }
+import ../../share/load { Load }
 import ../../share/words
+import ../../src/outlook { Standing }
 import ../../src/work { Event, Move, Outcome, Plan }
 
 pub fn days(count: Int) -> Text { count.with_noun("day", "days") }
+
+pub fn days_ahead(day: Date, today: Date) -> Text {
+  match time.days_between(today, day) {
+    0 => "Today"
+    1 => "Tomorrow"
+    -1 => "Yesterday"
+    count if count > 0 => "In {days(count)}"
+    count => "{days(-count)} ago"
+  }
+}
+
+pub fn load(day_load: Load) -> Text {
+  used = "{day_load.total()} of {words.points(day_load.allowance)}"
+  if day_load.is_over() { "{used}, {day_load.excess()} over" } else { used }
+}
+
+pub table standing(day_standing: Standing) -> Str {
+  :within => "Within the allowance"
+  :to_ask => "Needs a request"
+  :waiting => "Waiting for answers"
+  :stuck => "No move helps"
+  :passed => "Passed while overloaded"
+}
 
 pub fn reach(plan: Plan) -> Text {
   match (plan.days_earlier, plan.days_later) {
