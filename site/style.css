@@ -19,10 +19,12 @@ main:has(> .sign-in) { padding-top: 12vh }
 form.short { max-width: 28rem }
 
 .form-dialog { width: 34rem }
-.form-dialog > h2 { margin-bottom: 1rem }
+.form-dialog[open] { display: grid; gap: 1rem }
+.form-dialog > * { margin: 0 }
 .pair { display: grid; grid-template-columns: repeat(auto-fit, minmax(11rem, 1fr)); gap: 1rem; align-items: start }
 
 .note { white-space: pre-line; overflow-wrap: anywhere }
+.contact-card { display: grid; gap: 0.35rem; padding: 0.75rem 1rem; border-radius: var(--radius); background: var(--muted) }
 .contact { display: flex; flex-wrap: wrap; gap: 0.25rem 1.25rem }
 .contact > span { display: inline-flex; align-items: center; gap: 0.4rem; overflow-wrap: anywhere }
 .contact svg { flex: none; width: 1em; height: 1em; color: var(--muted-foreground) }
@@ -48,4 +50,18 @@ label.inline { display: flex; align-items: center; gap: 0.5rem; white-space: now
 .scrolls { overflow-x: auto }
 .fortnight { display: grid; grid-template-columns: minmax(6rem, 9rem) minmax(min-content, 1fr); row-gap: 0.5rem }
 .fortnight > .area { position: sticky; left: 0; z-index: 1; display: grid; align-content: center; padding-inline-end: 0.5rem; background: var(--background); overflow-wrap: anywhere }
-.unresolved a { font-weight: 600 }
+.unresolved a, .title { font-weight: 600 }
+
+.verdict { display: flex; flex-wrap: wrap; align-items: center; justify-content: space-between; gap: 1rem; padding: 1rem 1.25rem; border-radius: var(--radius); background: var(--tone-soft) }
+.verdict h2 { color: var(--tone-text); font-size: 1.3rem }
+.verdict.tone-within h2 { color: var(--primary-text) }
+.nearby { --plot-height: 6rem; min-width: min-content }
+.day-work .stack { --gap: 0.4rem }
+.day-work small { display: block; color: var(--muted-foreground) }
+.points { flex: none; white-space: nowrap }
+.moves { --gap: 0.4rem }
+
+.effects { display: grid; grid-template-columns: 1fr 1fr; gap: 0.75rem }
+.effects > div { padding: 0.75rem 1rem; border: 1px solid var(--border); border-radius: var(--radius) }
+.effects dd { margin: 0 }
+.effects dt + dd { font-size: 1.15rem; font-weight: 600 }

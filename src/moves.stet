@@ -105,5 +105,7 @@ pub fn overloaded_days(db: State, today: Date) -> List<(Text, Date)> {
 
 spec fn is_overloaded(db: State, key: (Text, Date), today: Date) -> Bool {
   (area_id, day) = key
-  today <= day and db.areas.row(area_id) is some(area) and points_on(db, area_id, day) > area.allowance
+  today <= day
+    and db.areas.row(area_id) is some(area)
+    and points_on(db, area_id, day) > area.allowance
 }

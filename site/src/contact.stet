@@ -2,6 +2,13 @@
 import icons { Icon }
 import ../../src/operators { OperatorDetails }
 
+pub view ContactCard(operator: OperatorDetails) {
+  <div class="contact-card">
+    <ContactLine operator={operator}/>
+    if not operator.notes.is_blank() { <p class="note muted">{operator.notes}</p> }
+  </div>
+}
+
 pub view ContactLine(operator: OperatorDetails) {
   <p class="contact">
     if not operator.contact.is_blank() { <span><Icon name={icons.user}/>{operator.contact}</span> }

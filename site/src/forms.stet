@@ -23,3 +23,5 @@ pub view FormButtons(submit: Str, on.cancel) {
     <button type="button" on.click={on.cancel()}>"Cancel"</button>
   </footer>
 }
+
+pub view NoteField(...textarea) {<div><label>"Note" <textarea name="note" ...></textarea></label></div>}

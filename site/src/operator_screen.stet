@@ -5,7 +5,7 @@ import router
 import widgets/dialog
 import ../../src/operators { ListedOperator }
 import ../../src/plans
-import ./contact { ContactLine }
+import ./contact { ContactCard }
 import ./layout { Heading, Shell }
 import ./operator_forms { EditOperatorDialog }
 import ./work_forms { NewWorkDialog }
@@ -22,10 +22,7 @@ view OperatorScreen(id: Text) at "/operators/{id}" in Shell {
     <button on.click={@is_editing = true}>"Edit contact"</button>
     <button class="primary" on.click={@is_adding = true}><Icon name={icons.plus}/>"Enter work"</button>
   </Heading>
-  <div class="card stack">
-    <ContactLine operator={@operator.details}/>
-    if not @operator.details.notes.is_blank() { <p class="note">{@operator.details.notes}</p> }
-  </div>
+  <ContactCard operator={@operator.details}/>
   <section>
     <h2>"Their work, from today on"</h2>
     <WorkTable items={@items} shows_operator={false}/>

@@ -2,7 +2,7 @@
 import time { Date }
 import ../../share/load { Load }
 import ../../share/words
-import ../../src/outlook { Standing }
+import ../../src/outlook { Standing, Suggestion }
 import ../../src/work { Event, Move, Outcome, Plan }
 
 pub fn days(count: Int) -> Text { count.with_noun("day", "days") }
@@ -28,6 +28,12 @@ pub table standing(day_standing: Standing) -> Str {
   :waiting => "Waiting for answers"
   :stuck => "No move helps"
   :passed => "Passed while overloaded"
+}
+
+pub fn effect(suggestion: Suggestion) -> Text {
+  left_by_itself = max(0, suggestion.old_load.excess() - suggestion.item.plan.points)
+  subject = if left_by_itself == suggestion.left_over { "That" } else { "With what's been asked, that" }
+  if suggestion.left_over == 0 { "{subject} would settle the day" } else { "{subject} would leave it {suggestion.left_over} over" }
 }
 
 pub fn reach(plan: Plan) -> Text {

@@ -1,0 +1,85 @@
+// Suggestions and requests on a day's screen.
+import test_tabs { BrowserTab, css }
+import server/scenarios { TestClient, becomes_true }
+import ./main { play }
+import ./requests { overload }
+import ./sample { busy_team }
+import ./team { Team, march, new_team }
+
+with scenarios, test_tabs
+
+pub fn open_day(team: Team, person: TestClient, day: Int) -> BrowserTab {
+  person.open_tab("/days/{team.dogger}/{march(day)}")
+}
+
+test "a day shows the best move, every other move, and why some days aren't offered" {
+  play(() => {
+    tab = busy_team().ann.open_tab("/")
+    tab.click("Thu 4 Mar, Dogger Bank")
+    expect tab.is_visible("135 of 100 points, 35 over")
+    expect tab.is_visible(
+      "The best move is Seismic survey, line 12 to Wed 3 Mar. That would settle the day."
+    )
+    expect tab.texts(css(".day-work .points")) == ["65 points", "45 points", "25 points"]
+    expect tab.texts(css(".effect")) == [
+      "That would settle the day. Ask for",
+      "That would settle the day. Ask for",
+      "That would leave it 10 over. Ask for",
+    ]
+    expect tab.texts(css(".moves button")) == [
+      "Wed 3 Mar",
+      "Mon 1 Mar", "Wed 3 Mar", "Sat 6 Mar", "Sun 7 Mar",
+      "Tue 2 Mar", "Wed 3 Mar", "Fri 5 Mar", "Sat 6 Mar",
+    ]
+    expect tab.texts(css(".blocked"))
+      == ["No room on Fri 5 Mar.", "No room on Tue 2 Mar, Fri 5 Mar."]
+    expect tab.texts(css(".day .total")).join(" ") == "0 0 65 0 135 60 0 0 0"
+
+    tab.visit("/")
+    tab.click("Sat 6 Mar, Moray Firth")
+    expect tab.texts(css(".blocked")) == ["No room on Fri 5 Mar.", "They refused Sun 7 Mar."]
+    expect tab.count(css("main button")) == 0
+  })
+}
+
+test "a liaison records a request, which then counts on both days" {
+  play(() => {
+    team = new_team()
+    _ = (overload(team), team.enter("Survey", 6, 15))
+    tab = open_day(team, team.ann, 5)
+    tab.click("Ask Northwind")
+    expect tab.texts(css(".effects dt")) == ["From Fri 5 Mar", "To Sat 6 Mar"]
+    expect tab.is_visible("130 → 70 of 100") and tab.is_visible("15 → 75 of 100")
+    tab.click("Record request")
+    expect tab.texts(css(".day .total")).join(" ") == "0 0 0 0 130 75 0 0 0"
+    expect tab.is_visible("The requests that are waiting will settle this day, if they're agreed.")
+    tab.click("Dogger Bank, Sat 6 Mar: 75 of 100 points")
+    expect tab.is_visible("This day is within its allowance, with room for 25 points.")
+  })
+}
+
+test "of two liaisons who both see the room as free, the second is told that it's taken" {
+  play(() => {
+    team = new_team()
+    _ = (overload(team), team.enter("Dredging", 7, 60), team.enter("Survey", 7, 50, earlier: 1))
+    (ann, bo) = (open_day(team, team.ann, 5), open_day(team, team.bo, 7))
+    ann.click("Ask to move Piling to Sat 6 Mar")
+    bo.click("Ask to move Survey to Sat 6 Mar")
+    ann.click("Record request")
+    expect becomes_true(15s, () => bo.count(css(".moves button")) == 0)
+    bo.click("Record request")
+    expect bo.is_visible("Sat 6 Mar now has room for 40 points, and this work needs 50.")
+    expect team.total(6) == 60
+  })
+}
+
+test "a move that only settles the day along with another request says so" {
+  play(() => {
+    team = new_team()
+    _ = (team.enter("Blasting", 5, 90), team.enter("Second", 5, 15, later: 1))
+    team.ask(team.enter("First", 5, 20, later: 1), 6)
+    tab = open_day(team, team.ann, 5)
+    expect tab.texts(css(".effect"))
+      == ["With what's been asked, that would settle the day. Ask for"]
+  })
+}
