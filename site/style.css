@@ -65,3 +65,17 @@ label.inline { display: flex; align-items: center; gap: 0.5rem; white-space: now
 .effects > div { padding: 0.75rem 1rem; border: 1px solid var(--border); border-radius: var(--radius) }
 .effects dd { margin: 0 }
 .effects dt + dd { font-size: 1.15rem; font-weight: 600 }
+
+/* A request to follow, or a move to ask for. */
+.task { display: flex; flex-wrap: wrap; align-items: flex-start; justify-content: space-between; gap: 0.75rem 1.5rem; padding: 0.9rem 1.1rem; border: 1px solid var(--border); border-inline-start: 4px solid var(--tone); border-radius: var(--radius); background: var(--card); overflow-wrap: anywhere }
+.task > .stack { --gap: 0.4rem; flex: 1 1 20rem; min-width: 0 }
+.task > .row { --gap: 0.25rem }
+.task small { display: block; color: var(--muted-foreground) }
+.move { display: flex; align-items: center; gap: 0.5rem; font-weight: 600 }
+.move svg { width: 1em; height: 1em }
+.concern { font-weight: 600 }
+
+.answers { display: grid; gap: 0.5rem }
+.answers label { display: flex; align-items: flex-start; gap: 0.6rem; padding: 0.6rem 0.8rem; border: 1px solid var(--border); border-radius: var(--radius); cursor: pointer }
+.answers label:has(:checked) { border-color: var(--primary); background: var(--selected) }
+.answers small { display: block }

@@ -61,6 +61,11 @@ pub fn work_on(db: State, _user: User, area_id: Str, day: Date) -> List<(Text, W
   found.filter(((_, it)) => it.plan.area_id == area_id and not it.is_canceled)
 }
 
+// The work that's waiting for an answer, with its ids.
+pub fn waiting_work(db: State, _user: User) -> List<(Text, Work)> {
+  db.work.all_by(it => it.asked_day).to_list()
+}
+
 // Anyone may record an answer, since an operator rings whoever they know. But someone may still be
 // talking to them, so a request is only withdrawn by its asker or a coordinator.
 pub fn may_withdraw(user_id: Str, role: Int, saved: Work) -> Bool {

@@ -8,6 +8,10 @@ import ./plans { WorkItem }
 import ./state { State }
 import ./work { Work }
 
+export query summary(user: User, db: State, now: Now, area_id: Text, day: Date) -> DaySummary {
+  outlook.summary(db, user, area_id, day, time.date(now))
+}
+
 // `nearby` has the day itself, between the days on either side of it.
 pub data DayDetail {
   summary: DaySummary,

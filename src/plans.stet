@@ -6,7 +6,7 @@ import server/backend { Now, Tx, User }
 import ./access
 import ./account
 import ./state { State }
-import ./work { Event, Plan, Request, Work }
+import ./work { Entry, Event, Plan, Request, Work }
 
 // A piece of work as the screens show it. They pass it back to say what a decision was based on.
 pub data WorkItem {
@@ -49,12 +49,12 @@ pub data HistoryLine { name: Text, at: Moment, event: Event, note: Text }
 
 // The oldest line is first.
 export query history(user: User, db: State, id: Text) -> List<HistoryLine> {
-  access.work(db, user, id).history.map(entry => HistoryLine {
-    name: account.name_of(db, entry.stamp.by),
-    at: entry.stamp.at,
-    event: entry.event,
-    note: entry.note,
-  })
+  access.work(db, user, id).history.map(entry => history_line(db, entry))
+}
+
+pub fn history_line(db: State, entry: Entry) -> HistoryLine {
+  name = account.name_of(db, entry.stamp.by)
+  HistoryLine { name, at: entry.stamp.at, event: entry.event, note: entry.note }
 }
 
 export mutation add(user: User, edit db: State, edit tx: Tx, plan: Plan) -> Text {

@@ -103,6 +103,8 @@ test "a liaison enters work from its operator's screen, and finds it in the list
     expect tab.texts(css(".facts dd"))
       == ["Northwind", "Fri 5 Mar 2027", "60 points", "1 day earlier, 3 later"]
 
+    expect tab.is_visible("Dogger Bank on Fri 5 Mar has 60 of 100 points.")
+
     tab.visit("/work")
     expect tab.texts(css("tbody td")) == [
       "Piling",

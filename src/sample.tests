@@ -19,7 +19,8 @@ pub fn busy_team() -> Team {
   (dogger, moray) = (team.dogger, add_area(team.cora, "Moray Firth", 60))
   bight = add_area(team.cora, "Southern Bight", 80)
   tern = add_contact(team, "Tern Cables", "Lars de Wit", "+44 1632 960417", "lars@tern.example")
-  skua = add_contact(team, "Skua Geophysics", "Ingrid Haugen", "+44 1632 960882", "ingrid@skua.example")
+  skua =
+    add_contact(team, "Skua Geophysics", "Ingrid Haugen", "+44 1632 960882", "ingrid@skua.example")
 
   _ = enter(team, "Piling, turbine A6", team.northwind, dogger, 2, 65, 0)
   _ = enter(team, "Piling, turbine A7", team.northwind, dogger, 4, 65, 1)
@@ -45,11 +46,35 @@ pub fn busy_team() -> Team {
 }
 
 fn add_contact(team: Team, name: Name, contact: Line, phone: Line, address: Str) -> Text {
-  details = OperatorDetails { name, contact, phone, email: Email.read(address), notes: "Best reached before 10:00." }
+  details = OperatorDetails {
+    name,
+    contact,
+    phone,
+    email: Email.read(address),
+    notes: "Best reached before 10:00.",
+  }
+
   team.ann.send(Server.operators.add(details))
 }
 
-fn enter(team: Team, title: Name, operator_id: Str, area_id: Str, day: Int, points: Points, reach: Reach) -> Text {
-  plan = Plan { title, operator_id, area_id, day: march(day), points, days_earlier: reach, days_later: reach }
+fn enter(
+  team: Team,
+  title: Name,
+  operator_id: Str,
+  area_id: Str,
+  day: Int,
+  points: Points,
+  reach: Reach,
+) -> Text {
+  plan = Plan {
+    title,
+    operator_id,
+    area_id,
+    day: march(day),
+    points,
+    days_earlier: reach,
+    days_later: reach,
+  }
+
   team.ann.send(Server.plans.add(plan))
 }

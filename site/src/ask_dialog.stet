@@ -41,10 +41,14 @@ pub view AskDialog(suggestion: Suggestion, on.close) {
       }
     >
       <NoteField placeholder="Anything that the rest of the team should know"/>
-      <p class="muted">"Record this before you call, so that nobody else can promise the same room."</p>
+      <p class="muted">
+        "Record this before you call, so that nobody else can promise the same room."
+      </p>
       <FormButtons submit="Record request" on.cancel={on.close()}/>
     </form>
   </FormDialog>
 }
 
-fn load_change(load: Load, points: Int) -> Text { "{load.total()} → {load.total() + points} of {load.allowance}" }
+fn load_change(load: Load, points: Int) -> Text {
+  "{load.total()} → {load.total() + points} of {load.allowance}"
+}

@@ -38,7 +38,10 @@ view DayBar(summary: DaySummary, top: Int, is_current: Bool) {
     data-tip="{@description}. {wording.standing(summary.standing)}."
   >
     <span class="plot">
-      <span class="part staying" style.height="{percent(@load.planned - summary.leaving, top)}%"></span>
+      <span
+        class="part staying"
+        style.height="{percent(@load.planned - summary.leaving, top)}%"
+      ></span>
       <span class="part leaving" style.height="{percent(summary.leaving, top)}%"></span>
       <span class="part held" style.height="{percent(@load.held, top)}%"></span>
       <span class="allowance" style.bottom="{percent(@load.allowance, top)}%"></span>

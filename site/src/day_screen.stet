@@ -3,14 +3,20 @@ import time { Date }
 import ../../share/words
 import ../../src/days
 import ../../src/outlook { DaySummary, Suggestion }
+import ../../src/tracking
 import ./ask_dialog { AskDialog }
 import ./day_bars { DayBars, DayLabels, Legend }
 import ./day_work { WorkRow }
 import ./layout { Heading, Shell }
+import ./request_list { RequestList }
 import ./wording
 
 view DayScreen(area_id: Text, day: Date) at "/days/{area_id}/{day}" in Shell {
   live detail = await Server.days.one(area_id, day)
+  live all_waiting = await Server.tracking.waiting()
+  live requests = @all_waiting.filter(
+    it => it.item.plan.area_id == area_id and (it.move.from == day or it.move.to == day)
+  )
   live summary = @detail.summary
   var asking: Suggestion? = none
 
@@ -33,6 +39,7 @@ view DayScreen(area_id: Text, day: Date) at "/days/{area_id}/{day}" in Shell {
     </div>
     <Legend/>
   </div>
+  <RequestList requests={@requests}/>
   <section>
     <h2>"Planned on this day"</h2>
     if @detail.work.is_empty() { <p class="empty">"No work is planned on this day."</p> }
@@ -42,12 +49,15 @@ view DayScreen(area_id: Text, day: Date) at "/days/{area_id}/{day}" in Shell {
       }
     </ul>
   </section>
-  if @asking is some(suggestion) { <AskDialog suggestion={suggestion} on.close={@asking = none}/> }
+  if @asking is some(suggestion) {
+    <AskDialog suggestion={suggestion} on.close={@asking = none}/>
+  }
 }
 
 fn advice(summary: DaySummary, best: Suggestion?) -> Text {
   match summary.standing {
-    :within => "This day is within its allowance, with room for {words.points(summary.load.room())}."
+    :within =>
+      "This day is within its allowance, with room for {words.points(summary.load.room())}."
     :to_ask => {
       move = best else panic("a day is only to ask if it has a suggestion")
       "The best move is {move.item.plan.title} to {words.day(move.to)}. {wording.effect(move)}."

@@ -17,7 +17,9 @@ pub view WorkRow(work: DayWork, suggestions: List<Suggestion>, on.ask: Suggestio
         <small>"{@item.operator} · {wording.reach(@item.plan)}"</small>
       </div>
       if @item.request is some(request) {
-        <p><span class="badge toned tone-waiting">"Asked to move to {words.day(request.to)}"</span></p>
+        <p>
+          <span class="badge toned tone-waiting">"Asked to move to {words.day(request.to)}"</span>
+        </p>
       }
       if @own.first() is some(any_move) {
         <div class="row moves">

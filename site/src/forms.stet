@@ -24,4 +24,6 @@ pub view FormButtons(submit: Str, on.cancel) {
   </footer>
 }
 
-pub view NoteField(...textarea) {<div><label>"Note" <textarea name="note" ...></textarea></label></div>}
+pub view NoteField(...textarea) {
+  <div><label>"Note" <textarea name="note" ...></textarea></label></div>
+}

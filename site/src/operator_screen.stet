@@ -20,14 +20,18 @@ view OperatorScreen(id: Text) at "/operators/{id}" in Shell {
   <Heading title={@operator.details.name} detail="Operator">
     if @items.is_empty() { <RemoveButton operator={@operator}/> }
     <button on.click={@is_editing = true}>"Edit contact"</button>
-    <button class="primary" on.click={@is_adding = true}><Icon name={icons.plus}/>"Enter work"</button>
+    <button class="primary" on.click={@is_adding = true}>
+      <Icon name={icons.plus}/>"Enter work"
+    </button>
   </Heading>
   <ContactCard operator={@operator.details}/>
   <section>
     <h2>"Their work, from today on"</h2>
     <WorkTable items={@items} shows_operator={false}/>
   </section>
-  if @is_adding { <NewWorkDialog operator_id={id} on.close={@is_adding = false}/> }
+  if @is_adding {
+    <NewWorkDialog operator_id={id} on.close={@is_adding = false}/>
+  }
   if @is_editing {
     <EditOperatorDialog listed={@operator} on.close={@is_editing = false}/>
   }

@@ -43,9 +43,15 @@ view GettingStarted() {
   <div class="card stack">
     <h2>"Three steps to the first quiet day"</h2>
     <ol>
-      <li>"A coordinator adds the "<a href="/areas">"sea areas"</a>", each with its daily allowance."</li>
+      <li>
+        "A coordinator adds the "<a href="/areas">"sea areas"</a>", each with its daily allowance."
+      </li>
       <li>"Liaisons list the "<a href="/operators">"operators"</a>", and who to ask at each."</li>
-      <li>"They enter the "<a href="/work">"planned work"</a>". Any overloaded day then shows up here."</li>
+      <li>
+        "They enter the "
+        <a href="/work">"planned work"</a>
+        ". Any overloaded day then shows up here."
+      </li>
     </ol>
   </div>
 }
@@ -59,10 +65,14 @@ view Fortnight(overview: Overview) {
       <nav class="row" aria-label="Weeks">
         if @first != overview.today { <a class="button ghost" href="/">"Today"</a> }
         if @first.plus_days(-7) is some(earlier) {
-          <a class="button icon" href="/?start={earlier}" aria-label="A week earlier"><Icon name={icons.chevron_left}/></a>
+          <a class="button icon" href="/?start={earlier}" aria-label="A week earlier">
+            <Icon name={icons.chevron_left}/>
+          </a>
         }
         if @first.plus_days(7) is some(later) {
-          <a class="button icon" href="/?start={later}" aria-label="A week later"><Icon name={icons.chevron_right}/></a>
+          <a class="button icon" href="/?start={later}" aria-label="A week later">
+            <Icon name={icons.chevron_right}/>
+          </a>
         }
       </nav>
     </header>
@@ -71,7 +81,9 @@ view Fortnight(overview: Overview) {
         <div class="area"></div>
         <DayLabels days={overview.days} marked={overview.today}/>
         for area in overview.areas {
-          <div class="area"><strong>{area.name}</strong><small class="muted">"{area.allowance} a day"</small></div>
+          <div class="area">
+            <strong>{area.name}</strong><small class="muted">"{area.allowance} a day"</small>
+          </div>
           <DayBars days={area.days}/>
         }
       </div>

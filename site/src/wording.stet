@@ -23,17 +23,26 @@ pub fn load(day_load: Load) -> Text {
 }
 
 pub table standing(day_standing: Standing) -> Str {
-  :within => "Within the allowance"
-  :to_ask => "Needs a request"
+  :within  => "Within the allowance"
+  :to_ask  => "Needs a request"
   :waiting => "Waiting for answers"
-  :stuck => "No move helps"
-  :passed => "Passed while overloaded"
+  :stuck   => "No move helps"
+  :passed  => "Passed while overloaded"
 }
 
 pub fn effect(suggestion: Suggestion) -> Text {
   left_by_itself = max(0, suggestion.old_load.excess() - suggestion.item.plan.points)
-  subject = if left_by_itself == suggestion.left_over { "That" } else { "With what's been asked, that" }
-  if suggestion.left_over == 0 { "{subject} would settle the day" } else { "{subject} would leave it {suggestion.left_over} over" }
+  subject = if left_by_itself == suggestion.left_over {
+    "That"
+  } else {
+    "With what's been asked, that"
+  }
+
+  if suggestion.left_over == 0 {
+    "{subject} would settle the day"
+  } else {
+    "{subject} would leave it {suggestion.left_over} over"
+  }
 }
 
 pub fn reach(plan: Plan) -> Text {
@@ -62,10 +71,10 @@ pub fn deed(event: Event) -> Text {
 }
 
 table closing(outcome: Outcome) -> Str {
-  :agreed => "recorded agreement to move"
-  :refused => "recorded a refusal to move"
+  :agreed      => "recorded agreement to move"
+  :refused     => "recorded a refusal to move"
   :cannot_move => "recorded that it can't move at all, in answer to a move"
-  :withdrawn => "withdrew the request to move"
+  :withdrawn   => "withdrew the request to move"
 }
 
 fn changes(was: Plan, now: Plan) -> List<Text> {
@@ -73,7 +82,10 @@ fn changes(was: Plan, now: Plan) -> List<Text> {
   if was.title != now.title { parts.push("the name from “{was.title}”") }
   if was.operator_id != now.operator_id { parts.push("the operator") }
   if was.area_id != now.area_id { parts.push("the sea area") }
-  if was.day != now.day { parts.push("the day {from_to(Move { from: was.day, to: now.day })}") }
+  if was.day != now.day {
+    parts.push("the day {from_to(Move { from: was.day, to: now.day })}")
+  }
+
   if was.points != now.points { parts.push("the points from {was.points} to {now.points}") }
   if reach(was) != reach(now) { parts.push("how far it could move to “{reach(now)}”") }
   parts

@@ -51,7 +51,13 @@ view PlanFields(edit plan: Draft<Plan>) {
   live all_operators = Server.operators.list()
   live all_areas = Server.areas.list()
 
-  <Field label="What is the work?" placeholder="Piling, turbine A7" value={edit @plan.title} required autofocus/>
+  <Field
+    label="What is the work?"
+    placeholder="Piling, turbine A7"
+    value={edit @plan.title}
+    required
+    autofocus
+  />
   <div class="pair">
     if @all_operators is some(listed) and @all_areas is some(listed_areas) {
       <Choice
@@ -73,8 +79,18 @@ view PlanFields(edit plan: Draft<Plan>) {
     <Field label="Noise points" inputmode="numeric" value={edit @plan.points} required/>
   </div>
   <div class="pair">
-    <Field label="Days it could move earlier" inputmode="numeric" value={edit @plan.days_earlier} required/>
-    <Field label="Days it could move later" inputmode="numeric" value={edit @plan.days_later} required/>
+    <Field
+      label="Days it could move earlier"
+      inputmode="numeric"
+      value={edit @plan.days_earlier}
+      required
+    />
+    <Field
+      label="Days it could move later"
+      inputmode="numeric"
+      value={edit @plan.days_later}
+      required
+    />
   </div>
 }
 

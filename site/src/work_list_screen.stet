@@ -10,9 +10,20 @@ view WorkListScreen(edit since: Date? = none) at "/work" in Shell {
   live items = await Server.plans.list(@since)
   var is_adding = false
 
-  <Heading title="Work" detail={if @since is none { "What operators have planned, from today on." } else { "What operators have planned." }}>
+  <Heading
+    title="Work"
+    detail={
+      if @since is none {
+        "What operators have planned, from today on."
+      } else {
+        "What operators have planned."
+      }
+    }
+  >
     <label class="inline">"Show from" <input type="date" value={edit @since}/></label>
-    <button class="primary" on.click={@is_adding = true}><Icon name={icons.plus}/>"Enter work"</button>
+    <button class="primary" on.click={@is_adding = true}>
+      <Icon name={icons.plus}/>"Enter work"
+    </button>
   </Heading>
   <WorkTable items={@items}/>
   if @is_adding { <NewWorkDialog on.close={@is_adding = false}/> }

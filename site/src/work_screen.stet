@@ -3,15 +3,20 @@ import calls
 import locale
 import widgets/dialog
 import ../../share/words
+import ../../src/days
 import ../../src/plans { HistoryLine, WorkItem }
+import ../../src/tracking
 import ./layout { Heading, Shell }
+import ./request_list { RequestList }
 import ./wording
 import ./work_forms { EditWorkDialog }
 
 view WorkScreen(id: Text) at "/work/{id}" in Shell {
   live item = await Server.plans.one(id)
   live history = await Server.plans.history(id)
+  live all_waiting = await Server.tracking.waiting()
   live plan = @item.plan
+  live day = Server.days.summary(@plan.area_id, @plan.day)
   var is_editing = false
 
   <Heading title={@plan.title} detail={@item.area}>
@@ -20,20 +25,36 @@ view WorkScreen(id: Text) at "/work/{id}" in Shell {
       <button on.click={@is_editing = true}>"Edit plan"</button>
     }
   </Heading>
-  if @item.is_canceled { <p class="alert">"This work has been canceled, and doesn't count on any day."</p> }
+  if @item.is_canceled {
+    <p class="alert">"This work has been canceled, and doesn't count on any day."</p>
+  }
   <dl class="stats facts">
-    <div><dt>"Operator"</dt><dd><a href="/operators/{@plan.operator_id}">{@item.operator}</a></dd></div>
+    <div>
+      <dt>"Operator"</dt><dd><a href="/operators/{@plan.operator_id}">{@item.operator}</a></dd>
+    </div>
     <div><dt>"Day"</dt><dd>{words.day_with_year(@plan.day)}</dd></div>
     <div><dt>"Noise"</dt><dd>{words.points(@plan.points)}</dd></div>
     <div><dt>"Could move"</dt><dd>{wording.reach(@plan)}</dd></div>
   </dl>
+  if @day is some(summary) and not @item.is_canceled {
+    <div class="verdict tone-{summary.standing.name}">
+      <div>
+        <h2>{wording.standing(summary.standing)}</h2>
+        <p>"{summary.area} on {words.day(summary.day)} has {wording.load(summary.load)}."</p>
+      </div>
+      <a class="button" href="/days/{summary.area_id}/{summary.day}">"Open the day"</a>
+    </div>
+  }
+  <RequestList requests={@all_waiting.filter(it => it.item.id == id)}/>
   <section>
     <h2>"History"</h2>
     <ol class="history">
       for i, line in @history key i { <HistoryRow line={line}/> }
     </ol>
   </section>
-  if @is_editing { <EditWorkDialog item={@item} on.close={@is_editing = false}/> }
+  if @is_editing {
+    <EditWorkDialog item={@item} on.close={@is_editing = false}/>
+  }
 }
 
 view CancelButton(item: WorkItem) {

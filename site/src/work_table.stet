@@ -6,7 +6,16 @@ import ../../share/words
 import ../../src/plans { WorkItem }
 import ./wording
 
-data Row { id: Text, day: Date, title: Text, operator: Text, area: Text, points: Int, reach: Text, status: Text }
+data Row {
+  id: Text,
+  day: Date,
+  title: Text,
+  operator: Text,
+  area: Text,
+  points: Int,
+  reach: Text,
+  status: Text,
+}
 
 Row is fields.Fields
 
@@ -19,7 +28,13 @@ fn Row.new(item: WorkItem) -> Row {
     area: item.area,
     points: item.plan.points,
     reach: wording.reach(item.plan),
-    status: if item.is_canceled { "Canceled" } else if item.request is none { "Planned" } else { "Asked to move" },
+    status: if item.is_canceled {
+      "Canceled"
+    } else if item.request is none {
+      "Planned"
+    } else {
+      "Asked to move"
+    },
   }
 }
 
@@ -33,14 +48,21 @@ pub view WorkTable(items: List<WorkItem>, shows_operator: Bool = true) {
     data_table.column("reach", "Could move", sortable: false),
     data_table.column("status", "Status", filter: true),
   ]
-  live table = data_table.table(items.map(it => Row(it)), row => row.id, @columns, default_sort: "day")
+  live table =
+    data_table.table(items.map(it => Row(it)), row => row.id, @columns, default_sort: "day")
 
   <data_table.DataTable table={@table} label="Work" empty="No work is planned.">
     view cell(row, field) {
       match field {
         "title" => <a href="/work/{row.id}">{row.title}</a>
         "day" => "{words.day_with_year(row.day)}"
-        "status" => <span class="status" class.warning={row.status == "Asked to move"} class.success={row.status == "Planned"}>{row.status}</span>
+        "status" => <span
+          class="status"
+          class.warning={row.status == "Asked to move"}
+          class.success={row.status == "Planned"}
+        >
+          {row.status}
+        </span>
         else => "{@table.cell_text(row, field)}"
       }
     }

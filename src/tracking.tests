@@ -1,0 +1,120 @@
+import calls { Seen }
+import test_tabs { css }
+import server/scenarios { wait }
+import ./main { play }
+import ./moves { open_day }
+import ./requests { overload }
+import ./team { Team, new_team }
+
+with scenarios
+
+fn first_concern(team: Team) -> Concern? { team.ann.send(Server.tracking.waiting())[0].concern }
+
+test "a request needs chasing after two days of silence, or one if its day is near" {
+  play(() => {
+    team = new_team()
+    piling = overload(team)
+    team.ask(piling, 6)
+    var concerns = List<Concern?>()
+    for day in 1..=6 {
+      concerns.push(first_concern(team))
+      if day == 3 {
+        team.bo.send(Server.requests.follow_up(Seen.of(team.item(piling)), ""))
+      }
+
+      wait(24h)
+    }
+
+    expect concerns == [none, none, :time_to_chase, :time_to_chase, :time_to_chase, :day_has_passed]
+  })
+}
+
+test "a request is flagged if its new day fills up, or its old day no longer needs it" {
+  play(() => {
+    team = new_team()
+    team.ask(overload(team), 6)
+    _ = team.enter("Survey", 6, 40)
+    expect first_concern(team) is none
+    _ = team.enter("One more", 6, 1)
+    expect first_concern(team) == :new_day_overloaded
+    team.set_allowance(130)
+    expect first_concern(team) == :not_needed
+  })
+}
+
+// ## Through the page
+
+test "another liaison follows up on a request and records the answer" with test_tabs {
+  play(() => {
+    team = new_team()
+    piling = overload(team)
+    team.ask(piling, 6)
+    tab = open_day(team, team.bo, each(5, 6))
+    expect not tab.is_visible("Withdraw the request for Piling")
+    tab.click("Follow up on Piling")
+    tab.type("Note", "Left a message.")
+    tab.click("Save follow-up")
+    expect tab.has_text(css(".latest"), "Asked by ann, and followed up by bo")
+    expect tab.has_text(css(".latest"), "“Left a message.”")
+
+    tab.click("Record the answer for Piling")
+    tab.click("Save answer")
+    expect team.item(piling).request is not none
+    tab.click("They agreed")
+    tab.click("Save answer")
+    expect tab.count(css(".request")) == 0 and (team.total(5), team.total(6)) == (70, 60)
+
+    tab.visit("/work/{piling}")
+    expect tab.texts(css(".history p")) == [
+      "ann entered the work.",
+      "ann asked for a move from Fri 5 Mar to Sat 6 Mar.",
+      "bo followed up.",
+      "bo recorded agreement to move from Fri 5 Mar to Sat 6 Mar.",
+    ]
+  })
+}
+
+test "a refusal takes that day out of the suggestions, or every day" with test_tabs {
+  play(() => {
+    team = new_team()
+    team.ask(overload(team), 6)
+    tab = open_day(team, team.ann, 5)
+    (answer, days_left) = each(
+      ("They refused this day", "Wed 3 Mar, Thu 4 Mar, Sun 7 Mar"),
+      ("They can't move it at all", ""),
+    )
+    tab.click("Record the answer for Piling")
+    tab.click(answer)
+    tab.click("Save answer")
+    expect tab.texts(css(".moves button")).join(", ") == days_left
+  })
+}
+
+test "a liaison withdraws a request from the work's screen, and can then edit it" with test_tabs {
+  play(() => {
+    team = new_team()
+    piling = overload(team)
+    team.ask(piling, 6)
+    tab = team.ann.open_tab("/work/{piling}")
+    expect not tab.is_visible("Edit plan") and not tab.is_visible("Cancel work")
+    tab.click("Withdraw the request for Piling")
+    tab.click("Withdraw request")
+    expect tab.is_visible("Edit plan") and (team.total(5), team.total(6)) == (130, 0)
+  })
+}
+
+test "the second of two answers is turned away, and the first stands" with test_tabs {
+  play(() => {
+    team = new_team()
+    piling = overload(team)
+    team.ask(piling, 6)
+    tab = open_day(team, team.bo, 5)
+    tab.click("Record the answer for Piling")
+    tab.click("They agreed")
+    team.close(piling, :refused)
+    wait(15s)
+    tab.click("Save answer")
+    expect tab.is_visible("This request has already been answered or withdrawn.")
+    expect (team.total(5), team.total(6)) == (130, 0)
+  })
+}
