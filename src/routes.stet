@@ -4,6 +4,7 @@ import server/http
 import ./account
 import ./account_mail
 import ./areas
+import ./call_list
 import ./days
 import ./operators
 import ./people
@@ -24,6 +25,7 @@ pub fn config() -> http.Config {
 pub fn add(edit router: backend.Router) {
   account.add_routes(edit router)
   areas.add_routes(edit router)
+  call_list.add_routes(edit router)
   days.add_routes(edit router)
   operators.add_routes(edit router)
   people.add_routes(edit router)

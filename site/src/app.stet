@@ -5,6 +5,7 @@ import site
 import ./layout { Porch }
 import ./account_screen
 import ./areas_screen
+import ./call_list_screen
 import ./day_screen
 import ./operator_screen
 import ./operators_screen

@@ -36,6 +36,7 @@ pub view Shell(children: view()) in Layout {
       <a class="brand" href="/"><Icon name={icons.waves}/>"Quiet Day"</a>
       <nav>
         <NavLink to="/" section=""><Icon name={icons.calendar_range}/>"Overview"</NavLink>
+        <NavLink to="/call-list" section="call-list"><Icon name={icons.phone}/>"Call list"</NavLink>
         <NavLink to="/work" section="work"><Icon name={icons.audio_lines}/>"Work"</NavLink>
         <NavLink to="/operators" section="operators">
           <Icon name={icons.contact}/>"Operators"

@@ -8,13 +8,13 @@ import ./contact { ContactLine }
 import ./request_dialogs { RequestDialog, Step }
 
 // The dialog is here and not in a card, so that it stays open if someone else answers first.
-pub view RequestList(requests: List<WaitingRequest>, shows_contact: Bool = true) {
+pub view RequestList(requests: List<WaitingRequest>) {
   var open: (Step, WaitingRequest)? = none
 
   for request in requests key request.item.id {
     <RequestCard
       request={request}
-      shows_contact={shows_contact}
+      shows_contact={true}
       on.step={@open = (value, request)}
     />
   }
@@ -23,7 +23,7 @@ pub view RequestList(requests: List<WaitingRequest>, shows_contact: Bool = true)
   }
 }
 
-view RequestCard(request: WaitingRequest, shows_contact: Bool, on.step: Step) {
+pub view RequestCard(request: WaitingRequest, shows_contact: Bool, on.step: Step) {
   live item = request.item
   live title = @item.plan.title
 

@@ -1,0 +1,49 @@
+import test_tabs { css }
+import server/scenarios { wait }
+import ./main { play }
+import ./sample { busy_team }
+import ./team { new_team }
+
+with scenarios, test_tabs
+
+test "the call list has one move for each day that needs one, under whom to ask" {
+  play(() => {
+    tab = busy_team().bo.open_tab("/call-list")
+    expect tab.texts(css(".call h2")) == ["Skua Geophysics", "Northwind"]
+    expect tab.texts(css(".call .contact span"))[..2] == ["Ingrid Haugen", "+44 1632 960882"]
+    expect tab.texts(css(".task .title"))
+      == ["Seismic survey, line 12", "Seismic survey, line 13", "Substation pin piles"]
+    expect tab.texts(css(".suggestion .move a"))
+      == ["Thu 4 Mar", "Wed 3 Mar", "Thu 11 Mar", "Fri 12 Mar"]
+    expect tab.texts(css(".effect")) == [
+      "Thu 4 Mar is 35 over. That would settle the day.",
+      "Thu 11 Mar is 15 over. That would settle the day.",
+    ]
+    expect tab.has_text(css(".alert"), "No single move would help 1 overloaded day.")
+  })
+}
+
+test "an operator who refuses gives way to the next best, and a silent one is flagged" {
+  play(() => {
+    team = busy_team()
+    tab = team.bo.open_tab("/call-list")
+    tab.click("Ask to move Seismic survey, line 12")
+    tab.click("Record request")
+    expect tab.texts(css(".call h2")) == ["Skua Geophysics", "Northwind"]
+    tab.click("Record the answer for Seismic survey, line 12")
+    tab.click("They can't move it at all")
+    tab.click("Save answer")
+    expect tab.texts(css(".task .title"))
+      == ["Piling, turbine A7", "Substation pin piles", "Seismic survey, line 13"]
+
+    wait(48h)
+    tab.reload()
+    expect tab.texts(css(".concern")) == ["There's been no answer. It's time to follow up."]
+  })
+}
+
+test "with nothing overloaded, there's nobody to call" {
+  play(() => {
+    expect new_team().ann.open_tab("/call-list").is_visible("There's nobody to call right now.")
+  })
+}
