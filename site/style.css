@@ -38,10 +38,10 @@ label.inline { display: flex; align-items: center; gap: 0.5rem; white-space: now
 .history > li::before { content: ""; position: absolute; left: -6px; top: 0.35rem; width: 10px; height: 10px; border-radius: 50%; background: var(--primary) }
 
 /* Each standing of a day has one color, wherever it's shown. */
-:root { --quiet: light-dark(#6fb1cc, #3f86a3) }
+:root { --quiet: light-dark(#6fb1cc, #3f86a3); --waiting-text: light-dark(#5540b0, #c0b4fa); --waiting-soft: light-dark(#f1eefd, #2b2645) }
 .tone-within { --tone: var(--quiet); --tone-text: var(--muted-foreground); --tone-soft: var(--selected) }
 .tone-to_ask { --tone: var(--warning-mark); --tone-text: var(--warning); --tone-soft: var(--warning-soft) }
-.tone-waiting { --tone: light-dark(#7c66d9, #9d8cf0); --tone-text: light-dark(#5540b0, #c0b4fa); --tone-soft: light-dark(#f1eefd, #2b2645) }
+.tone-waiting { --tone: light-dark(#7c66d9, #9d8cf0); --tone-text: var(--waiting-text); --tone-soft: var(--waiting-soft) }
 .tone-stuck { --tone: var(--destructive-fill); --tone-text: var(--destructive); --tone-soft: var(--destructive-soft) }
 .tone-passed { --tone: var(--input); --tone-text: var(--foreground); --tone-soft: var(--secondary) }
 .toned { background: var(--tone-soft); color: var(--tone-text) }
@@ -79,3 +79,8 @@ label.inline { display: flex; align-items: center; gap: 0.5rem; white-space: now
 .answers label { display: flex; align-items: flex-start; gap: 0.6rem; padding: 0.6rem 0.8rem; border: 1px solid var(--border); border-radius: var(--radius); cursor: pointer }
 .answers label:has(:checked) { border-color: var(--primary); background: var(--selected) }
 .answers small { display: block }
+
+.noted { display: grid; justify-items: start; max-width: 22rem; white-space: normal; overflow-wrap: anywhere }
+[data-answer=Waiting] { background: var(--waiting-soft); color: var(--waiting-text) }
+[data-answer=Agreed] { background: var(--success-soft); color: var(--success) }
+[data-answer=Refused], [data-answer="Can't move"] { background: var(--destructive-soft); color: var(--destructive) }

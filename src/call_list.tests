@@ -36,9 +36,10 @@ test "an operator who refuses gives way to the next best, and a silent one is fl
     expect tab.texts(css(".task .title"))
       == ["Piling, turbine A7", "Substation pin piles", "Seismic survey, line 13"]
 
+    tab.close()
     wait(48h)
-    tab.reload()
-    expect tab.texts(css(".concern")) == ["There's been no answer. It's time to follow up."]
+    later = team.bo.open_tab("/call-list")
+    expect later.texts(css(".concern")) == ["There's been no answer. It's time to follow up."]
   })
 }
 

@@ -9,6 +9,7 @@ import ./days
 import ./operators
 import ./people
 import ./plans
+import ./request_log
 import ./requests
 import ./reset
 import ./state { database }
@@ -30,6 +31,7 @@ pub fn add(edit router: backend.Router) {
   operators.add_routes(edit router)
   people.add_routes(edit router)
   plans.add_routes(edit router)
+  request_log.add_routes(edit router)
   requests.add_routes(edit router)
   reset.add_routes(edit router)
   tracking.add_routes(edit router)

@@ -1,4 +1,4 @@
-// The requests that are waiting for an answer, and those that have had one.
+// The requests that are waiting for an answer.
 import time { Date }
 import server/backend { Now, User }
 import ./access

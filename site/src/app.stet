@@ -11,6 +11,7 @@ import ./operator_screen
 import ./operators_screen
 import ./overview_screen
 import ./people_screen
+import ./requests_screen
 import ./reset_screens
 import ./sign_in { SignInForm }
 import ./work_list_screen

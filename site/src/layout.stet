@@ -37,6 +37,7 @@ pub view Shell(children: view()) in Layout {
       <nav>
         <NavLink to="/" section=""><Icon name={icons.calendar_range}/>"Overview"</NavLink>
         <NavLink to="/call-list" section="call-list"><Icon name={icons.phone}/>"Call list"</NavLink>
+        <NavLink to="/requests" section="requests"><Icon name={icons.messages_square}/>"Requests"</NavLink>
         <NavLink to="/work" section="work"><Icon name={icons.audio_lines}/>"Work"</NavLink>
         <NavLink to="/operators" section="operators">
           <Icon name={icons.contact}/>"Operators"

@@ -1,0 +1,68 @@
+// The log of requests, to look up what an operator was asked and what they said.
+import fields
+import time { Date }
+import extra/data_table
+import ../../share/words
+import ../../src/request_log { LoggedRequest }
+import ../../src/work { Outcome }
+import ./layout { Heading, Shell }
+
+data Row { id: Text, work_id: Text, title: Text, note: Text, operator: Text, area: Text, from: Date, to: Date, asker: Text, asked_at: Moment, answer: Text }
+
+Row is fields.Fields
+
+fn Row.new(request: LoggedRequest) -> Row {
+  item = request.item
+  Row {
+    id: "{item.id} {request.asked_at}",
+    work_id: item.id,
+    title: item.plan.title,
+    note: request.note,
+    operator: item.operator,
+    area: item.area,
+    from: request.move.from,
+    to: request.move.to,
+    asker: request.asker,
+    asked_at: request.asked_at,
+    answer: answer(request.outcome),
+  }
+}
+
+table answer(outcome: Outcome?) -> Str {
+  none => "Waiting"
+  some(:agreed) => "Agreed"
+  some(:refused) => "Refused"
+  some(:cannot_move) => "Can't move"
+  some(:withdrawn) => "Withdrawn"
+}
+
+view RequestsScreen() at "/requests" in Shell {
+  live log = await Server.request_log.list()
+  live columns = [
+    data_table.column("title", "Work", also_shows: ["note"]),
+    data_table.column("operator", "Operator", filter: true),
+    data_table.column("area", "Area", filter: true),
+    data_table.column("from", "Move", also_shows: ["to"]),
+    data_table.column("asked_at", "Asked", also_shows: ["asker"]),
+    data_table.column("answer", "Answer", filter: true),
+  ]
+  live table = data_table.table(@log.map(it => Row(it)), row => row.id, @columns)
+
+  <Heading title="Requests" detail="What was asked and what was said, for work from 90 days ago on."/>
+  <data_table.DataTable table={@table} label="Requests" empty="No requests have been recorded.">
+    view cell(row, field) {
+      match field {
+        "title" => {
+          <div class="noted">
+            <a href="/work/{row.work_id}">{row.title}</a>
+            if not row.note.is_blank() { <small class="muted">{row.note}</small> }
+          </div>
+        }
+        "from" => "{words.day(row.from)} → {words.day(row.to)}"
+        "asked_at" => "{words.day(time.date(row.asked_at))}, by {row.asker}"
+        "answer" => <span class="badge" data-answer={row.answer}>{row.answer}</span>
+        else => "{@table.cell_text(row, field)}"
+      }
+    }
+  </data_table.DataTable>
+}

@@ -1,0 +1,45 @@
+import calls { Seen }
+import test_tabs { css }
+import server/scenarios { wait }
+import ./account { signed_in }
+import ./main { play }
+import ./requests { overload }
+import ./team { new_team }
+
+with scenarios
+
+test "the log has each request with its own answer, newest first" with test_tabs {
+  play(() => {
+    team = new_team()
+    expect team.bo.open_tab("/requests").is_visible("No requests have been recorded.")
+    piling = overload(team)
+    team.ask(piling, 6)
+    team.bo.send(Server.requests.close(Seen.of(team.item(piling)), :refused, "No vessel."))
+    wait(24h)
+    team.ask(piling, 7)
+    team.close(piling, :agreed)
+    _ = team.enter("Survey", 7, 50)
+    team.ask(piling, 4)
+
+    tab = team.bo.open_tab("/requests")
+    expect tab.texts(css("tbody .badge")) == ["Waiting", "Agreed", "Refused"]
+    expect tab.texts(css("tbody td:nth-child(4)"))
+      == ["Sun 7 Mar → Thu 4 Mar", "Fri 5 Mar → Sun 7 Mar", "Fri 5 Mar → Sat 6 Mar"]
+    expect tab.texts(css("tbody td:nth-child(5)"))
+      == ["Tue 2 Mar, by ann", "Tue 2 Mar, by ann", "Mon 1 Mar, by ann"]
+    expect tab.texts(css("tbody small")) == ["No vessel."]
+  })
+}
+
+test "an old request leaves the log, unless it's still waiting" {
+  play(() => {
+    team = new_team()
+    (piling, survey) = (overload(team), team.enter("Survey", 5, 10, later: 1))
+    team.ask(piling, 6)
+    team.ask(survey, 6)
+    team.close(piling, :refused)
+    wait(24h * 95)
+    log = signed_in("ann").send(Server.request_log.list())
+    expect log.map(it => Text(it.item.plan.title)) == ["Survey"]
+  })
+}
