@@ -15,7 +15,8 @@ fieldset[name=code] { display: contents }
 .me > a { display: flex; align-items: center; gap: 0.5rem; min-width: 0; color: inherit; text-decoration: none }
 .me > a > .wide-only { overflow: hidden; text-overflow: ellipsis; white-space: nowrap }
 .sign-in > svg { width: 2.5rem; height: 2.5rem; color: var(--primary-text) }
-main:has(> .sign-in) { padding-top: 12vh }
+main:has(> .sign-in) { padding-top: 14vh }
+body:has(main > .sign-in) { min-height: 100dvh; background: linear-gradient(var(--background) 20%, var(--selected)) }
 form.short { max-width: 28rem }
 
 .form-dialog { width: 34rem }
@@ -23,6 +24,7 @@ form.short { max-width: 28rem }
 .form-dialog > * { margin: 0 }
 .pair { display: grid; grid-template-columns: repeat(auto-fit, minmax(11rem, 1fr)); gap: 1rem; align-items: start }
 
+:is(.contact-card, .verdict, .task, .history) :is(p, h2, blockquote) { margin: 0 }
 .note { white-space: pre-line; overflow-wrap: anywhere }
 .contact-card { display: grid; gap: 0.35rem; padding: 0.75rem 1rem; border-radius: var(--radius); background: var(--muted) }
 .contact { display: flex; flex-wrap: wrap; gap: 0.25rem 1.25rem }
@@ -30,10 +32,12 @@ form.short { max-width: 28rem }
 .contact svg { flex: none; width: 1em; height: 1em; color: var(--muted-foreground) }
 
 label.inline { display: flex; align-items: center; gap: 0.5rem; white-space: nowrap }
+.facts { margin-bottom: 0.75rem }
 .facts dd { font-size: 1.1rem }
 
 .history { list-style: none; padding: 0 }
 .history > li { position: relative; display: grid; gap: 0.2rem; margin: 0 0 0 0.3rem; padding: 0 0 1.1rem 1.25rem; border-left: 2px solid var(--border) }
+.history blockquote { padding: 0; border: 0; color: inherit; font-style: italic }
 .history > li:last-child { border-color: transparent }
 .history > li::before { content: ""; position: absolute; left: -6px; top: 0.35rem; width: 10px; height: 10px; border-radius: 50%; background: var(--primary) }
 
@@ -53,12 +57,16 @@ label.inline { display: flex; align-items: center; gap: 0.5rem; white-space: now
 .unresolved a, .title { font-weight: 600 }
 
 .verdict { display: flex; flex-wrap: wrap; align-items: center; justify-content: space-between; gap: 1rem; padding: 1rem 1.25rem; border-radius: var(--radius); background: var(--tone-soft) }
+.verdict > div { display: grid; gap: 0.25rem }
+.verdict .button { background: var(--card) }
 .verdict h2 { color: var(--tone-text); font-size: 1.3rem }
 .verdict.tone-within h2 { color: var(--primary-text) }
 .nearby { --plot-height: 6rem; min-width: min-content }
 .day-work .stack { --gap: 0.4rem }
 .day-work small { display: block; color: var(--muted-foreground) }
 .points { flex: none; white-space: nowrap }
+.moves button { color: var(--primary-text); background: var(--selected); font-weight: 600 }
+.moves button:hover { background: var(--accent) }
 .moves { --gap: 0.4rem }
 
 .effects { display: grid; grid-template-columns: 1fr 1fr; gap: 0.75rem }
@@ -68,10 +76,12 @@ label.inline { display: flex; align-items: center; gap: 0.5rem; white-space: now
 
 /* A request to follow, or a move to ask for. */
 .task { display: flex; flex-wrap: wrap; align-items: flex-start; justify-content: space-between; gap: 0.75rem 1.5rem; padding: 0.9rem 1.1rem; border: 1px solid var(--border); border-inline-start: 4px solid var(--tone); border-radius: var(--radius); background: var(--card); overflow-wrap: anywhere }
-.task > .stack { --gap: 0.4rem; flex: 1 1 20rem; min-width: 0 }
-.task > .row { --gap: 0.25rem }
+.task > .stack { --gap: 0.4rem; margin: 0; flex: 1 1 20rem; min-width: 0 }
+.task > .row { --gap: 0.25rem; margin: 0 }
+.task .badge { margin-inline-start: 0.6rem }
 .task small { display: block; color: var(--muted-foreground) }
 .move { display: flex; align-items: center; gap: 0.5rem; font-weight: 600 }
+.move a { color: inherit }
 .move svg { width: 1em; height: 1em }
 .concern { font-weight: 600 }
 
@@ -81,6 +91,7 @@ label.inline { display: flex; align-items: center; gap: 0.5rem; white-space: now
 .answers small { display: block }
 
 .noted { display: grid; justify-items: start; max-width: 22rem; white-space: normal; overflow-wrap: anywhere }
-[data-answer=Waiting] { background: var(--waiting-soft); color: var(--waiting-text) }
-[data-answer=Agreed] { background: var(--success-soft); color: var(--success) }
-[data-answer=Refused], [data-answer="Can't move"] { background: var(--destructive-soft); color: var(--destructive) }
+[data-status=Waiting], [data-status="Asked to move"] { background: var(--waiting-soft); color: var(--waiting-text) }
+[data-status=Canceled] { background: none; color: var(--muted-foreground) }
+[data-status=Agreed] { background: var(--success-soft); color: var(--success) }
+[data-status=Refused], [data-status="Can't move"] { background: var(--destructive-soft); color: var(--destructive) }

@@ -16,8 +16,8 @@ test "the call list has one move for each day that needs one, under whom to ask"
     expect tab.texts(css(".suggestion .move a"))
       == ["Thu 4 Mar", "Wed 3 Mar", "Thu 11 Mar", "Fri 12 Mar"]
     expect tab.texts(css(".effect")) == [
-      "Thu 4 Mar is 35 over. That would settle the day.",
-      "Thu 11 Mar is 15 over. That would settle the day.",
+      "Thu 4 Mar is 35 over. Moving it would settle the day.",
+      "Thu 11 Mar is 15 over. Moving it would settle the day.",
     ]
     expect tab.has_text(css(".alert"), "No single move would help 1 overloaded day.")
   })

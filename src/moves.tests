@@ -18,13 +18,13 @@ test "a day shows the best move, every other move, and why some days aren't offe
     tab.click("Thu 4 Mar, Dogger Bank")
     expect tab.is_visible("135 of 100 points, 35 over")
     expect tab.is_visible(
-      "The best move is Seismic survey, line 12 to Wed 3 Mar. That would settle the day."
+      "Try “Seismic survey, line 12” on Wed 3 Mar first. Moving it would settle the day."
     )
     expect tab.texts(css(".day-work .points")) == ["65 points", "45 points", "25 points"]
     expect tab.texts(css(".effect")) == [
-      "That would settle the day. Ask for",
-      "That would settle the day. Ask for",
-      "That would leave it 10 over. Ask for",
+      "Moving it would settle the day. Ask for",
+      "Moving it would settle the day. Ask for",
+      "Moving it would leave the day 10 over. Ask for",
     ]
     expect tab.texts(css(".moves button")) == [
       "Wed 3 Mar",
@@ -80,6 +80,6 @@ test "a move that only settles the day along with another request says so" {
     team.ask(team.enter("First", 5, 20, later: 1), 6)
     tab = open_day(team, team.ann, 5)
     expect tab.texts(css(".effect"))
-      == ["With what's been asked, that would settle the day. Ask for"]
+      == ["With what's been asked, moving it would settle the day. Ask for"]
   })
 }

@@ -145,5 +145,6 @@ test "the history says who edited, canceled and reinstated work" with test_tabs 
       "bo canceled the work.",
       "bo reinstated the work.",
     ]
+    expect tab.texts(css(".history small"))[0] == "Mon 1 Mar 2027, 09:00 UTC"
   })
 }

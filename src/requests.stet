@@ -10,6 +10,10 @@ import ./state { State }
 import ./texts { Note }
 import ./work { Outcome, Work }
 
+// A dialog keeps showing what it opened with, so pressing again wouldn't help.
+const has_changed =
+  "Someone has changed this work since you opened it. Press Cancel, and look again."
+
 // This checks and saves in one transaction, so of two liaisons who want the same room, the second
 // finds it taken.
 export mutation ask(
@@ -26,7 +30,7 @@ export mutation ask(
     fail calls.invalid(explain(db, saved, to, obstacle))
   }
 
-  seen.check_unchanged(plans.item(db, user, id, saved))
+  seen.check_unchanged(plans.item(db, user, id, saved), has_changed)
   saved.ask(to, access.stamp(tx), note)
   db.save_work(id, saved)
 }
@@ -88,6 +92,6 @@ fn waiting_work(db: State, user: User, seen: Seen<WorkItem>) -> Work {
     fail calls.invalid("This request has already been answered or withdrawn.")
   }
 
-  seen.check_unchanged(plans.item(db, user, seen.value.id, saved))
+  seen.check_unchanged(plans.item(db, user, seen.value.id, saved), has_changed)
   saved
 }

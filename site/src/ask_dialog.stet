@@ -1,5 +1,5 @@
 // Recording a request.
-import calls { Seen }
+import calls
 import widgets/toasts
 import ../../share/load { Load }
 import ../../share/words
@@ -13,6 +13,7 @@ import ./forms { FormButtons, FormDialog, NoteField }
 // the dialog then stays as it was, and the server says what has happened.
 pub view AskDialog(suggestion: Suggestion, on.close) {
   live item = suggestion.item
+  live decision = calls.deciding_on(@item)
   live operator = Server.operators.one(@item.plan.operator_id)
   live old_day = words.day(@item.plan.day)
   live new_day = words.day(suggestion.to)
@@ -35,7 +36,7 @@ pub view AskDialog(suggestion: Suggestion, on.close) {
     <form
       key={(@item.id, suggestion.to)}
       on.submit={
-        await Server.requests.ask(Seen.of(@item), suggestion.to, form)
+        await Server.requests.ask(@decision.seen, suggestion.to, form)
         toasts.show("The room on {@new_day} is held. Now ask {@item.operator}.", kind: :success)
         on.close()
       }

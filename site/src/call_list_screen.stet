@@ -16,9 +16,12 @@ view CallListScreen() at "/call-list" in Shell {
   var asking: Suggestion? = none
   var open: (Step, WaitingRequest)? = none
 
-  <Heading title="Call list" detail="The best move for each overloaded day, and the requests that are waiting, soonest first."/>
+  <Heading
+    title="Call list"
+    detail="The best move for each overloaded day, and the requests that are waiting, soonest first."
+  />
   if @list.stuck_days > 0 {
-    <p class="alert warning">
+    <p class="alert">
       <span>
         "No single move would help {@list.stuck_days.with_noun("overloaded day", "overloaded days")}. "
         <a href="/">"See the overview"</a>
@@ -29,7 +32,9 @@ view CallListScreen() at "/call-list" in Shell {
   for call in @list.calls key call.operator.id {
     <CallSection call={call} on.ask={@asking = value} on.step={@open = value}/>
   }
-  if @asking is some(suggestion) { <AskDialog suggestion={suggestion} on.close={@asking = none}/> }
+  if @asking is some(suggestion) {
+    <AskDialog suggestion={suggestion} on.close={@asking = none}/>
+  }
   if @open is some((step, request)) {
     <RequestDialog step={step} request={request} on.close={@open = none}/>
   }
@@ -56,13 +61,18 @@ view SuggestionCard(suggestion: Suggestion, on.ask) {
     <div class="stack">
       <div>
         <a class="title" href="/work/{@item.id}">{@plan.title}</a>
+        <span class="badge toned">"To ask"</span>
         <small>"{@item.area} · {words.points(@plan.points)}"</small>
       </div>
       <MoveLinks area_id={@plan.area_id} move={Move { from: @plan.day, to: suggestion.to }}/>
-      <p class="effect muted">"{words.day(@plan.day)} is {suggestion.old_load.excess()} over. {wording.effect(suggestion)}."</p>
+      <p class="effect muted">
+        "{words.day(@plan.day)} is {suggestion.old_load.excess()} over. {wording.effect(suggestion)}."
+      </p>
     </div>
     <div class="row">
-      <button class="primary" aria-label="Ask to move {@plan.title}" on.click={on.ask()}>"Ask to move"</button>
+      <button class="primary" aria-label="Ask to move {@plan.title}" on.click={on.ask()}>
+        "Ask to move"
+      </button>
       <a class="button ghost" href="/days/{@plan.area_id}/{@plan.day}">"Other moves"</a>
     </div>
   </article>

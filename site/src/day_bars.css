@@ -9,7 +9,7 @@
 .day:hover { background: var(--accent) }
 .day[aria-current] { outline: 2px solid var(--tone-text); outline-offset: -2px }
 .total { font-size: 0.8rem; font-variant-numeric: tabular-nums }
-.silent { opacity: 0.45 }
+.silent { opacity: 0.6 }
 
 .plot { position: relative; display: flex; flex-direction: column-reverse; align-items: center; height: var(--plot-height, 3.5rem); border-bottom: 1px solid var(--border) }
 .plot > .part { flex: none; width: min(56%, 3rem) }

@@ -60,7 +60,7 @@ fn advice(summary: DaySummary, best: Suggestion?) -> Text {
       "This day is within its allowance, with room for {words.points(summary.load.room())}."
     :to_ask => {
       move = best else panic("a day is only to ask if it has a suggestion")
-      "The best move is {move.item.plan.title} to {words.day(move.to)}. {wording.effect(move)}."
+      "Try “{move.item.plan.title}” on {words.day(move.to)} first. {wording.effect(move)}."
     }
     :waiting => "The requests that are waiting will settle this day, if they're agreed."
     :stuck => "No single move would help. The work is fixed, has been asked or refused, or doesn't fit on another day."

@@ -3,6 +3,7 @@ import time { Date }
 import ../../share/words
 import ../../src/days { DayWork }
 import ../../src/outlook { Suggestion }
+import ../../src/work { Plan }
 import ./wording
 
 // `suggestions` has all of the day's, with the best first.
@@ -14,7 +15,7 @@ pub view WorkRow(work: DayWork, suggestions: List<Suggestion>, on.ask: Suggestio
     <div class="stack">
       <div>
         <a class="title" href="/work/{@item.id}">{@item.plan.title}</a>
-        <small>"{@item.operator} · {wording.reach(@item.plan)}"</small>
+        <small>"{@item.operator} · {could_move(@item.plan)}"</small>
       </div>
       if @item.request is some(request) {
         <p>
@@ -41,6 +42,14 @@ pub view WorkRow(work: DayWork, suggestions: List<Suggestion>, on.ask: Suggestio
     </div>
     <strong class="number points">{words.points(@item.plan.points)}</strong>
   </li>
+}
+
+fn could_move(plan: Plan) -> Text {
+  if plan.days_earlier + plan.days_later == 0 {
+    "can't move"
+  } else {
+    "could move {wording.reach(plan)}"
+  }
 }
 
 view BlockedDays(reason: Str, days: List<Date>) {

@@ -20,7 +20,7 @@ pub view Layout(children: view()) {
   if Server.session_ended { <title>"Sign in again"</title> }
 }
 
-// Goes around the screens that a visitor can open.
+// Goes around the screens for choosing a password.
 pub view Porch(children: view()) in Layout { <main class="flow narrow">children()</main> }
 
 // Goes around the team's screens.
@@ -37,7 +37,9 @@ pub view Shell(children: view()) in Layout {
       <nav>
         <NavLink to="/" section=""><Icon name={icons.calendar_range}/>"Overview"</NavLink>
         <NavLink to="/call-list" section="call-list"><Icon name={icons.phone}/>"Call list"</NavLink>
-        <NavLink to="/requests" section="requests"><Icon name={icons.messages_square}/>"Requests"</NavLink>
+        <NavLink to="/requests" section="requests">
+          <Icon name={icons.messages_square}/>"Requests"
+        </NavLink>
         <NavLink to="/work" section="work"><Icon name={icons.audio_lines}/>"Work"</NavLink>
         <NavLink to="/operators" section="operators">
           <Icon name={icons.contact}/>"Operators"

@@ -1,5 +1,5 @@
 // The dialogs that take a waiting request further.
-import calls { Seen }
+import calls
 import widgets/toasts
 import ../../share/words
 import ../../src/requests
@@ -30,13 +30,14 @@ pub view RequestDialog(step: Step, request: WaitingRequest, on.close) {
 }
 
 view AnswerForm(request: WaitingRequest, on.close) {
+  live decision = calls.deciding_on(request.item)
   live old_day = words.day(request.move.from)
   live new_day = words.day(request.move.to)
 
   <form
-    key={request.item.id}
+    key={form_key(request)}
     on.submit={
-      await Server.requests.close(Seen.of(request.item), form)
+      await Server.requests.close(@decision.seen, form)
       toasts.show("The answer has been recorded.", kind: :success)
       on.close()
     }
@@ -72,10 +73,12 @@ view Answer(outcome: Outcome, label: Str, effect: Str) {
 }
 
 view FollowUpForm(request: WaitingRequest, on.close) {
+  live decision = calls.deciding_on(request.item)
+
   <form
-    key={request.item.id}
+    key={form_key(request)}
     on.submit={
-      await Server.requests.follow_up(Seen.of(request.item), form)
+      await Server.requests.follow_up(@decision.seen, form)
       on.close()
     }
   >
@@ -85,10 +88,12 @@ view FollowUpForm(request: WaitingRequest, on.close) {
 }
 
 view WithdrawForm(request: WaitingRequest, on.close) {
+  live decision = calls.deciding_on(request.item)
+
   <form
-    key={request.item.id}
+    key={form_key(request)}
     on.submit={
-      await Server.requests.close(Seen.of(request.item), :withdrawn, form)
+      await Server.requests.close(@decision.seen, :withdrawn, form)
       toasts.show("The request has been withdrawn.", kind: :success)
       on.close()
     }
@@ -99,4 +104,10 @@ view WithdrawForm(request: WaitingRequest, on.close) {
     <NoteField placeholder="Why it's being withdrawn"/>
     <FormButtons submit="Withdraw request" on.cancel={on.close()}/>
   </form>
+}
+
+// What was typed about one request mustn't come back for a later one on the same work.
+fn form_key(request: WaitingRequest) -> Text {
+  asked_at = request.item.request?.asked.at else panic("the work is waiting")
+  "{request.item.id} {asked_at}"
 }

@@ -12,11 +12,7 @@ pub view RequestList(requests: List<WaitingRequest>) {
   var open: (Step, WaitingRequest)? = none
 
   for request in requests key request.item.id {
-    <RequestCard
-      request={request}
-      shows_contact={true}
-      on.step={@open = (value, request)}
-    />
+    <RequestCard request={request} shows_contact={true} on.step={@open = (value, request)}/>
   }
   if @open is some((step, request)) {
     <RequestDialog step={step} request={request} on.close={@open = none}/>
@@ -31,6 +27,7 @@ pub view RequestCard(request: WaitingRequest, shows_contact: Bool, on.step: Step
     <div class="stack">
       <div>
         <a class="title" href="/work/{@item.id}">{@title}</a>
+        <span class="badge toned">"Waiting for an answer"</span>
         <small>"{@item.operator} · {@item.area} · {words.points(@item.plan.points)}"</small>
       </div>
       <MoveLinks area_id={@item.plan.area_id} move={request.move}/>
@@ -38,9 +35,9 @@ pub view RequestCard(request: WaitingRequest, shows_contact: Bool, on.step: Step
       <p class="latest muted">
         "Asked by {request.asker}"
         if request.latest.event is :followed_up { ", and followed up by {request.latest.name}" }
-        " "
+        " · "
         <RelativeTime at={request.latest.at} is_past={true}/>
-        if not request.latest.note.is_blank() { ": “{request.latest.note}”" }
+        if not request.latest.note.is_blank() { " · “{request.latest.note}”" }
       </p>
       if request.concern is some(concern) { <p class="concern warning">{explain(concern)}</p> }
     </div>

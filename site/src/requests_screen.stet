@@ -7,7 +7,19 @@ import ../../src/request_log { LoggedRequest }
 import ../../src/work { Outcome }
 import ./layout { Heading, Shell }
 
-data Row { id: Text, work_id: Text, title: Text, note: Text, operator: Text, area: Text, from: Date, to: Date, asker: Text, asked_at: Moment, answer: Text }
+data Row {
+  id: Text,
+  work_id: Text,
+  title: Text,
+  note: Text,
+  operator: Text,
+  area: Text,
+  from: Date,
+  to: Date,
+  asker: Text,
+  asked_at: Moment,
+  answer: Text,
+}
 
 Row is fields.Fields
 
@@ -29,11 +41,11 @@ fn Row.new(request: LoggedRequest) -> Row {
 }
 
 table answer(outcome: Outcome?) -> Str {
-  none => "Waiting"
-  some(:agreed) => "Agreed"
-  some(:refused) => "Refused"
+  none               => "Waiting"
+  some(:agreed)      => "Agreed"
+  some(:refused)     => "Refused"
   some(:cannot_move) => "Can't move"
-  some(:withdrawn) => "Withdrawn"
+  some(:withdrawn)   => "Withdrawn"
 }
 
 view RequestsScreen() at "/requests" in Shell {
@@ -48,7 +60,10 @@ view RequestsScreen() at "/requests" in Shell {
   ]
   live table = data_table.table(@log.map(it => Row(it)), row => row.id, @columns)
 
-  <Heading title="Requests" detail="What was asked and what was said, for work from 90 days ago on."/>
+  <Heading
+    title="Requests"
+    detail="What was asked and what was said, for work from 90 days ago on."
+  />
   <data_table.DataTable table={@table} label="Requests" empty="No requests have been recorded.">
     view cell(row, field) {
       match field {
@@ -60,7 +75,7 @@ view RequestsScreen() at "/requests" in Shell {
         }
         "from" => "{words.day(row.from)} → {words.day(row.to)}"
         "asked_at" => "{words.day(time.date(row.asked_at))}, by {row.asker}"
-        "answer" => <span class="badge" data-answer={row.answer}>{row.answer}</span>
+        "answer" => <span class="badge" data-status={row.answer}>{row.answer}</span>
         else => "{@table.cell_text(row, field)}"
       }
     }

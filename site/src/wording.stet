@@ -17,6 +17,11 @@ pub fn days_ahead(day: Date, today: Date) -> Text {
   }
 }
 
+pub fn moment(at: Moment) -> Text {
+  clock = time.time_of_day(at)
+  "{words.day_with_year(time.date(at))}, {clock.hour.zero_pad(2)}:{clock.minute.zero_pad(2)} UTC"
+}
+
 pub fn load(day_load: Load) -> Text {
   used = "{day_load.total()} of {words.points(day_load.allowance)}"
   if day_load.is_over() { "{used}, {day_load.excess()} over" } else { used }
@@ -33,15 +38,15 @@ pub table standing(day_standing: Standing) -> Str {
 pub fn effect(suggestion: Suggestion) -> Text {
   left_by_itself = max(0, suggestion.old_load.excess() - suggestion.item.plan.points)
   subject = if left_by_itself == suggestion.left_over {
-    "That"
+    "Moving it"
   } else {
-    "With what's been asked, that"
+    "With what's been asked, moving it"
   }
 
   if suggestion.left_over == 0 {
     "{subject} would settle the day"
   } else {
-    "{subject} would leave it {suggestion.left_over} over"
+    "{subject} would leave the day {suggestion.left_over} over"
   }
 }
 

@@ -1,6 +1,5 @@
 // One piece of work, and its history.
 import calls
-import locale
 import widgets/dialog
 import ../../share/words
 import ../../src/days
@@ -82,6 +81,6 @@ view HistoryRow(line: HistoryLine) {
   <li>
     <p><strong>{line.name}</strong>" {wording.deed(line.event)}."</p>
     if not line.note.is_blank() { <blockquote class="note">{line.note}</blockquote> }
-    <small class="muted">{locale.date_time(line.at)}</small>
+    <small class="muted">{wording.moment(line.at)}</small>
   </li>
 }

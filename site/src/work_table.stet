@@ -56,13 +56,7 @@ pub view WorkTable(items: List<WorkItem>, shows_operator: Bool = true) {
       match field {
         "title" => <a href="/work/{row.id}">{row.title}</a>
         "day" => "{words.day_with_year(row.day)}"
-        "status" => <span
-          class="status"
-          class.warning={row.status == "Asked to move"}
-          class.success={row.status == "Planned"}
-        >
-          {row.status}
-        </span>
+        "status" => <span class="badge" data-status={row.status}>{row.status}</span>
         else => "{@table.cell_text(row, field)}"
       }
     }
