@@ -118,3 +118,17 @@ test "the second of two answers is turned away, and the first stands" with test_
     expect (team.total(5), team.total(6)) == (130, 0)
   })
 }
+
+test "a request can be drafted as an email, whatever its work is called" with test_tabs {
+  play(() => {
+    team = new_team()
+    _ = team.enter("Blasting", 5, 70)
+    team.ask(team.enter("A&B?", 5, 60, later: 1), 6)
+    tab = team.ann.open_tab("/call-list")
+    link = tab.attribute("Draft an email about A&B?", "href") else ""
+    expect link.replace("%20", " ").starts_with(
+      "mailto:jo@example.com?subject=Could you move A%26B%3F to Sat 6 Mar%3F&body=Dear Jo"
+    )
+    expect link.replace("%20", " ").contains("in Dogger Bank on Friday 5 March 2027.")
+  })
+}

@@ -5,6 +5,7 @@ import ../../share/words
 import ../../src/tracking { Concern, WaitingRequest }
 import ../../src/work { Move }
 import ./contact { ContactLine }
+import ./mail_draft { MailDraftLink }
 import ./request_dialogs { RequestDialog, Step }
 
 // The dialog is here and not in a card, so that it stays open if someone else answers first.
@@ -48,6 +49,7 @@ pub view RequestCard(request: WaitingRequest, shows_contact: Bool, on.step: Step
       <button class="ghost" aria-label="Follow up on {@title}" on.click={on.step(:follow_up)}>
         "Follow up"
       </button>
+      <MailDraftLink request={request}/>
       if request.may_withdraw {
         <button
           class="ghost"
