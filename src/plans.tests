@@ -148,3 +148,17 @@ test "the history says who edited, canceled and reinstated work" with test_tabs 
     expect tab.texts(css(".history small"))[0] == "Mon 1 Mar 2027, 09:00 UTC"
   })
 }
+
+test "a campaign is entered by repeating work on the next day" with test_tabs {
+  play(() => {
+    team = new_team()
+    tab = team.ann.open_tab("/work/{team.enter("Piling", 5, 60, later: 2)}")
+    for _ in 0..2 {
+      tab.click("Repeat on another day")
+      tab.click("Add")
+    }
+
+    plans = team.ann.send(Server.plans.list(none)).map(it => copy it.plan)
+    expect plans == [5, 6, 7].map(day => team.plan("Piling", day, 60, later: 2))
+  })
+}

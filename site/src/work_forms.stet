@@ -7,9 +7,12 @@ import ../../src/plans { WorkItem }
 import ../../src/work { Plan }
 import ./forms { Field, FormButtons, FormDialog }
 
-// An operator's own screen passes their id, so that they're already chosen.
-pub view NewWorkDialog(operator_id: Str = "", on.close) {
-  var draft = Draft<Plan>.blank().preset((edit plan) => plan.operator_id.set(operator_id))
+// An operator's own screen passes their id, so that they're already chosen. To enter a campaign a
+// day at a time, `like` fills in the whole form.
+pub view NewWorkDialog(operator_id: Str = "", like: Plan? = none, on.close) {
+  var draft = Draft<Plan>.blank().preset((edit new) => {
+    if like is some(plan) { new.set(plan) } else { new.operator_id.set(operator_id) }
+  })
 
   <FormDialog title="Enter planned work" on.close={on.close()}>
     <form

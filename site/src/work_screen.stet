@@ -5,10 +5,11 @@ import ../../share/words
 import ../../src/days
 import ../../src/plans { HistoryLine, WorkItem }
 import ../../src/tracking
+import ../../src/work { Plan }
 import ./layout { Heading, Shell }
 import ./request_list { RequestList }
 import ./wording
-import ./work_forms { EditWorkDialog }
+import ./work_forms { EditWorkDialog, NewWorkDialog }
 
 view WorkScreen(id: Text) at "/work/{id}" in Shell {
   live item = await Server.plans.one(id)
@@ -17,8 +18,10 @@ view WorkScreen(id: Text) at "/work/{id}" in Shell {
   live plan = @item.plan
   live day = Server.days.summary(@plan.area_id, @plan.day)
   var is_editing = false
+  var is_repeating = false
 
   <Heading title={@plan.title} detail={@item.area}>
+    <button class="ghost" on.click={@is_repeating = true}>"Repeat on another day"</button>
     if @item.request is none {
       <CancelButton item={@item}/>
       <button on.click={@is_editing = true}>"Edit plan"</button>
@@ -51,6 +54,10 @@ view WorkScreen(id: Text) at "/work/{id}" in Shell {
       for i, line in @history key i { <HistoryRow line={line}/> }
     </ol>
   </section>
+  if @is_repeating {
+    next_day = @plan.day.plus_days(1) else @plan.day
+    <NewWorkDialog like={Plan { ..@plan, day: next_day }} on.close={@is_repeating = false}/>
+  }
   if @is_editing {
     <EditWorkDialog item={@item} on.close={@is_editing = false}/>
   }
