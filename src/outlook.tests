@@ -1,6 +1,6 @@
 // The overview, read back from the page.
 import test_tabs { BrowserTab, css }
-import server/scenarios { becomes_true }
+import server/scenarios { becomes_true, wait }
 import ./account { signed_in }
 import ./main { play }
 import ./sample { busy_team }
@@ -13,7 +13,7 @@ test "the overview counts the unresolved days, and lists the soonest first" {
     team = busy_team()
     _ = team.enter("Far ahead", 30, 101, later: 1)
     tab = team.cora.open_tab("/")
-    expect tab.texts(css(".stats dd")) == ["5", "2", "1", "2"]
+    expect tab.texts(css(".stats dd")) == ["5", "2", "1", "2"] and tab.count(css(".alert")) == 0
     expect tab.texts(css(".unresolved a")) == [
       "Thu 4 Mar, Dogger Bank", "Sat 6 Mar, Moray Firth", "Tue 9 Mar, Dogger Bank",
       "Thu 11 Mar, Southern Bight", "Tue 30 Mar, Dogger Bank",
@@ -75,5 +75,13 @@ test "the coordinator sees a day become overloaded without reloading" {
     expect tab.is_visible("All quiet. Every day from today on is within its allowance.")
     _ = team.enter("Piling", 1, 1)
     expect becomes_true(15s, () => tab.is_visible("Today · 1 of 0 points, 1 over"))
+  })
+}
+
+test "the coordinator is told when a request has gone quiet" {
+  play(() => {
+    team = busy_team()
+    wait(48h)
+    expect team.cora.open_tab("/").has_text(css(".alert"), "1 waiting request needs attention.")
   })
 }

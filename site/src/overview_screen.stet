@@ -4,12 +4,14 @@ import time { Date }
 import ../../share/words
 import ../../src/days { Overview }
 import ../../src/outlook { DaySummary, Standing }
+import ../../src/tracking
 import ./day_bars { DayBars, DayLabels, Legend }
 import ./layout { Heading, Shell }
 import ./wording
 
 view OverviewScreen(start: Date? = none) at "/" in Shell {
   live overview = await Server.days.overview(start)
+  live waiting = await Server.tracking.waiting()
 
   <Heading title="Overview" detail={words.full_day(@overview.today)}/>
   if @overview.areas.is_empty() {
@@ -24,6 +26,7 @@ view OverviewScreen(start: Date? = none) at "/" in Shell {
         </div>
       }
     </dl>
+    <Attention count={@waiting.count(it => it.concern is not none)}/>
     <Fortnight overview={@overview}/>
     <section>
       <h2>"Unresolved days"</h2>
@@ -36,6 +39,18 @@ view OverviewScreen(start: Date? = none) at "/" in Shell {
         }
       </ul>
     </section>
+  }
+}
+
+// A day that's waiting for answers looks taken care of, even when its requests have gone quiet.
+view Attention(count: Int) {
+  if count > 0 {
+    <p class="alert warning">
+      <span>
+        "{count.with_noun("waiting request needs", "waiting requests need")} attention. "
+        <a href="/call-list">"Open the call list"</a>
+      </span>
+    </p>
   }
 }
 
