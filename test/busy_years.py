@@ -1,0 +1,111 @@
+#!/usr/bin/env python3
+"""Gives the built server several busy years of work, and checks what the main screens are sent."""
+import collections
+import datetime
+import http.client
+import json
+import os
+import random
+import subprocess
+import tempfile
+import time
+import uuid
+
+AREAS, OPERATORS, DAYS, PIECES_OF_WORK, ALLOWANCE = 6, 40, 1000, 6000, 150
+PORT = int(os.environ["PORT"])
+
+
+class Client:
+    def __init__(self):
+        self.connection = http.client.HTTPConnection("127.0.0.1", PORT, timeout=30)
+        self.cookie = ""
+
+    def call(self, export, **arguments):
+        headers = {
+            "Content-Type": "application/json",
+            "Cookie": self.cookie,
+            "Idempotency-Key": str(uuid.uuid4()),
+        }
+        self.connection.request("POST", f"/_calls/{export}", json.dumps(arguments), headers)
+        reply = self.connection.getresponse()
+        body = reply.read()
+        assert reply.status == 200, (export, reply.status, body)
+        if reply.getheader("Set-Cookie"):
+            self.cookie = reply.getheader("Set-Cookie").split(";")[0]
+        return json.loads(body)
+
+    def timed(self, export, **arguments):
+        start = time.monotonic()
+        result = self.call(export, **arguments)
+        print(f"{export}: {time.monotonic() - start:.3f} s")
+        return result
+
+
+def sign_in():
+    for _ in range(300):
+        try:
+            client = Client()
+            client.call("account/sign_in", email="admin@example.com", password="a-long-password")
+            return client
+        except ConnectionError:
+            time.sleep(0.1)
+    raise SystemExit("The server didn't start.")
+
+
+def enter_work(client):
+    """Returns the points that were entered, by area id and day."""
+    areas = [
+        client.call("areas/add", details={"name": f"Area {n}", "allowance": ALLOWANCE})
+        for n in range(AREAS)
+    ]
+    blank = {"contact": "", "phone": "", "email": None, "notes": ""}
+    operators = [
+        client.call("operators/add", details={"name": f"Operator {n}", **blank})
+        for n in range(OPERATORS)
+    ]
+    draw, loads = random.Random(1), collections.Counter()
+    for n in range(PIECES_OF_WORK):
+        plan = {
+            "title": f"Work {n}",
+            "operator_id": draw.choice(operators),
+            "area_id": draw.choice(areas),
+            "day": str(datetime.date.today() + datetime.timedelta(3 + draw.randrange(DAYS))),
+            "points": draw.randint(10, 90),
+            "days_earlier": draw.choice([0, 2, 30]),
+            "days_later": draw.choice([0, 2, 30]),
+        }
+        client.call("plans/add", plan=plan)
+        loads[plan["area_id"], plan["day"]] += plan["points"]
+    return loads
+
+
+def check(client, loads):
+    unresolved = client.timed("days/overview", start=None)["unresolved"]
+    found = {(day["area_id"], day["day"]): day["load"]["planned"] for day in unresolved}
+    assert found and found == {key: load for key, load in loads.items() if load > ALLOWANCE}
+
+    moves = [move for call in client.timed("call_list/get")["calls"] for move in call["to_ask"]]
+    assert len(moves) == sum(day["standing"] == "to_ask" for day in unresolved) > 0
+    for move in moves:
+        plan = move["item"]["plan"]
+        assert loads[plan["area_id"], move["to"]] + plan["points"] <= ALLOWANCE
+
+    assert len(client.timed("plans/list", since=None)) == PIECES_OF_WORK
+
+
+with tempfile.TemporaryDirectory() as folder:
+    settings = {
+        "DATA": f"{folder}/data",
+        "ADMIN_EMAIL": "admin@example.com",
+        "ADMIN_PASSWORD": "a-long-password",
+    }
+    with open(f"{folder}/log", "w") as log:
+        server = subprocess.Popen(
+            [os.environ["PROGRAM"]], env={**os.environ, **settings}, stdout=log, stderr=log
+        )
+    try:
+        admin = sign_in()
+        check(admin, enter_work(admin))
+    finally:
+        server.terminate()
+        server.wait()
