@@ -1,8 +1,9 @@
 @import "stet/look";
 
-/* The build works out the page's colors from this one. `stet doc PAGE-PARTS.look` has the other settings, and the classes. */
+/* The build works out the page's colors from this one, a North Sea blue. */
 @palette { color: #0b6a8f }
 
+/* Signing in, and the frame. */
 .sign-in { width: 100%; max-width: 24rem; margin-inline: auto }
 .signed-out { visibility: hidden }
 .sign-in-again { width: 26rem; border: 0; background: none; box-shadow: none }
@@ -15,15 +16,17 @@ fieldset[name=code] { display: contents }
 .me > a { display: flex; align-items: center; gap: 0.5rem; min-width: 0; color: inherit; text-decoration: none }
 .me > a > .wide-only { overflow: hidden; text-overflow: ellipsis; white-space: nowrap }
 .sign-in > svg { width: 2.5rem; height: 2.5rem; color: var(--primary-text) }
-main:has(> .sign-in) { padding-top: 14vh }
-body:has(main > .sign-in) { min-height: 100dvh; background: linear-gradient(var(--background) 20%, var(--selected)) }
+.error-page:not(main *) { min-height: 100dvh; padding: 14vh max(1rem, 50% - 16rem) 2rem; background: linear-gradient(var(--background) 20%, var(--selected)) }
+.error-page > h1 { margin-bottom: 1rem }
 form.short { max-width: 28rem }
 
+/* Forms. */
 .form-dialog { width: 34rem }
 .form-dialog[open] { display: grid; gap: 1rem }
 .form-dialog > * { margin: 0 }
 .pair { display: grid; grid-template-columns: repeat(auto-fit, minmax(11rem, 1fr)); gap: 1rem; align-items: start }
 
+/* Contacts and notes. */
 :is(.contact-card, .verdict, .task, .history) :is(p, h2, blockquote) { margin: 0 }
 .note { white-space: pre-line; overflow-wrap: anywhere }
 .contact-card { display: grid; gap: 0.35rem; padding: 0.75rem 1rem; border-radius: var(--radius); background: var(--muted) }
@@ -31,6 +34,7 @@ form.short { max-width: 28rem }
 .contact > span { display: inline-flex; align-items: center; gap: 0.4rem; overflow-wrap: anywhere }
 .contact svg { flex: none; width: 1em; height: 1em; color: var(--muted-foreground) }
 
+/* Work and its history. */
 label.inline { display: flex; align-items: center; gap: 0.5rem; white-space: nowrap }
 .facts { margin-bottom: 0.75rem }
 .facts dd { font-size: 1.1rem }
@@ -51,11 +55,13 @@ label.inline { display: flex; align-items: center; gap: 0.5rem; white-space: now
 .toned { background: var(--tone-soft); color: var(--tone-text) }
 .dot { display: inline-block; width: 0.6rem; height: 0.6rem; margin-inline-end: 0.45rem; border-radius: 50%; background: var(--tone) }
 
+/* The overview. */
 .scrolls { overflow-x: auto }
 .fortnight { display: grid; grid-template-columns: minmax(6rem, 9rem) minmax(min-content, 1fr); row-gap: 0.5rem }
 .fortnight > .area { position: sticky; left: 0; z-index: 1; display: grid; align-content: center; padding-inline-end: 0.5rem; background: var(--background); overflow-wrap: anywhere }
 .unresolved a, .title { font-weight: 600 }
 
+/* A day's screen. */
 .verdict { display: flex; flex-wrap: wrap; align-items: center; justify-content: space-between; gap: 1rem; padding: 1rem 1.25rem; border-radius: var(--radius); background: var(--tone-soft) }
 .verdict > div { display: grid; gap: 0.25rem }
 .verdict .button { background: var(--card) }
@@ -90,6 +96,7 @@ label.inline { display: flex; align-items: center; gap: 0.5rem; white-space: now
 .answers label:has(:checked) { border-color: var(--primary); background: var(--selected) }
 .answers small { display: block }
 
+/* Tables. */
 .noted { display: grid; justify-items: start; max-width: 22rem; white-space: normal; overflow-wrap: anywhere }
 [data-status=Waiting], [data-status="Asked to move"] { background: var(--waiting-soft); color: var(--waiting-text) }
 [data-status=Canceled] { background: none; color: var(--muted-foreground) }

@@ -51,6 +51,13 @@ test "a coordinator adds an area, changes its allowance and removes it" with tes
   })
 }
 
+test "an address that leads nowhere says why" with test_tabs {
+  play(() => {
+    tab = joined("ann").open_tab("/days/gone/2027-03-04")
+    expect tab.is_visible("That sea area has been removed.") and tab.count(css("main")) == 1
+  })
+}
+
 test "two areas can't have the same name, however it's typed" {
   play(() => {
     cora = signed_in("admin")

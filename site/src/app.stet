@@ -21,9 +21,9 @@ import ./work_screen
 const config = site.Config {}
 
 // This takes a screen's place if there's no such address, or if a query that the screen awaits is
-// refused.
+// refused. For someone who is signed in, it may be drawn inside the Shell.
 view ErrorPage(error: CallError) at else in Layout {
-  <main class="flow narrow">
+  <div class="error-page">
     // If a session has just ended, the layout is already offering a sign-in.
     if error.kind is :signed_out and not Server.session_ended {
       <SignInForm/>
@@ -31,5 +31,5 @@ view ErrorPage(error: CallError) at else in Layout {
       <h1>{error.message}</h1>
       <a href="/">"Go to the overview"</a>
     }
-  </main>
+  </div>
 }
