@@ -31,6 +31,15 @@ test "moves that settle the day come first, then the shortest, the smallest and 
   })
 }
 
+test "a move to today comes after a longer one that does as much" {
+  play(() => {
+    team = new_team()
+    _ = (team.enter("Blasting", 2, 70), team.enter("In the way", 3, 70))
+    _ = team.enter("Piling", 2, 60, earlier: 2, later: 2)
+    expect suggested(team, 2) == ["Piling to 4, 0 left", "Piling to 1, 0 left"]
+  })
+}
+
 test "a day is to ask, then waiting, then stuck once each move is refused, and then passed" {
   play(() => {
     team = new_team()

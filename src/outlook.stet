@@ -76,14 +76,16 @@ pub fn suggestions(
     }
   }
 
-  found.sorted_by(rank)
+  found.sorted_by(it => rank(it, today))
 }
 
-// The best move does the most for the day. Among equals it's the shortest, and then the one that
-// takes the least room. A later day comes before an earlier one, since it gives more notice.
-fn rank(suggestion: Suggestion) -> (Int, Int, Int, Bool) {
-  shift = time.days_between(suggestion.item.plan.day, suggestion.to)
-  (suggestion.left_over, shift.abs(), suggestion.item.plan.points, shift < 0)
+// The best move does the most for the day. Among equals, a move to today comes last, since a vessel
+// can seldom manage that. The best is then the shortest, and the one that takes the least room. A
+// later day comes before an earlier one, since it gives more notice.
+fn rank(suggestion: Suggestion, today: Date) -> (Int, Bool, Int, Int, Bool) {
+  plan = suggestion.item.plan
+  shift = time.days_between(plan.day, suggestion.to)
+  (suggestion.left_over, suggestion.to == today, shift.abs(), plan.points, shift < 0)
 }
 
 // Every overloaded day from today on, however far ahead, with the soonest first.
