@@ -56,6 +56,7 @@ label.inline { display: flex; align-items: center; gap: 0.5rem; white-space: now
 .dot { display: inline-block; width: 0.6rem; height: 0.6rem; margin-inline-end: 0.45rem; border-radius: 50%; background: var(--tone) }
 
 /* The overview. */
+main > .alert { max-width: none }
 .scrolls { overflow-x: auto }
 .fortnight { display: grid; grid-template-columns: minmax(6rem, 9rem) minmax(min-content, 1fr); row-gap: 0.5rem }
 .fortnight > .area { position: sticky; left: 0; z-index: 1; display: grid; align-content: center; padding-inline-end: 0.5rem; background: var(--background); overflow-wrap: anywhere }
@@ -78,7 +79,7 @@ label.inline { display: flex; align-items: center; gap: 0.5rem; white-space: now
 .effects { display: grid; grid-template-columns: 1fr 1fr; gap: 0.75rem }
 .effects > div { padding: 0.75rem 1rem; border: 1px solid var(--border); border-radius: var(--radius) }
 .effects dd { margin: 0 }
-.effects dt + dd { font-size: 1.15rem; font-weight: 600 }
+.effects dt + dd { font-size: clamp(0.95rem, 3.6vw, 1.15rem); font-weight: 600 }
 
 /* A request to follow, or a move to ask for. */
 .task { display: flex; flex-wrap: wrap; align-items: flex-start; justify-content: space-between; gap: 0.75rem 1.5rem; padding: 0.9rem 1.1rem; border: 1px solid var(--border); border-inline-start: 4px solid var(--tone); border-radius: var(--radius); background: var(--card); overflow-wrap: anywhere }
