@@ -1,3 +1,4 @@
+import calls { Seen }
 import server/scenarios { wait }
 import ./areas { add_area }
 import ./main { play }
@@ -85,6 +86,17 @@ test "a day that needs two moves is still to ask after the first request" {
     expect team.day(5).summary.standing is :to_ask and suggested(team, 5) == ["Second to 6, 0 left"]
     team.ask(second, 6)
     expect team.day(5).summary.standing is :waiting
+  })
+}
+
+test "canceled work isn't listed on its day or counted, until it's reinstated" {
+  play(() => {
+    team = new_team()
+    piling = overload(team)
+    team.bo.send(Server.plans.set_canceled(Seen.of(team.item(piling)), true))
+    expect team.total(5) == 70 and team.day(5).work.size == 1
+    team.bo.send(Server.plans.set_canceled(Seen.of(team.item(piling)), false))
+    expect team.total(5) == 130 and team.day(5).work.size == 2
   })
 }
 

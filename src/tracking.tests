@@ -4,6 +4,7 @@ import server/scenarios { wait }
 import ./main { play }
 import ./moves { open_day }
 import ./requests { overload }
+import ./sample { busy_team }
 import ./team { Team, new_team }
 
 with scenarios
@@ -26,6 +27,15 @@ test "a request needs chasing after two days of silence, or one if its day is ne
     }
 
     expect concerns == [none, none, :time_to_chase, :time_to_chase, :time_to_chase, :day_has_passed]
+  })
+}
+
+test "a request to move earlier is overdue once its new day has passed" {
+  play(() => {
+    team = new_team()
+    team.ask(overload(team), 3)
+    wait(72h)
+    expect first_concern(team) == :day_has_passed
   })
 }
 
@@ -130,5 +140,17 @@ test "a request can be drafted as an email, whatever its work is called" with te
       "mailto:jo@example.com?subject=Could you move A%26B%3F to Sat 6 Mar%3F&body=Dear Jo"
     )
     expect link.replace("%20", " ").contains("in Dogger Bank on Friday 5 March 2027.")
+  })
+}
+
+test "a request shows only on its own days and its own work" with test_tabs {
+  play(() => {
+    tab = busy_team().bo.open_tab("/")
+    tab.click("Moray Firth, Tue 9 Mar: 0 of 60 points")
+    expect tab.count(css(".request")) == 0
+    tab.click("Work")
+    expect tab.texts(css("tr:has([data-status='Asked to move']) a")) == ["Seismic survey, line 13"]
+    tab.click("Piling, turbine A8")
+    expect tab.count(css(".request")) == 0
   })
 }
