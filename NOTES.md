@@ -27,3 +27,15 @@ Noise and requests:
 ## Other rules
 - A day is overloaded when its load is over the allowance. Exactly at the allowance is fine.
 - Days are in UTC, so that the team agrees on "today" on both sides of the sea.
+- The best move leaves the day least overloaded. Ties go to a move that isn't to today, then the shortest, then the one with the fewest points, and then the later day.
+- A day whose waiting requests would settle it gets no further move on the call list. Its own screen still offers them, as a fallback.
+- Each suggestion stands by itself, so two may want the same room. Recording one takes the other away.
+- Work can move a number of days earlier and a number later, up to 60 together. An agreed move doesn't stretch that: the first and last possible days stay the same.
+- Work can't be put on a day that has passed, but past work can be corrected. It's canceled and never deleted, and can be reinstated.
+- A request doesn't expire, and its answer is accepted however late it comes, even if the new day has since become overloaded.
+- An answer can't be changed. If it was wrong, or the operator changes their mind, edit the plan.
+- A waiting request is flagged if one of its days has passed, its old day is no longer overloaded, or its new day has become so. It's also flagged after two days with no follow-up, or after one if its earlier day is today or tomorrow.
+- An area has one allowance for all days, so changing it also changes how past days are shown. An allowance of 0 closes the area.
+- Two areas can't have the same name, and nor can two operators.
+- The Requests screen goes back to work of 90 days ago. Older requests are in their work's history.
+- The app never contacts an operator. "Draft email" opens the liaison's own mail program.

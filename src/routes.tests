@@ -8,7 +8,6 @@ import ./moves { open_day }
 import ./plans
 import ./requests { overload }
 import ./team { march, new_team }
-import ./tracking
 
 with scenarios
 
