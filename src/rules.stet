@@ -5,11 +5,13 @@ import ./state { State }
 import ./work { Move, Work }
 
 // Each change adds one entry to the history, in the name of whoever made it, and leaves the rest.
+// A new request is in that person's name too.
 pub fn is_recorded(before: Work?, after: Work?, user_id: Str) -> Bool {
   work = after else return false
   newest = work.history.last() else return false
   earlier = work.history[..work.history.size - 1]
   newest.stamp.by == user_id
+    and (newly_asked_day(before, work) is none or work.request?.asked.by == user_id)
     and if before is some(was) { earlier == was.history } else { earlier.is_empty() }
 }
 

@@ -121,6 +121,13 @@ test "a request never takes its new day over the allowance" {
   })
 }
 
+test "a request is in the name of whoever made it" {
+  expect not is_allowed("bo", current => current.change_work("piling", it => {
+    it.ask(march(7), by("bo"), "")
+    it.request = Request { to: march(7), asked: by("ann") }
+  }))
+}
+
 test "a move that was refused isn't requested again" {
   expect is_allowed("bo", current => ask_piling(edit current, 7))
   expect not is_allowed("bo", current => ask_piling(edit current, 4))
