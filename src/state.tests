@@ -1,5 +1,6 @@
 // These tests break each rule in `State.rules` on purpose. The mutations never do, so nothing else
-// would notice if a rule were weakened or removed.
+// would notice if a rule were weakened or removed. Each names the rule that it expects to be
+// broken, so that another rule can't cover for it.
 
 import ./team { march }
 import ./work { Outcome, Plan, Request, Stamp }
@@ -35,13 +36,17 @@ const piling = Plan {
   days_later: 3,
 }
 
-// Returns whether the rules let `user_id` make this edit to the sample.
-fn is_allowed(user_id: Str, role: Int = 0, make_edit: fn(edit State)) -> Bool {
+// Returns the first rule that's broken if `user_id` makes this edit to the sample.
+fn broken_rule(user_id: Str, role: Int = 0, make_edit: fn(edit State)) -> Text? {
   before = sample_state()
   var after = copy before, tx = saved_state.fake_tx(user_id, now, role)
   make_edit(edit after)
   saved_state.run_rules(before, after, edit tx)
-  tx.broken_rule is none
+  tx.broken_rule.map(it => Text(it.text()))
+}
+
+fn is_allowed(user_id: Str, role: Int = 0, make_edit: fn(edit State)) -> Bool {
+  broken_rule(user_id, role, make_edit) is none
 }
 
 fn State.change_work(edit self, id: Str, change: fn(edit Work)) {
@@ -51,62 +56,73 @@ fn State.change_work(edit self, id: Str, change: fn(edit Work)) {
 }
 
 test "only a coordinator can set someone else's name" {
+  rule = "only a coordinator can set someone else's name"
   expect is_allowed("ann", current => current.names.put("ann", "Ann"))
-  expect not is_allowed("bo", current => current.names.put("ann", "Ann"))
+  expect rule == broken_rule("bo", current => current.names.put("ann", "Ann"))
   expect is_allowed("bo", coordinator, current => current.names.put("ann", "Ann"))
 }
 
 test "only a coordinator sets the areas and allowances" {
+  rule = "only a coordinator sets the areas and allowances"
   louder = Area { name: "Dogger Bank", allowance: 500 }
   expect is_allowed("cora", coordinator, current => current.areas.put("dogger", louder))
-  expect not is_allowed("ann", current => current.areas.put("dogger", louder))
-  expect not is_allowed("ann", current => current.areas.put("new", Area {
+  expect rule == broken_rule("ann", current => current.areas.put("dogger", louder))
+  expect rule == broken_rule("ann", current => current.areas.put("new", Area {
     name: "Moray Firth",
     allowance: 60,
   }))
 }
 
 test "each change to work is added to its history" {
+  rule = "each change to work is added to its history"
   expect is_allowed(
     "bo",
     current => current.change_work("piling", it => it.set_canceled(true, by("bo"))),
   )
-  expect not is_allowed(
+  expect rule == broken_rule(
     "bo",
     current => current.change_work("piling", it => it.set_canceled(true, by("ann"))),
   )
-  expect not is_allowed("bo", current => current.change_work("piling", it => {
-    it.is_canceled = true
-  }))
+  expect rule
+    == broken_rule("bo", current => current.change_work("piling", it => { it.is_canceled = true }))
 
-  expect not is_allowed("bo", current => current.change_work("piling", it => {
+  expect rule == broken_rule("bo", current => current.change_work("piling", it => {
     it.history[0].stamp.by = "bo"
     it.set_canceled(true, by("bo"))
   }))
 
-  expect not is_allowed("bo", current => {
+  expect rule == broken_rule("bo", current => {
     current.work.remove("piling")
     current.planned.put(("dogger", march(5)), 40)
   })
 }
 
-test "work's area and operator exist" {
-  expect not is_allowed("cora", coordinator, current => current.areas.remove("dogger"))
-  expect not is_allowed("ann", current => current.operators.remove("northwind"))
-  stray = each(Plan { ..piling, area_id: "gone" }, Plan { ..piling, operator_id: "gone" })
-  expect not is_allowed("ann", current => current.save_work("stray", Work(stray, by("ann"))))
+test "work's area exists" {
+  rule = "work's area exists"
+  expect rule == broken_rule("cora", coordinator, current => current.areas.remove("dogger"))
+  stray = Work(Plan { ..piling, area_id: "gone" }, by("ann"))
+  expect rule == broken_rule("ann", current => current.save_work("stray", stray))
+}
+
+test "work's operator exists" {
+  rule = "work's operator exists"
+  expect rule == broken_rule("ann", current => current.operators.remove("northwind"))
+  stray = Work(Plan { ..piling, operator_id: "gone" }, by("ann"))
+  expect rule == broken_rule("ann", current => current.save_work("stray", stray))
 }
 
 test "work counts on the day that it's planned on" {
-  expect not is_allowed("ann", current => current.planned.put(("dogger", march(5)), 59))
-  expect not is_allowed("ann", current => current.work.put("more", Work(piling, by("ann"))))
+  rule = "work counts on the day that it's planned on"
+  expect rule == broken_rule("ann", current => current.planned.put(("dogger", march(5)), 59))
+  expect rule == broken_rule("ann", current => current.work.put("more", Work(piling, by("ann"))))
 }
 
 test "a requested move counts on its new day too" {
+  rule = "a requested move counts on its new day too"
   sample = sample_state()
   expect sample.planned.get(("dogger", march(5))) == 100
     and sample.held.get(("dogger", march(6))) == 40
-  expect not is_allowed("ann", current => current.held.remove(("dogger", march(6))))
+  expect rule == broken_rule("ann", current => current.held.remove(("dogger", march(6))))
 }
 
 fn ask_piling(edit current: State, day: Int) {
@@ -114,38 +130,43 @@ fn ask_piling(edit current: State, day: Int) {
 }
 
 test "a request never takes its new day over the allowance" {
+  rule = "a request never takes its new day over the allowance"
   expect is_allowed("bo", current => ask_piling(edit current, 6))
-  expect not is_allowed("bo", current => {
+  expect rule == broken_rule("bo", current => {
     current.save_work("small", Work(Plan { ..piling, day: march(6), points: 1 }, by("bo")))
     ask_piling(edit current, 6)
   })
 }
 
 test "a request is in the name of whoever made it" {
-  expect not is_allowed("bo", current => current.change_work("piling", it => {
+  rule = "each change to work is added to its history"
+  expect rule == broken_rule("bo", current => current.change_work("piling", it => {
     it.ask(march(7), by("bo"), "")
     it.request = Request { to: march(7), asked: by("ann") }
   }))
 }
 
 test "a move that was refused isn't requested again" {
+  rule = "a move that was refused isn't requested again"
   expect is_allowed("bo", current => ask_piling(edit current, 7))
-  expect not is_allowed("bo", current => ask_piling(edit current, 4))
+  expect rule == broken_rule("bo", current => ask_piling(edit current, 4))
 }
 
 test "only agreement frees the old day" {
   outcome = each(Outcome.agreed, :refused, :cannot_move, :withdrawn)
   day = each(5, 6, 7)
   is_right_day = day == (if outcome is :agreed { 6 } else { 5 })
-  expect is_right_day == is_allowed("ann", current => current.change_work("survey", it => {
+  broken = broken_rule("ann", current => current.change_work("survey", it => {
     it.close_request(outcome, by("ann"), "")
     it.plan.day = march(day)
   }))
+
+  expect if is_right_day { broken is none } else { broken == "only agreement frees the old day" }
 }
 
 test "work that's waiting can't be changed, or lose its request without an outcome" {
   fault = each(0..4)
-  expect (fault == 0) == is_allowed("ann", current => current.change_work("survey", it => {
+  broken = broken_rule("ann", current => current.change_work("survey", it => {
     it.follow_up(by("ann"), "")
     match fault {
       1 => it.plan.points = 1
@@ -154,6 +175,8 @@ test "work that's waiting can't be changed, or lose its request without an outco
       else => {}
     }
   }))
+
+  expect if fault == 0 { broken is none } else { broken == "only agreement frees the old day" }
 }
 
 fn withdraw_survey(edit current: State, user_id: Str) {
@@ -161,7 +184,8 @@ fn withdraw_survey(edit current: State, user_id: Str) {
 }
 
 test "only its asker or a coordinator withdraws a request" {
+  rule = "only its asker or a coordinator withdraws a request"
   expect is_allowed("ann", current => withdraw_survey(edit current, "ann"))
   expect is_allowed("cora", coordinator, current => withdraw_survey(edit current, "cora"))
-  expect not is_allowed("bo", current => withdraw_survey(edit current, "bo"))
+  expect rule == broken_rule("bo", current => withdraw_survey(edit current, "bo"))
 }
