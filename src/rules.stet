@@ -2,7 +2,7 @@
 // apart from the code that makes the changes, so that one slip can't be in both.
 import time { Date }
 import ./state { State }
-import ./work { Move, Work }
+import ./work { Move, Plan, Work }
 
 // Each change adds one entry to the history, in the name of whoever made it, and leaves the rest.
 // A new request is in that person's name too.
@@ -16,7 +16,7 @@ pub fn is_recorded(before: Work?, after: Work?, user_id: Str) -> Bool {
 }
 
 // While a request is waiting, the plan and the request stay as they are. It ends with an outcome in
-// the history, and the work is then on the new day if that's agreement, and on the old day if not.
+// the history, and that outcome decides the whole plan.
 pub fn moves_only_by_agreement(before: Work?, after: Work?) -> Bool {
   was = before else return true
   request = was.request else return true
@@ -25,10 +25,19 @@ pub fn moves_only_by_agreement(before: Work?, after: Work?) -> Bool {
 
   :closed(move, outcome) = (work.history.last() else return false).event else return false
   move == Move { from: was.plan.day, to: request.to }
-    and work.plan.day == (if outcome is :agreed { request.to } else { was.plan.day })
-    and work.plan.area_id == was.plan.area_id
-    and work.plan.points == was.plan.points
     and not work.is_canceled
+    and match outcome {
+      :agreed => work.plan.day == request.to and differs_only_in_day(was.plan, work.plan)
+      :cannot_move => work.plan == Plan { ..was.plan, days_earlier: 0, days_later: 0 }
+      :refused | :withdrawn => work.plan == was.plan
+    }
+}
+
+// The reach is counted from the day, so it's the first and last possible days that have to match.
+fn differs_only_in_day(was: Plan, now: Plan) -> Bool {
+  was == Plan { ..now, day: was.day, days_earlier: was.days_earlier, days_later: was.days_later }
+    and now.day.day_number() - now.days_earlier == was.day.day_number() - was.days_earlier
+    and now.day.day_number() + now.days_later == was.day.day_number() + was.days_later
 }
 
 // `db` is as the change leaves it, so the load has this request in it, and any made alongside.

@@ -164,6 +164,42 @@ test "only agreement frees the old day" {
   expect if is_right_day { broken is none } else { broken == "only agreement frees the old day" }
 }
 
+test "an outcome changes nothing else about the work" {
+  outcome = each(Outcome.agreed, :refused, :cannot_move, :withdrawn)
+  fault = each(0..7)
+  broken = broken_rule("ann", current => current.change_work("survey", it => {
+    it.close_request(outcome, by("ann"), "")
+    match fault {
+      0 => it.plan.title = "Another survey"
+      1 => it.plan.operator_id = "tern"
+      2 => it.plan.area_id = "moray"
+      3 => it.plan.points = 1
+      4 => it.plan.days_earlier += 1
+      5 => it.plan.days_later += 1
+      else => it.is_canceled = true
+    }
+  }))
+
+  expect broken == "only agreement frees the old day"
+}
+
+test "agreement keeps the first and last days, and only 'can't move at all' fixes the work" {
+  outcome = each(Outcome.agreed, :refused, :cannot_move, :withdrawn)
+  reach = each((3, 3), (4, 2), (0, 0))
+  is_right_reach = reach == match outcome {
+    :agreed => (4, 2)
+    :cannot_move => (0, 0)
+    :refused | :withdrawn => (3, 3)
+  }
+
+  broken = broken_rule("ann", current => current.change_work("survey", it => {
+    it.close_request(outcome, by("ann"), "")
+    it.plan = Plan { ..it.plan, days_earlier: reach.0, days_later: reach.1 }
+  }))
+
+  expect if is_right_reach { broken is none } else { broken == "only agreement frees the old day" }
+}
+
 test "work that's waiting can't be changed, or lose its request without an outcome" {
   fault = each(0..4)
   broken = broken_rule("ann", current => current.change_work("survey", it => {
