@@ -2,7 +2,7 @@
 // apart from the code that makes the changes, so that one slip can't be in both.
 import time { Date }
 import ./state { State }
-import ./work { Move, Plan, Work }
+import ./work { Move, Plan, Request, Work }
 
 // Each change adds one entry to the history, in the name of whoever made it, and leaves the rest.
 // A new request is in that person's name too.
@@ -13,6 +13,34 @@ pub fn is_recorded(before: Work?, after: Work?, user_id: Str) -> Bool {
   newest.stamp.by == user_id
     and (newly_asked_day(before, work) is none or work.request?.asked.by == user_id)
     and if before is some(was) { earlier == was.history } else { earlier.is_empty() }
+}
+
+// The newest entry says when the work changed and what happened to it, and nothing else did.
+pub fn says_what_happened(before: Work?, after: Work?, now: Moment) -> Bool {
+  work = after else return false
+  newest = work.history.last() else return false
+  if newest.stamp.at != now { return false }
+  was = before else return newest.event is :entered and not work.is_canceled and work.request is none
+
+  same_plan = work.plan == was.plan
+  same_status = work.is_canceled == was.is_canceled
+  same_request = work.request == was.request
+  match newest.event {
+    :entered => false
+    :edited(from, to) =>
+      from == was.plan and to == work.plan and not same_plan and same_status and same_request
+    :canceled => work.is_canceled and same_plan and not same_status and same_request
+    :reinstated => was.is_canceled and same_plan and not same_status and same_request
+    :asked(move) => was.request is none
+      and work.request == Request { to: move.to, asked: newest.stamp }
+      and move.from == was.plan.day
+      and same_plan
+      and same_status
+    :followed_up => was.request is not none and same_plan and same_status and same_request
+
+    // `moves_only_by_agreement` holds the move and the outcome to what became of the work.
+    :closed(_, _) => was.request is not none and work.request is none
+  }
 }
 
 // While a request is waiting, the plan and the request stay as they are. It ends with an outcome in

@@ -120,6 +120,11 @@ pub State is saved_state.Stored {
     kept_withdrawals =
       tx.keeps_rule("only its asker or a coordinator withdraws a request", may_withdraw)
     proved require kept_withdrawals
+
+    is_truthful =
+      work.all_changes(before.work, (_, was, now) => rules.says_what_happened(was, now, tx.now))
+    kept_truth = tx.keeps_rule("the history says what happened", is_truthful)
+    proved require kept_truth
   }
 
   // A release also tests these on the rows that it starts with.

@@ -3,7 +3,7 @@
 // broken, so that another rule can't cover for it.
 
 import ./team { march }
-import ./work { Outcome, Plan, Request, Stamp }
+import ./work { Entry, Event, Move, Outcome, Plan, Request, Stamp }
 
 const coordinator = Role.coordinator.rank()
 const now = march(3).start_of_day()
@@ -12,7 +12,7 @@ fn by(user_id: Str) -> Stamp { Stamp { by: user_id, at: now } }
 
 // Dogger Bank allows 100 points a day. Ann has entered piling of 60 points on 5 March, which could
 // move three days either way. Its operator has refused 4 March. She has also asked for a survey of
-// 40 points to move from 5 to 6 March.
+// 40 points to move from 5 to 6 March, and has canceled some dredging.
 fn sample_state() -> State {
   var sample = State {}
   sample.areas.insert("dogger", Area { name: "Dogger Bank", allowance: 100 })
@@ -23,6 +23,8 @@ fn sample_state() -> State {
   sample.change_work("piling", it => it.close_request(:refused, by("ann"), ""))
   sample.save_work("survey", Work(Plan { ..piling, title: "Survey", points: 40 }, by("ann")))
   sample.change_work("survey", it => it.ask(march(6), by("ann"), ""))
+  sample.save_work("dredging", Work(Plan { ..piling, title: "Dredging" }, by("ann")))
+  sample.change_work("dredging", it => it.set_canceled(true, by("ann")))
   sample
 }
 
@@ -224,4 +226,126 @@ test "only its asker or a coordinator withdraws a request" {
   expect is_allowed("ann", current => withdraw_survey(edit current, "ann"))
   expect is_allowed("cora", coordinator, current => withdraw_survey(edit current, "cora"))
   expect rule == broken_rule("bo", current => withdraw_survey(edit current, "bo"))
+}
+
+// ## What the history says
+
+type Deed = enter | replan | cancel | reinstate | ask | follow_up | refuse
+
+const quieter = Plan { ..piling, points: 50 }
+
+// Has Ann do this to some of the sample's work, and returns that work's id.
+fn State.carry_out(edit self, deed: Deed) -> Text {
+  id = match deed {
+    :enter => "new"
+    :replan | :cancel | :ask => "piling"
+    :reinstate => "dredging"
+    :follow_up | :refuse => "survey"
+  }
+
+  var work = @work.get(id) else Work(piling, by("ann"))
+  match deed {
+    :enter => {}
+    :replan => work.replan(quieter, by("ann"))
+    :cancel => work.set_canceled(true, by("ann"))
+    :reinstate => work.set_canceled(false, by("ann"))
+    :ask => work.ask(march(7), by("ann"), "")
+    :follow_up => work.follow_up(by("ann"), "")
+    :refuse => work.close_request(:refused, by("ann"), "")
+  }
+
+  @save_work(id, work)
+  id
+}
+
+fn from_to(from: Int, to: Int) -> Move { Move { from: march(from), to: march(to) } }
+
+table true_event(deed: Deed) -> Event {
+  :enter     => :entered
+  :replan    => :edited(was: piling, now: quieter)
+  :cancel    => :canceled
+  :reinstate => :reinstated
+  :ask       => :asked(from_to(5, 7))
+  :follow_up => :followed_up
+  :refuse    => :closed(from_to(5, 6), :refused)
+}
+
+// Returns the rule that's broken if Ann does this, and `slip` changes the work as it's saved.
+fn broken_by_slip(deed: Deed, slip: fn(edit Work)) -> Text? {
+  broken_rule("ann", current => {
+    id = current.carry_out(deed)
+    current.change_work(id, slip)
+  })
+}
+
+fn rewrite_newest(edit work: Work, event: Event) {
+  work.history[work.history.size - 1].event = event
+}
+
+const is_untrue = "the history says what happened"
+
+test "nothing can be recorded as something else" {
+  for deed in Deed.all {
+    for recorded_as in Deed.all {
+      broken = broken_by_slip(deed, it => rewrite_newest(edit it, true_event(recorded_as)))
+      if recorded_as == deed {
+        expect broken is none
+      } else {
+        expect broken
+          == if deed is :refuse { "only agreement frees the old day" } else { is_untrue }
+      }
+    }
+  }
+}
+
+test "an edit is recorded with its real plans, and a request with its real days" {
+  other = Plan { ..piling, points: 55 }
+  (deed, event) = each(
+    (Deed.replan, Event.edited(was: other, now: quieter)),
+    (Deed.replan, Event.edited(was: piling, now: other)),
+    (Deed.ask, Event.asked(from_to(4, 7))),
+    (Deed.ask, Event.asked(from_to(5, 8))),
+  )
+  expect broken_by_slip(deed, it => rewrite_newest(edit it, event)) == is_untrue
+}
+
+test "an entry and a request have the time at which they were made" {
+  for deed in Deed.all {
+    expect broken_by_slip(deed, it => { it.history[it.history.size - 1].stamp.at = now - 1s })
+      == is_untrue
+  }
+
+  backdated = Request { to: march(7), asked: Stamp { by: "ann", at: now - 1s } }
+  expect broken_by_slip(:ask, it => { it.request = backdated }) == is_untrue
+}
+
+test "one entry doesn't cover a second change" {
+  for deed in [Deed.replan, :cancel, :reinstate, :ask] {
+    expect broken_by_slip(deed, it => { it.plan.points = 1 }) == is_untrue
+  }
+
+  for deed in [Deed.enter, :replan] {
+    expect broken_by_slip(deed, it => { it.is_canceled = true }) == is_untrue
+  }
+
+  request = Request { to: march(7), asked: by("ann") }
+  for deed in [Deed.enter, :replan, :reinstate] {
+    expect broken_by_slip(deed, it => { it.request = request }) == is_untrue
+  }
+}
+
+test "nothing is recorded that didn't happen" {
+  (id, event) = each(
+    ("piling", Event.entered),
+    ("piling", Event.edited(was: piling, now: piling)),
+    ("piling", Event.reinstated),
+    ("dredging", Event.canceled),
+    ("piling", Event.followed_up),
+    ("survey", Event.asked(from_to(5, 6))),
+    ("piling", Event.closed(from_to(5, 6), :refused)),
+    ("survey", Event.closed(from_to(5, 6), :refused)),
+  )
+  expect is_untrue == broken_rule("ann", current => current.change_work(id, it => {
+    it.history.push(Entry { stamp: by("ann"), event })
+  }))
 }
