@@ -77,6 +77,18 @@ pub fn has_room(db: State, before: Work?, after: Work?) -> Bool {
   (db.planned.get(key) else 0) + (db.held.get(key) else 0) <= area.allowance
 }
 
+// No operator is troubled for a day that's within its allowance, or about a day that has passed.
+// `db` is as the change found it.
+pub fn is_needed(db: State, before: Work?, after: Work?, today: Date) -> Bool {
+  work = after else return true
+  to = newly_asked_day(before, work) else return true
+  area = db.areas.get(work.plan.area_id) else return false
+  key = (work.plan.area_id, work.plan.day)
+  today <= work.plan.day
+    and today <= to
+    and (db.planned.get(key) else 0) + (db.held.get(key) else 0) > area.allowance
+}
+
 pub fn respects_refusals(before: Work?, after: Work?) -> Bool {
   work = after else return true
   to = newly_asked_day(before, work) else return true

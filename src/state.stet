@@ -125,6 +125,13 @@ pub State is saved_state.Stored {
       work.all_changes(before.work, (_, was, now) => rules.says_what_happened(was, now, tx.now))
     kept_truth = tx.keeps_rule("the history says what happened", is_truthful)
     proved require kept_truth
+
+    today = time.date(tx.now)
+    is_needed =
+      work.all_changes(before.work, (_, was, now) => rules.is_needed(before, was, now, today))
+    kept_need =
+      tx.keeps_rule("a request is for an overloaded day, and neither day has passed", is_needed)
+    proved require kept_need
   }
 
   // A release also tests these on the rows that it starts with.

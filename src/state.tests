@@ -12,7 +12,8 @@ fn by(user_id: Str) -> Stamp { Stamp { by: user_id, at: now } }
 
 // Dogger Bank allows 100 points a day. Ann has entered piling of 60 points on 5 March, which could
 // move three days either way. Its operator has refused 4 March. She has also asked for a survey of
-// 40 points to move from 5 to 6 March, and has canceled some dredging.
+// 40 points to move from 5 to 6 March, and has canceled some dredging. With 1 point of sampling, 5
+// March is just overloaded. Today is 3 March.
 fn sample_state() -> State {
   var sample = State {}
   sample.areas.insert("dogger", Area { name: "Dogger Bank", allowance: 100 })
@@ -25,6 +26,7 @@ fn sample_state() -> State {
   sample.change_work("survey", it => it.ask(march(6), by("ann"), ""))
   sample.save_work("dredging", Work(Plan { ..piling, title: "Dredging" }, by("ann")))
   sample.change_work("dredging", it => it.set_canceled(true, by("ann")))
+  sample.save_work("sampling", Work(Plan { ..piling, title: "Sampling", points: 1 }, by("ann")))
   sample
 }
 
@@ -40,7 +42,10 @@ const piling = Plan {
 
 // Returns the first rule that's broken if `user_id` makes this edit to the sample.
 fn broken_rule(user_id: Str, role: Int = 0, make_edit: fn(edit State)) -> Text? {
-  before = sample_state()
+  broken_rule_from(sample_state(), user_id, role, make_edit)
+}
+
+fn broken_rule_from(before: State, user_id: Str, role: Int, make_edit: fn(edit State)) -> Text? {
   var after = copy before, tx = saved_state.fake_tx(user_id, now, role)
   make_edit(edit after)
   saved_state.run_rules(before, after, edit tx)
@@ -95,7 +100,7 @@ test "each change to work is added to its history" {
 
   expect rule == broken_rule("bo", current => {
     current.work.remove("piling")
-    current.planned.put(("dogger", march(5)), 40)
+    current.planned.put(("dogger", march(5)), 41)
   })
 }
 
@@ -122,7 +127,7 @@ test "work counts on the day that it's planned on" {
 test "a requested move counts on its new day too" {
   rule = "a requested move counts on its new day too"
   sample = sample_state()
-  expect sample.planned.get(("dogger", march(5))) == 100
+  expect sample.planned.get(("dogger", march(5))) == 101
     and sample.held.get(("dogger", march(6))) == 40
   expect rule == broken_rule("ann", current => current.held.remove(("dogger", march(6))))
 }
@@ -152,6 +157,25 @@ test "a move that was refused isn't requested again" {
   rule = "a move that was refused isn't requested again"
   expect is_allowed("bo", current => ask_piling(edit current, 7))
   expect rule == broken_rule("bo", current => ask_piling(edit current, 4))
+}
+
+test "a request is for an overloaded day, and neither day has passed" {
+  rule = "a request is for an overloaded day, and neither day has passed"
+  expect is_allowed("bo", current => ask_piling(edit current, 3))
+  expect rule == broken_rule("bo", current => ask_piling(edit current, 2))
+
+  var at_allowance = sample_state()
+  at_allowance.change_work("sampling", it => it.set_canceled(true, by("ann")))
+  expect rule == broken_rule_from(at_allowance, "bo", 0, current => ask_piling(edit current, 7))
+
+  day = each(2, 3)
+  var earlier = sample_state()
+  for id in ["piling", "dredging"] {
+    earlier.save_work(id, Work(Plan { ..piling, day: march(day), days_later: 9 }, by("ann")))
+  }
+
+  broken = broken_rule_from(earlier, "bo", 0, current => ask_piling(edit current, 7))
+  expect if day == 3 { broken is none } else { broken == rule }
 }
 
 test "only agreement frees the old day" {
