@@ -20,7 +20,8 @@ pub fn says_what_happened(before: Work?, after: Work?, now: Moment) -> Bool {
   work = after else return false
   newest = work.history.last() else return false
   if newest.stamp.at != now { return false }
-  was = before else return newest.event is :entered and not work.is_canceled and work.request is none
+  was = before
+    else return newest.event is :entered and not work.is_canceled and work.request is none
 
   same_plan = work.plan == was.plan
   same_status = work.is_canceled == was.is_canceled
@@ -52,13 +53,11 @@ pub fn moves_only_by_agreement(before: Work?, after: Work?) -> Bool {
   if work.request is not none { return work.request == was.request and work.plan == was.plan }
 
   :closed(move, outcome) = (work.history.last() else return false).event else return false
-  move == Move { from: was.plan.day, to: request.to }
-    and not work.is_canceled
-    and match outcome {
-      :agreed => work.plan.day == request.to and differs_only_in_day(was.plan, work.plan)
-      :cannot_move => work.plan == Plan { ..was.plan, days_earlier: 0, days_later: 0 }
-      :refused | :withdrawn => work.plan == was.plan
-    }
+  move == Move { from: was.plan.day, to: request.to } and not work.is_canceled and match outcome {
+    :agreed => work.plan.day == request.to and differs_only_in_day(was.plan, work.plan)
+    :cannot_move => work.plan == Plan { ..was.plan, days_earlier: 0, days_later: 0 }
+    :refused | :withdrawn => work.plan == was.plan
+  }
 }
 
 // The reach is counted from the day, so it's the first and last possible days that have to match.
