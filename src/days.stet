@@ -5,10 +5,15 @@ import ./access
 import ./moves { Obstacle }
 import ./outlook { DaySummary, Suggestion }
 import ./plans { WorkItem }
+import ./screen_specs
 import ./state { State }
 import ./work { Work }
 
 export query summary(user: User, db: State, now: Now, area_id: Text, day: Date) -> DaySummary {
+  claim if succeeds {
+    screen_specs.is_summary(db, area_id, day, time.date(now), result)
+  }
+
   outlook.summary(db, user, area_id, day, time.date(now))
 }
 
@@ -26,6 +31,16 @@ pub data DayWork { item: WorkItem, full: List<Date>, refused: List<Date> }
 const days_on_each_side = 4
 
 export query one(user: User, db: State, now: Now, area_id: Text, day: Date) -> DayDetail {
+  claim if succeeds {
+    screen_specs.is_summary(db, area_id, day, time.date(now), result.summary)
+  }
+
+  claim if succeeds {
+    every it in result.nearby {
+      screen_specs.is_summary(db, area_id, it.day, time.date(now), it)
+    }
+  }
+
   today = time.date(now)
   nearby = days_from(day, -days_on_each_side, days_on_each_side)
   DayDetail {
@@ -56,6 +71,18 @@ pub data Overview {
 
 // This has two weeks from `start`, or else from today. `unresolved` isn't limited to those.
 export query overview(user: User, db: State, now: Now, start: Date?) -> Overview {
+  claim if succeeds {
+    screen_specs.is_unresolved(db, time.date(now), result.unresolved)
+  }
+
+  claim if succeeds {
+    every area in result.areas {
+      every it in area.days {
+        screen_specs.is_summary(db, area.id, it.day, time.date(now), it)
+      }
+    }
+  }
+
   today = time.date(now)
   days = days_from(start else today, 0, 13)
   areas = access.areas(db, user).map(((id, area)) => AreaDays {

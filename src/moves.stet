@@ -15,7 +15,7 @@ pub type Obstacle =
   | no_room
 
 // Rule 10 in NOTES.md, written out from the saved rows with none of the helpers that the code uses.
-spec fn is_helpful(db: State, work: Work, to: Date, today: Date) -> Bool {
+pub spec fn is_helpful(db: State, work: Work, to: Date, today: Date) -> Bool {
   plan = work.plan
   area = db.areas.row(plan.area_id) else return false
   is_refused = any entry in work.history {
@@ -36,7 +36,7 @@ spec fn is_helpful(db: State, work: Work, to: Date, today: Date) -> Bool {
     and points_on(db, plan.area_id, to) + plan.points <= area.allowance
 }
 
-spec fn points_on(db: State, area_id: Text, day: Date) -> Int {
+pub spec fn points_on(db: State, area_id: Text, day: Date) -> Int {
   (db.planned.row((area_id, day)) else 0) + (db.held.row((area_id, day)) else 0)
 }
 
@@ -88,11 +88,14 @@ pub fn days_in_reach(plan: Plan) -> List<Date> {
 // Each area id and day, from today on, whose load is over the allowance.
 pub fn overloaded_days(db: State, today: Date) -> List<(Text, Date)> {
   claim every key: (Text, Date) { result.has(key) == is_overloaded(db, key, today) }
+  claim result.all_distinct(key => key)
 
   // A day that's in neither table has no load, which is within any allowance.
   candidates = db.planned.all().keys() + db.held.all().keys().filter(key => not db.planned.has(key))
   var found = List<(Text, Date)>()
+  prove candidates.all_distinct(key => key)
   for done, (area_id, day) in candidates {
+    invariant found.all_distinct(key => key)
     invariant every key: (Text, Date) {
       found.has(key) == (candidates[..done].has(key) and is_overloaded(db, key, today))
     }
@@ -103,7 +106,7 @@ pub fn overloaded_days(db: State, today: Date) -> List<(Text, Date)> {
   found
 }
 
-spec fn is_overloaded(db: State, key: (Text, Date), today: Date) -> Bool {
+pub spec fn is_overloaded(db: State, key: (Text, Date), today: Date) -> Bool {
   (area_id, day) = key
   today <= day
     and db.areas.row(area_id) is some(area)

@@ -5,6 +5,7 @@ import ../share/load { Load }
 import ./access
 import ./moves
 import ./plans { WorkItem }
+import ./screen_specs
 import ./state { State }
 
 pub type Standing =
@@ -29,12 +30,12 @@ pub data DaySummary {
 pub data Suggestion { item: WorkItem, to: Date, old_load: Load, new_load: Load, left_over: Int }
 
 pub fn summary(db: State, user: User, area_id: Str, day: Date, today: Date) -> DaySummary {
+  claim if succeeds { screen_specs.is_summary(db, area_id, day, today, result) }
+
   area = access.area(db, user, area_id).name
   load = db.load(area_id, day)
   leaving = leaving_points(db, user, area_id, day)
-  can_ask = load.is_over()
-    and access.work_on(db, user, area_id, day)
-      .any(((_, work)) => not moves.helpful_days(db, work, today).is_empty())
+  can_ask = load.is_over() and has_move(db, user, area_id, day, today)
   standing = standing_of(
     is_over: load.is_over(),
     has_passed: day < today,
@@ -52,7 +53,27 @@ table standing_of(is_over: Bool, has_passed: Bool, is_covered: Bool, can_ask: Bo
   _     | _    | _    | _    => :stuck
 }
 
+fn has_move(db: State, user: User, area_id: Str, day: Date, today: Date) -> Bool {
+  claim result == screen_specs.some_move_helps(db, area_id, day, today)
+
+  on_day = access.work_on(db, user, area_id, day)
+  for done, (id, work) in on_day {
+    invariant every (_, earlier) in on_day[..done] {
+      every to: Date { not moves.is_helpful(db, earlier, to, today) }
+    }
+
+    if moves.helpful_days(db, work, today).first() is some(to) {
+      prove screen_specs.helps(db, area_id, day, id, to, today)
+      return true
+    }
+  }
+
+  false
+}
+
 fn leaving_points(db: State, user: User, area_id: Str, day: Date) -> Int {
+  claim result == screen_specs.leaving(db, area_id, day)
+
   access.work_on(db, user, area_id, day)
     .sum(((_, work)) => if work.request is none { 0 } else { work.plan.points })
 }
@@ -90,6 +111,8 @@ fn rank(suggestion: Suggestion, today: Date) -> (Int, Bool, Int, Int, Bool) {
 
 // Every overloaded day from today on, however far ahead, with the soonest first.
 pub fn unresolved(db: State, user: User, today: Date) -> List<DaySummary> {
+  claim if succeeds { screen_specs.is_unresolved(db, today, result) }
+
   found =
     moves.overloaded_days(db, today).map(((area_id, day)) => summary(db, user, area_id, day, today))
   found.sorted_by(it => (it.day.day_number(), it.area[..]))
