@@ -36,6 +36,17 @@ export query one(user: User, db: State, now: Now, area_id: Text, day: Date) -> D
   }
 
   claim if succeeds {
+    screen_specs.are_suggestions(db, area_id, day, time.date(now), result.suggestions)
+  }
+
+  // The screen draws each move under its work, so work that was left out would hide its moves.
+  claim if succeeds {
+    every (id, _) in screen_specs.work_on(db, area_id, day) {
+      any it in result.work { it.item.id == id }
+    }
+  }
+
+  claim if succeeds {
     every it in result.nearby {
       screen_specs.is_summary(db, area_id, it.day, time.date(now), it)
     }

@@ -86,13 +86,37 @@ pub fn suggestions(
   day: Date,
   today: Date,
 ) -> List<Suggestion> {
+  claim if succeeds {
+    screen_specs.are_suggestions(db, area_id, day, today, result)
+  }
+
   old_load = db.load(area_id, day)
   needed = old_load.excess() - leaving_points(db, user, area_id, day)
   var found = List<Suggestion>()
-  for (id, work) in access.work_on(db, user, area_id, day) {
+  on_day = access.work_on(db, user, area_id, day)
+  for done, (id, work) in on_day {
+    invariant every it in found { screen_specs.is_suggestion(db, area_id, day, today, it) }
+    invariant every (earlier_id, earlier) in on_day[..done] {
+      every to: Date {
+        if moves.is_helpful(db, earlier, to, today) { screen_specs.offers(found, earlier_id, to) }
+      }
+    }
+
     item = plans.item(db, user, id, work)
     left_over = max(0, needed - work.plan.points)
-    for to in moves.helpful_days(db, work, today) {
+    days = moves.helpful_days(db, work, today)
+    for at, to in days {
+      invariant every it in found { screen_specs.is_suggestion(db, area_id, day, today, it) }
+      invariant every (earlier_id, earlier) in on_day[..done] {
+        every other: Date {
+          if moves.is_helpful(db, earlier, other, today) {
+            screen_specs.offers(found, earlier_id, other)
+          }
+        }
+      }
+
+      invariant every other in days[..at] { screen_specs.offers(found, id, other) }
+
       found.push(Suggestion { item, to, old_load, new_load: db.load(area_id, to), left_over })
     }
   }

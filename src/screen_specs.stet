@@ -3,9 +3,9 @@
 import time { Date }
 import ../share/load { Load }
 import ./moves
-import ./outlook { DaySummary, Standing }
+import ./outlook { DaySummary, Standing, Suggestion }
 import ./state { State }
-import ./work { Work }
+import ./work { Plan, Work }
 
 // ## A day
 
@@ -81,4 +81,62 @@ pub spec fn is_unresolved(db: State, today: Date, shown: [DaySummary]) -> Bool {
     and misses_none
     and shown.all_distinct(it => (it.area_id, it.day))
     and every i in 1..shown.size { shown[i - 1].day <= shown[i].day }
+}
+
+// ## A day's moves
+
+// Whether it's better to move the work `a` to `a_to` than `b` to `b_to`, for a day that's `needed`
+// points short. This is the order in NOTES.md.
+pub spec fn is_better(needed: Int, today: Date, a: Plan, a_to: Date, b: Plan, b_to: Date) -> Bool {
+  (a_left, b_left) = (max(0, needed - a.points), max(0, needed - b.points))
+  a_length = (a_to.day_number() - a.day.day_number()).abs()
+  b_length = (b_to.day_number() - b.day.day_number()).abs()
+  if a_left != b_left { return a_left < b_left }
+  if (a_to == today) != (b_to == today) { return b_to == today }
+  if a_length != b_length { return a_length < b_length }
+  if a.points != b.points { return a.points < b.points }
+  a_to > b_to
+}
+
+pub spec fn is_suggestion(
+  db: State,
+  area_id: Str,
+  day: Date,
+  today: Date,
+  shown: Suggestion,
+) -> Bool {
+  helps(db, area_id, day, shown.item.id, shown.to, today)
+    and shown.item.plan == db.work.row(shown.item.id)?.plan
+    and is_load(db, area_id, day, shown.old_load)
+    and is_load(db, area_id, shown.to, shown.new_load)
+    and shown.left_over == max(0, shortfall(db, area_id, day) - shown.item.plan.points)
+}
+
+pub spec fn offers(shown: [Suggestion], id: Text, to: Date) -> Bool {
+  any it in shown { it.item.id == id and it.to == to }
+}
+
+// Every move that would help the day and no other, with the best first.
+pub spec fn are_suggestions(
+  db: State,
+  area_id: Str,
+  day: Date,
+  today: Date,
+  shown: [Suggestion],
+) -> Bool {
+  are_true = every it in shown { is_suggestion(db, area_id, day, today, it) }
+  misses_none = every id: Text {
+    every to: Date {
+      if helps(db, area_id, day, id, to, today) { offers(shown, id, to) }
+    }
+  }
+
+  needed = shortfall(db, area_id, day)
+  are_in_order = every i, later in shown {
+    every earlier in shown[..i] {
+      not is_better(needed, today, later.item.plan, later.to, earlier.item.plan, earlier.to)
+    }
+  }
+
+  are_true and misses_none and are_in_order
 }
