@@ -2,6 +2,7 @@
 // with none of the indexes or helpers that the code uses, so that one slip can't be in both.
 import time { Date }
 import ../share/load { Load }
+import ./call_list { Call }
 import ./moves
 import ./outlook { DaySummary, Standing, Suggestion }
 import ./state { State }
@@ -139,4 +140,72 @@ pub spec fn are_suggestions(
   }
 
   are_true and misses_none and are_in_order
+}
+
+// ## The call list
+
+// The move is for a day that needs a request, and no move for that day is better.
+pub spec fn is_best_move(db: State, today: Date, shown: Suggestion) -> Bool {
+  plan = shown.item.plan
+  needed = shortfall(db, plan.area_id, plan.day)
+  has_no_better = every id: Text {
+    every to: Date {
+      if helps(db, plan.area_id, plan.day, id, to, today) and db.work.row(id) is some(other) {
+        not is_better(needed, today, other.plan, to, plan, shown.to)
+      }
+    }
+  }
+
+  standing(db, plan.area_id, plan.day, today) is :to_ask
+    and is_suggestion(db, plan.area_id, plan.day, today, shown)
+    and has_no_better
+}
+
+pub spec fn day_of(shown: Suggestion) -> (Text, Date) {
+  (shown.item.plan.area_id, shown.item.plan.day)
+}
+
+// One best move for each day that needs a request.
+pub spec fn are_best_moves(db: State, today: Date, shown: [Suggestion]) -> Bool {
+  are_best = every it in shown { is_best_move(db, today, it) }
+  misses_none = every key: (Text, Date) {
+    if standing(db, key.0, key.1, today) is :to_ask {
+      any it in shown { day_of(it) == key }
+    }
+  }
+
+  are_best and misses_none and shown.all_distinct(it => day_of(it))
+}
+
+// Each call has just its own operator's best moves, and each day that needs a request has one move.
+pub spec fn are_calls(db: State, today: Date, calls: [Call]) -> Bool {
+  are_best = every call in calls {
+    every it in call.to_ask {
+      is_best_move(db, today, it) and it.item.plan.operator_id == call.operator.id
+    }
+  }
+
+  misses_none = every key: (Text, Date) {
+    if standing(db, key.0, key.1, today) is :to_ask {
+      any call in calls {
+        any it in call.to_ask { day_of(it) == key }
+      }
+    }
+  }
+
+  has_one_per_day = every i, call in calls {
+    call.to_ask.all_distinct(it => day_of(it)) and every earlier in calls[..i] {
+      every it in call.to_ask {
+        every other in earlier.to_ask { day_of(it) != day_of(other) }
+      }
+    }
+  }
+
+  are_best and misses_none and has_one_per_day
+}
+
+pub spec fn is_stuck_count(db: State, today: Date, count: Int) -> Bool {
+  any days: List<DaySummary> {
+    is_unresolved(db, today, days) and count == days.count(it => it.standing is :stuck)
+  }
 }
