@@ -94,6 +94,13 @@ pub fn work_on(db: State, _user: User, area_id: Str, day: Date) -> List<(Text, W
 
 // The work that's waiting for an answer, with its ids.
 pub fn waiting_work(db: State, _user: User) -> List<(Text, Work)> {
+  claim every (id, saved) in result { db.work.row(id) == saved }
+  claim every id: Text {
+    if db.work.row(id)?.request is not none {
+      any row in result { row.0 == id }
+    }
+  }
+
   db.work.all_by(it => it.asked_day).to_list()
 }
 

@@ -19,6 +19,7 @@ pub data CallList { calls: List<Call>, stuck_days: Int }
 
 export query get(user: User, db: State, now: Now) -> CallList {
   claim if succeeds { screen_specs.are_calls(db, time.date(now), result.calls) }
+  claim if succeeds { screen_specs.follow_each_request(db, result.calls) }
   claim if succeeds {
     screen_specs.is_stuck_count(db, time.date(now), result.stuck_days)
   }

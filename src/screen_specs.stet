@@ -6,7 +6,8 @@ import ./call_list { Call }
 import ./moves
 import ./outlook { DaySummary, Standing, Suggestion }
 import ./state { State }
-import ./work { Plan, Work }
+import ./tracking { WaitingRequest }
+import ./work { Move, Plan, Work }
 
 // ## A day
 
@@ -142,6 +143,27 @@ pub spec fn are_suggestions(
   are_true and misses_none and are_in_order
 }
 
+// ## Waiting requests
+
+pub spec fn is_waiting(db: State, shown: WaitingRequest) -> Bool {
+  db.work.row(shown.item.id) is some(work)
+    and work.request is some(request)
+    and shown.item.plan == work.plan
+    and shown.move == Move { from: work.plan.day, to: request.to }
+}
+
+// Every request that's waiting, however old, and no other.
+pub spec fn are_waiting(db: State, shown: [WaitingRequest]) -> Bool {
+  are_true = every it in shown { is_waiting(db, it) }
+  misses_none = every id: Text {
+    if db.work.row(id)?.request is not none {
+      any it in shown { it.item.id == id }
+    }
+  }
+
+  are_true and misses_none
+}
+
 // ## The call list
 
 // The move is for a day that needs a request, and no move for that day is better.
@@ -202,6 +224,25 @@ pub spec fn are_calls(db: State, today: Date, calls: [Call]) -> Bool {
   }
 
   are_best and misses_none and has_one_per_day
+}
+
+// Each request that's waiting is in its operator's call, and no other is.
+pub spec fn follow_each_request(db: State, calls: [Call]) -> Bool {
+  are_true = every call in calls {
+    every it in call.waiting {
+      is_waiting(db, it) and it.item.plan.operator_id == call.operator.id
+    }
+  }
+
+  misses_none = every id: Text {
+    if db.work.row(id)?.request is not none {
+      any call in calls {
+        any it in call.waiting { it.item.id == id }
+      }
+    }
+  }
+
+  are_true and misses_none
 }
 
 pub spec fn is_stuck_count(db: State, today: Date, count: Int) -> Bool {

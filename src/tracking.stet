@@ -5,6 +5,7 @@ import ./access
 import ./account
 import ./operators { OperatorDetails }
 import ./plans { HistoryLine, WorkItem }
+import ./screen_specs
 import ./state { State }
 import ./work { Move, Work }
 
@@ -24,15 +25,26 @@ pub data WaitingRequest {
 
 // The most urgent is first.
 export query waiting(user: User, db: State, now: Now) -> List<WaitingRequest> {
+  claim if succeeds { screen_specs.are_waiting(db, result) }
+
   all_waiting(db, user, time.date(now))
 }
 
 pub fn all_waiting(db: State, user: User, today: Date) -> List<WaitingRequest> {
-  found = access.waiting_work(db, user).map(((id, saved)) => describe(db, user, id, saved, today))
+  claim if succeeds { screen_specs.are_waiting(db, result) }
+
+  rows = access.waiting_work(db, user)
+  found = rows.map(((id, saved)) => describe(db, user, id, saved, today))
+  prove every i, it in found { it.item.id == rows[i].0 and screen_specs.is_waiting(db, it) }
+  prove screen_specs.are_waiting(db, found)
   found.sorted_by(it => deadline(it.move))
 }
 
 fn describe(db: State, user: User, id: Str, saved: Work, today: Date) -> WaitingRequest {
+  claim if succeeds and db.work.row(id) == saved {
+    result.item.id == id and screen_specs.is_waiting(db, result)
+  }
+
   request = saved.request else panic("only work that's waiting is described")
   move = Move { from: saved.plan.day, to: request.to }
   latest = plans.history_line(db, saved.history.last() else panic("a request is in the history"))
