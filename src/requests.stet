@@ -1,4 +1,6 @@
-// Asking an operator to move work, and following the request to its answer.
+// Asking an operator to move work, and following the request to its answer. A server that refused
+// everything would keep `State.rules`, so each mutation claims when it's accepted: only if it's
+// allowed, and always if it's allowed and the person saw the work as it now is.
 import calls { Seen }
 import time { Date }
 import server/backend { Tx, User }
@@ -6,6 +8,7 @@ import ../share/words
 import ./access
 import ./moves { Obstacle }
 import ./plans { WorkItem }
+import ./roles { Role }
 import ./state { State }
 import ./texts { Note }
 import ./work { Outcome, Work }
@@ -13,6 +16,11 @@ import ./work { Outcome, Work }
 // A dialog keeps showing what it opened with, so pressing again wouldn't help.
 const has_changed =
   "Someone has changed this work since you opened it. Press Cancel, and look again."
+
+// Whether the plan and the request are still the ones that the person saw.
+spec fn is_current(db: State, seen: WorkItem) -> Bool {
+  db.work.row(seen.id) is some(saved) and saved.plan == seen.plan and saved.request == seen.request
+}
 
 // This checks and saves in one transaction, so of two liaisons who want the same room, the second
 // finds it taken.
@@ -24,6 +32,16 @@ export mutation ask(
   to: Date,
   note: Note,
 ) {
+  spec would_help = (old db).work.row(seen.value.id) is some(was)
+    and moves.is_helpful(old db, was, to, time.date(old tx.now))
+  claim if succeeds { would_help and is_current(old db, seen.value) }
+  claim if would_help and (old db).work.row(seen.value.id) is some(was) {
+    if plans.item(old db, user, seen.value.id, was) returns item { succeeds or item != seen.value }
+  }
+
+  claim if succeeds { db.work.row(seen.value.id)?.request?.to == to }
+  claim db.work.differs_only_at(old db.work, seen.value.id)
+
   id = seen.value.id
   var saved = access.work(db, user, id)
   if moves.obstacle(db, saved, to, time.date(tx.now)) is some(obstacle) {
@@ -59,6 +77,22 @@ export mutation follow_up(
   seen: Seen<WorkItem>,
   note: Note,
 ) {
+  claim if succeeds {
+    seen.value.request is not none and is_current(old db, seen.value)
+  }
+
+  claim if seen.value.request is not none and (old db).work.row(seen.value.id) is some(was) {
+    if plans.item(old db, user, seen.value.id, was) returns item { succeeds or item != seen.value }
+  }
+
+  claim if succeeds {
+    db.work.row(seen.value.id)?.history.last() is some(entry)
+      and entry.event is :followed_up
+      and entry.note == note
+  }
+
+  claim db.work.differs_only_at(old db.work, seen.value.id)
+
   var saved = waiting_work(db, user, seen)
   saved.follow_up(access.stamp(tx), note)
   db.save_work(seen.value.id, saved)
@@ -74,6 +108,24 @@ export mutation close(
   outcome: Outcome,
   note: Note,
 ) {
+  spec may_close = seen.value.request is some(request)
+    and (outcome != :withdrawn
+      or request.asked.by == old tx.user_id
+      or old tx.role >= Role.coordinator.rank())
+  claim if succeeds { may_close and is_current(old db, seen.value) }
+  claim if may_close and (old db).work.row(seen.value.id) is some(was) {
+    if plans.item(old db, user, seen.value.id, was) returns item { succeeds or item != seen.value }
+  }
+
+  claim if succeeds {
+    db.work.row(seen.value.id)?.history.last() is some(entry)
+      and entry.event is :closed(_, recorded)
+      and recorded == outcome
+      and entry.note == note
+  }
+
+  claim db.work.differs_only_at(old db.work, seen.value.id)
+
   var saved = waiting_work(db, user, seen)
   if outcome is :withdrawn and not access.may_withdraw(tx.user_id, tx.role, saved) {
     fail calls.forbidden(
