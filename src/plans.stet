@@ -58,6 +58,17 @@ pub fn history_line(db: State, entry: Entry) -> HistoryLine {
 }
 
 export mutation add(user: User, edit db: State, edit tx: Tx, plan: Plan) -> Text {
+  // Nothing here depends on the day's load.
+  claim succeeds
+    == ((old db).operators.row(plan.operator_id) is not none
+      and (old db).areas.row(plan.area_id) is not none
+      and time.date(old tx.now) <= plan.day)
+  claim if succeeds {
+    (old db).work.row(result) is none and db.work.row(result)?.plan == plan
+  }
+
+  claim if succeeds { db.work.differs_only_at(old db.work, result) }
+
   check_choices(db, plan)
   check_not_past(plan.day, tx)
   id = tx.new_id()
@@ -74,6 +85,13 @@ export mutation update(
   id: Text,
   change: Edit<Plan>,
 ) -> Plan {
+  claim if succeeds { db.work.row(id)?.plan == result }
+  claim if succeeds {
+    result.day == (old db).work.row(id)?.plan.day or time.date(old tx.now) <= result.day
+  }
+
+  claim db.work.differs_only_at(old db.work, id)
+
   var saved = access.work(db, user, id)
   plan = change.over(saved.plan)
   if plan == saved.plan { return plan }
@@ -92,6 +110,9 @@ export mutation set_canceled(
   seen: Seen<WorkItem>,
   is_canceled: Bool,
 ) {
+  claim if succeeds { db.work.row(seen.value.id)?.is_canceled == is_canceled }
+  claim db.work.differs_only_at(old db.work, seen.value.id)
+
   id = seen.value.id
   var saved = access.work(db, user, id)
   seen.check_unchanged(item(db, user, id, saved))
