@@ -23,6 +23,7 @@ pub fn Plan.reaches(self, day: Date) -> Bool {
 // The reach is counted from the new day, so that a series of moves can't stretch it.
 fn Plan.moved_to(self, day: Date) -> Plan {
   require @reaches(day)
+  claim result.day == day
   claim every other: Date { result.reaches(other) == @reaches(other) }
 
   shift = time.days_between(@day, day)
