@@ -27,7 +27,7 @@ Noise and requests:
 ## Other rules
 - A day is overloaded when its load is over the allowance. Exactly at the allowance is fine.
 - Days are in UTC, so that the team agrees on "today" on both sides of the sea.
-- The best move leaves the day least overloaded. Ties go to a move that isn't to today, then the shortest, then the one with the fewest points, and then the later day.
+- The best move leaves the day least overloaded. Ties go to a move that isn't to today, then the shortest, then the one with the fewest points, then the later day, and then the work that was entered first.
 - A day whose waiting requests would settle it gets no further move on the call list. Its own screen still offers them, as a fallback.
 - Each suggestion stands by itself, so two may want the same room. Recording one takes the other away.
 - Work can move a number of days earlier and a number later, up to 60 together. An agreed move doesn't stretch that: the first and last possible days stay the same.

@@ -3,13 +3,17 @@
 // none of the server's functions. Its days are numbers in March.
 import calls { CallError, Edit, Seen }
 import server/scenarios { TestClient, wait }
+import ../share/load { Load }
 import ./areas { AreaDetails, add_area }
 import ./days { DayDetail }
 import ./main { play }
 import ./operators { add_operator }
+import ./outlook { DaySummary, Standing, Suggestion }
 import ./plans { WorkItem }
 import ./team { Team, march, new_team }
+import ./tracking { Concern, WaitingRequest }
 import ./requests
+import ./call_list
 
 const last_day = 6
 
@@ -46,7 +50,7 @@ fn Terms.new(draft: Draft) -> Terms {
   Terms { sea, firm, day, points: tens * 10, first: min(first, day), last: max(last, day) }
 }
 
-data Asked { to: Int, by: Person }
+data Asked { to: Int, by: Person, last_contact: Int }
 
 data Job {
   id: Text,
@@ -88,6 +92,48 @@ data Option { job: Job, to: Int }
 
 fn Model.options(self, jobs: [Job]) -> List<Option> {
   jobs.flat_map(job => days_where(to => @would_help(job, to)).map(to => Option { job, to }))
+}
+
+fn Model.leaving(self, sea: Sea, day: Int) -> Int {
+  @jobs_on(sea, day).filter(job => job.asked is not none).sum(job => job.terms.points)
+}
+
+fn Model.left_over(self, job: Job) -> Int {
+  Terms { sea, day, points, .. } = job.terms
+  max(0, @excess(sea, day) - @leaving(sea, day) - points)
+}
+
+// Sorts are stable, so the last one counts most, and the work that was entered first wins a tie.
+fn Model.best_first(self, sea: Sea, day: Int) -> List<Option> {
+  @options(@jobs_on(sea, day))
+    .sorted_by(it => -it.to)
+    .sorted_by(it => it.job.terms.points)
+    .sorted_by(it => (it.to - day).abs())
+    .sorted_by(it => it.to == @today)
+    .sorted_by(it => @left_over(it.job))
+}
+
+fn Model.standing(self, sea: Sea, day: Int) -> Standing {
+  if @excess(sea, day) <= 0 { return :within }
+  if day < @today { return :passed }
+  if @excess(sea, day) <= @leaving(sea, day) { return :waiting }
+  if @best_first(sea, day).is_empty() { :stuck } else { :to_ask }
+}
+
+// The days that have one of these standings, by day and then by the area's name.
+fn Model.days_that_are(self, standings: [Standing]) -> List<(Sea, Int)> {
+  days_where(_ => true)
+    .flat_map(day => Sea.all.map(sea => (sea, day)))
+    .filter(((sea, day)) => standings.has(@standing(sea, day)))
+}
+
+fn Model.concern(self, job: Job, asked: Asked) -> Concern? {
+  earlier_day = min(job.terms.day, asked.to)
+  patience = if earlier_day <= @today + 1 { 1 } else { 2 }
+  if earlier_day < @today { return :day_has_passed }
+  if @excess(job.terms.sea, job.terms.day) <= 0 { return :not_needed }
+  if @excess(job.terms.sea, asked.to) > 0 { return :new_day_overloaded }
+  if @today >= asked.last_contact + patience { :time_to_chase } else { none }
 }
 
 // ## The real server
@@ -157,9 +203,10 @@ fn Model.play(edit self, world: World, step: Step) {
     }
     :take_up(pick, person) => @take_up(world, pick, person)
     :follow_up(pick) => {
-      job = @jobs[pick % @jobs.size]
+      edit job = @jobs[pick % @jobs.size]
       call = Server.requests.follow_up(world.seen(job), "")
       expect is_accepted(() => world.team.bo.send(call)) == (job.asked is not none)
+      if edit job.asked is some(asked) { asked.last_contact = @today }
     }
     :close(pick, outcome, person) => @close(world, pick % @jobs.size, outcome, person)
     :answer(pick, outcome, person) => {
@@ -215,7 +262,9 @@ fn Model.ask(edit self, world: World, slot: Int, seen: Seen<WorkItem>, to: Int, 
   would_help = @would_help(@jobs[slot], to)
   call = Server.requests.ask(seen, march(to), "")
   expect is_accepted(() => world.client(person).send(call)) == would_help
-  if would_help { @jobs[slot].asked = Asked { to, by: person } }
+  if would_help {
+    @jobs[slot].asked = Asked { to, by: person, last_contact: @today }
+  }
 }
 
 fn Model.close(edit self, world: World, slot: Int, outcome: Outcome, person: Person) {
@@ -246,13 +295,88 @@ fn Model.compare(self, world: World) {
   for sea in Sea.all {
     for day in 1..=last_day { @compare_day(world, sea, day) }
   }
+
+  unresolved = world.team.cora.send(Server.days.overview(none)).unresolved
+  expect unresolved
+    == @days_that_are([:to_ask, :waiting, :stuck]).map(((sea, day)) => @summary(world, sea, day))
+  @compare_call_list(world)
+}
+
+fn Model.summary(self, world: World, sea: Sea, day: Int) -> DaySummary {
+  planned = @jobs_on(sea, day).sum(job => job.terms.points)
+  DaySummary {
+    area_id: world.area_ids[Int(sea)],
+    area: if sea is :dogger { "Dogger Bank" } else { "Moray Firth" },
+    day: march(day),
+    load: Load { allowance: @allowances[Int(sea)], planned, held: @load(sea, day) - planned },
+    leaving: @leaving(sea, day),
+    standing: @standing(sea, day),
+  }
+}
+
+// A move's work, its new day, how far over it would leave its old day, and the new day's load.
+fn Model.figures(self, option: Option) -> (Text, Int, Int, Int) {
+  (option.job.id, option.to, @left_over(option.job), @load(option.job.terms.sea, option.to))
+}
+
+fn figures(shown: Suggestion) -> (Text, Int, Int, Int) {
+  (shown.item.id, Int(shown.to.day), shown.left_over, shown.new_load.total())
 }
 
 fn Model.compare_day(self, world: World, sea: Sea, day: Int) {
   detail = world.day(sea, day)
-  expect detail.summary.load.total() == @load(sea, day)
-  expect detail.suggestions.map(it => (copy it.item.id, Int(it.to.day))).sorted()
-    == @options(@jobs_on(sea, day)).map(it => (copy it.job.id, it.to)).sorted()
+  expect detail.summary == @summary(world, sea, day)
+  expect detail.suggestions.map(figures) == @best_first(sea, day).map(it => @figures(it))
+
+  jobs = @jobs_on(sea, day)
+  expect detail.work.map(it => copy it.item.id) == jobs.map(job => copy job.id)
+  for i, job in jobs {
+    // The screen says why a day isn't offered only if the work could still be asked to go there.
+    Terms { first, last, points, .. } = job.terms
+    open = days_where(
+      to => job.asked is none and to != day and first <= to <= last and @today <= min(day, to)
+    )
+    full = open.filter(
+      to => not job.refused.has(to) and @excess(sea, day) > 0 and @excess(sea, to) + points > 0
+    )
+    expect detail.work[i].refused == open.filter(to => job.refused.has(to)).map(march)
+    expect detail.work[i].full == full.map(march)
+  }
+}
+
+fn Model.compare_call_list(self, world: World) {
+  list = world.team.bo.send(Server.call_list.get())
+  expect list.stuck_days == @days_that_are([:stuck]).size
+
+  best = @days_that_are([:to_ask]).map(((sea, day)) => copy @best_first(sea, day)[0])
+  waiting = @jobs.filter(job => job.asked is not none)
+  open_jobs = best.map(it => copy it.job) + waiting
+  expect list.calls.size == Firm.all.count(firm => open_jobs.any(job => job.terms.firm == firm))
+
+  var soonest_days = List<Int>()
+  for call in list.calls {
+    firm = Firm.all[world.operator_ids.find(call.operator.id) else panic("it's one of the two")]
+    expect call.to_ask.map(figures)
+      == best.filter(it => it.job.terms.firm == firm).map(it => @figures(it))
+    @compare_requests(call.waiting, waiting.filter(job => job.terms.firm == firm))
+    days = open_jobs.filter(job => job.terms.firm == firm).map(job => job.terms.day)
+    soonest_days.push(days.min() else panic("there's nothing to call them about"))
+  }
+
+  expect soonest_days == soonest_days.sorted()
+}
+
+// `shown` is what Bo sees.
+fn Model.compare_requests(self, shown: [WaitingRequest], jobs: [Job]) {
+  deadlines = shown.map(it => min(it.move.from.day, it.move.to.day))
+  expect deadlines == deadlines.sorted() and shown.size == jobs.size
+  for job in jobs {
+    asked = job.asked else panic("it's waiting")
+    request = shown.first_where(it => it.item.id == job.id) else panic("it isn't listed")
+    expect request.move == Move { from: march(job.terms.day), to: march(asked.to) }
+    expect request.asker == asked.by.name and request.may_withdraw == may_withdraw(asked, :bo)
+    expect request.concern == @concern(job, asked)
+  }
 }
 
 test "the server matches a plain model" (sizes: [Tens; 8], steps: [Step; 36]) with scenarios {
