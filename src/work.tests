@@ -4,6 +4,7 @@
 import calls { CallError, Edit, Seen }
 import server/scenarios { TestClient, wait }
 import ../share/load { Load }
+import ./account { signed_in }
 import ./areas { AreaDetails, add_area }
 import ./days { DayDetail }
 import ./main { play }
@@ -149,6 +150,11 @@ fn World.new() -> World {
   }
 }
 
+// A session ends after 30 days, and the steps can take longer.
+fn World.sign_in_again(edit self) {
+  (@team.ann, @team.bo, @team.cora) = (signed_in("ann"), signed_in("bo"), signed_in("cora"))
+}
+
 fn World.client(self, person: Person) -> TestClient {
   match person {
     :ann => @team.ann
@@ -187,7 +193,7 @@ fn is_accepted(call: fn() fails CallError) -> Bool {
 
 // ## Taking a step in both
 
-fn Model.play(edit self, world: World, step: Step) {
+fn Model.play(edit self, edit world: World, step: Step) {
   match step {
     :enter(draft) => @enter(world, Terms(draft))
     :replan(pick, draft) => @replan(world, pick % @jobs.size, Terms(draft))
@@ -222,6 +228,7 @@ fn Model.play(edit self, world: World, step: Step) {
     }
     :next_day => {
       wait(24h)
+      world.sign_in_again()
       @today += 1
     }
   }
@@ -381,9 +388,19 @@ fn Model.compare_requests(self, shown: [WaitingRequest], jobs: [Job]) {
 
 test "the server matches a plain model" (sizes: [Tens; 8], steps: [Step; 36]) with scenarios {
   set_time_limit(3m)
+  play_both(sizes, steps)
+}
+
+test "it still matches after a request has been left for over a month" with scenarios {
+  play_both(
+    [5; 8],
+    [Step.take_up(0, :bo)] + List.filled(35, Step.next_day) + [Step.answer(0, :agreed, :ann)],
+  )
+}
+
+fn play_both(sizes: [Tens; 8], steps: [Step]) {
   play(() => {
-    world = World()
-    var model = Model {}
+    var world = World(), model = Model {}
 
     // The work starts on a few days, so that there's usually something to move.
     starts: [(Sea, Day)] = [
@@ -396,7 +413,7 @@ test "the server matches a plain model" (sizes: [Tens; 8], steps: [Step; 36]) wi
     }
 
     for step in steps {
-      model.play(world, step)
+      model.play(edit world, step)
       model.compare(world)
     }
   })
