@@ -104,6 +104,16 @@ test "each change to work is added to its history" {
   })
 }
 
+test "new work can't bring a history with it" {
+  rule = "each change to work is added to its history"
+  made_up = Work {
+    plan: piling,
+    history: ["bo", "ann"].map(id => Entry { stamp: by(id), event: :entered }),
+  }
+
+  expect rule == broken_rule("ann", current => current.save_work("new", made_up))
+}
+
 test "work's area exists" {
   rule = "work's area exists"
   expect rule == broken_rule("cora", coordinator, current => current.areas.remove("dogger"))
@@ -157,6 +167,26 @@ test "a move that was refused isn't requested again" {
   rule = "a move that was refused isn't requested again"
   expect is_allowed("bo", current => ask_piling(edit current, 7))
   expect rule == broken_rule("bo", current => ask_piling(edit current, 4))
+}
+
+test "a refusal lasts through an edit, and a withdrawal isn't one" {
+  outcome = each(Outcome.refused, :cannot_move, :withdrawn)
+  var answered = sample_state()
+  ask_piling(edit answered, 7)
+  answered.change_work("piling", it => it.close_request(outcome, by("bo"), ""))
+  answered.change_work("piling", it => it.replan(Plan { ..piling, title: "More piling" }, by("bo")))
+  broken = broken_rule_from(answered, "bo", 0, current => ask_piling(edit current, 7))
+  expect if outcome is :withdrawn {
+    broken is none
+  } else {
+    broken == "a move that was refused isn't requested again"
+  }
+}
+
+test "the room that a request holds can be what overloads a day" {
+  var held = sample_state()
+  held.save_work("piling", Work(Plan { ..piling, day: march(6), points: 61 }, by("ann")))
+  expect broken_rule_from(held, "bo", 0, current => ask_piling(edit current, 7)) is none
 }
 
 test "a request is for an overloaded day, and neither day has passed" {
@@ -333,6 +363,12 @@ test "an edit is recorded with its real plans, and a request with its real days"
   expect broken_by_slip(deed, it => rewrite_newest(edit it, event)) == is_untrue
 }
 
+test "an answer is recorded with its request's days" {
+  event = Event.closed(each(from_to(4, 6), from_to(5, 7)), :refused)
+  expect broken_by_slip(:refuse, it => rewrite_newest(edit it, event))
+    == "only agreement frees the old day"
+}
+
 test "an entry and a request have the time at which they were made" {
   for deed in Deed.all {
     expect broken_by_slip(deed, it => { it.history[it.history.size - 1].stamp.at = now - 1s })
@@ -356,6 +392,11 @@ test "one entry doesn't cover a second change" {
   for deed in [Deed.enter, :replan, :reinstate] {
     expect broken_by_slip(deed, it => { it.request = request }) == is_untrue
   }
+
+  expect is_untrue == broken_rule("ann", current => current.change_work("dredging", it => {
+    it.is_canceled = false
+    it.ask(march(7), by("ann"), "")
+  }))
 }
 
 test "nothing is recorded that didn't happen" {
