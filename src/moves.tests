@@ -1,6 +1,6 @@
 // Suggestions and requests on a day's screen.
 import test_tabs { BrowserTab, css }
-import server/scenarios { TestClient, becomes_true }
+import server/scenarios { TestClient, becomes_true, wait }
 import ./main { play }
 import ./requests { overload }
 import ./sample { busy_team }
@@ -82,4 +82,52 @@ test "a move that only settles the day along with another request says so" {
     expect tab.texts(css(".effect"))
       == ["With what's been asked, moving it would settle the day. Ask for"]
   })
+}
+
+// The standings are proved, so what's left to go wrong is the words that each is given.
+test "a day's screen and its work's screen say where the day stands" {
+  play(() => {
+    team = new_team()
+    blasting = team.enter("Blasting", 2, 100)
+    expect verdict(team, blasting)
+      == ["Within the allowance", "This day is within its allowance, with room for 0 points."]
+
+    (piling, survey) = (team.enter("Piling", 2, 60, later: 1), team.enter("Survey", 2, 1, later: 1))
+    expect verdict(team, blasting) == [
+      "Needs a request",
+      "Try “Piling” on Wed 3 Mar first. Moving it would leave the day 1 over.",
+      "Ask Northwind",
+      "Wed 3 Mar",
+      "Wed 3 Mar",
+    ]
+
+    // A day that's waiting still offers its other moves, but doesn't urge one.
+    team.set_allowance(101)
+    team.ask(piling, 3)
+    expect verdict(team, blasting) == [
+      "Waiting for answers",
+      "The requests that are waiting will settle this day, if they're agreed.",
+      "Wed 3 Mar",
+    ]
+
+    team.close(piling, :refused)
+    team.ask(survey, 3)
+    expect verdict(team, blasting) == [
+      "No move helps",
+      "No single move would help. The work is fixed, has been asked or refused, or doesn't fit on another day.",
+    ]
+
+    wait(48h)
+    expect verdict(team, blasting) == ["Passed while overloaded", "This day has passed."]
+  })
+}
+
+// What the work's screen says about its day, and then that day's advice and its buttons for asking.
+fn verdict(team: Team, work_id: Str) -> List<Text> {
+  tab = team.bo.open_tab("/work/{work_id}")
+  standing = tab.texts(css(".verdict h2"))
+  tab.click("Open the day")
+  advice = tab.texts(css(".verdict p, .verdict button, .moves button"))
+  tab.close()
+  standing + advice
 }

@@ -2,7 +2,7 @@ import test_tabs { css }
 import server/scenarios { TestClient, kill, start, wait }
 import ./main { play }
 import ./team { march, new_team }
-import ./areas
+import ./areas { add_area }
 import ./operators { add_operator }
 
 with scenarios
@@ -146,6 +146,21 @@ test "the history says who edited, canceled and reinstated work" with test_tabs 
       "bo reinstated the work.",
     ]
     expect tab.texts(css(".history small"))[0] == "Mon 1 Mar 2027, 09:00 UTC"
+  })
+}
+
+test "the history names each part of a plan that an edit changed" with test_tabs {
+  play(() => {
+    team = new_team()
+    piling = team.enter("Piling", 5, 60)
+    team.replan(piling, Plan {
+      ..team.plan("Drilling", 5, 60, earlier: 1, later: 2),
+      operator_id: add_operator(team.ann, "Tern Cables"),
+      area_id: add_area(team.cora, "Moray Firth", 60),
+    })
+
+    expect team.bo.open_tab("/work/{piling}").texts(css(".history p"))[1]
+      == "ann changed the name from “Piling”, the operator, the sea area, how far it could move to “1 day earlier, 2 later”."
   })
 }
 

@@ -4,7 +4,7 @@ import server/scenarios { wait }
 import ./account { signed_in }
 import ./main { play }
 import ./requests { overload }
-import ./team { new_team }
+import ./team { march, new_team }
 
 with scenarios
 
@@ -28,6 +28,18 @@ test "the log has each request with its own answer, newest first" with test_tabs
     expect tab.texts(css("tbody td:nth-child(5)"))
       == ["Tue 2 Mar, by ann", "Tue 2 Mar, by ann", "Mon 1 Mar, by ann"]
     expect tab.texts(css("tbody small")) == ["No vessel."]
+  })
+}
+
+test "the log has the last thing that was written about a request" {
+  play(() => {
+    team = new_team()
+    piling = overload(team)
+    team.ann.send(Server.requests.ask(Seen.of(team.item(piling)), march(6), "Ring Jo."))
+    expect team.bo.send(Server.request_log.list())[0].note == "Ring Jo."
+    team.bo.send(Server.requests.follow_up(Seen.of(team.item(piling)), "Left a message."))
+    team.close(piling, :agreed)
+    expect team.bo.send(Server.request_log.list())[0].note == "Left a message."
   })
 }
 

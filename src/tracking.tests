@@ -6,6 +6,7 @@ import ./moves { open_day }
 import ./requests { overload }
 import ./sample { busy_team }
 import ./team { Team, new_team }
+import ./work { Outcome }
 
 with scenarios
 
@@ -98,6 +99,51 @@ test "a refusal takes that day out of the suggestions, or every day" with test_t
     tab.click("Save answer")
     expect tab.texts(css(".moves button")).join(", ") == days_left
   })
+}
+
+test "the history and the log say how a request ended" with test_tabs {
+  play(() => {
+    team = new_team()
+    piling = overload(team)
+    team.ask(piling, 6)
+    (outcome, deed, badge) = each(
+      (Outcome.agreed, "recorded agreement to move", "Agreed"),
+      (Outcome.refused, "recorded a refusal to move", "Refused"),
+      (
+        Outcome.cannot_move,
+        "recorded that it can't move at all, in answer to a move",
+        "Can't move",
+      ),
+      (Outcome.withdrawn, "withdrew the request to move", "Withdrawn"),
+    )
+    team.close(piling, outcome)
+    tab = team.bo.open_tab("/work/{piling}")
+    expect tab.texts(css(".history p"))[2] == "cora {deed} from Fri 5 Mar to Sat 6 Mar."
+    tab.visit("/requests")
+    expect tab.texts(css("tbody .badge")) == [badge]
+  })
+}
+
+test "a flagged request says what's wrong" with test_tabs {
+  play(() => {
+    team = new_team()
+    team.ask(overload(team), 6)
+    _ = team.enter("Survey", 6, 41)
+    expect flags(team) == ["The new day has become overloaded since this was asked."]
+    team.set_allowance(130)
+    expect flags(team)
+      == ["The old day is now within its allowance, so this may no longer be needed."]
+    wait(120h)
+    expect flags(team)
+      == ["One of these days has passed. Record what happened, or withdraw the request."]
+  })
+}
+
+fn flags(team: Team) -> List<Text> {
+  tab = team.bo.open_tab("/call-list")
+  shown = tab.texts(css(".concern"))
+  tab.close()
+  shown
 }
 
 test "a liaison withdraws a request from the work's screen, and can then edit it" with test_tabs {
