@@ -58,6 +58,7 @@ pub fn work_since(db: State, _user: User, first: Date) -> List<(Text, Work)> {
 
 // The work that's planned on one day in one area, with its ids. Canceled work is left out.
 pub fn work_on(db: State, _user: User, area_id: Str, day: Date) -> List<(Text, Work)> {
+  // Both lists have the same rows in order of id, so they're the same list.
   claim identical(result, screen_specs.work_on(db, area_id, day)) by {
     prove result.strictly_sorted((a, b) => a.0 < b.0)
     prove screen_specs.work_on(db, area_id, day).strictly_sorted((a, b) => a.0 < b.0)

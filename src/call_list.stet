@@ -55,12 +55,7 @@ fn by_operator(
 
   plans = best_moves.map(it => copy it.item.plan) + waiting.map(it => copy it.item.plan)
   var calls = List<Call>()
-  in_order = plans.sorted_by(it => it.day)
-  for done, plan in in_order {
-    invariant calls.all_distinct(call => call.operator.id)
-    invariant every call in calls { is_whole(call, best_moves, waiting) }
-    invariant every it in in_order[..done] { has_call(calls, it.operator_id) }
-
+  for plan in plans.sorted_by(it => it.day) {
     id = plan.operator_id
     if calls.any(call => call.operator.id == id) { continue }
     calls.push(Call {

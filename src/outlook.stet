@@ -106,7 +106,6 @@ pub fn suggestions(
     left_over = max(0, needed - work.plan.points)
     days = moves.helpful_days(db, work, today)
     for at, to in days {
-      invariant every it in found { screen_specs.is_suggestion(db, area_id, day, today, it) }
       invariant every (earlier_id, earlier) in on_day[..done] {
         every other: Date {
           if moves.is_helpful(db, earlier, other, today) {

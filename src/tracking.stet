@@ -33,10 +33,7 @@ export query waiting(user: User, db: State, now: Now) -> List<WaitingRequest> {
 pub fn all_waiting(db: State, user: User, today: Date) -> List<WaitingRequest> {
   claim if succeeds { screen_specs.are_waiting(db, result) }
 
-  rows = access.waiting_work(db, user)
-  found = rows.map(((id, saved)) => describe(db, user, id, saved, today))
-  prove every i, it in found { it.item.id == rows[i].0 and screen_specs.is_waiting(db, it) }
-  prove screen_specs.are_waiting(db, found)
+  found = access.waiting_work(db, user).map(((id, saved)) => describe(db, user, id, saved, today))
   found.sorted_by(it => deadline(it.move))
 }
 

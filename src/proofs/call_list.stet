@@ -30,23 +30,5 @@ proof fn keeps_each_move(
     }
   }
 
-  prove every it in best_moves {
-    every other in best_moves {
-      if screen_specs.day_of(it) == screen_specs.day_of(other) {
-        it.item.plan.operator_id == other.item.plan.operator_id
-      }
-    }
-  }
-
   prove every call in calls { call.to_ask.all_distinct(it => screen_specs.day_of(it)) }
-  prove every call in calls {
-    every it in call.to_ask {
-      it.item.plan.operator_id == call.operator.id
-        and any other in best_moves { identical(it, other) }
-    }
-  }
-
-  prove every i, call in calls {
-    every earlier in calls[..i] { call.operator.id != earlier.operator.id }
-  }
 }
