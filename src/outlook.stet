@@ -32,6 +32,11 @@ pub data Suggestion { item: WorkItem, to: Date, old_load: Load, new_load: Load, 
 pub fn summary(db: State, user: User, area_id: Str, day: Date, today: Date) -> DaySummary {
   claim if succeeds { screen_specs.is_summary(db, area_id, day, today, result) }
 
+  // Nobody is left waiting for an answer when nothing has been asked.
+  claim if succeeds and result.standing is :waiting {
+    any (_, work) in screen_specs.work_on(db, area_id, day) { work.request is not none }
+  }
+
   area = access.area(db, user, area_id).name
   load = db.load(area_id, day)
   leaving = leaving_points(db, user, area_id, day)
@@ -88,6 +93,14 @@ pub fn suggestions(
 ) -> List<Suggestion> {
   claim if succeeds {
     screen_specs.are_suggestions(db, area_id, day, today, result)
+  }
+
+  // No operator is sent to a day that has gone, or that their work would overload.
+  claim if succeeds {
+    every it in result {
+      today <= it.to
+        and it.new_load.planned + it.new_load.held + it.item.plan.points <= it.new_load.allowance
+    }
   }
 
   old_load = db.load(area_id, day)
