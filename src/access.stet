@@ -11,6 +11,8 @@ import ./screen_specs
 import ./state { Area, Operator, State }
 import ./work { Stamp, Work }
 
+part proofs/access
+
 // ## Areas
 
 pub fn area(db: State, _user: User, id: Str) -> Area { saved_area(db, id) }
@@ -58,38 +60,10 @@ pub fn work_since(db: State, _user: User, first: Date) -> List<(Text, Work)> {
 
 // The work that's planned on one day in one area, with its ids. Canceled work is left out.
 pub fn work_on(db: State, _user: User, area_id: Str, day: Date) -> List<(Text, Work)> {
-  // Both lists have the same rows in order of id, so they're the same list.
-  claim identical(result, screen_specs.work_on(db, area_id, day)) by {
-    prove result.strictly_sorted((a, b) => a.0 < b.0)
-    prove screen_specs.work_on(db, area_id, day).strictly_sorted((a, b) => a.0 < b.0)
-    prove every row in result {
-      any other in screen_specs.work_on(db, area_id, day) { identical(row, other) }
-    }
-
-    prove every row in screen_specs.work_on(db, area_id, day) {
-      any other in result { identical(row, other) }
-    }
-
-    same_members_sorted(result, screen_specs.work_on(db, area_id, day), (a, b) => a.0 < b.0)
-  }
+  claim identical(result, screen_specs.work_on(db, area_id, day))
 
   found = db.work.all_with_key(it => it.day, day).to_list()
-  spec wanted = db.work.entries().filter(((_, it)) => it.plan.day == day)
-  prove db.work.entries().strictly_sorted((a, b) => a.0 < b.0)
-  prove every row in found {
-    row.1.plan.day == day and identical(db.work.row(row.0), some(row.1))
-  }
-
-  prove every row in found {
-    any other in db.work.entries() { identical(row, other) }
-  }
-
-  prove every row in wanted {
-    any other in found { identical(row, other) }
-  }
-
-  prove found.map(row => row.0).strictly_sorted((a, b) => a < b)
-  prove found.strictly_sorted((a, b) => a.0 < b.0)
+  proof index_agrees_with_table(db, area_id, day, found)
   found.filter(((_, it)) => it.plan.area_id == area_id and not it.is_canceled)
 }
 
