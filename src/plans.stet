@@ -86,6 +86,7 @@ export mutation update(
   change: Edit<Plan>,
 ) -> Plan {
   claim if succeeds { db.work.row(id)?.plan == result }
+  claim if succeeds and (old db).work.row(id) is some(was) { change.over(was.plan) == result }
   claim if succeeds {
     result.day == (old db).work.row(id)?.plan.day or time.date(old tx.now) <= result.day
   }
