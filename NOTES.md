@@ -18,10 +18,10 @@ Noise and requests:
 
 6. A day's load is the points of the work that's planned on it, plus those of the work that has been asked to move to it. So a requested move counts on both days until it's answered.
 7. A request never takes its new day over the allowance. So two liaisons can't promise the same room.
-8. Only agreement frees the old day. While a request is waiting, its work can't be edited, canceled or asked to go anywhere else.
+8. Only agreement frees the old day. While a request is waiting, its work can't be edited, canceled or asked to go anywhere else. An outcome changes nothing else about the work, except that "can't move at all" fixes it on its day.
 9. A move that the operator refused is never suggested or requested again.
 10. A move is suggested, and can be requested, exactly when its day is overloaded, the new day is within the work's reach and has room, neither day has passed, the work isn't canceled or waiting for an answer, and the operator hasn't refused that move.
-11. A piece of work's history is only ever added to, and nobody writes in it under someone else's name.
+11. A piece of work's history is only ever added to, each line says what really happened and when, and nobody writes in it under someone else's name.
 12. An area or an operator that has work can't be removed.
 
 ## Other rules

@@ -18,24 +18,48 @@ Open http://127.0.0.1:8081 and sign in as that admin. Add the sea areas, and inv
 NOTES.md has the rules, and what the brief left open. In the code, start with src/work.stet, src/moves.stet and src/state.stet. The page is in site/src/.
 
 ## What's proved
-`stet prove` shows these for every change that the server can save, and each change is checked against them as well:
+**For every change that the server can save,** including by a route that's added later (src/state.stet and src/rules.stet). Each change is checked against these as it's saved, too.
 - Work counts on its planned day unless it's canceled, and also on the day that it has been asked to move to.
-- A request never takes its new day over the allowance, counting the room that other requests hold.
-- While a request is waiting, its plan can't change. When it ends, the work is on the new day if the outcome is agreement, and otherwise on the old one.
+- A request is only made for an overloaded day, when neither day has passed. It never takes its new day over the allowance, counting the room that other requests hold.
+- While a request is waiting, its plan can't change. Agreement moves the work to the new day, and keeps its first and last possible days. "Can't move at all" fixes it on the old day. A refusal or a withdrawal leaves the plan as it was. No outcome changes the title, operator, area or points.
 - Work is never again asked to move to a day that was refused for it.
-- Each change to work adds one line to its history, in the name of whoever made it, and leaves the earlier lines alone.
+- Each change to work adds one line to its history, and leaves the earlier lines alone. The line says who made the change, when, and what it was, with an edit's two plans or a move's two days.
 - Only a coordinator changes the areas, and only the asker or a coordinator withdraws a request.
-- Work's area and operator always exist.
+- Work's area and operator always exist, and work is never deleted.
 
-It also shows these of the functions that the screens are made from:
-- The days that are found for a piece of work are exactly those that rule 10 in NOTES.md allows. Gathering a day's work and ranking its moves are only tested.
-- The overloaded days that are found are all of those from the given day on, and no others.
-- An agreed move doesn't change which days are within the work's reach.
+**Of what the server accepts** (src/requests.stet and src/plans.stet). Each of these saves the day, outcome, plan or cancellation that it was given, and changes no other work.
+- A request is accepted if rule 10 in NOTES.md allows it, and only then.
+- A follow-up or an answer is accepted for any waiting request, however late it is and however full the new day has become. So is a withdrawal by the asker or a coordinator.
+- All of those need the person to have seen the work as it now is, and are refused if its plan or its request has changed.
+- New work is accepted exactly when its operator and area exist and its day hasn't passed. An edit never moves work to a day that has passed. That a fair edit or cancellation is accepted is only tested.
 
-The proofs take Stet's store on trust.
+**Of what the screens are sent** (src/screen_specs.stet and src/moves.stet).
+- A day's screen gets every move that rule 10 allows and no other, with the best first, and with the right loads and the right amount left over.
+- Each day that's shown has the right load and standing. It's "No move helps" exactly when it's overloaded, hasn't passed, needs more than has been asked for, and no move would help it.
+- The unresolved days are all of the overloaded days from today on, each once, with the soonest first.
+- The call list has one move for each day that needs a request, and for no other. No move for that day is better, and it's under the work's own operator. The count of days that no move helps is right.
+- Every waiting request is listed, with its own two days, and is in its operator's call.
+
+**Where the proofs stop.**
+- They end at the server's replies. What the page sends and draws is only tested.
+- They say nothing of a call that panics, or of a query that fails. That the screens load at all is only tested.
+- They take Stet's store on trust, and its word for who is calling, their role and the time.
+- They cover this release's changes. Rows that another release saved are checked at the start for their totals, areas and operators, and for nothing else.
+
+## What's checked as it runs
+These aren't proved, but a change that breaks one saves nothing:
+- Only a coordinator sets someone else's name.
+- Two areas don't have the same name.
+- Numbers and texts are within their limits, and work that's waiting isn't canceled or asked to go beyond its reach.
 
 ## What's only tested
-`stet test --scripts` covers the rest: everything on the page, each day's standing, the call list and the reminders, and that visitors and people who've been disabled are kept out. It also tries races between liaisons, stale screens, lost replies, crashes and restarts, compares loads and suggestions with a plain model, and runs 6,000 pieces of work through the built server.
+`stet test --scripts` covers the rest:
+- Everything on the page, including the words for each standing, outcome and flag.
+- The names and contact details in a reply, which days and areas the overview shows, that no move is listed twice, why a day isn't offered, the order of the calls and of waiting requests, the flags, and the Requests screen.
+- That visitors and people who've been disabled are kept out, who may invite people and give roles, and that a liaison can't learn a member's email address.
+- That two operators don't have the same name.
+
+src/work.tests plays generated steps against the server and a plain model, with two areas, two operators, three people, edits and passing days. After each step it compares the plans, each day's load, standing and order of moves, the unresolved days and the call list. src/state.tests breaks each rule on purpose, since a rule that allowed too much would still be proved. Other tests try races between liaisons, stale screens, lost replies, crashes and restarts, and run 6,000 pieces of work through the built server.
 
 ## Stet's parts
 The page uses the look, data_table, dialog, toasts, tooltips, relative_time, avatar and icons. It leaves out combobox, since a team's operators and areas fit in a plain select, and tabs and menus, since each screen has its own address and only a few buttons. Areas and Team are short lists and not tables. The bars are drawn by hand, as there's no part for charts.
