@@ -90,3 +90,13 @@ test "the first admin replaces the name that the server gave them" with scenario
     expect admin.send(Server.account.my_name()) == "Cora Visser"
   })
 }
+
+test "nobody can take a teammate's name, and so write in the history under it" with scenarios {
+  play(() => {
+    (_, bo) = (joined("cora"), joined("bo"))
+    expect bo.send(Server.account.rename(Edit.of("bo", "Cora"))) fails e
+      and e.message == "Someone on the team already has that name."
+    expect bo.send(Server.account.my_name()) == "bo"
+    expect bo.send(Server.account.rename(Edit.of("bo", "Bo"))) == "Bo"
+  })
+}
