@@ -1,8 +1,20 @@
-// The rules about one piece of work, which `State.rules` puts to every change. They're written
-// apart from the code that makes the changes, so that one slip can't be in both.
+// The rules about one row, which `State.rules` puts to every change. They're written apart from the
+// code that makes the changes, so that one slip can't be in both.
 import time { Date }
 import ./state { State }
+import ./texts { Name }
 import ./work { Move, Plan, Request, Work }
+
+// ## Names
+
+// The screens show a member only by name, so a shared one would let them pass for someone else.
+// `db` is as the change leaves it.
+pub fn is_only_member_named(db: State, member_id: Str, name: Name?) -> Bool {
+  chosen = name else return true
+  db.names.all().to_list().all(((id, other)) => id == member_id or not texts.are_alike(other, chosen))
+}
+
+// ## Work
 
 // Each change adds one entry to the history, in the name of whoever made it, and leaves the rest.
 // A new request is in that person's name too.

@@ -89,6 +89,11 @@ pub State is saved_state.Stored {
       only_own_name or tx.role >= Role.coordinator.rank(),
     )
 
+    names_differ =
+      names.all_changes(before.names, (id, _, name) => rules.is_only_member_named(after, id, name))
+    kept_names = tx.keeps_rule("nobody gets a name that another member has", names_differ)
+    proved require kept_names
+
     areas_are_kept =
       areas.all_changes(before.areas, (_, _, _) => tx.role >= Role.coordinator.rank())
     kept_areas = tx.keeps_rule("only a coordinator sets the areas and allowances", areas_are_kept)

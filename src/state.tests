@@ -69,6 +69,18 @@ test "only a coordinator can set someone else's name" {
   expect is_allowed("bo", coordinator, current => current.names.put("ann", "Ann"))
 }
 
+test "nobody gets a name that another member has" {
+  rule = "nobody gets a name that another member has"
+  var named = State {}
+  named.names.put("ann", "Ann")
+  expect rule == broken_rule_from(named, "bo", 0, current => current.names.put("bo", "ANN"))
+  expect broken_rule_from(named, "bo", 0, current => current.names.put("bo", "Anna")) is none
+  expect broken_rule_from(named, "ann", 0, current => current.names.put("ann", "ANN")) is none
+  expect rule == broken_rule("cora", coordinator, current => {
+    for id in ["ann", "bo"] { current.names.put(id, "Sam") }
+  })
+}
+
 test "only a coordinator sets the areas and allowances" {
   rule = "only a coordinator sets the areas and allowances"
   louder = Area { name: "Dogger Bank", allowance: 500 }
