@@ -23,6 +23,7 @@ Noise and requests:
 10. A move is suggested, and can be requested, exactly when its day is overloaded, the new day is within the work's reach and has room, neither day has passed, the work isn't canceled or waiting for an answer, and the operator hasn't refused that move.
 11. A piece of work's history is only ever added to, each line says what really happened and when, and nobody writes in it under someone else's name.
 12. An area or an operator that has work can't be removed.
+13. Nobody gets a name that another member has, even one who has been disabled.
 
 ## Other rules
 - A day is overloaded when its load is over the allowance. Exactly at the allowance is fine.
@@ -37,5 +38,6 @@ Noise and requests:
 - A waiting request is flagged if one of its days has passed, its old day is no longer overloaded, or its new day has become so. It's also flagged after two days with no follow-up, or after one if its earlier day is today or tomorrow.
 - An area has one allowance for all days, so changing it also changes how past days are shown. An allowance of 0 closes the area.
 - Two areas can't have the same name, and nor can two operators.
+- An admin who is added by the settings is called "Admin", or "Admin 2" and so on if that's taken.
 - The Requests screen goes back to work of 90 days ago. Older requests are in their work's history.
 - The app never contacts an operator. "Draft email" opens the liaison's own mail program.

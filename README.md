@@ -25,6 +25,7 @@ NOTES.md has the rules, and what the brief left open. In the code, start with sr
 - Work is never again asked to move to a day that was refused for it.
 - Each change to work adds one line to its history, and leaves the earlier lines alone. The line says who made the change, when, and what it was, with an edit's two plans or a move's two days.
 - Only a coordinator changes the areas, and only the asker or a coordinator withdraws a request.
+- Nobody is given a name that another member has.
 - Work's area and operator always exist, and work is never deleted.
 
 **Of what the server accepts** (src/requests.stet and src/plans.stet). Each of these saves the day, outcome, plan or cancellation that it was given, and changes no other work.

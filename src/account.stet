@@ -1,5 +1,6 @@
 // Joining, signing in, and a user's own account.
 import calls { Edit }
+import error
 import server/backend { Password, Session, Tx, User }
 import ../share/joining { anyone_may_join }
 import ./account_mail
@@ -19,8 +20,21 @@ fn own_name(db: State, user_id: Str) -> UserName {
 
 export mutation rename(edit db: State, edit tx: Tx, change: Edit<UserName>) -> UserName {
   name = change.over(own_name(db, tx.user_id))
-  db.names.put(tx.user_id, name)
+  save_name(edit db, tx.user_id, name)
   name
+}
+
+// Someone who has been disabled keeps their name, since the history still shows it.
+pub fn save_name(edit db: State, user_id: Str, name: UserName) {
+  if is_name_taken(db, user_id, name) {
+    fail calls.invalid("Someone on the team already has that name.")
+  }
+
+  db.names.put(user_id, name)
+}
+
+pub fn is_name_taken(db: State, user_id: Str, name: Str) -> Bool {
+  db.names.all().to_list().any(((id, other)) => id != user_id and texts.are_alike(other, name))
 }
 
 export query is_coordinator(user: User) -> Bool { user.role >= Role.coordinator.rank() }
@@ -42,6 +56,7 @@ export mutation join(
   if not anyone_may_join { fail calls.forbidden("You need an invitation to join.") }
   account_mail.check_can_send()
   backend.sign_up_with_code(edit session, email, password, code, database, (draft, user) => {
+    if is_name_taken(draft.state, user.id, name) { fail error.conflict("That name is taken.") }
     draft.state.names.insert(user.id, name)
   })
 }

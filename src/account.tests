@@ -1,4 +1,5 @@
 // Scenes get their users from `joined`, `signed_in` and `join_by_form`, and from people.tests.
+import tasks
 import test_tabs { BrowserTab, open_tab }
 import server/scenarios {
   Checkpoint, Reply, TestClient, anonymous, as_user, becomes_true, checkpoint, last_as_reply,
@@ -98,5 +99,29 @@ test "nobody can take a teammate's name, and so write in the history under it" w
       and e.message == "Someone on the team already has that name."
     expect bo.send(Server.account.my_name()) == "bo"
     expect bo.send(Server.account.rename(Edit.of("bo", "Bo"))) == "Bo"
+  })
+}
+
+test "the account screen says when a name is taken" with scenarios, test_tabs {
+  play(() => {
+    tab = joined("bo").open_tab("/account")
+    tab.type("Your name", "admin")
+    tab.click("Change name")
+    expect tab.is_visible("Someone on the team already has that name.")
+  })
+}
+
+test "of three people who ask for one name at once, just one gets it" with scenarios {
+  play(() => {
+    names: [UserName; 3] = ["ann", "bo", "cy"]
+    people = names.map(name => joined(name))
+    simulate(only: [], () => {
+      replies = tasks.map_index(
+        3,
+        i => people[i].post_call(Server.account.rename(Edit.of(names[i], "Sam"))),
+      )
+      expect replies.count(reply => reply.status() == 200) == 1
+      expect replies.count(reply => reply.contains("already has that name")) == 2
+    })
   })
 }

@@ -1,5 +1,6 @@
+import calls { Edit }
 import test_tabs { open_tab }
-import server/scenarios { TestClient, anonymous, checkpoint }
+import server/scenarios { TestClient, anonymous, checkpoint, start }
 import ./account { mailed_code, signed_in }
 import ./main { play }
 import ./people
@@ -65,5 +66,33 @@ test "a liaison isn't offered the team's accounts, and is refused them" with sce
     expect ann.send(Server.people.list()) fails e and e.kind is :forbidden
     inviting = Server.people.invite("cy", "cy@example.com", :liaison)
     expect ann.send(inviting) fails e and e.kind is :forbidden
+  })
+}
+
+test "an invitation needs a name that nobody else has or had" with scenarios, test_tabs {
+  play(() => {
+    (admin, (_, ann_id)) = (signed_in("admin"), invited("ann"))
+    admin.send(Server.people.set_disabled(ann_id, true))
+    office = admin.open_tab("/team")
+    office.type("Their name", "Ann")
+    office.type("Their email", "ann.berg@example.com")
+    office.click("Invite")
+    expect office.is_visible("Someone on the team already has that name.")
+    expect admin.send(Server.people.list()).size == 2
+
+    // The second call invites the same person again.
+    for _ in 0..2 {
+      admin.send(Server.people.invite("Ann Berg", "ann.berg@example.com", :liaison))
+    }
+
+    expect admin.send(Server.people.list()).map(it => copy it.name) == ["Admin", "ann", "Ann Berg"]
+  })
+}
+
+test "an admin who is added by the settings gets a name that's free" with scenarios {
+  play(() => {
+    _ = invited("ann").0.send(Server.account.rename(Edit.of("ann", "admin 2")))
+    start(["ADMIN_EMAIL=rescue@example.com"])
+    expect signed_in("rescue").send(Server.account.my_name()) == "Admin 3"
   })
 }

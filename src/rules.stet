@@ -11,7 +11,9 @@ import ./work { Move, Plan, Request, Work }
 // `db` is as the change leaves it.
 pub fn is_only_member_named(db: State, member_id: Str, name: Name?) -> Bool {
   chosen = name else return true
-  db.names.all().to_list().all(((id, other)) => id == member_id or not texts.are_alike(other, chosen))
+  db.names.all()
+    .to_list()
+    .all(((id, other)) => id == member_id or not texts.are_alike(other, chosen))
 }
 
 // ## Work
