@@ -80,3 +80,12 @@ test "a liaison isn't offered changes to an area, and is refused them" with test
     expect add_area(ann, "Moray Firth", 60) fails e and e.kind is :forbidden
   })
 }
+
+test "a second space doesn't make a second Dogger Bank" {
+  play(() => {
+    cora = signed_in("admin")
+    _ = add_area(cora, "Dogger Bank", 100)
+    expect add_area(cora, "Dogger  Bank", 100) fails e
+      and e.message == "There's already an area with that name."
+  })
+}
