@@ -37,7 +37,7 @@ Noise and requests:
 - An answer can't be changed. If it was wrong, or the operator changes their mind, edit the plan.
 - A waiting request is flagged if one of its days has passed, its old day is no longer overloaded, or its new day has become so. It's also flagged after two days with no follow-up, or after one if its earlier day is today or tomorrow.
 - An area has one allowance for all days, so changing it also changes how past days are shown. An allowance of 0 closes the area.
-- Two areas can't have the same name, and nor can two operators.
+- Two areas can't have the same name, and nor can two operators. For them and for members, case, extra spaces and invisible characters don't make a name different. Any that are already alike stay so until they're renamed.
 - An admin who is added by the settings is called "Admin", or "Admin 2" and so on if that's taken.
 - The Requests screen goes back to work of 90 days ago. Older requests are in their work's history.
 - The app never contacts an operator. "Draft email" opens the liaison's own mail program.

@@ -25,7 +25,7 @@ NOTES.md has the rules, and what the brief left open. In the code, start with sr
 - Work is never again asked to move to a day that was refused for it.
 - Each change to work adds one line to its history, and leaves the earlier lines alone. The line says who made the change, when, and what it was, with an edit's two plans or a move's two days.
 - Only a coordinator changes the areas, and only the asker or a coordinator withdraws a request.
-- Nobody is given a name that another member has.
+- No member or area is given a name that another has. Which spellings count as the same name is only tested.
 - Work's area and operator always exist, and work is never deleted.
 
 **Of what the server accepts** (src/requests.stet and src/plans.stet). Each of these saves the day, outcome, plan or cancellation that it was given, and changes no other work.
@@ -50,7 +50,6 @@ NOTES.md has the rules, and what the brief left open. In the code, start with sr
 ## What's checked as it runs
 These aren't proved, but a change that breaks one saves nothing:
 - Only a coordinator sets someone else's name.
-- Two areas don't have the same name.
 - Numbers and texts are within their limits, and work that's waiting isn't canceled or asked to go beyond its reach.
 
 ## What's only tested

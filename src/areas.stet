@@ -1,6 +1,5 @@
 // The sea areas and their daily allowances. Everyone reads them, and a coordinator sets them.
 import calls { Edit, Seen }
-import unicode
 import server/backend { Staff, Tx, User }
 import ./access
 import ./state { Allowance, Area, State }
@@ -50,10 +49,12 @@ export mutation remove(staff: Staff, edit db: State, seen: Seen<ListedArea>) {
   db.areas.remove(id)
 }
 
-// Two areas with one name would split a sea's noise between two allowances.
+// Only a new name is checked, so that areas that are already alike can still be given allowances.
 fn save(edit db: State, id: Str, details: AreaDetails) {
-  if db.areas.find(it => it.name, unicode.name_key(details.name)) is some((other_id, _))
-      and other_id != id {
+  is_taken = db.areas.all()
+    .to_list()
+    .any(((other_id, other)) => other_id != id and texts.are_alike(other.name, details.name))
+  if is_taken and db.areas.get(id)?.name != details.name {
     fail calls.invalid("There's already an area with that name.", field: "name")
   }
 

@@ -89,3 +89,13 @@ test "a second space doesn't make a second Dogger Bank" {
       and e.message == "There's already an area with that name."
   })
 }
+
+test "an area can't be renamed as another, but one that's already alike can be given an allowance" {
+  var db = State {}
+  db.areas.put("dogger", Area { name: "Dogger Bank", allowance: 100 })
+  db.areas.put("twin", Area { name: "Dogger  Bank", allowance: 100 })
+  save(edit db, "twin", AreaDetails { name: "Dogger  Bank", allowance: 0 })
+  expect db.areas.get("twin")?.allowance == 0
+  expect save(edit db, "twin", AreaDetails { name: "dogger bank", allowance: 0 }) fails e
+    and e.message == "There's already an area with that name."
+}

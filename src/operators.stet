@@ -1,7 +1,6 @@
 // The contact list: the operators, and whom to ask at each. Anyone on the team keeps it.
 import calls { Edit, Seen }
 import email { Email }
-import unicode
 import server/backend { Tx, User }
 import ./access
 import ./state { Operator, State }
@@ -54,13 +53,14 @@ export mutation remove(user: User, edit db: State, seen: Seen<ListedOperator>) {
 }
 
 // An operator who was listed twice could be called twice, by liaisons who didn't know of each
-// other.
+// other. Only a new name is checked, so that operators that are already alike can still be edited.
 fn save(edit db: State, user: User, id: Str, details: OperatorDetails) {
   OperatorDetails { name, contact, phone, email, notes } = details
-  for (other_id, other) in access.operators(db, user) {
-    if other_id != id and unicode.name_key(other.name) == unicode.name_key(name) {
-      fail calls.invalid("There's already an operator with that name.", field: "name")
-    }
+  saved = access.operators(db, user)
+  is_taken = saved.any(((other_id, other)) => other_id != id and texts.are_alike(other.name, name))
+  keeps_name = saved.any(((other_id, other)) => other_id == id and other.name == name)
+  if is_taken and not keeps_name {
+    fail calls.invalid("There's already an operator with that name.", field: "name")
   }
 
   db.operators.put(id, access.for_the_team(Operator { name, contact, phone, email, notes }))

@@ -66,3 +66,16 @@ test "an operator is listed once, and can be removed" with test_tabs {
     expect tab.address() == "/operators" and tab.is_visible("There are no operators yet.")
   })
 }
+
+test "an operator can't be renamed as another, but their own name can be respelled" {
+  play(() => {
+    ann = joined("ann")
+    (_, id) = (add_operator(ann, "Northwind"), add_operator(ann, "Tern Cables"))
+    was = ann.send(Server.operators.one(id)).details
+    as_another = Edit.of(was, OperatorDetails { ..was, name: "Northwind" })
+    expect ann.send(Server.operators.update(id, as_another)) fails e
+      and e.message == "There's already an operator with that name."
+    respelled = Edit.of(was, OperatorDetails { ..was, name: "TERN Cables" })
+    expect ann.send(Server.operators.update(id, respelled)).name == "TERN Cables"
+  })
+}

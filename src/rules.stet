@@ -1,7 +1,7 @@
 // The rules about one row, which `State.rules` puts to every change. They're written apart from the
 // code that makes the changes, so that one slip can't be in both.
 import time { Date }
-import ./state { State }
+import ./state { Area, State }
 import ./texts { Name }
 import ./work { Move, Plan, Request, Work }
 
@@ -14,6 +14,15 @@ pub fn is_only_member_named(db: State, member_id: Str, name: Name?) -> Bool {
   db.names.all()
     .to_list()
     .all(((id, other)) => id == member_id or not texts.are_alike(other, chosen))
+}
+
+// Two areas with one name would split a sea's noise between two allowances.
+pub fn is_only_area_named(db: State, area_id: Str, before: Area?, after: Area?) -> Bool {
+  area = after else return true
+  before?.name == area.name
+    or db.areas.all()
+      .to_list()
+      .all(((id, other)) => id == area_id or not texts.are_alike(other.name, area.name))
 }
 
 // ## Work

@@ -2,7 +2,6 @@
 // synced to a log on disk before the reply is sent.
 import email { Email }
 import time { Date }
-import unicode
 import server/members
 import server/private_rows { Private }
 import server/saved_state
@@ -17,12 +16,6 @@ import ./work { Work }
 pub type Allowance = Int where 0 <= it <= 1_000_000, "Enter a whole number from 0 to 1,000,000."
 
 pub data Area { name: Name, allowance: Allowance }
-
-pub data AreaIndexes { name: store.Index<Text> }
-
-pub AreaIndexes is store.Indexes<Text, Area> {
-  fn add_keys(edit self, _id: Text, area: Area) { @name.add_unique(unicode.name_key(area.name)) }
-}
 
 pub data Operator { name: Name, contact: Line, phone: Line, email: Email?, notes: Note }
 
@@ -47,7 +40,7 @@ pub type Totals = store.Table<(Text, Date), Int>
 pub type State {
   // By user id. Show these to others, and not email addresses.
   pub names: store.Table<Text, Name> = store.Table(),
-  pub areas: store.Table<Text, Area, store.InMemory, AreaIndexes> = store.Table(),  // by id
+  pub areas: store.Table<Text, Area> = store.Table(),  // by id
 
   // By id. These have people's phone numbers and addresses, so only access.stet can open them.
   pub operators: store.Table<Text, Private<Operator>> = store.Table(),
@@ -98,6 +91,13 @@ pub State is saved_state.Stored {
       areas.all_changes(before.areas, (_, _, _) => tx.role >= Role.coordinator.rank())
     kept_areas = tx.keeps_rule("only a coordinator sets the areas and allowances", areas_are_kept)
     proved require kept_areas
+
+    areas_differ = areas.all_changes(
+      before.areas,
+      (id, was, now) => rules.is_only_area_named(after, id, was, now),
+    )
+    kept_area_names = tx.keeps_rule("no area gets a name that another has", areas_differ)
+    proved require kept_area_names
 
     is_recorded =
       work.all_changes(before.work, (_, was, now) => rules.is_recorded(was, now, tx.user_id))

@@ -92,6 +92,20 @@ test "only a coordinator sets the areas and allowances" {
   }))
 }
 
+test "no area gets a name that another has" {
+  rule = "no area gets a name that another has"
+  twin = Area { name: "DOGGER BANK", allowance: 100 }
+  expect rule == broken_rule("cora", coordinator, current => current.areas.put("twin", twin))
+  expect is_allowed("cora", coordinator, current => current.areas.put("dogger", twin))
+
+  // An earlier release may have saved two that are alike.
+  var doubled = sample_state()
+  doubled.areas.put("twin", twin)
+  quieter_twin = Area { ..twin, allowance: 50 }
+  expect broken_rule_from(doubled, "cora", coordinator, it => it.areas.put("twin", quieter_twin))
+    is none
+}
+
 test "each change to work is added to its history" {
   rule = "each change to work is added to its history"
   expect is_allowed(

@@ -7,5 +7,15 @@ pub type Name = Text
 pub type Line = Text where it.char_count() <= 100, "Keep this to 100 characters."
 pub type Note = Text where it.char_count() <= 1_000, "Keep this to 1,000 characters."
 
-// Whether a reader would take these for the same name.
-pub fn are_alike(a: Str, b: Str) -> Bool { unicode.name_key(a) == unicode.name_key(b) }
+// Whether these differ only in case, in spacing or in characters that aren't drawn. Letters that
+// look alike, such as l and I, still count as different.
+pub fn are_alike(a: Str, b: Str) -> Bool { as_read(a) == as_read(b) }
+
+fn as_read(name: Str) -> Text {
+  var drawn = ""
+  for c in name.chars {
+    if not unicode.is_default_ignorable(c) { drawn.push_char(c) }
+  }
+
+  unicode.name_key(unicode.words(drawn).join(" "))
+}

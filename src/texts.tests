@@ -1,11 +1,10 @@
 // Names that read the same, wherever a name has to be the only one of its kind.
-import calls { CallError, Edit }
 import server/scenarios { TestClient }
 import ./account
 import ./areas { add_area }
 import ./main { play }
 import ./operators { add_operator }
-import ./people { invited }
+import ./people
 
 // What may come with a name that's typed in a hurry, or pasted from a mail or a spreadsheet.
 table Gap  | text: Str {
