@@ -2,9 +2,12 @@ import calls { Seen }
 import test_tabs { css }
 import server/scenarios { wait }
 import ./account { signed_in }
+import ./areas { add_area }
 import ./main { play }
+import ./operators { add_operator }
 import ./requests { overload }
 import ./team { march, new_team }
+import ./work { Plan }
 
 with scenarios
 
@@ -53,5 +56,23 @@ test "an old request leaves the log, unless it's still waiting" {
     wait(24h * 95)
     log = signed_in("ann").send(Server.request_log.list())
     expect log.map(it => Text(it.item.plan.title)) == ["Survey"]
+  })
+}
+
+test "a refusal stays with the operator who gave it, when the work passes to another"
+    with test_tabs {
+  play(() => {
+    team = new_team()
+    piling = overload(team)
+    team.ask(piling, 6)
+    team.close(piling, :refused)
+    team.replan(piling, Plan {
+      ..team.item(piling).plan,
+      operator_id: add_operator(team.ann, "Tern Cables"),
+      area_id: add_area(team.cora, "Moray Firth", 60),
+    })
+
+    tab = team.bo.open_tab("/requests")
+    expect tab.texts(css("tbody td"))[..3] == ["Piling", "Northwind", "Dogger Bank"]
   })
 }
