@@ -15,15 +15,24 @@ import ./team { Team, march, new_team }
 import ./tracking { Concern, WaitingRequest }
 import ./requests
 import ./call_list
+import ./request_log
 
 const last_day = 6
 
 type Day = Int where 1 <= it <= last_day
 type Pick = Int where 0 <= it <= 11
 type Tens = Int where 2 <= it <= 7
-type Sea = dogger | moray
-type Firm = northwind | tern
 type Person = ann | bo | cora  // Cora is the coordinator.
+
+table Sea | title: Str {
+  dogger  | "Dogger Bank"
+  moray   | "Moray Firth"
+}
+
+table Firm  | title: Str {
+  northwind | "Northwind"
+  tern      | "Tern Cables"
+}
 
 // The work could be on any day from `first` to `last`, or on its own day if that's outside them.
 data Draft { sea: Sea, firm: Firm, day: Day, tens: Tens, first: Day, last: Day }
@@ -61,7 +70,15 @@ data Job {
   is_canceled: Bool = false,
 }
 
-data Model { jobs: List<Job> = [], allowances: [Int; 2] = [100, 80], today: Int = 1 }
+// A request as it was made. Only its outcome is filled in later.
+data Logged { job_id: Text, terms: Terms, to: Int, by: Person, outcome: Outcome? = none }
+
+data Model {
+  jobs: List<Job> = [],
+  log: List<Logged> = [],
+  allowances: [Int; 2] = [100, 80],
+  today: Int = 1,
+}
 
 fn Model.jobs_on(self, sea: Sea, day: Int) -> List<Job> {
   @jobs.filter(job => not job.is_canceled and job.terms.sea == sea and job.terms.day == day)
@@ -145,8 +162,8 @@ fn World.new() -> World {
   team = new_team()
   World {
     team,
-    area_ids: [copy team.dogger, add_area(team.cora, "Moray Firth", 80)],
-    operator_ids: [copy team.northwind, add_operator(team.ann, "Tern Cables")],
+    area_ids: [copy team.dogger, add_area(team.cora, Sea.moray.title, 80)],
+    operator_ids: [copy team.northwind, add_operator(team.ann, Firm.tern.title)],
   }
 }
 
@@ -271,6 +288,7 @@ fn Model.ask(edit self, world: World, slot: Int, seen: Seen<WorkItem>, to: Int, 
   expect is_accepted(() => world.client(person).send(call)) == would_help
   if would_help {
     @jobs[slot].asked = Asked { to, by: person, last_contact: @today }
+    @log.push(Logged { job_id: @jobs[slot].id, terms: @jobs[slot].terms, to, by: person })
   }
 }
 
@@ -282,6 +300,8 @@ fn Model.close(edit self, world: World, slot: Int, outcome: Outcome, person: Per
   if not is_allowed { return }
 
   to = job.asked.take()?.to else panic("it was waiting")
+  latest = @log.find_last_where(it => it.job_id == job.id) else panic("it was asked")
+  @log[latest].outcome = outcome
   if outcome is :agreed { job.terms.day = to }
   if outcome is :refused | :cannot_move { job.refused.push(to) }
   if outcome is :cannot_move {
@@ -307,13 +327,27 @@ fn Model.compare(self, world: World) {
   expect unresolved
     == @days_that_are([:to_ask, :waiting, :stuck]).map(((sea, day)) => @summary(world, sea, day))
   @compare_call_list(world)
+  @compare_log(world)
+}
+
+fn Model.compare_log(self, world: World) {
+  shown = world.team.bo.send(Server.request_log.list())
+  expect shown.size == @log.size
+  for i, logged in @log.reversed() {
+    Terms { sea, firm, day, .. } = logged.terms
+    request = shown[i]
+    expect request.item.id == logged.job_id and request.asker == logged.by.name
+    expect request.item.operator == firm.title and request.item.area == sea.title
+    expect request.move == Move { from: march(day), to: march(logged.to) }
+    expect request.outcome == logged.outcome
+  }
 }
 
 fn Model.summary(self, world: World, sea: Sea, day: Int) -> DaySummary {
   planned = @jobs_on(sea, day).sum(job => job.terms.points)
   DaySummary {
     area_id: world.area_ids[Int(sea)],
-    area: if sea is :dogger { "Dogger Bank" } else { "Moray Firth" },
+    area: sea.title,
     day: march(day),
     load: Load { allowance: @allowances[Int(sea)], planned, held: @load(sea, day) - planned },
     leaving: @leaving(sea, day),
