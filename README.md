@@ -59,7 +59,7 @@ These aren't proved, but a change that breaks one saves nothing:
 - That visitors and people who've been disabled are kept out, who may invite people and give roles, and that a liaison can't learn a member's email address.
 - That two operators don't have the same name.
 
-src/work.tests plays generated steps against the server and a plain model, with two areas, two operators, three people, edits and passing days. After each step it compares the plans, each day's load, standing and order of moves, the unresolved days and the call list. src/state.tests breaks each rule on purpose, since a rule that allowed too much would still be proved. Other tests try races between liaisons, stale screens, lost replies, crashes and restarts, and run 6,000 pieces of work through the built server.
+src/work.tests plays generated steps against the server and a plain model, with two areas, two operators, three people, edits and passing days. After each step it compares the plans, each day's load, standing and order of moves, the unresolved days, the call list and the request log. src/state.tests breaks each rule on purpose, since a rule that allowed too much would still be proved. Other tests try races between liaisons, stale screens, lost replies, crashes and restarts, and run 6,000 pieces of work through the built server.
 
 ## Stet's parts
 The page uses the look, data_table, dialog, toasts, tooltips, relative_time, avatar and icons. It leaves out combobox, since a team's operators and areas fit in a plain select, and tabs and menus, since each screen has its own address and only a few buttons. Areas and Team are short lists and not tables. The bars are drawn by hand, as there's no part for charts.

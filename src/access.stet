@@ -17,6 +17,9 @@ part proofs/access
 
 pub fn area(db: State, _user: User, id: Str) -> Area { saved_area(db, id) }
 
+// An area that work used to be in may have been removed since.
+pub fn former_area(db: State, _user: User, id: Str) -> Area? { db.areas.get(id) }
+
 // Every area with its id, in order of name.
 pub fn areas(db: State, _user: User) -> List<(Text, Area)> {
   db.areas.all().to_list().sorted_by(((_, area)) => unicode.name_key(area.name))
@@ -39,6 +42,11 @@ pub fn for_the_team(take operator: Operator) -> Private<Operator> { Private(team
 pub fn operator(db: State, _user: User, id: Str) -> Operator {
   stored = db.operators.get(id) else fail calls.not_found("That operator has been removed.")
   stored.read(private_rows.read_as(team)) else panic("every operator belongs to the team")
+}
+
+// An operator whom work used to belong to may have been removed since.
+pub fn former_operator(db: State, user: User, id: Str) -> Operator? {
+  if db.operators.has(id) { operator(db, user, id) } else { none }
 }
 
 // Every operator with their id, in order of name.

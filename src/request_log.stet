@@ -3,13 +3,16 @@ import time
 import server/backend { Now, User }
 import ./access
 import ./account
-import ./plans { WorkItem }
 import ./state { State }
-import ./work { Entry, Move, Outcome }
+import ./work { Move, Outcome, Work }
 
-// `outcome` is none while it's waiting. `note` is the last thing that was written about it.
+// `operator` and `area` are those that the work had when it was asked to move. `outcome` is none
+// while it's waiting. `note` is the last thing that was written about it.
 pub data LoggedRequest {
-  item: WorkItem,
+  work_id: Text,
+  title: Text,
+  operator: Text,
+  area: Text,
   move: Move,
   asker: Text,
   asked_at: Moment,
@@ -18,6 +21,7 @@ pub data LoggedRequest {
 }
 
 const look_back = 24h * 90
+const removed = "(removed)"
 
 // The requests about work from 90 days ago on, and any older one that's still waiting. The newest
 // is first.
@@ -26,20 +30,29 @@ export query list(user: User, db: State, now: Now) -> List<LoggedRequest> {
   overdue = access.waiting_work(db, user).filter(((_, it)) => it.plan.day < first)
   var log = List<LoggedRequest>()
   for (id, saved) in overdue + access.work_since(db, user, first) {
-    log.append(requests_in(db, plans.item(db, user, id, saved), saved.history))
+    log.append(requests_in(db, user, id, saved))
   }
 
   log.sorted_by(it => it.asked_at).reversed()
 }
 
 // Work has one request at a time, so a follow-up or an outcome belongs to the last one before it.
-fn requests_in(db: State, item: WorkItem, history: [Entry]) -> List<LoggedRequest> {
+fn requests_in(db: State, user: User, work_id: Str, saved: Work) -> List<LoggedRequest> {
   var found = List<LoggedRequest>()
-  for entry in history {
+  for position, entry in saved.history {
     match entry.event {
       :asked(move) => {
-        asker = account.name_of(db, entry.stamp.by)
-        found.push(LoggedRequest { item, move, asker, asked_at: entry.stamp.at, note: "" })
+        (operator_id, area_id) = operator_and_area_at(saved, position)
+        found.push(LoggedRequest {
+          work_id,
+          title: saved.plan.title,
+          operator: access.former_operator(db, user, operator_id)?.name else removed,
+          area: access.former_area(db, user, area_id)?.name else removed,
+          move,
+          asker: account.name_of(db, entry.stamp.by),
+          asked_at: entry.stamp.at,
+          note: "",
+        })
       }
       :closed(_, outcome) => found[found.size - 1].outcome = outcome
       else => {}
@@ -49,4 +62,13 @@ fn requests_in(db: State, item: WorkItem, history: [Entry]) -> List<LoggedReques
   }
 
   found
+}
+
+// The ids that the work had at that place in its history. Only an edit changes them.
+fn operator_and_area_at(saved: Work, position: Int) -> (Text, Text) {
+  for later in saved.history[position..] {
+    if later.event is :edited(was, _) { return (was.operator_id, was.area_id) }
+  }
+
+  (saved.plan.operator_id, saved.plan.area_id)
 }

@@ -55,7 +55,7 @@ test "an old request leaves the log, unless it's still waiting" {
     team.close(piling, :refused)
     wait(24h * 95)
     log = signed_in("ann").send(Server.request_log.list())
-    expect log.map(it => Text(it.item.plan.title)) == ["Survey"]
+    expect log.map(it => copy it.title) == ["Survey"]
   })
 }
 
@@ -74,5 +74,26 @@ test "a refusal stays with the operator who gave it, when the work passes to ano
 
     tab = team.bo.open_tab("/requests")
     expect tab.texts(css("tbody td"))[..3] == ["Piling", "Northwind", "Dogger Bank"]
+  })
+}
+
+test "a request is still listed once its operator and its area have been removed" {
+  play(() => {
+    team = new_team()
+    piling = team.enter("Piling", 5, 60, later: 1)
+    blasting = team.enter("Blasting", 5, 70)
+    team.ask(piling, 6)
+    team.close(piling, :refused)
+    (operator_id, area_id) = (add_operator(team.ann, "Tern"), add_area(team.cora, "Moray", 60))
+    for id in [piling, blasting] {
+      team.replan(id, Plan { ..team.item(id).plan, operator_id, area_id })
+    }
+
+    team.ann.send(
+      Server.operators.remove(Seen.of(team.ann.send(Server.operators.one(team.northwind))))
+    )
+    team.cora.send(Server.areas.remove(Seen.of(team.cora.send(Server.areas.list())[0])))
+    expect team.bo.send(Server.request_log.list()).map(it => "{it.title}: {it.operator}, {it.area}")
+      == ["Piling: (removed), (removed)"]
   })
 }

@@ -336,8 +336,8 @@ fn Model.compare_log(self, world: World) {
   for i, logged in @log.reversed() {
     Terms { sea, firm, day, .. } = logged.terms
     request = shown[i]
-    expect request.item.id == logged.job_id and request.asker == logged.by.name
-    expect request.item.operator == firm.title and request.item.area == sea.title
+    expect request.work_id == logged.job_id and request.asker == logged.by.name
+    expect request.operator == firm.title and request.area == sea.title
     expect request.move == Move { from: march(day), to: march(logged.to) }
     expect request.outcome == logged.outcome
   }

@@ -24,14 +24,13 @@ data Row {
 Row is fields.Fields
 
 fn Row.new(request: LoggedRequest) -> Row {
-  item = request.item
   Row {
-    id: "{item.id} {request.asked_at}",
-    work_id: item.id,
-    title: item.plan.title,
+    id: "{request.work_id} {request.asked_at}",
+    work_id: request.work_id,
+    title: request.title,
     note: request.note,
-    operator: item.operator,
-    area: item.area,
+    operator: request.operator,
+    area: request.area,
     from: request.move.from,
     to: request.move.to,
     asker: request.asker,
