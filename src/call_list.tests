@@ -3,6 +3,8 @@ import server/scenarios { wait }
 import ./main { play }
 import ./sample { busy_team }
 import ./team { new_team }
+import ./work { Plan }
+import ./plans
 
 with scenarios, test_tabs
 
@@ -46,5 +48,16 @@ test "an operator who refuses gives way to the next best, and a silent one is fl
 test "with nothing overloaded, there's nobody to call" {
   play(() => {
     expect new_team().ann.open_tab("/call-list").is_visible("There's nobody to call right now.")
+  })
+}
+
+test "the call list says which year a move is in" {
+  play(() => {
+    team = new_team()
+    day = Date { year: 2028, month: 3, day: 5 }
+    _ = team.ann.send(Server.plans.add(Plan { ..team.plan("Blasting", 5, 70), day }))
+    _ = team.ann.send(Server.plans.add(Plan { ..team.plan("Piling", 5, 60, later: 1), day }))
+    expect team.bo.open_tab("/call-list").texts(css(".move a"))
+      == ["Sun 5 Mar 2028", "Mon 6 Mar 2028"]
   })
 }
