@@ -5,8 +5,8 @@ import ./main { play }
 import ./moves { open_day }
 import ./requests { overload }
 import ./sample { busy_team }
-import ./team { Team, new_team }
-import ./work { Outcome }
+import ./team { Team, march, new_team }
+import ./work { Outcome, Plan }
 
 with scenarios
 
@@ -199,4 +199,54 @@ test "a request shows only on its own days and its own work" with test_tabs {
     tab.click("Piling, turbine A8")
     expect tab.count(css(".request")) == 0
   })
+}
+
+// ## Years
+
+type DaysAhead = Int where 0 <= it <= 4_000
+
+test "wherever a move is shown, both of its days have their years" (ahead: DaysAhead)
+    with test_tabs {
+  check_years(march(1).plus_days(ahead) else panic("it's within the calendar"))
+}
+
+test "a move into the new year shows both years" with test_tabs {
+  check_years(Date { year: 2027, month: 12, day: 31 })
+}
+
+// Takes a move from `day` to the next through each card, dialog, row and line that shows it.
+fn check_years(day: Date) {
+  next_day = day.plus_days(1) else panic("it's within the calendar")
+  play(() => {
+    team = new_team()
+    _ = team.ann.send(Server.plans.add(Plan { ..team.plan("Blasting", 5, 70), day }))
+    plan = Plan { ..team.plan("Piling", 5, 60, later: 1), day }
+    piling = team.ann.send(Server.plans.add(plan))
+
+    tab = team.ann.open_tab("/call-list")
+    var shown = tab.texts(css(".suggestion"))
+    tab.click("Ask to move Piling")
+    shown += tab.texts(css("dialog"))
+    tab.click("Record request")
+    shown += tab.texts(css(".request"))
+    for step in ["Record the answer for", "Follow up on", "Withdraw the request for"] {
+      tab.click("{step} Piling")
+      shown += tab.texts(css("dialog"))
+      tab.click("Cancel")
+    }
+
+    team.close(piling, :refused)
+    team.replan(piling, Plan { ..plan, day: next_day })
+    tab.visit("/requests")
+    shown += tab.texts(css("tbody td:nth-child(4)"))
+    tab.visit("/work/{piling}")
+    shown += tab.texts(css(".history li:not(:first-child) p"))
+
+    expect shown.size == 10
+    expect shown.filter(text => not (has_date(text, day) and has_date(text, next_day))) == []
+  })
+}
+
+fn has_date(text: Str, date: Date) -> Bool {
+  text.contains(" {date.day} {time.month_names[date.month - 1].first_bytes(3)} {date.year}")
 }
