@@ -9,7 +9,9 @@ const weekdays: [Str; 7] = [
 pub fn weekday(date: Date) -> Text { Text(weekdays[date.weekday() - 1].first_bytes(3)) }
 pub fn month(date: Date) -> Text { Text(time.month_names[date.month - 1].first_bytes(3)) }
 
+// Use this only near something that gives the year, since work is planned years ahead.
 pub fn day(date: Date) -> Text { "{weekday(date)} {date.day} {month(date)}" }
+
 pub fn day_with_year(date: Date) -> Text { "{day(date)} {date.year}" }
 
 pub fn full_day(date: Date) -> Text {

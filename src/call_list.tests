@@ -16,7 +16,7 @@ test "the call list has one move for each day that needs one, under whom to ask"
     expect tab.texts(css(".task .title"))
       == ["Seismic survey, line 12", "Seismic survey, line 13", "Substation pin piles"]
     expect tab.texts(css(".suggestion .move a"))
-      == ["Thu 4 Mar", "Wed 3 Mar", "Thu 11 Mar", "Fri 12 Mar"]
+      == ["Thu 4 Mar 2027", "Wed 3 Mar 2027", "Thu 11 Mar 2027", "Fri 12 Mar 2027"]
     expect tab.texts(css(".effect")) == [
       "Thu 4 Mar is 35 over. Moving it would settle the day.",
       "Thu 11 Mar is 15 over. Moving it would settle the day.",

@@ -48,7 +48,7 @@ test "a liaison records a request, which then counts on both days" {
     _ = (overload(team), team.enter("Survey", 6, 15))
     tab = open_day(team, team.ann, 5)
     tab.click("Ask Northwind")
-    expect tab.texts(css(".effects dt")) == ["From Fri 5 Mar", "To Sat 6 Mar"]
+    expect tab.texts(css(".effects dt")) == ["From Fri 5 Mar 2027", "To Sat 6 Mar 2027"]
     expect tab.is_visible("130 → 70 of 100") and tab.is_visible("15 → 75 of 100")
     tab.click("Record request")
     expect tab.texts(css(".day .total")).join(" ") == "0 0 0 0 130 75 0 0 0"

@@ -141,7 +141,7 @@ test "the history says who edited, canceled and reinstated work" with test_tabs 
     tab.click("Reinstate")
     expect tab.texts(css(".history p")) == [
       "ann entered the work.",
-      "bo changed the day from Fri 5 Mar to Mon 8 Mar, the points from 60 to 45.",
+      "bo changed the day from Fri 5 Mar 2027 to Mon 8 Mar 2027, the points from 60 to 45.",
       "bo canceled the work.",
       "bo reinstated the work.",
     ]

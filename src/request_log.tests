@@ -26,10 +26,13 @@ test "the log has each request with its own answer, newest first" with test_tabs
 
     tab = team.bo.open_tab("/requests")
     expect tab.texts(css("tbody .badge")) == ["Waiting", "Agreed", "Refused"]
-    expect tab.texts(css("tbody td:nth-child(4)"))
-      == ["Sun 7 Mar → Thu 4 Mar", "Fri 5 Mar → Sun 7 Mar", "Fri 5 Mar → Sat 6 Mar"]
+    expect tab.texts(css("tbody td:nth-child(4)")) == [
+      "Sun 7 Mar 2027 → Thu 4 Mar 2027",
+      "Fri 5 Mar 2027 → Sun 7 Mar 2027",
+      "Fri 5 Mar 2027 → Sat 6 Mar 2027",
+    ]
     expect tab.texts(css("tbody td:nth-child(5)"))
-      == ["Tue 2 Mar, by ann", "Tue 2 Mar, by ann", "Mon 1 Mar, by ann"]
+      == ["Tue 2 Mar 2027, by ann", "Tue 2 Mar 2027, by ann", "Mon 1 Mar 2027, by ann"]
     expect tab.texts(css("tbody small")) == ["No vessel."]
   })
 }

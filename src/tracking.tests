@@ -78,9 +78,9 @@ test "another liaison follows up on a request and records the answer" with test_
     tab.visit("/work/{piling}")
     expect tab.texts(css(".history p")) == [
       "ann entered the work.",
-      "ann asked for a move from Fri 5 Mar to Sat 6 Mar.",
+      "ann asked for a move from Fri 5 Mar 2027 to Sat 6 Mar 2027.",
       "bo followed up.",
-      "bo recorded agreement to move from Fri 5 Mar to Sat 6 Mar.",
+      "bo recorded agreement to move from Fri 5 Mar 2027 to Sat 6 Mar 2027.",
     ]
   })
 }
@@ -118,7 +118,7 @@ test "the history and the log say how a request ended" with test_tabs {
     )
     team.close(piling, outcome)
     tab = team.bo.open_tab("/work/{piling}")
-    expect tab.texts(css(".history p"))[2] == "cora {deed} from Fri 5 Mar to Sat 6 Mar."
+    expect tab.texts(css(".history p"))[2] == "cora {deed} from Fri 5 Mar 2027 to Sat 6 Mar 2027."
     tab.visit("/requests")
     expect tab.texts(css("tbody .badge")) == [badge]
   })
@@ -183,7 +183,7 @@ test "a request can be drafted as an email, whatever its work is called" with te
     tab = team.ann.open_tab("/call-list")
     link = tab.attribute("Draft an email about A&B?", "href") else ""
     expect link.replace("%20", " ").starts_with(
-      "mailto:jo@example.com?subject=Could you move A%26B%3F to Sat 6 Mar%3F&body=Dear Jo"
+      "mailto:jo@example.com?subject=Could you move A%26B%3F to Sat 6 Mar 2027%3F&body=Dear Jo"
     )
     expect link.replace("%20", " ").contains("in Dogger Bank on Friday 5 March 2027.")
   })

@@ -15,8 +15,8 @@ pub view AskDialog(suggestion: Suggestion, on.close) {
   live item = suggestion.item
   live decision = calls.deciding_on(@item)
   live operator = Server.operators.one(@item.plan.operator_id)
-  live old_day = words.day(@item.plan.day)
-  live new_day = words.day(suggestion.to)
+  live old_day = words.day_with_year(@item.plan.day)
+  live new_day = words.day_with_year(suggestion.to)
 
   <FormDialog title="Ask {@item.operator} to move" on.close={on.close()}>
     <p><strong>{@item.plan.title}</strong>", {words.points(@item.plan.points)} in {@item.area}"</p>

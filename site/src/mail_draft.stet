@@ -6,7 +6,7 @@ import ../../src/tracking { WaitingRequest }
 pub view MailDraftLink(request: WaitingRequest) {
   if request.operator.email is some(email) {
     address = "{email}"
-    subject = "Could you move {request.item.plan.title} to {words.day(request.move.to)}?"
+    subject = "Could you move {request.item.plan.title} to {words.day_with_year(request.move.to)}?"
     <a
       class="button ghost"
       aria-label="Draft an email about {request.item.plan.title}"

@@ -65,10 +65,10 @@ pub view RequestCard(request: WaitingRequest, shows_contact: Bool, on.step: Step
 
 pub view MoveLinks(area_id: Str, move: Move) {
   <p class="move">
-    <a href="/days/{area_id}/{move.from}">{words.day(move.from)}</a>
+    <a href="/days/{area_id}/{move.from}">{words.day_with_year(move.from)}</a>
     <Icon name={icons.arrow_right}/>
     <span class="sr-only">" to "</span>
-    <a href="/days/{area_id}/{move.to}">{words.day(move.to)}</a>
+    <a href="/days/{area_id}/{move.to}">{words.day_with_year(move.to)}</a>
   </p>
 }
 

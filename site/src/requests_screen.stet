@@ -72,8 +72,8 @@ view RequestsScreen() at "/requests" in Shell {
             if not row.note.is_blank() { <small class="muted">{row.note}</small> }
           </div>
         }
-        "from" => "{words.day(row.from)} → {words.day(row.to)}"
-        "asked_at" => "{words.day(time.date(row.asked_at))}, by {row.asker}"
+        "from" => "{words.day_with_year(row.from)} → {words.day_with_year(row.to)}"
+        "asked_at" => "{words.day_with_year(time.date(row.asked_at))}, by {row.asker}"
         "answer" => <span class="badge" data-status={row.answer}>{row.answer}</span>
         else => "{@table.cell_text(row, field)}"
       }

@@ -60,7 +60,9 @@ pub fn reach(plan: Plan) -> Text {
   }
 }
 
-pub fn from_to(move: Move) -> Text { "from {words.day(move.from)} to {words.day(move.to)}" }
+pub fn from_to(move: Move) -> Text {
+  "from {words.day_with_year(move.from)} to {words.day_with_year(move.to)}"
+}
 
 // What someone did, to follow their name.
 pub fn deed(event: Event) -> Text {
