@@ -177,3 +177,18 @@ test "a campaign is entered by repeating work on the next day" with test_tabs {
     expect plans == [5, 6, 7].map(day => team.plan("Piling", day, 60, later: 2))
   })
 }
+
+test "a click beside a form's dialog loses nothing that was typed" with test_tabs {
+  set_time_limit(2m)
+  play(() => {
+    tab = new_team().ann.open_tab("/work")
+    tab.click("Enter work")
+    tab.type("What is the work?", "Piling")
+    tab.point_at(css("dialog"), -20.0, -20.0)
+    tab.pointer_down()
+    tab.pointer_up()
+    expect tab.count(css("dialog")) == 1 and tab.value("What is the work?") == "Piling"
+    tab.press("escape")
+    expect tab.count(css("dialog")) == 0
+  })
+}
