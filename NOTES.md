@@ -40,4 +40,5 @@ Noise and requests:
 - Two areas can't have the same name, and nor can two operators. For them and for members, case, extra spaces and invisible characters don't make a name different. Any that are already alike stay so until they're renamed.
 - An admin who is added by the settings is called "Admin", or "Admin 2" and so on if that's taken.
 - The Requests screen goes back to work of 90 days ago. Older requests are in their work's history. It names the operator and the area that the work had when it was asked, or says "(removed)" if they've gone since.
+- Cancel and Escape close a form and discard what was typed in it. A click outside it does nothing.
 - The app never contacts an operator. "Draft email" opens the liaison's own mail program.

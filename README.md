@@ -4,7 +4,7 @@ A web app for a North Sea noise team. It finds the days on which planned offshor
 
     ADMIN_EMAIL=you@example.com ADMIN_PASSWORD=… stet run --watch
 
-Open http://127.0.0.1:8081 and sign in as that admin. Add the sea areas, and invite the others under Team. `stet run` prints each invitation's link in place of mailing it. It and the tests need Node 22.15 or later.
+Open http://127.0.0.1:8081 and sign in as that admin. Add the sea areas, and invite the others under Team. `stet run` prints each invitation's link in place of mailing it. It and the tests need Node 22.15 or later, and one test needs Chromium.
 
 | Screen | What it's for |
 |-|-|

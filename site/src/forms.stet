@@ -10,11 +10,12 @@ pub view Field(label: Str, hint: Str = "", ...input) {
   </div>
 }
 
+// A plain Dialog closes at a click outside it, which would lose what was typed.
 pub view FormDialog(title: Str, on.close, children: view()) {
-  <dialog.Dialog aria-label={title} class="form-dialog" on.close={on.close()}>
+  <dialog.AlertDialog aria-label={title} class="form-dialog" on.close={on.close()}>
     <h2>{title}</h2>
     children()
-  </dialog.Dialog>
+  </dialog.AlertDialog>
 }
 
 pub view FormButtons(submit: Str, on.cancel) {
