@@ -1,10 +1,15 @@
 # Notes
 
 ## Open questions
+- **Should a request still cover its old day once its new day has passed?** It does, since the operator may have moved in time. So the old day says "Waiting for answers", and gets no other move on the call list, even when it's tomorrow. Only the request's flag warns of that, and a late "They agreed" frees the old day. The alternative is to count such a day as needing a request again.
+- **Should an edit be able to take room that a request holds?** It can, and it can overload any day, since an operator's own plan is a fact and not a promise. The request is then flagged. But a liaison who edits the day in place of asking gets round both the check for room and a refusal, with no warning in the form. The work's history shows who did it. The alternative is to warn first, or to leave such an edit to a coordinator.
+- **Should the call list plan its moves together?** Each is the best for its own day. So one day may be offered the only room that another could use, though it has other choices, and recording that leaves the other with "No move helps".
+- **Which call comes first?** The one whose work is planned soonest. So a request to bring next month's work forward to tomorrow comes after one about next week, though it needs its answer first. The alternative is to go by the earlier of a move's two days.
+- **Should people choose their own names?** They do, and the history shows their present one. It can't be another member's, but it can be close, such as "Cora V" or "Cora" with a Cyrillic letter, and only the Team screen shows whose it is. The alternative is for a coordinator to set them.
+- **Should disabling someone end the invitations that they sent?** It doesn't, so an admin who invited their own second address can still come back by it for a week. Such an invitation is listed under Team, where it can be deleted.
 - **Can a request be taken back?** The brief has it count on both days "until answered". An operator who never answers would then hold the room for good, so a request can also be withdrawn. That gives up the new day, and never frees the old one.
 - **Is one piece of work one day?** The brief speaks of a move's old day and new day, so it is here. A campaign of several days is entered a day at a time.
-- **What did an operator refuse?** That piece of work on that day. The work may still be suggested for other days, unless the liaison records that it can't move at all.
-- **What if operators change their own plans?** A liaison edits or cancels the work, even if that overloads a day, since the plan is a fact and not a promise. The work's history shows who did it.
+- **What did an operator refuse?** That piece of work on that day. The work may still be suggested for other days, unless the liaison records that it can't move at all. The refusal stays if the work is edited to another operator or area, so the day's screen then says "They refused" of someone who wasn't asked. The alternative is for it to end there.
 
 ## Rules that must always hold
 Who may do what:

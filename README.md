@@ -23,7 +23,7 @@ NOTES.md has the rules, and what the brief left open. In the code, start with sr
 - A request is only made for an overloaded day, when neither day has passed. It never takes its new day over the allowance, counting the room that other requests hold.
 - While a request is waiting, its plan can't change. Agreement moves the work to the new day, and keeps its first and last possible days. "Can't move at all" fixes it on the old day. A refusal or a withdrawal leaves the plan as it was. No outcome changes the title, operator, area or points.
 - Work is never again asked to move to a day that was refused for it.
-- Each change to work adds one line to its history, and leaves the earlier lines alone. The line says who made the change, when, and what it was, with an edit's two plans or a move's two days.
+- Each change to work adds one line to its history, and leaves the earlier lines alone. The line says which account made the change, when, and what it was, with an edit's two plans or a move's two days.
 - Only a coordinator changes the areas, and only the asker or a coordinator withdraws a request.
 - No member or area is given a name that another has. Which spellings count as the same name is only tested.
 - Work's area and operator always exist, and work is never deleted.
@@ -60,6 +60,8 @@ These aren't proved, but a change that breaks one saves nothing:
 - That two operators don't have the same name.
 
 src/work.tests plays generated steps against the server and a plain model, with two areas, two operators, three people, edits and passing days. After each step it compares the plans, each day's load, standing and order of moves, the unresolved days, the call list and the request log. src/state.tests breaks each rule on purpose, since a rule that allowed too much would still be proved. Other tests try races between liaisons, stale screens, lost replies, crashes and restarts, and run 6,000 pieces of work through the built server.
+
+Nothing limits how much a member enters. With 5,000 pieces of movable work on a single day, that day's screen fails for lack of memory, and the call list is close to it.
 
 ## Stet's parts
 The page uses the look, data_table, dialog, toasts, tooltips, relative_time, avatar and icons. It leaves out combobox, since a team's operators and areas fit in a plain select, and tabs and menus, since each screen has its own address and only a few buttons. Areas and Team are short lists and not tables. The bars are drawn by hand, as there's no part for charts.
