@@ -32,9 +32,9 @@ pub data Suggestion { item: WorkItem, to: Date, old_load: Load, new_load: Load, 
 pub fn summary(db: State, user: User, area_id: Str, day: Date, today: Date) -> DaySummary {
   claim if succeeds { screen_specs.is_summary(db, area_id, day, today, result) }
 
-  // Nobody is left waiting for an answer when nothing has been asked.
+  // Nobody is left waiting for an answer unless a move that could still happen has been asked for.
   claim if succeeds and result.standing is :waiting {
-    any (_, work) in screen_specs.work_on(db, area_id, day) { work.request is not none }
+    any (_, work) in screen_specs.work_on(db, area_id, day) { work.request is some(request) and today <= request.to }
   }
 
   area = access.area(db, user, area_id).name

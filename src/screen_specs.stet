@@ -25,10 +25,17 @@ pub spec fn leaving(db: State, area_id: Str, day: Date) -> Int {
     .sum(((_, work)) => if work.request is none { 0 } else { work.plan.points })
 }
 
-// How far over its allowance the day would be, if its requests were all agreed.
-pub spec fn shortfall(db: State, area_id: Str, day: Date) -> Int {
+// The part of that which could still move, since its new day is today or later.
+pub spec fn relief(db: State, area_id: Str, day: Date, today: Date) -> Int {
+  work_on(db, area_id, day).sum(((_, work)) => {
+    if work.request is some(request) and today <= request.to { work.plan.points } else { 0 }
+  })
+}
+
+// How far over its allowance the day would be, if those moves were all agreed.
+pub spec fn shortfall(db: State, area_id: Str, day: Date, today: Date) -> Int {
   allowance = db.areas.row(area_id)?.allowance else 0
-  moves.points_on(db, area_id, day) - leaving(db, area_id, day) - allowance
+  moves.points_on(db, area_id, day) - relief(db, area_id, day, today) - allowance
 }
 
 // Whether it would help this day to move the work `id` to the day `to`.
@@ -48,7 +55,7 @@ pub spec fn standing(db: State, area_id: Str, day: Date, today: Date) -> Standin
   allowance = db.areas.row(area_id)?.allowance else 0
   if moves.points_on(db, area_id, day) <= allowance { return :within }
   if day < today { return :passed }
-  if shortfall(db, area_id, day) <= 0 { return :waiting }
+  if shortfall(db, area_id, day, today) <= 0 { return :waiting }
   if some_move_helps(db, area_id, day, today) { :to_ask } else { :stuck }
 }
 
@@ -111,7 +118,7 @@ pub spec fn is_suggestion(
     and shown.item.plan == db.work.row(shown.item.id)?.plan
     and is_load(db, area_id, day, shown.old_load)
     and is_load(db, area_id, shown.to, shown.new_load)
-    and shown.left_over == max(0, shortfall(db, area_id, day) - shown.item.plan.points)
+    and shown.left_over == max(0, shortfall(db, area_id, day, today) - shown.item.plan.points)
 }
 
 pub spec fn offers(shown: [Suggestion], id: Text, to: Date) -> Bool {
@@ -133,7 +140,7 @@ pub spec fn are_suggestions(
     }
   }
 
-  needed = shortfall(db, area_id, day)
+  needed = shortfall(db, area_id, day, today)
   are_in_order = every i, later in shown {
     every earlier in shown[..i] {
       not is_better(needed, today, later.item.plan, later.to, earlier.item.plan, earlier.to)
@@ -169,7 +176,7 @@ pub spec fn are_waiting(db: State, shown: [WaitingRequest]) -> Bool {
 // The move is for a day that needs a request, and no move for that day is better.
 pub spec fn is_best_move(db: State, today: Date, shown: Suggestion) -> Bool {
   plan = shown.item.plan
-  needed = shortfall(db, plan.area_id, plan.day)
+  needed = shortfall(db, plan.area_id, plan.day, today)
   has_no_better = every id: Text {
     every to: Date {
       if helps(db, plan.area_id, plan.day, id, to, today) and db.work.row(id) is some(other) {

@@ -116,9 +116,16 @@ fn Model.leaving(self, sea: Sea, day: Int) -> Int {
   @jobs_on(sea, day).filter(job => job.asked is not none).sum(job => job.terms.points)
 }
 
+// A move to a day that has passed isn't expected to happen.
+fn Model.relief(self, sea: Sea, day: Int) -> Int {
+  @jobs_on(sea, day)
+    .filter(job => job.asked is some(asked) and asked.to >= @today)
+    .sum(job => job.terms.points)
+}
+
 fn Model.left_over(self, job: Job) -> Int {
   Terms { sea, day, points, .. } = job.terms
-  max(0, @excess(sea, day) - @leaving(sea, day) - points)
+  max(0, @excess(sea, day) - @relief(sea, day) - points)
 }
 
 // Sorts are stable, so the last one counts most, and the work that was entered first wins a tie.
@@ -134,7 +141,7 @@ fn Model.best_first(self, sea: Sea, day: Int) -> List<Option> {
 fn Model.standing(self, sea: Sea, day: Int) -> Standing {
   if @excess(sea, day) <= 0 { return :within }
   if day < @today { return :passed }
-  if @excess(sea, day) <= @leaving(sea, day) { return :waiting }
+  if @excess(sea, day) <= @relief(sea, day) { return :waiting }
   if @best_first(sea, day).is_empty() { :stuck } else { :to_ask }
 }
 
