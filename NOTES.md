@@ -1,7 +1,6 @@
 # Notes
 
 ## Open questions
-- **Should a request still cover its old day once its new day has passed?** It does, since the operator may have moved in time. So the old day says "Waiting for answers", and gets no other move on the call list, even when it's tomorrow. Only the request's flag warns of that, and a late "They agreed" frees the old day. The alternative is to count such a day as needing a request again.
 - **Should an edit be able to take room that a request holds?** It can, and it can overload any day, since an operator's own plan is a fact and not a promise. The request is then flagged. But a liaison who edits the day in place of asking gets round both the check for room and a refusal, with no warning in the form. The work's history shows who did it. The alternative is to warn first, or to leave such an edit to a coordinator.
 - **Should the call list plan its moves together?** Each is the best for its own day. So one day may be offered the only room that another could use, though it has other choices, and recording that leaves the other with "No move helps".
 - **Which call comes first?** The one whose work is planned soonest. So a request to bring next month's work forward to tomorrow comes after one about next week, though it needs its answer first. The alternative is to go by the earlier of a move's two days.
@@ -29,12 +28,14 @@ Noise and requests:
 11. A piece of work's history is only ever added to, each line says what really happened and when, and nobody writes in it under someone else's name.
 12. An area or an operator that has work can't be removed.
 13. Nobody gets a name that another member has, even one who has been disabled.
+14. A day never says "Waiting for answers" on the strength of a request whose new day has passed.
 
 ## Other rules
 - A day is overloaded when its load is over the allowance. Exactly at the allowance is fine.
 - Days are in UTC, so that the team agrees on "today" on both sides of the sea.
 - The best move leaves the day least overloaded. Ties go to a move that isn't to today, then the shortest, then the one with the fewest points, then the later day, and then the work that was entered first.
 - A day whose waiting requests would settle it gets no further move on the call list. Its own screen still offers them, as a fallback.
+- Once a request's new day has passed, it's no longer expected to relieve its old day. That goes for the day's standing, what each other move would leave over, the order of moves and the call list. Today hasn't passed. The bars and the overview still show its points as asked to move.
 - Each suggestion stands by itself, so two may want the same room. Recording one takes the other away.
 - Work can move a number of days earlier and a number later, up to 60 together. An agreed move doesn't stretch that: the first and last possible days stay the same.
 - Work can't be put on a day that has passed, but past work can be corrected. It's canceled and never deleted, and can be reinstated.

@@ -37,6 +37,7 @@ NOTES.md has the rules, and what the brief left open. In the code, start with sr
 **Of what the screens are sent** (src/screen_specs.stet and src/moves.stet).
 - A day's screen gets every move that rule 10 allows and no other, with the best first, and with the right loads and the right amount left over.
 - Each day that's shown has the right load and standing. It's "No move helps" exactly when it's overloaded, hasn't passed, needs more than has been asked for, and no move would help it.
+- A request whose new day has passed never makes a day "Waiting for answers". Nor does it count toward what a move would leave over, or which is best.
 - The unresolved days are all of the overloaded days from today on, each once, with the soonest first.
 - The call list has one move for each day that needs a request, and for no other. No move for that day is better, and it's under the work's own operator. The count of days that no move helps is right.
 - Every waiting request is listed, with its own two days, and is in its operator's call.

@@ -7,7 +7,9 @@ import ./moves
 import ./plans { WorkItem }
 import ./screen_specs
 import ./state { State }
+import ./work { Work }
 
+// A request whose new day has passed doesn't count here as something that has been asked for.
 pub type Standing =
   | within   // It isn't overloaded.
   | to_ask   // It needs more than has been asked for, and some move would help.
@@ -25,8 +27,8 @@ pub data DaySummary {
   standing: Standing,
 }
 
-// `left_over` is how far over the old day would still be, if this and its other requests were
-// agreed.
+// `left_over` is how far over the old day would still be, if this were agreed, along with its other
+// requests whose new day hasn't passed.
 pub data Suggestion { item: WorkItem, to: Date, old_load: Load, new_load: Load, left_over: Int }
 
 pub fn summary(db: State, user: User, area_id: Str, day: Date, today: Date) -> DaySummary {
@@ -34,17 +36,20 @@ pub fn summary(db: State, user: User, area_id: Str, day: Date, today: Date) -> D
 
   // Nobody is left waiting for an answer unless a move that could still happen has been asked for.
   claim if succeeds and result.standing is :waiting {
-    any (_, work) in screen_specs.work_on(db, area_id, day) { work.request is some(request) and today <= request.to }
+    any (_, work) in screen_specs.work_on(db, area_id, day) {
+      work.request is some(request) and today <= request.to
+    }
   }
 
   area = access.area(db, user, area_id).name
   load = db.load(area_id, day)
   leaving = leaving_points(db, user, area_id, day)
+  is_covered = load.is_over() and relief_points(db, user, area_id, day, today) >= load.excess()
   can_ask = load.is_over() and has_move(db, user, area_id, day, today)
   standing = standing_of(
     is_over: load.is_over(),
     has_passed: day < today,
-    is_covered: leaving >= load.excess(),
+    is_covered: is_covered,
     can_ask: can_ask,
   )
   DaySummary { area_id, area, day, load, leaving, standing }
@@ -83,6 +88,18 @@ fn leaving_points(db: State, user: User, area_id: Str, day: Date) -> Int {
     .sum(((_, work)) => if work.request is none { 0 } else { work.plan.points })
 }
 
+fn relief_points(db: State, user: User, area_id: Str, day: Date, today: Date) -> Int {
+  claim result == screen_specs.relief(db, area_id, day, today)
+
+  access.work_on(db, user, area_id, day)
+    .sum(((_, work)) => if is_expected_to_move(work, today) { work.plan.points } else { 0 })
+}
+
+// A request whose new day has passed is still waiting, but isn't expected to free its old day.
+fn is_expected_to_move(work: Work, today: Date) -> Bool {
+  work.request is some(request) and request.to >= today
+}
+
 // Every move that would help this day, with the best first.
 pub fn suggestions(
   db: State,
@@ -104,7 +121,7 @@ pub fn suggestions(
   }
 
   old_load = db.load(area_id, day)
-  needed = old_load.excess() - leaving_points(db, user, area_id, day)
+  needed = old_load.excess() - relief_points(db, user, area_id, day, today)
   var found = List<Suggestion>()
   on_day = access.work_on(db, user, area_id, day)
   for done, (id, work) in on_day {
@@ -130,6 +147,12 @@ pub fn suggestions(
       invariant every other in days[..at] { screen_specs.offers(found, id, other) }
 
       found.push(Suggestion { item, to, old_load, new_load: db.load(area_id, to), left_over })
+    }
+  }
+
+  prove every id: Text {
+    every to: Date {
+      if screen_specs.helps(db, area_id, day, id, to, today) { screen_specs.offers(found, id, to) }
     }
   }
 
