@@ -1,0 +1,135 @@
+// The warning before a plan takes room that a request holds.
+import calls { Seen }
+import test_tabs { BrowserTab, css }
+import server/scenarios
+import ./main { play }
+import ./operators { add_operator }
+import ./plans
+import ./team { Team, march, new_team }
+import ./work { Plan }
+import ./tracking
+import ./requests
+
+with scenarios, test_tabs
+
+// Overloads 5 March, and returns the id of the piling, which could move to 6 or 7 March.
+fn enter_piling(team: Team) -> Text {
+  _ = team.enter("Blasting", 5, 70)
+  team.enter("Piling", 5, 60, later: 2)
+}
+
+// Ann has asked for 60 points of piling to move to 6 March.
+fn team_with_request() -> Team {
+  team = new_team()
+  team.ask(enter_piling(team), 6)
+  team
+}
+
+// Bo's form for new work, which he has yet to send.
+fn fill_in(team: Team, day: Int, points: Int) -> BrowserTab {
+  tab = team.bo.open_tab("/operators/{team.northwind}")
+  tab.click("Enter work")
+  tab.type("What is the work?", "Survey")
+  tab.type("Sea area", "Dogger Bank")
+  tab.type("Day", "2027-03-{day.zero_pad(2)}")
+  tab.type("Noise points", "{points}")
+  tab
+}
+
+fn edit_field(tab: BrowserTab, label: Str, text: Str) {
+  tab.click("Edit plan")
+  tab.type(label, text)
+  tab.click("Save")
+}
+
+fn warnings(tab: BrowserTab) -> List<Text> { tab.texts(css("dialog:not(.form-dialog) p")) }
+
+fn warning_of(load: Int, requests: Str = "“Piling” (Northwind, asked by ann)") -> List<Text> {
+  figures: Text = "{load} of 100 points, {load - 100} over"
+  ["Dogger Bank on Sat 6 Mar 2027 would have {figures}. Room there is held for {requests}."]
+}
+
+test "an edit that takes held room is only saved once it's confirmed" {
+  play(() => {
+    team = team_with_request()
+    survey = team.enter("Survey", 9, 50)
+    tab = team.bo.open_tab("/work/{survey}")
+    edit_field(tab, "Day", "2027-03-06")
+    expect warnings(tab) == warning_of(110)
+
+    tab.click("Go back")
+    expect warnings(tab) == [] and tab.value("Day") == "2027-03-06"
+    expect team.item(survey).plan == team.plan("Survey", 9, 50)
+    expect team.ann.send(Server.plans.history(survey)).size == 1
+
+    tab.click("Save")
+    tab.click("Save anyway")
+    expect tab.count(css("dialog")) == 0 and team.total(6) == 110
+    expect team.ann.send(Server.tracking.waiting())[0].concern == :new_day_overloaded
+
+    edit_field(tab, "What is the work?", "Route survey")
+    edit_field(tab, "Noise points", "45")
+    expect team.item(survey).plan == team.plan("Route survey", 6, 45)
+    edit_field(tab, "Noise points", "55")
+    expect warnings(tab) == warning_of(115) and team.total(6) == 105
+  })
+}
+
+test "new work gets the same warning, and going back keeps the form" {
+  play(() => {
+    team = team_with_request()
+    tab = fill_in(team, 6, 50)
+    tab.click("Add")
+    expect warnings(tab) == warning_of(110)
+    tab.click("Go back")
+    expect tab.value("What is the work?") == "Survey" and tab.value("Noise points") == "50"
+    expect team.total(6) == 60
+  })
+}
+
+test "so does work that's reinstated" {
+  play(() => {
+    team = new_team()
+    survey = team.enter("Survey", 6, 50)
+    team.ann.send(Server.plans.set_canceled(Seen.of(team.item(survey)), true))
+    team.ask(enter_piling(team), 6)
+    tab = team.bo.open_tab("/work/{survey}")
+    tab.click("Reinstate")
+    expect warnings(tab) == warning_of(110)
+    tab.click("Go back")
+    expect team.item(survey).is_canceled
+    tab.click("Reinstate")
+    tab.click("Save anyway")
+    expect team.total(6) == 110
+  })
+}
+
+test "there's no warning for work that fits, or for a day on which no room is held" {
+  play(() => {
+    team = team_with_request()
+    (day, points, total) = each((6, 40, 100), (7, 101, 101))
+    tab = fill_in(team, day, points)
+    tab.click("Add")
+    expect tab.count(css("dialog")) == 0 and team.total(day) == total
+  })
+}
+
+test "a confirmation covers only the requests that were shown" {
+  play(() => {
+    team = new_team()
+    (piling, tern) = (enter_piling(team), add_operator(team.ann, "Tern Cables"))
+    plan = Plan { ..team.plan("Trenching", 5, 30, later: 2), operator_id: tern }
+    trenching = team.ann.send(Server.plans.add(plan))
+    tab = fill_in(team, 6, 50)
+    team.ask(piling, 6)
+    tab.click("Add")
+    expect warnings(tab) == warning_of(110)
+
+    team.cora.send(Server.requests.ask(Seen.of(team.item(trenching)), march(6), ""))
+    tab.click("Save anyway")
+    both = "“Piling” (Northwind, asked by ann) and “Trenching” (Tern Cables, asked by cora)"
+    expect warnings(tab) == warning_of(140, both) and team.total(6) == 90
+    tab.click("Save anyway")
+    expect team.total(6) == 140 and team.day(6).work.size == 1
+  })
+}
