@@ -5,6 +5,7 @@ import time { Date }
 import server/backend { Now, Tx, User }
 import ./access
 import ./account
+import ./held_room { Hold }
 import ./state { State }
 import ./work { Entry, Event, Plan, Request, Work }
 
@@ -57,12 +58,22 @@ pub fn history_line(db: State, entry: Entry) -> HistoryLine {
   HistoryLine { name, at: entry.stamp.at, event: entry.event, note: entry.note }
 }
 
-export mutation add(user: User, edit db: State, edit tx: Tx, plan: Plan) -> Text {
-  // Nothing here depends on the day's load.
+export mutation add(
+  user: User,
+  edit db: State,
+  edit tx: Tx,
+  plan: Plan,
+  confirmed: List<Hold> = [],
+) -> Text {
   claim succeeds
     == ((old db).operators.row(plan.operator_id) is not none
       and (old db).areas.row(plan.area_id) is not none
-      and time.date(old tx.now) <= plan.day)
+      and time.date(old tx.now) <= plan.day
+      and not held_room.needs_warning(old db, plan, confirmed))
+  claim if succeeds {
+    held_room.takes_only(old db, db, time.date(old tx.now), confirmed)
+  }
+
   claim if succeeds {
     (old db).work.row(result) is none and db.work.row(result)?.plan == plan
   }
@@ -84,7 +95,12 @@ export mutation update(
   edit tx: Tx,
   id: Text,
   change: Edit<Plan>,
+  confirmed: List<Hold> = [],
 ) -> Plan {
+  claim if succeeds {
+    held_room.takes_only(old db, db, time.date(old tx.now), confirmed)
+  }
+
   claim if succeeds { db.work.row(id)?.plan == result }
   claim if succeeds and (old db).work.row(id) is some(was) { change.over(was.plan) == result }
   claim if succeeds {
@@ -110,7 +126,12 @@ export mutation set_canceled(
   edit tx: Tx,
   seen: Seen<WorkItem>,
   is_canceled: Bool,
+  confirmed: List<Hold> = [],
 ) {
+  claim if succeeds {
+    held_room.takes_only(old db, db, time.date(old tx.now), confirmed)
+  }
+
   claim if succeeds { db.work.row(seen.value.id)?.is_canceled == is_canceled }
   claim db.work.differs_only_at(old db.work, seen.value.id)
 

@@ -7,6 +7,7 @@ import ../share/load { Load }
 import ./account { signed_in }
 import ./areas { AreaDetails, add_area }
 import ./days { DayDetail }
+import ./held_room { Hold }
 import ./main { play }
 import ./operators { add_operator }
 import ./outlook { DaySummary, Standing, Suggestion }
@@ -71,7 +72,14 @@ data Job {
 }
 
 // A request as it was made. Only its outcome is filled in later.
-data Logged { job_id: Text, terms: Terms, to: Int, by: Person, outcome: Outcome? = none }
+data Logged {
+  job_id: Text,
+  terms: Terms,
+  to: Int,
+  by: Person,
+  hold: Hold,
+  outcome: Outcome? = none,
+}
 
 data Model {
   jobs: List<Job> = [],
@@ -161,6 +169,18 @@ fn Model.concern(self, job: Job, asked: Asked) -> Concern? {
   if @today >= asked.last_contact + patience { :time_to_chase } else { none }
 }
 
+// The waiting requests whose room is taken if the work becomes `jobs`.
+fn Model.at_stake(self, jobs: List<Job>) -> List<Logged> {
+  after = Model { ..self, jobs }
+  @log.filter(it => {
+    (sea, day) = (it.terms.sea, it.to)
+    it.outcome is none
+      and day >= @today
+      and after.load(sea, day) > @load(sea, day)
+      and after.excess(sea, day) > 0
+  })
+}
+
 // ## The real server
 
 data World { team: Team, area_ids: [Text; 2], operator_ids: [Text; 2] }
@@ -221,12 +241,7 @@ fn Model.play(edit self, edit world: World, step: Step) {
   match step {
     :enter(draft) => @enter(world, Terms(draft))
     :replan(pick, draft) => @replan(world, pick % @jobs.size, Terms(draft))
-    :cancel_or_reinstate(pick) => {
-      edit job = @jobs[pick % @jobs.size]
-      call = Server.plans.set_canceled(world.seen(job), not job.is_canceled)
-      expect is_accepted(() => world.team.bo.send(call)) == (job.asked is none)
-      if job.asked is none { job.is_canceled = not job.is_canceled }
-    }
+    :cancel_or_reinstate(pick) => @cancel_or_reinstate(world, pick % @jobs.size)
     :ask(pick, to, person) => {
       slot = pick % @jobs.size
       @ask(world, slot, world.seen(@jobs[slot]), to, person)
@@ -263,20 +278,54 @@ fn Model.slot_of(self, job: Job) -> Int {
 }
 
 fn Model.enter(edit self, world: World, terms: Terms) {
-  call = Server.plans.add(world.plan(terms))
-  if terms.day < @today {
-    expect not is_accepted(() => { _ = world.team.ann.send(call) })
-  } else {
-    @jobs.push(Job { id: world.team.ann.send(call), terms })
-  }
+  var id = ""
+  jobs = @jobs + [Job { id, terms }]
+  is_saved = @save(jobs, confirmed => {
+    id = world.team.ann.send(Server.plans.add(world.plan(terms), confirmed))
+  })
+
+  expect is_saved == (terms.day >= @today)
+  if is_saved { @jobs.push(Job { id, terms }) }
 }
 
 fn Model.replan(edit self, world: World, slot: Int, terms: Terms) {
-  edit job = @jobs[slot]
+  job = @jobs[slot]
   is_allowed = terms == job.terms
     or (job.asked is none and (terms.day == job.terms.day or terms.day >= @today))
-  expect is_accepted(() => world.team.replan(job.id, world.plan(terms))) == is_allowed
-  if is_allowed { job.terms = terms }
+  var jobs = copy @jobs
+  if is_allowed { jobs[slot].terms = terms }
+  change = Edit.of(world.plan(job.terms), world.plan(terms))
+  is_saved = @save(jobs, confirmed => {
+    _ = world.team.ann.send(Server.plans.update(job.id, change, confirmed))
+  })
+
+  expect is_saved == is_allowed
+  @jobs = jobs
+}
+
+fn Model.cancel_or_reinstate(edit self, world: World, slot: Int) {
+  job = @jobs[slot]
+  var jobs = copy @jobs
+  if job.asked is none { jobs[slot].is_canceled = not job.is_canceled }
+  is_saved = @save(jobs, confirmed => {
+    world.team.bo.send(Server.plans.set_canceled(world.seen(job), not job.is_canceled, confirmed))
+  })
+
+  expect is_saved == (job.asked is none)
+  @jobs = jobs
+}
+
+// Returns whether the change to `jobs` is accepted, with just the requests at stake confirmed.
+// First it has to be refused without each of those, even if every other request that was ever made
+// is.
+fn Model.save(self, jobs: List<Job>, send: fn(List<Hold>) fails CallError) -> Bool {
+  at_stake = @at_stake(jobs)
+  for unseen in at_stake {
+    others = @log.filter(it => it != unseen).map(it => copy it.hold)
+    expect send(others) fails e and e.code == "takes_held_room"
+  }
+
+  is_accepted(() => send(at_stake.map(it => copy it.hold)))
 }
 
 // This sends back the very item that the day's screen gave, as the page does.
@@ -295,7 +344,9 @@ fn Model.ask(edit self, world: World, slot: Int, seen: Seen<WorkItem>, to: Int, 
   expect is_accepted(() => world.client(person).send(call)) == would_help
   if would_help {
     @jobs[slot].asked = Asked { to, by: person, last_contact: @today }
-    @log.push(Logged { job_id: @jobs[slot].id, terms: @jobs[slot].terms, to, by: person })
+    Job { id, terms, .. } = @jobs[slot]
+    hold = Hold { work_id: id, request: world.team.item(id).request else panic("it was asked") }
+    @log.push(Logged { job_id: id, terms, to, by: person, hold })
   }
 }
 
