@@ -1,7 +1,6 @@
 # Notes
 
 ## Open questions
-- **Should an edit be able to take room that a request holds?** It can, and it can overload any day, since an operator's own plan is a fact and not a promise. The request is then flagged. But a liaison who edits the day in place of asking gets round both the check for room and a refusal, with no warning in the form. The work's history shows who did it. The alternative is to warn first, or to leave such an edit to a coordinator.
 - **Should the call list plan its moves together?** Each is the best for its own day. So one day may be offered the only room that another could use, though it has other choices, and recording that leaves the other with "No move helps".
 - **Which call comes first?** The one whose work is planned soonest. So a request to bring next month's work forward to tomorrow comes after one about next week, though it needs its answer first. The alternative is to go by the earlier of a move's two days.
 - **Should people choose their own names?** They do, and the history shows their present one. It can't be another member's, but it can be close, such as "Cora V" or "Cora" with a Cyrillic letter, and only the Team screen shows whose it is. The alternative is for a coordinator to set them.
@@ -29,6 +28,7 @@ Noise and requests:
 12. An area or an operator that has work can't be removed.
 13. Nobody gets a name that another member has, even one who has been disabled.
 14. A day never says "Waiting for answers" on the strength of a request whose new day has passed.
+15. No plan takes room that a request holds, from today on, unless its author confirmed a warning that named that request.
 
 ## Other rules
 - A day is overloaded when its load is over the allowance. Exactly at the allowance is fine.
@@ -39,6 +39,8 @@ Noise and requests:
 - Each suggestion stands by itself, so two may want the same room. Recording one takes the other away.
 - Work can move a number of days earlier and a number later, up to 60 together. An agreed move doesn't stretch that: the first and last possible days stay the same.
 - Work can't be put on a day that has passed, but past work can be corrected. It's canceled and never deleted, and can be reinstated.
+- A plan can overload any day. There's a warning first exactly when entering, editing or reinstating work would raise a day's load and leave it overloaded, the day hasn't passed, and a waiting request holds room on it. It gives the load that would result, and each such request's work, operator and asker. Nothing is saved until it's confirmed, and going back keeps what was typed.
+- That's judged at the moment of saving. A confirmation covers only the requests that were shown, so there's a new warning if another has come, or one was withdrawn and made again. There's none if only the load has changed.
 - A request doesn't expire, and its answer is accepted however late it comes, even if the new day has since become overloaded.
 - An answer can't be changed. If it was wrong, or the operator changes their mind, edit the plan.
 - A waiting request is flagged if one of its days has passed, its old day is no longer overloaded, or its new day has become so. It's also flagged after two days with no follow-up, or after one if its earlier day is today or tomorrow.

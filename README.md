@@ -32,7 +32,8 @@ NOTES.md has the rules, and what the brief left open. In the code, start with sr
 - A request is accepted if rule 10 in NOTES.md allows it, and only then.
 - A follow-up or an answer is accepted for any waiting request, however late it is and however full the new day has become. So is a withdrawal by the asker or a coordinator.
 - All of those need the person to have seen the work as it now is, and are refused if its plan or its request has changed.
-- New work is accepted exactly when its operator and area exist and its day hasn't passed. An edit never moves work to a day that has passed. That a fair edit or cancellation is accepted is only tested.
+- New work is accepted exactly when its operator and area exist, its day hasn't passed, and it takes no held room without a confirmation. An edit never moves work to a day that has passed. That a fair edit or cancellation is accepted is only tested.
+- If entering, editing or reinstating work raises the load of a day from today on, and leaves it overloaded, then the call confirmed every request that holds room there. That the page only confirms those that it showed, and that an edit or a reinstatement gets no needless warning, are only tested.
 
 **Of what the screens are sent** (src/screen_specs.stet and src/moves.stet).
 - A day's screen gets every move that rule 10 allows and no other, with the best first, and with the right loads and the right amount left over.
@@ -56,7 +57,7 @@ These aren't proved, but a change that breaks one saves nothing:
 ## What's only tested
 `stet test --scripts` covers the rest:
 - Everything on the page, including the words for each standing, outcome and flag.
-- The names and contact details in a reply, which days and areas the overview shows, that no move is listed twice, why a day isn't offered, the order of the calls and of waiting requests, the flags, and the Requests screen.
+- The names and contact details in a reply, which days and areas the overview shows, that no move is listed twice, why a day isn't offered, the order of the calls and of waiting requests, the flags, what a warning says, and the Requests screen.
 - That visitors and people who've been disabled are kept out, who may invite people and give roles, and that a liaison can't learn a member's email address.
 - That two operators don't have the same name.
 
@@ -65,7 +66,7 @@ src/work.tests plays generated steps against the server and a plain model, with 
 Nothing limits how much a member enters. With 5,000 pieces of movable work on a single day, that day's screen fails for lack of memory, and the call list is close to it.
 
 ## Stet's parts
-The page uses the look, data_table, dialog, toasts, tooltips, relative_time, avatar and icons. It leaves out combobox, since a team's operators and areas fit in a plain select, and tabs and menus, since each screen has its own address and only a few buttons. Areas and Team are short lists and not tables. The bars are drawn by hand, as there's no part for charts.
+The page uses the look, data_table, dialog, toasts, tooltips, relative_time, avatar and icons. It leaves out combobox, since a team's operators and areas fit in a plain select, and tabs and menus, since each screen has its own address and only a few buttons. Areas and Team are short lists and not tables. The warning about held room is an AlertDialog and not `dialog.confirm`, so that its button can send the form again. The bars are drawn by hand, as there's no part for charts.
 
 ## Putting it online
 Stet's pages are experimental. After changing a saved type, run `stet accept` and commit what it writes.

@@ -87,6 +87,24 @@ pub fn waiting_work(db: State, _user: User) -> List<(Text, Work)> {
   db.work.all_by(it => it.asked_day).to_list()
 }
 
+// The work that has been asked to move to one day in one area, with its ids.
+pub fn work_asked_to(db: State, _user: User, area_id: Str, day: Date) -> List<(Text, Work)> {
+  claim every (id, saved) in result {
+    db.work.row(id) == saved and saved.plan.area_id == area_id and saved.request?.to == day
+  }
+
+  claim every id: Text {
+    if db.work.row(id) is some(saved)
+        and saved.plan.area_id == area_id
+        and saved.request?.to == day {
+      any row in result { row.0 == id }
+    }
+  }
+
+  found = db.work.all_with_key(it => it.asked_day, day).to_list()
+  found.filter(((_, it)) => it.plan.area_id == area_id)
+}
+
 // Anyone may record an answer, since an operator rings whoever they know. But someone may still be
 // talking to them, so a request is only withdrawn by its asker or a coordinator.
 pub fn may_withdraw(user_id: Str, role: Int, saved: Work) -> Bool {

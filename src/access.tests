@@ -2,8 +2,14 @@ import server/access_test { Customer }
 import server/scenarios { anonymous }
 import server/two_worlds
 import ./account { joined, signed_in }
+import ./areas { add_area }
+import ./held_room
 import ./main { play }
+import ./operators { add_operator }
 import ./people { invited }
+import ./plans
+import ./team { march }
+import ./work { Plan }
 
 // The team shares all of its data, so this looks for what a role may not use, and for what someone
 // can still use after they've signed out or been disabled. It finds each export by itself.
@@ -45,6 +51,17 @@ fn set_up_users(name: Str) -> Customer {
   (coordinator, _) = invited("lead-{name}", :coordinator)
   (leaver, leaver_id) = invited("left-{name}", :coordinator)
   admin.send(Server.people.set_disabled(leaver_id, true))
+
+  // The test can't find a way to ask about a change to saved work by itself.
+  plan = Plan {
+    title: "Piling",
+    operator_id: add_operator(user, "{name}'s firm"),
+    area_id: add_area(admin, "{name}'s sea", 100),
+    day: march(5),
+    points: 60,
+  }
+
+  _ = user.send(Server.held_room.warning(user.send(Server.plans.add(plan)), plan))
   Customer {
     people: [user],
     staff: [admin, copy coordinator],

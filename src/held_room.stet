@@ -1,12 +1,89 @@
 // Room that's held for a request has been promised to an operator. A plan can still take it, but
 // only once its author has been warned.
+import calls
 import time { Date }
+import server/backend { Now, User }
+import ../share/load { Load }
+import ../share/refusals
+import ./access
+import ./account
 import ./moves
 import ./state { State }
 import ./work { Plan, Request, Work }
 
 // One waiting request. If it's withdrawn and made again, that's another.
 pub data Hold { work_id: Text, request: Request }
+
+pub data HeldRequest { hold: Hold, title: Text, operator: Text, asker: Text }
+
+// `load` is what the day would have, with the plan on it.
+pub data Warning { area: Text, day: Date, load: Load, requests: List<HeldRequest> }
+
+// What to tell someone who wants `plan` to count, as new work or else in place of the work `id`.
+export query warning(user: User, db: State, now: Now, id: Text?, plan: Plan) -> Warning? {
+  area = access.area(db, user, plan.area_id).name
+  was = if id is some(work_id) { some(access.work(db, user, work_id)) } else { none }
+  holds = at_stake(db, user, was, plan, time.date(now))
+  if holds.is_empty() { return none }
+
+  requests = holds.map(hold => {
+    held = access.work(db, user, hold.work_id).plan
+    HeldRequest {
+      hold,
+      title: held.title,
+      operator: access.operator(db, user, held.operator_id).name,
+      asker: account.name_of(db, hold.request.asked.by),
+    }
+  })
+
+  Warning { area, day: plan.day, load: load_with(db, was, plan), requests }
+}
+
+// Refuses to put `work` in place of `was` unless each request whose room it takes is `confirmed`.
+pub fn check(db: State, user: User, was: Work?, work: Work, today: Date, confirmed: [Hold]) {
+  if work.is_canceled { return }
+  if at_stake(db, user, was, work.plan, today).all(hold => confirmed.has(hold)) { return }
+  fail calls.invalid("This would take room that's held for a request.")
+    .with_code(refusals.takes_held_room)
+}
+
+fn at_stake(db: State, user: User, was: Work?, plan: Plan, today: Date) -> List<Hold> {
+  load = load_with(db, was, plan)
+  is_raised = load.total() > db.load(plan.area_id, plan.day).total()
+  if plan.day < today or not is_raised or not load.is_over() { return [] }
+
+  holds_on(db, user, plan.area_id, plan.day)
+}
+
+fn holds_on(db: State, user: User, area_id: Str, day: Date) -> List<Hold> {
+  claim every hold in result { is_held(db, area_id, day, hold) }
+  claim every work_id: Text {
+    if db.work.row(work_id)?.request is some(request)
+        and is_held(db, area_id, day, Hold { work_id, request }) {
+      result.has(Hold { work_id, request })
+    }
+  }
+
+  access.work_asked_to(db, user, area_id, day).map(((work_id, work)) => Hold {
+    work_id,
+    request: work.request else panic("it has been asked to move"),
+  })
+}
+
+// The load of the plan's day, with it in place of `was`.
+fn load_with(db: State, was: Work?, plan: Plan) -> Load {
+  var load = db.load(plan.area_id, plan.day)
+  load.planned += plan.points
+  if was is some(work) and not work.is_canceled {
+    if work.plan.area_id == plan.area_id and work.plan.day == plan.day {
+      load.planned -= work.plan.points
+    }
+  }
+
+  load
+}
+
+// ## What the claims in plans.stet say
 
 // Rule 15 in NOTES.md, from the loads before and after a change, whatever that was.
 pub spec fn takes_only(before: State, after: State, today: Date, confirmed: [Hold]) -> Bool {
@@ -24,11 +101,14 @@ pub spec fn takes_only(before: State, after: State, today: Date, confirmed: [Hol
 pub spec fn needs_warning(db: State, plan: Plan, confirmed: [Hold]) -> Bool {
   db.areas.row(plan.area_id) is some(area)
     and moves.points_on(db, plan.area_id, plan.day) + plan.points > area.allowance
-    and any work_id: Text {
-      db.work.row(work_id) is some(work)
-        and work.plan.area_id == plan.area_id
-        and work.request is some(request)
-        and request.to == plan.day
-        and not confirmed.has(Hold { work_id, request })
+    and any hold: Hold {
+      is_held(db, plan.area_id, plan.day, hold) and not confirmed.has(hold)
     }
+}
+
+spec fn is_held(db: State, area_id: Str, day: Date, hold: Hold) -> Bool {
+  db.work.row(hold.work_id) is some(work)
+    and work.plan.area_id == area_id
+    and work.request == hold.request
+    and hold.request.to == day
 }

@@ -1,7 +1,8 @@
 // The warning before a plan takes room that a request holds.
 import calls { Seen }
+import tasks
 import test_tabs { BrowserTab, css }
-import server/scenarios
+import server/scenarios { wait }
 import ./main { play }
 import ./operators { add_operator }
 import ./plans
@@ -42,11 +43,18 @@ fn edit_field(tab: BrowserTab, label: Str, text: Str) {
   tab.click("Save")
 }
 
-fn warnings(tab: BrowserTab) -> List<Text> { tab.texts(css("dialog:not(.form-dialog) p")) }
+fn warnings(tab: BrowserTab) -> List<Text> { tab.texts(css(".room-warning :is(p, li)")) }
 
-fn warning_of(load: Int, requests: Str = "“Piling” (Northwind, asked by ann)") -> List<Text> {
-  figures: Text = "{load} of 100 points, {load - 100} over"
-  ["Dogger Bank on Sat 6 Mar 2027 would have {figures}. Room there is held for {requests}."]
+// The form has closed, and the page doesn't doubt that it was saved.
+fn is_done(tab: BrowserTab) -> Bool {
+  tab.count(css("dialog")) == 0 and not tab.screen().contains("may not have been saved")
+}
+
+fn warning_of(load: Int) -> List<Text> {
+  [
+    "Dogger Bank on Sat 6 Mar 2027 would have {load} of 100 points, {load - 100} over. Room there is held for:",
+    "Piling (Northwind, asked by ann)",
+  ]
 }
 
 test "an edit that takes held room is only saved once it's confirmed" {
@@ -64,7 +72,7 @@ test "an edit that takes held room is only saved once it's confirmed" {
 
     tab.click("Save")
     tab.click("Save anyway")
-    expect tab.count(css("dialog")) == 0 and team.total(6) == 110
+    expect is_done(tab) and team.total(6) == 110
     expect team.ann.send(Server.tracking.waiting())[0].concern == :new_day_overloaded
 
     edit_field(tab, "What is the work?", "Route survey")
@@ -127,9 +135,85 @@ test "a confirmation covers only the requests that were shown" {
 
     team.cora.send(Server.requests.ask(Seen.of(team.item(trenching)), march(6), ""))
     tab.click("Save anyway")
-    both = "“Piling” (Northwind, asked by ann) and “Trenching” (Tern Cables, asked by cora)"
-    expect warnings(tab) == warning_of(140, both) and team.total(6) == 90
+    expect warnings(tab) == warning_of(140) + ["Trenching (Tern Cables, asked by cora)"]
+    expect team.total(6) == 90
     tab.click("Save anyway")
-    expect team.total(6) == 140 and team.day(6).work.size == 1
+    expect is_done(tab) and team.total(6) == 140 and team.day(6).work.size == 1
+  })
+}
+
+test "a request that's withdrawn and made again is another, and one that has gone needs nothing" {
+  play(() => {
+    team = new_team()
+    piling = enter_piling(team)
+    team.ask(piling, 6)
+    tab = fill_in(team, 6, 101)
+    tab.click("Add")
+    team.close(piling, :withdrawn)
+    team.ask(piling, 6)
+    tab.click("Save anyway")
+    expect warnings(tab) == warning_of(161) and team.total(6) == 60
+
+    team.close(piling, :withdrawn)
+    tab.click("Save anyway")
+    expect is_done(tab) and team.total(6) == 101
+  })
+}
+
+test "a confirmed edit doesn't undo one that came while the warning was open" {
+  play(() => {
+    team = team_with_request()
+    survey = team.enter("Survey", 9, 50)
+    tab = team.bo.open_tab("/work/{survey}")
+    edit_field(tab, "Day", "2027-03-06")
+    team.replan(survey, team.plan("Survey", 9, 90))
+    wait(each(0s, 15s))
+    tab.click("Save anyway")
+    expect team.item(survey).plan == team.plan("Survey", 9, 90)
+    tab.click("Save")
+    expect warnings(tab) == warning_of(150)
+  })
+}
+
+test "confirmed work is saved once, whatever the network does" {
+  play(() => {
+    team = team_with_request()
+    tab = fill_in(team, 6, 50)
+    tab.click("Add")
+    tab.set_network(each(:lost_request(1), :lost_reply(1), :repeat(5s)))
+    tab.click("Save anyway")
+    wait(45s)
+    expect is_done(tab) and team.total(6) == 110
+  })
+}
+
+test "of a plan and a request that race for the same room, just one gets it" {
+  play(() => {
+    team = new_team()
+    seen = Seen.of(team.item(enter_piling(team)))
+    simulate(only: [], () => {
+      statuses = tasks.map_index(2, i => {
+        if i == 0 {
+          team.ann.post_call(Server.requests.ask(seen, march(6), "")).status()
+        } else {
+          team.bo.post_call(Server.plans.add(team.plan("Survey", 6, 50))).status()
+        }
+      })
+
+      expect statuses.sorted() == [200, 400]
+      expect team.total(6) == if statuses[0] == 200 { 60 } else { 50 }
+    })
+  })
+}
+
+test "there's a warning on the day itself, and none once it has passed" {
+  play(() => {
+    team = team_with_request()
+    survey = team.enter("Survey", 6, 40)
+    wait(120h)
+    expect team.replan(survey, team.plan("Survey", 6, 41)) fails e and e.code == "takes_held_room"
+    wait(24h)
+    team.replan(survey, team.plan("Survey", 6, 41))
+    expect team.total(6) == 101
   })
 }

@@ -14,11 +14,21 @@ import server/private_rows
 import server/saved_state
 import ./access
 import ./people
+import ./plans
+import ./requests
 import ./routes
 import ./state { database }
 
 // Only access.operator can look inside a saved operator.
 claim never uses private_rows.read_as except [access.operator]
+
+// A plan is only saved by plans.save, so a route that's added later can't skip its warning.
+claim never uses state.State.save_work except [
+  plans.save,
+  requests.ask,
+  requests.follow_up,
+  requests.close,
+]
 
 fn main() {
   system.private_file_modes()  // so that this machine's other users can't read what it saves

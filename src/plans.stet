@@ -1,5 +1,5 @@
 // Entering operators' planned work, and keeping it up to date. A plan is a fact, so it's saved even
-// if it overloads its day.
+// if it overloads its day. If that takes room that a request holds, it has to be `confirmed` first.
 import calls { Edit, Seen }
 import time { Date }
 import server/backend { Now, Tx, User }
@@ -84,7 +84,7 @@ export mutation add(
   check_not_past(plan.day, tx)
   id = tx.new_id()
   if db.work.has(id) { panic("a new id isn't in use") }
-  db.save_work(id, Work(plan, access.stamp(tx)))
+  save(edit db, user, id, Work(plan, access.stamp(tx)), time.date(tx.now), confirmed)
   id
 }
 
@@ -116,7 +116,7 @@ export mutation update(
   check_choices(db, plan)
   if plan.day != saved.plan.day { check_not_past(plan.day, tx) }
   saved.replan(plan, access.stamp(tx))
-  db.save_work(id, saved)
+  save(edit db, user, id, saved, time.date(tx.now), confirmed)
   plan
 }
 
@@ -141,7 +141,16 @@ export mutation set_canceled(
   if saved.is_canceled == is_canceled { return }
   check_not_waiting(saved)
   saved.set_canceled(is_canceled, access.stamp(tx))
-  db.save_work(id, saved)
+  save(edit db, user, id, saved, time.date(tx.now), confirmed)
+}
+
+// This checks and saves in one transaction, so a request that came while a form was open counts.
+pub fn save(edit db: State, user: User, id: Str, take work: Work, today: Date, confirmed: [Hold]) {
+  proved require work.request is none
+  claim if succeeds { held_room.takes_only(old db, db, today, confirmed) }
+
+  held_room.check(db, user, db.work.get(id), work, today, confirmed)
+  db.save_work(id, work)
 }
 
 fn check_not_waiting(saved: Work) {

@@ -61,7 +61,7 @@ test "agreement moves the work without stretching its reach, even if it's record
     team = new_team()
     piling = overload(team)
     team.ask(piling, 7)
-    _ = team.enter("Survey", 7, 90)
+    _ = team.enter_anyway("Survey", 7, 90)
     wait(168h)
     team.close(piling, :agreed)
     expect team.item(piling).plan == team.plan("Piling", 7, 60, earlier: 4, later: 0)

@@ -6,6 +6,7 @@ import ./account_mail
 import ./areas
 import ./call_list
 import ./days
+import ./held_room
 import ./operators
 import ./people
 import ./plans
@@ -28,6 +29,7 @@ pub fn add(edit router: backend.Router) {
   areas.add_routes(edit router)
   call_list.add_routes(edit router)
   days.add_routes(edit router)
+  held_room.add_routes(edit router)
   operators.add_routes(edit router)
   people.add_routes(edit router)
   plans.add_routes(edit router)

@@ -12,6 +12,7 @@ import ./requests
 import ./state { Allowance }
 import ./texts { Name }
 import ./work { Outcome, Plan, Points, Reach }
+import ./held_room
 
 pub fn march(day: Int) -> Date { Date.of(2027, 3, day) else panic("March has no such day") }
 
@@ -54,6 +55,13 @@ pub fn Team.enter(
   later: Reach = 0,
 ) -> Text {
   @ann.send(Server.plans.add(@plan(title, day, points, earlier, later)))
+}
+
+// The same, for work that takes held room, where Ann confirms the warning.
+pub fn Team.enter_anyway(self, title: Name, day: Int, points: Points) -> Text {
+  plan = @plan(title, day, points)
+  warning = @ann.send(Server.held_room.warning(none, plan)) else panic("there's no warning")
+  @ann.send(Server.plans.add(plan, warning.requests.map(it => copy it.hold)))
 }
 
 pub fn Team.item(self, id: Str) -> WorkItem { @ann.send(Server.plans.one(id)) }

@@ -46,7 +46,7 @@ test "a request is flagged if its new day fills up, or its old day no longer nee
     team.ask(overload(team), 6)
     _ = team.enter("Survey", 6, 40)
     expect first_concern(team) is none
-    _ = team.enter("One more", 6, 1)
+    _ = team.enter_anyway("One more", 6, 1)
     expect first_concern(team) == :new_day_overloaded
     team.set_allowance(130)
     expect first_concern(team) == :not_needed
@@ -128,7 +128,7 @@ test "a flagged request says what's wrong" with test_tabs {
   play(() => {
     team = new_team()
     team.ask(overload(team), 6)
-    _ = team.enter("Survey", 6, 41)
+    _ = team.enter_anyway("Survey", 6, 41)
     expect flags(team) == ["The new day has become overloaded since this was asked."]
     team.set_allowance(130)
     expect flags(team)

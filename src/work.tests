@@ -7,7 +7,7 @@ import ../share/load { Load }
 import ./account { signed_in }
 import ./areas { AreaDetails, add_area }
 import ./days { DayDetail }
-import ./held_room { Hold }
+import ./held_room { HeldRequest, Hold }
 import ./main { play }
 import ./operators { add_operator }
 import ./outlook { DaySummary, Standing, Suggestion }
@@ -280,7 +280,7 @@ fn Model.slot_of(self, job: Job) -> Int {
 fn Model.enter(edit self, world: World, terms: Terms) {
   var id = ""
   jobs = @jobs + [Job { id, terms }]
-  is_saved = @save(jobs, confirmed => {
+  is_saved = @save(world, jobs, @jobs.size, confirmed => {
     id = world.team.ann.send(Server.plans.add(world.plan(terms), confirmed))
   })
 
@@ -295,7 +295,7 @@ fn Model.replan(edit self, world: World, slot: Int, terms: Terms) {
   var jobs = copy @jobs
   if is_allowed { jobs[slot].terms = terms }
   change = Edit.of(world.plan(job.terms), world.plan(terms))
-  is_saved = @save(jobs, confirmed => {
+  is_saved = @save(world, jobs, slot, confirmed => {
     _ = world.team.ann.send(Server.plans.update(job.id, change, confirmed))
   })
 
@@ -307,7 +307,7 @@ fn Model.cancel_or_reinstate(edit self, world: World, slot: Int) {
   job = @jobs[slot]
   var jobs = copy @jobs
   if job.asked is none { jobs[slot].is_canceled = not job.is_canceled }
-  is_saved = @save(jobs, confirmed => {
+  is_saved = @save(world, jobs, slot, confirmed => {
     world.team.bo.send(Server.plans.set_canceled(world.seen(job), not job.is_canceled, confirmed))
   })
 
@@ -315,11 +315,18 @@ fn Model.cancel_or_reinstate(edit self, world: World, slot: Int) {
   @jobs = jobs
 }
 
-// Returns whether the change to `jobs` is accepted, with just the requests at stake confirmed.
-// First it has to be refused without each of those, even if every other request that was ever made
-// is.
-fn Model.save(self, jobs: List<Job>, send: fn(List<Hold>) fails CallError) -> Bool {
+// Returns whether the change to `jobs[slot]` is accepted, with just the requests at stake
+// confirmed. First it has to be refused without each of those, even if every other request that was
+// ever made is.
+fn Model.save(
+  self,
+  world: World,
+  jobs: List<Job>,
+  slot: Int,
+  send: fn(List<Hold>) fails CallError,
+) -> Bool {
   at_stake = @at_stake(jobs)
+  if not at_stake.is_empty() { @compare_warning(world, jobs, slot, at_stake) }
   for unseen in at_stake {
     others = @log.filter(it => it != unseen).map(it => copy it.hold)
     expect send(others) fails e and e.code == "takes_held_room"
@@ -386,6 +393,20 @@ fn Model.compare(self, world: World) {
     == @days_that_are([:to_ask, :waiting, :stuck]).map(((sea, day)) => @summary(world, sea, day))
   @compare_call_list(world)
   @compare_log(world)
+}
+
+fn Model.compare_warning(self, world: World, jobs: List<Job>, slot: Int, at_stake: [Logged]) {
+  terms = jobs[slot].terms
+  asking = Server.held_room.warning(@jobs.get(slot)?.id, world.plan(terms))
+  shown = world.team.bo.send(asking) else panic("there's no warning")
+  expect shown.area == terms.sea.title and shown.day == march(terms.day)
+  expect shown.load == Model { ..self, jobs }.summary(world, terms.sea, terms.day).load
+  expect shown.requests == at_stake.sorted_by(it => it.job_id[..]).map(it => HeldRequest {
+    hold: it.hold,
+    title: "Job",
+    operator: it.terms.firm.title,
+    asker: it.by.name,
+  })
 }
 
 fn Model.compare_log(self, world: World) {

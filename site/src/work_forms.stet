@@ -2,10 +2,12 @@
 import editing { Draft }
 import router
 import ../../src/areas
+import ../../src/held_room { Warning }
 import ../../src/operators
 import ../../src/plans { WorkItem }
 import ../../src/work { Plan }
 import ./forms { Field, FormButtons, FormDialog }
+import ./room_warning { WarningDialog, holds_in, warning_after }
 
 // An operator's own screen passes their id, so that they're already chosen. To enter a campaign a
 // day at a time, `like` fills in the whole form.
@@ -14,23 +16,34 @@ pub view NewWorkDialog(operator_id: Str = "", like: Plan? = none, on.close) {
     if like is some(plan) { new.set(plan) } else { new.operator_id.set(operator_id) }
   })
 
+  var warning: Warning? = none
+
   <FormDialog title="Enter planned work" on.close={on.close()}>
     <form
       edits={edit @draft}
       key="new"
       on.submit={
-        id = await Server.plans.add(form)
+        confirmed = holds_in(@warning.take())
+        id = await Server.plans.add(form, confirmed: confirmed) catch e {
+          @warning = await warning_after(e, none, form)
+          return
+        }
+
         router.push("/work/{id}")
       }
     >
       <PlanFields plan={edit @draft}/>
       <FormButtons submit="Add" on.cancel={on.close()}/>
+      if @warning is some(shown) {
+        <WarningDialog warning={shown} on.close={@warning = none}/>
+      }
     </form>
   </FormDialog>
 }
 
 pub view EditWorkDialog(item: WorkItem, on.close) {
   var draft = Draft.of(item.plan)
+  var warning: Warning? = none
 
   <FormDialog title="Edit the plan" on.close={on.close()}>
     <p class="muted">
@@ -40,12 +53,21 @@ pub view EditWorkDialog(item: WorkItem, on.close) {
       edits={edit @draft}
       key={item.id}
       on.submit={
-        await Server.plans.update(item.id, form)
+        confirmed = holds_in(@warning.take())
+        await Server.plans.update(item.id, form, confirmed: confirmed) catch e {
+          // allow(unchecked-edit): this only asks about the plan, and saves nothing
+          @warning = await warning_after(e, item.id, form)
+          return
+        }
+
         on.close()
       }
     >
       <PlanFields plan={edit @draft}/>
       <FormButtons submit="Save" on.cancel={on.close()}/>
+      if @warning is some(shown) {
+        <WarningDialog warning={shown} on.close={@warning = none}/>
+      }
     </form>
   </FormDialog>
 }
