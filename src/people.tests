@@ -96,3 +96,44 @@ test "an admin who is added by the settings gets a name that's free" with scenar
     expect signed_in("rescue").send(Server.account.my_name()) == "Admin 3"
   })
 }
+
+// ## Invitations
+
+// Has `sender` invite someone, and returns the code in their link.
+fn send_invitation(sender: TestClient, name: Str, role: Role) -> Text {
+  since = checkpoint()
+  sender.send(Server.people.invite(name, "{name}@example.com", role))
+  mailed_code(name, since)
+}
+
+fn accepts(code: Str) -> Bool {
+  anonymous().send(Server.reset.set_password(code, "a-password")) catch e {
+    expect e.kind is :forbidden | :invalid
+    return false
+  }
+
+  true
+}
+
+test "an admin who is removed can't come back by their own invitation" with scenarios, test_tabs {
+  play(() => {
+    ((dee, _), (cora, _)) = (invited("dee", :admin), invited("cora", :coordinator))
+    expect accepts(send_invitation(dee, "eve", :liaison))
+    (own_code, coras_code) =
+      (send_invitation(dee, "dee2", :admin), send_invitation(cora, "finn", :liaison))
+
+    (remove, restore) = each(
+      ("Disable dee@example.com", "Enable dee@example.com"),
+      ("Make dee@example.com coordinator", "Make dee@example.com admin"),
+    )
+    office = signed_in("admin").open_tab("/team")
+    expect office.is_visible("Delete dee2@example.com")
+    for button in [remove, restore] {
+      office.click(button)
+      expect not accepts(own_code) and not office.screen().contains("dee2")
+    }
+
+    expect signed_in("eve").send(Server.account.my_name()) == "eve" and accepts(coras_code)
+    expect accepts(send_invitation(cora, "dee2", :liaison))
+  })
+}
