@@ -100,13 +100,13 @@ test "an admin who is added by the settings gets a name that's free" with scenar
 // ## Invitations
 
 // Has `sender` invite someone, and returns the code in their link.
-fn send_invitation(sender: TestClient, name: Str, role: Role) -> Text {
+pub fn send_invitation(sender: TestClient, name: Str, role: Role) -> Text {
   since = checkpoint()
   sender.send(Server.people.invite(name, "{name}@example.com", role))
   mailed_code(name, since)
 }
 
-fn accepts(code: Str) -> Bool {
+pub fn accepts(code: Str) -> Bool {
   anonymous().send(Server.reset.set_password(code, "a-password")) catch e {
     expect e.kind is :forbidden | :invalid
     return false
