@@ -4,7 +4,6 @@
 - **Should the call list plan its moves together?** Each is the best for its own day. So one day may be offered the only room that another could use, though it has other choices, and recording that leaves the other with "No move helps".
 - **Which call comes first?** The one whose work is planned soonest. So a request to bring next month's work forward to tomorrow comes after one about next week, though it needs its answer first. The alternative is to go by the earlier of a move's two days.
 - **Should people choose their own names?** They do, and the history shows their present one. It can't be another member's, but it can be close, such as "Cora V" or "Cora" with a Cyrillic letter, and only the Team screen shows whose it is. The alternative is for a coordinator to set them.
-- **Should disabling someone end the invitations that they sent?** It doesn't, so an admin who invited their own second address can still come back by it for a week. Such an invitation is listed under Team, where it can be deleted.
 - **Can a request be taken back?** The brief has it count on both days "until answered". An operator who never answers would then hold the room for good, so a request can also be withdrawn. That gives up the new day, and never frees the old one.
 - **Is one piece of work one day?** The brief speaks of a move's old day and new day, so it is here. A campaign of several days is entered a day at a time.
 - **What did an operator refuse?** That piece of work on that day. The work may still be suggested for other days, unless the liaison records that it can't move at all. The refusal stays if the work is edited to another operator or area, so the day's screen then says "They refused" of someone who wasn't asked. The alternative is for it to end there.
@@ -29,6 +28,7 @@ Noise and requests:
 13. Nobody gets a name that another member has, even one who has been disabled.
 14. A day never says "Waiting for answers" on the strength of a request whose new day has passed.
 15. No plan takes room that a request holds, from today on, unless its author confirmed a warning that named that request.
+16. An invitation never outlives its sender's removal or demotion.
 
 ## Other rules
 - A day is overloaded when its load is over the allowance. Exactly at the allowance is fine.
@@ -46,6 +46,7 @@ Noise and requests:
 - A waiting request is flagged if one of its days has passed, its old day is no longer overloaded, or its new day has become so. It's also flagged after two days with no follow-up, or after one if its earlier day is today or tomorrow.
 - An area has one allowance for all days, so changing it also changes how past days are shown. An allowance of 0 closes the area.
 - Two areas can't have the same name, and nor can two operators. For them and for members, case, extra spaces and invisible characters don't make a name different. Any that are already alike stay so until they're renamed.
+- Disabling someone, or lowering their role, deletes each of their invitations that hasn't been accepted, and restoring them doesn't bring it back. An invitation belongs to whoever last sent it, even if someone else has changed its role since. One from a release that didn't record senders is left to run out.
 - An admin who is added by the settings is called "Admin", or "Admin 2" and so on if that's taken.
 - The Requests screen goes back to work of 90 days ago. Older requests are in their work's history. It names the operator and the area that the work had when it was asked, or says "(removed)" if they've gone since.
 - Cancel and Escape close a form and discard what was typed in it. A click outside it does nothing.

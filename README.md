@@ -59,6 +59,7 @@ These aren't proved, but a change that breaks one saves nothing:
 - Everything on the page, including the words for each standing, outcome and flag.
 - The names and contact details in a reply, which days and areas the overview shows, that no move is listed twice, why a day isn't offered, the order of the calls and of waiting requests, the flags, what a warning says, and the Requests screen.
 - That visitors and people who've been disabled are kept out, who may invite people and give roles, and that a liaison can't learn a member's email address.
+- That an invitation ends when its sender is disabled or demoted. src/invitations.tests plays generated steps for that.
 - That two operators don't have the same name.
 
 src/work.tests plays generated steps against the server and a plain model, with two areas, two operators, three people, edits and passing days. After each step it compares the plans, each day's load, standing and order of moves, the unresolved days, the call list and the request log. src/state.tests breaks each rule on purpose, since a rule that allowed too much would still be proved. Other tests try races between liaisons, stale screens, lost replies, crashes and restarts, and run 6,000 pieces of work through the built server.

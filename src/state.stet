@@ -40,6 +40,9 @@ pub type Totals = store.Table<(Text, Date), Int>
 pub type State {
   // By user id. Show these to others, and not email addresses.
   pub names: store.Table<Text, Name> = store.Table(),
+
+  // Who last invited each member, by user id. Older releases didn't record this.
+  pub inviters: store.Table<Text, Text> = store.Table(),
   pub areas: store.Table<Text, Area> = store.Table(),  // by id
 
   // By id. These have people's phone numbers and addresses, so only access.stet can open them.
@@ -74,7 +77,7 @@ pub State is saved_state.Stored {
   // This runs after every change, whichever mutation, job or sign-up made it. If a rule is broken,
   // nothing is saved. state.tests breaks each one on purpose.
   fn rules(before: State, after: State, edit tx: saved_state.Tx) {
-    State { names, areas, operators: _, work, planned: _, held: _ } = after
+    State { names, inviters: _, areas, operators: _, work, planned: _, held: _ } = after
 
     only_own_name = names.all_changes(before.names, (member_id, _, _) => member_id == tx.user_id)
     tx.guard_rule(
