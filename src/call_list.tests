@@ -1,8 +1,11 @@
 import test_tabs { css }
 import server/scenarios { wait }
+import ./areas { add_area }
 import ./main { play }
+import ./operators { add_operator }
 import ./sample { busy_team }
-import ./team { new_team }
+import ./team { Team, new_team }
+import ./texts { Name }
 import ./work { Plan }
 import ./plans
 
@@ -59,5 +62,50 @@ test "the call list says which year a move is in" {
     _ = team.ann.send(Server.plans.add(Plan { ..team.plan("Piling", 5, 60, later: 1), day }))
     expect team.bo.open_tab("/call-list").texts(css(".move a"))
       == ["Sun 5 Mar 2028", "Mon 6 Mar 2028"]
+  })
+}
+
+// ## Order
+
+// Northwind's only move is from 20 to 2 March, since the days between are too full. Returns its id.
+fn enter_piling(team: Team) -> Text {
+  for day in 3..=20 { _ = team.enter("In the way", day, 50) }
+  team.enter("Piling", 20, 60, earlier: 18)
+}
+
+// The only move in a second area is from `day` to the next.
+fn enter_survey(team: Team, operator_id: Text, day: Int) {
+  area_id = add_area(team.cora, "Moray Firth", 100)
+  for plan in [team.plan("Blasting", day, 70), team.plan("Survey", day, 60, later: 1)] {
+    _ = team.ann.send(Server.plans.add(Plan { ..plan, operator_id, area_id }))
+  }
+}
+
+test "operators are in order of the earlier day of their soonest move, and then of name" {
+  play(() => {
+    (other, day, order): (Name, Int, Str) = each(
+      ("Tern Cables", 8, "Northwind, Tern Cables"),
+      ("Tern Cables", 2, "Northwind, Tern Cables"),
+      ("Tern Cables", 1, "Tern Cables, Northwind"),
+      ("aurora", 2, "aurora, Northwind"),
+    )
+    team = new_team()
+    _ = enter_piling(team)
+    enter_survey(team, add_operator(team.ann, other), day)
+    tab = team.bo.open_tab("/call-list")
+    expect tab.texts(css(".call h2")).join(", ") == order
+    tab.click("Ask to move Piling")
+    tab.click("Record request")
+    expect tab.count(css(".request")) == 1 and tab.texts(css(".call h2")).join(", ") == order
+  })
+}
+
+test "a call's moves are in order of their earlier day, and then of the day that they'd relieve" {
+  play(() => {
+    (day, order) = each((8, "Piling, Survey"), (2, "Survey, Piling"))
+    team = new_team()
+    _ = enter_piling(team)
+    enter_survey(team, team.northwind, day)
+    expect team.bo.open_tab("/call-list").texts(css(".suggestion .title")).join(", ") == order
   })
 }
