@@ -468,22 +468,25 @@ fn Model.compare_call_list(self, world: World) {
   list = world.team.bo.send(Server.call_list.get())
   expect list.stuck_days == @days_that_are([:stuck]).size
 
-  best = @days_that_are([:to_ask]).map(((sea, day)) => copy @best_first(sea, day)[0])
+  best = @days_that_are([:to_ask])
+    .map(((sea, day)) => copy @best_first(sea, day)[0])
+    .sorted_by(it => min(it.job.terms.day, it.to))
   waiting = @jobs.filter(job => job.asked is not none)
-  open_jobs = best.map(it => copy it.job) + waiting
-  expect list.calls.size == Firm.all.count(firm => open_jobs.any(job => job.terms.firm == firm))
+  open = best + @jobs.filter_map(job => job.asked.map(it => Option { job, to: it.to }))
 
-  var soonest_days = List<Int>()
-  for call in list.calls {
-    firm = Firm.all[world.operator_ids.find(call.operator.id) else panic("it's one of the two")]
-    expect call.to_ask.map(figures)
-      == best.filter(it => it.job.terms.firm == firm).map(it => @figures(it))
-    @compare_requests(call.waiting, waiting.filter(job => job.terms.firm == firm))
-    days = open_jobs.filter(job => job.terms.firm == firm).map(job => job.terms.day)
-    soonest_days.push(days.min() else panic("there's nothing to call them about"))
+  // Each operator comes where their first move does.
+  var firms = List<Firm>()
+  for move in open.sorted_by(it => (min(it.job.terms.day, it.to), it.job.terms.firm.title)) {
+    if not firms.has(move.job.terms.firm) { firms.push(move.job.terms.firm) }
   }
 
-  expect soonest_days == soonest_days.sorted()
+  expect list.calls.map(call => copy call.operator.id)
+    == firms.map(it => copy world.operator_ids[Int(it)])
+  for i, firm in firms {
+    expect list.calls[i].to_ask.map(figures)
+      == best.filter(it => it.job.terms.firm == firm).map(it => @figures(it))
+    @compare_requests(list.calls[i].waiting, waiting.filter(job => job.terms.firm == firm))
+  }
 }
 
 // `shown` is what Bo sees.
