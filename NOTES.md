@@ -2,7 +2,6 @@
 
 ## Open questions
 - **Should the call list plan its moves together?** Each is the best for its own day. So one day may be offered the only room that another could use, though it has other choices, and recording that leaves the other with "No move helps".
-- **Which call comes first?** The one whose work is planned soonest. So a request to bring next month's work forward to tomorrow comes after one about next week, though it needs its answer first. The alternative is to go by the earlier of a move's two days.
 - **Should people choose their own names?** They do, and the history shows their present one. It can't be another member's, but it can be close, such as "Cora V" or "Cora" with a Cyrillic letter, and only the Team screen shows whose it is. The alternative is for a coordinator to set them.
 - **Can a request be taken back?** The brief has it count on both days "until answered". An operator who never answers would then hold the room for good, so a request can also be withdrawn. That gives up the new day, and never frees the old one.
 - **Is one piece of work one day?** The brief speaks of a move's old day and new day, so it is here. A campaign of several days is entered a day at a time.
@@ -36,6 +35,7 @@ Noise and requests:
 - The best move leaves the day least overloaded. Ties go to a move that isn't to today, then the shortest, then the one with the fewest points, then the later day, and then the work that was entered first.
 - A day whose waiting requests would settle it gets no further move on the call list. Its own screen still offers them, as a fallback.
 - Once a request's new day has passed, it's no longer expected to relieve its old day. That goes for the day's standing, what each other move would leave over, the order of moves and the call list. Today hasn't passed. The bars and the overview still show its points as asked to move.
+- A move is due on the earlier of its two days. The call list orders the operators by their soonest move, suggested or waiting, and by name if they tie. Within a call, the moves to ask go by when they're due, then by their old day, and then by their area's name.
 - Each suggestion stands by itself, so two may want the same room. Recording one takes the other away.
 - Work can move a number of days earlier and a number later, up to 60 together. An agreed move doesn't stretch that: the first and last possible days stay the same.
 - Work can't be put on a day that has passed, but past work can be corrected. It's canceled and never deleted, and can be reinstated.

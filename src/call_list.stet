@@ -1,12 +1,14 @@
 // Whom to contact next. It has one move for each day that needs one, so that the team doesn't ask
 // three operators when one would do.
 import time { Date }
+import unicode
 import server/backend { Now, User }
 import ./operators { ListedOperator }
 import ./outlook { DaySummary, Suggestion }
 import ./screen_specs
 import ./state { State }
 import ./tracking { WaitingRequest }
+import ./work { Move }
 
 part proofs/call_list
 
@@ -33,7 +35,7 @@ export query get(user: User, db: State, now: Now) -> CallList {
   CallList { calls, stuck_days: unresolved.count(it => it.standing is :stuck) }
 }
 
-// The operator whose work is soonest is first.
+// The operator who has the move that's due soonest is first, and ties go by name.
 fn by_operator(
   db: State,
   user: User,
@@ -55,7 +57,7 @@ fn by_operator(
 
   plans = best_moves.map(it => copy it.item.plan) + waiting.map(it => copy it.item.plan)
   var calls = List<Call>()
-  for plan in plans.sorted_by(it => it.day) {
+  for plan in plans {
     id = plan.operator_id
     if calls.any(call => call.operator.id == id) { continue }
     calls.push(Call {
@@ -65,9 +67,19 @@ fn by_operator(
     })
   }
 
-  calls
+  calls.sorted_by(call => (first_due(call), unicode.name_key(call.operator.details.name)))
 }
 
+fn first_due(call: Call) -> Date {
+  days = call.to_ask.map(due) + call.waiting.map(it => it.move.due())
+  days.min() else panic("a call has a move")
+}
+
+fn due(suggestion: Suggestion) -> Date {
+  Move { from: suggestion.item.plan.day, to: suggestion.to }.due()
+}
+
+// The one that's due soonest is first, and ties stay in the order of `unresolved`.
 fn best_moves_for(
   db: State,
   user: User,
@@ -84,7 +96,8 @@ fn best_moves_for(
     screen_specs.day_of(it) == (to_ask[i].area_id, to_ask[i].day)
   }
 
-  best
+  prove screen_specs.are_best_moves(db, today, best)
+  best.sorted_by(due)
 }
 
 fn best_move(db: State, user: User, area_id: Str, day: Date, today: Date) -> Suggestion {

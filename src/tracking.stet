@@ -34,7 +34,7 @@ pub fn all_waiting(db: State, user: User, today: Date) -> List<WaitingRequest> {
   claim if succeeds { screen_specs.are_waiting(db, result) }
 
   found = access.waiting_work(db, user).map(((id, saved)) => describe(db, user, id, saved, today))
-  found.sorted_by(it => deadline(it.move))
+  found.sorted_by(it => it.move.due())
 }
 
 fn describe(db: State, user: User, id: Str, saved: Work, today: Date) -> WaitingRequest {
@@ -56,13 +56,8 @@ fn describe(db: State, user: User, id: Str, saved: Work, today: Date) -> Waiting
   }
 }
 
-// The operator has to decide by the earlier of the two days.
-fn deadline(move: Move) -> Date {
-  if move.to < move.from { move.to } else { move.from }
-}
-
 fn concern(db: State, area_id: Str, move: Move, last_contact: Date, today: Date) -> Concern? {
-  days_left = time.days_between(today, deadline(move))
+  days_left = time.days_between(today, move.due())
   days_of_silence = time.days_between(last_contact, today)
   if days_left < 0 { return :day_has_passed }
   if not db.load(area_id, move.from).is_over() { return :not_needed }

@@ -32,6 +32,11 @@ fn Plan.moved_to(self, day: Date) -> Plan {
 
 pub data Move { from: Date, to: Date }
 
+// The operator has to decide by the earlier of the two days.
+pub fn Move.due(self) -> Date {
+  if @to < @from { @to } else { @from }
+}
+
 // How a request ends. `cannot_move` is a refusal of every other day too.
 pub type Outcome = agreed | refused | cannot_move | withdrawn
 
