@@ -2,9 +2,11 @@
 import test_tabs { BrowserTab, css }
 import server/scenarios { TestClient, becomes_true, wait }
 import ./main { play }
+import ./operators { add_operator }
 import ./requests { overload }
 import ./sample { busy_team }
 import ./team { Team, march, new_team }
+import ./work { Plan }
 
 with scenarios, test_tabs
 
@@ -130,6 +132,23 @@ fn verdict(team: Team, work_id: Str) -> List<Text> {
   advice = tab.texts(css(".verdict p, .verdict button, .moves button"))
   tab.close()
   standing + advice
+}
+
+test "a refusal stands when its work passes to another operator, and names who gave it" {
+  play(() => {
+    team = new_team()
+    _ = team.enter("Blasting", 5, 70)
+    piling = team.enter("Piling", 5, 60, later: 2)
+    team.ask(piling, 6)
+    team.close(piling, :refused)
+    tern = add_operator(team.ann, "Tern Cables")
+    team.replan(piling, Plan { ..team.item(piling).plan, operator_id: tern })
+    tab = open_day(team, team.bo, 5)
+    expect tab.texts(css(".moves button")) == ["Sun 7 Mar"]
+    expect tab.texts(css(".blocked")) == ["Northwind refused Sat 6 Mar."]
+    expect team.ask(piling, 6) fails e
+      and e.message == "Northwind has already refused to move this work to Sat 6 Mar."
+  })
 }
 
 // ## A request whose new day has passed
