@@ -26,7 +26,10 @@ pub data DayDetail {
 }
 
 // `full` and `refused` are the days in the work's reach that aren't suggested, for those reasons.
-pub data DayWork { item: WorkItem, full: List<Date>, refused: List<Date> }
+pub data DayWork { item: WorkItem, full: List<Date>, refused: List<Refusal> }
+
+// `operator` is the one who refused, and may no longer have the work.
+pub data Refusal { day: Date, operator: Text }
 
 const days_on_each_side = 4
 
@@ -60,7 +63,7 @@ export query one(user: User, db: State, now: Now, area_id: Text, day: Date) -> D
     work: access.work_on(db, user, area_id, day).map(((id, work)) => DayWork {
       item: plans.item(db, user, id, work),
       full: blocked_days(db, work, today, :no_room),
-      refused: blocked_days(db, work, today, :refused),
+      refused: blocked_days(db, work, today, :refused).map(to => Refusal { day: to, operator: access.operator(db, user, work.plan.operator_id).name }),
     }),
     suggestions: outlook.suggestions(db, user, area_id, day, today),
   }

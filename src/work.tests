@@ -6,7 +6,7 @@ import server/scenarios { TestClient, wait }
 import ../share/load { Load }
 import ./account { signed_in }
 import ./areas { AreaDetails, add_area }
-import ./days { DayDetail }
+import ./days { DayDetail, Refusal }
 import ./held_room { HeldRequest, Hold }
 import ./main { play }
 import ./operators { add_operator }
@@ -40,9 +40,12 @@ data Draft { sea: Sea, firm: Firm, day: Day, tens: Tens, first: Day, last: Day }
 
 // A `pick` chooses one of the pieces of work. Most blind steps are refused, so `take_up` chooses
 // among the moves that would help, and `answer` among the requests that are waiting.
+// `hand_over` chooses among the work that has had a refusal, and changes only its operator and
+// area.
 type Step =
   | enter(Draft)
   | replan(pick: Pick, draft: Draft)
+  | hand_over(pick: Pick, firm: Firm, sea: Sea)
   | cancel_or_reinstate(pick: Pick)
   | ask(pick: Pick, to: Day, person: Person)
   | take_up(pick: Pick, person: Person)
@@ -241,6 +244,12 @@ fn Model.play(edit self, edit world: World, step: Step) {
   match step {
     :enter(draft) => @enter(world, Terms(draft))
     :replan(pick, draft) => @replan(world, pick % @jobs.size, Terms(draft))
+    :hand_over(pick, firm, sea) => {
+      refused = @jobs.filter(job => not job.refused.is_empty())
+      if refused.is_empty() { return }
+      job = refused[pick % refused.size]
+      @replan(world, @slot_of(job), Terms { ..job.terms, firm, sea })
+    }
     :cancel_or_reinstate(pick) => @cancel_or_reinstate(world, pick % @jobs.size)
     :ask(pick, to, person) => {
       slot = pick % @jobs.size
@@ -459,9 +468,17 @@ fn Model.compare_day(self, world: World, sea: Sea, day: Int) {
     full = open.filter(
       to => not job.refused.has(to) and @excess(sea, day) > 0 and @excess(sea, to) + points > 0
     )
-    expect detail.work[i].refused == open.filter(to => job.refused.has(to)).map(march)
+    expect detail.work[i].refused == open.filter_map(to => @refusal(job, to))
     expect detail.work[i].full == full.map(march)
   }
+}
+
+// It's from whoever was asked, whoever has the work now.
+fn Model.refusal(self, job: Job, to: Int) -> Refusal? {
+  refused = try @log.first_where(
+    it => it.job_id == job.id and it.to == to and it.outcome is some(:refused | :cannot_move)
+  )
+  Refusal { day: march(to), operator: refused.terms.firm.title }
 }
 
 fn Model.compare_call_list(self, world: World) {
@@ -512,6 +529,16 @@ test "it still matches after a request has been left for over a month" with scen
     [5; 8],
     [Step.take_up(0, :bo)] + List.filled(35, Step.next_day) + [Step.answer(0, :agreed, :ann)],
   )
+}
+
+test "it still matches when refused work keeps changing hands" (rounds: [(Pick, Firm, Sea); 6])
+    with scenarios {
+  set_time_limit(3m)
+  play_both([5; 8], rounds.flat_map(((pick, firm, sea)) => [
+    Step.take_up(pick, :bo),
+    Step.answer(0, :refused, :ann),
+    Step.hand_over(pick, firm, sea),
+  ]))
 }
 
 fn play_both(sizes: [Tens; 8], steps: [Step]) {

@@ -38,7 +38,7 @@ pub view WorkRow(work: DayWork, suggestions: List<Suggestion>, on.ask: Suggestio
         </div>
       }
       <BlockedDays reason="No room on" days={work.full}/>
-      <BlockedDays reason="They refused" days={work.refused}/>
+      <BlockedDays reason="They refused" days={work.refused.map(it => it.day)}/>
     </div>
     <strong class="number points">{words.points(@item.plan.points)}</strong>
   </li>
