@@ -5,7 +5,6 @@
 - **Should people choose their own names?** They do, and the history shows their present one. It can't be another member's, but it can be close, such as "Cora V" or "Cora" with a Cyrillic letter, and only the Team screen shows whose it is. The alternative is for a coordinator to set them.
 - **Can a request be taken back?** The brief has it count on both days "until answered". An operator who never answers would then hold the room for good, so a request can also be withdrawn. That gives up the new day, and never frees the old one.
 - **Is one piece of work one day?** The brief speaks of a move's old day and new day, so it is here. A campaign of several days is entered a day at a time.
-- **What did an operator refuse?** That piece of work on that day. The work may still be suggested for other days, unless the liaison records that it can't move at all. The refusal stays if the work is edited to another operator or area, so the day's screen then says "They refused" of someone who wasn't asked. The alternative is for it to end there.
 
 ## Rules that must always hold
 Who may do what:
@@ -42,6 +41,7 @@ Noise and requests:
 - A plan can overload any day. There's a warning first exactly when entering, editing or reinstating work would raise a day's load and leave it overloaded, the day hasn't passed, and a waiting request holds room on it. It gives the load that would result, and each such request's work, operator and asker. Nothing is saved until it's confirmed, and going back keeps what was typed.
 - That's judged at the moment of saving. A confirmation covers only the requests that were shown, so there's a new warning if another has come, or one was withdrawn and made again. There's none if only the load has changed.
 - A request doesn't expire, and its answer is accepted however late it comes, even if the new day has since become overloaded.
+- A refusal covers that work on that day, whoever has the work and in whatever area. Other days may still be suggested, unless the liaison records that it can't move at all, and an edit may still put it on that day. The day's screen names the operator who refused, as the Requests screen does.
 - An answer can't be changed. If it was wrong, or the operator changes their mind, edit the plan.
 - A waiting request is flagged if one of its days has passed, its old day is no longer overloaded, or its new day has become so. It's also flagged after two days with no follow-up, or after one if its earlier day is today or tomorrow.
 - An area has one allowance for all days, so changing it also changes how past days are shown. An allowance of 0 closes the area.

@@ -57,7 +57,7 @@ These aren't proved, but a change that breaks one saves nothing:
 ## What's only tested
 `stet test --scripts` covers the rest:
 - Everything on the page, including the words for each standing, outcome and flag.
-- The names and contact details in a reply, which days and areas the overview shows, that no move is listed twice, why a day isn't offered, the order of the calls, of their moves and of waiting requests, the flags, what a warning says, and the Requests screen.
+- The names and contact details in a reply, which days and areas the overview shows, that no move is listed twice, why a day isn't offered and who refused it, the order of the calls, of their moves and of waiting requests, the flags, what a warning says, and the Requests screen.
 - That visitors and people who've been disabled are kept out, who may invite people and give roles, and that a liaison can't learn a member's email address.
 - That an invitation ends when its sender is disabled or demoted. src/invitations.tests plays generated steps for that.
 - That two operators don't have the same name.

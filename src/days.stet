@@ -5,6 +5,7 @@ import ./access
 import ./moves { Obstacle }
 import ./outlook { DaySummary, Suggestion }
 import ./plans { WorkItem }
+import ./request_log
 import ./screen_specs
 import ./state { State }
 import ./work { Work }
@@ -63,7 +64,8 @@ export query one(user: User, db: State, now: Now, area_id: Text, day: Date) -> D
     work: access.work_on(db, user, area_id, day).map(((id, work)) => DayWork {
       item: plans.item(db, user, id, work),
       full: blocked_days(db, work, today, :no_room),
-      refused: blocked_days(db, work, today, :refused).map(to => Refusal { day: to, operator: access.operator(db, user, work.plan.operator_id).name }),
+      refused: blocked_days(db, work, today, :refused)
+        .map(to => Refusal { day: to, operator: request_log.refused_by(db, user, work, to) }),
     }),
     suggestions: outlook.suggestions(db, user, area_id, day, today),
   }

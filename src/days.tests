@@ -51,7 +51,8 @@ test "a day is to ask, then waiting, then stuck once each move is refused, and t
     expect unresolved(team) == ["Dogger Bank 2027-03-02: 30 over, waiting"]
     team.close(piling, :refused)
     expect unresolved(team) == ["Dogger Bank 2027-03-02: 30 over, stuck"]
-    expect suggested(team, 2).is_empty() and team.day(2).work[1].refused == [Refusal { day: march(3), operator: "Northwind" }]
+    expect suggested(team, 2).is_empty()
+      and team.day(2).work[1].refused == [Refusal { day: march(3), operator: "Northwind" }]
     wait(24h)
     expect unresolved(team).size == 1
     wait(24h)

@@ -1,4 +1,5 @@
 // Suggestions and requests on a day's screen.
+import calls { Seen }
 import test_tabs { BrowserTab, css }
 import server/scenarios { TestClient, becomes_true, wait }
 import ./main { play }
@@ -39,7 +40,8 @@ test "a day shows the best move, every other move, and why some days aren't offe
 
     tab.visit("/")
     tab.click("Sat 6 Mar, Moray Firth")
-    expect tab.texts(css(".blocked")) == ["No room on Fri 5 Mar.", "They refused Sun 7 Mar."]
+    expect tab.texts(css(".blocked"))
+      == ["No room on Fri 5 Mar.", "Skua Geophysics refused Sun 7 Mar."]
     expect tab.count(css("main button")) == 0
   })
 }
@@ -148,6 +150,24 @@ test "a refusal stands when its work passes to another operator, and names who g
     expect tab.texts(css(".blocked")) == ["Northwind refused Sat 6 Mar."]
     expect team.ask(piling, 6) fails e
       and e.message == "Northwind has already refused to move this work to Sat 6 Mar."
+  })
+}
+
+test "each operator's refusals are listed together, even once they've been removed" {
+  play(() => {
+    team = new_team()
+    tern = add_operator(team.ann, "Tern Cables")
+    piling = team.enter("Piling", 5, 60, later: 4)
+    _ = team.enter("Blasting", 5, 70)
+    for (operator_id, to) in [(copy tern, 8), (copy tern, 6), (copy team.northwind, 7)] {
+      team.replan(piling, Plan { ..team.item(piling).plan, operator_id })
+      team.ask(piling, to)
+      team.close(piling, :refused)
+    }
+
+    team.ann.send(Server.operators.remove(Seen.of(team.ann.send(Server.operators.one(tern)))))
+    expect open_day(team, team.bo, 5).texts(css(".blocked"))
+      == ["(removed) refused Sat 6 Mar, Mon 8 Mar.", "Northwind refused Sun 7 Mar."]
   })
 }
 

@@ -1,5 +1,5 @@
 // Each recent request, and how it ended.
-import time
+import time { Date }
 import server/backend { Now, User }
 import ./access
 import ./account
@@ -62,6 +62,12 @@ fn requests_in(db: State, user: User, work_id: Str, saved: Work) -> List<LoggedR
   }
 
   found
+}
+
+// The name that the log gives the operator who refused to move this work to `day`.
+pub fn refused_by(db: State, user: User, saved: Work, day: Date) -> Text {
+  position = saved.history.find_where(it => it.is_refusal_of(day)) else panic("it was refused")
+  access.former_operator(db, user, operator_and_area_at(saved, position).0)?.name else removed
 }
 
 // The ids that the work had at that place in its history. Only an edit changes them.

@@ -8,6 +8,7 @@ import ../share/words
 import ./access
 import ./moves { Obstacle }
 import ./plans { WorkItem }
+import ./request_log
 import ./roles { Role }
 import ./state { State }
 import ./texts { Note }
@@ -45,7 +46,7 @@ export mutation ask(
   id = seen.value.id
   var saved = access.work(db, user, id)
   if moves.obstacle(db, saved, to, time.date(tx.now)) is some(obstacle) {
-    fail calls.invalid(explain(db, saved, to, obstacle))
+    fail calls.invalid(explain(db, user, saved, to, obstacle))
   }
 
   seen.check_unchanged(plans.item(db, user, id, saved), has_changed)
@@ -53,7 +54,7 @@ export mutation ask(
   db.save_work(id, saved)
 }
 
-fn explain(db: State, saved: Work, to: Date, obstacle: Obstacle) -> Text {
+fn explain(db: State, user: User, saved: Work, to: Date, obstacle: Obstacle) -> Text {
   (old_day, new_day) = (words.day(saved.plan.day), words.day(to))
   match obstacle {
     :canceled => "This work has been canceled."
@@ -61,7 +62,10 @@ fn explain(db: State, saved: Work, to: Date, obstacle: Obstacle) -> Text {
     :work_has_passed => "This work was on {old_day}, which has passed."
     :day_has_passed => "{new_day} has already passed."
     :out_of_reach => "This work can't move as far as {new_day}."
-    :refused => "The operator has already refused to move this work to {new_day}."
+    :refused => {
+      operator = request_log.refused_by(db, user, saved, to)
+      "{operator} has already refused to move this work to {new_day}."
+    }
     :not_overloaded => "{old_day} is now within its allowance, so there's no need to ask."
     :no_room => {
       room = words.points(db.load(saved.plan.area_id, to).room())

@@ -76,7 +76,7 @@ test "a refused move can't be requested again, even after the work is edited" {
     team.close(piling, each(Outcome.refused, :cannot_move))
     team.replan(piling, team.plan("Piling, north row", 5, 50, later: 3))
     expect team.ask(piling, 6) fails e
-      and e.message == "The operator has already refused to move this work to Sat 6 Mar."
+      and e.message == "Northwind has already refused to move this work to Sat 6 Mar."
     team.ask(piling, 7)
   })
 }

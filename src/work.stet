@@ -71,9 +71,11 @@ pub fn Work.new(plan: Plan, stamp: Stamp) -> Work {
   Work { plan, history: [Entry { stamp, event: :entered }] }
 }
 
-pub fn Work.was_refused(self, day: Date) -> Bool {
-  @history.any(entry => entry.event is :closed(move, :refused | :cannot_move) and move.to == day)
+pub fn Entry.is_refusal_of(self, day: Date) -> Bool {
+  @event is :closed(move, :refused | :cannot_move) and move.to == day
 }
+
+pub fn Work.was_refused(self, day: Date) -> Bool { @history.any(entry => entry.is_refusal_of(day)) }
 
 // ## Changes
 

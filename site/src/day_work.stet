@@ -38,7 +38,12 @@ pub view WorkRow(work: DayWork, suggestions: List<Suggestion>, on.ask: Suggestio
         </div>
       }
       <BlockedDays reason="No room on" days={work.full}/>
-      <BlockedDays reason="They refused" days={work.refused.map(it => it.day)}/>
+      for operator in Set.of(work.refused.map(it => copy it.operator)) key operator {
+        <BlockedDays
+          reason="{operator} refused"
+          days={work.refused.filter(it => it.operator == operator).map(it => it.day)}
+        />
+      }
     </div>
     <strong class="number points">{words.points(@item.plan.points)}</strong>
   </li>
