@@ -1,10 +1,7 @@
 # Notes
 
 ## Open questions
-- **Should the call list plan its moves together?** Each is the best for its own day. So one day may be offered the only room that another could use, though it has other choices, and recording that leaves the other with "No move helps".
-- **Should people choose their own names?** They do, and the history shows their present one. It can't be another member's, but it can be close, such as "Cora V" or "Cora" with a Cyrillic letter, and only the Team screen shows whose it is. The alternative is for a coordinator to set them.
-- **Can a request be taken back?** The brief has it count on both days "until answered". An operator who never answers would then hold the room for good, so a request can also be withdrawn. That gives up the new day, and never frees the old one.
-- **Is one piece of work one day?** The brief speaks of a move's old day and new day, so it is here. A campaign of several days is entered a day at a time.
+None.
 
 ## Rules that must always hold
 Who may do what:
@@ -35,17 +32,20 @@ Noise and requests:
 - A day whose waiting requests would settle it gets no further move on the call list. Its own screen still offers them, as a fallback.
 - Once a request's new day has passed, it's no longer expected to relieve its old day. That goes for the day's standing, what each other move would leave over, the order of moves and the call list. Today hasn't passed. The bars and the overview still show its points as asked to move.
 - A move is due on the earlier of its two days. The call list orders the operators by their soonest move, suggested or waiting, and by name if they tie. Within a call, the moves to ask go by when they're due, then by their old day, and then by their area's name.
-- Each suggestion stands by itself, so two may want the same room. Recording one takes the other away.
+- Each move on the call list is the best for its own day, so two may want the same room. Recording one takes the other away, even if that day has no other.
+- A piece of work is on one day, so a campaign is entered a day at a time.
 - Work can move a number of days earlier and a number later, up to 60 together. An agreed move doesn't stretch that: the first and last possible days stay the same.
 - Work can't be put on a day that has passed, but past work can be corrected. It's canceled and never deleted, and can be reinstated.
 - A plan can overload any day. There's a warning first exactly when entering, editing or reinstating work would raise a day's load and leave it overloaded, the day hasn't passed, and a waiting request holds room on it. It gives the load that would result, and each such request's work, operator and asker. Nothing is saved until it's confirmed, and going back keeps what was typed.
 - That's judged at the moment of saving. A confirmation covers only the requests that were shown, so there's a new warning if another has come, or one was withdrawn and made again. There's none if only the load has changed.
+- A request can be withdrawn. That gives up the new day, and never frees the old one.
 - A request doesn't expire, and its answer is accepted however late it comes, even if the new day has since become overloaded.
 - A refusal covers that work on that day, whoever has the work and in whatever area. Other days may still be suggested, unless the liaison records that it can't move at all, and an edit may still put it on that day. The day's screen names the operator who refused, as the Requests screen does.
 - An answer can't be changed. If it was wrong, or the operator changes their mind, edit the plan.
 - A waiting request is flagged if one of its days has passed, its old day is no longer overloaded, or its new day has become so. It's also flagged after two days with no follow-up, or after one if its earlier day is today or tomorrow.
 - An area has one allowance for all days, so changing it also changes how past days are shown. An allowance of 0 closes the area.
 - Two areas can't have the same name, and nor can two operators. For them and for members, case, extra spaces and invisible characters don't make a name different. Any that are already alike stay so until they're renamed.
+- People choose their own names, and the history shows their present one. It may be close to another member's, such as "Cora V".
 - Disabling someone, or lowering their role, deletes each of their invitations that hasn't been accepted, and restoring them doesn't bring it back. An invitation belongs to whoever last sent it, even if someone else has changed its role since. One from a release that didn't record senders is left to run out.
 - An admin who is added by the settings is called "Admin", or "Admin 2" and so on if that's taken.
 - The Requests screen goes back to work of 90 days ago. Older requests are in their work's history. It names the operator and the area that the work had when it was asked, or says "(removed)" if they've gone since.

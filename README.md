@@ -15,7 +15,7 @@ Open http://127.0.0.1:8081 and sign in as that admin. Add the sea areas, and inv
 | Work, Operators | The plans with their history, and the contact list |
 | Areas, Team | The coordinator's allowances and invitations |
 
-NOTES.md has the rules, and what the brief left open. In the code, start with src/work.stet, src/moves.stet and src/state.stet. The page is in site/src/.
+NOTES.md has the rules. In the code, start with src/work.stet, src/moves.stet and src/state.stet. The page is in site/src/.
 
 ## What's proved
 **For every change that the server can save,** including by a route that's added later (src/state.stet and src/rules.stet). Each change is checked against these as it's saved, too.
