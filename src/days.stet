@@ -61,13 +61,23 @@ export query one(user: User, db: State, now: Now, area_id: Text, day: Date) -> D
   DayDetail {
     summary: outlook.summary(db, user, area_id, day, today),
     nearby: nearby.map(it => outlook.summary(db, user, area_id, it, today)),
-    work: access.work_on(db, user, area_id, day).map(((id, work)) => DayWork {
-      item: plans.item(db, user, id, work),
-      full: blocked_days(db, work, today, :no_room),
-      refused: blocked_days(db, work, today, :refused)
-        .map(to => Refusal { day: to, operator: request_log.refused_by(db, user, work, to) }),
-    }),
+    work: access.work_on(db, user, area_id, day)
+      .map(((id, work)) => day_work(db, user, id, work, today)),
     suggestions: outlook.suggestions(db, user, area_id, day, today),
+  }
+}
+
+fn day_work(db: State, user: User, id: Str, work: Work, today: Date) -> DayWork {
+  claim if succeeds { result.item.id == id }
+
+  refused = blocked_days(db, work, today, :refused)
+  DayWork {
+    item: plans.item(db, user, id, work),
+    full: blocked_days(db, work, today, :no_room),
+    refused: refused.map(day => Refusal {
+      day,
+      operator: request_log.refused_by(db, user, work, day),
+    }),
   }
 }
 
