@@ -37,7 +37,7 @@ NOTES.md has the rules. In the code, start with src/work.stet, src/moves.stet an
 
 **Of what the screens are sent** (src/screen_specs.stet and src/moves.stet).
 - A day's screen gets every move that rule 10 allows and no other, with the best first, and with the right loads and the right amount left over.
-- Each day that's shown has the right load and standing. It's "No move helps" exactly when it's overloaded, hasn't passed, needs more than has been asked for, and no move would help it.
+- Each day that's shown has the right load and standing. It's "No move helps" exactly when it's overloaded, hasn't passed, needs more than its requests could still free, and no move would help it.
 - A request whose new day has passed never makes a day "Waiting for answers". Nor does it count toward what a move would leave over, or which is best.
 - The unresolved days are all of the overloaded days from today on, each once, with the soonest first.
 - The call list has one move for each day that needs a request, and for no other. No move for that day is better, and it's under the work's own operator. The count of days that no move helps is right.
@@ -62,7 +62,7 @@ These aren't proved, but a change that breaks one saves nothing:
 - That an invitation ends when its sender is disabled or demoted. src/invitations.tests plays generated steps for that.
 - That two operators don't have the same name.
 
-src/work.tests plays generated steps against the server and a plain model, with two areas, two operators, three people, edits and passing days. After each step it compares the plans, each day's load, standing and order of moves, the unresolved days, the call list and the request log. src/state.tests breaks each rule on purpose, since a rule that allowed too much would still be proved. Other tests try races between liaisons, stale screens, lost replies, crashes and restarts, and run 6,000 pieces of work through the built server.
+src/work.tests plays generated steps against the server and a plain model, with two areas, two operators, three people, edits and passing days. After each step it compares the plans, each day's load, standing and order of moves, the unresolved days, the call list and the request log, and it checks each warning and who gave each refusal. src/state.tests breaks each rule on purpose, since a rule that allowed too much would still be proved. Other tests try races between liaisons, stale screens, lost replies, crashes and restarts, and run 6,000 pieces of work, and a warning about 1,000 requests, through the built server.
 
 Nothing limits how much a member enters. With 5,000 pieces of movable work on a single day, that day's screen fails for lack of memory, and the call list is close to it.
 
@@ -70,7 +70,7 @@ Nothing limits how much a member enters. With 5,000 pieces of movable work on a 
 The page uses the look, data_table, dialog, toasts, tooltips, relative_time, avatar and icons. It leaves out combobox, since a team's operators and areas fit in a plain select, and tabs and menus, since each screen has its own address and only a few buttons. Areas and Team are short lists and not tables. The warning about held room is an AlertDialog and not `dialog.confirm`, so that its button can send the form again. The bars are drawn by hand, as there's no part for charts.
 
 ## Putting it online
-Stet's pages are experimental. After changing a saved type, run `stet accept` and commit what it writes.
+Stet's pages are experimental. After changing a saved type, run `stet accept` and commit what it writes. Once someone has been invited, a release that doesn't record senders won't start on the data (`stet doc STORE-MIGRATIONS.back`).
 
 For a hosting service, run `stet release --verify --target x86_64-linux-gnu` and then `stet deploy docker`, which adds a Dockerfile and out/backup. Ship everything in out/, and give it these settings. `stet doc DEPLOY BACKUPS` has the rest.
 - HOST=0.0.0.0 serves other machines, and PORT is 8080 by default. HOSTS lists the names that people call it by, separated by commas, such as notes.example.com or a router's nas.lan or nas.fritz.box. The server refuses any other, apart from an address or a local name such as localhost.

@@ -24,7 +24,7 @@ import ./state { database }
 // Only access.operator can look inside a saved operator.
 claim never uses private_rows.read_as except [access.operator]
 
-// A plan is only saved by plans.save, so a route that's added later can't skip its warning.
+// So that a route that's added later saves a plan by plans.save, which checks for held room.
 claim never uses state.State.save_work except [
   plans.save,
   requests.ask,

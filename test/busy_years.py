@@ -12,6 +12,7 @@ import time
 import uuid
 
 AREAS, OPERATORS, DAYS, PIECES_OF_WORK, ALLOWANCE = 6, 40, 1000, 6000, 150
+REQUESTS_FOR_ONE_DAY = 1000
 PORT = int(os.environ["PORT"])
 
 
@@ -20,7 +21,7 @@ class Client:
         self.connection = http.client.HTTPConnection("127.0.0.1", PORT, timeout=30)
         self.cookie = ""
 
-    def call(self, export, **arguments):
+    def call(self, export, status=200, **arguments):
         headers = {
             "Content-Type": "application/json",
             "Cookie": self.cookie,
@@ -29,7 +30,7 @@ class Client:
         self.connection.request("POST", f"/_calls/{export}", json.dumps(arguments), headers)
         reply = self.connection.getresponse()
         body = reply.read()
-        assert reply.status == 200, (export, reply.status, body)
+        assert reply.status == status, (export, reply.status, body)
         if reply.getheader("Set-Cookie"):
             self.cookie = reply.getheader("Set-Cookie").split(";")[0]
         return json.loads(body)
@@ -93,6 +94,33 @@ def check(client, loads):
     assert len(client.timed("plans/list", since=None)) == PIECES_OF_WORK
 
 
+def check_warning(client):
+    """Has many requests fill one day, and then puts work there, with each of them confirmed."""
+    area = client.call("areas/add", details={"name": "Crowded", "allowance": REQUESTS_FOR_ONE_DAY})
+    old_day, new_day = (str(datetime.date.today() + datetime.timedelta(n)) for n in (3, 4))
+    plan = {
+        "title": "Small",
+        "operator_id": client.call("operators/list")[0]["id"],
+        "area_id": area,
+        "day": old_day,
+        "points": 1,
+        "days_earlier": 0,
+        "days_later": 1,
+    }
+    client.call("plans/add", plan={**plan, "points": REQUESTS_FOR_ONE_DAY})
+    for _ in range(REQUESTS_FOR_ONE_DAY):
+        item = client.call("plans/one", id=client.call("plans/add", plan=plan))
+        client.call("requests/ask", seen=item, to=new_day, note="")
+
+    plan["day"] = new_day
+    warning = client.timed("held_room/warning", id=None, plan=plan)
+    holds = [request["hold"] for request in warning["requests"]]
+    assert len(holds) == REQUESTS_FOR_ONE_DAY
+    refusal = client.timed("plans/add", status=400, plan=plan, confirmed=holds[:-1])
+    assert "takes_held_room" in json.dumps(refusal)
+    client.timed("plans/add", plan=plan, confirmed=holds)
+
+
 with tempfile.TemporaryDirectory() as folder:
     settings = {
         "DATA": f"{folder}/data",
@@ -106,6 +134,7 @@ with tempfile.TemporaryDirectory() as folder:
     try:
         admin = sign_in()
         check(admin, enter_work(admin))
+        check_warning(admin)
     finally:
         server.terminate()
         server.wait()
