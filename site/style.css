@@ -61,6 +61,7 @@ main > .alert { max-width: none }
 .fortnight { display: grid; grid-template-columns: minmax(6rem, 9rem) minmax(min-content, 1fr); row-gap: 0.5rem }
 .fortnight > .area { position: sticky; left: 0; z-index: 1; display: grid; align-content: center; padding-inline-end: 0.5rem; background: var(--background); overflow-wrap: anywhere }
 .unresolved a, .title { font-weight: 600 }
+.unresolved :is(a, small) { white-space: normal; overflow-wrap: anywhere }
 
 /* A day's screen. */
 .verdict { display: flex; flex-wrap: wrap; align-items: center; justify-content: space-between; gap: 1rem; padding: 1rem 1.25rem; border-radius: var(--radius); background: var(--tone-soft) }

@@ -85,3 +85,13 @@ test "the coordinator is told when a request has gone quiet" {
     expect team.cora.open_tab("/").has_text(css(".alert"), "1 waiting request needs attention.")
   })
 }
+
+test "a phone shows all of an unresolved day's line" {
+  set_time_limit(2m)
+  play(() => {
+    tab = busy_team().ann.open_tab("/")
+    tab.resize(each(320, 390), 800)
+    expect tab.count(css(".unresolved small")) == 4
+    expect not tab.overflows_horizontally(css(".unresolved :is(li, div, a, small)"))
+  })
+}
