@@ -8,7 +8,7 @@ import server/backend { Staff, Tx, User }
 import server/private_rows { Private }
 import ./roles { Role }
 import ./screen_specs
-import ./state { Area, Operator, State }
+import ./state { Area, Campaign, Operator, State }
 import ./work { Stamp, Work }
 
 part proofs/access
@@ -53,6 +53,17 @@ pub fn former_operator(db: State, user: User, id: Str) -> Operator? {
 pub fn operators(db: State, user: User) -> List<(Text, Operator)> {
   found = db.operators.all().keys().map(id => (id, operator(db, user, id)))
   found.sorted_by(((_, it)) => unicode.name_key(it.name))
+}
+
+// ## Campaigns
+
+pub fn campaign(db: State, _user: User, id: Str) -> Campaign {
+  db.campaigns.get(id) else fail calls.not_found("There's no such campaign.")
+}
+
+// Every campaign with its id, in order of name.
+pub fn campaigns(db: State, _user: User) -> List<(Text, Campaign)> {
+  db.campaigns.all().to_list().sorted_by(((_, it)) => unicode.name_key(it.name))
 }
 
 // ## Work

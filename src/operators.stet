@@ -49,6 +49,11 @@ export mutation remove(user: User, edit db: State, seen: Seen<ListedOperator>) {
     fail calls.invalid("This operator has work on record, so they can't be removed.")
   }
 
+  // An operator who has no work can only have campaigns that every piece has left.
+  for (campaign_id, campaign) in access.campaigns(db, user) {
+    if campaign.operator_id == id { db.campaigns.remove(campaign_id) }
+  }
+
   db.operators.remove(id)
 }
 

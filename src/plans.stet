@@ -162,13 +162,17 @@ fn check_not_waiting(saved: Work) {
 }
 
 // An operator or an area may have been removed while the form was open.
-fn check_choices(db: State, plan: Plan) {
+pub fn check_choices(db: State, plan: Plan) {
   if not db.operators.has(plan.operator_id) {
     fail calls.invalid("Choose an operator from the list.", field: "operator_id")
   }
 
   if not db.areas.has(plan.area_id) {
     fail calls.invalid("Choose a sea area from the list.", field: "area_id")
+  }
+
+  if plan.campaign_id is some(id) and db.campaigns.get(id)?.operator_id != plan.operator_id {
+    fail calls.invalid("Choose one of this operator's campaigns, or none.", field: "campaign_id")
   }
 }
 

@@ -1,7 +1,7 @@
 // The rules about one row, which `State.rules` puts to every change. They're written apart from the
 // code that makes the changes, so that one slip can't be in both.
 import time { Date }
-import ./state { Area, State }
+import ./state { Area, Campaign, State }
 import ./texts { Name }
 import ./work { Move, Plan, Request, Work }
 
@@ -23,6 +23,15 @@ pub fn is_only_area_named(db: State, area_id: Str, before: Area?, after: Area?) 
     or db.areas.all()
       .to_list()
       .all(((id, other)) => id == area_id or not texts.are_alike(other.name, area.name))
+}
+
+pub fn is_only_campaign_named(db: State, campaign_id: Str, after: Campaign?) -> Bool {
+  campaign = after else return true
+  db.campaigns.all().to_list().all(((id, other)) => {
+    id == campaign_id
+      or other.operator_id != campaign.operator_id
+      or not texts.are_alike(other.name, campaign.name)
+  })
 }
 
 // ## Work

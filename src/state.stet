@@ -19,10 +19,14 @@ pub data Area { name: Name, allowance: Allowance }
 
 pub data Operator { name: Name, contact: Line, phone: Line, email: Email?, notes: Note }
 
+// One vessel's work over many days. Its pieces are the work whose plan names it.
+pub data Campaign { name: Name, operator_id: Text }
+
 pub data WorkIndexes {
   day: store.Index<Date>,
   area: store.Index<Text>,
   operator: store.Index<Text>,
+  campaign: store.Index<Text>,
   asked_day: store.Index<Date>,  // Only work that's waiting for an answer is in this.
 }
 
@@ -31,6 +35,7 @@ pub WorkIndexes is store.Indexes<Text, Work> {
     @day.add(work.plan.day)
     @area.add(work.plan.area_id)
     @operator.add(work.plan.operator_id)
+    if work.plan.campaign_id is some(campaign_id) { @campaign.add(campaign_id) }
     if work.request is some(request) { @asked_day.add(request.to) }
   }
 }
@@ -47,6 +52,7 @@ pub type State {
 
   // By id. These have people's phone numbers and addresses, so only access.stet can open them.
   pub operators: store.Table<Text, Private<Operator>> = store.Table(),
+  pub campaigns: store.Table<Text, Campaign> = store.Table(),                      // by id
   pub work: store.Table<Text, Work, store.InMemory, WorkIndexes> = store.Table(),  // by id
 
   // The two parts of a day's load, by area id and day: the points of the work that's planned on it,
@@ -77,7 +83,7 @@ pub State is saved_state.Stored {
   // This runs after every change, whichever mutation, job or sign-up made it. If a rule is broken,
   // nothing is saved. state.tests breaks each one on purpose.
   fn rules(before: State, after: State, edit tx: saved_state.Tx) {
-    State { names, inviters: _, areas, operators: _, work, planned: _, held: _ } = after
+    State { names, inviters: _, areas, operators: _, campaigns, work, planned: _, held: _ } = after
 
     only_own_name = names.all_changes(before.names, (member_id, _, _) => member_id == tx.user_id)
     tx.guard_rule(
@@ -101,6 +107,14 @@ pub State is saved_state.Stored {
     )
     kept_area_names = tx.keeps_rule("no area gets a name that another has", areas_differ)
     proved require kept_area_names
+
+    campaigns_differ = campaigns.all_changes(
+      before.campaigns,
+      (id, _, now) => rules.is_only_campaign_named(after, id, now),
+    )
+    kept_campaign_names =
+      tx.keeps_rule("an operator's campaigns have different names", campaigns_differ)
+    proved require kept_campaign_names
 
     is_recorded =
       work.all_changes(before.work, (_, was, now) => rules.is_recorded(was, now, tx.user_id))
@@ -144,7 +158,7 @@ pub State is saved_state.Stored {
 
   // A release also tests these on the rows that it starts with.
   fn invariants(before: State, after: State, edit checks: saved_state.Checks) {
-    State { areas, operators, work, planned, held, .. } = after
+    State { areas, operators, campaigns, work, planned, held, .. } = after
 
     has_area = work.all_new_values(before.work, it => it.plan.area_id, id => areas.has(id))
       and areas.all_changes(
@@ -165,6 +179,34 @@ pub State is saved_state.Stored {
       )
     kept_operators = checks.keeps_rule("work's operator exists", has_operator)
     proved require kept_operators
+
+    has_owner = campaigns.all_new_values(
+      before.campaigns,
+      it => it.operator_id,
+      id => operators.has(id),
+    )
+      and operators.all_changes(
+        before.operators,
+        (id, _, _) => operators.has(id)
+          or campaigns.all().to_list().all(((_, it)) => it.operator_id != id),
+      )
+    kept_owners = checks.keeps_rule("a campaign's operator exists", has_owner)
+    proved require kept_owners
+
+    shares_operator = work.all_new_values(
+      before.work,
+      it => (it.plan.campaign_id, it.plan.operator_id),
+      ((campaign_id, operator_id)) => campaign_id is not some(id)
+        or campaigns.get(id)?.operator_id == operator_id,
+    )
+      and campaigns.all_changes(
+        before.campaigns,
+        (id, was, now) => was is none
+          or was?.operator_id == now?.operator_id
+          or work.count_by(it => it.campaign, id) == 0,
+      )
+    kept_pieces = checks.keeps_rule("a campaign's pieces have its operator", shares_operator)
+    proved require kept_pieces
 
     planned_adds_up = work.totals_match(
       before.work,

@@ -440,3 +440,54 @@ test "nothing is recorded that didn't happen" {
     it.history.push(Entry { stamp: by("ann"), event })
   }))
 }
+
+// ## Campaigns
+
+const phase_one = Campaign { name: "Phase one", operator_id: "northwind" }
+
+// Northwind's Phase one has a piece on 10 March, and Tern Cables have no work.
+fn with_campaign() -> State {
+  var sample = sample_state()
+  operator = Operator { name: "Tern Cables", contact: "", phone: "", email: none, notes: "" }
+  sample.operators.insert("tern", Private("team", operator))
+  sample.campaigns.insert("one", phase_one)
+  sample.save_work("piece", Work(piece_on(10), by("ann")))
+  sample
+}
+
+fn piece_on(day: Int) -> Plan { Plan { ..piling, day: march(day), campaign_id: "one" } }
+
+fn broken_in_campaign(make_edit: fn(edit State)) -> Text? {
+  broken_rule_from(with_campaign(), "ann", 0, make_edit)
+}
+
+test "an operator's campaigns have different names" {
+  twin = Campaign { ..phase_one, name: "PHASE ONE" }
+  expect broken_in_campaign(it => it.campaigns.put("two", twin))
+    == "an operator's campaigns have different names"
+  expect broken_in_campaign(it => it.campaigns.put("one", twin)) is none
+  expect broken_in_campaign(it => it.campaigns.put("two", Campaign { ..twin, operator_id: "tern" }))
+    is none
+}
+
+test "a campaign's operator exists" {
+  rule = "a campaign's operator exists"
+  theirs = Campaign { ..phase_one, operator_id: "tern" }
+  var sample = with_campaign()
+  sample.campaigns.put("two", theirs)
+  expect rule == broken_rule_from(sample, "ann", 0, it => it.operators.remove("tern"))
+  expect rule == broken_rule("ann", it => it.campaigns.put("two", theirs))
+}
+
+test "a campaign's pieces have its operator" {
+  fault = each(0..4)
+  expect "a campaign's pieces have its operator" == broken_in_campaign(current => match fault {
+    0 => current.campaigns.remove("one")
+    1 => current.campaigns.put("one", Campaign { ..phase_one, operator_id: "tern" })
+    2 => current.save_work("new", Work(Plan { ..piling, campaign_id: "gone" }, by("ann")))
+    else => current.change_work(
+      "piece",
+      it => it.replan(Plan { ..it.plan, operator_id: "tern" }, by("ann")),
+    )
+  })
+}

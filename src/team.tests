@@ -4,10 +4,11 @@ import calls { Edit, Seen }
 import time { Date }
 import server/scenarios { TestClient }
 import ./areas { AreaDetails, add_area }
+import ./campaigns { NewCampaign }
 import ./days { DayDetail }
 import ./operators { add_operator }
 import ./people { invited }
-import ./plans { WorkItem }
+import ./plans { HistoryLine, WorkItem }
 import ./requests
 import ./state { Allowance }
 import ./texts { Name }
@@ -87,3 +88,33 @@ pub fn Team.set_allowance(self, allowance: Allowance) {
   was = copy @cora.send(Server.areas.list())[0].details
   _ = @cora.send(Server.areas.update(@dogger, Edit.of(was, AreaDetails { ..was, allowance })))
 }
+
+// Northwind's Survey on Dogger Bank, at 40 points a day on 8, 9, 10 and 12 March.
+pub fn Team.survey(self) -> NewCampaign {
+  NewCampaign {
+    name: "Survey",
+    operator_id: @northwind,
+    area_id: @dogger,
+    points: 40,
+    days_earlier: 1,
+    days_later: 2,
+    first_day: march(8),
+    last_day: march(12),
+    left_out: [march(11)],
+  }
+}
+
+// Has Ann enter that campaign, and returns its id.
+pub fn Team.enter_survey(self) -> Text { @ann.send(Server.campaigns.add(@survey())) }
+
+// A campaign's pieces, in order of day.
+pub fn Team.pieces(self, campaign_id: Str) -> List<WorkItem> {
+  @ann.send(Server.plans.list(march(1))).filter(it => it.plan.campaign_id == campaign_id)
+}
+
+// The id of the campaign's piece that's planned on that day.
+pub fn Team.piece(self, campaign_id: Str, day: Int) -> Text {
+  @pieces(campaign_id).first_where(it => it.plan.day == march(day))?.id else panic("there's none")
+}
+
+pub fn Team.history(self, id: Str) -> List<HistoryLine> { @ann.send(Server.plans.history(id)) }

@@ -14,6 +14,7 @@ pub data Plan {
   points: Points,
   days_earlier: Reach = 0,
   days_later: Reach = 0,
+  campaign_id: Text? = none,
 } where days_earlier + days_later <= 60, "The days earlier and later can add up to 60 at most."
 
 pub fn Plan.reaches(self, day: Date) -> Bool {

@@ -1,0 +1,138 @@
+// Entering a campaign, and the pieces that join and leave it.
+import calls { Seen }
+import server/scenarios
+import ./main { play }
+import ./operators { add_operator }
+import ./team { Team, march, new_team }
+
+with scenarios
+
+fn names(team: Team) -> List<Text> {
+  team.bo.send(Server.campaigns.list()).map(it => "{it.name} ({it.operator})")
+}
+
+test "each day of a campaign that isn't left out becomes a piece of work" {
+  play(() => {
+    team = new_team()
+    survey = team.enter_survey()
+    items = team.bo.send(Server.plans.list(none))
+    expect items.map(it => copy it.plan) == [8, 9, 10, 12].map(day => Plan {
+      ..team.plan("Survey", day, 40, earlier: 1, later: 2),
+      campaign_id: survey,
+    })
+
+    expect items.all(it => team.history(it.id).size == 1)
+    expect (team.total(10), team.total(11)) == (40, 0)
+  })
+}
+
+test "an operator's campaigns have different names" {
+  play(() => {
+    team = new_team()
+    survey = team.enter_survey()
+    twin = NewCampaign { ..team.survey(), name: each("survey", " Sur\u{200b}vey ") }
+    taken = "This operator already has a campaign with that name."
+    expect team.ann.send(Server.campaigns.add(twin)) fails e and e.message == taken
+    tern = add_operator(team.ann, "Tern Cables")
+    _ = team.ann.send(Server.campaigns.add(NewCampaign { ..twin, operator_id: tern }))
+
+    other = team.ann.send(Server.campaigns.add(NewCampaign { ..twin, name: "Piling" }))
+    expect team.bo.send(Server.campaigns.rename(other, Edit.of("Piling", twin.name))) fails e
+      and e.message == taken
+    _ = team.bo.send(Server.campaigns.rename(survey, Edit.of("Survey", "SURVEY")))
+    expect names(team).has("SURVEY (Northwind)") and names(team).size == 3
+    expect team.pieces(survey).map(it => Text(it.plan.title)) == List.filled(4, "Survey")
+  })
+}
+
+test "a campaign that's refused leaves no work and no campaign behind" {
+  play(() => {
+    team = new_team()
+    survey = team.survey()
+    too_long = "Choose a last day that makes the campaign 1 to 180 days long."
+    refusals = [
+      (
+        NewCampaign {
+          ..survey,
+          first_day: Date { year: 2027, month: 2, day: 28 },
+          last_day: march(3),
+        },
+        "Sun 28 Feb 2027 has already passed.",
+      ),
+      (NewCampaign { ..survey, last_day: Date { year: 2027, month: 9, day: 4 } }, too_long),
+      (NewCampaign { ..survey, last_day: march(7) }, too_long),
+      (
+        NewCampaign { ..survey, first_day: march(11), last_day: march(11) },
+        "Leave at least one day in.",
+      ),
+      (NewCampaign { ..survey, operator_id: "gone" }, "Choose an operator from the list."),
+      (NewCampaign { ..survey, area_id: "gone" }, "Choose a sea area from the list."),
+    ]
+    for (entered, message) in refusals {
+      expect team.ann.send(Server.campaigns.add(entered)) fails e and e.message == message
+    }
+
+    expect names(team) == [] and team.bo.send(Server.plans.list(march(1))) == []
+  })
+}
+
+test "a campaign can span 180 days, or just today" {
+  play(() => {
+    team = new_team()
+    longest = NewCampaign {
+      ..team.survey(),
+      last_day: Date { year: 2027, month: 9, day: 3 },
+      left_out: [],
+    }
+
+    expect team.pieces(team.ann.send(Server.campaigns.add(longest))).size == 180
+
+    yesterday = Date { year: 2027, month: 2, day: 28 }
+    shortest = NewCampaign {
+      ..longest,
+      name: "Today",
+      first_day: yesterday,
+      last_day: march(1),
+      left_out: [yesterday],
+    }
+
+    expect team.pieces(team.ann.send(Server.campaigns.add(shortest))).size == 1
+  })
+}
+
+test "a piece only goes to another operator if it also leaves its campaign" {
+  play(() => {
+    team = new_team()
+    survey = team.enter_survey()
+    line_5 = team.enter("Line 5", 11, 20)
+    joined = Plan { ..team.item(line_5).plan, campaign_id: survey }
+    team.replan(line_5, joined)
+    expect team.piece(survey, 11) == line_5
+
+    theirs = Plan { ..joined, operator_id: add_operator(team.ann, "Tern Cables") }
+    not_theirs = "Choose one of this operator's campaigns, or none."
+    expect team.replan(line_5, theirs) fails e and e.message == not_theirs
+    expect team.ann.send(Server.plans.add(theirs)) fails e and e.message == not_theirs
+    expect team.replan(line_5, Plan { ..joined, campaign_id: "gone" }) fails e
+      and e.message == not_theirs
+    team.replan(line_5, Plan { ..theirs, campaign_id: none })
+    expect team.pieces(survey).size == 4
+  })
+}
+
+test "an operator whose work has all gone to another can be removed, with their empty campaign" {
+  play(() => {
+    team = new_team()
+    tern = add_operator(team.ann, "Tern Cables")
+    mistake =
+      team.ann.send(Server.campaigns.add(NewCampaign { ..team.survey(), operator_id: tern }))
+    _ = team.enter_survey()
+    for item in team.pieces(mistake) {
+      team.replan(item.id, Plan { ..item.plan, operator_id: team.northwind, campaign_id: none })
+    }
+
+    expect names(team).size == 2
+    team.ann.send(Server.operators.remove(Seen.of(team.ann.send(Server.operators.one(tern)))))
+    expect names(team) == ["Survey (Northwind)"]
+  })
+}
