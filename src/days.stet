@@ -26,8 +26,8 @@ pub data DayDetail {
   suggestions: List<Suggestion>,
 }
 
-// `full` and `refused` are the days in the work's reach that aren't suggested, for those reasons.
-pub data DayWork { item: WorkItem, full: List<Date>, refused: List<Refusal> }
+// The days in the work's reach that aren't suggested are each in one list, the first that applies.
+pub data DayWork { item: WorkItem, refused: List<Refusal>, occupied: List<Date>, full: List<Date> }
 
 // `operator` is the one who refused, and may no longer have the work.
 pub data Refusal { day: Date, operator: Text }
@@ -73,6 +73,7 @@ fn day_work(db: State, user: User, id: Str, work: Work, today: Date) -> DayWork 
   refused = blocked_days(db, work, today, :refused)
   DayWork {
     item: plans.item(db, user, id, work),
+    occupied: blocked_days(db, work, today, :occupied),
     full: blocked_days(db, work, today, :no_room),
     refused: refused.map(day => Refusal {
       day,

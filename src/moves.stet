@@ -12,6 +12,7 @@ pub type Obstacle =
   | out_of_reach
   | refused
   | not_overloaded
+  | occupied
   | no_room
 
 // Rule 10 in NOTES.md, written out from the saved rows with none of the helpers that the code uses.
@@ -32,8 +33,22 @@ pub spec fn is_helpful(db: State, work: Work, to: Date, today: Date) -> Bool {
       <= to.day_number()
       <= plan.day.day_number() + plan.days_later
     and not is_refused
+    and not is_occupied(db, plan.campaign_id, to)
     and points_on(db, plan.area_id, plan.day) > area.allowance
     and points_on(db, plan.area_id, to) + plan.points <= area.allowance
+}
+
+// Work that's in no campaign never finds a day occupied.
+pub spec fn is_occupied(db: State, campaign_id: Text?, day: Date) -> Bool {
+  any id: Text { occupies(db, id, campaign_id, day) }
+}
+
+pub spec fn occupies(db: State, id: Text, campaign_id: Text?, day: Date) -> Bool {
+  db.work.row(id) is some(work)
+    and campaign_id is not none
+    and work.plan.campaign_id == campaign_id
+    and not work.is_canceled
+    and (work.plan.day == day or work.request?.to == day)
 }
 
 pub spec fn points_on(db: State, area_id: Text, day: Date) -> Int {
@@ -55,6 +70,7 @@ pub fn obstacle(db: State, work: Work, to: Date, today: Date) -> Obstacle? {
   if not plan.reaches(to) { return :out_of_reach }
   if work.was_refused(to) { return :refused }
   if not db.load(plan.area_id, plan.day).is_over() { return :not_overloaded }
+  if plan.campaign_id is some(id) and not db.occupants(id, to).is_empty() { return :occupied }
   if db.load(plan.area_id, to).room() < plan.points { return :no_room }
   none
 }

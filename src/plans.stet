@@ -3,6 +3,7 @@
 import calls { Edit, Seen }
 import time { Date }
 import server/backend { Now, Tx, User }
+import ../share/words
 import ./access
 import ./account
 import ./held_room { Hold }
@@ -15,6 +16,7 @@ pub data WorkItem {
   plan: Plan,
   operator: Text,
   area: Text,
+  campaign: Text?,
   is_canceled: Bool,
   request: Request?,
 }
@@ -25,6 +27,7 @@ pub fn item(db: State, user: User, id: Str, saved: Work) -> WorkItem {
     plan: saved.plan,
     operator: access.operator(db, user, saved.plan.operator_id).name,
     area: access.area(db, user, saved.plan.area_id).name,
+    campaign: saved.plan.campaign_id.map(it => Text(access.campaign(db, user, it).name)),
     is_canceled: saved.is_canceled,
     request: saved.request,
   }
@@ -149,8 +152,22 @@ pub fn save(edit db: State, user: User, id: Str, take work: Work, today: Date, c
   proved require work.request is none
   claim if succeeds { held_room.takes_only(old db, db, today, confirmed) }
 
+  if not work.is_canceled { check_unoccupied(db, user, id, work.plan) }
   held_room.check(db, user, db.work.get(id), work, today, confirmed)
   db.save_work(id, work)
+}
+
+fn check_unoccupied(db: State, user: User, id: Str, plan: Plan) {
+  campaign_id = plan.campaign_id else return
+  if db.occupants(campaign_id, plan.day).any(other => other != id) {
+    fail calls.invalid(already_working(db, user, plan, plan.day), field: "day")
+  }
+}
+
+// Why a piece with this plan can't go on a day that its campaign occupies.
+pub fn already_working(db: State, user: User, plan: Plan, day: Date) -> Text {
+  campaign = access.campaign(db, user, plan.campaign_id else panic("it's in a campaign"))
+  "{campaign.name} is already working on {words.day_with_year(day)}."
 }
 
 fn check_not_waiting(saved: Work) {

@@ -67,6 +67,7 @@ fn explain(db: State, user: User, saved: Work, to: Date, obstacle: Obstacle) -> 
       "{operator} has already refused to move this work to {new_day}."
     }
     :not_overloaded => "{old_day} is now within its allowance, so there's no need to ask."
+    :occupied => plans.already_working(db, user, saved.plan, to)
     :no_room => {
       room = words.points(db.load(saved.plan.area_id, to).room())
       "{new_day} now has room for {room}, and this work needs {saved.plan.points}."

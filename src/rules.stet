@@ -135,6 +135,20 @@ pub fn is_withdrawn_only_by(user_id: Str, before: Work?, after: Work?) -> Bool {
   newest.event is not :closed(_, :withdrawn) or request.asked.by == user_id
 }
 
+// No other piece of its campaign counts on a day that this one does. `db` is as the change leaves
+// it, so pieces can take each other's days in one change.
+pub fn has_own_days(db: State, id: Str, after: Work?) -> Bool {
+  work = after else return true
+  campaign_id = work.plan.campaign_id else return true
+  if work.is_canceled { return true }
+  is_alone_on(db, id, campaign_id, work.plan.day)
+    and (work.request is not some(request) or is_alone_on(db, id, campaign_id, request.to))
+}
+
+fn is_alone_on(db: State, id: Str, campaign_id: Str, day: Date) -> Bool {
+  db.work.all_with_key(it => it.occupied, (campaign_id, day)).keys().all(other => other == id)
+}
+
 fn newly_asked_day(before: Work?, after: Work) -> Date? {
   if after.request == before?.request { none } else { after.request?.to }
 }

@@ -27,7 +27,8 @@ pub data WorkIndexes {
   area: store.Index<Text>,
   operator: store.Index<Text>,
   campaign: store.Index<Text>,
-  asked_day: store.Index<Date>,  // Only work that's waiting for an answer is in this.
+  asked_day: store.Index<Date>,         // Only work that's waiting for an answer is in this.
+  occupied: store.Index<(Text, Date)>,  // A campaign's id, and each day on which its piece counts.
 }
 
 pub WorkIndexes is store.Indexes<Text, Work> {
@@ -35,8 +36,12 @@ pub WorkIndexes is store.Indexes<Text, Work> {
     @day.add(work.plan.day)
     @area.add(work.plan.area_id)
     @operator.add(work.plan.operator_id)
-    if work.plan.campaign_id is some(campaign_id) { @campaign.add(campaign_id) }
     if work.request is some(request) { @asked_day.add(request.to) }
+
+    campaign_id = work.plan.campaign_id else return
+    @campaign.add(campaign_id)
+    if not work.is_canceled { @occupied.add((campaign_id, work.plan.day)) }
+    if work.request is some(request) { @occupied.add((campaign_id, request.to)) }
   }
 }
 
@@ -208,6 +213,9 @@ pub State is saved_state.Stored {
     kept_pieces = checks.keeps_rule("a campaign's pieces have its operator", shares_operator)
     proved require kept_pieces
 
+    has_own_days = work.all_changes(before.work, (id, _, now) => rules.has_own_days(after, id, now))
+    checks.guard_rule("two pieces of a campaign never count on the same day", has_own_days)
+
     planned_adds_up = work.totals_match(
       before.work,
       key: it => (it.plan.area_id, it.plan.day),
@@ -238,6 +246,11 @@ pub fn State.load(self, area_id: Str, day: Date) -> Load {
     planned: @planned.get((area_id, day)) else 0,
     held: @held.get((area_id, day)) else 0,
   }
+}
+
+// The ids of the campaign's pieces that count on the day, planned or asked for, in any area.
+pub fn State.occupants(self, campaign_id: Str, day: Date) -> List<Text> {
+  @work.all_with_key(it => it.occupied, (campaign_id, day)).keys()
 }
 
 // Every change to work is saved by this, which keeps the days' totals in step.

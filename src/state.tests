@@ -491,3 +491,41 @@ test "a campaign's pieces have its operator" {
     )
   })
 }
+
+test "two pieces of a campaign never count on the same day" {
+  rule = "two pieces of a campaign never count on the same day"
+  expect rule == broken_in_campaign(it => it.save_work("new", Work(piece_on(10), by("ann"))))
+
+  // The new piece overloads 8 March, and is then asked to move.
+  var sample = with_campaign()
+  sample.save_work("new", Work(piece_on(8), by("ann")))
+  sample.save_work("loud", Work(Plan { ..piling, day: march(8) }, by("ann")))
+  sample.change_work("piece", it => it.replan(Plan { ..it.plan, points: 1 }, by("ann")))
+  expect rule == broken_rule_from(sample, "ann", 0, current => {
+    current.change_work("new", it => it.ask(march(10), by("ann"), ""))
+  })
+
+  sample.change_work("new", it => it.ask(march(9), by("ann"), ""))
+  day = each(7, 8, 9)
+  broken = broken_rule_from(sample, "ann", 0, current => {
+    current.change_work("piece", it => it.replan(piece_on(day), by("ann")))
+  })
+
+  expect if day == 7 { broken is none } else { broken == rule }
+}
+
+test "a canceled piece occupies no day, and two pieces can swap days in one change" {
+  var sample = with_campaign()
+  sample.save_work("new", Work(piece_on(11), by("ann")))
+  expect broken_rule_from(sample, "ann", 0, current => {
+    current.change_work("piece", it => it.replan(piece_on(11), by("ann")))
+    current.change_work("new", it => it.replan(piece_on(10), by("ann")))
+  }) is none
+
+  sample.change_work("piece", it => it.set_canceled(true, by("ann")))
+  sample.change_work("new", it => it.replan(piece_on(10), by("ann")))
+  expect "two pieces of a campaign never count on the same day"
+    == broken_rule_from(sample, "ann", 0, current => {
+      current.change_work("piece", it => it.set_canceled(false, by("ann")))
+    })
+}

@@ -71,6 +71,10 @@ pub fn Team.replan(self, id: Str, plan: Plan) {
   _ = @ann.send(Server.plans.update(id, Edit.of(@item(id).plan, plan)))
 }
 
+pub fn Team.set_canceled(self, id: Str, is_canceled: Bool) {
+  @ann.send(Server.plans.set_canceled(Seen.of(@item(id)), is_canceled))
+}
+
 // Has Ann request a move.
 pub fn Team.ask(self, id: Str, to: Int) {
   @ann.send(Server.requests.ask(Seen.of(@item(id)), march(to), ""))

@@ -38,6 +38,9 @@ pub view WorkRow(work: DayWork, suggestions: List<Suggestion>, on.ask: Suggestio
         </div>
       }
       <BlockedDays reason="No room on" days={work.full}/>
+      if @item.campaign is some(campaign) {
+        <BlockedDays reason="{campaign} is already working on" days={work.occupied}/>
+      }
       for operator in Set.of(work.refused.map(it => copy it.operator)) key operator {
         <BlockedDays
           reason="{operator} refused"
