@@ -61,6 +61,9 @@ pub fn campaign(db: State, _user: User, id: Str) -> Campaign {
   db.campaigns.get(id) else fail calls.not_found("There's no such campaign.")
 }
 
+// A campaign that work used to be in may have been removed since, with its operator.
+pub fn former_campaign(db: State, _user: User, id: Str) -> Campaign? { db.campaigns.get(id) }
+
 // Every campaign with its id, in order of name.
 pub fn campaigns(db: State, _user: User) -> List<(Text, Campaign)> {
   db.campaigns.all().to_list().sorted_by(((_, it)) => unicode.name_key(it.name))
@@ -84,6 +87,11 @@ pub fn work_on(db: State, _user: User, area_id: Str, day: Date) -> List<(Text, W
   found = db.work.all_with_key(it => it.day, day).to_list()
   proof index_agrees_with_table(db, area_id, day, found)
   found.filter(((_, it)) => it.plan.area_id == area_id and not it.is_canceled)
+}
+
+// All of a campaign's pieces, with their ids, in order of day.
+pub fn pieces(db: State, _user: User, campaign_id: Str) -> List<(Text, Work)> {
+  db.work.all_with_key(it => it.campaign, campaign_id).to_list().sorted_by(((_, it)) => it.plan.day)
 }
 
 // The work that's waiting for an answer, with its ids.

@@ -1,12 +1,13 @@
 // A campaign is one vessel, working for many days. Each of its days is an ordinary piece of work.
 import calls { Edit }
 import time { Date }
-import server/backend { Tx, User }
+import server/backend { Now, Tx, User }
 import ../share/campaign_days
 import ../share/words
 import ./access
 import ./held_room { Hold }
-import ./plans
+import ./outlook { DaySummary }
+import ./plans { WorkItem }
 import ./state { Campaign, State }
 import ./texts { Name }
 import ./work { Plan, Points, Reach, Work }
@@ -21,6 +22,21 @@ fn listed(db: State, user: User, id: Str, campaign: Campaign) -> ListedCampaign 
 // Every operator's, in order of name.
 export query list(user: User, db: State) -> List<ListedCampaign> {
   access.campaigns(db, user).map(((id, campaign)) => listed(db, user, id, campaign))
+}
+
+pub data Piece { item: WorkItem, day: DaySummary }
+pub data CampaignDetail { campaign: ListedCampaign, pieces: List<Piece>, today: Date }
+
+// The pieces are in order of day, and include those that have passed or been canceled.
+export query one(user: User, db: State, now: Now, id: Text) -> CampaignDetail {
+  today = time.date(now)
+  campaign = listed(db, user, id, access.campaign(db, user, id))
+  pieces = access.pieces(db, user, id).map(((work_id, work)) => Piece {
+    item: plans.item(db, user, work_id, work),
+    day: outlook.summary(db, user, work.plan.area_id, work.plan.day, today),
+  })
+
+  CampaignDetail { campaign, pieces, today }
 }
 
 pub data NewCampaign {

@@ -1,6 +1,8 @@
 // Entering a campaign, and the pieces that join and leave it.
 import calls { Seen }
+import test_tabs { css }
 import server/scenarios
+import ./areas { add_area }
 import ./main { play }
 import ./operators { add_operator }
 import ./team { Team, march, new_team }
@@ -134,5 +136,73 @@ test "an operator whose work has all gone to another can be removed, with their 
     expect names(team).size == 2
     team.ann.send(Server.operators.remove(Seen.of(team.ann.send(Server.operators.one(tern)))))
     expect names(team) == ["Survey (Northwind)"]
+    history = team.history(team.day(8).work[0].item.id)
+    expect history[0].joined == "(removed)" and history[1].left == "(removed)"
+  })
+}
+
+// ## Through the page
+
+test "a campaign's screen lists its pieces by day, with each day's standing" with test_tabs {
+  play(() => {
+    team = new_team()
+    (survey, moray) = (team.enter_survey(), add_area(team.cora, "Moray Firth", 10))
+    early = Plan { ..team.plan("Line 1", 2, 20), area_id: moray, campaign_id: survey }
+    _ = team.ann.send(Server.plans.add(early))
+    _ = (team.enter("Blasting", 9, 70), team.enter("Dredging", 12, 70))
+    team.ask(team.piece(survey, 9), 11)
+    team.set_canceled(team.piece(survey, 10), true)
+
+    tab = team.bo.open_tab("/operators/{team.northwind}")
+    tab.click(css(".campaigns a"))
+    expect tab.texts(css("tbody td")).chunks(6).map(row => row.join(" | ")) == [
+      "Tue 2 Mar 2027 | Line 1 | Moray Firth | 20 | Planned | No move helps",
+      "Mon 8 Mar 2027 | Survey | Dogger Bank | 40 | Planned | Within the allowance",
+      "Tue 9 Mar 2027 | Survey | Dogger Bank | 40 | Asked to move to Thu 11 Mar | Waiting for answers",
+      "Wed 10 Mar 2027 | Survey | Dogger Bank | 40 | Canceled | Within the allowance",
+      "Fri 12 Mar 2027 | Survey | Dogger Bank | 40 | Planned | Needs a request",
+    ]
+
+    tab.click("Rename")
+    tab.type("Name", "Route survey")
+    tab.click("Save")
+    tab.click("Line 1")
+    expect tab.texts(css(".history p")) == ["ann entered the work in the campaign “Route survey”."]
+    tab.click("Route survey")
+    expect tab.address() == "/campaigns/{survey}"
+  })
+}
+
+test "work is edited into a campaign and out of it, and its history says so" with test_tabs {
+  play(() => {
+    team = new_team()
+    _ = team.enter_survey()
+    tern = add_operator(team.ann, "Tern Cables")
+    _ = team.ann.send(Server.campaigns.add(NewCampaign {
+      ..team.survey(),
+      name: "Laying",
+      operator_id: tern,
+    }))
+
+    tab = team.bo.open_tab("/work/{team.enter("Line 6", 10, 20)}")
+    tab.click("Edit plan")
+    expect tab.texts(css(".campaign-choice option")) == ["None", "Survey"]
+    tab.type("Campaign", "Survey")
+    tab.click("Save")
+    expect tab.is_visible("Survey is already working on Wed 10 Mar 2027.")
+    tab.type("Day", "2027-03-13")
+    tab.click("Save")
+
+    tab.click("Edit plan")
+    tab.type("Operator", "Tern Cables")
+    tab.click("Save")
+    expect tab.is_visible("Choose one of this operator's campaigns, or none.")
+    tab.type("Campaign", "None")
+    tab.click("Save")
+    expect tab.texts(css(".history p")) == [
+      "ann entered the work.",
+      "bo changed the campaign from none to “Survey”, the day from Wed 10 Mar 2027 to Sat 13 Mar 2027.",
+      "bo changed the operator, the campaign from “Survey” to none.",
+    ]
   })
 }

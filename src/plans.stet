@@ -7,6 +7,7 @@ import ../share/words
 import ./access
 import ./account
 import ./held_room { Hold }
+import ./request_log
 import ./state { State }
 import ./work { Entry, Event, Plan, Request, Work }
 
@@ -27,7 +28,7 @@ pub fn item(db: State, user: User, id: Str, saved: Work) -> WorkItem {
     plan: saved.plan,
     operator: access.operator(db, user, saved.plan.operator_id).name,
     area: access.area(db, user, saved.plan.area_id).name,
-    campaign: saved.plan.campaign_id.map(it => Text(access.campaign(db, user, it).name)),
+    campaign: campaign_name(db, user, saved.plan.campaign_id),
     is_canceled: saved.is_canceled,
     request: saved.request,
   }
@@ -49,11 +50,36 @@ export query one(user: User, db: State, id: Text) -> WorkItem {
   item(db, user, id, access.work(db, user, id))
 }
 
-pub data HistoryLine { name: Text, at: Moment, event: Event, note: Text }
+// `left` and `joined` name the campaigns that this took the work out of and put it in.
+pub data HistoryLine {
+  name: Text,
+  at: Moment,
+  event: Event,
+  note: Text,
+  left: Text? = none,
+  joined: Text? = none,
+}
 
 // The oldest line is first.
 export query history(user: User, db: State, id: Text) -> List<HistoryLine> {
-  access.work(db, user, id).history.map(entry => history_line(db, entry))
+  saved = access.work(db, user, id)
+  saved.history.map(entry => {
+    (left, joined): (Text?, Text?) = match entry.event {
+      :entered => (none, saved.first_campaign_id())
+      :edited(was, now) if was.campaign_id != now.campaign_id => (was.campaign_id, now.campaign_id)
+      else => (none, none)
+    }
+
+    HistoryLine {
+      ..history_line(db, entry),
+      left: campaign_name(db, user, left),
+      joined: campaign_name(db, user, joined),
+    }
+  })
+}
+
+fn campaign_name(db: State, user: User, id: Text?) -> Text? {
+  Text(access.former_campaign(db, user, try id)?.name else request_log.removed)
 }
 
 pub fn history_line(db: State, entry: Entry) -> HistoryLine {

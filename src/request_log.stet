@@ -21,7 +21,7 @@ pub data LoggedRequest {
 }
 
 const look_back = 24h * 90
-const removed = "(removed)"
+pub const removed = "(removed)"
 
 // The requests about work from 90 days ago on, and any older one that's still waiting. The newest
 // is first.

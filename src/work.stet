@@ -78,6 +78,15 @@ pub fn Entry.is_refusal_of(self, day: Date) -> Bool {
 
 pub fn Work.was_refused(self, day: Date) -> Bool { @history.any(entry => entry.is_refusal_of(day)) }
 
+// The campaign that it was entered in. Only an edit changes that.
+pub fn Work.first_campaign_id(self) -> Text? {
+  for entry in @history {
+    if entry.event is :edited(was, _) { return was.campaign_id }
+  }
+
+  @plan.campaign_id
+}
+
 // ## Changes
 
 pub fn Work.replan(edit self, plan: Plan, stamp: Stamp) {

@@ -6,6 +6,7 @@ import ./layout { Layout }
 import ./account_screen
 import ./areas_screen
 import ./call_list_screen
+import ./campaign_screen
 import ./day_screen
 import ./operator_screen
 import ./operators_screen

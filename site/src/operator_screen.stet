@@ -3,6 +3,7 @@ import calls
 import icons { Icon }
 import router
 import widgets/dialog
+import ../../src/campaigns
 import ../../src/operators { ListedOperator }
 import ../../src/plans
 import ./contact { ContactCard }
@@ -14,6 +15,8 @@ import ./work_table { WorkTable }
 view OperatorScreen(id: Text) at "/operators/{id}" in Shell {
   live operator = await Server.operators.one(id)
   live items = await Server.plans.of_operator(id)
+  live all_campaigns = await Server.campaigns.list()
+  live own_campaigns = @all_campaigns.filter(it => it.operator_id == id)
   var is_editing = false
   var is_adding = false
 
@@ -25,6 +28,16 @@ view OperatorScreen(id: Text) at "/operators/{id}" in Shell {
     </button>
   </Heading>
   <ContactCard operator={@operator.details}/>
+  if not @own_campaigns.is_empty() {
+    <section>
+      <h2>"Their campaigns"</h2>
+      <ul class="list campaigns">
+        for campaign in @own_campaigns {
+          <li><div><a class="title" href="/campaigns/{campaign.id}">{campaign.name}</a></div></li>
+        }
+      </ul>
+    </section>
+  }
   <section>
     <h2>"Their work, from today on"</h2>
     <WorkTable items={@items} shows_operator={false}/>

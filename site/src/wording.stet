@@ -3,7 +3,8 @@ import time { Date }
 import ../../share/load { Load }
 import ../../share/words
 import ../../src/outlook { Standing, Suggestion }
-import ../../src/work { Event, Move, Outcome, Plan }
+import ../../src/plans { HistoryLine, WorkItem }
+import ../../src/work { Move, Outcome, Plan }
 
 pub fn days(count: Int) -> Text { count.with_noun("day", "days") }
 
@@ -60,15 +61,21 @@ pub fn reach(plan: Plan) -> Text {
   }
 }
 
+pub fn status(item: WorkItem) -> Text {
+  if item.is_canceled { return "Canceled" }
+  if item.request is none { "Planned" } else { "Asked to move" }
+}
+
 pub fn from_to(move: Move) -> Text {
   "from {words.day_with_year(move.from)} to {words.day_with_year(move.to)}"
 }
 
 // What someone did, to follow their name.
-pub fn deed(event: Event) -> Text {
-  match event {
+pub fn deed(line: HistoryLine) -> Text {
+  match line.event {
+    :entered if line.joined is some(name) => "entered the work in the campaign “{name}”"
     :entered => "entered the work"
-    :edited(was, now) => "changed {changes(was, now).join(", ")}"
+    :edited(was, now) => "changed {changes(was, now, line).join(", ")}"
     :canceled => "canceled the work"
     :reinstated => "reinstated the work"
     :asked(move) => "asked for a move {from_to(move)}"
@@ -84,10 +91,14 @@ table closing(outcome: Outcome) -> Str {
   :withdrawn   => "withdrew the request to move"
 }
 
-fn changes(was: Plan, now: Plan) -> List<Text> {
+fn changes(was: Plan, now: Plan, line: HistoryLine) -> List<Text> {
   var parts = List<Text>()
   if was.title != now.title { parts.push("the name from “{was.title}”") }
   if was.operator_id != now.operator_id { parts.push("the operator") }
+  if was.campaign_id != now.campaign_id {
+    parts.push("the campaign from {campaign(line.left)} to {campaign(line.joined)}")
+  }
+
   if was.area_id != now.area_id { parts.push("the sea area") }
   if was.day != now.day {
     parts.push("the day {from_to(Move { from: was.day, to: now.day })}")
@@ -97,3 +108,5 @@ fn changes(was: Plan, now: Plan) -> List<Text> {
   if reach(was) != reach(now) { parts.push("how far it could move to “{reach(now)}”") }
   parts
 }
+
+fn campaign(name: Text?) -> Text { name.map(it => "“{it}”") else "none" }

@@ -2,6 +2,7 @@
 import editing { Draft }
 import router
 import ../../src/areas
+import ../../src/campaigns
 import ../../src/held_room { Warning }
 import ../../src/operators
 import ../../src/plans { WorkItem }
@@ -9,8 +10,8 @@ import ../../src/work { Plan }
 import ./forms { Field, FormButtons, FormDialog }
 import ./room_warning { WarningDialog, holds_in, warning_after }
 
-// An operator's own screen passes their id, so that they're already chosen. To enter a campaign a
-// day at a time, `like` fills in the whole form.
+// An operator's own screen passes their id, so that they're already chosen. To repeat some work on
+// another day, `like` fills in the whole form.
 pub view NewWorkDialog(operator_id: Str = "", like: Plan? = none, on.close) {
   var draft = Draft<Plan>.blank().preset((edit new) => {
     if like is some(plan) { new.set(plan) } else { new.operator_id.set(operator_id) }
@@ -99,6 +100,7 @@ view PlanFields(edit plan: Draft<Plan>) {
       />
     }
   </div>
+  <CampaignChoice operator_id={@plan.operator_id.text()} id={edit @plan.campaign_id}/>
   <div class="pair">
     <Field label="Day" type="date" value={edit @plan.day} required/>
     <Field label="Noise points" inputmode="numeric" value={edit @plan.points} required/>
@@ -116,6 +118,28 @@ view PlanFields(edit plan: Draft<Plan>) {
       value={edit @plan.days_later}
       required
     />
+  </div>
+}
+
+// The chosen campaign stays when the operator is changed, so that work never leaves one unnoticed.
+view CampaignChoice(operator_id: Str, edit id: Draft<Text?>) {
+  live all_campaigns = Server.campaigns.list()
+
+  listed = @all_campaigns else return
+  <div class="campaign-choice">
+    <label>
+      "Campaign"
+      <select value={edit @id}>
+        <option value="">"None"</option>
+        for campaign in listed {
+          if campaign.operator_id == operator_id {
+            <option value={campaign.id}>{campaign.name}</option>
+          } else if campaign.id == @id.text() {
+            <option value={campaign.id}>"{campaign.name} ({campaign.operator})"</option>
+          }
+        }
+      </select>
+    </label>
   </div>
 }
 

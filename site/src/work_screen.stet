@@ -36,6 +36,9 @@ view WorkScreen(id: Text) at "/work/{id}" in Shell {
     <div>
       <dt>"Operator"</dt><dd><a href="/operators/{@plan.operator_id}">{@item.operator}</a></dd>
     </div>
+    if @plan.campaign_id is some(campaign_id) and @item.campaign is some(name) {
+      <div><dt>"Campaign"</dt><dd><a href="/campaigns/{campaign_id}">{name}</a></dd></div>
+    }
     <div><dt>"Day"</dt><dd>{words.day_with_year(@plan.day)}</dd></div>
     <div><dt>"Noise"</dt><dd>{words.points(@plan.points)}</dd></div>
     <div><dt>"Could move"</dt><dd>{wording.reach(@plan)}</dd></div>
@@ -99,7 +102,7 @@ view CancelButton(item: WorkItem) {
 
 view HistoryRow(line: HistoryLine) {
   <li>
-    <p><strong>{line.name}</strong>" {wording.deed(line.event)}."</p>
+    <p><strong>{line.name}</strong>" {wording.deed(line)}."</p>
     if not line.note.is_blank() { <blockquote class="note">{line.note}</blockquote> }
     <small class="muted">{wording.moment(line.at)}</small>
   </li>

@@ -28,13 +28,7 @@ fn Row.new(item: WorkItem) -> Row {
     area: item.area,
     points: item.plan.points,
     reach: wording.reach(item.plan),
-    status: if item.is_canceled {
-      "Canceled"
-    } else if item.request is none {
-      "Planned"
-    } else {
-      "Asked to move"
-    },
+    status: wording.status(item),
   }
 }
 
