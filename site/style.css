@@ -26,6 +26,10 @@ form.short { max-width: 28rem }
 .form-dialog > * { margin: 0 }
 .pair { display: grid; grid-template-columns: repeat(auto-fit, minmax(11rem, 1fr)); gap: 1rem; align-items: start }
 
+.calendar { display: grid; grid-template-columns: repeat(7, minmax(0, 1fr)); gap: 0.2rem; max-height: 15rem; overflow-y: auto }
+.calendar label { display: grid; justify-items: center; gap: 0.1rem; padding: 0.35rem 0; border-radius: var(--radius); background: var(--selected); font-size: 0.75rem; white-space: nowrap; cursor: pointer }
+.calendar label:has(:checked) { background: none; color: var(--muted-foreground); text-decoration: line-through }
+
 /* Contacts and notes. */
 :is(.contact-card, .verdict, .task, .history) :is(p, h2, blockquote) { margin: 0 }
 .note { white-space: pre-line; overflow-wrap: anywhere }

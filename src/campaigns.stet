@@ -5,7 +5,8 @@ import server/backend { Now, Tx, User }
 import ../share/campaign_days
 import ../share/words
 import ./access
-import ./held_room { Hold }
+import ./held_room { Hold, Warning }
+import ./load_changes { Replacement }
 import ./outlook { DaySummary }
 import ./plans { WorkItem }
 import ./state { Campaign, State }
@@ -80,6 +81,13 @@ fn NewCampaign.days(self, today: Date) -> List<Date> {
   days
 }
 
+// What to tell someone whose campaign would take held room.
+export query warnings(user: User, db: State, now: Now, entered: NewCampaign) -> List<Warning> {
+  today = time.date(now)
+  added = entered.days(today).map(day => Replacement { was: none, now: entered.plan_on(day, none) })
+  held_room.warnings_for(db, user, load_changes.of(db, user, added), today)
+}
+
 export mutation add(
   user: User,
   edit db: State,
@@ -91,11 +99,9 @@ export mutation add(
   plans.check_choices(db, entered.plan_on(entered.first_day, none))
   id = tx.new_id()
   save(edit db, user, id, Campaign { name: entered.name, operator_id: entered.operator_id })
-  for day in entered.days(today) {
-    piece = Work(entered.plan_on(day, id), access.stamp(tx))
-    plans.save(edit db, user, tx.new_id(), piece, today, confirmed)
-  }
-
+  stamp = access.stamp(tx)
+  pieces = entered.days(today).map(day => (tx.new_id(), Work(entered.plan_on(day, id), stamp)))
+  plans.save_all(edit db, user, pieces, today, confirmed)
   id
 }
 

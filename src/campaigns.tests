@@ -1,8 +1,9 @@
 // Entering a campaign, and the pieces that join and leave it.
 import calls { Seen }
-import test_tabs { css }
+import test_tabs { BrowserTab, css }
 import server/scenarios
 import ./areas { add_area }
+import ./held_room { is_done }
 import ./main { play }
 import ./operators { add_operator }
 import ./team { Team, march, new_team }
@@ -142,6 +143,73 @@ test "an operator whose work has all gone to another can be removed, with their 
 }
 
 // ## Through the page
+
+// Ann's form for a campaign of 40 points a day, which she has yet to send.
+fn fill_in(team: Team, name: Str, first: Str, last: Str) -> BrowserTab {
+  tab = team.ann.open_tab("/work")
+  tab.click("Enter a campaign")
+  tab.type("Name", name)
+  tab.type("Operator", "Northwind")
+  tab.type("Sea area", "Dogger Bank")
+  tab.type("First day", first)
+  tab.type("Last day", last)
+  tab.type("Noise points a day", "40")
+  tab
+}
+
+test "a campaign is entered on one form, with a day left out" with test_tabs {
+  play(() => {
+    team = new_team()
+    tab = fill_in(team, "Survey", "2027-02-28", "2027-03-14")
+    tab.type("Days it could move earlier", "1")
+    tab.type("Days it could move later", "2")
+    tab.click("Add")
+    expect tab.is_visible("Sun 28 Feb 2027 has already passed.")
+
+    // A day that was ticked, and is then outside the span, changes nothing.
+    for day in ["Thu 11 Mar", "Sun 14 Mar"] { tab.click("Leave out {day}") }
+    tab.type("First day", "2027-03-08")
+    tab.type("Last day", "2027-03-12")
+    expect tab.is_visible("4 days of work")
+    tab.click("Add")
+    expect is_done(tab) and tab.texts(css("h1")) == ["Survey"]
+    survey = tab.address().strip_prefix("/campaigns/").map(it => Text(it))
+    expect team.bo.send(Server.plans.list(none)).map(it => copy it.plan)
+      == [8, 9, 10, 12].map(day => Plan {
+        ..team.plan("Survey", day, 40, earlier: 1, later: 2),
+        campaign_id: survey,
+      })
+  })
+}
+
+test "a campaign that takes held room gets one warning, for all of its days" with test_tabs {
+  play(() => {
+    team = new_team()
+    _ = team.enter_survey()
+    team.hold_the_13th()
+    tab = fill_in(team, "Piling", "2027-03-12", "2027-03-13")
+    tab.click("Add")
+    thirteenth: List<Text> = [
+      "Dogger Bank on Sat 13 Mar 2027 would have 110 of 100 points, 10 over. Room there is held for:",
+      "Trenching (Tern Cables, asked by ann)",
+    ]
+    expect held_room.warnings(tab) == thirteenth
+    tab.click("Go back")
+    expect tab.value("Name") == "Piling" and names(team).size == 1 and team.total(12) == 40
+
+    // A request that comes while the warning is open isn't covered by it.
+    tab.click("Add")
+    team.ask(team.enter("Sampling", 15, 30, earlier: 3), 12)
+    tab.click("Save anyway")
+    expect held_room.warnings(tab)
+      == [
+        "Dogger Bank on Fri 12 Mar 2027 would have 110 of 100 points, 10 over. Room there is held for:",
+        "Sampling (Northwind, asked by ann)",
+      ] + thirteenth
+    tab.click("Save anyway")
+    expect is_done(tab) and (team.total(12), team.total(13)) == (110, 110)
+  })
+}
 
 test "a campaign's screen lists its pieces by day, with each day's standing" with test_tabs {
   play(() => {

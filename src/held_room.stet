@@ -7,6 +7,7 @@ import ../share/load { Load }
 import ../share/refusals
 import ./access
 import ./account
+import ./load_changes { LoadChange }
 import ./moves
 import ./state { State }
 import ./work { Plan, Request, Work }
@@ -23,10 +24,24 @@ pub data Warning { area: Text, day: Date, load: Load, requests: List<HeldRequest
 export query warning(user: User, db: State, now: Now, id: Text?, plan: Plan) -> Warning? {
   area = access.area(db, user, plan.area_id).name
   was = if id is some(work_id) { some(access.work(db, user, work_id)) } else { none }
-  holds = at_stake(db, user, was, plan, time.date(now))
+  load = load_with(db, was, plan)
+  holds = at_stake(db, user, plan.area_id, plan.day, load, time.date(now))
   if holds.is_empty() { return none }
+  Warning { area, day: plan.day, load, requests: describe(db, user, holds) }
+}
 
-  requests = holds.map(hold => {
+// The same for a change to many pieces, with one for each day concerned.
+pub fn warnings_for(db: State, user: User, changes: [LoadChange], today: Date) -> List<Warning> {
+  changes.filter_map(change => {
+    LoadChange { area_id, area, day, after, .. } = change
+    holds = at_stake(db, user, area_id, day, after, today)
+    if holds.is_empty() { return none }
+    Warning { area, day, load: after, requests: describe(db, user, holds) }
+  })
+}
+
+fn describe(db: State, user: User, holds: [Hold]) -> List<HeldRequest> {
+  holds.map(hold => {
     held = access.work(db, user, hold.work_id).plan
     HeldRequest {
       hold,
@@ -35,24 +50,35 @@ export query warning(user: User, db: State, now: Now, id: Text?, plan: Plan) -> 
       asker: account.name_of(db, hold.request.asked.by),
     }
   })
-
-  Warning { area, day: plan.day, load: load_with(db, was, plan), requests }
 }
 
 // Refuses to put `work` in place of `was` unless each request whose room it takes is `confirmed`.
 pub fn check(db: State, user: User, was: Work?, work: Work, today: Date, confirmed: [Hold]) {
   if work.is_canceled { return }
-  if at_stake(db, user, was, work.plan, today).all(hold => confirmed.has(hold)) { return }
+  plan = work.plan
+  load = load_with(db, was, plan)
+  check_confirmed(at_stake(db, user, plan.area_id, plan.day, load, today), confirmed)
+}
+
+// The same for a change to many pieces.
+pub fn check_all(db: State, user: User, changes: [LoadChange], today: Date, confirmed: [Hold]) {
+  for change in changes {
+    check_confirmed(at_stake(db, user, change.area_id, change.day, change.after, today), confirmed)
+  }
+}
+
+fn check_confirmed(holds: [Hold], confirmed: [Hold]) {
+  if holds.all(hold => confirmed.has(hold)) { return }
   fail calls.invalid("This would take room that's held for a request.")
     .with_code(refusals.takes_held_room)
 }
 
-fn at_stake(db: State, user: User, was: Work?, plan: Plan, today: Date) -> List<Hold> {
-  load = load_with(db, was, plan)
-  is_raised = load.total() > db.load(plan.area_id, plan.day).total()
-  if plan.day < today or not is_raised or not load.is_over() { return [] }
+// The requests whose room is taken if the day's load becomes `load`.
+fn at_stake(db: State, user: User, area_id: Str, day: Date, load: Load, today: Date) -> List<Hold> {
+  is_raised = load.total() > db.load(area_id, day).total()
+  if day < today or not is_raised or not load.is_over() { return [] }
 
-  holds_on(db, user, plan.area_id, plan.day)
+  holds_on(db, user, area_id, day)
 }
 
 fn holds_on(db: State, user: User, area_id: Str, day: Date) -> List<Hold> {

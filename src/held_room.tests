@@ -43,10 +43,10 @@ fn edit_field(tab: BrowserTab, label: Str, text: Str) {
   tab.click("Save")
 }
 
-fn warnings(tab: BrowserTab) -> List<Text> { tab.texts(css(".room-warning :is(p, li)")) }
+pub fn warnings(tab: BrowserTab) -> List<Text> { tab.texts(css(".room-warning :is(p, li)")) }
 
 // The form has closed, and the page doesn't doubt that it was saved.
-fn is_done(tab: BrowserTab) -> Bool {
+pub fn is_done(tab: BrowserTab) -> Bool {
   tab.count(css("dialog")) == 0 and not tab.screen().contains("may not have been saved")
 }
 

@@ -24,9 +24,11 @@ import ./state { database }
 // Only access.operator can look inside a saved operator.
 claim never uses private_rows.read_as except [access.operator]
 
-// So that a route that's added later saves a plan by plans.save, which checks for held room.
+// So that a route that's added later saves a plan by plans.save or save_all, which check for held
+// room.
 claim never uses state.State.save_work except [
   plans.save,
+  plans.save_all,
   requests.ask,
   requests.follow_up,
   requests.close,

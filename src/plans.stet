@@ -7,6 +7,7 @@ import ../share/words
 import ./access
 import ./account
 import ./held_room { Hold }
+import ./load_changes { Replacement }
 import ./request_log
 import ./state { State }
 import ./work { Entry, Event, Plan, Request, Work }
@@ -181,6 +182,23 @@ pub fn save(edit db: State, user: User, id: Str, take work: Work, today: Date, c
   if not work.is_canceled { check_unoccupied(db, user, id, work.plan) }
   held_room.check(db, user, db.work.get(id), work, today, confirmed)
   db.save_work(id, work)
+}
+
+// Saves a campaign's pieces as one change, so that only what a day gains in all can take held room.
+pub fn save_all(
+  edit db: State,
+  user: User,
+  pieces: [(Text, Work)],
+  today: Date,
+  confirmed: [Hold],
+) {
+  replacements = pieces.map(((id, work)) => Replacement {
+    was: db.work.get(id)?.counted_plan(),
+    now: work.counted_plan(),
+  })
+
+  held_room.check_all(db, user, load_changes.of(db, user, replacements), today, confirmed)
+  for (id, work) in pieces { db.save_work(id, work) }
 }
 
 fn check_unoccupied(db: State, user: User, id: Str, plan: Plan) {

@@ -121,4 +121,12 @@ pub fn Team.piece(self, campaign_id: Str, day: Int) -> Text {
   @pieces(campaign_id).first_where(it => it.plan.day == march(day))?.id else panic("there's none")
 }
 
+// Overloads 15 March, and has Ann ask for 70 points of Tern Cables' Trenching to move to 13 March.
+pub fn Team.hold_the_13th(self) {
+  _ = @enter("Blasting", 15, 70)
+  tern = add_operator(@ann, "Tern Cables")
+  trenching = Plan { ..@plan("Trenching", 15, 70, earlier: 2), operator_id: tern }
+  @ask(@ann.send(Server.plans.add(trenching)), 13)
+}
+
 pub fn Team.history(self, id: Str) -> List<HistoryLine> { @ann.send(Server.plans.history(id)) }

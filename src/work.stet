@@ -78,6 +78,10 @@ pub fn Entry.is_refusal_of(self, day: Date) -> Bool {
 
 pub fn Work.was_refused(self, day: Date) -> Bool { @history.any(entry => entry.is_refusal_of(day)) }
 
+pub fn Work.counted_plan(self) -> Plan? {
+  if @is_canceled { none } else { @plan }
+}
+
 // The campaign that it was entered in. Only an edit changes that.
 pub fn Work.first_campaign_id(self) -> Text? {
   for entry in @history {

@@ -6,6 +6,7 @@ import widgets/dialog
 import ../../src/campaigns
 import ../../src/operators { ListedOperator }
 import ../../src/plans
+import ./campaign_forms { NewCampaignDialog }
 import ./contact { ContactCard }
 import ./layout { Heading, Shell }
 import ./operator_forms { EditOperatorDialog }
@@ -19,10 +20,12 @@ view OperatorScreen(id: Text) at "/operators/{id}" in Shell {
   live own_campaigns = @all_campaigns.filter(it => it.operator_id == id)
   var is_editing = false
   var is_adding = false
+  var is_adding_campaign = false
 
   <Heading title={@operator.details.name} detail="Operator">
     if @items.is_empty() { <RemoveButton operator={@operator}/> }
     <button on.click={@is_editing = true}>"Edit contact"</button>
+    <button on.click={@is_adding_campaign = true}>"Enter a campaign"</button>
     <button class="primary" on.click={@is_adding = true}>
       <Icon name={icons.plus}/>"Enter work"
     </button>
@@ -42,6 +45,9 @@ view OperatorScreen(id: Text) at "/operators/{id}" in Shell {
     <h2>"Their work, from today on"</h2>
     <WorkTable items={@items} shows_operator={false}/>
   </section>
+  if @is_adding_campaign {
+    <NewCampaignDialog operator_id={id} on.close={@is_adding_campaign = false}/>
+  }
   if @is_adding {
     <NewWorkDialog operator_id={id} on.close={@is_adding = false}/>
   }

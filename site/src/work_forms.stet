@@ -6,7 +6,7 @@ import ../../src/campaigns
 import ../../src/held_room { Warning }
 import ../../src/operators
 import ../../src/plans { WorkItem }
-import ../../src/work { Plan }
+import ../../src/work { Plan, Reach }
 import ./forms { Field, FormButtons, FormDialog }
 import ./room_warning { WarningDialog, holds_in, warning_after }
 
@@ -17,7 +17,7 @@ pub view NewWorkDialog(operator_id: Str = "", like: Plan? = none, on.close) {
     if like is some(plan) { new.set(plan) } else { new.operator_id.set(operator_id) }
   })
 
-  var warning: Warning? = none
+  var warning: List<Warning>? = none
 
   <FormDialog title="Enter planned work" on.close={on.close()}>
     <form
@@ -44,7 +44,7 @@ pub view NewWorkDialog(operator_id: Str = "", like: Plan? = none, on.close) {
 
 pub view EditWorkDialog(item: WorkItem, on.close) {
   var draft = Draft.of(item.plan)
-  var warning: Warning? = none
+  var warning: List<Warning>? = none
 
   <FormDialog title="Edit the plan" on.close={on.close()}>
     <p class="muted">
@@ -74,9 +74,6 @@ pub view EditWorkDialog(item: WorkItem, on.close) {
 }
 
 view PlanFields(edit plan: Draft<Plan>) {
-  live all_operators = Server.operators.list()
-  live all_areas = Server.areas.list()
-
   <Field
     label="What is the work?"
     placeholder="Piling, turbine A7"
@@ -84,40 +81,41 @@ view PlanFields(edit plan: Draft<Plan>) {
     required
     autofocus
   />
+  <OperatorAndArea operator_id={edit @plan.operator_id} area_id={edit @plan.area_id}/>
+  <CampaignChoice operator_id={@plan.operator_id.text()} id={edit @plan.campaign_id}/>
+  <div class="pair">
+    <Field label="Day" type="date" value={edit @plan.day} required/>
+    <Field label="Noise points" inputmode="numeric" value={edit @plan.points} required/>
+  </div>
+  <ReachFields earlier={edit @plan.days_earlier} later={edit @plan.days_later}/>
+}
+
+pub view OperatorAndArea(edit operator_id: Draft<Text>, edit area_id: Draft<Text>) {
+  live all_operators = Server.operators.list()
+  live all_areas = Server.areas.list()
+
   <div class="pair">
     if @all_operators is some(listed) and @all_areas is some(listed_areas) {
       <Choice
         label="Operator"
         options={listed.map(it => Option { id: it.id, name: it.details.name })}
         if_empty="First add them under Operators."
-        id={edit @plan.operator_id}
+        id={edit @operator_id}
       />
       <Choice
         label="Sea area"
         options={listed_areas.map(it => Option { id: it.id, name: it.details.name })}
         if_empty="A coordinator has to add one first."
-        id={edit @plan.area_id}
+        id={edit @area_id}
       />
     }
   </div>
-  <CampaignChoice operator_id={@plan.operator_id.text()} id={edit @plan.campaign_id}/>
+}
+
+pub view ReachFields(edit earlier: Draft<Reach>, edit later: Draft<Reach>) {
   <div class="pair">
-    <Field label="Day" type="date" value={edit @plan.day} required/>
-    <Field label="Noise points" inputmode="numeric" value={edit @plan.points} required/>
-  </div>
-  <div class="pair">
-    <Field
-      label="Days it could move earlier"
-      inputmode="numeric"
-      value={edit @plan.days_earlier}
-      required
-    />
-    <Field
-      label="Days it could move later"
-      inputmode="numeric"
-      value={edit @plan.days_later}
-      required
-    />
+    <Field label="Days it could move earlier" inputmode="numeric" value={edit @earlier} required/>
+    <Field label="Days it could move later" inputmode="numeric" value={edit @later} required/>
   </div>
 }
 
@@ -126,6 +124,7 @@ view CampaignChoice(operator_id: Str, edit id: Draft<Text?>) {
   live all_campaigns = Server.campaigns.list()
 
   listed = @all_campaigns else return
+
   <div class="campaign-choice">
     <label>
       "Campaign"

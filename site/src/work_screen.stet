@@ -70,7 +70,7 @@ view WorkScreen(id: Text) at "/work/{id}" in Shell {
 
 view CancelButton(item: WorkItem) {
   live decision = calls.deciding_on(item)
-  var warning: Warning? = none
+  var warning: List<Warning>? = none
 
   fn reinstate() {
     confirmed = holds_in(@warning.take())
