@@ -1,8 +1,12 @@
+import calls { Seen }
 import server/access_test { Customer }
 import server/scenarios { anonymous }
 import server/two_worlds
 import ./account { joined, signed_in }
 import ./areas { add_area }
+import ./campaign_changes { CampaignChange }
+import ./campaigns { NewCampaign }
+import ./days
 import ./held_room
 import ./main { play }
 import ./operators { add_operator }
@@ -30,6 +34,23 @@ test "only a coordinator can tell what a member's email address is" with scenari
       () => admin.post_call(Server.people.invite("Ann", "ann@example.com", :liaison)),
       () => admin.post_call(Server.people.invite("Ann", "amy@example.com", :liaison)),
     )
+
+    // The test can't make up a slip by itself, since its inputs have to agree.
+    area_id = add_area(admin, "Dogger Bank", 100)
+    campaign_id = bo.send(Server.campaigns.add(NewCampaign {
+      name: "Survey",
+      operator_id: add_operator(bo, "Northwind"),
+      area_id,
+      points: 40,
+      first_day: march(8),
+      last_day: march(8),
+    }))
+
+    slip = CampaignChange { campaign_id, start: march(8), action: :slip(1) }
+    shown = bo.send(Server.campaign_changes.preview(slip))
+    bo.send(Server.campaign_changes.save(slip, Seen.of(shown.pieces)))
+    _ = bo.send(Server.days.summary(area_id, march(9)))
+    _ = bo.send(Server.days.one(area_id, march(9)))
   })
 }
 

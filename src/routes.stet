@@ -5,6 +5,7 @@ import ./account
 import ./account_mail
 import ./areas
 import ./call_list
+import ./campaign_changes
 import ./campaigns
 import ./days
 import ./held_room
@@ -29,6 +30,7 @@ pub fn add(edit router: backend.Router) {
   account.add_routes(edit router)
   areas.add_routes(edit router)
   call_list.add_routes(edit router)
+  campaign_changes.add_routes(edit router)
   campaigns.add_routes(edit router)
   days.add_routes(edit router)
   held_room.add_routes(edit router)

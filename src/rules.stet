@@ -58,12 +58,20 @@ pub fn says_what_happened(before: Work?, after: Work?, now: Moment) -> Bool {
   same_plan = work.plan == was.plan
   same_status = work.is_canceled == was.is_canceled
   same_request = work.request == was.request
+  was_working_in_campaign = was.plan.campaign_id is not none and not was.is_canceled
   match newest.event {
     :entered => false
     :edited(from, to) =>
       from == was.plan and to == work.plan and not same_plan and same_status and same_request
     :canceled => work.is_canceled and same_plan and not same_status and same_request
     :reinstated => was.is_canceled and same_plan and not same_status and same_request
+    :slipped(move) => was_working_in_campaign
+      and move.from == was.plan.day
+      and work.plan == Plan { ..was.plan, day: move.to }
+      and not same_plan
+      and same_status
+      and same_request
+    :called_off => was_working_in_campaign and work.is_canceled and same_plan and same_request
     :asked(move) => was.request is none
       and work.request == Request { to: move.to, asked: newest.stamp }
       and move.from == was.plan.day

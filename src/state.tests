@@ -529,3 +529,40 @@ test "a canceled piece occupies no day, and two pieces can swap days in one chan
       current.change_work("piece", it => it.set_canceled(false, by("ann")))
     })
 }
+
+test "a slip is recorded with its real days, and changes nothing else" {
+  fault = each(0..7)
+  broken = broken_in_campaign(current => current.change_work("piece", it => {
+    it.slip(if fault == 1 { 0 } else { 2 }, by("ann"))
+    match fault {
+      2 => rewrite_newest(edit it, :slipped(from_to(9, 12)))
+      3 => rewrite_newest(edit it, :slipped(from_to(10, 13)))
+      4 => it.plan.days_later = 1
+      5 => it.is_canceled = true
+      6 => it.request = Request { to: march(13), asked: by("ann") }
+      else => {}
+    }
+  }))
+
+  expect if fault == 0 { broken is none } else { broken == is_untrue }
+}
+
+test "calling off cancels a piece, and changes nothing else" {
+  fault = each(0..3)
+  broken = broken_in_campaign(current => current.change_work("piece", it => {
+    it.call_off(by("ann"))
+    if fault == 1 { it.is_canceled = false }
+    if fault == 2 { it.plan.points = 1 }
+  }))
+
+  expect if fault == 0 { broken is none } else { broken == is_untrue }
+}
+
+test "work that's canceled, or is in no campaign, isn't slipped or called off" {
+  var sample = with_campaign()
+  sample.change_work("piece", it => it.set_canceled(true, by("ann")))
+  (id, is_slip) = (each("piece", "piling"), each(true, false))
+  expect is_untrue == broken_rule_from(sample, "ann", 0, current => current.change_work(id, it => {
+    if is_slip { it.slip(2, by("ann")) } else { it.call_off(by("ann")) }
+  }))
+}

@@ -31,6 +31,11 @@ fn Plan.moved_to(self, day: Date) -> Plan {
   Plan { ..self, day, days_earlier: @days_earlier + shift, days_later: @days_later - shift }
 }
 
+// The reach goes with the day, as it does when only the day is edited.
+pub fn Plan.slipped_by(self, days: Int) -> Plan {
+  Plan { ..self, day: @day.plus_days(days) else panic("the new day is in the calendar") }
+}
+
 pub data Move { from: Date, to: Date }
 
 // The operator has to decide by the earlier of the two days.
@@ -49,6 +54,8 @@ pub type Event =
   | asked(Move)
   | followed_up
   | closed(move: Move, outcome: Outcome)
+  | slipped(Move)  // with its campaign
+  | called_off  // with its campaign
 
 // Who did something, and when.
 pub data Stamp { by: Text, at: Moment }
@@ -105,6 +112,21 @@ pub fn Work.set_canceled(edit self, is_canceled: Bool, stamp: Stamp) {
 
   @history.push(Entry { stamp, event: if is_canceled { :canceled } else { :reinstated } })
   @is_canceled = is_canceled
+}
+
+pub fn Work.slip(edit self, days: Int, stamp: Stamp) {
+  require @request is none
+
+  plan = @plan.slipped_by(days)
+  @history.push(Entry { stamp, event: :slipped(Move { from: @plan.day, to: plan.day }) })
+  @plan = plan
+}
+
+pub fn Work.call_off(edit self, stamp: Stamp) {
+  require @request is none
+
+  @history.push(Entry { stamp, event: :called_off })
+  @is_canceled = true
 }
 
 pub fn Work.ask(edit self, to: Date, stamp: Stamp, note: Note) {

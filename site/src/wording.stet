@@ -78,6 +78,8 @@ pub fn deed(line: HistoryLine) -> Text {
     :edited(was, now) => "changed {changes(was, now, line).join(", ")}"
     :canceled => "canceled the work"
     :reinstated => "reinstated the work"
+    :slipped(move) => "slipped the campaign, which moved this work {from_to(move)}"
+    :called_off => "called off the campaign, which canceled this work"
     :asked(move) => "asked for a move {from_to(move)}"
     :followed_up => "followed up"
     :closed(move, outcome) => "{closing(outcome)} {from_to(move)}"
