@@ -30,6 +30,10 @@ form.short { max-width: 28rem }
 .calendar label { display: grid; justify-items: center; gap: 0.1rem; padding: 0.35rem 0; border-radius: var(--radius); background: var(--selected); font-size: 0.75rem; white-space: nowrap; cursor: pointer }
 .calendar label:has(:checked) { background: none; color: var(--muted-foreground); text-decoration: line-through }
 
+.preview { outline: none }
+.preview > * { margin: 0 }
+.preview ul { max-height: 15rem; overflow-y: auto }
+
 /* Contacts and notes. */
 :is(.contact-card, .verdict, .task, .history) :is(p, h2, blockquote) { margin: 0 }
 .note { white-space: pre-line; overflow-wrap: anywhere }

@@ -1,7 +1,9 @@
 // Slipping a campaign and calling it off. Each scene starts with Survey on 8, 9, 10 and 12 March.
 import tasks
-import server/scenarios { wait }
+import test_tabs { BrowserTab, css }
+import server/scenarios { TestClient, wait }
 import ./campaigns { NewCampaign }
+import ./held_room { is_done, warnings }
 import ./main { play }
 import ./team { Team, march, new_team }
 
@@ -191,5 +193,138 @@ test "a slip is saved whole and once, even if the server crashes or its disk fai
     same_call.send(call)
     expect working_days(team, survey) == [8, 10, 11, 13]
       and history_sizes(team, survey) == [1, 2, 2, 2]
+  })
+}
+
+// ## Through the page
+
+fn preview_slip(tab: BrowserTab, start: Int, days: Int, direction: Str = "Later") {
+  tab.click("Slip")
+  tab.type("Starting day", "{march(start)}")
+  tab.type("Days", "{days}")
+  tab.type("Direction", direction)
+  tab.click("Preview")
+}
+
+fn previewed(tab: BrowserTab) -> List<Text> { tab.texts(css(".preview :is(p, li)")) }
+
+test "a slip and a call-off are shown before they're saved, and go in the history" with test_tabs {
+  play(() => {
+    team = new_team()
+    survey = team.enter_survey()
+    _ = (team.enter("Blasting", 9, 70), team.enter("Dredging", 14, 70))
+    tab = team.bo.open_tab("/campaigns/{survey}")
+    preview_slip(tab, 10, 1, "Earlier")
+    expect tab.screen().contains("Survey is already working on Tue 9 Mar 2027.")
+    tab.type("Days", "61")
+    tab.click("Preview")
+    expect tab.is_visible("Enter a number of days from 1 to 60.")
+    tab.click("Cancel")
+
+    preview_slip(tab, 9, 2)
+    expect previewed(tab) == [
+      "3 pieces would move 2 days later, starting with the one on Tue 9 Mar 2027.",
+      "Dogger Bank on Tue 9 Mar 2027: 110 → 70 of 100",
+      "Dogger Bank on Sun 14 Mar 2027: 70 → 110 of 100",
+    ]
+    tab.click("Back")
+    expect tab.value("Days") == "2" and working_days(team, survey) == [8, 9, 10, 12]
+    tab.click("Preview")
+    tab.click("Slip 3 pieces")
+    expect is_done(tab) and working_days(team, survey) == [8, 11, 12, 14]
+
+    tab.click("Call off")
+    tab.type("Starting day", "2027-03-13")
+    tab.click("Preview")
+    expect previewed(tab) == [
+      "1 piece would be canceled, starting with the one on Sun 14 Mar 2027.",
+      "Dogger Bank on Sun 14 Mar 2027: 110 → 70 of 100",
+    ]
+    tab.click("Call off 1 piece")
+    expect is_done(tab) and working_days(team, survey) == [8, 11, 12]
+
+    tab.visit("/work/{team.piece(survey, 14)}")
+    expect tab.texts(css(".history p")) == [
+      "ann entered the work in the campaign “Survey”.",
+      "bo slipped the campaign, which moved this work from Fri 12 Mar 2027 to Sun 14 Mar 2027.",
+      "bo called off the campaign, which canceled this work.",
+    ]
+  })
+}
+
+test "a slip warns of held room only on a day whose load it raises" with test_tabs {
+  play(() => {
+    team = new_team()
+    survey = team.enter_survey()
+    team.hold_the_13th()
+    tab = team.bo.open_tab("/campaigns/{survey}")
+    preview_slip(tab, 8, 1)
+    tab.click("Slip 4 pieces")
+    expect warnings(tab) == [
+      "Dogger Bank on Sat 13 Mar 2027 would have 110 of 100 points, 10 over. Room there is held for:",
+      "Trenching (Tern Cables, asked by ann)",
+    ]
+    tab.click("Go back")
+    expect working_days(team, survey) == [8, 9, 10, 12]
+    tab.click("Slip 4 pieces")
+    tab.click("Save anyway")
+    expect is_done(tab) and working_days(team, survey) == [9, 10, 11, 13]
+
+    preview_slip(tab, 9, 2)
+    expect previewed(tab)[1..] == ["Dogger Bank on Mon 15 Mar 2027: 140 → 180 of 100"]
+    tab.click("Slip 4 pieces")
+    expect is_done(tab) and working_days(team, survey) == [11, 12, 13, 15] and team.total(13) == 110
+  })
+}
+
+test "a slip that someone else has just saved is shown afresh, and isn't entered twice"
+    with test_tabs {
+  play(() => {
+    team = new_team()
+    survey = team.enter_survey()
+    wait(24h * 9)
+    expect refusal(team, slip(survey, 8, 1)).ends_with("Tue 9 Mar 2027, which has passed.")
+    (ann, bo) = (team.ann.open_tab("/campaigns/{survey}"), team.bo.open_tab("/campaigns/{survey}"))
+    for tab in [ann, bo] { preview_slip(tab, 9, 1) }
+    ann.click("Slip 3 pieces")
+    expect working_days(team, survey) == [8, 10, 11, 13]
+
+    // It makes no difference whether Bo's screen has caught up.
+    wait(each(0s, 15s))
+    bo.click("Slip 3 pieces")
+    expect working_days(team, survey) == [8, 10, 11, 13]
+    expect previewed(bo)[..2] == [
+      "Someone has changed these pieces since they were shown, so nothing was saved. Check that this is still needed.",
+      "3 pieces would move 1 day later, starting with the one on Wed 10 Mar 2027.",
+    ]
+
+    // Next there's nothing left to show, so he's told why.
+    make(team, call_off(survey, 9))
+    bo.click("Slip 3 pieces")
+    expect previewed(bo) == [] and bo.screen().contains("so this would change nothing.")
+  })
+}
+
+test "a slip is saved once, whatever the network does" with test_tabs {
+  play(() => {
+    team = new_team()
+    survey = team.enter_survey()
+    tab = team.bo.open_tab("/campaigns/{survey}")
+    preview_slip(tab, 9, 1)
+    tab.set_network(each(:lost_request(1), :lost_reply(1), :repeat(5s)))
+    tab.click("Slip 3 pieces")
+    wait(45s)
+    expect is_done(tab) and working_days(team, survey) == [8, 10, 11, 13]
+  })
+}
+
+test "a double click on Preview doesn't save what hasn't been read" with test_tabs {
+  play(() => {
+    team = new_team()
+    survey = team.enter_survey()
+    tab = team.bo.open_tab("/campaigns/{survey}")
+    tab.click("Call off")
+    tab.double_click("Preview")
+    expect previewed(tab).size == 2 and working_days(team, survey) == [8, 9, 10, 12]
   })
 }

@@ -55,7 +55,7 @@ pub type Event =
   | followed_up
   | closed(move: Move, outcome: Outcome)
   | slipped(Move)  // with its campaign
-  | called_off  // with its campaign
+  | called_off     // with its campaign
 
 // Who did something, and when.
 pub data Stamp { by: Text, at: Moment }

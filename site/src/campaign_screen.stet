@@ -4,6 +4,7 @@ import time { Date }
 import extra/data_table
 import ../../share/words
 import ../../src/campaigns { Piece }
+import ./campaign_change_dialog { CampaignChangeDialog, ChangeKind }
 import ./campaign_forms { RenameCampaignDialog }
 import ./layout { Heading, Shell }
 import ./wording
@@ -12,9 +13,12 @@ view CampaignScreen(id: Text) at "/campaigns/{id}" in Shell {
   live detail = await Server.campaigns.one(id)
   live campaign = @detail.campaign
   var is_renaming = false
+  var changing: ChangeKind? = none
 
   <Heading title={@campaign.name} detail="Campaign">
     <button class="ghost" on.click={@is_renaming = true}>"Rename"</button>
+    <button on.click={@changing = :call_off}>"Call off"</button>
+    <button class="primary" on.click={@changing = :slip}>"Slip"</button>
   </Heading>
   <dl class="stats facts">
     <div>
@@ -26,6 +30,14 @@ view CampaignScreen(id: Text) at "/campaigns/{id}" in Shell {
     </div>
   </dl>
   <PieceTable pieces={@detail.pieces}/>
+  if @changing is some(kind) {
+    <CampaignChangeDialog
+      campaign={@campaign}
+      kind={kind}
+      today={@detail.today}
+      on.close={@changing = none}
+    />
+  }
   if @is_renaming {
     <RenameCampaignDialog campaign={@campaign} on.close={@is_renaming = false}/>
   }

@@ -1,0 +1,160 @@
+// Slipping a campaign or calling it off: first choose the change, and then see it and save it.
+import calls { CallError, Seen }
+import time { Date }
+import widgets/toasts
+import ../../share/refusals
+import ../../share/words
+import ../../src/campaign_changes { CampaignChange, Preview, Shift }
+import ../../src/campaigns { ListedCampaign }
+import ../../src/held_room { Warning }
+import ./forms { Field, FormButtons, FormDialog }
+import ./room_warning { WarningDialog, has_just_changed, holds_in }
+import ./wording
+
+pub table ChangeKind | verb: Str {
+  slip               | "Slip"
+  call_off           | "Call off"
+}
+
+type Distance = Int where 1 <= it <= 60, "Enter a number of days from 1 to 60."
+type Direction = later | earlier
+
+// The preview doesn't follow other people's changes. If it did, a slip that someone else had just
+// saved would look just the same, and could be entered twice.
+data Shown { change: CampaignChange, preview: Preview, is_afresh: Bool }
+
+pub view CampaignChangeDialog(campaign: ListedCampaign, kind: ChangeKind, today: Date, on.close) {
+  var shown: Shown? = none
+  var warning: List<Warning>? = none
+
+  fn show(change: CampaignChange, is_afresh: Bool = false) {
+    preview = await Server.campaign_changes.preview(change) catch e {
+      @shown = none
+      fail e
+    }
+
+    @shown = Shown { change, preview, is_afresh }
+  }
+
+  fn choose(start: Date, days: Distance?, direction: Direction?) {
+    await show(CampaignChange {
+      campaign_id: campaign.id,
+      start,
+      action: match days {
+        some(count) => :slip(Shift(if direction == :earlier { -count } else { count }))
+        none => :call_off
+      },
+    })
+  }
+
+  fn save(change: CampaignChange, preview: Preview) {
+    confirmed = holds_in(@warning.take())
+
+    // allow(unchecked-edit): the preview is a copy of what was shown, which no refresh changes
+    await Server.campaign_changes.save(change, Seen.of(preview.pieces), confirmed) catch e {
+      if e.code == "changed_elsewhere" {
+        await show(change, is_afresh: true)
+      } else {
+        @warning = await warning_after(e, change)
+      }
+
+      return
+    }
+
+    toasts.show("{pieces(preview)} changed.", kind: :success)
+    await on.close()
+  }
+
+  <FormDialog title="{kind.verb} {campaign.name}" on.close={on.close()}>
+    <form
+      key={(campaign.id, kind)}
+      on.submit={
+        // allow(unchecked-edit): the form only suggests today's date, and shows no saved value
+        if @shown is some(it) { await save(it.change, it.preview) } else { await choose(form) }
+      }
+    >
+      <div class="stack" hidden={@shown is not none}>
+        <Field
+          label="Starting day"
+          hint="This covers every piece that's planned on or after it, and isn't canceled."
+          name="start"
+          type="date"
+          value={today}
+          required
+          autofocus
+        />
+        if kind is :slip { <SlipFields/> }
+      </div>
+      if @shown is some(it) {
+        <Effects shown={it}/>
+        <footer>
+          <button class={if kind is :slip { "primary" } else { "danger" }}>
+            "{kind.verb} {pieces(it.preview)}"
+          </button>
+          <button type="button" on.click={@shown = none}>"Back"</button>
+          <button type="button" on.click={on.close()}>"Cancel"</button>
+        </footer>
+      } else {
+        <FormButtons submit="Preview" on.cancel={on.close()}/>
+      }
+      if @warning is some(days) {
+        <WarningDialog warning={days} on.close={@warning = none}/>
+      }
+    </form>
+  </FormDialog>
+}
+
+fn warning_after(error: CallError, change: CampaignChange) -> List<Warning> {
+  if error.code != refusals.takes_held_room { fail error }
+  preview = await Server.campaign_changes.preview(change)
+  if preview.warning.is_empty() { fail has_just_changed() }
+  preview.warning
+}
+
+fn pieces(preview: Preview) -> Text { preview.pieces.size.with_noun("piece", "pieces") }
+
+view SlipFields() {
+  <div class="pair">
+    <Field label="Days" name="days" inputmode="numeric" required/>
+    <label>
+      "Direction"
+      <select name="direction" value="later">
+        <option value="later">"Later"</option>
+        <option value="earlier">"Earlier"</option>
+      </select>
+    </label>
+  </div>
+}
+
+view Effects(shown: Shown) {
+  // This takes the focus, so that a second press of Enter doesn't save it unread.
+  <div class="stack preview" role="status" tabindex="-1" autofocus>
+    if shown.is_afresh {
+      <p class="alert warning">
+        "Someone has changed these pieces since they were shown, so nothing was saved. Check that this is still needed."
+      </p>
+    }
+    <p><strong>{summary(shown)}</strong></p>
+    if shown.preview.overloads.is_empty() {
+      <p class="muted">"No overloaded day would change, and none would become overloaded."</p>
+    }
+    <ul>
+      for it in shown.preview.overloads key (it.area_id, it.day) {
+        <li class={if it.after.is_over() { "danger" } else { "success" }}>
+          "{it.area} on {words.day_with_year(it.day)}: {it.before.total()} → {it.after.total()} of {it.after.allowance}"
+        </li>
+      }
+    </ul>
+  </div>
+}
+
+fn summary(shown: Shown) -> Text {
+  first = shown.preview.pieces.first() else panic("a change to no pieces is refused")
+  effect = match shown.change.action {
+    :slip(days) if days < 0 => "move {wording.days(-days)} earlier"
+    :slip(days) => "move {wording.days(days)} later"
+    :call_off => "be canceled"
+  }
+
+  "{pieces(shown.preview)} would {effect}, starting with the one on {words.day_with_year(first.day)}."
+}
