@@ -26,8 +26,8 @@ form.short { max-width: 28rem }
 .form-dialog > * { margin: 0 }
 .pair { display: grid; grid-template-columns: repeat(auto-fit, minmax(11rem, 1fr)); gap: 1rem; align-items: start }
 
-.calendar { display: grid; grid-template-columns: repeat(7, minmax(0, 1fr)); gap: 0.2rem; max-height: 15rem; overflow-y: auto }
-.calendar label { display: grid; justify-items: center; gap: 0.1rem; padding: 0.35rem 0; border-radius: var(--radius); background: var(--selected); font-size: 0.75rem; white-space: nowrap; cursor: pointer }
+.calendar { display: grid; grid-template-columns: repeat(7, minmax(0, 1fr)); gap: 0.2rem; max-height: 17.3rem; overflow-y: auto }
+.calendar label { display: flex; flex-direction: column; align-items: center; gap: 0.1rem; padding: 0.35rem 0; border-radius: var(--radius); background: var(--selected); font-size: 0.75rem; line-height: 1.2; text-align: center; cursor: pointer }
 .calendar label:has(:checked) { background: none; color: var(--muted-foreground); text-decoration: line-through }
 
 .preview { outline: none }
@@ -80,6 +80,7 @@ main > .alert { max-width: none }
 .nearby { --plot-height: 6rem; min-width: min-content }
 .day-work .stack { --gap: 0.4rem }
 .day-work small { display: block; color: var(--muted-foreground) }
+.day-work .blocked { white-space: normal; overflow-wrap: anywhere }
 .points { flex: none; white-space: nowrap }
 .moves button { color: var(--primary-text); background: var(--selected); font-weight: 600 }
 .moves button:hover { background: var(--accent) }

@@ -274,3 +274,18 @@ test "work is edited into a campaign and out of it, and its history says so" wit
     ]
   })
 }
+
+test "a phone shows all of the form's calendar, and of why a day isn't offered" with test_tabs {
+  set_time_limit(2m)
+  play(() => {
+    team = new_team()
+    _ = (team.enter_survey(), team.enter("Blasting", 9, 70))
+    tab = fill_in(team, "Piling", "2027-03-20", "2027-03-31")
+    tab.resize(320, 800)
+    expect tab.count(css(".calendar label")) == 12
+    expect not tab.overflows_horizontally(css(".calendar, .calendar label"))
+    tab.click("Cancel")
+    tab.visit("/days/{team.dogger}/{march(9)}")
+    expect tab.count(css(".blocked")) == 1 and not tab.overflows_horizontally(css(".blocked"))
+  })
+}

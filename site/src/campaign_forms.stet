@@ -87,7 +87,7 @@ view LeftOutDays(days: List<Date>, edit left_out: Draft<List<Date>>) {
             value={day}
             checked={edit @left_out}
           />
-          <small>{words.weekday(day)}</small>
+          <span class="muted">{words.weekday(day)}</span>
           <span>"{day.day} {words.month(day)}"</span>
         </label>
       }
