@@ -6,8 +6,10 @@ import server/scenarios { TestClient, wait }
 import ../share/load { Load }
 import ./account { signed_in }
 import ./areas { AreaDetails, add_area }
+import ./campaign_changes { Action, CampaignChange, Shift }
+import ./campaigns { NewCampaign }
 import ./days { DayDetail, Refusal }
-import ./held_room { HeldRequest, Hold }
+import ./held_room { HeldRequest, Hold, Warning }
 import ./main { play }
 import ./operators { add_operator }
 import ./outlook { DaySummary, Standing, Suggestion }
@@ -19,6 +21,7 @@ import ./call_list
 import ./request_log
 
 const last_day = 6
+const last_slipped_day = 10  // A slip is only played if it keeps all of a piece's reach by then.
 
 type Day = Int where 1 <= it <= last_day
 type Pick = Int where 0 <= it <= 11
@@ -55,9 +58,35 @@ type Step =
   | set_allowance(sea: Sea, tens: Tens)
   | next_day
 
+type Slip = Int where -2 <= it <= 3
+
+// `vessel` chooses one of the campaigns. `join` changes nothing else about the work, and
+// `move_piece` changes only the day of one that's in a campaign.
+type CampaignStep =
+  | enter_campaign(draft: Draft, left_out: Day)
+  | enter_piece(draft: Draft, vessel: Pick)
+  | join(pick: Pick, vessel: Pick)
+  | move_piece(pick: Pick, to: Day)
+  | slip(vessel: Pick, start: Day, days: Slip)
+  | call_off(vessel: Pick, start: Day)
+  | request(pick: Pick)
+  | agree(pick: Pick)
+  | other(Step)
+
 // ## The model
 
-data Terms { sea: Sea, firm: Firm, day: Int, points: Int, first: Int, last: Int }
+data Vessel { id: Text, firm: Firm }
+
+data Terms {
+  sea: Sea,
+  firm: Firm,
+  day: Int,
+  points: Int,
+  first: Int,
+  last: Int,
+  title: Name = "Job",
+  vessel: Vessel? = none,
+}
 
 fn Terms.new(draft: Draft) -> Terms {
   Draft { sea, firm, day, tens, first, last } = draft
@@ -86,6 +115,7 @@ data Logged {
 
 data Model {
   jobs: List<Job> = [],
+  vessels: List<Vessel> = [],
   log: List<Logged> = [],
   allowances: [Int; 2] = [100, 80],
   today: Int = 1,
@@ -102,6 +132,24 @@ fn Model.load(self, sea: Sea, day: Int) -> Int {
 
 fn Model.excess(self, sea: Sea, day: Int) -> Int { @load(sea, day) - @allowances[Int(sea)] }
 
+// How many pieces of the campaign count on the day.
+fn pieces_on(jobs: [Job], vessel: Vessel?, day: Int) -> Int {
+  if vessel is none { return 0 }
+  jobs.count(
+    job => job.terms.vessel == vessel
+      and not job.is_canceled
+      and (job.terms.day == day or job.asked?.to == day)
+  )
+}
+
+// Whether each piece has its campaign's operator, and its day to itself.
+fn are_possible(jobs: [Job]) -> Bool {
+  jobs.all(job => {
+    Terms { vessel, firm, day, .. } = job.terms
+    vessel is none or (vessel?.firm == firm and pieces_on(jobs, vessel, day) <= 1)
+  })
+}
+
 fn Model.would_help(self, job: Job, to: Int) -> Bool {
   Terms { sea, day, points, first, last, .. } = job.terms
   not job.is_canceled
@@ -109,18 +157,20 @@ fn Model.would_help(self, job: Job, to: Int) -> Bool {
     and @today <= min(day, to)
     and first <= to <= last
     and not job.refused.has(to)
+    and pieces_on(@jobs, job.terms.vessel, to) == 0
     and @excess(sea, day) > 0
     and @excess(sea, to) + points <= 0
 }
 
-fn days_where(is_wanted: fn(Int) -> Bool) -> List<Int> {
-  List.filled_by(last_day, i => i + 1).filter(is_wanted)
+fn Model.days_where(self, is_wanted: fn(Int) -> Bool) -> List<Int> {
+  last = max(last_day, @jobs.map(job => job.terms.last).max() else 0)
+  List.filled_by(last, i => i + 1).filter(is_wanted)
 }
 
 data Option { job: Job, to: Int }
 
 fn Model.options(self, jobs: [Job]) -> List<Option> {
-  jobs.flat_map(job => days_where(to => @would_help(job, to)).map(to => Option { job, to }))
+  jobs.flat_map(job => @days_where(to => @would_help(job, to)).map(to => Option { job, to }))
 }
 
 fn Model.leaving(self, sea: Sea, day: Int) -> Int {
@@ -158,7 +208,7 @@ fn Model.standing(self, sea: Sea, day: Int) -> Standing {
 
 // The days that have one of these standings, by day and then by the area's name.
 fn Model.days_that_are(self, standings: [Standing]) -> List<(Sea, Int)> {
-  days_where(_ => true)
+  @days_where(_ => true)
     .flat_map(day => Sea.all.map(sea => (sea, day)))
     .filter(((sea, day)) => standings.has(@standing(sea, day)))
 }
@@ -212,13 +262,14 @@ fn World.client(self, person: Person) -> TestClient {
 
 fn World.plan(self, terms: Terms) -> Plan {
   Plan {
-    title: "Job",
+    title: terms.title,
     operator_id: @operator_ids[Int(terms.firm)],
     area_id: @area_ids[Int(terms.sea)],
     day: march(terms.day),
     points: terms.points,
     days_earlier: terms.day - terms.first,
     days_later: terms.last - terms.day,
+    campaign_id: terms.vessel?.id,
   }
 }
 
@@ -289,20 +340,24 @@ fn Model.slot_of(self, job: Job) -> Int {
 fn Model.enter(edit self, world: World, terms: Terms) {
   var id = ""
   jobs = @jobs + [Job { id, terms }]
-  is_saved = @save(world, jobs, @jobs.size, confirmed => {
+  is_allowed = terms.day >= @today and are_possible(jobs)
+  is_saved = @save(world, if is_allowed { jobs } else { @jobs }, @jobs.size, confirmed => {
     id = world.team.ann.send(Server.plans.add(world.plan(terms), confirmed))
   })
 
-  expect is_saved == (terms.day >= @today)
+  expect is_saved == is_allowed
   if is_saved { @jobs.push(Job { id, terms }) }
 }
 
 fn Model.replan(edit self, world: World, slot: Int, terms: Terms) {
   job = @jobs[slot]
-  is_allowed = terms == job.terms
-    or (job.asked is none and (terms.day == job.terms.day or terms.day >= @today))
   var jobs = copy @jobs
-  if is_allowed { jobs[slot].terms = terms }
+  jobs[slot].terms = terms
+  is_allowed = terms == job.terms
+    or (job.asked is none
+      and (terms.day == job.terms.day or terms.day >= @today)
+      and are_possible(jobs))
+  if not is_allowed { jobs = @jobs }
   change = Edit.of(world.plan(job.terms), world.plan(terms))
   is_saved = @save(world, jobs, slot, confirmed => {
     _ = world.team.ann.send(Server.plans.update(job.id, change, confirmed))
@@ -315,18 +370,18 @@ fn Model.replan(edit self, world: World, slot: Int, terms: Terms) {
 fn Model.cancel_or_reinstate(edit self, world: World, slot: Int) {
   job = @jobs[slot]
   var jobs = copy @jobs
-  if job.asked is none { jobs[slot].is_canceled = not job.is_canceled }
+  jobs[slot].is_canceled = not job.is_canceled
+  is_allowed = job.asked is none and are_possible(jobs)
+  if not is_allowed { jobs = @jobs }
   is_saved = @save(world, jobs, slot, confirmed => {
     world.team.bo.send(Server.plans.set_canceled(world.seen(job), not job.is_canceled, confirmed))
   })
 
-  expect is_saved == (job.asked is none)
+  expect is_saved == is_allowed
   @jobs = jobs
 }
 
-// Returns whether the change to `jobs[slot]` is accepted, with just the requests at stake
-// confirmed. First it has to be refused without each of those, even if every other request that was
-// ever made is.
+// Returns whether the change to `jobs[slot]` is accepted.
 fn Model.save(
   self,
   world: World,
@@ -334,8 +389,20 @@ fn Model.save(
   slot: Int,
   send: fn(List<Hold>) fails CallError,
 ) -> Bool {
+  if not @at_stake(jobs).is_empty() {
+    asking = Server.held_room.warning(@jobs.get(slot)?.id, world.plan(jobs[slot].terms))
+    shown = world.team.bo.send(asking) else panic("there's no warning")
+    expect [shown] == @warning(world, jobs)
+  }
+
+  @confirm(jobs, send)
+}
+
+// Returns whether the change to `jobs` is accepted, with just the requests at stake confirmed.
+// First it has to be refused without each of those, even if every other request that was ever made
+// is.
+fn Model.confirm(self, jobs: List<Job>, send: fn(List<Hold>) fails CallError) -> Bool {
   at_stake = @at_stake(jobs)
-  if not at_stake.is_empty() { @compare_warning(world, jobs, slot, at_stake) }
   for unseen in at_stake {
     others = @log.filter(it => it != unseen).map(it => copy it.hold)
     expect send(others) fails e and e.code == "takes_held_room"
@@ -385,6 +452,147 @@ fn Model.close(edit self, world: World, slot: Int, outcome: Outcome, person: Per
 
 fn may_withdraw(asked: Asked, person: Person) -> Bool { person == asked.by or person is :cora }
 
+// ## Taking a campaign's step in both
+
+fn Model.play_campaign(edit self, edit world: World, step: CampaignStep) {
+  match step {
+    :enter_campaign(draft, left_out) => @enter_campaign(world, draft, left_out)
+    :enter_piece(draft, vessel) => {
+      chosen = @vessel(vessel)
+      @enter(world, Terms { ..Terms(draft), firm: chosen.firm, vessel: chosen })
+    }
+    :join(pick, vessel) => {
+      slot = pick % @jobs.size
+      @replan(world, slot, Terms { ..@jobs[slot].terms, vessel: @vessel(vessel) })
+    }
+    :move_piece(pick, to) => {
+      pieces = @jobs.filter(job => job.terms.vessel is not none)
+      if pieces.is_empty() { return }
+      job = pieces[pick % pieces.size]
+      (first, last) = (min(job.terms.first, to), max(job.terms.last, to))
+      @replan(world, @slot_of(job), Terms { ..job.terms, day: to, first, last })
+    }
+    :slip(vessel, start, days) => if days != 0 {
+      @change(world, @vessel(vessel), start, :slip(Shift(days)))
+    }
+    :call_off(vessel, start) => @change(world, @vessel(vessel), start, :call_off)
+    :request(pick) => @take_up(world, pick, :bo)
+    :agree(pick) => @play(edit world, :answer(pick, :agreed, :ann))
+    :other(plain) => @play(edit world, plain)
+  }
+}
+
+fn Model.vessel(self, pick: Int) -> Vessel { @vessels[pick % @vessels.size] }
+
+// It works from the draft's `first` day to its `last`, and each piece could move 2 days either way.
+fn Model.enter_campaign(edit self, world: World, draft: Draft, left_out: Int) {
+  Draft { sea, firm, tens, first, last, .. } = draft
+  title = Name("Vessel {@vessels.size}")
+  entered = NewCampaign {
+    name: title,
+    operator_id: world.operator_ids[Int(firm)],
+    area_id: world.area_ids[Int(sea)],
+    points: tens * 10,
+    days_earlier: 2,
+    days_later: 2,
+    first_day: march(first),
+    last_day: march(last),
+    left_out: [march(left_out)],
+  }
+
+  days = @days_where(day => first <= day <= last and day != left_out)
+  pieces = days.map(day => Terms {
+    sea,
+    firm,
+    day,
+    points: tens * 10,
+    first: day - 2,
+    last: day + 2,
+    title,
+  })
+
+  is_allowed = not days.is_empty() and days.all(day => day >= @today)
+  jobs = if is_allowed { @jobs + pieces.map(terms => Job { id: "", terms }) } else { @jobs }
+  if is_allowed {
+    expect world.team.bo.send(Server.campaigns.warnings(entered)) == @warning(world, jobs)
+  }
+
+  var id = ""
+  expect is_allowed == @confirm(jobs, confirmed => {
+    id = world.team.ann.send(Server.campaigns.add(entered, confirmed))
+  })
+
+  if not is_allowed { return }
+  vessel = Vessel { id, firm }
+  for terms in pieces {
+    @jobs.push(Job { id: world.team.piece(id, terms.day), terms: Terms { ..terms, vessel } })
+  }
+
+  @vessels.push(vessel)
+}
+
+fn Model.change(edit self, world: World, vessel: Vessel, start: Int, action: Action) {
+  concerned = @jobs.filter(
+    job => job.terms.vessel == vessel and not job.is_canceled and job.terms.day >= start
+  )
+  jobs = @jobs.map(job => if concerned.has(job) { changed(job, action) } else { copy job })
+  if jobs.any(job => job.terms.last > last_slipped_day) { return }
+  is_allowed = not concerned.is_empty()
+    and concerned.all(job => job.asked is none)
+    and (action is :call_off or concerned.all(job => changed(job, action).terms.day >= @today))
+    and are_possible(jobs)
+
+  change = CampaignChange { campaign_id: vessel.id, start: march(start), action }
+  lines = @history_sizes(world)
+  seen = concerned.sorted_by(job => job.terms.day).map(job => campaign_changes.Version {
+    work_id: job.id,
+    day: march(job.terms.day),
+    history_size: lines[@slot_of(job)],
+  })
+
+  expect is_allowed == is_accepted(() => {
+    shown = world.team.bo.send(Server.campaign_changes.preview(change))
+    expect is_allowed and shown.pieces == seen and shown.warning == @warning(world, jobs)
+    expect shown.overloads.map(
+      it => (copy it.area, Int(it.day.day), it.before.total(), it.after.total())
+    ) == @overloads(jobs)
+  })
+
+  expect is_allowed == @confirm(if is_allowed { jobs } else { @jobs }, confirmed => {
+    world.team.bo.send(Server.campaign_changes.save(change, Seen.of(seen), confirmed))
+  })
+
+  for slot, size in @history_sizes(world) {
+    expect size == lines[slot] + if is_allowed and concerned.has(@jobs[slot]) { 1 } else { 0 }
+  }
+
+  if is_allowed { @jobs = jobs }
+}
+
+fn changed(job: Job, action: Action) -> Job {
+  :slip(days) = action else return Job { ..job, is_canceled: true }
+  Terms { day, first, last, .. } = job.terms
+  Job {
+    ..job,
+    terms: Terms { ..job.terms, day: day + days, first: first + days, last: last + days },
+  }
+}
+
+fn Model.history_sizes(self, world: World) -> List<Int> {
+  @jobs.map(job => Int(world.team.history(job.id).size))
+}
+
+// Each day that's shown before the work becomes `jobs`, with its area and both of its loads.
+fn Model.overloads(self, jobs: List<Job>) -> List<(Text, Int, Int, Int)> {
+  after = Model { ..self, jobs }
+  List
+    .filled_by(last_slipped_day, i => i + 1)
+    .flat_map(day => Sea.all.map(sea => (sea, day)))
+    .filter(((sea, day)) => @load(sea, day) != after.load(sea, day))
+    .filter(((sea, day)) => @excess(sea, day) > 0 or after.excess(sea, day) > 0)
+    .map(((sea, day)) => (Text(sea.title), day, @load(sea, day), after.load(sea, day)))
+}
+
 // ## Comparing them
 
 fn Model.compare(self, world: World) {
@@ -394,7 +602,7 @@ fn Model.compare(self, world: World) {
   )
 
   for sea in Sea.all {
-    for day in 1..=last_day { @compare_day(world, sea, day) }
+    for day in @days_where(_ => true) { @compare_day(world, sea, day) }
   }
 
   unresolved = world.team.cora.send(Server.days.overview(none)).unresolved
@@ -402,19 +610,34 @@ fn Model.compare(self, world: World) {
     == @days_that_are([:to_ask, :waiting, :stuck]).map(((sea, day)) => @summary(world, sea, day))
   @compare_call_list(world)
   @compare_log(world)
+  for vessel in @vessels { @compare_campaign(world, vessel) }
 }
 
-fn Model.compare_warning(self, world: World, jobs: List<Job>, slot: Int, at_stake: [Logged]) {
-  terms = jobs[slot].terms
-  asking = Server.held_room.warning(@jobs.get(slot)?.id, world.plan(terms))
-  shown = world.team.bo.send(asking) else panic("there's no warning")
-  expect shown.area == terms.sea.title and shown.day == march(terms.day)
-  expect shown.load == Model { ..self, jobs }.summary(world, terms.sea, terms.day).load
-  expect shown.requests == at_stake.sorted_by(it => it.job_id[..]).map(it => HeldRequest {
-    hold: it.hold,
-    title: "Job",
-    operator: it.terms.firm.title,
-    asker: it.by.name,
+fn Model.compare_campaign(self, world: World, vessel: Vessel) {
+  shown = world.team.bo.send(Server.campaigns.one(vessel.id)).pieces
+  pieces = @jobs.filter(job => job.terms.vessel == vessel).sorted_by(job => job.terms.day)
+  expect shown.map(it => (copy it.item.id, copy it.day))
+    == pieces.map(job => (copy job.id, @summary(world, job.terms.sea, job.terms.day)))
+}
+
+// What's shown before the work becomes `jobs`.
+fn Model.warning(self, world: World, jobs: List<Job>) -> List<Warning> {
+  (after, at_stake) = (Model { ..self, jobs }, @at_stake(jobs).sorted_by(it => it.job_id[..]))
+  after.days_that_are(Standing.all).filter_map(((sea, day)) => {
+    requests = at_stake.filter(it => it.terms.sea == sea and it.to == day).map(it => HeldRequest {
+      hold: it.hold,
+      title: it.terms.title,
+      operator: it.terms.firm.title,
+      asker: it.by.name,
+    })
+
+    if requests.is_empty() { return none }
+    Warning {
+      area: sea.title,
+      day: march(day),
+      load: after.summary(world, sea, day).load,
+      requests,
+    }
   })
 }
 
@@ -462,12 +685,13 @@ fn Model.compare_day(self, world: World, sea: Sea, day: Int) {
   for i, job in jobs {
     // The screen says why a day isn't offered only if the work could still be asked to go there.
     Terms { first, last, points, .. } = job.terms
-    open = days_where(
+    open = @days_where(
       to => job.asked is none and to != day and first <= to <= last and @today <= min(day, to)
     )
-    full = open.filter(
-      to => not job.refused.has(to) and @excess(sea, day) > 0 and @excess(sea, to) + points > 0
-    )
+    wanted = open.filter(to => not job.refused.has(to) and @excess(sea, day) > 0)
+    occupied = wanted.filter(to => pieces_on(@jobs, job.terms.vessel, to) > 0)
+    full = wanted.filter(to => not occupied.has(to) and @excess(sea, to) + points > 0)
+    expect detail.work[i].occupied == occupied.map(march)
     expect detail.work[i].refused == open.filter_map(to => @refusal(job, to))
     expect detail.work[i].full == full.map(march)
   }
@@ -539,6 +763,30 @@ test "it still matches when refused work keeps changing hands" (rounds: [(Pick, 
     Step.answer(0, :refused, :ann),
     Step.hand_over(pick, firm, sea),
   ]))
+}
+
+test "it matches when there are campaigns" (sizes: [Tens; 6], steps: [CampaignStep; 24])
+    with scenarios {
+  set_time_limit(3m)
+  play(() => {
+    var world = World(), model = Model {}
+
+    // Each operator starts with a campaign, and with other work on some of the same days.
+    for i, (sea, day) in [(Sea.dogger, 3), (Sea.dogger, 4), (Sea.dogger, 5), (Sea.moray, 3)] {
+      draft = Draft { sea, firm: Firm.all[i % 2], day, tens: sizes[i], first: 1, last: last_day }
+      model.enter(world, Terms(draft))
+    }
+
+    for i, firm in Firm.all {
+      draft = Draft { sea: :dogger, firm, day: 1, tens: sizes[4 + i], first: 2 + i, last: 5 }
+      model.enter_campaign(world, draft, 4 - i * 3)
+    }
+
+    for step in steps {
+      model.play_campaign(edit world, step)
+      model.compare(world)
+    }
+  })
 }
 
 fn play_both(sizes: [Tens; 8], steps: [Step]) {
