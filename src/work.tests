@@ -768,6 +768,21 @@ test "it still matches when refused work keeps changing hands" (rounds: [(Pick, 
 test "it matches when there are campaigns" (sizes: [Tens; 6], steps: [CampaignStep; 24])
     with scenarios {
   set_time_limit(3m)
+  play_campaigns(sizes, steps)
+}
+
+// Drawn steps seldom put a piece on the day that another is leaving, so this tries every slip.
+test "it matches for each slip, with and without a request" with scenarios {
+  set_time_limit(3m)
+  asking = List.filled(each(0, 1), CampaignStep.request(0))
+  (start, days) = (Day(each(1..=last_day)), Slip(each(-2, -1, 1, 2)))
+  play_campaigns(
+    [5; 6],
+    asking + [CampaignStep.slip(0, start, days), CampaignStep.slip(1, start, days)],
+  )
+}
+
+fn play_campaigns(sizes: [Tens; 6], steps: [CampaignStep]) {
   play(() => {
     var world = World(), model = Model {}
 
