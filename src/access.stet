@@ -91,6 +91,17 @@ pub fn work_on(db: State, _user: User, area_id: Str, day: Date) -> List<(Text, W
 
 // All of a campaign's pieces, with their ids, in order of day.
 pub fn pieces(db: State, _user: User, campaign_id: Str) -> List<(Text, Work)> {
+  claim result.all_distinct(piece => piece.0)
+  claim every (id, saved) in result {
+    identical(db.work.row(id), some(saved)) and saved.plan.campaign_id == campaign_id
+  }
+
+  claim every id: Text {
+    if db.work.row(id)?.plan.campaign_id == campaign_id {
+      any piece in result { piece.0 == id }
+    }
+  }
+
   db.work.all_with_key(it => it.campaign, campaign_id).to_list().sorted_by(((_, it)) => it.plan.day)
 }
 

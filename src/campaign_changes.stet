@@ -7,6 +7,7 @@ import ../share/words
 import ./access
 import ./held_room { Hold, Warning }
 import ./load_changes { LoadChange, Replacement }
+import ./moves
 import ./plans
 import ./state { State }
 import ./work { Plan, Stamp, Work }
@@ -28,6 +29,10 @@ pub data Preview { pieces: List<Version>, overloads: List<LoadChange>, warning: 
 
 // This is refused whenever saving would be, other than for held room.
 export query preview(user: User, db: State, now: Now, change: CampaignChange) -> Preview {
+  claim if succeeds {
+    is_allowed(db, change, time.date(now)) and are_versions(db, change, result.pieces)
+  }
+
   today = time.date(now)
   pieces = concerned(db, user, change)
   check(db, user, change, pieces, today)
@@ -51,6 +56,33 @@ export mutation save(
   seen: Seen<List<Version>>,
   confirmed: List<Hold> = [],
 ) {
+  claim if succeeds { is_allowed(old db, change, time.date(old tx.now)) }
+  claim if succeeds { are_versions(old db, change, seen.value) }
+  claim if succeeds {
+    held_room.takes_only(old db, db, time.date(old tx.now), confirmed)
+  }
+
+  // Rule 18 in NOTES.md. A call that fails saves nothing.
+  claim if succeeds {
+    every id: Text {
+      if (old db).work.row(id) is some(was) and is_concerned(was, change) {
+        db.work.row(id) is some(work) and is_carried_out(was, work, change.action)
+      } else {
+        identical(db.work.row(id), (old db).work.row(id))
+      }
+    }
+  }
+
+  // No promise to an operator is disturbed, and no vessel is sent to a day that has gone.
+  claim if succeeds {
+    every id: Text {
+      if (old db).work.row(id) is some(was) and db.work.row(id) is some(work) {
+        (was.request is none or work == was)
+          and (work.plan.day == was.plan.day or time.date(old tx.now) <= work.plan.day)
+      }
+    }
+  }
+
   today = time.date(tx.now)
   pieces = concerned(db, user, change)
   seen.check_unchanged(versions(pieces))
@@ -61,6 +93,8 @@ export mutation save(
 }
 
 fn concerned(db: State, user: User, change: CampaignChange) -> List<(Text, Work)> {
+  claim are_concerned(db, change, result)
+
   access.pieces(db, user, change.campaign_id)
     .filter(((_, it)) => not it.is_canceled and it.plan.day >= change.start)
 }
@@ -83,6 +117,9 @@ fn carried_out(take work: Work, action: Action, stamp: Stamp) -> Work {
 }
 
 fn check(db: State, user: User, change: CampaignChange, pieces: [(Text, Work)], today: Date) {
+  proved require are_concerned(db, change, pieces)
+  claim succeeds == is_allowed(db, change, today)
+
   name = access.campaign(db, user, change.campaign_id).name
   if pieces.is_empty() {
     fail calls.invalid(
@@ -97,10 +134,18 @@ fn check(db: State, user: User, change: CampaignChange, pieces: [(Text, Work)], 
   }
 
   :slip(days) = change.action else return
-  for (_, work) in pieces { check_slip(db, user, change, work.plan, days, today) }
+  for done, (_, work) in pieces {
+    invariant every (_, earlier) in pieces[..done] {
+      can_slip(db, change, earlier.plan, days, today)
+    }
+
+    check_slip(db, user, change, work.plan, days, today)
+  }
 }
 
 fn check_slip(db: State, user: User, change: CampaignChange, plan: Plan, days: Int, today: Date) {
+  claim succeeds == can_slip(db, change, plan, days, today)
+
   to = plan.day.plus_days(days)
     else fail calls.invalid("{describe(plan)} would leave the calendar.")
   if to < today {
@@ -121,3 +166,76 @@ fn check_slip(db: State, user: User, change: CampaignChange, plan: Plan, days: I
 
 // A campaign's pieces usually share a title, so it's the day that tells them apart.
 fn describe(plan: Plan) -> Text { "“{plan.title}” on {words.day_with_year(plan.day)}" }
+
+// ## What the claims say
+
+spec fn is_concerned(work: Work, change: CampaignChange) -> Bool {
+  work.plan.campaign_id == change.campaign_id
+    and not work.is_canceled
+    and change.start <= work.plan.day
+}
+
+// Each piece that's concerned, once, and no other.
+spec fn are_concerned(db: State, change: CampaignChange, pieces: [(Text, Work)]) -> Bool {
+  are_true = every (id, work) in pieces {
+    identical(db.work.row(id), some(work)) and is_concerned(work, change)
+  }
+
+  misses_none = every id: Text {
+    if db.work.row(id) is some(work) and is_concerned(work, change) {
+      any piece in pieces { piece.0 == id }
+    }
+  }
+
+  are_true and misses_none and pieces.all_distinct(piece => piece.0)
+}
+
+// The same pieces, each with as long a history as it has now.
+spec fn are_versions(db: State, change: CampaignChange, shown: [Version]) -> Bool {
+  are_true = every it in shown {
+    db.work.row(it.work_id) is some(work)
+      and is_concerned(work, change)
+      and it.history_size == work.history.size
+  }
+
+  misses_none = every id: Text {
+    if db.work.row(id) is some(work) and is_concerned(work, change) {
+      any it in shown { it.work_id == id }
+    }
+  }
+
+  are_true and misses_none and shown.all_distinct(it => it.work_id)
+}
+
+spec fn is_allowed(db: State, change: CampaignChange, today: Date) -> Bool {
+  changes_something = any id: Text { db.work.row(id) is some(work) and is_concerned(work, change) }
+  each_can_change = every id: Text {
+    if db.work.row(id) is some(work) and is_concerned(work, change) {
+      work.request is none
+        and (change.action is not :slip(days) or can_slip(db, change, work.plan, days, today))
+    }
+  }
+
+  db.campaigns.row(change.campaign_id) is not none and changes_something and each_can_change
+}
+
+// The new day hasn't passed, and any piece that occupies it is moving too.
+spec fn can_slip(db: State, change: CampaignChange, plan: Plan, days: Int, today: Date) -> Bool {
+  plan.day.plus_days(days) is some(to) and today <= to and every id: Text {
+    if moves.occupies(db, id, change.campaign_id, to) {
+      db.work.row(id) is some(other) and is_concerned(other, change)
+    }
+  }
+}
+
+// `State.rules` holds the history to one new line, which is true.
+spec fn is_carried_out(was: Work, work: Work, action: Action) -> Bool {
+  work.request is none and match action {
+    :slip(days) => work.plan.day.day_number() == was.plan.day.day_number() + days
+      and Plan { ..work.plan, day: was.plan.day } == was.plan
+      and not work.is_canceled
+      and work.history.last()?.event is some(:slipped(_))
+    :call_off =>
+      work.plan == was.plan and work.is_canceled and work.history.last()?.event is some(:called_off)
+  }
+}

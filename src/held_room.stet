@@ -62,7 +62,11 @@ pub fn check(db: State, user: User, was: Work?, work: Work, today: Date, confirm
 
 // The same for a change to many pieces.
 pub fn check_all(db: State, user: User, changes: [LoadChange], today: Date, confirmed: [Hold]) {
-  for change in changes {
+  claim succeeds == every change in changes { is_confirmed(db, change, today, confirmed) }
+
+  for done, change in changes {
+    invariant every earlier in changes[..done] { is_confirmed(db, earlier, today, confirmed) }
+
     check_confirmed(at_stake(db, user, change.area_id, change.day, change.after, today), confirmed)
   }
 }
@@ -130,6 +134,16 @@ pub spec fn needs_warning(db: State, plan: Plan, confirmed: [Hold]) -> Bool {
     and any hold: Hold {
       is_held(db, plan.area_id, plan.day, hold) and not confirmed.has(hold)
     }
+}
+
+// Whether every request whose room is taken on this day is `confirmed`.
+pub spec fn is_confirmed(db: State, change: LoadChange, today: Date, confirmed: [Hold]) -> Bool {
+  LoadChange { area_id, day, after, .. } = change
+  is_taken = today <= day
+    and after.planned + after.held > max(after.allowance, moves.points_on(db, area_id, day))
+  not is_taken or every hold: Hold {
+    if is_held(db, area_id, day, hold) { confirmed.has(hold) }
+  }
 }
 
 spec fn is_held(db: State, area_id: Str, day: Date, hold: Hold) -> Bool {

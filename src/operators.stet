@@ -49,12 +49,29 @@ export mutation remove(user: User, edit db: State, seen: Seen<ListedOperator>) {
     fail calls.invalid("This operator has work on record, so they can't be removed.")
   }
 
-  // An operator who has no work can only have campaigns that every piece has left.
-  for (campaign_id, campaign) in access.campaigns(db, user) {
-    if campaign.operator_id == id { db.campaigns.remove(campaign_id) }
-  }
-
+  remove_campaigns(edit db, id)
   db.operators.remove(id)
+}
+
+// An operator who has no work can only have campaigns that every piece has left.
+fn remove_campaigns(edit db: State, operator_id: Str) {
+  claim every id: Text { db.campaigns.row(id)?.operator_id != operator_id }
+
+  saved = db.campaigns.all().to_list()
+  for done, (id, campaign) in saved {
+    invariant every other: Text {
+      if db.campaigns.row(other)?.operator_id == operator_id {
+        any row in saved[done..] { row.0 == other and row.1.operator_id == operator_id }
+      }
+    }
+
+    if campaign.operator_id != operator_id { continue }
+    if db.work.count_by(it => it.campaign, id) > 0 {
+      panic("a campaign's pieces have its operator")
+    }
+
+    db.campaigns.remove(id)
+  }
 }
 
 // An operator who was listed twice could be called twice, by liaisons who didn't know of each

@@ -8,6 +8,7 @@ import ./access
 import ./account
 import ./held_room { Hold }
 import ./load_changes { Replacement }
+import ./moves
 import ./request_log
 import ./state { State }
 import ./work { Entry, Event, Plan, Request, Work }
@@ -99,6 +100,9 @@ export mutation add(
     == ((old db).operators.row(plan.operator_id) is not none
       and (old db).areas.row(plan.area_id) is not none
       and time.date(old tx.now) <= plan.day
+      and (plan.campaign_id is not some(campaign_id)
+        or (old db).campaigns.row(campaign_id)?.operator_id == plan.operator_id)
+      and not moves.is_occupied(old db, plan.campaign_id, plan.day)
       and not held_room.needs_warning(old db, plan, confirmed))
   claim if succeeds {
     held_room.takes_only(old db, db, time.date(old tx.now), confirmed)
@@ -192,13 +196,46 @@ pub fn save_all(
   today: Date,
   confirmed: [Hold],
 ) {
+  proved require pieces.all_distinct(piece => piece.0)
+  proved require every (id, work) in pieces {
+    work.request is none and db.work.row(id)?.request is none
+  }
+
+  claim if succeeds { held_room.takes_only(old db, db, today, confirmed) }
+  claim if succeeds {
+    every (id, work) in pieces { identical(db.work.row(id), some(work)) }
+  }
+
+  claim every id: Text {
+    identical(db.work.row(id), (old db).work.row(id)) or any piece in pieces { piece.0 == id }
+  }
+
   replacements = pieces.map(((id, work)) => Replacement {
     was: db.work.get(id)?.counted_plan(),
     now: work.counted_plan(),
   })
 
   held_room.check_all(db, user, load_changes.of(db, user, replacements), today, confirmed)
-  for (id, work) in pieces { db.save_work(id, work) }
+  spec before = db
+  for done, (id, work) in pieces {
+    invariant every (saved_id, saved) in pieces[..done] {
+      identical(db.work.row(saved_id), some(saved))
+    }
+
+    invariant every other: Text {
+      identical(db.work.row(other), before.work.row(other))
+        or any piece in pieces[..done] { piece.0 == other }
+    }
+
+    invariant every key: (Text, Date) {
+      (db.planned.row(key) else 0)
+        == (before.planned.row(key) else 0) + load_changes.gain(replacements[..done], key)
+    }
+
+    invariant identical(db.held, before.held)
+
+    db.save_work(id, work)
+  }
 }
 
 fn check_unoccupied(db: State, user: User, id: Str, plan: Plan) {

@@ -34,6 +34,12 @@ pub fn is_only_campaign_named(db: State, campaign_id: Str, after: Campaign?) -> 
   })
 }
 
+pub fn has_no_campaigns(db: State, operator_id: Str) -> Bool {
+  claim result == every id: Text { db.campaigns.row(id)?.operator_id != operator_id }
+
+  db.campaigns.all().to_list().all(((_, it)) => it.operator_id != operator_id)
+}
+
 // ## Work
 
 // Each change adds one entry to the history, in the name of whoever made it, and leaves the rest.
@@ -143,14 +149,57 @@ pub fn is_withdrawn_only_by(user_id: Str, before: Work?, after: Work?) -> Bool {
   newest.event is not :closed(_, :withdrawn) or request.asked.by == user_id
 }
 
+// Rule 17 in NOTES.md, of all the rows.
+pub spec fn has_one_piece_a_day(db: State) -> Bool {
+  every id: Text {
+    if db.work.row(id) is some(work) { is_alone(db, id, work) }
+  }
+}
+
+spec fn is_alone(db: State, id: Str, work: Work) -> Bool {
+  every other_id: Text {
+    if other_id != id and db.work.row(other_id) is some(other) { not share_a_day(work, other) }
+  }
+}
+
+spec fn share_a_day(a: Work, b: Work) -> Bool {
+  (a_asked, b_asked) = (a.request?.to else a.plan.day, b.request?.to else b.plan.day)
+  a.plan.campaign_id is not none
+    and a.plan.campaign_id == b.plan.campaign_id
+    and not a.is_canceled
+    and not b.is_canceled
+    and (a.plan.day == b.plan.day
+      or a.plan.day == b_asked
+      or a_asked == b.plan.day
+      or a_asked == b_asked)
+}
+
+pub proof fn starts_with_one_piece_a_day() { claim has_one_piece_a_day(State {}) }
+
 // No other piece of its campaign counts on a day that this one does. `db` is as the change leaves
 // it, so pieces can take each other's days in one change.
 pub fn has_own_days(db: State, id: Str, after: Work?) -> Bool {
+  claim if result and after is some(piece) { is_alone(db, id, piece) }
+
   work = after else return true
   campaign_id = work.plan.campaign_id else return true
   if work.is_canceled { return true }
   is_alone_on(db, id, campaign_id, work.plan.day)
     and (work.request is not some(request) or is_alone_on(db, id, campaign_id, request.to))
+}
+
+// For the rows that a release starts with.
+pub fn all_have_own_days(db: State) -> Bool {
+  claim if result { has_one_piece_a_day(db) }
+
+  rows = db.work.all().to_list()
+  for done, (id, work) in rows {
+    invariant every (earlier_id, earlier) in rows[..done] { is_alone(db, earlier_id, earlier) }
+
+    if not has_own_days(db, id, work) { return false }
+  }
+
+  true
 }
 
 fn is_alone_on(db: State, id: Str, campaign_id: Str, day: Date) -> Bool {

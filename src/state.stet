@@ -7,6 +7,7 @@ import server/private_rows { Private }
 import server/saved_state
 import server/store
 import ../share/load { Load }
+import ./moves
 import ./roles { Role }
 import ./rules
 import ./texts { Line, Name, Note }
@@ -45,6 +46,7 @@ pub WorkIndexes is store.Indexes<Text, Work> {
   }
 }
 
+type AllWork = store.Table<Text, Work, store.InMemory, WorkIndexes>
 pub type Totals = store.Table<(Text, Date), Int>
 
 pub type State {
@@ -159,6 +161,11 @@ pub State is saved_state.Stored {
     kept_need =
       tx.keeps_rule("a request is for an overloaded day, and neither day has passed", is_needed)
     proved require kept_need
+
+    // Each route keeps this by itself, without the help of the guard in `invariants`.
+    if not tx.skips_proof {
+      proved require if rules.has_one_piece_a_day(before) { rules.has_one_piece_a_day(after) }
+    }
   }
 
   // A release also tests these on the rows that it starts with.
@@ -192,8 +199,7 @@ pub State is saved_state.Stored {
     )
       and operators.all_changes(
         before.operators,
-        (id, _, _) => operators.has(id)
-          or campaigns.all().to_list().all(((_, it)) => it.operator_id != id),
+        (id, _, _) => operators.has(id) or rules.has_no_campaigns(after, id),
       )
     kept_owners = checks.keeps_rule("a campaign's operator exists", has_owner)
     proved require kept_owners
@@ -214,30 +220,45 @@ pub State is saved_state.Stored {
     proved require kept_pieces
 
     has_own_days = work.all_changes(before.work, (id, _, now) => rules.has_own_days(after, id, now))
+      and (before.work.size() > 0 or rules.all_have_own_days(after))
     checks.guard_rule("two pieces of a campaign never count on the same day", has_own_days)
 
-    planned_adds_up = work.totals_match(
-      before.work,
-      key: it => (it.plan.area_id, it.plan.day),
-      amount: it => if it.is_canceled { 0 } else { it.plan.points },
-      totals: planned,
-      totals_before: before.planned,
-      total: points => points,
-    )
-    kept_planned = checks.keeps_rule("work counts on the day that it's planned on", planned_adds_up)
+    is_planned = planned_adds_up(work, before.work, planned, before.planned)
+    kept_planned = checks.keeps_rule("work counts on the day that it's planned on", is_planned)
     proved require kept_planned
 
-    held_adds_up = work.totals_match(
-      before.work,
-      key: it => (it.plan.area_id, it.request?.to else it.plan.day),
-      amount: it => if it.request is none { 0 } else { it.plan.points },
-      totals: held,
-      totals_before: before.held,
-      total: points => points,
-    )
-    kept_held = checks.keeps_rule("a requested move counts on its new day too", held_adds_up)
+    is_held = held_adds_up(work, before.work, held, before.held)
+    kept_held = checks.keeps_rule("a requested move counts on its new day too", is_held)
     proved require kept_held
+
+    proved require if rules.has_one_piece_a_day(before) and checks.have_passed() {
+      rules.has_one_piece_a_day(after)
+    }
   }
+}
+
+// These two say whether the days' totals have followed the work since `was`. If they're written
+// inside `invariants`, the prover can't follow them through a loop.
+fn planned_adds_up(work: AllWork, was: AllWork, planned: Totals, was_planned: Totals) -> Bool {
+  work.totals_match(
+    was,
+    key: it => (it.plan.area_id, it.plan.day),
+    amount: it => if it.is_canceled { 0 } else { it.plan.points },
+    totals: planned,
+    totals_before: was_planned,
+    total: points => points,
+  )
+}
+
+fn held_adds_up(work: AllWork, was: AllWork, held: Totals, was_held: Totals) -> Bool {
+  work.totals_match(
+    was,
+    key: it => (it.plan.area_id, it.request?.to else it.plan.day),
+    amount: it => if it.request is none { 0 } else { it.plan.points },
+    totals: held,
+    totals_before: was_held,
+    total: points => points,
+  )
 }
 
 pub fn State.load(self, area_id: Str, day: Date) -> Load {
@@ -250,6 +271,10 @@ pub fn State.load(self, area_id: Str, day: Date) -> Load {
 
 // The ids of the campaign's pieces that count on the day, planned or asked for, in any area.
 pub fn State.occupants(self, campaign_id: Str, day: Date) -> List<Text> {
+  claim every id: Text {
+    result.has(id) == moves.occupies(self, id, Text(campaign_id), day)
+  }
+
   @work.all_with_key(it => it.occupied, (campaign_id, day)).keys()
 }
 
