@@ -10,7 +10,7 @@ import ./load_changes { LoadChange, Replacement }
 import ./moves
 import ./plans
 import ./state { State }
-import ./work { Plan, Stamp, Work }
+import ./work { Move, Plan, Stamp, Work }
 
 // A number of days later, or earlier if it's negative.
 pub type Shift = Int where -60 <= it <= 60 and it != 0, "Enter a number of days from 1 to 60."
@@ -56,40 +56,45 @@ export mutation save(
   seen: Seen<List<Version>>,
   confirmed: List<Hold> = [],
 ) {
-  claim if succeeds { is_allowed(old db, change, time.date(old tx.now)) }
-  claim if succeeds { are_versions(old db, change, seen.value) }
+  claim if succeeds {
+    changes_just_those(old db, db, change, Stamp { by: old tx.user_id, at: old tx.now })
+  }
+
   claim if succeeds {
     held_room.takes_only(old db, db, time.date(old tx.now), confirmed)
   }
 
-  // Rule 18 in NOTES.md. A call that fails saves nothing.
+  changed = changed_pieces(db, user, change, seen, access.stamp(tx))
+  plans.save_all(edit db, user, changed, time.date(tx.now), confirmed)
+}
+
+// The pieces concerned, as the change leaves them.
+fn changed_pieces(
+  db: State,
+  user: User,
+  change: CampaignChange,
+  seen: Seen<List<Version>>,
+  stamp: Stamp,
+) -> List<(Text, Work)> {
   claim if succeeds {
-    every id: Text {
-      if (old db).work.row(id) is some(was) and is_concerned(was, change) {
-        db.work.row(id) is some(work) and is_carried_out(was, work, change.action)
-      } else {
-        identical(db.work.row(id), (old db).work.row(id))
-      }
-    }
+    is_allowed(db, change, time.date(stamp.at)) and are_versions(db, change, seen.value)
   }
+
+  claim if succeeds { are_changed(db, change, stamp, result) }
 
   // No promise to an operator is disturbed, and no vessel is sent to a day that has gone.
   claim if succeeds {
-    every id: Text {
-      if (old db).work.row(id) is some(was) and db.work.row(id) is some(work) {
-        (was.request is none or work == was)
-          and (work.plan.day == was.plan.day or time.date(old tx.now) <= work.plan.day)
-      }
+    every (id, work) in result {
+      db.work.row(id) is some(was)
+        and was.request is none
+        and (work.plan.day == was.plan.day or time.date(stamp.at) <= work.plan.day)
     }
   }
 
-  today = time.date(tx.now)
   pieces = concerned(db, user, change)
   seen.check_unchanged(versions(pieces))
-  check(db, user, change, pieces, today)
-  stamp = access.stamp(tx)
-  changed = pieces.map(((id, work)) => (copy id, carried_out(work, change.action, stamp)))
-  plans.save_all(edit db, user, changed, today, confirmed)
+  check(db, user, change, pieces, time.date(stamp.at))
+  pieces.map(((id, work)) => (copy id, carried_out(work, change.action, stamp)))
 }
 
 fn concerned(db: State, user: User, change: CampaignChange) -> List<(Text, Work)> {
@@ -181,13 +186,15 @@ spec fn are_concerned(db: State, change: CampaignChange, pieces: [(Text, Work)])
     identical(db.work.row(id), some(work)) and is_concerned(work, change)
   }
 
-  misses_none = every id: Text {
+  are_true and has_each_once(db, change, pieces)
+}
+
+spec fn has_each_once(db: State, change: CampaignChange, pieces: [(Text, Work)]) -> Bool {
+  pieces.all_distinct(piece => piece.0) and every id: Text {
     if db.work.row(id) is some(work) and is_concerned(work, change) {
       any piece in pieces { piece.0 == id }
     }
   }
-
-  are_true and misses_none and pieces.all_distinct(piece => piece.0)
 }
 
 // The same pieces, each with as long a history as it has now.
@@ -228,14 +235,51 @@ spec fn can_slip(db: State, change: CampaignChange, plan: Plan, days: Int, today
   }
 }
 
-// `State.rules` holds the history to one new line, which is true.
-spec fn is_carried_out(was: Work, work: Work, action: Action) -> Bool {
-  work.request is none and match action {
+// Rule 18 in NOTES.md. A call that fails saves nothing.
+spec fn changes_just_those(
+  before: State,
+  after: State,
+  change: CampaignChange,
+  stamp: Stamp,
+) -> Bool {
+  every id: Text {
+    if before.work.row(id) is some(was) and is_concerned(was, change) {
+      after.work.row(id) is some(work) and is_carried_out(was, work, change.action, stamp)
+    } else {
+      identical(after.work.row(id), before.work.row(id))
+    }
+  }
+}
+
+// Each piece that's concerned, once, with the change carried out.
+spec fn are_changed(
+  db: State,
+  change: CampaignChange,
+  stamp: Stamp,
+  pieces: [(Text, Work)],
+) -> Bool {
+  are_true = every (id, work) in pieces {
+    db.work.row(id) is some(was)
+      and is_concerned(was, change)
+      and is_carried_out(was, work, change.action, stamp)
+  }
+
+  are_true and has_each_once(db, change, pieces)
+}
+
+// The piece is moved or canceled, and gets one line in its history that says so.
+spec fn is_carried_out(was: Work, work: Work, action: Action, stamp: Stamp) -> Bool {
+  newest = work.history.last() else return false
+  is_done = match action {
     :slip(days) => work.plan.day.day_number() == was.plan.day.day_number() + days
       and Plan { ..work.plan, day: was.plan.day } == was.plan
-      and not work.is_canceled
-      and work.history.last()?.event is some(:slipped(_))
-    :call_off =>
-      work.plan == was.plan and work.is_canceled and work.history.last()?.event is some(:called_off)
+      and work.is_canceled == was.is_canceled
+      and newest.event == :slipped(Move { from: was.plan.day, to: work.plan.day })
+    :call_off => work.plan == was.plan and work.is_canceled and newest.event is :called_off
   }
+
+  is_done
+    and work.request is none
+    and newest.stamp == stamp
+    and work.history[..work.history.size - 1] == was.history
 }
