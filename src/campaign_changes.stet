@@ -56,6 +56,7 @@ export mutation save(
   seen: Seen<List<Version>>,
   confirmed: List<Hold> = [],
 ) {
+  claim if succeeds { db.adds_up(old db) }
   claim if succeeds {
     changes_just_those(old db, db, change, Stamp { by: old tx.user_id, at: old tx.now })
   }

@@ -144,6 +144,7 @@ export mutation add(
   confirmed: List<Hold> = [],
 ) -> Text {
   claim if succeeds and rules.has_one_piece_a_day(old db) { rules.has_one_piece_a_day(db) }
+  claim if succeeds { db.adds_up(old db) }
   claim if succeeds { entered.has_fair_days(time.date(old tx.now)) }
   claim if succeeds {
     held_room.takes_only(old db, db, time.date(old tx.now), confirmed)

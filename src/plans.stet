@@ -206,6 +206,8 @@ pub fn save_all(
     every (id, work) in pieces { identical(db.work.row(id), some(work)) }
   }
 
+  claim db.totals_follow(old db)
+  claim if succeeds { db.adds_up(old db) }
   claim every id: Text {
     identical(db.work.row(id), (old db).work.row(id)) or any piece in pieces { piece.0 == id }
   }
@@ -216,7 +218,7 @@ pub fn save_all(
   })
 
   held_room.check_all(db, user, load_changes.of(db, user, replacements), today, confirmed)
-  spec before = db
+  before = copy db
   for done, (id, work) in pieces {
     invariant every (saved_id, saved) in pieces[..done] {
       identical(db.work.row(saved_id), some(saved))
@@ -233,9 +235,14 @@ pub fn save_all(
     }
 
     invariant identical(db.held, before.held)
+    invariant db.totals_follow(before)
 
     db.save_work(id, work)
   }
+
+  // `totals_follow` says that this can't happen, but the prover can't get from that to the store's
+  // own test, which `State.invariants` needs.
+  if not db.adds_up(before) { panic("the days' totals follow the work") }
 }
 
 fn check_unoccupied(db: State, user: User, id: Str, plan: Plan) {

@@ -237,8 +237,7 @@ pub State is saved_state.Stored {
   }
 }
 
-// These two say whether the days' totals have followed the work since `was`. If they're written
-// inside `invariants`, the prover can't follow them through a loop.
+// These two say whether the days' totals have followed the work since `was`.
 fn planned_adds_up(work: AllWork, was: AllWork, planned: Totals, was_planned: Totals) -> Bool {
   work.totals_match(
     was,
@@ -259,6 +258,27 @@ fn held_adds_up(work: AllWork, was: AllWork, held: Totals, was_held: Totals) -> 
     totals_before: was_held,
     total: points => points,
   )
+}
+
+pub fn State.adds_up(self, before: State) -> Bool {
+  planned_adds_up(@work, before.work, @planned, before.planned)
+    and held_adds_up(@work, before.work, @held, before.held)
+}
+
+// The same, as sums that the prover can follow through a loop.
+pub spec fn State.totals_follow(self, before: State) -> Bool {
+  every key: (Text, Date) {
+    planned = @work.sum_change(before.work, it => {
+      if (it.plan.area_id, it.plan.day) == key and not it.is_canceled { it.plan.points } else { 0 }
+    })
+
+    held = @work.sum_change(before.work, it => {
+      if it.plan.area_id == key.0 and it.request?.to == key.1 { it.plan.points } else { 0 }
+    })
+
+    planned == (@planned.row(key) else 0) - (before.planned.row(key) else 0)
+      and held == (@held.row(key) else 0) - (before.held.row(key) else 0)
+  }
 }
 
 pub fn State.load(self, area_id: Str, day: Date) -> Load {
