@@ -13,6 +13,7 @@ import uuid
 
 AREAS, OPERATORS, DAYS, PIECES_OF_WORK, ALLOWANCE = 6, 40, 1000, 6000, 150
 REQUESTS_FOR_ONE_DAY = 1000
+CAMPAIGN_DAYS, JOINED_DAYS = 180, 820
 PORT = int(os.environ["PORT"])
 
 
@@ -121,6 +122,42 @@ def check_warning(client):
     client.timed("plans/add", plan=plan, confirmed=holds)
 
 
+def check_campaign(client):
+    """Enters the longest campaign among the other work, adds to it, slips it and calls it off."""
+    def day(offset):
+        return str(datetime.date.today() + datetime.timedelta(3 + offset))
+
+    terms = {
+        "operator_id": client.call("operators/list")[0]["id"],
+        "area_id": client.call("areas/list")[0]["id"],
+        "points": 60,
+        "days_earlier": 30,
+        "days_later": 30,
+    }
+    span = {"first_day": day(0), "last_day": day(CAMPAIGN_DAYS - 1), "left_out": []}
+    campaign = client.timed("campaigns/add", entered={"name": "Long", **terms, **span})
+    count = CAMPAIGN_DAYS + JOINED_DAYS
+    for n in range(CAMPAIGN_DAYS, count):
+        plan = {"title": "Joined", "day": day(n), "campaign_id": campaign, **terms}
+        client.call("plans/add", plan=plan)
+
+    def change(action):
+        """Returns the days on which the campaign then works."""
+        chosen = {"campaign_id": campaign, "start": day(0), "action": action}
+        shown = client.timed("campaign_changes/preview", change=chosen)
+        assert len(shown["pieces"]) == count and shown["overloads"]
+        client.timed("campaign_changes/save", change=chosen, seen=shown["pieces"])
+        items = [piece["item"] for piece in client.timed("campaigns/one", id=campaign)["pieces"]]
+        return [item["plan"]["day"] for item in items if not item["is_canceled"]]
+
+    slipped = change({"slip": 60})
+    assert slipped == [day(n + 60) for n in range(count)]
+    for call in client.timed("call_list/get")["calls"]:
+        for move in call["to_ask"]:
+            assert "campaign" not in move["item"] or move["to"] not in slipped
+    assert change("call_off") == []
+
+
 with tempfile.TemporaryDirectory() as folder:
     settings = {
         "DATA": f"{folder}/data",
@@ -134,6 +171,7 @@ with tempfile.TemporaryDirectory() as folder:
     try:
         admin = sign_in()
         check(admin, enter_work(admin))
+        check_campaign(admin)
         check_warning(admin)
     finally:
         server.terminate()
