@@ -41,7 +41,7 @@ NOTES.md has the rules. In the code, start with src/work.stet, src/moves.stet an
 - Entering one adds a piece, as it was typed, for each day that isn't left out, and adds or changes no other work. It's refused if it spans over 180 days, has no day left, or has one that has passed. Renaming one changes no work.
 - A slip moves each of its uncanceled pieces from the starting day on by the days that were given, and calling off cancels them. Each gets one line of history. Nothing else about them changes, and no other work does.
 - Neither is saved if it would change nothing, or change a piece that's waiting for an answer. Nor is a slip that would put a piece on a day that has passed, or on one that's occupied by a piece that isn't moving.
-- Neither is saved unless the call lists just those pieces, each with as many lines of history as it has now. A preview lists them in the same way. That the page sends back the list that it showed is only tested.
+- Neither is saved unless the call lists just those pieces, each with as many lines of history as it has now. A preview lists them in the same way. This and the line above are proved of the function that works out the pieces to save. That the route gives it the call's list and the real time, and that the page sends back the list that it showed, are only tested.
 - If the whole change raises the load of a day from today on, and leaves it overloaded, then the call confirmed every request that holds room there.
 - That a fair campaign, slip or call-off is accepted, with no needless warning, is only tested. So are the days and loads in a preview.
 
