@@ -1,7 +1,7 @@
 # Notes
 
 ## Open questions
-None.
+- The ticket for offers lets an offered day be overloaded, and doesn't mention held room or campaigns. Rules 15 and 17 are kept, so an offer that takes held room has to be confirmed, and one for a day that its campaign occupies is refused. Should either give way to the operator's own choice?
 
 ## Rules that must always hold
 Who may do what:
@@ -15,14 +15,14 @@ Noise and requests:
 
 6. A day's load is the points of the work that's planned on it, plus those of the work that has been asked to move to it. So a requested move counts on both days until it's answered.
 7. A request never takes its new day over the allowance. So two liaisons can't promise the same room.
-8. Only agreement frees the old day. While a request is waiting, its work can't be edited, slipped, canceled or asked to go anywhere else. An outcome changes nothing else about the work, except that "can't move at all" fixes it on its day.
-9. A move that the operator refused is never suggested or requested again.
+8. Only agreement frees the old day, and an offer of another day counts as agreement to move there. While a request is waiting, its work can't be edited, slipped, canceled or asked to go anywhere else. An outcome changes nothing else about the work, except that "can't move at all" fixes it on its day.
+9. A move that the operator refused is never suggested or requested again. An offer of another day refuses the one that was asked for.
 10. A move is suggested, and can be requested, exactly when its day is overloaded, the new day is within the work's reach and has room, neither day has passed, the work isn't canceled or waiting for an answer, the operator hasn't refused that move, and the work's campaign doesn't occupy the new day.
 11. A piece of work's history is only ever added to, each line says what really happened and when, and nobody writes in it under someone else's name.
 12. An area or an operator that has work can't be removed.
 13. Nobody gets a name that another member has, even one who has been disabled.
 14. A day never says "Waiting for answers" on the strength of a request whose new day has passed.
-15. No plan takes room that a request holds, from today on, unless its author confirmed a warning that named that request.
+15. No plan or offer takes room that a request holds, from today on, unless its author confirmed a warning that named that request.
 16. An invitation never outlives its sender's removal or demotion.
 
 Campaigns:
@@ -31,6 +31,11 @@ Campaigns:
 18. Entering, slipping or calling off a campaign changes every piece that it should and no other, or changes nothing.
 19. A campaign's pieces always have its operator.
 20. Work in no campaign is never held back by one, apart from the room that its pieces take.
+
+Offers:
+
+21. Once an offer is saved, the work counts on the offered day and on no other.
+22. An offer changes only its own piece of work, and is saved whole or not at all.
 
 ## Other rules
 - A day is overloaded when its load is over the allowance. Exactly at the allowance is fine.
@@ -42,10 +47,13 @@ Campaigns:
 - Each move on the call list is the best for its own day, so two may want the same room, or the same day for one campaign. Recording one takes the other away, even if that day has no other.
 - Work can move a number of days earlier and a number later, up to 60 together. An agreed move doesn't stretch that: the first and last possible days stay the same.
 - Work can't be put on a day that has passed, but past work can be corrected. It's canceled and never deleted, and can be reinstated.
-- A plan can overload any day. There's a warning first exactly when entering, editing or reinstating work, or entering or slipping a campaign, would raise a day's load and leave it overloaded, the day hasn't passed, and a waiting request holds room on it. It gives the load that would result, and each such request's work, operator and asker. Nothing is saved until it's confirmed, and going back keeps what was typed.
+- A plan can overload any day. There's a warning first exactly when entering, editing or reinstating work, recording an offer, or entering or slipping a campaign, would raise a day's load and leave it overloaded, the day hasn't passed, and a waiting request holds room on it. It gives the load that would result, and each such request's work, operator and asker. Nothing is saved until it's confirmed, and going back keeps what was typed.
 - That's judged at the moment of saving. A confirmation covers only the requests that were shown, so there's a new warning if another has come, or one was withdrawn and made again. There's none if only the load has changed.
 - A request can be withdrawn. That gives up the new day, and never frees the old one.
 - A request doesn't expire, and its answer is accepted however late it comes, even if the new day has since become overloaded.
+- "They offered another day" is an answer, which ends the request. The work goes to that day at once, and keeps its first and last possible days. The day has to be within its reach, and can't have passed, be the one that it's on or be the one that was asked for. Otherwise the form says why, and keeps what was typed.
+- An offered day may be one that was refused, and may become overloaded. Once it's chosen, the form shows the load that it would have, with the work counted once. Offering a day doesn't lift its refusal, so if the work leaves it again, it isn't asked back.
+- An offer gets one line of history, with all three days. The Requests screen keeps the move as it was asked, and gives the offered day in the answer. Its filter has one choice for them all, "Offered another day".
 - A refusal covers that work on that day, whoever has the work and in whatever area. Other days may still be suggested, unless the liaison records that it can't move at all, and an edit may still put it on that day. The day's screen names the operator who refused, as the Requests screen does.
 - An answer can't be changed. If it was wrong, or the operator changes their mind, edit the plan.
 - A waiting request is flagged if one of its days has passed, its old day is no longer overloaded, or its new day has become so. It's also flagged after two days with no follow-up, or after one if its earlier day is today or tomorrow.
@@ -62,7 +70,7 @@ Campaigns:
 - A campaign is one vessel's work. It's entered on one form, whose first and last days span at most 180 days, counting both. Days can be left out, but one must remain, and none that remains may have passed. Each becomes an ordinary piece of work, titled with the campaign's name. Requests move single pieces, which may overtake each other.
 - An operator's campaigns have different names, compared as areas' are. Renaming one leaves its pieces' titles alone, and their history shows its present name.
 - Entering or editing a piece can put it in one of its operator's campaigns, or in none, and its history says so. Pieces may differ in area, points and reach. Changing a piece's operator doesn't take it out of its campaign, so that edit is refused until it does that too.
-- A campaign occupies each day on which one of its pieces counts. Entering, editing or reinstating another there is refused, naming the campaign and the day, and can't be confirmed away. A canceled piece counts on no day, so it can be edited wherever it is.
+- A campaign occupies each day on which one of its pieces counts. Entering, editing or reinstating another there, or recording that it was offered for another, is refused, naming the campaign and the day, and can't be confirmed away. A canceled piece counts on no day, so it can be edited wherever it is.
 - A day's screen gives one reason for each day that isn't offered: a refusal, or else the campaign, or else lack of room. The last two are only given on an overloaded day.
 - A campaign's screen lists all of its pieces by day, even those that have passed or been canceled, with each day's standing.
 - A slip moves every uncanceled piece that's planned on or after its starting day, by 1 to 60 days either way. Each keeps its days earlier and later, and may overload its day. Refusals keep their dates, and don't stop a slip. Calling off cancels those pieces, which can be reinstated singly. For either, the starting day may have passed, and each piece gets one line in its history.
