@@ -111,5 +111,5 @@ main > .alert { max-width: none }
 .noted { display: grid; justify-items: start; max-width: 22rem; white-space: normal; overflow-wrap: anywhere }
 [data-status=Waiting], [data-status="Asked to move"] { background: var(--waiting-soft); color: var(--waiting-text) }
 [data-status=Canceled] { background: none; color: var(--muted-foreground) }
-[data-status=Agreed] { background: var(--success-soft); color: var(--success) }
+[data-status=Agreed], [data-status="Offered another day"] { background: var(--success-soft); color: var(--success) }
 [data-status=Refused], [data-status="Can't move"] { background: var(--destructive-soft); color: var(--destructive) }

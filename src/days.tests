@@ -70,7 +70,7 @@ test "a request counts on both days, and its outcome decides which one keeps it"
     team.close(piling, outcome)
     expect (team.total(5), team.total(6)) == if outcome is :agreed { (70, 60) } else { (130, 0) }
     expect team.day(5).suggestions.map(it => Int(it.to.day)) == match outcome {
-      :agreed | :cannot_move => []
+      :agreed | :offered(_) | :cannot_move => []
       :refused => [4, 7, 3]
       :withdrawn => [6, 4, 7, 3]
     }

@@ -22,7 +22,7 @@ pub spec fn is_helpful(db: State, work: Work, to: Date, today: Date) -> Bool {
   is_refused = any entry in work.history {
     entry.event is :closed(move, outcome)
       and move.to == to
-      and (outcome == :refused or outcome == :cannot_move)
+      and (outcome == :refused or outcome == :cannot_move or outcome is :offered(_))
   }
 
   not work.is_canceled

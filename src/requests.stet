@@ -6,6 +6,7 @@ import time { Date }
 import server/backend { Tx, User }
 import ../share/words
 import ./access
+import ./held_room { Hold }
 import ./moves { Obstacle }
 import ./plans { WorkItem }
 import ./request_log
@@ -104,7 +105,8 @@ export mutation follow_up(
 }
 
 // An answer is never turned away for lack of room, since the room was held for it. Nor is a late
-// one, which may have been given on the phone in good time.
+// one, which may have been given on the phone in good time. But no room was held for a day that's
+// offered, so if it takes another request's, that has to be `confirmed`, as it does for an edit.
 export mutation close(
   user: User,
   edit db: State,
@@ -112,6 +114,7 @@ export mutation close(
   seen: Seen<WorkItem>,
   outcome: Outcome,
   note: Note,
+  confirmed: List<Hold> = [],
 ) {
   spec may_close = seen.value.request is some(request)
     and (outcome != :withdrawn
@@ -138,8 +141,38 @@ export mutation close(
     )
   }
 
+  today = time.date(tx.now)
+  if outcome is :offered(day) and offer_problem(db, user, saved, day, today) is some(problem) {
+    fail calls.invalid(problem, field: "outcome.offered")
+  }
+
   saved.close_request(outcome, access.stamp(tx), note)
-  db.save_work(seen.value.id, saved)
+  if outcome is :offered(_) {
+    plans.save(edit db, user, seen.value.id, saved, today, confirmed)
+  } else {
+    db.save_work(seen.value.id, saved)
+  }
+}
+
+// Why the work can't go to the day that was offered. That's the operator's own choice, so neither
+// an earlier refusal nor lack of room stands in its way.
+fn offer_problem(db: State, user: User, saved: Work, day: Date, today: Date) -> Text? {
+  offered = words.day_with_year(day)
+  if day == saved.plan.day {
+    return "This work is already on {offered}. If it's staying there, record a refusal."
+  }
+
+  if day == saved.request?.to {
+    return "{offered} is the day that was asked for. If they can do it, record that they agreed."
+  }
+
+  if day < today { return "{offered} has already passed." }
+  if not saved.plan.reaches(day) { return "This work can't move as far as {offered}." }
+  if saved.plan.campaign_id is some(id) and not db.occupants(id, day).is_empty() {
+    return plans.already_working(db, user, saved.plan, day)
+  }
+
+  none
 }
 
 // Returns the work if it's still waiting on the very request that the person saw.

@@ -101,6 +101,10 @@ pub fn moves_only_by_agreement(before: Work?, after: Work?) -> Bool {
   :closed(move, outcome) = (work.history.last() else return false).event else return false
   move == Move { from: was.plan.day, to: request.to } and not work.is_canceled and match outcome {
     :agreed => work.plan.day == request.to and differs_only_in_day(was.plan, work.plan)
+    :offered(day) => work.plan.day == day
+      and day != move.from
+      and day != move.to
+      and differs_only_in_day(was.plan, work.plan)
     :cannot_move => work.plan == Plan { ..was.plan, days_earlier: 0, days_later: 0 }
     :refused | :withdrawn => work.plan == was.plan
   }
@@ -138,7 +142,7 @@ pub fn respects_refusals(before: Work?, after: Work?) -> Bool {
   work = after else return true
   to = newly_asked_day(before, work) else return true
   not work.history.any(entry => match entry.event {
-    :closed(move, outcome) => move.to == to and outcome is :refused | :cannot_move
+    :closed(move, outcome) => move.to == to and outcome is :refused | :cannot_move | :offered(_)
     else => false
   })
 }

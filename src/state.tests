@@ -196,7 +196,7 @@ test "a move that was refused isn't requested again" {
 }
 
 test "a refusal lasts through an edit, and a withdrawal isn't one" {
-  outcome = each(Outcome.refused, :cannot_move, :withdrawn)
+  outcome = each(Outcome.refused, :cannot_move, :withdrawn, :offered(march(8)))
   var answered = sample_state()
   ask_piling(edit answered, 7)
   answered.change_work("piling", it => it.close_request(outcome, by("bo"), ""))
@@ -246,8 +246,19 @@ test "only agreement frees the old day" {
   expect if is_right_day { broken is none } else { broken == "only agreement frees the old day" }
 }
 
+test "an offer moves the work to the day that's recorded, which is neither of the request's" {
+  (day, recorded) = (each(5, 6, 7), each(5, 6, 7, 8))
+  broken = broken_rule("ann", current => current.change_work("survey", it => {
+    it.close_request(:offered(march(day)), by("ann"), "")
+    rewrite_newest(edit it, :closed(from_to(5, 6), :offered(march(recorded))))
+  }))
+
+  is_right = day == 7 and recorded == 7
+  expect if is_right { broken is none } else { broken == "only agreement frees the old day" }
+}
+
 test "an outcome changes nothing else about the work" {
-  outcome = each(Outcome.agreed, :refused, :cannot_move, :withdrawn)
+  outcome = each(Outcome.agreed, :refused, :cannot_move, :withdrawn, :offered(march(7)))
   fault = each(0..7)
   broken = broken_rule("ann", current => current.change_work("survey", it => {
     it.close_request(outcome, by("ann"), "")
@@ -266,10 +277,11 @@ test "an outcome changes nothing else about the work" {
 }
 
 test "agreement keeps the first and last days, and only 'can't move at all' fixes the work" {
-  outcome = each(Outcome.agreed, :refused, :cannot_move, :withdrawn)
-  reach = each((3, 3), (4, 2), (0, 0))
+  outcome = each(Outcome.agreed, :refused, :cannot_move, :withdrawn, :offered(march(7)))
+  reach = each((3, 3), (4, 2), (5, 1), (0, 0))
   is_right_reach = reach == match outcome {
     :agreed => (4, 2)
+    :offered(_) => (5, 1)
     :cannot_move => (0, 0)
     :refused | :withdrawn => (3, 3)
   }

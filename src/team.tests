@@ -11,7 +11,7 @@ import ./people { invited }
 import ./plans { HistoryLine, WorkItem }
 import ./requests
 import ./state { Allowance }
-import ./texts { Name }
+import ./texts { Name, Note }
 import ./work { Outcome, Plan, Points, Reach }
 import ./held_room
 
@@ -83,6 +83,11 @@ pub fn Team.ask(self, id: Str, to: Int) {
 // Has Cora record the outcome.
 pub fn Team.close(self, id: Str, outcome: Outcome) {
   @cora.send(Server.requests.close(Seen.of(@item(id)), outcome, ""))
+}
+
+// Has Bo record that the operator offered this day.
+pub fn Team.offer(self, id: Str, day: Int, note: Note = "") {
+  @bo.send(Server.requests.close(Seen.of(@item(id)), :offered(march(day)), note))
 }
 
 pub fn Team.day(self, day: Int) -> DayDetail { @ann.send(Server.days.one(@dogger, march(day))) }

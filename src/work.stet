@@ -43,8 +43,9 @@ pub fn Move.due(self) -> Date {
   if @to < @from { @to } else { @from }
 }
 
-// How a request ends. `cannot_move` is a refusal of every other day too.
-pub type Outcome = agreed | refused | cannot_move | withdrawn
+// How a request ends. `cannot_move` is a refusal of every other day too. `offered` refuses the day
+// that was asked for, and agrees to a day of the operator's own.
+pub type Outcome = agreed | refused | cannot_move | withdrawn | offered(Date)
 
 pub type Event =
   | entered
@@ -80,7 +81,7 @@ pub fn Work.new(plan: Plan, stamp: Stamp) -> Work {
 }
 
 pub fn Entry.is_refusal_of(self, day: Date) -> Bool {
-  @event is :closed(move, :refused | :cannot_move) and move.to == day
+  @event is :closed(move, :refused | :cannot_move | :offered(_)) and move.to == day
 }
 
 pub fn Work.was_refused(self, day: Date) -> Bool { @history.any(entry => entry.is_refusal_of(day)) }
@@ -146,6 +147,7 @@ pub fn Work.close_request(edit self, outcome: Outcome, stamp: Stamp, note: Note)
   @request = none
   match outcome {
     :agreed => @plan = @plan.moved_to(to)
+    :offered(day) => @plan = @plan.moved_to(day)
     :cannot_move => @plan = Plan { ..@plan, days_earlier: 0, days_later: 0 }
     :refused | :withdrawn => {}
   }

@@ -26,6 +26,7 @@ const last_slipped_day = 10  // A slip is only played if it keeps all of a piece
 type Day = Int where 1 <= it <= last_day
 type Pick = Int where 0 <= it <= 11
 type Tens = Int where 2 <= it <= 7
+type Ending = Outcome where it is not :offered(_)
 type Person = ann | bo | cora  // Cora is the coordinator.
 
 table Sea | title: Str {
@@ -53,8 +54,8 @@ type Step =
   | ask(pick: Pick, to: Day, person: Person)
   | take_up(pick: Pick, person: Person)
   | follow_up(pick: Pick)
-  | close(pick: Pick, outcome: Outcome, person: Person)
-  | answer(pick: Pick, outcome: Outcome, person: Person)
+  | close(pick: Pick, outcome: Ending, person: Person)
+  | answer(pick: Pick, outcome: Ending, person: Person)
   | set_allowance(sea: Sea, tens: Tens)
   | next_day
 

@@ -4,7 +4,6 @@ import widgets/toasts
 import ../../share/words
 import ../../src/requests
 import ../../src/tracking { WaitingRequest }
-import ../../src/work { Outcome }
 import ./forms { FormButtons, FormDialog, NoteField }
 import ./wording
 
@@ -45,17 +44,17 @@ view AnswerForm(request: WaitingRequest, on.close) {
     <fieldset class="answers">
       <legend>"What did they say?"</legend>
       <Answer
-        outcome={:agreed}
+        outcome="agreed"
         label="They agreed"
         effect="The work moves to {@new_day}, and stops counting on {@old_day}."
       />
       <Answer
-        outcome={:refused}
+        outcome="refused"
         label="They refused this day"
         effect="It stays on {@old_day}, and {@new_day} is never suggested for it again."
       />
       <Answer
-        outcome={:cannot_move}
+        outcome="cannot_move"
         label="They can't move it at all"
         effect="It stays on {@old_day}, and is marked as fixed."
       />
@@ -65,9 +64,10 @@ view AnswerForm(request: WaitingRequest, on.close) {
   </form>
 }
 
-view Answer(outcome: Outcome, label: Str, effect: Str) {
+// `outcome` is the name of one of Outcome's cases.
+view Answer(outcome: Str, label: Str, effect: Str) {
   <label>
-    <input type="radio" name="outcome" value={outcome.name} aria-label={label} required/>
+    <input type="radio" name="outcome" value={outcome} aria-label={label} required/>
     <span><strong>{label}</strong><small>{effect}</small></span>
   </label>
 }

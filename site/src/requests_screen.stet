@@ -18,7 +18,8 @@ data Row {
   to: Date,
   asker: Text,
   asked_at: Moment,
-  answer: Text,
+  answer: Text,  // The filter has a choice for each of these, so it leaves out an offer's day.
+  full_answer: Text,
 }
 
 Row is fields.Fields
@@ -36,6 +37,7 @@ fn Row.new(request: LoggedRequest) -> Row {
     asker: request.asker,
     asked_at: request.asked_at,
     answer: answer(request.outcome),
+    full_answer: full_answer(request.outcome),
   }
 }
 
@@ -45,6 +47,12 @@ table answer(outcome: Outcome?) -> Str {
   some(:refused)     => "Refused"
   some(:cannot_move) => "Can't move"
   some(:withdrawn)   => "Withdrawn"
+  some(:offered(_))  => "Offered another day"
+}
+
+fn full_answer(outcome: Outcome?) -> Text {
+  if outcome is some(:offered(day)) { return "Offered {words.day_with_year(day)}" }
+  answer(outcome)
 }
 
 view RequestsScreen() at "/requests" in Shell {
@@ -55,7 +63,7 @@ view RequestsScreen() at "/requests" in Shell {
     data_table.column("area", "Area", filter: true),
     data_table.column("from", "Move", also_shows: ["to"]),
     data_table.column("asked_at", "Asked", also_shows: ["asker"]),
-    data_table.column("answer", "Answer", filter: true),
+    data_table.column("answer", "Answer", filter: true, also_shows: ["full_answer"]),
   ]
   live table = data_table.table(@log.map(it => Row(it)), row => row.id, @columns)
 
@@ -74,7 +82,7 @@ view RequestsScreen() at "/requests" in Shell {
         }
         "from" => "{words.day_with_year(row.from)} → {words.day_with_year(row.to)}"
         "asked_at" => "{words.day_with_year(time.date(row.asked_at))}, by {row.asker}"
-        "answer" => <span class="badge" data-status={row.answer}>{row.answer}</span>
+        "answer" => <span class="badge" data-status={row.answer}>{row.full_answer}</span>
         else => "{@table.cell_text(row, field)}"
       }
     }

@@ -86,11 +86,12 @@ pub fn deed(line: HistoryLine) -> Text {
   }
 }
 
-table closing(outcome: Outcome) -> Str {
-  :agreed      => "recorded agreement to move"
-  :refused     => "recorded a refusal to move"
-  :cannot_move => "recorded that it can't move at all, in answer to a move"
-  :withdrawn   => "withdrew the request to move"
+table closing(outcome: Outcome) -> Text {
+  :agreed       => "recorded agreement to move"
+  :refused      => "recorded a refusal to move"
+  :cannot_move  => "recorded that it can't move at all, in answer to a move"
+  :withdrawn    => "withdrew the request to move"
+  :offered(day) => "recorded an offer to move to {words.day_with_year(day)}, in answer to a move"
 }
 
 fn changes(was: Plan, now: Plan, line: HistoryLine) -> List<Text> {
