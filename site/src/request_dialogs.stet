@@ -1,10 +1,14 @@
 // The dialogs that take a waiting request further.
 import calls
+import time { Date }
 import widgets/toasts
 import ../../share/words
+import ../../src/held_room { Warning }
 import ../../src/requests
 import ../../src/tracking { WaitingRequest }
-import ./forms { FormButtons, FormDialog, NoteField }
+import ../../src/work { Plan }
+import ./forms { Field, FormButtons, FormDialog, NoteField }
+import ./room_warning { WarningDialog, holds_in, warning_after }
 import ./wording
 
 pub table Step | title: Str {
@@ -32,11 +36,20 @@ view AnswerForm(request: WaitingRequest, on.close) {
   live decision = calls.deciding_on(request.item)
   live old_day = words.day(request.move.from)
   live new_day = words.day(request.move.to)
+  var chosen = ""
+  var offered_day: Date? = none
+  var warning: List<Warning>? = none
 
   <form
     key={form_key(request)}
     on.submit={
-      await Server.requests.close(@decision.seen, form)
+      confirmed = holds_in(@warning.take())
+      await Server.requests.close(@decision.seen, form, confirmed: confirmed) catch e {
+        day = @offered_day else fail e
+        @warning = await warning_after(e, request.item.id, Plan { ..request.item.plan, day })
+        return
+      }
+
       toasts.show("The answer has been recorded.", kind: :success)
       on.close()
     }
@@ -45,31 +58,55 @@ view AnswerForm(request: WaitingRequest, on.close) {
       <legend>"What did they say?"</legend>
       <Answer
         outcome="agreed"
+        chosen={edit @chosen}
         label="They agreed"
         effect="The work moves to {@new_day}, and stops counting on {@old_day}."
       />
       <Answer
         outcome="refused"
+        chosen={edit @chosen}
         label="They refused this day"
         effect="It stays on {@old_day}, and {@new_day} is never suggested for it again."
       />
       <Answer
         outcome="cannot_move"
+        chosen={edit @chosen}
         label="They can't move it at all"
         effect="It stays on {@old_day}, and is marked as fixed."
       />
+      <Answer
+        outcome="offered"
+        chosen={edit @chosen}
+        label="They offered another day"
+        effect="The work moves to that day, and {@new_day} is never suggested for it again."
+      />
     </fieldset>
+    if @chosen == "offered" { <OfferedDay request={request} day={edit @offered_day}/> }
     <NoteField placeholder="Who answered, and any reason that they gave"/>
     <FormButtons submit="Save answer" on.cancel={on.close()}/>
+    if @warning is some(shown) {
+      <WarningDialog warning={shown} on.close={@warning = none}/>
+    }
   </form>
 }
 
 // `outcome` is the name of one of Outcome's cases.
-view Answer(outcome: Str, label: Str, effect: Str) {
+view Answer(outcome: Str, edit chosen: Text, label: Str, effect: Str) {
   <label>
-    <input type="radio" name="outcome" value={outcome} aria-label={label} required/>
+    <input type="radio" name="outcome" value={outcome} checked={@chosen == outcome} on.change={@chosen = outcome} aria-label={label} required/>
     <span><strong>{label}</strong><small>{effect}</small></span>
   </label>
+}
+
+view OfferedDay(request: WaitingRequest, edit day: Date?) {
+  <Field
+    label="Offered day"
+    hint="From {words.day(request.move.from)}, it could move {wording.reach(request.item.plan)}."
+    name="outcome.offered"
+    type="date"
+    value={edit @day}
+    form-problem={if @day is none { "Enter the day that they offered." }}
+  />
 }
 
 view FollowUpForm(request: WaitingRequest, on.close) {
