@@ -106,6 +106,7 @@ main > .alert { max-width: none }
 .answers label { display: flex; align-items: flex-start; gap: 0.6rem; padding: 0.6rem 0.8rem; border: 1px solid var(--border); border-radius: var(--radius); cursor: pointer }
 .answers label:has(:checked) { border-color: var(--primary); background: var(--selected) }
 .answers small { display: block }
+.offered-load > p { margin: 0 }
 
 /* Tables. */
 .noted { display: grid; justify-items: start; max-width: 22rem; white-space: normal; overflow-wrap: anywhere }

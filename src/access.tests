@@ -12,6 +12,7 @@ import ./main { play }
 import ./operators { add_operator }
 import ./people { invited }
 import ./plans
+import ./requests
 import ./team { march }
 import ./work { Plan }
 
@@ -42,6 +43,7 @@ test "only a coordinator can tell what a member's email address is" with scenari
       operator_id: add_operator(bo, "Northwind"),
       area_id,
       points: 40,
+      days_later: 2,
       first_day: march(8),
       last_day: march(8),
     }))
@@ -51,6 +53,20 @@ test "only a coordinator can tell what a member's email address is" with scenari
     bo.send(Server.campaign_changes.save(slip, Seen.of(shown.pieces)))
     _ = bo.send(Server.days.summary(area_id, march(9)))
     _ = bo.send(Server.days.one(area_id, march(9)))
+
+    // Nor can it make up a request, which needs an overloaded day.
+    id = shown.pieces[0].work_id
+    _ = bo.send(Server.plans.add(Plan {
+      ..bo.send(Server.plans.one(id)).plan,
+      points: 70,
+      campaign_id: none,
+    }))
+
+    bo.send(Server.requests.ask(Seen.of(bo.send(Server.plans.one(id))), march(10), ""))
+    waiting = Seen.of(bo.send(Server.plans.one(id)))
+    bo.send(Server.requests.follow_up(waiting, ""))
+    _ = bo.send(Server.requests.load_if_offered(id, march(11)))
+    bo.send(Server.requests.close(waiting, :offered(march(11)), ""))
   })
 }
 

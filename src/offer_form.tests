@@ -50,6 +50,45 @@ test "an offer moves the work at once, and is in its history and on the Requests
   })
 }
 
+fn shown_load(tab: BrowserTab) -> List<Text> { tab.texts(css(".offered-load strong")) }
+
+test "the form shows the load that the chosen day would have, which may be over its allowance" {
+  play(() => {
+    team = new_team()
+    _ = (ask_for_trenching(team), team.enter("Dredging", 12, 70))
+    tab = fill_in(team, 11)
+    expect shown_load(tab) == ["40 of 100 points"]
+    tab.type("Offered day", "2027-03-12")
+    expect tab.texts(css(".offered-load"))
+      == ["Dogger Bank on Fri 12 Mar 2027 would have 110 of 100 points, 10 over."]
+
+    tab.click("Save answer")
+    expect is_done(tab) and team.day(9).summary.standing is :within
+    expect team.day(12).summary.standing is :to_ask and to_ask(team) == ["Trenching to 11"]
+  })
+}
+
+test "that load counts the work once, and follows what other people do" {
+  play(() => {
+    team = new_team()
+    trenching = ask_for_trenching(team)
+    tab = fill_in(team, 9)
+    expect shown_load(tab) == ["110 of 100 points, 10 over"]
+    tab.type("Offered day", "2027-03-10")
+    expect shown_load(tab) == ["40 of 100 points"]
+    tab.type("Offered day", "")
+    expect shown_load(tab) == []
+
+    tab.type("Offered day", "2027-03-11")
+    _ = hold_the_11th(team)
+    wait(15s)
+    expect shown_load(tab) == ["110 of 100 points, 10 over"]
+    team.close(trenching, :agreed)
+    tab.type("Offered day", "2027-03-10")
+    expect shown_load(tab) == ["40 of 100 points"]
+  })
+}
+
 test "a day that can't be offered is refused with the reason, and the form keeps what was typed" {
   play(() => {
     team = new_team()

@@ -4,6 +4,7 @@
 import calls { Seen }
 import time { Date }
 import server/backend { Tx, User }
+import ../share/load { Load }
 import ../share/words
 import ./access
 import ./held_room { Hold }
@@ -173,6 +174,16 @@ fn offer_problem(db: State, user: User, saved: Work, day: Date, today: Date) -> 
   }
 
   none
+}
+
+// The load that `day` would have if the work went there. It may count there already, as it does on
+// both days of its request, or once someone else has recorded the same offer.
+export query load_if_offered(user: User, db: State, id: Text, day: Date) -> Load {
+  Work { plan, is_canceled, request, .. } = access.work(db, user, id)
+  var load = db.load(plan.area_id, day)
+  if request?.to == day { load.held -= plan.points }
+  if is_canceled or plan.day != day { load.planned += plan.points }
+  load
 }
 
 // Returns the work if it's still waiting on the very request that the person saw.

@@ -4,6 +4,7 @@ import time { Date }
 import widgets/toasts
 import ../../share/words
 import ../../src/held_room { Warning }
+import ../../src/plans { WorkItem }
 import ../../src/requests
 import ../../src/tracking { WaitingRequest }
 import ../../src/work { Plan }
@@ -78,7 +79,7 @@ view AnswerForm(request: WaitingRequest, on.close) {
         outcome="offered"
         chosen={edit @chosen}
         label="They offered another day"
-        effect="The work moves to that day, and {@new_day} is never suggested for it again."
+        effect="It moves to that day, and {@new_day} is never suggested for it again."
       />
     </fieldset>
     if @chosen == "offered" { <OfferedDay request={request} day={edit @offered_day}/> }
@@ -93,20 +94,47 @@ view AnswerForm(request: WaitingRequest, on.close) {
 // `outcome` is the name of one of Outcome's cases.
 view Answer(outcome: Str, edit chosen: Text, label: Str, effect: Str) {
   <label>
-    <input type="radio" name="outcome" value={outcome} checked={@chosen == outcome} on.change={@chosen = outcome} aria-label={label} required/>
+    <input
+      type="radio"
+      name="outcome"
+      value={outcome}
+      checked={@chosen == outcome}
+      on.change={@chosen = outcome}
+      aria-label={label}
+      required
+    />
     <span><strong>{label}</strong><small>{effect}</small></span>
   </label>
 }
 
 view OfferedDay(request: WaitingRequest, edit day: Date?) {
-  <Field
-    label="Offered day"
-    hint="From {words.day(request.move.from)}, it could move {wording.reach(request.item.plan)}."
-    name="outcome.offered"
-    type="date"
-    value={edit @day}
-    form-problem={if @day is none { "Enter the day that they offered." }}
-  />
+  <div class="pair">
+    <Field
+      label="Offered day"
+      hint="From {words.day(request.move.from)}, it could move {wording.reach(request.item.plan)}."
+      name="outcome.offered"
+      type="date"
+      value={edit @day}
+      form-problem={if @day is none { "Enter the day that they offered." }}
+    />
+    <div role="status" class="offered-load">
+      if @day is some(chosen) { <OfferedLoad item={request.item} day={chosen}/> }
+    </div>
+  </div>
+}
+
+view OfferedLoad(item: WorkItem, day: Date) {
+  live day_load = Server.requests.load_if_offered(item.id, day)
+
+  load = @day_load else return
+
+  <p class="alert" class.warning={load.is_over()}>
+    <span>
+      "{item.area} on {words.day_with_year(day)} would have "
+      <strong>{wording.load(load)}</strong>
+      "."
+    </span>
+  </p>
 }
 
 view FollowUpForm(request: WaitingRequest, on.close) {
