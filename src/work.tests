@@ -26,8 +26,8 @@ const last_slipped_day = 10  // A slip is only played if it keeps all of a piece
 type Day = Int where 1 <= it <= last_day
 type Pick = Int where 0 <= it <= 11
 type Tens = Int where 2 <= it <= 7
-type Ending = Outcome where it is not :offered(_)
-type Person = ann | bo | cora  // Cora is the coordinator.
+type Ending = Outcome where it is not :offered(_)  // An offer is a step of its own.
+type Person = ann | bo | cora                      // Cora is the coordinator.
 
 table Sea | title: Str {
   dogger  | "Dogger Bank"
@@ -43,7 +43,7 @@ table Firm  | title: Str {
 data Draft { sea: Sea, firm: Firm, day: Day, tens: Tens, first: Day, last: Day }
 
 // A `pick` chooses one of the pieces of work. Most blind steps are refused, so `take_up` chooses
-// among the moves that would help, and `answer` among the requests that are waiting.
+// among the moves that would help, and `answer` and `offer` among the requests that are waiting.
 // `hand_over` chooses among the work that has had a refusal, and changes only its operator and
 // area.
 type Step =
@@ -56,6 +56,7 @@ type Step =
   | follow_up(pick: Pick)
   | close(pick: Pick, outcome: Ending, person: Person)
   | answer(pick: Pick, outcome: Ending, person: Person)
+  | offer(pick: Pick, day: Day, person: Person)
   | set_allowance(sea: Sea, tens: Tens)
   | next_day
 
@@ -72,6 +73,7 @@ type CampaignStep =
   | call_off(vessel: Pick, start: Day)
   | request(pick: Pick)
   | agree(pick: Pick)
+  | offer(pick: Pick, day: Day)
   | other(Step)
 
 // ## The model
@@ -320,6 +322,11 @@ fn Model.play(edit self, edit world: World, step: Step) {
       if waiting.is_empty() { return }
       @close(world, @slot_of(waiting[pick % waiting.size]), outcome, person)
     }
+    :offer(pick, day, person) => {
+      waiting = @jobs.filter(job => job.asked is not none)
+      if waiting.is_empty() { return }
+      @offer(world, @slot_of(waiting[pick % waiting.size]), day, person)
+    }
     :set_allowance(sea, tens) => {
       was = copy world.team.cora.send(Server.areas.list())[Int(sea)]
       change = Edit.of(was.details, AreaDetails { ..was.details, allowance: tens * 20 })
@@ -451,6 +458,38 @@ fn Model.close(edit self, world: World, slot: Int, outcome: Outcome, person: Per
   }
 }
 
+fn Model.offer(edit self, world: World, slot: Int, day: Int, person: Person) {
+  job = @jobs[slot]
+  asked_for = job.asked?.to else panic("it's waiting")
+  var jobs = copy @jobs
+  jobs[slot] = Job {
+    ..job,
+    terms: Terms { ..job.terms, day },
+    asked: none,
+    refused: job.refused + [asked_for],
+  }
+
+  expect world.client(person).send(Server.requests.load_if_offered(job.id, march(day)))
+    == Model { ..self, jobs }.summary(world, job.terms.sea, day).load
+
+  is_allowed = job.terms.first <= day <= job.terms.last
+    and day >= @today
+    and day != job.terms.day
+    and day != asked_for
+    and are_possible(jobs)
+  if not is_allowed { jobs = @jobs }
+  outcome = Outcome.offered(march(day))
+  is_saved = @save(world, jobs, slot, confirmed => {
+    world.client(person).send(Server.requests.close(world.seen(job), outcome, "", confirmed))
+  })
+
+  expect is_saved == is_allowed
+  if not is_saved { return }
+  latest = @log.find_last_where(it => it.job_id == job.id) else panic("it was asked")
+  @log[latest].outcome = outcome
+  @jobs = jobs
+}
+
 fn may_withdraw(asked: Asked, person: Person) -> Bool { person == asked.by or person is :cora }
 
 // ## Taking a campaign's step in both
@@ -479,6 +518,7 @@ fn Model.play_campaign(edit self, edit world: World, step: CampaignStep) {
     :call_off(vessel, start) => @change(world, @vessel(vessel), start, :call_off)
     :request(pick) => @take_up(world, pick, :bo)
     :agree(pick) => @play(edit world, :answer(pick, :agreed, :ann))
+    :offer(pick, day) => @play(edit world, :offer(pick, day, :bo))
     :other(plain) => @play(edit world, plain)
   }
 }
@@ -701,7 +741,9 @@ fn Model.compare_day(self, world: World, sea: Sea, day: Int) {
 // It's from whoever was asked, whoever has the work now.
 fn Model.refusal(self, job: Job, to: Int) -> Refusal? {
   refused = try @log.first_where(
-    it => it.job_id == job.id and it.to == to and it.outcome is some(:refused | :cannot_move)
+    it => it.job_id == job.id
+      and it.to == to
+      and it.outcome is some(:refused | :cannot_move | :offered(_))
   )
   Refusal { day: march(to), operator: refused.terms.firm.title }
 }
@@ -780,6 +822,17 @@ test "it matches for each slip, with and without a request" with scenarios {
   play_campaigns(
     [5; 6],
     asking + [CampaignStep.slip(0, start, days), CampaignStep.slip(1, start, days)],
+  )
+}
+
+// Drawn steps seldom offer a day that's held or occupied, so this tries every day, for each of two
+// requests that are waiting together.
+test "it matches for each offer" with scenarios {
+  set_time_limit(3m)
+  asking = [CampaignStep.request(each(0, 3, 7, 11)), CampaignStep.request(0)]
+  play_campaigns(
+    [5, 6, 6, 5, 6, 6],
+    asking + [CampaignStep.offer(each(0, 1), Day(each(1..=last_day)))],
   )
 }
 
