@@ -14,7 +14,7 @@ import ./request_log
 import ./roles { Role }
 import ./state { State }
 import ./texts { Note }
-import ./work { Outcome, Work }
+import ./work { Outcome, Plan, Request, Work }
 
 // A dialog keeps showing what it opened with, so pressing again wouldn't help.
 const has_changed =
@@ -23,6 +23,24 @@ const has_changed =
 // Whether the plan and the request are still the ones that the person saw.
 spec fn is_current(db: State, seen: WorkItem) -> Bool {
   db.work.row(seen.id) is some(saved) and saved.plan == seen.plan and saved.request == seen.request
+}
+
+// Whether work with this plan may go to `day`, if its operator offers that in answer to `request`.
+spec fn is_fair_offer(db: State, plan: Plan, request: Request?, day: Date, today: Date) -> Bool {
+  today <= day
+    and day != plan.day
+    and day != request?.to
+    and plan.day.day_number() - plan.days_earlier
+      <= day.day_number()
+      <= plan.day.day_number() + plan.days_later
+    and not moves.is_occupied(db, plan.campaign_id, day)
+}
+
+// The load that all of the other work puts on a day.
+spec fn points_without(db: State, work: Work, area_id: Text, day: Date) -> Int {
+  is_planned = not work.is_canceled and work.plan.day == day
+  counts = work.plan.area_id == area_id and (is_planned or work.request?.to == day)
+  moves.points_on(db, area_id, day) - if counts { work.plan.points } else { 0 }
 }
 
 // This checks and saves in one transaction, so of two liaisons who want the same room, the second
@@ -121,8 +139,12 @@ export mutation close(
     and (outcome != :withdrawn
       or request.asked.by == old tx.user_id
       or old tx.role >= Role.coordinator.rank())
+    and (outcome is not :offered(day)
+      or is_fair_offer(old db, seen.value.plan, request, day, time.date(old tx.now)))
+  spec needs_warning = outcome is :offered(day)
+    and held_room.needs_warning(old db, Plan { ..seen.value.plan, day }, confirmed)
   claim if succeeds { may_close and is_current(old db, seen.value) }
-  claim if may_close and (old db).work.row(seen.value.id) is some(was) {
+  claim if may_close and not needs_warning and (old db).work.row(seen.value.id) is some(was) {
     if plans.item(old db, user, seen.value.id, was) returns item { succeeds or item != seen.value }
   }
 
@@ -134,6 +156,21 @@ export mutation close(
   }
 
   claim db.work.differs_only_at(old db.work, seen.value.id)
+
+  // After an offer, the work counts on that day and on no other.
+  claim if succeeds
+      and outcome is :offered(offered)
+      and (old db).work.row(seen.value.id) is some(was) {
+    every key: (Text, Date) {
+      own = if key == (was.plan.area_id, offered) { was.plan.points } else { 0 }
+      moves.points_on(db, key.0, key.1) == points_without(old db, was, key.0, key.1) + own
+    }
+  }
+
+  // No answer breaks a promise to another operator without a warning.
+  claim if succeeds {
+    held_room.takes_only(old db, db, time.date(old tx.now), confirmed)
+  }
 
   var saved = waiting_work(db, user, seen)
   if outcome is :withdrawn and not access.may_withdraw(tx.user_id, tx.role, saved) {
@@ -158,6 +195,8 @@ export mutation close(
 // Why the work can't go to the day that was offered. That's the operator's own choice, so neither
 // an earlier refusal nor lack of room stands in its way.
 fn offer_problem(db: State, user: User, saved: Work, day: Date, today: Date) -> Text? {
+  claim (succeeds and result is none) == is_fair_offer(db, saved.plan, saved.request, day, today)
+
   offered = words.day_with_year(day)
   if day == saved.plan.day {
     return "This work is already on {offered}. If it's staying there, record a refusal."
@@ -179,6 +218,12 @@ fn offer_problem(db: State, user: User, saved: Work, day: Date, today: Date) -> 
 // The load that `day` would have if the work went there. It may count there already, as it does on
 // both days of its request, or once someone else has recorded the same offer.
 export query load_if_offered(user: User, db: State, id: Text, day: Date) -> Load {
+  claim if succeeds and db.work.row(id) is some(work) {
+    result.planned + result.held
+        == points_without(db, work, work.plan.area_id, day) + work.plan.points
+      and result.allowance == db.areas.row(work.plan.area_id)?.allowance
+  }
+
   Work { plan, is_canceled, request, .. } = access.work(db, user, id)
   var load = db.load(plan.area_id, day)
   if request?.to == day { load.held -= plan.points }
