@@ -96,7 +96,10 @@ def check(client, loads):
 
 
 def check_warning(client):
-    """Has many requests fill one day, and then puts work there, with each of them confirmed."""
+    """Has many requests fill one day, and then puts work there, with each of them confirmed.
+
+    Returns that work's plan, and the requests.
+    """
     area = client.call("areas/add", details={"name": "Crowded", "allowance": REQUESTS_FOR_ONE_DAY})
     old_day, new_day = (str(datetime.date.today() + datetime.timedelta(n)) for n in (3, 4))
     plan = {
@@ -120,6 +123,27 @@ def check_warning(client):
     refusal = client.timed("plans/add", status=400, plan=plan, confirmed=holds[:-1])
     assert "takes_held_room" in json.dumps(refusal)
     client.timed("plans/add", plan=plan, confirmed=holds)
+    return plan, holds
+
+
+def check_offer(client, crowded, holds):
+    """Has work cross the longest reach to the day that those requests fill, by an offer."""
+    def day(offset):
+        return str(datetime.date.fromisoformat(crowded["day"]) + datetime.timedelta(offset))
+
+    plan = {**crowded, "day": day(60), "days_earlier": 60, "days_later": 0}
+    client.call("plans/add", plan={**plan, "points": REQUESTS_FOR_ONE_DAY})
+    work = client.call("plans/add", plan=plan)
+    client.call("requests/ask", seen=client.call("plans/one", id=work), to=day(59), note="")
+
+    load = client.timed("requests/load_if_offered", id=work, day=day(0))
+    assert (load["planned"], load["held"]) == (2, REQUESTS_FOR_ONE_DAY)
+    offer = {"seen": client.call("plans/one", id=work), "outcome": {"offered": day(0)}, "note": ""}
+    refusal = client.timed("requests/close", status=400, **offer, confirmed=holds[:-1])
+    assert "takes_held_room" in json.dumps(refusal)
+    client.timed("requests/close", **offer, confirmed=holds)
+    assert client.call("days/summary", area_id=plan["area_id"], day=day(0))["load"] == load
+    assert client.timed("request_log/list")[0]["outcome"] == offer["outcome"]
 
 
 def check_campaign(client):
@@ -172,7 +196,7 @@ with tempfile.TemporaryDirectory() as folder:
         admin = sign_in()
         check(admin, enter_work(admin))
         check_campaign(admin)
-        check_warning(admin)
+        check_offer(admin, *check_warning(admin))
     finally:
         server.terminate()
         server.wait()
