@@ -22,9 +22,9 @@ NOTES.md has the rules. In the code, start with src/work.stet, src/moves.stet an
 **For every change that the server can save,** including by a route that's added later (src/state.stet and src/rules.stet). Each change is checked against these as it's saved, too.
 - Work counts on its planned day unless it's canceled, and also on the day that it has been asked to move to. For a change to a whole campaign, that's proved by a claim in src/plans.stet, and the store's form of the rule is checked on every call.
 - A request is only made for an overloaded day, when neither day has passed. It never takes its new day over the allowance, counting the room that other requests hold.
-- While a request is waiting, its plan can't change. Agreement moves the work to the new day, and keeps its first and last possible days. "Can't move at all" fixes it on the old day. A refusal or a withdrawal leaves the plan as it was. No outcome changes the title, operator, area or points.
-- Work is never again asked to move to a day that was refused for it.
-- Each change to work adds one line to its history, and leaves the earlier lines alone. The line says which account made the change, when, and what it was, with an edit's two plans, or the two days of a move or a slip.
+- While a request is waiting, its plan can't change. Agreement moves the work to the new day, and keeps its first and last possible days. An offer does the same for the offered day, which is neither of the request's two. "Can't move at all" fixes it on the old day. A refusal or a withdrawal leaves the plan as it was. No outcome changes the title, operator, area or points.
+- Work is never again asked to move to a day that was refused for it, including by an offer of another day.
+- Each change to work adds one line to its history, and leaves the earlier lines alone. The line says which account made the change, when, and what it was, with an edit's two plans, the two days of a move or a slip, or an offer's three.
 - Only a coordinator changes the areas, and only the asker or a coordinator withdraws a request.
 - Two pieces of one campaign never count on the same day, planned or asked for, in any area. A campaign's pieces always have its operator.
 - No member or area is given a name that another has, and no campaign one that another of its operator's has. Which spellings count as the same name is only tested.
@@ -32,10 +32,11 @@ NOTES.md has the rules. In the code, start with src/work.stet, src/moves.stet an
 
 **Of what the server accepts** (src/requests.stet and src/plans.stet). Each of these saves the day, outcome, plan or cancellation that it was given, and changes no other work.
 - A request is accepted if rule 10 in NOTES.md allows it, and only then.
-- A follow-up or an answer is accepted for any waiting request, however late it is and however full the new day has become. So is a withdrawal by the asker or a coordinator.
+- A follow-up, an agreement or either kind of refusal is accepted for any waiting request, however late it is and however full the new day has become. So is a withdrawal by the asker or a coordinator.
+- An offer is accepted, however late, exactly when its day is within the work's reach, hasn't passed, is neither of the request's two, isn't occupied by the work's campaign, and takes no held room without a confirmation. The work then counts on that day and on no other, and the rest of each day's load is as it was.
 - All of those need the person to have seen the work as it now is, and are refused if its plan or its request has changed.
 - New work is accepted exactly when its operator and area exist, its day hasn't passed, any campaign that it names is its operator's and doesn't occupy that day, and it takes no held room without a confirmation. An edit never moves work to a day that has passed. That a fair edit or cancellation is accepted is only tested.
-- If entering, editing or reinstating work raises the load of a day from today on, and leaves it overloaded, then the call confirmed every request that holds room there. That the page only confirms those that it showed, and that an edit or a reinstatement gets no needless warning, are only tested.
+- If entering, editing or reinstating work, or recording an answer, raises the load of a day from today on, and leaves it overloaded, then the call confirmed every request that holds room there. That the page only confirms those that it showed, and that an edit or a reinstatement gets no needless warning, are only tested.
 
 **Of a whole campaign** (src/campaigns.stet and src/campaign_changes.stet). A call that's refused saves nothing, which is the store's doing.
 - Entering one adds a piece, as it was typed, for each day that isn't left out, and adds or changes no other work. It's refused if it spans over 180 days, has no day left, or has one that has passed. Renaming one changes no work.
@@ -45,13 +46,14 @@ NOTES.md has the rules. In the code, start with src/work.stet, src/moves.stet an
 - If the whole change raises the load of a day from today on, and leaves it overloaded, then the call confirmed every request that holds room there.
 - That a fair campaign, slip or call-off is accepted, with no needless warning, is only tested. So are the days and loads in a preview.
 
-**Of what the screens are sent** (src/screen_specs.stet, src/moves.stet and src/campaigns.stet).
+**Of what the screens are sent** (src/screen_specs.stet, src/moves.stet, src/requests.stet and src/campaigns.stet).
 - A day's screen gets every move that rule 10 allows and no other, with the best first, and with the right loads and the right amount left over.
 - Each day that's shown has the right load and standing. It's "No move helps" exactly when it's overloaded, hasn't passed, needs more than its requests could still free, and no move would help it.
 - A request whose new day has passed never makes a day "Waiting for answers". Nor does it count toward what a move would leave over, or which is best.
 - The unresolved days are all of the overloaded days from today on, each once, with the soonest first.
 - The call list has one move for each day that needs a request, and for no other. No move for that day is better, and it's under the work's own operator. The count of days that no move helps is right.
 - Every waiting request is listed, with its own two days, and is in its operator's call.
+- The load for an offered day is the other work's, planned or asked for, plus this work's points once, with the area's allowance.
 - A campaign's screen gets all of its pieces and no other work, each with its day's load and standing.
 
 **Where the proofs stop.**
@@ -68,12 +70,12 @@ These aren't proved, but a change that breaks one saves nothing:
 ## What's only tested
 `stet test --scripts` covers the rest:
 - Everything on the page, including the words for each standing, outcome and flag.
-- The names and contact details in a reply, which days and areas the overview shows, that no move is listed twice, why a day isn't offered and who refused it, the order of the calls, of their moves, of waiting requests and of a campaign's pieces, which campaigns a history names, the flags, what a warning says, and the Requests screen.
+- The names and contact details in a reply, which days and areas the overview shows, that no move is listed twice, why a day isn't suggested and who refused it, the reason that's given for refusing an offer, the order of the calls, of their moves, of waiting requests and of a campaign's pieces, which campaigns a history names, the flags, what a warning says, and the Requests screen.
 - That visitors and people who've been disabled are kept out, who may invite people and give roles, and that a liaison can't learn a member's email address.
 - That an invitation ends when its sender is disabled or demoted. src/invitations.tests plays generated steps for that.
 - That two operators don't have the same name.
 
-src/work.tests plays generated steps against the server and a plain model, with two areas, two operators, three people, edits, campaigns and passing days. After each step it compares the plans, each day's load, standing and order of moves, the unresolved days, the call list, the request log and each campaign's pieces, and it checks each preview, each warning and who gave each refusal. src/state.tests breaks each rule on purpose, since a rule that allowed too much would still be proved. Other tests try races between liaisons, stale screens, lost replies, crashes and restarts, and run 6,000 pieces of work, a campaign of 1,000 pieces, and a warning about 1,000 requests, through the built server.
+src/work.tests plays generated steps against the server and a plain model, with two areas, two operators, three people, edits, offers, campaigns and passing days. After each step it compares the plans, each day's load, standing and order of moves, the unresolved days, the call list, the request log and each campaign's pieces, and it checks each preview, each warning, each offered day's load and who gave each refusal. src/state.tests breaks each rule on purpose, since a rule that allowed too much would still be proved. Other tests try races between liaisons, stale screens, lost replies, crashes and restarts, and run 6,000 pieces of work, a campaign of 1,000 pieces, and a plan and an offer that take the room of 1,000 requests, through the built server.
 
 Nothing limits how much a member enters. With 5,000 pieces of movable work on a single day, that day's screen fails for lack of memory, and the call list is close to it.
 
@@ -81,7 +83,7 @@ Nothing limits how much a member enters. With 5,000 pieces of movable work on a 
 The page uses the look, data_table, dialog, toasts, tooltips, relative_time, avatar and icons. It leaves out combobox, since a team's operators and areas, and an operator's campaigns, fit in a plain select, and tabs and menus, since each screen has its own address and only a few buttons. Areas, Team, an operator's campaigns and the days in a preview are short lists and not tables. The days to leave out of a campaign are plain checkboxes, laid out as a calendar. The warning about held room is an AlertDialog and not `dialog.confirm`, so that its button can send the form again. The bars are drawn by hand, as there's no part for charts.
 
 ## Putting it online
-Stet's pages are experimental. After changing a saved type, run `stet accept` and commit what it writes. Once someone has been invited, a release that doesn't record senders won't start on the data, and once a campaign has been entered, nor will one from before campaigns (`stet doc STORE-MIGRATIONS.back`).
+Stet's pages are experimental. After changing a saved type, run `stet accept` and commit what it writes. Once someone has been invited, a release that doesn't record senders won't start on the data, and once a campaign has been entered, nor will one from before campaigns. The same goes for offers, once one has been recorded (`stet doc STORE-MIGRATIONS.back`).
 
 For a hosting service, run `stet release --verify --target x86_64-linux-gnu` and then `stet deploy docker`, which adds a Dockerfile and out/backup. Ship everything in out/, and give it these settings. `stet doc DEPLOY BACKUPS` has the rest.
 - HOST=0.0.0.0 serves other machines, and PORT is 8080 by default. HOSTS lists the names that people call it by, separated by commas, such as notes.example.com or a router's nas.lan or nas.fritz.box. The server refuses any other, apart from an address or a local name such as localhost.
