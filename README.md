@@ -19,47 +19,55 @@ Open http://127.0.0.1:8081 and sign in as that admin. Add the sea areas, and inv
 NOTES.md has the rules. In the code, start with src/work.stet, src/moves.stet and src/state.stet. Campaigns are in src/campaigns.stet and src/campaign_changes.stet. The page is in site/src/.
 
 ## What's proved
+These are proved of the server, and not of the page. A change *takes held room* if it raises a day's load, from today on, and leaves it overloaded while a request holds room there.
+
 **For every change that the server can save,** including by a route that's added later (src/state.stet and src/rules.stet). Each change is checked against these as it's saved, too.
-- Work counts on its planned day unless it's canceled, and also on the day that it has been asked to move to. For a change to a whole campaign, that's proved by a claim in src/plans.stet, and the store's form of the rule is checked on every call.
-- A request is only made for an overloaded day, when neither day has passed. It never takes its new day over the allowance, counting the room that other requests hold.
-- While a request is waiting, its plan can't change. Agreement moves the work to the new day, and keeps its first and last possible days. An offer does the same for the offered day, which is neither of the request's two. "Can't move at all" fixes it on the old day. A refusal or a withdrawal leaves the plan as it was. No outcome changes the title, operator, area or points.
-- Work is never again asked to move to a day that was refused for it, including by an offer of another day.
-- Each change to work adds one line to its history, and leaves the earlier lines alone. The line says which account made the change, when, and what it was, with an edit's two plans, the two days of a move or a slip, or an offer's three.
+- Work counts on its planned day unless it's canceled, and also on the day that it has been asked to move to.
+- A request is only made for an overloaded day, when neither day has passed. It has to fit its new day, counting the room that other requests hold. That day can still be overloaded later, by a plan, an offer or a lower allowance.
+- While a request is waiting, its plan can't change.
+- Agreement moves the work to the new day, and an offer moves it to the offered day, which is neither of the request's two. Both keep its first and last possible days.
+- "Can't move at all" fixes the work on the old day, and a refusal or a withdrawal leaves the plan as it was. No outcome changes the title, operator, area or points.
+- A piece of work is never again asked to move to a day that was refused for it, including by an offer of another day. Other pieces of its campaign still can be.
+- Each change to work adds one line to its history, and leaves the earlier lines alone. The saved line has the account that made the change, the time, and what really happened.
 - Only a coordinator changes the areas, and only the asker or a coordinator withdraws a request.
 - Two pieces of one campaign never count on the same day, planned or asked for, in any area. A campaign's pieces always have its operator.
-- No member or area is given a name that another has, and no campaign one that another of its operator's has. Which spellings count as the same name is only tested.
+- No member or area is given a name that another has, and an operator's campaigns have different names. Which spellings count as the same name is only tested. Some that look just the same get through, so one member can pass for another in the history (REVIEWS.md).
 - Work's area, operator and campaign always exist, and work is never deleted.
 
 **Of what the server accepts** (src/requests.stet and src/plans.stet). Each of these saves the day, outcome, plan or cancellation that it was given, and changes no other work.
 - A request is accepted if rule 10 in NOTES.md allows it, and only then.
 - A follow-up, an agreement or either kind of refusal is accepted for any waiting request, however late it is and however full the new day has become. So is a withdrawal by the asker or a coordinator.
 - An offer is accepted, however late, exactly when its day is within the work's reach, hasn't passed, is neither of the request's two, isn't occupied by the work's campaign, and takes no held room without a confirmation. The work then counts on that day and on no other, and the rest of each day's load is as it was.
-- All of those need the person to have seen the work as it now is, and are refused if its plan or its request has changed.
-- New work is accepted exactly when its operator and area exist, its day hasn't passed, any campaign that it names is its operator's and doesn't occupy that day, and it takes no held room without a confirmation. An edit never moves work to a day that has passed. That a fair edit or cancellation is accepted is only tested.
-- If entering, editing or reinstating work, or recording an answer, raises the load of a day from today on, and leaves it overloaded, then the call confirmed every request that holds room there. That the page only confirms those that it showed, and that an edit or a reinstatement gets no needless warning, are only tested.
+- All of those are refused if the work's plan or request is no longer the one that the person saw. They may also be refused if its operator, area or campaign has been renamed since.
+- New work is accepted exactly when its operator and area exist, its day hasn't passed, any campaign that it names is its operator's and doesn't occupy that day, and it takes no held room without a confirmation.
+- An edit never moves work to a day that has passed.
+- Entering, editing or reinstating work, or recording an answer, only takes held room if every request that holds room there was confirmed. Lowering an allowance needs no confirmation.
 
-**Of a whole campaign** (src/campaigns.stet and src/campaign_changes.stet). A call that's refused saves nothing, which is the store's doing.
+**Of a whole campaign** (src/campaigns.stet and src/campaign_changes.stet).
 - Entering one adds a piece, as it was typed, for each day that isn't left out, and adds or changes no other work. It's refused if it spans over 180 days, has no day left, or has one that has passed. Renaming one changes no work.
 - A slip moves each of its uncanceled pieces from the starting day on by the days that were given, and calling off cancels them. Each gets one line of history. Nothing else about them changes, and no other work does.
-- Neither is saved if it would change nothing, or change a piece that's waiting for an answer. Nor is a slip that would put a piece on a day that has passed, or on one that's occupied by a piece that isn't moving.
-- Neither is saved unless the call lists just those pieces, each with as many lines of history as it has now. A preview lists them in the same way. This and the line above are proved of the function that works out the pieces to save. That the route gives it the call's list and the real time, and that the page sends back the list that it showed, are only tested.
-- If the whole change raises the load of a day from today on, and leaves it overloaded, then the call confirmed every request that holds room there.
-- That a fair campaign, slip or call-off is accepted, with no needless warning, is only tested. So are the days and loads in a preview.
+- Entering or slipping one only takes held room if every request that holds room there was confirmed.
+- The check before a slip or a call-off refuses it in each of these cases. That saving always makes this check, with the right preview and today's date, is only tested.
+  - It would change nothing, or change a piece that's waiting for an answer.
+  - One of its pieces has come, gone or changed since the preview.
+  - It would put a piece on a day that has passed, or on one that's occupied by a piece that isn't moving.
 
 **Of what the screens are sent** (src/screen_specs.stet, src/moves.stet, src/requests.stet and src/campaigns.stet).
 - A day's screen gets every move that rule 10 allows and no other, with the best first, and with the right loads and the right amount left over.
-- Each day that's shown has the right load and standing. It's "No move helps" exactly when it's overloaded, hasn't passed, needs more than its requests could still free, and no move would help it.
+- Each day on the overview, a day's screen or a campaign's has the right load and standing. It's "No move helps" exactly when it's overloaded, hasn't passed, needs more than its requests could still free, and no move would help it.
 - A request whose new day has passed never makes a day "Waiting for answers". Nor does it count toward what a move would leave over, or which is best.
 - The unresolved days are all of the overloaded days from today on, each once, with the soonest first.
 - The call list has one move for each day that needs a request, and for no other. No move for that day is better, and it's under the work's own operator. The count of days that no move helps is right.
-- Every waiting request is listed, with its own two days, and is in its operator's call.
+- Every waiting request is on the call list, under its operator and with its own two days.
 - The load for an offered day is the other work's, planned or asked for, plus this work's points once, with the area's allowance.
-- A campaign's screen gets all of its pieces and no other work, each with its day's load and standing.
+- A campaign's screen gets all of its pieces and no other work.
 
 **Where the proofs stop.**
-- They end at the server's replies. What the page sends and draws is only tested.
-- They say nothing of a call that panics, or of a query that fails. That the screens load at all is only tested.
-- They take Stet's store on trust, and its word for who is calling, their role and the time.
+- What the page sends and draws is only tested. That includes sending the change that the person meant, and confirming only the requests that a warning showed. REVIEWS.md has a case in which Slip calls a campaign off.
+- The rest of what the screens are sent is only tested, such as the lists of work, a piece's history, the Requests screen, and the days and loads in a warning or a preview.
+- It's only tested that a fair edit, cancellation, reinstatement, campaign, slip or call-off is accepted, with no needless warning.
+- They say nothing of a call that panics, or of a screen or a piece of work that fails to load. That those load at all is only tested.
+- They trust Stet's store to save a change whole or not at all, and to say who is calling, their role and the time.
 - They cover this release's changes. Rows that another release saved are checked at the start for their totals, areas, operators and campaigns, including one piece a day, and for nothing else.
 
 ## What's checked as it runs
@@ -77,7 +85,7 @@ These aren't proved, but a change that breaks one saves nothing:
 
 src/work.tests plays generated steps against the server and a plain model, with two areas, two operators, three people, edits, offers, campaigns and passing days. After each step it compares the plans, each day's load, standing and order of moves, the unresolved days, the call list, the request log and each campaign's pieces, and it checks each preview, each warning, each offered day's load and who gave each refusal. src/state.tests breaks each rule on purpose, since a rule that allowed too much would still be proved. Other tests try races between liaisons, stale screens, lost replies, crashes and restarts, and run 6,000 pieces of work, a campaign of 1,000 pieces, and a plan and an offer that take the room of 1,000 requests, through the built server.
 
-Nothing limits how much a member enters. With 5,000 pieces of movable work on a single day, that day's screen fails for lack of memory, and the call list is close to it.
+Nothing limits how much a member enters. With 5,000 pieces of movable work on a single day, that day's screen and the call list can both fail for lack of memory.
 
 ## Stet's parts
 The page uses the look, data_table, dialog, toasts, tooltips, relative_time, avatar and icons. It leaves out combobox, since a team's operators and areas, and an operator's campaigns, fit in a plain select, and tabs and menus, since each screen has its own address and only a few buttons. Areas, Team, an operator's campaigns and the days in a preview are short lists and not tables. The days to leave out of a campaign are plain checkboxes, laid out as a calendar. The warning about held room is an AlertDialog and not `dialog.confirm`, so that its button can send the form again. The bars are drawn by hand, as there's no part for charts.
