@@ -33,3 +33,31 @@ I tried each of these. They follow NOTES.md, README.md or a comment in the code,
 - **Time and size:** tabs left open over midnight, both ends of the calendar, and 300 campaigns of 180 days. With those 54,000 pieces, the slowest reply took 1.4 s.
 
 I didn't try backups, a damaged data folder, a real mail relay, or any browser but Chromium.
+
+## 9 January 2027, second review, at 075259a
+The code is as it was for the review above, so its two bugs stand. I looked where it didn't, and found one more, which is small and loses no data.
+
+### Bugs
+**1. Searching for a day, as the table writes it, finds nothing.**
+- Input: enter Blasting on 9 March 2027. The Work screen gives its day as "Tue 9 Mar 2027". Type or paste that into Search.
+- Right answer: Blasting's row, since those are its very words, and "9 Mar 2027" finds it.
+- What it did: it said "No results", as it does for "Tue 9 Mar" and "Tue". So a liaison who copies a day from the call list, to see what's planned on it, is shown nothing. A campaign's screen does the same. On the Requests screen, "Offered Thu 11 Mar 2027" is found by its day, but neither day of "Tue 9 Mar 2027 → Wed 10 Mar 2027" is. I saw this in Chromium on the built server.
+
+### For the owner to decide
+I tried each of these. None breaks a written rule, but each could hurt someone.
+1. **Following the call list can strand a day that could have been settled.** 9 and 11 March each have 70 fixed points of 100. Trenching (60, a day either way) is on the 9th, and Drilling (60, a day earlier) is on the 11th. The list asks for both to go to the 10th. Once Trenching is asked, the 11th says "No move helps", though asking Trenching for the 8th would have covered both. Campaigns make such clashes usual: with 120 long ones, I tried each of the list's 330 moves in turn, and 307 were refused because an earlier one had taken that campaign's free day.
+2. **A slip can move work that's already done, and can't then be undone.** On 11 March I slipped Survey (8, 9, 10 and 12 March) 7 days later, starting from 1 March. The preview didn't say that three of the pieces had passed. 8 March went from "Passed while overloaded" to within its allowance, and slipping back was refused. An edit can't put work on those days either.
+3. **A slip's preview can promise no overload, and the slip then cause one.** While a preview said "none would become overloaded", another liaison entered 90 points on one of the new days. The preview didn't change, and the slip saved with no warning, leaving 130 of 100.
+4. **The same work can be entered twice with no warning.** I used "Repeat on another day" twice on one piece, which gave two with the same title, operator, area and day. Their 120 of 100 put the operator on the call list, to move work that doesn't exist.
+5. **An invitation that can't arrive looks like any other.** When the relay refused the address, the form was accepted and Team said "invited". Only the server's log said otherwise. An expired invitation is listed in the same way. Sending a coordinator's invitation again makes it a liaison's, unless the role is chosen again.
+6. **A data file that's cut short starts with the later work missing.** I cut the journal in half, as an unfinished copy might. The server started with 94 of 200 pieces, even with DATA_THERE=1, and only its log said so. That's how Stet's store starts after a crash.
+7. **An invitation from a release that didn't record senders outlives its sender.** After the upgrade I disabled the coordinator who had sent one, and its link still worked. It matters only for the week after that upgrade.
+8. **The Requests screen is hard to read in a window 1,024 pixels wide.** With "Skua Geophysics" and "Southern Bight", the title and note get 48 pixels, which breaks "Seismic" in two, and the answer is out of sight until the table is scrolled. Long names do the same at 1,280.
+
+### What else I tried, and found nothing wrong with
+- **Mail, through a relay on this machine:** a refused and a deferred address among good ones, unusual addresses, the relay down across a kill, an invitation deleted before it was sent, missing settings, and a stranger asking to reset an invitee's password.
+- **Data:** upgrading from 9e6a570 with a request waiting and a tab open, going back and forward again, two servers on one folder, a file that can't grow, a missing folder, and a journal that's empty, missing or has a byte changed.
+- **Accounts:** two admins demoting each other at once, 30 times; a restart after the first admin is disabled; ADMIN_EMAIL set to an invitee's address; and double clicks on Team.
+- **The page, in Chromium:** a slip whose reply is lost before a 40-second outage or a reload; Cancel, Escape and typing during a slow call; a session that ends under a filled-in offer; two edits of one plan; ten windows at once; British, Dutch, German and Norwegian settings; and the mail and phone links. With 13,885 pieces and 2,757 unresolved days, the overview, the call list, Work and Requests each opened in under a second.
+
+I couldn't try backups, since `stet deploy` needs tools that this copy of Stet lacks. Nor did I try a relay with TLS or a login, or any browser but Chromium.
