@@ -252,6 +252,31 @@ test "a slip and a call-off are shown before they're saved, and go in the histor
   })
 }
 
+test "Days is refused unless it's from 1 to 60, and only Call off cancels" with test_tabs {
+  play(() => {
+    team = new_team()
+    survey = team.enter_survey()
+    tab = team.bo.open_tab("/campaigns/{survey}")
+    tab.click("Slip")
+    for typed in [" ", "\u{a0}", "", "0", "61"] {
+      tab.type("Days", typed)
+      tab.click("Preview")
+      expect previewed(tab) == [] and tab.value("Days") == typed
+      expect tab.texts(css(".field-error")) == ["Enter a number of days from 1 to 60."]
+    }
+
+    tab.type("Days", "2")
+    tab.click("Preview")
+    tab.click("Slip 4 pieces")
+    expect is_done(tab) and working_days(team, survey) == [10, 11, 12, 14]
+
+    tab.click("Call off")
+    tab.click("Preview")
+    tab.click("Call off 4 pieces")
+    expect is_done(tab) and team.pieces(survey).map(it => it.is_canceled) == [true; 4]
+  })
+}
+
 test "a slip warns of held room only on a day whose load it raises" with test_tabs {
   play(() => {
     team = new_team()
