@@ -277,6 +277,43 @@ test "Days is refused unless it's from 1 to 60, and only Call off cancels" with 
   })
 }
 
+const paddings: [Str] = ["", " ", "\u{a0}", "\u{3000}", "\u{200b}"]
+
+// This doesn't say which padded numbers are understood, only that none is misunderstood.
+test "whatever is typed in Days, Slip moves the work by that number or says why not"
+    with test_tabs {
+  set_time_limit(2m)
+  (direction, sign) = each(("Later", 1), ("Earlier", -1))
+  play(() => {
+    team = new_team()
+    far = Date { year: 2040, month: 1, day: 1 }
+    entered = NewCampaign { ..team.survey(), first_day: far, last_day: far }
+    survey = team.ann.send(Server.campaigns.add(entered))
+    tab = team.bo.open_tab("/campaigns/{survey}")
+    for word in ["", "two", "-", "1.5", "-1", "0", "1", "60", "61", "99999999999999999999"] {
+      days = if word.to_int() is some(1..=60) { word.to_int() } else { none }
+      for typed in paddings.flat_map(pad => ["{pad}{word}", "{word}{pad}{pad}"]) {
+        was = team.pieces(survey)[0].plan.day
+        tab.click("Slip")
+        tab.type("Days", typed)
+        tab.type("Direction", direction)
+        tab.click("Preview")
+        is_refused = tab.count(css(".field-error")) == 1 and previewed(tab) == []
+        if is_refused {
+          expect tab.value("Days") == typed and (days is none or typed != word)
+        }
+
+        tab.click(if is_refused { "Cancel" } else { "Slip 1 piece" })
+
+        piece = copy team.pieces(survey)[0]
+        expect not piece.is_canceled
+        moved = time.days_between(was, piece.plan.day)
+        expect if is_refused { moved == 0 } else { days == moved * sign }
+      }
+    }
+  })
+}
+
 test "a slip warns of held room only on a day whose load it raises" with test_tabs {
   play(() => {
     team = new_team()
