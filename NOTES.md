@@ -37,6 +37,10 @@ Offers:
 21. Once an offer is saved, the work counts on the offered day and on no other.
 22. An offer changes only its own piece of work, and is saved whole or not at all.
 
+Slips, late answers and names:
+
+23. Slip never cancels work, whatever is typed in its form.
+
 ## Other rules
 - A day is overloaded when its load is over the allowance. Exactly at the allowance is fine.
 - Days are in UTC, so that the team agrees on "today" on both sides of the sea.
@@ -74,7 +78,8 @@ Offers:
 - A day's screen gives one reason for each day that isn't offered: a refusal, or else the campaign, or else lack of room. The last two are only given on an overloaded day.
 - A campaign's screen lists all of its pieces by day, even those that have passed or been canceled, with each day's standing.
 - A slip moves every uncanceled piece that's planned on or after its starting day, by 1 to 60 days either way. Each keeps its days earlier and later, and may overload its day. Refusals keep their dates, and don't stop a slip. Calling off cancels those pieces, which can be reinstated singly. For either, the starting day may have passed, and each piece gets one line in its history.
-- Either is refused if it would change nothing, or would change a piece that's waiting for an answer. A slip is also refused if it would put a piece on a day that has passed, or on one that's occupied by a piece that isn't moving.
+- Slip refuses Days unless it's a whole number from 1 to 60. The form says why, keeps what was typed and shows no preview.
+- A slip or a call-off is refused if it would change nothing, or would change a piece that's waiting for an answer. A slip is also refused if it would put a piece on a day that has passed, or on one that's occupied by a piece that isn't moving.
 - Either first shows how many pieces would change, and both loads of each day whose load would change and that's overloaded before or after. If any of those pieces has since come, gone or had a line added to its history, nothing is saved, and it's shown afresh. A change to other work doesn't stop it.
 - Entering or slipping gets one warning about held room, for all of its days. That compares each day's load before and after the whole change, so a day that loses one piece and gains an equal one needs none.
 - A campaign stays when its last piece leaves it. It only goes when its operator is removed, and a history that named it then says "(removed)".

@@ -63,7 +63,7 @@ These are proved of the server, and not of the page. A change *takes held room* 
 - A campaign's screen gets all of its pieces and no other work.
 
 **Where the proofs stop.**
-- What the page sends and draws is only tested. That includes sending the change that the person meant, and confirming only the requests that a warning showed. REVIEWS.md has a case in which Slip calls a campaign off.
+- What the page sends and draws is only tested. That includes sending the change that the person meant, and confirming only the requests that a warning showed.
 - The rest of what the screens are sent is only tested, such as the lists of work, a piece's history, the Requests screen, and the days and loads in a warning or a preview.
 - It's only tested that a fair edit, cancellation, reinstatement, campaign, slip or call-off is accepted, with no needless warning.
 - They say nothing of a call that panics, or of a screen or a piece of work that fails to load. That those load at all is only tested.

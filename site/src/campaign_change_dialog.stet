@@ -36,15 +36,14 @@ pub view CampaignChangeDialog(campaign: ListedCampaign, kind: ChangeKind, today:
     @shown = Shown { change, preview, is_afresh }
   }
 
-  fn choose(start: Date, days: Distance?, direction: Direction?) {
-    await show(CampaignChange {
-      campaign_id: campaign.id,
-      start,
-      action: match days {
-        some(count) => :slip(Shift(if direction == :earlier { -count } else { count }))
-        none => :call_off
-      },
-    })
+  fn show_slip(start: Date, days: Distance?, direction: Direction) {
+    count = days else fail calls.invalid("Enter a number of days from 1 to 60.", field: "days")
+    shift = Shift(if direction is :earlier { -count } else { count })
+    await show(CampaignChange { campaign_id: campaign.id, start, action: :slip(shift) })
+  }
+
+  fn show_call_off(start: Date) {
+    await show(CampaignChange { campaign_id: campaign.id, start, action: :call_off })
   }
 
   fn save(change: CampaignChange, preview: Preview) {
@@ -69,8 +68,13 @@ pub view CampaignChangeDialog(campaign: ListedCampaign, kind: ChangeKind, today:
     <form
       key={(campaign.id, kind)}
       on.submit={
+        if @shown is some(it) { return await save(it.change, it.preview) }
+
         // allow(unchecked-edit): the form only suggests today's date, and shows no saved value
-        if @shown is some(it) { await save(it.change, it.preview) } else { await choose(form) }
+        match kind {
+          :slip => await show_slip(form)
+          :call_off => await show_call_off(form)
+        }
       }
     >
       <div class="stack" hidden={@shown is not none}>
@@ -115,7 +119,7 @@ fn pieces(preview: Preview) -> Text { preview.pieces.size.with_noun("piece", "pi
 
 view SlipFields() {
   <div class="pair">
-    <Field label="Days" name="days" inputmode="numeric" required/>
+    <Field label="Days" name="days" inputmode="numeric" aria-required="true"/>
     <label>
       "Direction"
       <select name="direction" value="later">
