@@ -1,0 +1,109 @@
+// Answering a request whose new day has passed.
+import test_tabs { BrowserTab, css }
+import server/scenarios { wait }
+import ./held_room { is_done }
+import ./main { play }
+import ./team { Team, march, new_team }
+import ./days
+
+with scenarios, test_tabs
+
+const note = "Rang at nine"
+const confirmation = "The work was done on Mon 15 Mar 2027"
+
+// 17 March has 110 of 100, and Ann asks for 40 to move to 15 March. This returns Trenching's id.
+fn ask_for_the_15th(team: Team) -> Text {
+  _ = team.enter("Blasting", 17, 70)
+  trenching = team.enter("Trenching", 17, 40, earlier: 2)
+  team.ask(trenching, 15)
+  trenching
+}
+
+fn wait_until(day: Int, time_of_day: Duration = 9h) {
+  wait(march(day).start_of_day() + time_of_day - Clock.now())
+}
+
+// Bo's form with that answer, which he has yet to send.
+fn fill_in(team: Team, answer: Str) -> BrowserTab {
+  tab = team.bo.open_tab("/call-list")
+  tab.click("Record the answer for Trenching")
+  tab.click(answer)
+  tab.type("Note", note)
+  tab
+}
+
+fn unresolved(team: Team) -> List<(Int, Int)> {
+  days = team.cora.send(Server.days.overview(none)).unresolved
+  days.map(it => (Int(it.day.day), it.load.total()))
+}
+
+fn says_it_has_passed(tab: BrowserTab) -> Bool {
+  tab.has_text(css("dialog"), "Mon 15 Mar 2027 has passed.")
+}
+
+test "an agreement to a day that has passed waits until the work is confirmed as done" {
+  play(() => {
+    team = new_team()
+    trenching = ask_for_the_15th(team)
+    wait_until(16)
+    tab = fill_in(team, "They agreed")
+    is_told_first = says_it_has_passed(tab)
+    tab.click("Save answer")
+    expect unresolved(team) == [(17, 110)] and team.item(trenching).request?.to == march(15)
+    expect is_told_first and tab.value("Note") == note
+    expect tab.texts(css(".field-error")) == [
+      "Confirm that the work was done on Mon 15 Mar 2027. Until then, the request goes on waiting.",
+    ]
+
+    tab.click(confirmation)
+    tab.click("Save answer")
+    expect is_done(tab) and (team.total(15), team.total(17)) == (40, 70)
+    expect team.history(trenching).map(it => copy it.note) == ["", "", note]
+  })
+}
+
+test "it's the day of saving that counts, and today hasn't passed" {
+  play(() => {
+    team = new_team()
+    trenching = ask_for_the_15th(team)
+    wait_until(15, 23h + 58m)
+    tab = fill_in(team, "They agreed")
+    expect not says_it_has_passed(tab)
+    if each(false, true) {
+      wait(3m)
+      tab.click("Save answer")
+      expect team.item(trenching).request?.to == march(15)
+      expect says_it_has_passed(tab) and tab.value("Note") == note
+      tab.click(confirmation)
+    }
+
+    tab.click("Save answer")
+    expect is_done(tab) and (team.total(15), team.total(17)) == (40, 70)
+  })
+}
+
+test "a late refusal needs no confirmation" {
+  play(() => {
+    team = new_team()
+    trenching = ask_for_the_15th(team)
+    wait_until(16)
+    tab = fill_in(team, each("They refused this day", "They can't move it at all"))
+    expect not tab.is_visible(confirmation)
+    tab.click("Save answer")
+    expect is_done(tab) and team.item(trenching).request is none
+    expect team.item(trenching).plan.day == march(17)
+  })
+}
+
+test "nor does an agreement whose old day has passed, if its new day hasn't" {
+  play(() => {
+    team = new_team()
+    _ = team.enter("Blasting", 13, 70)
+    team.ask(team.enter("Trenching", 13, 40, later: 2), 15)
+    wait_until(14)
+    tab = fill_in(team, "They agreed")
+    expect not says_it_has_passed(tab)
+    tab.click("Save answer")
+    expect is_done(tab) and (team.total(13), team.total(15)) == (70, 40)
+  })
+}
