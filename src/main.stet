@@ -20,6 +20,7 @@ import ./plans
 import ./requests
 import ./routes
 import ./state { database }
+import ./work
 
 // Only access.operator can look inside a saved operator.
 claim never uses private_rows.read_as except [access.operator]
@@ -33,6 +34,9 @@ claim never uses state.State.save_work except [
   requests.follow_up,
   requests.close,
 ]
+
+// So that an agreement to a day that has passed always needs its confirmation.
+claim never uses work.Work.close_request except [requests.close]
 
 // These record who sent an invitation, and end it when its sender is disabled or demoted.
 claim never uses password_reset.invite except [people.Invitation.save]

@@ -134,6 +134,7 @@ export mutation close(
   outcome: Outcome,
   note: Note,
   confirmed: List<Hold> = [],
+  was_done: Bool = false,
 ) {
   spec may_close = seen.value.request is some(request)
     and (outcome != :withdrawn
@@ -165,6 +166,13 @@ export mutation close(
       own = if key == (was.plan.area_id, offered) { was.plan.points } else { 0 }
       moves.points_on(db, key.0, key.1) == points_without(old db, was, key.0, key.1) + own
     }
+  }
+
+  // Noise that may be still to come is never taken off its day and put in the past.
+  claim if succeeds and db.work.row(seen.value.id) is some(work) {
+    work.plan.day == (old db).work.row(seen.value.id)?.plan.day
+      or time.date(old tx.now) <= work.plan.day
+      or (outcome is :agreed and was_done)
   }
 
   // No answer breaks a promise to another operator without a warning.

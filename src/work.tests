@@ -444,7 +444,13 @@ fn Model.ask(edit self, world: World, slot: Int, seen: Seen<WorkItem>, to: Int, 
 fn Model.close(edit self, world: World, slot: Int, outcome: Outcome, person: Person) {
   edit job = @jobs[slot]
   is_allowed = job.asked is some(asked) and (outcome != :withdrawn or may_withdraw(asked, person))
-  call = Server.requests.close(world.seen(job), outcome, "")
+  is_late = outcome is :agreed and job.asked is some(asked) and asked.to < @today
+  if is_late {
+    unconfirmed = Server.requests.close(world.seen(job), outcome, "")
+    expect not is_accepted(() => world.client(person).send(unconfirmed))
+  }
+
+  call = Server.requests.close(world.seen(job), outcome, "", was_done: is_late)
   expect is_accepted(() => world.client(person).send(call)) == is_allowed
   if not is_allowed { return }
 
