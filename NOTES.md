@@ -40,6 +40,7 @@ Offers:
 Slips, late answers and names:
 
 23. Slip never cancels work, whatever is typed in its form.
+24. No agreement puts work on a day that has passed, unless its author confirmed that the work was done then.
 
 ## Other rules
 - A day is overloaded when its load is over the allowance. Exactly at the allowance is fine.
@@ -55,6 +56,7 @@ Slips, late answers and names:
 - That's judged at the moment of saving. A confirmation covers only the requests that were shown, so there's a new warning if another has come, or one was withdrawn and made again. There's none if only the load has changed.
 - A request can be withdrawn. That gives up the new day, and never frees the old one.
 - A request doesn't expire, and its answer is accepted however late it comes, even if the new day has since become overloaded.
+- Once the new day has passed, choosing "They agreed" says so, and it's only saved with a tick that the work was done on that day. Otherwise the request goes on waiting, and the form keeps what was typed. That goes by the day of saving, and today hasn't passed. The history gives it as any other agreement. The other answers and withdrawing need no tick.
 - "They offered another day" is an answer, which ends the request. The work goes to that day at once, and keeps its first and last possible days. The day has to be within its reach, and can't have passed, be the one that it's on or be the one that was asked for. Otherwise the form says why, and keeps what was typed.
 - An offered day may be one that was refused, and may become overloaded. Once it's chosen, the form shows the load that it would have, with the work counted once. Offering a day doesn't lift its refusal, so if the work leaves it again, it isn't asked back.
 - An offer gets one line of history, with all three days. The Requests screen keeps the move as it was asked, and gives the offered day in the answer. Its filter has one choice for them all, "Offered another day".

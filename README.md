@@ -36,7 +36,7 @@ These are proved of the server, and not of the page. A change *takes held room* 
 
 **Of what the server accepts** (src/requests.stet and src/plans.stet). Each of these saves the day, outcome, plan or cancellation that it was given, and changes no other work.
 - A request is accepted if rule 10 in NOTES.md allows it, and only then.
-- A follow-up, an agreement or either kind of refusal is accepted for any waiting request, however late it is and however full the new day has become. So is a withdrawal by the asker or a coordinator.
+- A follow-up, an agreement or either kind of refusal is accepted for any waiting request, however late it is and however full the new day has become. So is a withdrawal by the asker or a coordinator. But if the new day has passed, an agreement is accepted only with a confirmation that the work was done then. No other answer moves work to a day that has passed.
 - An offer is accepted, however late, exactly when its day is within the work's reach, hasn't passed, is neither of the request's two, isn't occupied by the work's campaign, and takes no held room without a confirmation. The work then counts on that day and on no other, and the rest of each day's load is as it was.
 - All of those are refused if the work's plan or request is no longer the one that the person saw. They may also be refused if its operator, area or campaign has been renamed since.
 - New work is accepted exactly when its operator and area exist, its day hasn't passed, any campaign that it names is its operator's and doesn't occupy that day, and it takes no held room without a confirmation.
@@ -63,7 +63,7 @@ These are proved of the server, and not of the page. A change *takes held room* 
 - A campaign's screen gets all of its pieces and no other work.
 
 **Where the proofs stop.**
-- What the page sends and draws is only tested. That includes sending the change that the person meant, and confirming only the requests that a warning showed.
+- What the page sends and draws is only tested. That includes sending the change that the person meant, such as a slip and not a call-off, confirming only the requests that a warning showed, and saying that work was done only if that was ticked.
 - The rest of what the screens are sent is only tested, such as the lists of work, a piece's history, the Requests screen, and the days and loads in a warning or a preview.
 - It's only tested that a fair edit, cancellation, reinstatement, campaign, slip or call-off is accepted, with no needless warning.
 - They say nothing of a call that panics, or of a screen or a piece of work that fails to load. That those load at all is only tested.

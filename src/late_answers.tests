@@ -51,7 +51,7 @@ test "an agreement to a day that has passed waits until the work is confirmed as
     tab.click("Save answer")
     expect unresolved(team) == [(17, 110)] and team.item(trenching).request?.to == march(15)
     expect is_told_first and tab.value("Note") == note
-    expect tab.texts(css(".field-error")) == [
+    expect tab.texts(css(".form-error")) == [
       "Confirm that the work was done on Mon 15 Mar 2027. Until then, the request goes on waiting.",
     ]
 

@@ -5,6 +5,7 @@ import calls { Seen }
 import time { Date }
 import server/backend { Tx, User }
 import ../share/load { Load }
+import ../share/refusals
 import ../share/words
 import ./access
 import ./held_room { Hold }
@@ -123,9 +124,10 @@ export mutation follow_up(
   db.save_work(seen.value.id, saved)
 }
 
-// An answer is never turned away for lack of room, since the room was held for it. Nor is a late
-// one, which may have been given on the phone in good time. But no room was held for a day that's
-// offered, so if it takes another request's, that has to be `confirmed`, as it does for an edit.
+// An answer is never turned away for lack of room, since the room was held for it. But no room was
+// held for a day that's offered, so if it takes another request's, that has to be `confirmed`, as
+// it does for an edit. A late answer may have been given on the phone in good time, so it's
+// accepted too, but an agreement to a day that has passed has to say that the work `was_done` then.
 export mutation close(
   user: User,
   edit db: State,
@@ -140,6 +142,7 @@ export mutation close(
     and (outcome != :withdrawn
       or request.asked.by == old tx.user_id
       or old tx.role >= Role.coordinator.rank())
+    and (outcome != :agreed or time.date(old tx.now) <= request.to or was_done)
     and (outcome is not :offered(day)
       or is_fair_offer(old db, seen.value.plan, request, day, time.date(old tx.now)))
   spec needs_warning = outcome is :offered(day)
@@ -188,6 +191,12 @@ export mutation close(
   }
 
   today = time.date(tx.now)
+  if outcome is :agreed and not was_done and saved.request?.to is some(to) and to < today {
+    fail calls.invalid(
+      "Confirm that the work was done on {words.day_with_year(to)}. Until then, the request goes on waiting."
+    ).with_code(refusals.day_has_passed)
+  }
+
   if outcome is :offered(day) and offer_problem(db, user, saved, day, today) is some(problem) {
     fail calls.invalid(problem, field: "outcome.offered")
   }

@@ -63,7 +63,8 @@ test "agreement moves the work without stretching its reach, even if it's record
     team.ask(piling, 7)
     _ = team.enter_anyway("Survey", 7, 90)
     wait(168h)
-    team.close(piling, :agreed)
+    expect team.close(piling, :agreed) fails e and e.code == "day_has_passed"
+    team.bo.send(Server.requests.close(Seen.of(team.item(piling)), :agreed, "", was_done: true))
     expect team.item(piling).plan == team.plan("Piling", 7, 60, earlier: 4, later: 0)
   })
 }

@@ -16,6 +16,7 @@ pub type Concern = day_has_passed | not_needed | new_day_overloaded | time_to_ch
 pub data WaitingRequest {
   item: WorkItem,
   move: Move,
+  has_new_day_passed: Bool,
   operator: OperatorDetails,
   asker: Text,
   latest: HistoryLine,
@@ -48,6 +49,7 @@ fn describe(db: State, user: User, id: Str, saved: Work, today: Date) -> Waiting
   WaitingRequest {
     item: plans.item(db, user, id, saved),
     move,
+    has_new_day_passed: move.to < today,
     operator: operators.listed(db, user, saved.plan.operator_id).details,
     asker: account.name_of(db, request.asked.by),
     latest,

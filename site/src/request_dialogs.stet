@@ -2,6 +2,7 @@
 import calls
 import time { Date }
 import widgets/toasts
+import ../../share/refusals
 import ../../share/words
 import ../../src/held_room { Warning }
 import ../../src/plans { WorkItem }
@@ -38,6 +39,7 @@ view AnswerForm(request: WaitingRequest, on.close) {
   live old_day = words.day(request.move.from)
   live new_day = words.day(request.move.to)
   var chosen = ""
+  var has_new_day_passed = request.has_new_day_passed
   var offered_day: Date? = none
   var warning: List<Warning>? = none
 
@@ -46,6 +48,8 @@ view AnswerForm(request: WaitingRequest, on.close) {
     on.submit={
       confirmed = holds_in(@warning.take())
       await Server.requests.close(@decision.seen, form, confirmed: confirmed) catch e {
+        // Midnight may have come while the form was open.
+        if e.code == refusals.day_has_passed { @has_new_day_passed = true }
         day = @offered_day else fail e
         @warning = await warning_after(e, request.item.id, Plan { ..request.item.plan, day })
         return
@@ -82,6 +86,7 @@ view AnswerForm(request: WaitingRequest, on.close) {
         effect="It moves to that day, and {@new_day} is never suggested for it again."
       />
     </fieldset>
+    if @chosen == "agreed" and @has_new_day_passed { <WasDone day={request.move.to}/> }
     if @chosen == "offered" { <OfferedDay request={request} day={edit @offered_day}/> }
     <NoteField placeholder="Who answered, and any reason that they gave"/>
     <FormButtons submit="Save answer" on.cancel={on.close()}/>
@@ -105,6 +110,18 @@ view Answer(outcome: Str, edit chosen: Text, label: Str, effect: Str) {
     />
     <span><strong>{label}</strong><small>{effect}</small></span>
   </label>
+}
+
+view WasDone(day: Date) {
+  <p class="alert warning" role="status">
+    "{words.day_with_year(day)} has passed. If the work wasn't done then, record another answer or leave the request waiting."
+  </p>
+  <div>
+    <label>
+      <input type="checkbox" name="was_done"/>
+      "The work was done on {words.day_with_year(day)}"
+    </label>
+  </div>
 }
 
 view OfferedDay(request: WaitingRequest, edit day: Date?) {
