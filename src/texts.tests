@@ -1,10 +1,14 @@
 // Names that read the same, wherever a name has to be the only one of its kind.
+import calls { Edit }
+import test_tabs { css }
 import server/scenarios { TestClient }
 import ./account
 import ./areas { add_area }
 import ./main { play }
 import ./operators { add_operator }
 import ./people
+import ./team { Team, new_team }
+import ./campaigns { NewCampaign }
 
 // What may come with a name that's typed in a hurry, or pasted from a mail or a spreadsheet.
 table Gap  | text: Str {
@@ -59,5 +63,40 @@ test "a name is taken however it's spaced, and one that reads differently is fre
       give_name(admin, kind, "North Bank 2", "di")
       give_name(admin, kind, "Nörth Bank", "ed")
     }
+  })
+}
+
+const has_mark =
+  "This name has an invisible mark that sets the direction of text. Type it again without that."
+
+const is_blank = "Enter a name of up to 100 characters."
+
+test "a liaison can't pass for the coordinator with marks or a blank" with scenarios, test_tabs {
+  play(() => {
+    team = new_team()
+    tab = team.bo.open_tab("/account")
+    for (name, reason) in [
+      ("\u{202e}aroC\u{202c}", has_mark),
+      ("Cora\u{2800}", "Someone on the team already has that name."),
+      ("\u{2800}", is_blank),
+    ] {
+      tab.type("Your name", name)
+      tab.click("Change name")
+      expect team.bo.send(Server.account.my_name()) == "bo"
+      expect tab.texts(css(".field-error, .form-error")) == [reason]
+    }
+
+    for name in ["Cora V", "Søren Ødegård", "Zoë"] {
+      tab.type("Your name", name)
+      tab.click("Change name")
+      expect team.bo.send(Server.account.my_name()) == name
+    }
+  })
+}
+
+test "a blank doesn't make a second Dogger Bank" with scenarios {
+  play(() => {
+    expect add_area(new_team().cora, "Dogger Bank\u{2800}", 100) fails e
+      and e.message == "There's already an area with that name."
   })
 }
