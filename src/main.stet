@@ -15,6 +15,7 @@ import server/password_reset
 import server/private_rows
 import server/saved_state
 import ./access
+import ./operators
 import ./people
 import ./plans
 import ./requests
@@ -24,6 +25,9 @@ import ./work
 
 // Only access.operator can look inside a saved operator.
 claim never uses private_rows.read_as except [access.operator]
+
+// So that an operator's name is always checked.
+claim never uses access.for_the_team except [operators.save]
 
 // So that a route that's added later saves a plan by plans.save or save_all, which check for held
 // room.

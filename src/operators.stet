@@ -77,6 +77,11 @@ fn remove_campaigns(edit db: State, operator_id: Str) {
 // An operator who was listed twice could be called twice, by liaisons who didn't know of each
 // other. Only a new name is checked, so that operators that are already alike can still be edited.
 fn save(edit db: State, user: User, id: Str, details: OperatorDetails) {
+  // `State.rules` says this of the other names, and can't look inside an operator.
+  claim if succeeds and texts.has_direction_mark(details.name) {
+    access.operator(old db, user, id) returns was and was.name == details.name
+  }
+
   OperatorDetails { name, contact, phone, email, notes } = details
   saved = access.operators(db, user)
   is_taken = saved.any(((other_id, other)) => other_id != id and texts.are_alike(other.name, name))

@@ -34,6 +34,12 @@ pub fn is_only_campaign_named(db: State, campaign_id: Str, after: Campaign?) -> 
   })
 }
 
+// An earlier release may have saved a name that has one, which can stay.
+pub fn gains_no_direction_mark(before: Name?, after: Name?) -> Bool {
+  name = after else return true
+  before == name or not texts.has_direction_mark(name)
+}
+
 pub fn has_no_campaigns(db: State, operator_id: Str) -> Bool {
   claim result == every id: Text { db.campaigns.row(id)?.operator_id != operator_id }
 

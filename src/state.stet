@@ -123,6 +123,21 @@ pub State is saved_state.Stored {
       tx.keeps_rule("an operator's campaigns have different names", campaigns_differ)
     proved require kept_campaign_names
 
+    are_unmarked = names.all_changes(
+      before.names,
+      (_, was, now) => rules.gains_no_direction_mark(was, now),
+    )
+      and areas.all_changes(
+        before.areas,
+        (_, was, now) => rules.gains_no_direction_mark(was?.name, now?.name),
+      )
+      and campaigns.all_changes(
+        before.campaigns,
+        (_, was, now) => rules.gains_no_direction_mark(was?.name, now?.name),
+      )
+    kept_direction = tx.keeps_rule("no new name sets the direction of text", are_unmarked)
+    proved require kept_direction
+
     is_recorded =
       work.all_changes(before.work, (_, was, now) => rules.is_recorded(was, now, tx.user_id))
     kept_history = tx.keeps_rule("each change to work is added to its history", is_recorded)

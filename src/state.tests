@@ -482,6 +482,17 @@ test "an operator's campaigns have different names" {
     is none
 }
 
+test "no new name sets the direction of text" {
+  give_name = each(0..3)
+  broken = broken_rule_from(with_campaign(), "cora", coordinator, it => match give_name {
+    0 => it.names.put("bo", "\u{202e}aroC")
+    1 => it.areas.put("dogger", Area { name: "\u{2067}Dogger Bank", allowance: 100 })
+    else => it.campaigns.put("one", Campaign { ..phase_one, name: "Phase one\u{202c}" })
+  })
+
+  expect broken == "no new name sets the direction of text"
+}
+
 test "a campaign's operator exists" {
   rule = "a campaign's operator exists"
   theirs = Campaign { ..phase_one, operator_id: "tern" }

@@ -11,6 +11,11 @@ pub type Note = Text where it.char_count() <= 1_000, "Keep this to 1,000 charact
 // look alike, such as l and I, still count as different.
 pub fn are_alike(a: Str, b: Str) -> Bool { as_read(a) == as_read(b) }
 
+// These can have "aroC" drawn as "Cora".
+pub fn has_direction_mark(name: Str) -> Bool {
+  name.chars.any(c => c is '\u{202a}'..='\u{202e}' | '\u{2066}'..='\u{2069}')
+}
+
 fn as_read(name: Str) -> Text {
   var drawn = ""
   for c in name.chars {

@@ -3,9 +3,9 @@ import calls { Edit }
 import test_tabs { css }
 import server/scenarios { TestClient }
 import ./account
-import ./areas { add_area }
+import ./areas { AreaDetails, add_area }
 import ./main { play }
-import ./operators { add_operator }
+import ./operators { OperatorDetails, add_operator }
 import ./people
 import ./team { Team, new_team }
 import ./campaigns { NewCampaign }
@@ -16,6 +16,7 @@ table Gap  | text: Str {
   tab      | "\t"
   no_break | "\u{a0}"
   thin     | "\u{2009}"
+  braille  | "\u{2800}"
 }
 
 table Unseen    | text: Str {
@@ -37,14 +38,39 @@ fn Spelling.write(self) -> Name {
   if @is_upper { name.upper_ascii() } else { name }
 }
 
-type Named = area | operator | member
+type Named = area | operator | member | campaign
 
-// Gives the name to a new area, operator or member. `login` is only for a member.
-fn give_name(admin: TestClient, kind: Named, name: Name, login: Str) {
+// Gives the name to a new one of that kind. `login` is only for a member.
+fn give_name(team: Team, kind: Named, name: Name, login: Str) {
   match kind {
-    :area => _ = add_area(admin, name, 100)
-    :operator => _ = add_operator(admin, name)
-    :member => admin.send(Server.people.invite(name, "{login}@example.com", :liaison))
+    :area => _ = add_area(team.cora, name, 100)
+    :operator => _ = add_operator(team.cora, name)
+    :member => team.cora.send(Server.people.invite(name, "{login}@example.com", :liaison))
+    :campaign => _ = team.cora.send(Server.campaigns.add(NewCampaign { ..team.survey(), name }))
+  }
+}
+
+// Renames Dogger Bank, Northwind, Bo or the only campaign.
+fn change_name(team: Team, kind: Named, name: Name) {
+  match kind {
+    :area => {
+      was = copy team.cora.send(Server.areas.list())[0]
+      change = Edit.of(was.details, AreaDetails { ..was.details, name })
+      _ = team.cora.send(Server.areas.update(was.id, change))
+    }
+    :operator => {
+      was = team.bo.send(Server.operators.one(team.northwind)).details
+      change = Edit.of(was, OperatorDetails { ..was, name })
+      _ = team.bo.send(Server.operators.update(team.northwind, change))
+    }
+    :member => {
+      was = team.bo.send(Server.account.my_name())
+      _ = team.bo.send(Server.account.rename(Edit.of(was, name)))
+    }
+    :campaign => {
+      was = copy team.bo.send(Server.campaigns.list())[0]
+      _ = team.bo.send(Server.campaigns.rename(was.id, Edit.of(was.name, name)))
+    }
   }
 }
 
@@ -53,15 +79,15 @@ test "a name is taken however it's spaced, and one that reads differently is fre
   second: Spelling,
 ) with scenarios {
   play(() => {
-    admin = account.signed_in("admin")
+    team = new_team()
     for kind in Named.all {
-      give_name(admin, kind, first.write(), "ann")
-      expect give_name(admin, kind, second.write(), "bo") fails e
+      give_name(team, kind, first.write(), "al")
+      expect give_name(team, kind, second.write(), "bea") fails e
         and e.kind is :invalid
         and e.message.contains("that name")
-      give_name(admin, kind, "Northbank", "cy")
-      give_name(admin, kind, "North Bank 2", "di")
-      give_name(admin, kind, "Nörth Bank", "ed")
+      give_name(team, kind, "Northbank", "cy")
+      give_name(team, kind, "North Bank 2", "di")
+      give_name(team, kind, "Nörth Bank", "ed")
     }
   })
 }
@@ -98,5 +124,42 @@ test "a blank doesn't make a second Dogger Bank" with scenarios {
   play(() => {
     expect add_area(new_team().cora, "Dogger Bank\u{2800}", 100) fails e
       and e.message == "There's already an area with that name."
+  })
+}
+
+test "no kind of space is a name, or frees one that's taken" with scenarios {
+  kind = Named.all[each(0..4)]
+  play(() => {
+    team = new_team()
+    give_name(team, kind, "North Bank", "al")
+    for gap in Gap.all.map(it => it.text) {
+      for name in ["{gap}North Bank", "North{gap}Bank", "North {gap}Bank", "North Bank{gap}"] {
+        expect give_name(team, kind, Name(name), "bea") fails e and e.message.contains("that name")
+      }
+
+      // The type refuses the other spaces, before anything is sent.
+      if Name.of("{gap} {gap}") is some(blank) {
+        expect give_name(team, kind, blank, "bea") fails e and e.message == is_blank
+      }
+    }
+  })
+}
+
+test "a name with any direction mark is refused, wherever it's given or changed" with scenarios {
+  kind = Named.all[each(0..4)]
+  play(() => {
+    team = new_team()
+    _ = team.enter_survey()
+    for mark in "\u{202a}\u{202b}\u{202c}\u{202d}\u{202e}\u{2066}\u{2067}\u{2068}\u{2069}".chars {
+      for name in ["{mark}Skua", "Sk{mark}ua", "Skua{mark}"] {
+        expect give_name(team, kind, Name(name), "al") fails e and e.message == has_mark
+        expect change_name(team, kind, Name(name)) fails e and e.message == has_mark
+      }
+    }
+
+    // The marks' neighbors are fine, and so are scripts that run from right to left.
+    for name in ["A\u{2029}\u{202f}B", "C\u{2065}\u{206a}D", "\u{5e0}\u{5e2}\u{5d4}\u{200f}"] {
+      change_name(team, kind, Name(name))
+    }
   })
 }
