@@ -211,7 +211,7 @@ test "a day needs a request again once the day that its work was asked to move t
       == ["Piling", "One of these days has passed. Record what happened, or withdraw the request."]
     expect (team.total(20), team.total(18)) == (110, 60)
 
-    team.close(piling, :agreed)
+    team.cora.send(Server.requests.close(Seen.of(team.item(piling)), :agreed, "", was_done: true))
     expect (team.total(20), team.total(18)) == (50, 60)
   })
 }
