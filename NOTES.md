@@ -41,6 +41,7 @@ Slips, late answers and names:
 
 23. Slip never cancels work, whatever is typed in its form.
 24. No agreement puts work on a day that has passed, unless its author confirmed that the work was done then.
+25. No new name of a member, an area, an operator or a campaign holds a mark that sets the direction of text (U+202A to U+202E, or U+2066 to U+2069). Adding the blank U+2800 never frees a name that's taken, any more than adding a space does.
 
 ## Other rules
 - A day is overloaded when its load is over the allowance. Exactly at the allowance is fine.
@@ -64,7 +65,8 @@ Slips, late answers and names:
 - An answer can't be changed. If it was wrong, or the operator changes their mind, edit the plan.
 - A waiting request is flagged if one of its days has passed, its old day is no longer overloaded, or its new day has become so. It's also flagged after two days with no follow-up, or after one if its earlier day is today or tomorrow.
 - An area has one allowance for all days, so changing it also changes how past days are shown. An allowance of 0 closes the area.
-- Two areas can't have the same name, and nor can two operators. For them and for members, case, extra spaces and invisible characters don't make a name different. Any that are already alike stay so until they're renamed.
+- Two areas can't have the same name, and nor can two operators. For them and for members, case, extra spaces and invisible characters don't make a name different. The blank U+2800 counts as a space, so it's no name by itself, and in the middle of a word it makes two words.
+- A name that's already saved stays until it's renamed, even if it has a direction mark, is blank or is alike to another, and it stops no other change. Titles of work, contacts and notes aren't checked for marks.
 - People choose their own names, and the history shows their present one. It may be close to another member's, such as "Cora V".
 - Disabling someone, or lowering their role, deletes each of their invitations that hasn't been accepted, and restoring them doesn't bring it back. An invitation belongs to whoever last sent it, even if someone else has changed its role since. One from a release that didn't record senders is left to run out.
 - An admin who is added by the settings is called "Admin", or "Admin 2" and so on if that's taken.

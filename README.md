@@ -31,7 +31,8 @@ These are proved of the server, and not of the page. A change *takes held room* 
 - Each change to work adds one line to its history, and leaves the earlier lines alone. The saved line has the account that made the change, the time, and what really happened.
 - Only a coordinator changes the areas, and only the asker or a coordinator withdraws a request.
 - Two pieces of one campaign never count on the same day, planned or asked for, in any area. A campaign's pieces always have its operator.
-- No member or area is given a name that another has, and an operator's campaigns have different names. Which spellings count as the same name is only tested. Some that look just the same get through, so one member can pass for another in the history (REVIEWS.md).
+- No member or area is given a name that another has, and an operator's campaigns have different names. Which spellings count as the same name is only tested. Letters that only look alike, such as a Cyrillic o and a Latin one, still make a different name, so a member who uses them can pass for another in the history.
+- No member, area or campaign is given a name with a mark that sets the direction of text. Which characters those are is only tested.
 - Work's area, operator and campaign always exist, and work is never deleted.
 
 **Of what the server accepts** (src/requests.stet and src/plans.stet). Each of these saves the day, outcome, plan or cancellation that it was given, and changes no other work.
@@ -42,6 +43,8 @@ These are proved of the server, and not of the page. A change *takes held room* 
 - New work is accepted exactly when its operator and area exist, its day hasn't passed, any campaign that it names is its operator's and doesn't occupy that day, and it takes no held room without a confirmation.
 - An edit never moves work to a day that has passed.
 - Entering, editing or reinstating work, or recording an answer, only takes held room if every request that holds room there was confirmed. Lowering an allowance needs no confirmation.
+
+**Of operators** (src/operators.stet). The function that saves one never gives it a new name with a direction mark.
 
 **Of a whole campaign** (src/campaigns.stet and src/campaign_changes.stet).
 - Entering one adds a piece, as it was typed, for each day that isn't left out, and adds or changes no other work. It's refused if it spans over 180 days, has no day left, or has one that has passed. Renaming one changes no work.
@@ -81,7 +84,8 @@ These aren't proved, but a change that breaks one saves nothing:
 - The names and contact details in a reply, which days and areas the overview shows, that no move is listed twice, why a day isn't suggested and who refused it, the reason that's given for refusing an offer, the order of the calls, of their moves, of waiting requests and of a campaign's pieces, which campaigns a history names, the flags, what a warning says, and the Requests screen.
 - That visitors and people who've been disabled are kept out, who may invite people and give roles, and that a liaison can't learn a member's email address.
 - That an invitation ends when its sender is disabled or demoted. src/invitations.tests plays generated steps for that.
-- That two operators don't have the same name.
+- That two operators don't have the same name, and that fair names are accepted.
+- That names from an earlier release stay, and stop no other change. test/old_names.py runs the built server on such data.
 
 src/work.tests plays generated steps against the server and a plain model, with two areas, two operators, three people, edits, offers, campaigns and passing days. After each step it compares the plans, each day's load, standing and order of moves, the unresolved days, the call list, the request log and each campaign's pieces, and it checks each preview, each warning, each offered day's load and who gave each refusal. src/state.tests breaks each rule on purpose, since a rule that allowed too much would still be proved. Other tests try races between liaisons, stale screens, lost replies, crashes and restarts, and run 6,000 pieces of work, a campaign of 1,000 pieces, and a plan and an offer that take the room of 1,000 requests, through the built server.
 

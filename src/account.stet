@@ -24,8 +24,11 @@ export mutation rename(edit db: State, edit tx: Tx, change: Edit<UserName>) -> U
   name
 }
 
-// Someone who has been disabled keeps their name, since the history still shows it.
+// Someone who has been disabled keeps their name, since the history still shows it. Only a new name
+// is checked, so that whatever someone is already called, their invitation can be sent again.
 pub fn save_name(edit db: State, user_id: Str, name: UserName) {
+  if db.names.get(user_id) == name { return }
+  if texts.new_name_problem(name) is some(problem) { fail calls.invalid(problem) }
   if is_name_taken(db, user_id, name) {
     fail calls.invalid("Someone on the team already has that name.")
   }
@@ -56,6 +59,10 @@ export mutation join(
   if not anyone_may_join { fail calls.forbidden("You need an invitation to join.") }
   account_mail.check_can_send()
   backend.sign_up_with_code(edit session, email, password, code, database, (draft, user) => {
+    if texts.new_name_problem(name) is not none {
+      fail error.bad_request("That name is blank, or has a mark that sets the direction of text.")
+    }
+
     if is_name_taken(draft.state, user.id, name) { fail error.conflict("That name is taken.") }
     draft.state.names.insert(user.id, name)
   })

@@ -213,11 +213,15 @@ export mutation rename(user: User, edit db: State, id: Text, change: Edit<Name>)
 
   was = access.campaign(db, user, id)
   name = change.over(was.name)
-  save(edit db, id, Campaign { ..was, name })
+  if name != was.name { save(edit db, id, Campaign { ..was, name }) }
   name
 }
 
 fn save(edit db: State, id: Str, take campaign: Campaign) {
+  if texts.new_name_problem(campaign.name) is some(problem) {
+    fail calls.invalid(problem, field: "name")
+  }
+
   is_taken = db.campaigns.all().to_list().any(((other_id, other)) => {
     other_id != id
       and other.operator_id == campaign.operator_id

@@ -16,9 +16,22 @@ pub fn has_direction_mark(name: Str) -> Bool {
   name.chars.any(c => c is '\u{202a}'..='\u{202e}' | '\u{2066}'..='\u{2069}')
 }
 
+// Why nothing may be given this name. It isn't part of `Name`, since saved names have to open.
+pub fn new_name_problem(name: Str) -> Text? {
+  if has_direction_mark(name) {
+    return "This name has an invisible mark that sets the direction of text. Type it again without that."
+  }
+
+  if with_plain_spaces(name).is_blank() { return "Enter a name of up to 100 characters." }
+  none
+}
+
+// The braille blank is drawn as a space, though Unicode doesn't call it one.
+fn with_plain_spaces(name: Str) -> Text { name.replace("\u{2800}", " ") }
+
 fn as_read(name: Str) -> Text {
   var drawn = ""
-  for c in name.chars {
+  for c in with_plain_spaces(name).chars {
     if not unicode.is_default_ignorable(c) { drawn.push_char(c) }
   }
 

@@ -2,56 +2,15 @@
 """Gives the built server several busy years of work, and checks what the main screens are sent."""
 import collections
 import datetime
-import http.client
 import json
-import os
 import random
-import subprocess
 import tempfile
-import time
-import uuid
+
+from built_server import serving, sign_in
 
 AREAS, OPERATORS, DAYS, PIECES_OF_WORK, ALLOWANCE = 6, 40, 1000, 6000, 150
 REQUESTS_FOR_ONE_DAY = 1000
 CAMPAIGN_DAYS, JOINED_DAYS = 180, 820
-PORT = int(os.environ["PORT"])
-
-
-class Client:
-    def __init__(self):
-        self.connection = http.client.HTTPConnection("127.0.0.1", PORT, timeout=30)
-        self.cookie = ""
-
-    def call(self, export, status=200, **arguments):
-        headers = {
-            "Content-Type": "application/json",
-            "Cookie": self.cookie,
-            "Idempotency-Key": str(uuid.uuid4()),
-        }
-        self.connection.request("POST", f"/_calls/{export}", json.dumps(arguments), headers)
-        reply = self.connection.getresponse()
-        body = reply.read()
-        assert reply.status == status, (export, reply.status, body)
-        if reply.getheader("Set-Cookie"):
-            self.cookie = reply.getheader("Set-Cookie").split(";")[0]
-        return json.loads(body)
-
-    def timed(self, export, **arguments):
-        start = time.monotonic()
-        result = self.call(export, **arguments)
-        print(f"{export}: {time.monotonic() - start:.3f} s")
-        return result
-
-
-def sign_in():
-    for _ in range(300):
-        try:
-            client = Client()
-            client.call("account/sign_in", email="admin@example.com", password="a-long-password")
-            return client
-        except ConnectionError:
-            time.sleep(0.1)
-    raise SystemExit("The server didn't start.")
 
 
 def enter_work(client):
@@ -182,21 +141,8 @@ def check_campaign(client):
     assert change("call_off") == []
 
 
-with tempfile.TemporaryDirectory() as folder:
-    settings = {
-        "DATA": f"{folder}/data",
-        "ADMIN_EMAIL": "admin@example.com",
-        "ADMIN_PASSWORD": "a-long-password",
-    }
-    with open(f"{folder}/log", "w") as log:
-        server = subprocess.Popen(
-            [os.environ["PROGRAM"]], env={**os.environ, **settings}, stdout=log, stderr=log
-        )
-    try:
-        admin = sign_in()
-        check(admin, enter_work(admin))
-        check_campaign(admin)
-        check_offer(admin, *check_warning(admin))
-    finally:
-        server.terminate()
-        server.wait()
+with tempfile.TemporaryDirectory() as folder, serving(folder):
+    admin = sign_in()
+    check(admin, enter_work(admin))
+    check_campaign(admin)
+    check_offer(admin, *check_warning(admin))
