@@ -1,8 +1,13 @@
 // Searching the tables for what they show.
+import calls { Seen }
 import test_tabs { BrowserTab, css }
 import server/scenarios
+import ./campaigns { NewCampaign }
 import ./main { play }
-import ./team { new_team }
+import ./plans
+import ./requests
+import ./team { march, new_team }
+import ./work { Plan }
 
 with scenarios, test_tabs
 
@@ -51,5 +56,47 @@ test "Requests finds both days of a move, and the day on which it was asked" {
     }
 
     expect found(tab, "Thu 11 Mar 2027", "a") == []
+  })
+}
+
+type DaysAhead = Int where 0 <= it <= 4_000
+
+// This goes by what's on the screen, so it also covers a column that's added later.
+test "whatever a table's cell shows finds its row" (ahead: DaysAhead) {
+  set_time_limit(2m)
+  days = List.filled_by(5, i => march(1).plus_days(ahead + i) else panic("it's in the calendar"))
+  play(() => {
+    team = new_team()
+    entered = NewCampaign { ..team.survey(), first_day: days[1], last_day: days[2], left_out: [] }
+    survey = team.ann.send(Server.campaigns.add(entered))
+
+    // One piece has been offered another day, and the other is waiting for an answer.
+    for i, piece in team.pieces(survey) {
+      _ = team.ann.send(Server.plans.add(Plan {
+        ..team.plan("Blasting", 1, 70),
+        day: piece.plan.day,
+      }))
+
+      team.ann.send(Server.requests.ask(Seen.of(piece), days[3 + i], "Ring Jo."))
+      if i == 0 { team.close(piece.id, :offered(days[0])) }
+    }
+
+    tab = team.bo.open_tab("/")
+    for address in [
+      "/work",
+      "/requests",
+      "/campaigns/{survey}",
+      "/operators",
+      "/operators/{team.northwind}",
+    ] {
+      tab.visit(address)
+      rows = found(tab, "", "tr")
+      expect not rows.is_empty()
+      for i, row in rows {
+        for cell in found(tab, "", "tr:nth-child({i + 1}) > td") {
+          expect (cell, found(tab, cell, "tr").has(row)) == (cell, true)
+        }
+      }
+    }
   })
 }
