@@ -71,6 +71,7 @@ Slips, late answers and names:
 - Disabling someone, or lowering their role, deletes each of their invitations that hasn't been accepted, and restoring them doesn't bring it back. An invitation belongs to whoever last sent it, even if someone else has changed its role since. One from a release that didn't record senders is left to run out.
 - An admin who is added by the settings is called "Admin", or "Admin 2" and so on if that's taken.
 - The Requests screen goes back to work of 90 days ago. Older requests are in their work's history. It names the operator and the area that the work had when it was asked, or says "(removed)" if they've gone since.
+- A table's search finds each row that has all of its words, anywhere in the row and even as part of a longer word. So a day as the table writes it finds every row that shows it, and may find others, as "Tue 2 Mar 2027" finds Tue 9 Mar 2027 by the 2 in its year. Days sort by date.
 - Cancel and Escape close a form and discard what was typed in it. A click outside it does nothing.
 - The app never contacts an operator. "Draft email" opens the liaison's own mail program.
 

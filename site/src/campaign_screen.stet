@@ -46,6 +46,7 @@ view CampaignScreen(id: Text) at "/campaigns/{id}" in Shell {
 data Row {
   id: Text,
   day: Date,
+  written_day: Text,  // The column sorts by `day`, and a search has to find this too.
   title: Text,
   area_id: Text,
   area: Text,
@@ -63,6 +64,7 @@ fn Row.new(piece: Piece) -> Row {
   Row {
     id: item.id,
     day: day.day,
+    written_day: words.day_with_year(day.day),
     title: item.plan.title,
     area_id: day.area_id,
     area: day.area,
@@ -76,11 +78,11 @@ fn Row.new(piece: Piece) -> Row {
 
 view PieceTable(pieces: List<Piece>) {
   live columns = [
-    data_table.column("day", "Day"),
+    data_table.column("day", "Day", also_shows: ["written_day"]),
     data_table.column("title", "Work"),
     data_table.column("area", "Area"),
     data_table.column("points", "Points", numeric: true),
-    data_table.column("status", "Status", filter: true),
+    data_table.column("status", "Status", filter: true, also_shows: ["asked_to"]),
     data_table.column("standing", "The day", filter: true),
   ]
   live table =
@@ -89,7 +91,7 @@ view PieceTable(pieces: List<Piece>) {
   <data_table.DataTable table={@table} label="Pieces" empty="This campaign has no pieces.">
     view cell(row, field) {
       match field {
-        "day" => <a href="/days/{row.area_id}/{row.day}">{words.day_with_year(row.day)}</a>
+        "day" => <a href="/days/{row.area_id}/{row.day}">{row.written_day}</a>
         "title" => <a href="/work/{row.id}">{row.title}</a>
         "status" => <span class="badge" data-status={row.status}>"{row.status}{row.asked_to}"</span>
         "standing" => <span class="badge toned tone-{row.tone}">{row.standing}</span>

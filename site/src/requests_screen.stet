@@ -16,8 +16,9 @@ data Row {
   area: Text,
   from: Date,
   to: Date,
-  asker: Text,
   asked_at: Moment,
+  written_move: Text,  // The columns sort by date, and a search has to find these two as well.
+  written_asking: Text,
   answer: Text,  // The filter has a choice for each of these, so it leaves out an offer's day.
   full_answer: Text,
 }
@@ -34,8 +35,9 @@ fn Row.new(request: LoggedRequest) -> Row {
     area: request.area,
     from: request.move.from,
     to: request.move.to,
-    asker: request.asker,
     asked_at: request.asked_at,
+    written_move: "{words.day_with_year(request.move.from)} → {words.day_with_year(request.move.to)}",
+    written_asking: "{words.day_with_year(time.date(request.asked_at))}, by {request.asker}",
     answer: answer(request.outcome),
     full_answer: full_answer(request.outcome),
   }
@@ -61,8 +63,8 @@ view RequestsScreen() at "/requests" in Shell {
     data_table.column("title", "Work", also_shows: ["note"]),
     data_table.column("operator", "Operator", filter: true),
     data_table.column("area", "Area", filter: true),
-    data_table.column("from", "Move", also_shows: ["to"]),
-    data_table.column("asked_at", "Asked", also_shows: ["asker"]),
+    data_table.column("from", "Move", also_shows: ["to", "written_move"]),
+    data_table.column("asked_at", "Asked", also_shows: ["written_asking"]),
     data_table.column("answer", "Answer", filter: true, also_shows: ["full_answer"]),
   ]
   live table = data_table.table(@log.map(it => Row(it)), row => row.id, @columns)
@@ -80,8 +82,8 @@ view RequestsScreen() at "/requests" in Shell {
             if not row.note.is_blank() { <small class="muted">{row.note}</small> }
           </div>
         }
-        "from" => "{words.day_with_year(row.from)} → {words.day_with_year(row.to)}"
-        "asked_at" => "{words.day_with_year(time.date(row.asked_at))}, by {row.asker}"
+        "from" => "{row.written_move}"
+        "asked_at" => "{row.written_asking}"
         "answer" => <span class="badge" data-status={row.answer}>{row.full_answer}</span>
         else => "{@table.cell_text(row, field)}"
       }

@@ -9,6 +9,7 @@ import ./wording
 data Row {
   id: Text,
   day: Date,
+  written_day: Text,  // The column sorts by `day`, and a search has to find this too.
   title: Text,
   operator: Text,
   area: Text,
@@ -23,6 +24,7 @@ fn Row.new(item: WorkItem) -> Row {
   Row {
     id: item.id,
     day: item.plan.day,
+    written_day: words.day_with_year(item.plan.day),
     title: item.plan.title,
     operator: item.operator,
     area: item.area,
@@ -35,7 +37,7 @@ fn Row.new(item: WorkItem) -> Row {
 pub view WorkTable(items: List<WorkItem>, shows_operator: Bool = true) {
   live columns = [
     data_table.column("title", "Work"),
-    data_table.column("day", "Day"),
+    data_table.column("day", "Day", also_shows: ["written_day"]),
     data_table.column("operator", "Operator", filter: shows_operator, hidden: not shows_operator),
     data_table.column("area", "Area", filter: true),
     data_table.column("points", "Points", numeric: true),
@@ -49,7 +51,7 @@ pub view WorkTable(items: List<WorkItem>, shows_operator: Bool = true) {
     view cell(row, field) {
       match field {
         "title" => <a href="/work/{row.id}">{row.title}</a>
-        "day" => "{words.day_with_year(row.day)}"
+        "day" => "{row.written_day}"
         "status" => <span class="badge" data-status={row.status}>{row.status}</span>
         else => "{@table.cell_text(row, field)}"
       }
