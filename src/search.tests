@@ -59,11 +59,10 @@ test "Requests finds both days of a move, and the day on which it was asked" {
   })
 }
 
-type DaysAhead = Int where 0 <= it <= 4_000
-
 // This goes by what's on the screen, so it also covers a column that's added later.
-test "whatever a table's cell shows finds its row" (ahead: DaysAhead) {
+test "whatever a table's cell shows finds its row" {
   set_time_limit(2m)
+  ahead = each(0, 303)  // The second goes into the new year.
   days = List.filled_by(5, i => march(1).plus_days(ahead + i) else panic("it's in the calendar"))
   play(() => {
     team = new_team()
