@@ -1,13 +1,15 @@
 import calls { Seen }
-import test_tabs { css }
+import test_tabs { BrowserTab, css }
 import server/scenarios { wait }
 import ./account { signed_in }
 import ./areas { add_area }
 import ./main { play }
 import ./operators { add_operator }
 import ./requests { overload }
-import ./team { march, new_team }
+import ./team { Team, march, new_team }
+import ./texts { Name, Note }
 import ./work { Plan }
+import ./plans
 
 with scenarios
 
@@ -98,5 +100,57 @@ test "a request is still listed once its operator and its area have been removed
     team.cora.send(Server.areas.remove(Seen.of(team.cora.send(Server.areas.list())[0])))
     expect team.bo.send(Server.request_log.list()).map(it => "{it.title}: {it.operator}, {it.area}")
       == ["Piling: (removed), (removed)"]
+  })
+}
+
+// ## Fitting the window
+
+// The work's operator is asked to move it from 9 to 10 March, and offers 11 March.
+fn log_offer(team: Team, operator_id: Str, area_id: Str, title: Name, note: Note) {
+  plan = Plan { ..team.plan(title, 9, 1, later: 2), operator_id, area_id }
+  _ = team.ann.send(Server.plans.add(Plan { ..plan, points: 100 }))
+  id = team.ann.send(Server.plans.add(plan))
+  team.ask(id, 10)
+  team.offer(id, 11, note)
+}
+
+fn is_on_one_line(tab: BrowserTab, target: Str) -> Bool { tab.bounding_box(target).height < 25.0 }
+
+fn shows_answers(tab: BrowserTab, width: Int) -> Bool {
+  not tab.overflows_horizontally(css("html, main *:has(> table)"))
+    and tab.bounding_boxes(css("tbody .badge")).all(it => it.x + it.width <= F64(width))
+}
+
+test "Requests keeps words whole, and shows the answer without scrolling sideways" with test_tabs {
+  set_time_limit(2m)
+  play(() => {
+    team = new_team()
+    (skua, bight) =
+      (add_operator(team.ann, "Skua Geophysics"), add_area(team.cora, "Southern Bight", 100))
+    log_offer(
+      team,
+      skua,
+      bight,
+      "Seismic survey, line 13",
+      "The vessel goes back to port that night.",
+    )
+
+    // A test can't see where a line ends, so the longest words also get a row to themselves.
+    log_offer(team, skua, bight, "Seismic", "vessel")
+    tab = team.bo.open_tab("/requests")
+    for width in [390, 1_024, 1_280] {
+      tab.resize(width, 800)
+      expect is_on_one_line(tab, css("tbody tr:first-child a"))
+      expect is_on_one_line(tab, css("tbody tr:first-child small"))
+      expect shows_answers(tab, width)
+      expect tab.texts(css("tbody tr:last-child td")) == [
+        "Seismic survey, line 13 The vessel goes back to port that night.",
+        "Skua Geophysics",
+        "Southern Bight",
+        "Tue 9 Mar 2027 → Wed 10 Mar 2027",
+        "Mon 1 Mar 2027, by ann",
+        "Offered Thu 11 Mar 2027",
+      ]
+    }
   })
 }
