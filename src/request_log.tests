@@ -1,11 +1,13 @@
-import calls { Seen }
+import calls { Edit, Seen }
 import test_tabs { BrowserTab, css }
 import server/scenarios { wait }
 import ./account { signed_in }
 import ./areas { add_area }
+import ./campaigns { NewCampaign }
 import ./main { play }
 import ./operators { add_operator }
 import ./requests { overload }
+import ./sample { busy_team }
 import ./team { Team, march, new_team }
 import ./texts { Name, Note }
 import ./work { Plan }
@@ -116,8 +118,12 @@ fn log_offer(team: Team, operator_id: Str, area_id: Str, title: Name, note: Note
 
 fn is_on_one_line(tab: BrowserTab, target: Str) -> Bool { tab.bounding_box(target).height < 25.0 }
 
+fn scrolls_sideways(tab: BrowserTab) -> Bool {
+  tab.overflows_horizontally(css("html, main *:has(> table)"))
+}
+
 fn shows_answers(tab: BrowserTab, width: Int) -> Bool {
-  not tab.overflows_horizontally(css("html, main *:has(> table)"))
+  not scrolls_sideways(tab)
     and tab.bounding_boxes(css("tbody .badge")).all(it => it.x + it.width <= F64(width))
 }
 
@@ -151,6 +157,45 @@ test "Requests keeps words whole, and shows the answer without scrolling sideway
         "Mon 1 Mar 2027, by ann",
         "Offered Thu 11 Mar 2027",
       ]
+    }
+  })
+}
+
+test "Requests fits a window of any width, with long names and a pasted link" with test_tabs {
+  set_time_limit(2m)
+  play(() => {
+    team = new_team()
+    _ = team.ann.send(Server.account.rename(Edit.of("ann", "Annemarie van Oosterhout")))
+    operator_id = add_operator(team.ann, "Northumberland Offshore Renewables Limited")
+    area_id = add_area(team.cora, "Outer Humber Approaches", 100)
+    link = Note("See https://example.com/{"schedule".repeat(20)} for the vessel's other days.")
+    log_offer(team, operator_id, area_id, "Decommissioning of the northern platform, phase 2", link)
+    log_offer(team, operator_id, area_id, "Decommissioning", "environmentally")
+    tab = team.bo.open_tab("/requests")
+    for width in 320..=1_600 by 20 {
+      tab.resize(width, 800)
+      are_whole = ["a", "small"].all(it => is_on_one_line(tab, css("tbody tr:first-child {it}")))
+      expect (width, are_whole, shows_answers(tab, width)) == (width, true, true)
+    }
+  })
+}
+
+test "the other tables show their last column without scrolling sideways too" with test_tabs {
+  set_time_limit(2m)
+  play(() => {
+    team = busy_team()
+    bight = team.ann.send(Server.areas.list())[2].id
+    entered = NewCampaign { ..team.survey(), name: "Seismic survey, phase 2", area_id: bight }
+    survey = team.ann.send(Server.campaigns.add(entered))
+    _ = team.ann.send(Server.plans.add(Plan { ..team.plan("Blasting", 12, 70), area_id: bight }))
+    team.ask(team.piece(survey, 12), 13)
+    tab = team.bo.open_tab("/")
+    for address in ["/work", "/campaigns/{survey}", "/operators", "/operators/{team.northwind}"] {
+      tab.visit(address)
+      for width in [390, 1_024, 1_280] {
+        tab.resize(width, 800)
+        expect (address, width, scrolls_sideways(tab)) == (address, width, false)
+      }
     }
   })
 }
