@@ -72,6 +72,7 @@ Slips, late answers and names:
 - An admin who is added by the settings is called "Admin", or "Admin 2" and so on if that's taken.
 - The Requests screen goes back to work of 90 days ago. Older requests are in their work's history. It names the operator and the area that the work had when it was asked, or says "(removed)" if they've gone since.
 - A table's search finds each row that has all of its words, anywhere in the row and even as part of a longer word. So a day as the table writes it finds every row that shows it, and may find others, as "Tue 2 Mar 2027" finds Tue 9 Mar 2027 by the 2 in its year. Days sort by date.
+- With ordinary names, the Requests screen keeps words whole and shows the answer without scrolling sideways. In a window under about 1,080 pixels wide, each request is a card. The other tables wrap their names to fit a window of 1,024.
 - Cancel and Escape close a form and discard what was typed in it. A click outside it does nothing.
 - The app never contacts an operator. "Draft email" opens the liaison's own mail program.
 

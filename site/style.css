@@ -109,7 +109,10 @@ main > .alert { max-width: none }
 .offered-load > p { margin: 0 }
 
 /* Tables. */
-.noted { display: grid; justify-items: start; max-width: 22rem; white-space: normal; overflow-wrap: anywhere }
+/* A table would squeeze this to one letter, since a pasted link has to be able to break anywhere. */
+.noted { display: grid; justify-items: start; min-width: 9rem; max-width: 22rem; white-space: normal; overflow-wrap: anywhere }
+td.wraps, .wraps > .badge { white-space: normal }
+.phrases > span { display: inline-block }
 [data-status=Waiting], [data-status="Asked to move"] { background: var(--waiting-soft); color: var(--waiting-text) }
 [data-status=Canceled] { background: none; color: var(--muted-foreground) }
 [data-status=Agreed], [data-status="Offered another day"] { background: var(--success-soft); color: var(--success) }

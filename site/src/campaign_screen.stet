@@ -79,10 +79,12 @@ fn Row.new(piece: Piece) -> Row {
 view PieceTable(pieces: List<Piece>) {
   live columns = [
     data_table.column("day", "Day", also_shows: ["written_day"]),
-    data_table.column("title", "Work"),
-    data_table.column("area", "Area"),
+    data_table.column("title", "Work", cell_class: "wraps"),
+    data_table.column("area", "Area", cell_class: "wraps"),
     data_table.column("points", "Points", numeric: true),
-    data_table.column("status", "Status", filter: true, also_shows: ["asked_to"]),
+    data_table.column("status", "Status", filter: true, cell_class: "wraps", also_shows: [
+      "asked_to",
+    ]),
     data_table.column("standing", "The day", filter: true),
   ]
   live table =

@@ -17,8 +17,12 @@ data Row {
   from: Date,
   to: Date,
   asked_at: Moment,
-  written_move: Text,  // The columns sort by date, and a search has to find these two as well.
-  written_asking: Text,
+
+  // The columns sort by the dates, and a search has to find their words too.
+  written_from: Text,
+  written_to: Text,
+  written_asked_at: Text,
+  written_asker: Text,
   answer: Text,  // The filter has a choice for each of these, so it leaves out an offer's day.
   full_answer: Text,
 }
@@ -36,8 +40,10 @@ fn Row.new(request: LoggedRequest) -> Row {
     from: request.move.from,
     to: request.move.to,
     asked_at: request.asked_at,
-    written_move: "{words.day_with_year(request.move.from)} → {words.day_with_year(request.move.to)}",
-    written_asking: "{words.day_with_year(time.date(request.asked_at))}, by {request.asker}",
+    written_from: "{words.day_with_year(request.move.from)} →",
+    written_to: words.day_with_year(request.move.to),
+    written_asked_at: "{words.day_with_year(time.date(request.asked_at))},",
+    written_asker: "by {request.asker}",
     answer: answer(request.outcome),
     full_answer: full_answer(request.outcome),
   }
@@ -61,10 +67,14 @@ view RequestsScreen() at "/requests" in Shell {
   live log = await Server.request_log.list()
   live columns = [
     data_table.column("title", "Work", also_shows: ["note"]),
-    data_table.column("operator", "Operator", filter: true),
-    data_table.column("area", "Area", filter: true),
-    data_table.column("from", "Move", also_shows: ["to", "written_move"]),
-    data_table.column("asked_at", "Asked", also_shows: ["written_asking"]),
+    data_table.column("operator", "Operator", filter: true, cell_class: "wraps"),
+    data_table.column("area", "Area", filter: true, cell_class: "wraps"),
+    data_table.column("from", "Move", cell_class: "wraps", also_shows: [
+      "to", "written_from", "written_to",
+    ]),
+    data_table.column("asked_at", "Asked", cell_class: "wraps", also_shows: [
+      "written_asked_at", "written_asker",
+    ]),
     data_table.column("answer", "Answer", filter: true, also_shows: ["full_answer"]),
   ]
   live table = data_table.table(@log.map(it => Row(it)), row => row.id, @columns)
@@ -73,7 +83,12 @@ view RequestsScreen() at "/requests" in Shell {
     title="Requests"
     detail="What was asked and what was said, for work from 90 days ago on."
   />
-  <data_table.DataTable table={@table} label="Requests" empty="No requests have been recorded.">
+  <data_table.DataTable
+    table={@table}
+    label="Requests"
+    class="in-pane"
+    empty="No requests have been recorded."
+  >
     view cell(row, field) {
       match field {
         "title" => {
@@ -82,11 +97,16 @@ view RequestsScreen() at "/requests" in Shell {
             if not row.note.is_blank() { <small class="muted">{row.note}</small> }
           </div>
         }
-        "from" => "{row.written_move}"
-        "asked_at" => "{row.written_asking}"
+        "from" => <Phrases first={row.written_from} second={row.written_to}/>
+        "asked_at" => <Phrases first={row.written_asked_at} second={row.written_asker}/>
         "answer" => <span class="badge" data-status={row.answer}>{row.full_answer}</span>
         else => "{@table.cell_text(row, field)}"
       }
     }
   </data_table.DataTable>
+}
+
+// If these don't fit on one line, it breaks between them before it breaks inside a day.
+view Phrases(first: Str, second: Str) {
+  <span class="phrases"><span>{first}</span>" "<span>{second}</span></span>
 }

@@ -36,12 +36,18 @@ fn Row.new(item: WorkItem) -> Row {
 
 pub view WorkTable(items: List<WorkItem>, shows_operator: Bool = true) {
   live columns = [
-    data_table.column("title", "Work"),
+    data_table.column("title", "Work", cell_class: "wraps"),
     data_table.column("day", "Day", also_shows: ["written_day"]),
-    data_table.column("operator", "Operator", filter: shows_operator, hidden: not shows_operator),
-    data_table.column("area", "Area", filter: true),
+    data_table.column(
+      "operator",
+      "Operator",
+      filter: shows_operator,
+      hidden: not shows_operator,
+      cell_class: "wraps",
+    ),
+    data_table.column("area", "Area", filter: true, cell_class: "wraps"),
     data_table.column("points", "Points", numeric: true),
-    data_table.column("reach", "Could move", sortable: false),
+    data_table.column("reach", "Could move", sortable: false, cell_class: "wraps"),
     data_table.column("status", "Status", filter: true),
   ]
   live table =
