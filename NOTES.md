@@ -1,7 +1,7 @@
 # Notes
 
 ## Open questions
-- The ticket for offers lets an offered day be overloaded, and doesn't mention held room or campaigns. Rules 15 and 17 are kept, so an offer that takes held room has to be confirmed, and one for a day that its campaign occupies is refused. Should either give way to the operator's own choice?
+- U+2800 is to count as a space, and adding it is never to free a name that's taken. In the middle of a word it can't do both. It counts as a space there too, so "Co", U+2800, "ra" is "Co ra", and is free beside Cora. Should that be refused?
 
 ## Rules that must always hold
 Who may do what:
@@ -59,13 +59,13 @@ Slips, late answers and names:
 - A request doesn't expire, and its answer is accepted however late it comes, even if the new day has since become overloaded.
 - Once the new day has passed, choosing "They agreed" says so, and it's only saved with a tick that the work was done on that day. Otherwise the request goes on waiting, and the form keeps what was typed. That goes by the day of saving, and today hasn't passed. The history gives it as any other agreement. The other answers and withdrawing need no tick.
 - "They offered another day" is an answer, which ends the request. The work goes to that day at once, and keeps its first and last possible days. The day has to be within its reach, and can't have passed, be the one that it's on or be the one that was asked for. Otherwise the form says why, and keeps what was typed.
-- An offered day may be one that was refused, and may become overloaded. Once it's chosen, the form shows the load that it would have, with the work counted once. Offering a day doesn't lift its refusal, so if the work leaves it again, it isn't asked back.
+- An offered day may be one that was refused, and may become overloaded. But an offer that takes held room has to be confirmed, and one for a day that its campaign occupies is refused. Once it's chosen, the form shows the load that it would have, with the work counted once. Offering a day doesn't lift its refusal, so if the work leaves it again, it isn't asked back.
 - An offer gets one line of history, with all three days. The Requests screen keeps the move as it was asked, and gives the offered day in the answer. Its filter has one choice for them all, "Offered another day".
 - A refusal covers that work on that day, whoever has the work and in whatever area. Other days may still be suggested, unless the liaison records that it can't move at all, and an edit may still put it on that day. The day's screen names the operator who refused, as the Requests screen does.
 - An answer can't be changed. If it was wrong, or the operator changes their mind, edit the plan.
 - A waiting request is flagged if one of its days has passed, its old day is no longer overloaded, or its new day has become so. It's also flagged after two days with no follow-up, or after one if its earlier day is today or tomorrow.
 - An area has one allowance for all days, so changing it also changes how past days are shown. An allowance of 0 closes the area.
-- Two areas can't have the same name, and nor can two operators. For them and for members, case, extra spaces and invisible characters don't make a name different. The blank U+2800 counts as a space, so it's no name by itself, and in the middle of a word it makes two words.
+- Two areas can't have the same name, and nor can two operators. For them and for members, case, extra spaces and invisible characters don't make a name different. The blank U+2800 counts as a space, so it's no name by itself.
 - A name that's already saved stays until it's renamed, even if it has a direction mark, is blank or is alike to another, and it stops no other change. Titles of work, contacts and notes aren't checked for marks.
 - People choose their own names, and the history shows their present one. It may be close to another member's, such as "Cora V".
 - Disabling someone, or lowering their role, deletes each of their invitations that hasn't been accepted, and restoring them doesn't bring it back. An invitation belongs to whoever last sent it, even if someone else has changed its role since. One from a release that didn't record senders is left to run out.

@@ -4,7 +4,7 @@ A web app for a North Sea noise team. It finds the days on which planned offshor
 
     ADMIN_EMAIL=you@example.com ADMIN_PASSWORD=… stet run --watch
 
-Open http://127.0.0.1:8081 and sign in as that admin. Add the sea areas, and invite the others under Team. `stet run` prints each invitation's link in place of mailing it. It and the tests need Node 22.15 or later, and one test needs Chromium.
+Open http://127.0.0.1:8081 and sign in as that admin. Add the sea areas, and invite the others under Team. `stet run` prints each invitation's link in place of mailing it. It and the tests need Node 22.15 or later, and a few tests need Chromium.
 
 | Screen | What it's for |
 |-|-|
@@ -80,14 +80,14 @@ These aren't proved, but a change that breaks one saves nothing:
 
 ## What's only tested
 `stet test --scripts` covers the rest:
-- Everything on the page, including the words for each standing, outcome and flag.
+- Everything on the page, including the words for each standing, outcome and flag, what Slip does with its Days, what a table's search finds, and that the tables fit the window.
 - The names and contact details in a reply, which days and areas the overview shows, that no move is listed twice, why a day isn't suggested and who refused it, the reason that's given for refusing an offer, the order of the calls, of their moves, of waiting requests and of a campaign's pieces, which campaigns a history names, the flags, what a warning says, and the Requests screen.
 - That visitors and people who've been disabled are kept out, who may invite people and give roles, and that a liaison can't learn a member's email address.
 - That an invitation ends when its sender is disabled or demoted. src/invitations.tests plays generated steps for that.
 - That two operators don't have the same name, and that fair names are accepted.
 - That names from an earlier release stay, and stop no other change. test/old_names.py runs the built server on such data.
 
-src/work.tests plays generated steps against the server and a plain model, with two areas, two operators, three people, edits, offers, campaigns and passing days. After each step it compares the plans, each day's load, standing and order of moves, the unresolved days, the call list, the request log and each campaign's pieces, and it checks each preview, each warning, each offered day's load and who gave each refusal. src/state.tests breaks each rule on purpose, since a rule that allowed too much would still be proved. Other tests try races between liaisons, stale screens, lost replies, crashes and restarts, and run 6,000 pieces of work, a campaign of 1,000 pieces, and a plan and an offer that take the room of 1,000 requests, through the built server.
+src/work.tests plays generated steps against the server and a plain model, with two areas, two operators, three people, edits, offers, late agreements, campaigns and passing days. After each step it compares the plans, each day's load, standing and order of moves, the unresolved days, the call list, the request log and each campaign's pieces, and it checks each preview, each warning, each offered day's load and who gave each refusal. src/state.tests breaks each rule on purpose, since a rule that allowed too much would still be proved. Other tests try races between liaisons, stale screens, lost replies, crashes and restarts, and run 6,000 pieces of work, a campaign of 1,000 pieces, and a plan and an offer that take the room of 1,000 requests, through the built server.
 
 Nothing limits how much a member enters. With 5,000 pieces of movable work on a single day, that day's screen and the call list can both fail for lack of memory.
 

@@ -1,5 +1,7 @@
 # Reviews
 
+The three bugs below have since been fixed, and so have the late "They agreed" and the narrow Requests screen. The owner has decided that the other cases stay as the app works now.
+
 ## 9 January 2027, at d50079f
 I found two bugs. Neither is in the counting of loads, in held room or in offers.
 
