@@ -1,6 +1,6 @@
 # Asking for a Quiet Day
 
-A web app for a North Sea noise team. It finds the days on which planned offshore work is over a sea area's noise allowance, says which operators to ask to move, and follows each request to an answer.
+A web app for a North Sea noise team. It finds the days on which planned offshore work is over a sea area's noise allowance, says which operators to ask to move, and follows each request to an answer. It never contacts an operator itself.
 
     ADMIN_EMAIL=you@example.com ADMIN_PASSWORD=… stet run --watch
 
@@ -31,7 +31,7 @@ These are proved of the server, and not of the page. A change *takes held room* 
 - Each change to work adds one line to its history, and leaves the earlier lines alone. The saved line has the account that made the change, the time, and what really happened.
 - Only a coordinator changes the areas, and only the asker or a coordinator withdraws a request.
 - Two pieces of one campaign never count on the same day, planned or asked for, in any area. A campaign's pieces always have its operator.
-- No member or area is given a name that another has, and an operator's campaigns have different names. Which spellings count as the same name is only tested. Letters that only look alike, such as a Cyrillic o and a Latin one, still make a different name, so a member who uses them can pass for another in the history.
+- No member or area is given a name that another has, and an operator's campaigns have different names. Which spellings count as the same name is only tested.
 - No member, area or campaign is given a name with a mark that sets the direction of text. Which characters those are is only tested.
 - Work's area, operator and campaign always exist, and work is never deleted.
 
@@ -89,7 +89,17 @@ These aren't proved, but a change that breaks one saves nothing:
 
 src/work.tests plays generated steps against the server and a plain model, with two areas, two operators, three people, edits, offers, late agreements, campaigns and passing days. After each step it compares the plans, each day's load, standing and order of moves, the unresolved days, the call list, the request log and each campaign's pieces, and it checks each preview, each warning, each offered day's load and who gave each refusal. src/state.tests breaks each rule on purpose, since a rule that allowed too much would still be proved. Other tests try races between liaisons, stale screens, lost replies, crashes and restarts, and run 6,000 pieces of work, a campaign of 1,000 pieces, and a plan and an offer that take the room of 1,000 requests, through the built server.
 
-Nothing limits how much a member enters. With 5,000 pieces of movable work on a single day, that day's screen and the call list can both fail for lack of memory.
+## Limits that a team should know
+- Each move on the call list is the best for its own day, so two can compete for the same room, or for one campaign's free day. Recording one takes the other away, so following the list can strand a day that other moves would have settled.
+- A slip that starts in the past moves work that's already done, and nothing can put that back. Its preview doesn't follow changes to other work, so a slip can overload a day that the preview didn't show.
+- Lowering an allowance takes held room without a warning.
+- A refusal is permanent, even one that was recorded by mistake. It covers one piece of work, so another piece of the same campaign can still be asked for that day.
+- An offer can't be recorded once the offered day has passed.
+- The same work can be entered twice, and then counts twice.
+- Searching a table for a day can find other days too. "Tue 2 Mar 2027" finds Tue 9 Mar 2027, by the 2 in its year.
+- The Team screen doesn't show that an invitation couldn't be delivered or has run out. If an admin raises the role on someone else's invitation, that stands even once the admin has been removed.
+- Letters that only look alike, such as a Cyrillic o and a Latin one, make a different name. So a member who uses them can pass for another in the history.
+- Nothing limits how much a member enters. With 5,000 pieces of movable work on one day, that day's screen and the call list can both fail for lack of memory.
 
 ## Stet's parts
 The page uses the look, data_table, dialog, toasts, tooltips, relative_time, avatar and icons. It leaves out combobox, since a team's operators and areas, and an operator's campaigns, fit in a plain select, and tabs and menus, since each screen has its own address and only a few buttons. Areas, Team, an operator's campaigns and the days in a preview are short lists and not tables. The days to leave out of a campaign are plain checkboxes, laid out as a calendar. The warning about held room is an AlertDialog and not `dialog.confirm`, so that its button can send the form again. The bars are drawn by hand, as there's no part for charts.
