@@ -3,17 +3,15 @@ import server/access_test { Customer }
 import server/scenarios { anonymous }
 import server/two_worlds
 import ./account { joined, signed_in }
-import ./areas { add_area }
 import ./campaign_changes { CampaignChange }
 import ./campaigns { NewCampaign }
 import ./days
 import ./held_room
+import ./helpers/team { add_area, add_operator, march }
 import ./main { play }
-import ./operators { add_operator }
 import ./people { invited }
 import ./plans
 import ./requests
-import ./team { march }
 import ./work { Plan }
 
 // The team shares all of its data, so this looks for what a role may not use, and for what someone

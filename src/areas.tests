@@ -1,13 +1,10 @@
 import test_tabs { css, open_tab }
-import server/scenarios { TestClient, anonymous }
+import server/scenarios { anonymous }
 import ./account { join_by_form, joined, signed_in }
+import ./helpers/team { add_area }
 import ./main { play }
 
 with scenarios
-
-pub fn add_area(coordinator: TestClient, name: Name, allowance: Allowance) -> Text {
-  coordinator.send(Server.areas.add(AreaDetails { name, allowance }))
-}
 
 test "a new server has no areas, and a visitor can't ask for them" {
   play(() => {

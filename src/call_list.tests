@@ -1,13 +1,11 @@
 import test_tabs { css }
 import server/scenarios { wait }
-import ./areas { add_area }
+import ./helpers/sample { busy_team }
+import ./helpers/team { Team, add_area, add_operator, new_team }
 import ./main { play }
-import ./operators { add_operator }
-import ./sample { busy_team }
-import ./team { Team, new_team }
+import ./plans
 import ./texts { Name }
 import ./work { Plan }
-import ./plans
 
 with scenarios, test_tabs
 

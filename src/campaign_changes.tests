@@ -3,9 +3,9 @@ import tasks
 import test_tabs { BrowserTab, css }
 import server/scenarios { TestClient, wait }
 import ./campaigns { NewCampaign }
-import ./held_room { is_done, warnings }
+import ./helpers/screens { is_done, warnings }
+import ./helpers/team { Team, march, new_team }
 import ./main { play }
-import ./team { Team, march, new_team }
 
 with scenarios
 

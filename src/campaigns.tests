@@ -2,11 +2,10 @@
 import calls { Seen }
 import test_tabs { BrowserTab, css }
 import server/scenarios
-import ./areas { add_area }
-import ./held_room { is_done }
+import ./helpers/screens { is_done, warnings }
+import ./helpers/team { Team, add_area, add_operator, march, new_team }
 import ./main { play }
-import ./operators { add_operator }
-import ./team { Team, march, new_team }
+import ./operators
 
 with scenarios
 
@@ -193,7 +192,7 @@ test "a campaign that takes held room gets one warning, for all of its days" wit
       "Dogger Bank on Sat 13 Mar 2027 would have 110 of 100 points, 10 over. Room there is held for:",
       "Trenching (Tern Cables, asked by ann)",
     ]
-    expect held_room.warnings(tab) == thirteenth
+    expect warnings(tab) == thirteenth
     tab.click("Go back")
     expect tab.value("Name") == "Piling" and names(team).size == 1 and team.total(12) == 40
 
@@ -201,7 +200,7 @@ test "a campaign that takes held room gets one warning, for all of its days" wit
     tab.click("Add")
     team.ask(team.enter("Sampling", 15, 30, earlier: 3), 12)
     tab.click("Save anyway")
-    expect held_room.warnings(tab)
+    expect warnings(tab)
       == [
         "Dogger Bank on Fri 12 Mar 2027 would have 110 of 100 points, 10 over. Room there is held for:",
         "Sampling (Northwind, asked by ann)",

@@ -1,9 +1,7 @@
 import calls { Seen }
 import server/scenarios { wait }
-import ./areas { add_area }
+import ./helpers/team { Team, add_area, march, new_team }
 import ./main { play }
-import ./requests { overload }
-import ./team { Team, march, new_team }
 import ./work { Outcome, Plan }
 
 with scenarios
@@ -63,7 +61,7 @@ test "a day is to ask, then waiting, then stuck once each move is refused, and t
 test "a request counts on both days, and its outcome decides which one keeps it" {
   play(() => {
     team = new_team()
-    piling = overload(team)
+    piling = team.overload_the_5th()
     team.ask(piling, 6)
     expect (team.total(5), team.total(6)) == (130, 60)
     outcome = each(Outcome.agreed, :refused, :cannot_move, :withdrawn)
@@ -93,7 +91,7 @@ test "a day that needs two moves is still to ask after the first request" {
 test "canceled work isn't listed on its day or counted, until it's reinstated" {
   play(() => {
     team = new_team()
-    piling = overload(team)
+    piling = team.overload_the_5th()
     team.bo.send(Server.plans.set_canceled(Seen.of(team.item(piling)), true))
     expect team.total(5) == 70 and team.day(5).work.size == 1
     team.bo.send(Server.plans.set_canceled(Seen.of(team.item(piling)), false))
@@ -122,7 +120,7 @@ test "areas are counted apart, and an overloaded day is listed however far ahead
 test "a lower allowance can overload a day that only has a request on it" {
   play(() => {
     team = new_team()
-    team.ask(overload(team), 6)
+    team.ask(team.overload_the_5th(), 6)
     team.set_allowance(50)
     expect unresolved(team)
       == ["Dogger Bank 2027-03-05: 80 over, stuck", "Dogger Bank 2027-03-06: 10 over, stuck"]

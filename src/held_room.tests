@@ -3,13 +3,13 @@ import calls { Seen }
 import tasks
 import test_tabs { BrowserTab, css }
 import server/scenarios { wait }
+import ./helpers/screens { is_done, warnings }
+import ./helpers/team { Team, add_operator, march, new_team }
 import ./main { play }
-import ./operators { add_operator }
 import ./plans
-import ./team { Team, march, new_team }
-import ./work { Plan }
-import ./tracking
 import ./requests
+import ./tracking
+import ./work { Plan }
 
 with scenarios, test_tabs
 
@@ -41,13 +41,6 @@ fn edit_field(tab: BrowserTab, label: Str, text: Str) {
   tab.click("Edit plan")
   tab.type(label, text)
   tab.click("Save")
-}
-
-pub fn warnings(tab: BrowserTab) -> List<Text> { tab.texts(css(".room-warning :is(p, li)")) }
-
-// The form has closed, and the page doesn't doubt that it was saved.
-pub fn is_done(tab: BrowserTab) -> Bool {
-  tab.count(css("dialog")) == 0 and not tab.screen().contains("may not have been saved")
 }
 
 fn warning_of(load: Int) -> List<Text> {

@@ -1,10 +1,10 @@
 // Answering a request whose new day has passed.
 import test_tabs { BrowserTab, css }
 import server/scenarios { wait }
-import ./held_room { is_done }
-import ./main { play }
-import ./team { Team, march, new_team }
 import ./days
+import ./helpers/screens { is_done }
+import ./helpers/team { Team, march, new_team }
+import ./main { play }
 
 with scenarios, test_tabs
 

@@ -1,19 +1,16 @@
 // Suggestions and requests on a day's screen.
 import calls { Seen }
-import test_tabs { BrowserTab, css }
-import server/scenarios { TestClient, becomes_true, wait }
+import test_tabs { css }
+import server/scenarios { becomes_true, wait }
+import ./helpers/sample { busy_team }
+import ./helpers/screens { open_day, shown }
+import ./helpers/team { Team, add_operator, march, new_team }
 import ./main { play }
-import ./operators { add_operator }
-import ./requests { overload }
-import ./sample { busy_team }
-import ./team { Team, march, new_team }
+import ./operators
+import ./requests
 import ./work { Plan }
 
 with scenarios, test_tabs
-
-pub fn open_day(team: Team, person: TestClient, day: Int) -> BrowserTab {
-  person.open_tab("/days/{team.dogger}/{march(day)}")
-}
 
 test "a day shows the best move, every other move, and why some days aren't offered" {
   play(() => {
@@ -49,7 +46,7 @@ test "a day shows the best move, every other move, and why some days aren't offe
 test "a liaison records a request, which then counts on both days" {
   play(() => {
     team = new_team()
-    _ = (overload(team), team.enter("Survey", 6, 15))
+    _ = (team.overload_the_5th(), team.enter("Survey", 6, 15))
     tab = open_day(team, team.ann, 5)
     tab.click("Ask Northwind")
     expect tab.texts(css(".effects dt")) == ["From Fri 5 Mar 2027", "To Sat 6 Mar 2027"]
@@ -65,7 +62,11 @@ test "a liaison records a request, which then counts on both days" {
 test "of two liaisons who both see the room as free, the second is told that it's taken" {
   play(() => {
     team = new_team()
-    _ = (overload(team), team.enter("Dredging", 7, 60), team.enter("Survey", 7, 50, earlier: 1))
+    _ = (
+      team.overload_the_5th(),
+      team.enter("Dredging", 7, 60),
+      team.enter("Survey", 7, 50, earlier: 1),
+    )
     (ann, bo) = (open_day(team, team.ann, 5), open_day(team, team.bo, 7))
     ann.click("Ask to move Piling to Sat 6 Mar")
     bo.click("Ask to move Survey to Sat 6 Mar")
@@ -179,14 +180,6 @@ fn ask_for_piling_today(team: Team) -> Text {
   team.ask(piling, 18)
   wait(24h * 17)
   piling
-}
-
-// What Bo sees on one screen, whose tab is then closed so that days can pass.
-fn shown(team: Team, address: Str, selector: Str) -> List<Text> {
-  tab = team.bo.open_tab(address)
-  texts = tab.texts(css(selector))
-  tab.close()
-  texts
 }
 
 test "a day needs a request again once the day that its work was asked to move to has passed" {

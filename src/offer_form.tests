@@ -1,10 +1,10 @@
 // Recording an offer on the answer's form. The scenes start as those in offers.tests do.
 import test_tabs { BrowserTab, css }
 import server/scenarios { TestClient, wait }
-import ./held_room { is_done, warnings }
+import ./helpers/screens { is_done, warnings }
+import ./helpers/team { Team, march, new_team }
 import ./main { play }
-import ./offers { ask_for_trenching, hold_the_11th, loads, to_ask }
-import ./team { Team, march, new_team }
+import ./offers { hold_the_11th, to_ask }
 
 with scenarios, test_tabs
 
@@ -28,12 +28,12 @@ fn fill_in(team: Team, day: Int) -> BrowserTab {
 test "an offer moves the work at once, and is in its history and on the Requests screen" {
   play(() => {
     team = new_team()
-    trenching = ask_for_trenching(team)
+    trenching = team.ask_for_trenching()
     tab = fill_in(team, 11)
     tab.click("Save answer")
     expect is_done(tab) and tab.is_visible("There's nobody to call right now.")
     expect team.item(trenching).plan == team.plan("Trenching", 11, 40, earlier: 4, later: 1)
-    expect loads(team, [9, 10, 11]) == [70, 0, 40]
+    expect team.totals([9, 10, 11]) == [70, 0, 40]
 
     tab.visit("/work/{trenching}")
     expect tab.texts(css(".history p")) == [
@@ -55,7 +55,7 @@ fn shown_load(tab: BrowserTab) -> List<Text> { tab.texts(css(".offered-load stro
 test "the form shows the load that the chosen day would have, which may be over its allowance" {
   play(() => {
     team = new_team()
-    _ = (ask_for_trenching(team), team.enter("Dredging", 12, 70))
+    _ = (team.ask_for_trenching(), team.enter("Dredging", 12, 70))
     tab = fill_in(team, 11)
     expect shown_load(tab) == ["40 of 100 points"]
     tab.type("Offered day", "2027-03-12")
@@ -71,7 +71,7 @@ test "the form shows the load that the chosen day would have, which may be over 
 test "that load counts the work once, and follows what other people do" {
   play(() => {
     team = new_team()
-    trenching = ask_for_trenching(team)
+    trenching = team.ask_for_trenching()
     tab = fill_in(team, 9)
     expect shown_load(tab) == ["110 of 100 points, 10 over"]
     tab.type("Offered day", "2027-03-10")
@@ -92,7 +92,7 @@ test "that load counts the work once, and follows what other people do" {
 test "a day that can't be offered is refused with the reason, and the form keeps what was typed" {
   play(() => {
     team = new_team()
-    trenching = ask_for_trenching(team)
+    trenching = team.ask_for_trenching()
     tab = fill_in(team, 11)
     for (day, reason) in [
       ("2027-03-06", "This work can't move as far as Sat 6 Mar 2027."),
@@ -111,7 +111,7 @@ test "a day that can't be offered is refused with the reason, and the form keeps
       tab.click("Save answer")
       expect tab.texts(css(".field-error")) == [reason]
       expect tab.value("Note") == note and tab.value("Offered day") == day
-      expect team.item(trenching).request?.to == march(10) and loads(team, [9, 10]) == [110, 40]
+      expect team.item(trenching).request?.to == march(10) and team.totals([9, 10]) == [110, 40]
     }
 
     tab.type("Offered day", "2027-03-07")
@@ -124,7 +124,7 @@ test "a day that can't be offered is refused with the reason, and the form keeps
 test "an offer saves nothing if someone else has answered first" {
   play(() => {
     team = new_team()
-    trenching = ask_for_trenching(team)
+    trenching = team.ask_for_trenching()
     (anns, bos) = (open_form(team.ann), fill_in(team, 11))
     anns.click("They agreed")
     anns.click("Save answer")
@@ -138,13 +138,13 @@ test "an offer saves nothing if someone else has answered first" {
 test "a day that was chosen is left out if the answer is then changed" {
   play(() => {
     team = new_team()
-    trenching = ask_for_trenching(team)
+    trenching = team.ask_for_trenching()
     tab = fill_in(team, 11)
     if each(false, true) { tab.type("Offered day", "") }
     tab.click("They refused this day")
     expect not tab.is_visible("Offered day")
     tab.click("Save answer")
-    expect team.item(trenching).plan.day == march(9) and loads(team, [9, 10, 11]) == [110, 0, 0]
+    expect team.item(trenching).plan.day == march(9) and team.totals([9, 10, 11]) == [110, 0, 0]
     expect team.history(trenching)[2].event is :closed(_, :refused)
   })
 }
@@ -152,7 +152,7 @@ test "a day that was chosen is left out if the answer is then changed" {
 test "an offer that takes held room gets the warning, and going back keeps the form" {
   play(() => {
     team = new_team()
-    _ = (ask_for_trenching(team), hold_the_11th(team))
+    _ = (team.ask_for_trenching(), hold_the_11th(team))
     tab = fill_in(team, 11)
     tab.click("Save answer")
     expect warnings(tab) == [
@@ -162,22 +162,22 @@ test "an offer that takes held room gets the warning, and going back keeps the f
 
     tab.click("Go back")
     expect tab.value("Note") == note and tab.value("Offered day") == "2027-03-11"
-    expect loads(team, [9, 10, 11]) == [110, 40, 70]
+    expect team.totals([9, 10, 11]) == [110, 40, 70]
     tab.click("Save answer")
     tab.click("Save anyway")
-    expect is_done(tab) and loads(team, [9, 10, 11]) == [70, 0, 110]
+    expect is_done(tab) and team.totals([9, 10, 11]) == [70, 0, 110]
   })
 }
 
 test "an offer is saved once, whatever the network does" {
   play(() => {
     team = new_team()
-    trenching = ask_for_trenching(team)
+    trenching = team.ask_for_trenching()
     tab = fill_in(team, 11)
     tab.set_network(each(:lost_request(1), :lost_reply(1), :repeat(5s)))
     tab.click("Save answer")
     wait(45s)
     expect is_done(tab) and team.history(trenching).size == 3
-    expect loads(team, [9, 10, 11]) == [70, 0, 40]
+    expect team.totals([9, 10, 11]) == [70, 0, 40]
   })
 }

@@ -4,27 +4,15 @@ import calls { Seen }
 import tasks
 import test_tabs { css }
 import server/scenarios { wait }
-import ./areas { add_area }
 import ./call_list
 import ./held_room
+import ./helpers/screens { open_day }
+import ./helpers/team { Team, add_area, add_operator, march, new_team }
 import ./main { play }
-import ./moves { open_day }
-import ./operators { add_operator }
-import ./plans
 import ./requests
-import ./team { Team, march, new_team }
 import ./work { Outcome, Plan }
 
 with scenarios
-
-// Returns Trenching's id.
-pub fn ask_for_trenching(team: Team) -> Text {
-  tern = add_operator(team.ann, "Tern Cables")
-  _ = team.ann.send(Server.plans.add(Plan { ..team.plan("Blasting", 9, 70), operator_id: tern }))
-  trenching = team.enter("Trenching", 9, 40, earlier: 2, later: 3)
-  team.ask(trenching, 10)
-  trenching
-}
 
 // Has Ann ask for 70 points of Piling to move to 11 March, and returns its id.
 pub fn hold_the_11th(team: Team) -> Text {
@@ -33,8 +21,6 @@ pub fn hold_the_11th(team: Team) -> Text {
   team.ask(piling, 11)
   piling
 }
-
-pub fn loads(team: Team, days: [Int]) -> List<Int> { days.map(day => team.total(day)) }
 
 // Each move that's to be asked for, as its work's title and its new day.
 pub fn to_ask(team: Team) -> List<Text> {
@@ -45,7 +31,7 @@ pub fn to_ask(team: Team) -> List<Text> {
 test "the day that was asked for counts as refused, and the old day doesn't" with test_tabs {
   play(() => {
     team = new_team()
-    trenching = ask_for_trenching(team)
+    trenching = team.ask_for_trenching()
     team.offer(trenching, 11)
     _ = team.enter("Dredging", 11, 70)
     expect team.day(11).suggestions.map(it => Int(it.to.day)) == [12, 8, 7]
@@ -60,11 +46,11 @@ test "the day that was asked for counts as refused, and the old day doesn't" wit
 test "an operator may offer a day that they refused, but is never asked back to it" with test_tabs {
   play(() => {
     team = new_team()
-    trenching = ask_for_trenching(team)
+    trenching = team.ask_for_trenching()
     team.close(trenching, :refused)
     team.ask(trenching, 8)
     team.offer(trenching, 10)
-    expect loads(team, [8, 9, 10]) == [0, 70, 40]
+    expect team.totals([8, 9, 10]) == [0, 70, 40]
     expect team.ann.open_tab("/requests").texts(css("tbody .badge"))
       == ["Offered Wed 10 Mar 2027", "Refused"]
 
@@ -76,11 +62,11 @@ test "an operator may offer a day that they refused, but is never asked back to 
 test "a late offer is accepted for today, and not for a day that has passed" {
   play(() => {
     team = new_team()
-    trenching = ask_for_trenching(team)
+    trenching = team.ask_for_trenching()
     wait(24h * 10)
     expect team.offer(trenching, 8) fails e and e.message == "Mon 8 Mar 2027 has already passed."
     team.offer(trenching, 11)
-    expect loads(team, [9, 10, 11]) == [70, 0, 40]
+    expect team.totals([9, 10, 11]) == [70, 0, 40]
   })
 }
 
@@ -101,28 +87,28 @@ test "a piece can't go to a day that its campaign occupies, in any area or by a 
 
     team.set_canceled(tenth, true)
     team.offer(twelfth, 10)
-    expect loads(team, [10, 12, 13]) == [40, 70, 0]
+    expect team.totals([10, 12, 13]) == [40, 70, 0]
   })
 }
 
 test "an offer takes another request's room only once that's confirmed" {
   play(() => {
     team = new_team()
-    (trenching, piling) = (ask_for_trenching(team), hold_the_11th(team))
+    (trenching, piling) = (team.ask_for_trenching(), hold_the_11th(team))
     expect team.offer(trenching, 11) fails e and e.code == "takes_held_room"
-    expect loads(team, [9, 10, 11]) == [110, 40, 70] and team.history(trenching).size == 2
+    expect team.totals([9, 10, 11]) == [110, 40, 70] and team.history(trenching).size == 2
 
     (item, other) = (team.item(trenching), team.item(piling))
     hold = held_room.Hold { work_id: piling, request: other.request else panic("it was asked") }
     team.bo.send(Server.requests.close(Seen.of(item), :offered(march(11)), "", [hold]))
-    expect loads(team, [9, 10, 11]) == [70, 0, 110] and team.item(piling) == other
+    expect team.totals([9, 10, 11]) == [70, 0, 110] and team.item(piling) == other
   })
 }
 
 test "of an offer and another answer at the same moment, just one is saved" {
   play(() => {
     team = new_team()
-    trenching = ask_for_trenching(team)
+    trenching = team.ask_for_trenching()
     seen = Seen.of(team.item(trenching))
     answers = [(copy team.ann, Outcome.agreed), (copy team.bo, Outcome.offered(march(11)))]
     simulate(only: [], () => {
@@ -131,7 +117,7 @@ test "of an offer and another answer at the same moment, just one is saved" {
       })
 
       expect statuses.sorted() == [200, 400] and team.history(trenching).size == 3
-      expect loads(team, [9, 10, 11]) == if statuses[0] == 200 { [70, 40, 0] } else { [70, 0, 40] }
+      expect team.totals([9, 10, 11]) == if statuses[0] == 200 { [70, 40, 0] } else { [70, 0, 40] }
     })
   })
 }
@@ -139,7 +125,7 @@ test "of an offer and another answer at the same moment, just one is saved" {
 test "the Requests screen's filter has one choice for all offers" with test_tabs {
   play(() => {
     team = new_team()
-    (trenching, piling) = (ask_for_trenching(team), hold_the_11th(team))
+    (trenching, piling) = (team.ask_for_trenching(), hold_the_11th(team))
     team.offer(piling, 12)
     team.offer(trenching, 11)
     _ = team.enter("Dredging", 11, 70)

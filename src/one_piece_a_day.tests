@@ -4,16 +4,15 @@ import calls { Edit, Seen }
 import tasks
 import test_tabs { css }
 import server/scenarios { wait }
-import ./areas { add_area }
 import ./call_list
+import ./campaigns
+import ./held_room
+import ./helpers/screens { open_day }
+import ./helpers/team { Team, add_area, march, new_team }
 import ./main { play }
-import ./moves { open_day }
 import ./plans
 import ./requests
-import ./team { Team, march, new_team }
 import ./work { Plan }
-import ./held_room
-import ./campaigns
 
 with scenarios
 

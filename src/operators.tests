@@ -1,21 +1,10 @@
 import test_tabs { css }
-import server/scenarios { TestClient }
+import server/scenarios
 import ./account { joined }
+import ./helpers/team { add_operator }
 import ./main { play }
 
 with scenarios
-
-pub fn add_operator(liaison: TestClient, name: Name) -> Text {
-  details = OperatorDetails {
-    name,
-    contact: "Jo",
-    phone: "+44 1632 960001",
-    email: Email.read("jo@example.com"),
-    notes: "",
-  }
-
-  liaison.send(Server.operators.add(details))
-}
 
 test "a liaison adds an operator, whom the rest of the team can then call" with test_tabs {
   play(() => {

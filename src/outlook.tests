@@ -2,9 +2,9 @@
 import test_tabs { BrowserTab, css }
 import server/scenarios { becomes_true, wait }
 import ./account { signed_in }
+import ./helpers/sample { busy_team }
+import ./helpers/team { new_team }
 import ./main { play }
-import ./sample { busy_team }
-import ./team { new_team }
 
 with scenarios, test_tabs
 

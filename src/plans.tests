@@ -1,9 +1,9 @@
 import test_tabs { css }
 import server/scenarios { TestClient, kill, start, wait }
+import ./areas
+import ./helpers/team { add_area, add_operator, march, new_team }
 import ./main { play }
-import ./team { march, new_team }
-import ./areas { add_area }
-import ./operators { add_operator }
+import ./operators
 
 with scenarios
 

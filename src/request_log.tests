@@ -2,16 +2,16 @@ import calls { Edit, Seen }
 import test_tabs { BrowserTab, css }
 import server/scenarios { wait }
 import ./account { signed_in }
-import ./areas { add_area }
+import ./areas
 import ./campaigns { NewCampaign }
+import ./helpers/sample { busy_team }
+import ./helpers/team { Team, add_area, add_operator, march, new_team }
 import ./main { play }
-import ./operators { add_operator }
-import ./requests { overload }
-import ./sample { busy_team }
-import ./team { Team, march, new_team }
+import ./operators
+import ./plans
+import ./requests
 import ./texts { Name, Note }
 import ./work { Plan }
-import ./plans
 
 with scenarios
 
@@ -19,7 +19,7 @@ test "the log has each request with its own answer, newest first" with test_tabs
   play(() => {
     team = new_team()
     expect team.bo.open_tab("/requests").is_visible("No requests have been recorded.")
-    piling = overload(team)
+    piling = team.overload_the_5th()
     team.ask(piling, 6)
     team.bo.send(Server.requests.close(Seen.of(team.item(piling)), :refused, "No vessel."))
     wait(24h)
@@ -44,7 +44,7 @@ test "the log has each request with its own answer, newest first" with test_tabs
 test "the log has the last thing that was written about a request" {
   play(() => {
     team = new_team()
-    piling = overload(team)
+    piling = team.overload_the_5th()
     team.ann.send(Server.requests.ask(Seen.of(team.item(piling)), march(6), "Ring Jo."))
     expect team.bo.send(Server.request_log.list())[0].note == "Ring Jo."
     team.bo.send(Server.requests.follow_up(Seen.of(team.item(piling)), "Left a message."))
@@ -56,7 +56,7 @@ test "the log has the last thing that was written about a request" {
 test "an old request leaves the log, unless it's still waiting" {
   play(() => {
     team = new_team()
-    (piling, survey) = (overload(team), team.enter("Survey", 5, 10, later: 1))
+    (piling, survey) = (team.overload_the_5th(), team.enter("Survey", 5, 10, later: 1))
     team.ask(piling, 6)
     team.ask(survey, 6)
     team.close(piling, :refused)
@@ -70,7 +70,7 @@ test "a refusal stays with the operator who gave it, when the work passes to ano
     with test_tabs {
   play(() => {
     team = new_team()
-    piling = overload(team)
+    piling = team.overload_the_5th()
     team.ask(piling, 6)
     team.close(piling, :refused)
     team.replan(piling, Plan {

@@ -1,21 +1,15 @@
 // Requests, by calls to the server. Each scene starts with a day that's 30 points over.
 import server/scenarios { wait }
+import ./helpers/team { Team, march, new_team }
 import ./main { play }
-import ./team { Team, march, new_team }
 import ./work { Plan }
 
 with scenarios
 
-// Overloads 5 March, and returns the id of the piling, which could be done from 3 to 7 March.
-pub fn overload(team: Team) -> Text {
-  _ = team.enter("Blasting", 5, 70)
-  team.enter("Piling", 5, 60, earlier: 2, later: 2)
-}
-
 test "a move has to fit its new day, and may fill it exactly" {
   play(() => {
     team = new_team()
-    piling = overload(team)
+    piling = team.overload_the_5th()
     _ = (team.enter("Survey", 6, 41), team.enter("Dredging", 7, 40))
     expect team.ask(piling, 6) fails e
       and e.message == "Sat 6 Mar now has room for 59 points, and this work needs 60."
@@ -27,7 +21,7 @@ test "a move has to fit its new day, and may fill it exactly" {
 test "a move that wouldn't help is refused, with the reason" {
   play(() => {
     team = new_team()
-    piling = overload(team)
+    piling = team.overload_the_5th()
     expect team.ask(piling, 8) fails e and e.message == "This work can't move as far as Mon 8 Mar."
     expect team.ask(piling, 5) fails e and e.kind is :invalid
     expect team.ask(team.enter("Survey", 9, 100, later: 1), 10) fails e
@@ -46,7 +40,7 @@ test "a move that wouldn't help is refused, with the reason" {
 test "work that's waiting can't be asked again, edited or canceled" {
   play(() => {
     team = new_team()
-    piling = overload(team)
+    piling = team.overload_the_5th()
     team.ask(piling, 6)
     expect team.ask(piling, 7) fails e and e.message.contains("already been asked to move")
     expect team.replan(piling, Plan { ..team.item(piling).plan, day: march(6) }) fails e
@@ -59,7 +53,7 @@ test "work that's waiting can't be asked again, edited or canceled" {
 test "agreement moves the work without stretching its reach, even if it's recorded late" {
   play(() => {
     team = new_team()
-    piling = overload(team)
+    piling = team.overload_the_5th()
     team.ask(piling, 7)
     _ = team.enter_anyway("Survey", 7, 90)
     wait(168h)
@@ -72,7 +66,7 @@ test "agreement moves the work without stretching its reach, even if it's record
 test "a refused move can't be requested again, even after the work is edited" {
   play(() => {
     team = new_team()
-    piling = overload(team)
+    piling = team.overload_the_5th()
     team.ask(piling, 6)
     team.close(piling, each(Outcome.refused, :cannot_move))
     team.replan(piling, team.plan("Piling, north row", 5, 50, later: 3))
@@ -85,7 +79,7 @@ test "a refused move can't be requested again, even after the work is edited" {
 test "a withdrawn move can be requested again, and only its asker or a coordinator withdraws it" {
   play(() => {
     team = new_team()
-    piling = overload(team)
+    piling = team.overload_the_5th()
     for allowed in [copy team.ann, copy team.cora] {
       team.ask(piling, 6)
       withdraw = Server.requests.close(Seen.of(team.item(piling)), :withdrawn, "")
@@ -99,7 +93,7 @@ test "a withdrawn move can be requested again, and only its asker or a coordinat
 test "an answer from an old screen isn't taken for a newer request" {
   play(() => {
     team = new_team()
-    piling = overload(team)
+    piling = team.overload_the_5th()
     team.ask(piling, 6)
     stale_answer = Server.requests.close(Seen.of(team.item(piling)), :agreed, "")
     team.close(piling, :refused)
@@ -113,7 +107,7 @@ test "an answer from an old screen isn't taken for a newer request" {
 test "a request from an old screen is refused if the plan has changed" {
   play(() => {
     team = new_team()
-    piling = overload(team)
+    piling = team.overload_the_5th()
     stale_request = Server.requests.ask(Seen.of(team.item(piling)), march(6), "")
     team.replan(piling, Plan { ..team.item(piling).plan, points: 95 })
     expect team.bo.send(stale_request) fails e and e.code == "changed_elsewhere"

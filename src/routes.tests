@@ -3,11 +3,10 @@ import calls { Seen }
 import tasks
 import test_tabs
 import server/scenarios { anonymous, kill, start, wait }
+import ./helpers/screens { open_day }
+import ./helpers/team { march, new_team }
 import ./main { play }
-import ./moves { open_day }
 import ./plans
-import ./requests { overload }
-import ./team { march, new_team }
 
 with scenarios
 
@@ -31,7 +30,7 @@ test "five requests race for room that fits two, and exactly two get it" {
 test "of an agreement and a refusal that race, just one is recorded" {
   play(() => {
     team = new_team()
-    piling = overload(team)
+    piling = team.overload_the_5th()
     team.ask(piling, 6)
     seen = Seen.of(team.item(piling))
     simulate(only: [], () => {
@@ -52,7 +51,7 @@ test "of an agreement and a refusal that race, just one is recorded" {
 test "a request is recorded once, whatever the network does" with test_tabs {
   play(() => {
     team = new_team()
-    piling = overload(team)
+    piling = team.overload_the_5th()
     tab = open_day(team, team.ann, 5)
     tab.click("Ask Northwind")
     tab.set_network(each(:lost_request(1), :lost_reply(1), :repeat(5s)))
@@ -67,7 +66,7 @@ test "an agreement is saved once, even if the server crashes or its disk fails" 
   set_time_limit(2m)
   play(() => {
     team = new_team()
-    piling = overload(team)
+    piling = team.overload_the_5th()
     team.ask(piling, 6)
     agree = Server.requests.close(Seen.of(team.item(piling)), :agreed, "")
     same_call = team.bo.with_header("idempotency-key", "the-answer")
@@ -81,7 +80,7 @@ test "an agreement is saved once, even if the server crashes or its disk fails" 
 test "held room and refusals last through a restart" {
   play(() => {
     team = new_team()
-    (piling, survey) = (overload(team), team.enter("Survey", 5, 50, later: 2))
+    (piling, survey) = (team.overload_the_5th(), team.enter("Survey", 5, 50, later: 2))
     team.ask(survey, 7)
     team.close(survey, :refused)
     team.ask(piling, 6)
@@ -95,7 +94,7 @@ test "held room and refusals last through a restart" {
 test "a stranger who knows the ids can't see or answer a request" {
   play(() => {
     team = new_team()
-    piling = overload(team)
+    piling = team.overload_the_5th()
     team.ask(piling, 6)
     agree = Server.requests.close(Seen.of(team.item(piling)), :agreed, "")
     expect anonymous().send(agree) fails e and e.kind is :signed_out

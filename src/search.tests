@@ -3,10 +3,10 @@ import calls { Seen }
 import test_tabs { BrowserTab, css }
 import server/scenarios
 import ./campaigns { NewCampaign }
+import ./helpers/team { march, new_team }
 import ./main { play }
 import ./plans
 import ./requests
-import ./team { march, new_team }
 import ./work { Plan }
 
 with scenarios, test_tabs

@@ -2,7 +2,7 @@
 // would notice if a rule were weakened or removed. Each names the rule that it expects to be
 // broken, so that another rule can't cover for it.
 
-import ./team { march }
+import ./helpers/team { march }
 import ./work { Entry, Event, Move, Outcome, Plan, Request, Stamp }
 
 const coordinator = Role.coordinator.rank()

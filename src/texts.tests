@@ -3,12 +3,12 @@ import calls { Edit }
 import test_tabs { css }
 import server/scenarios { TestClient }
 import ./account
-import ./areas { AreaDetails, add_area }
-import ./main { play }
-import ./operators { OperatorDetails, add_operator }
-import ./people
-import ./team { Team, new_team }
+import ./areas { AreaDetails }
 import ./campaigns { NewCampaign }
+import ./helpers/team { Team, add_area, add_operator, new_team }
+import ./main { play }
+import ./operators { OperatorDetails }
+import ./people
 
 // What may come with a name that's typed in a hurry, or pasted from a mail or a spreadsheet.
 table Gap  | text: Str {

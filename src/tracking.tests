@@ -1,11 +1,11 @@
 import calls { Seen }
 import test_tabs { css }
 import server/scenarios { wait }
+import ./helpers/sample { busy_team }
+import ./helpers/screens { open_day }
+import ./helpers/team { Team, march, new_team }
 import ./main { play }
-import ./moves { open_day }
-import ./requests { overload }
-import ./sample { busy_team }
-import ./team { Team, march, new_team }
+import ./requests
 import ./work { Outcome, Plan }
 
 with scenarios
@@ -15,7 +15,7 @@ fn first_concern(team: Team) -> Concern? { team.ann.send(Server.tracking.waiting
 test "a request needs chasing after two days of silence, or one if its day is near" {
   play(() => {
     team = new_team()
-    piling = overload(team)
+    piling = team.overload_the_5th()
     team.ask(piling, 6)
     var concerns = List<Concern?>()
     for day in 1..=6 {
@@ -34,7 +34,7 @@ test "a request needs chasing after two days of silence, or one if its day is ne
 test "a request to move earlier is overdue once its new day has passed" {
   play(() => {
     team = new_team()
-    team.ask(overload(team), 3)
+    team.ask(team.overload_the_5th(), 3)
     wait(72h)
     expect first_concern(team) == :day_has_passed
   })
@@ -43,7 +43,7 @@ test "a request to move earlier is overdue once its new day has passed" {
 test "a request is flagged if its new day fills up, or its old day no longer needs it" {
   play(() => {
     team = new_team()
-    team.ask(overload(team), 6)
+    team.ask(team.overload_the_5th(), 6)
     _ = team.enter("Survey", 6, 40)
     expect first_concern(team) is none
     _ = team.enter_anyway("One more", 6, 1)
@@ -58,7 +58,7 @@ test "a request is flagged if its new day fills up, or its old day no longer nee
 test "another liaison follows up on a request and records the answer" with test_tabs {
   play(() => {
     team = new_team()
-    piling = overload(team)
+    piling = team.overload_the_5th()
     team.ask(piling, 6)
     tab = open_day(team, team.bo, each(5, 6))
     expect not tab.is_visible("Withdraw the request for Piling")
@@ -88,7 +88,7 @@ test "another liaison follows up on a request and records the answer" with test_
 test "a refusal takes that day out of the suggestions, or every day" with test_tabs {
   play(() => {
     team = new_team()
-    team.ask(overload(team), 6)
+    team.ask(team.overload_the_5th(), 6)
     tab = open_day(team, team.ann, 5)
     (answer, days_left) = each(
       ("They refused this day", "Wed 3 Mar, Thu 4 Mar, Sun 7 Mar"),
@@ -104,7 +104,7 @@ test "a refusal takes that day out of the suggestions, or every day" with test_t
 test "the history and the log say how a request ended" with test_tabs {
   play(() => {
     team = new_team()
-    piling = overload(team)
+    piling = team.overload_the_5th()
     team.ask(piling, 6)
     (outcome, deed, badge) = each(
       (Outcome.agreed, "recorded agreement to move", "Agreed"),
@@ -127,7 +127,7 @@ test "the history and the log say how a request ended" with test_tabs {
 test "a flagged request says what's wrong" with test_tabs {
   play(() => {
     team = new_team()
-    team.ask(overload(team), 6)
+    team.ask(team.overload_the_5th(), 6)
     _ = team.enter_anyway("Survey", 6, 41)
     expect flags(team) == ["The new day has become overloaded since this was asked."]
     team.set_allowance(130)
@@ -149,7 +149,7 @@ fn flags(team: Team) -> List<Text> {
 test "a liaison withdraws a request from the work's screen, and can then edit it" with test_tabs {
   play(() => {
     team = new_team()
-    piling = overload(team)
+    piling = team.overload_the_5th()
     team.ask(piling, 6)
     tab = team.ann.open_tab("/work/{piling}")
     expect not tab.is_visible("Edit plan") and not tab.is_visible("Cancel work")
@@ -162,7 +162,7 @@ test "a liaison withdraws a request from the work's screen, and can then edit it
 test "the second of two answers is turned away, and the first stands" with test_tabs {
   play(() => {
     team = new_team()
-    piling = overload(team)
+    piling = team.overload_the_5th()
     team.ask(piling, 6)
     tab = open_day(team, team.bo, 5)
     tab.click("Record the answer for Piling")

@@ -5,20 +5,19 @@ import calls { CallError, Edit, Seen }
 import server/scenarios { TestClient, wait }
 import ../share/load { Load }
 import ./account { signed_in }
-import ./areas { AreaDetails, add_area }
+import ./areas { AreaDetails }
+import ./call_list
 import ./campaign_changes { Action, CampaignChange, Shift }
 import ./campaigns { NewCampaign }
 import ./days { DayDetail, Refusal }
 import ./held_room { HeldRequest, Hold, Warning }
+import ./helpers/team { Team, add_area, add_operator, march, new_team }
 import ./main { play }
-import ./operators { add_operator }
 import ./outlook { DaySummary, Standing, Suggestion }
 import ./plans { WorkItem }
-import ./team { Team, march, new_team }
-import ./tracking { Concern, WaitingRequest }
-import ./requests
-import ./call_list
 import ./request_log
+import ./requests
+import ./tracking { Concern, WaitingRequest }
 
 const last_day = 6
 const last_slipped_day = 10  // A slip is only played if it keeps all of a piece's reach by then.

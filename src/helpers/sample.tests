@@ -1,13 +1,12 @@
 // A realistic fortnight, for the tests that read the screens back and for taking pictures of them.
 import calls { Seen }
 import email { Email }
-import ./areas { add_area }
-import ./operators { OperatorDetails }
-import ./plans
-import ./requests
-import ./team { Team, march, new_team }
-import ./texts { Line, Name }
-import ./work { Plan, Points, Reach }
+import ../operators { OperatorDetails }
+import ../plans
+import ../requests
+import ../texts { Line, Name }
+import ../work { Plan, Points, Reach }
+import ./team { Team, add_area, march, new_team }
 
 // This leaves four days overloaded:
 // - Dogger Bank on 4 March has 135 of 100, and nothing has been asked.

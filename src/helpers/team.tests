@@ -1,21 +1,38 @@
 // The team that most scenes start with, and the calls that they often make. A scene begins on
 // Monday 1 March 2027, so days are given by their number in March.
 import calls { Edit, Seen }
+import email { Email }
 import time { Date }
 import server/scenarios { TestClient }
-import ./areas { AreaDetails, add_area }
-import ./campaigns { NewCampaign }
-import ./days { DayDetail }
-import ./operators { add_operator }
-import ./people { invited }
-import ./plans { HistoryLine, WorkItem }
-import ./requests
-import ./state { Allowance }
-import ./texts { Name, Note }
-import ./work { Outcome, Plan, Points, Reach }
-import ./held_room
+import ../areas { AreaDetails }
+import ../campaigns { NewCampaign }
+import ../days { DayDetail }
+import ../held_room
+import ../operators { OperatorDetails }
+import ../people { invited }
+import ../plans { HistoryLine, WorkItem }
+import ../requests
+import ../state { Allowance }
+import ../texts { Name, Note }
+import ../work { Outcome, Plan, Points, Reach }
 
 pub fn march(day: Int) -> Date { Date.of(2027, 3, day) else panic("March has no such day") }
+
+pub fn add_area(coordinator: TestClient, name: Name, allowance: Allowance) -> Text {
+  coordinator.send(Server.areas.add(AreaDetails { name, allowance }))
+}
+
+pub fn add_operator(liaison: TestClient, name: Name) -> Text {
+  details = OperatorDetails {
+    name,
+    contact: "Jo",
+    phone: "+44 1632 960001",
+    email: Email.read("jo@example.com"),
+    notes: "",
+  }
+
+  liaison.send(Server.operators.add(details))
+}
 
 // Cora is the coordinator, and Ann and Bo are liaisons. The rest are the ids of an operator, and of
 // an area that allows 100 points a day.
@@ -92,6 +109,7 @@ pub fn Team.offer(self, id: Str, day: Int, note: Note = "") {
 
 pub fn Team.day(self, day: Int) -> DayDetail { @ann.send(Server.days.one(@dogger, march(day))) }
 pub fn Team.total(self, day: Int) -> Int { @day(day).summary.load.total() }
+pub fn Team.totals(self, days: [Int]) -> List<Int> { days.map(day => @total(day)) }
 
 pub fn Team.set_allowance(self, allowance: Allowance) {
   was = copy @cora.send(Server.areas.list())[0].details
@@ -135,3 +153,19 @@ pub fn Team.hold_the_13th(self) {
 }
 
 pub fn Team.history(self, id: Str) -> List<HistoryLine> { @ann.send(Server.plans.history(id)) }
+
+// Overloads 5 March by 30 points, and returns the id of Piling, which could be done by 7 March.
+pub fn Team.overload_the_5th(self, earlier: Reach = 2) -> Text {
+  _ = @enter("Blasting", 5, 70)
+  @enter("Piling", 5, 60, earlier, later: 2)
+}
+
+// Overloads 9 March by 10 points, and has Ann ask for Trenching, which could be done from 7 to 12
+// March, to move to 10 March. Returns its id.
+pub fn Team.ask_for_trenching(self) -> Text {
+  tern = add_operator(@ann, "Tern Cables")
+  _ = @ann.send(Server.plans.add(Plan { ..@plan("Blasting", 9, 70), operator_id: tern }))
+  trenching = @enter("Trenching", 9, 40, earlier: 2, later: 3)
+  @ask(trenching, 10)
+  trenching
+}
