@@ -66,13 +66,13 @@ test "the call list says which year a move is in" {
 // ## Order
 
 // Northwind's only move is from 20 to 2 March, since the days between are too full. Returns its id.
-fn enter_piling(team: Team) -> Text {
+fn enter_far_move(team: Team) -> Text {
   for day in 3..=20 { _ = team.enter("In the way", day, 50) }
   team.enter("Piling", 20, 60, earlier: 18)
 }
 
 // The only move in a second area is from `day` to the next.
-fn enter_survey(team: Team, operator_id: Text, day: Int) {
+fn overload_moray_firth(team: Team, operator_id: Text, day: Int) {
   area_id = add_area(team.cora, "Moray Firth", 100)
   for plan in [team.plan("Blasting", day, 70), team.plan("Survey", day, 60, later: 1)] {
     _ = team.ann.send(Server.plans.add(Plan { ..plan, operator_id, area_id }))
@@ -88,8 +88,8 @@ test "operators are in order of the earlier day of their soonest move, and then 
       ("aurora", 2, "aurora, Northwind"),
     )
     team = new_team()
-    _ = enter_piling(team)
-    enter_survey(team, add_operator(team.ann, other), day)
+    _ = enter_far_move(team)
+    overload_moray_firth(team, add_operator(team.ann, other), day)
     tab = team.bo.open_tab("/call-list")
     expect tab.texts(css(".call h2")).join(", ") == order
     tab.click("Ask to move Piling")
@@ -102,8 +102,8 @@ test "a call's moves are in order of their earlier day, and then of the day that
   play(() => {
     (day, order) = each((8, "Piling, Survey"), (2, "Survey, Piling"))
     team = new_team()
-    _ = enter_piling(team)
-    enter_survey(team, team.northwind, day)
+    _ = enter_far_move(team)
+    overload_moray_firth(team, team.northwind, day)
     expect team.bo.open_tab("/call-list").texts(css(".suggestion .title")).join(", ") == order
   })
 }

@@ -4,7 +4,7 @@ import test_tabs { BrowserTab, css }
 import server/scenarios { TestClient, wait }
 import ./campaigns { NewCampaign }
 import ./helpers/screens { is_done, warnings }
-import ./helpers/team { Team, march, new_team }
+import ./helpers/team { Team, add_operator, march, new_team }
 import ./main { play }
 
 with scenarios
@@ -318,7 +318,7 @@ test "a slip warns of held room only on a day whose load it raises" with test_ta
   play(() => {
     team = new_team()
     survey = team.enter_survey()
-    team.hold_the_13th()
+    _ = team.hold_room_on(13, "Trenching", add_operator(team.ann, "Tern Cables"))
     tab = team.bo.open_tab("/campaigns/{survey}")
     preview_slip(tab, 8, 1)
     tab.click("Slip 4 pieces")

@@ -144,7 +144,7 @@ test "an operator whose work has all gone to another can be removed, with their 
 // ## Through the page
 
 // Ann's form for a campaign of 40 points a day, which she has yet to send.
-fn fill_in(team: Team, name: Str, first: Str, last: Str) -> BrowserTab {
+fn fill_in_campaign(team: Team, name: Str, first: Str, last: Str) -> BrowserTab {
   tab = team.ann.open_tab("/work")
   tab.click("Enter a campaign")
   tab.type("Name", name)
@@ -159,7 +159,7 @@ fn fill_in(team: Team, name: Str, first: Str, last: Str) -> BrowserTab {
 test "a campaign is entered on one form, with a day left out" with test_tabs {
   play(() => {
     team = new_team()
-    tab = fill_in(team, "Survey", "2027-02-28", "2027-03-14")
+    tab = fill_in_campaign(team, "Survey", "2027-02-28", "2027-03-14")
     tab.type("Days it could move earlier", "1")
     tab.type("Days it could move later", "2")
     tab.click("Add")
@@ -185,8 +185,8 @@ test "a campaign that takes held room gets one warning, for all of its days" wit
   play(() => {
     team = new_team()
     _ = team.enter_survey()
-    team.hold_the_13th()
-    tab = fill_in(team, "Piling", "2027-03-12", "2027-03-13")
+    _ = team.hold_room_on(13, "Trenching", add_operator(team.ann, "Tern Cables"))
+    tab = fill_in_campaign(team, "Piling", "2027-03-12", "2027-03-13")
     tab.click("Add")
     thirteenth: List<Text> = [
       "Dogger Bank on Sat 13 Mar 2027 would have 110 of 100 points, 10 over. Room there is held for:",
@@ -279,7 +279,7 @@ test "a phone shows all of the form's calendar, and of why a day isn't offered" 
   play(() => {
     team = new_team()
     _ = (team.enter_survey(), team.enter("Blasting", 9, 70))
-    tab = fill_in(team, "Piling", "2027-03-20", "2027-03-31")
+    tab = fill_in_campaign(team, "Piling", "2027-03-20", "2027-03-31")
     tab.resize(320, 800)
     expect tab.count(css(".calendar label")) == 12
     expect not tab.overflows_horizontally(css(".calendar, .calendar label"))

@@ -10,11 +10,6 @@ fn suggested(team: Team, day: Int) -> List<Text> {
   team.day(day).suggestions.map(it => "{it.item.plan.title} to {it.to.day}, {it.left_over} left")
 }
 
-fn unresolved(team: Team) -> List<Text> {
-  found = team.cora.send(Server.days.overview(none)).unresolved
-  found.map(it => "{it.area} {it.day}: {it.load.excess()} over, {it.standing.name}")
-}
-
 test "moves that settle the day come first, then the shortest, the smallest and the later" {
   play(() => {
     team = new_team()
@@ -44,17 +39,17 @@ test "a day is to ask, then waiting, then stuck once each move is refused, and t
     team = new_team()
     _ = team.enter("Blasting", 2, 70)
     piling = team.enter("Piling", 2, 60, later: 1)
-    expect unresolved(team) == ["Dogger Bank 2027-03-02: 30 over, to_ask"]
+    expect team.unresolved() == ["Dogger Bank 2027-03-02: 30 over, to_ask"]
     team.ask(piling, 3)
-    expect unresolved(team) == ["Dogger Bank 2027-03-02: 30 over, waiting"]
+    expect team.unresolved() == ["Dogger Bank 2027-03-02: 30 over, waiting"]
     team.close(piling, :refused)
-    expect unresolved(team) == ["Dogger Bank 2027-03-02: 30 over, stuck"]
+    expect team.unresolved() == ["Dogger Bank 2027-03-02: 30 over, stuck"]
     expect suggested(team, 2).is_empty()
       and team.day(2).work[1].refused == [Refusal { day: march(3), operator: "Northwind" }]
     wait(24h)
-    expect unresolved(team).size == 1
+    expect team.unresolved().size == 1
     wait(24h)
-    expect unresolved(team).is_empty() and team.day(2).summary.standing is :passed
+    expect team.unresolved().is_empty() and team.day(2).summary.standing is :passed
   })
 }
 
@@ -111,7 +106,7 @@ test "areas are counted apart, and an overloaded day is listed however far ahead
       day: last_day,
     }))
 
-    expect unresolved(team)
+    expect team.unresolved()
       == ["Moray Firth 2027-03-05: 1 over, stuck", "Dogger Bank 9999-12-31: 1 over, stuck"]
     expect team.ann.send(Server.days.one(team.dogger, last_day)).nearby.size == 5
   })
@@ -122,7 +117,7 @@ test "a lower allowance can overload a day that only has a request on it" {
     team = new_team()
     team.ask(team.overload_the_5th(), 6)
     team.set_allowance(50)
-    expect unresolved(team)
+    expect team.unresolved()
       == ["Dogger Bank 2027-03-05: 80 over, stuck", "Dogger Bank 2027-03-06: 10 over, stuck"]
   })
 }

@@ -13,21 +13,15 @@ import ./work { Plan }
 
 with scenarios, test_tabs
 
-// Overloads 5 March, and returns the id of the piling, which could move to 6 or 7 March.
-fn enter_piling(team: Team) -> Text {
-  _ = team.enter("Blasting", 5, 70)
-  team.enter("Piling", 5, 60, later: 2)
-}
-
 // Ann has asked for 60 points of piling to move to 6 March.
 fn team_with_request() -> Team {
   team = new_team()
-  team.ask(enter_piling(team), 6)
+  team.ask(team.overload_the_5th(earlier: 0), 6)
   team
 }
 
 // Bo's form for new work, which he has yet to send.
-fn fill_in(team: Team, day: Int, points: Int) -> BrowserTab {
+fn fill_in_work(team: Team, day: Int, points: Int) -> BrowserTab {
   tab = team.bo.open_tab("/operators/{team.northwind}")
   tab.click("Enter work")
   tab.type("What is the work?", "Survey")
@@ -79,7 +73,7 @@ test "an edit that takes held room is only saved once it's confirmed" {
 test "new work gets the same warning, and going back keeps the form" {
   play(() => {
     team = team_with_request()
-    tab = fill_in(team, 6, 50)
+    tab = fill_in_work(team, 6, 50)
     tab.click("Add")
     expect warnings(tab) == warning_of(110)
     tab.click("Go back")
@@ -93,7 +87,7 @@ test "so does work that's reinstated" {
     team = new_team()
     survey = team.enter("Survey", 6, 50)
     team.ann.send(Server.plans.set_canceled(Seen.of(team.item(survey)), true))
-    team.ask(enter_piling(team), 6)
+    team.ask(team.overload_the_5th(earlier: 0), 6)
     tab = team.bo.open_tab("/work/{survey}")
     tab.click("Reinstate")
     expect warnings(tab) == warning_of(110)
@@ -109,7 +103,7 @@ test "there's no warning for work that fits, or for a day on which no room is he
   play(() => {
     team = team_with_request()
     (day, points, total) = each((6, 40, 100), (7, 101, 101))
-    tab = fill_in(team, day, points)
+    tab = fill_in_work(team, day, points)
     tab.click("Add")
     expect tab.count(css("dialog")) == 0 and team.total(day) == total
   })
@@ -118,10 +112,10 @@ test "there's no warning for work that fits, or for a day on which no room is he
 test "a confirmation covers only the requests that were shown" {
   play(() => {
     team = new_team()
-    (piling, tern) = (enter_piling(team), add_operator(team.ann, "Tern Cables"))
+    (piling, tern) = (team.overload_the_5th(earlier: 0), add_operator(team.ann, "Tern Cables"))
     plan = Plan { ..team.plan("Trenching", 5, 30, later: 2), operator_id: tern }
     trenching = team.ann.send(Server.plans.add(plan))
-    tab = fill_in(team, 6, 50)
+    tab = fill_in_work(team, 6, 50)
     team.ask(piling, 6)
     tab.click("Add")
     expect warnings(tab) == warning_of(110)
@@ -138,9 +132,9 @@ test "a confirmation covers only the requests that were shown" {
 test "a request that's withdrawn and made again is another, and one that has gone needs nothing" {
   play(() => {
     team = new_team()
-    piling = enter_piling(team)
+    piling = team.overload_the_5th(earlier: 0)
     team.ask(piling, 6)
-    tab = fill_in(team, 6, 101)
+    tab = fill_in_work(team, 6, 101)
     tab.click("Add")
     team.close(piling, :withdrawn)
     team.ask(piling, 6)
@@ -171,7 +165,7 @@ test "a confirmed edit doesn't undo one that came while the warning was open" {
 test "confirmed work is saved once, whatever the network does" {
   play(() => {
     team = team_with_request()
-    tab = fill_in(team, 6, 50)
+    tab = fill_in_work(team, 6, 50)
     tab.click("Add")
     tab.set_network(each(:lost_request(1), :lost_reply(1), :repeat(5s)))
     tab.click("Save anyway")
@@ -183,7 +177,7 @@ test "confirmed work is saved once, whatever the network does" {
 test "of a plan and a request that race for the same room, just one gets it" {
   play(() => {
     team = new_team()
-    seen = Seen.of(team.item(enter_piling(team)))
+    seen = Seen.of(team.item(team.overload_the_5th(earlier: 0)))
     simulate(only: [], () => {
       statuses = tasks.map_index(2, i => {
         if i == 0 {

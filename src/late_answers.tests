@@ -1,8 +1,7 @@
 // Answering a request whose new day has passed.
 import test_tabs { BrowserTab, css }
 import server/scenarios { wait }
-import ./days
-import ./helpers/screens { is_done }
+import ./helpers/screens { choose_answer, is_done }
 import ./helpers/team { Team, march, new_team }
 import ./main { play }
 
@@ -23,20 +22,6 @@ fn wait_until(day: Int, time_of_day: Duration = 9h) {
   wait(march(day).start_of_day() + time_of_day - Clock.now())
 }
 
-// Bo's form with that answer, which he has yet to send.
-fn fill_in(team: Team, answer: Str) -> BrowserTab {
-  tab = team.bo.open_tab("/call-list")
-  tab.click("Record the answer for Trenching")
-  tab.click(answer)
-  tab.type("Note", note)
-  tab
-}
-
-fn unresolved(team: Team) -> List<(Int, Int)> {
-  days = team.cora.send(Server.days.overview(none)).unresolved
-  days.map(it => (Int(it.day.day), it.load.total()))
-}
-
 fn says_it_has_passed(tab: BrowserTab) -> Bool {
   tab.has_text(css("dialog"), "Mon 15 Mar 2027 has passed.")
 }
@@ -46,10 +31,11 @@ test "an agreement to a day that has passed waits until the work is confirmed as
     team = new_team()
     trenching = ask_for_the_15th(team)
     wait_until(16)
-    tab = fill_in(team, "They agreed")
+    tab = choose_answer(team.bo, "They agreed", note)
     is_told_first = says_it_has_passed(tab)
     tab.click("Save answer")
-    expect unresolved(team) == [(17, 110)] and team.item(trenching).request?.to == march(15)
+    expect team.unresolved() == ["Dogger Bank 2027-03-17: 10 over, stuck"]
+    expect team.item(trenching).request?.to == march(15)
     expect is_told_first and tab.value("Note") == note
     expect tab.texts(css(".form-error")) == [
       "Confirm that the work was done on Mon 15 Mar 2027. Until then, the request goes on waiting.",
@@ -67,7 +53,7 @@ test "it's the day of saving that counts, and today hasn't passed" {
     team = new_team()
     trenching = ask_for_the_15th(team)
     wait_until(15, 23h + 58m)
-    tab = fill_in(team, "They agreed")
+    tab = choose_answer(team.bo, "They agreed", note)
     expect not says_it_has_passed(tab)
     if each(false, true) {
       wait(3m)
@@ -87,7 +73,7 @@ test "a late refusal needs no confirmation" {
     team = new_team()
     trenching = ask_for_the_15th(team)
     wait_until(16)
-    tab = fill_in(team, each("They refused this day", "They can't move it at all"))
+    tab = choose_answer(team.bo, each("They refused this day", "They can't move it at all"), note)
     expect not tab.is_visible(confirmation)
     tab.click("Save answer")
     expect is_done(tab) and team.item(trenching).request is none
@@ -101,7 +87,7 @@ test "nor does an agreement whose old day has passed, if its new day hasn't" {
     _ = team.enter("Blasting", 13, 70)
     team.ask(team.enter("Trenching", 13, 40, later: 2), 15)
     wait_until(14)
-    tab = fill_in(team, "They agreed")
+    tab = choose_answer(team.bo, "They agreed", note)
     expect not says_it_has_passed(tab)
     tab.click("Save answer")
     expect is_done(tab) and (team.total(13), team.total(15)) == (70, 40)

@@ -1,27 +1,18 @@
 // Recording an offer on the answer's form. The scenes start as those in offers.tests do.
 import test_tabs { BrowserTab, css }
-import server/scenarios { TestClient, wait }
-import ./helpers/screens { is_done, warnings }
+import server/scenarios { wait }
+import ./helpers/screens { choose_answer, is_done, warnings }
 import ./helpers/team { Team, march, new_team }
 import ./main { play }
-import ./offers { hold_the_11th, to_ask }
 
 with scenarios, test_tabs
 
 const note = "Crew change on Wednesday"
 
-fn open_form(person: TestClient) -> BrowserTab {
-  tab = person.open_tab("/call-list")
-  tab.click("Record the answer for Trenching")
-  tab
-}
-
 // Bo's form for an offer of that day, which he has yet to send.
-fn fill_in(team: Team, day: Int) -> BrowserTab {
-  tab = open_form(team.bo)
-  tab.click("They offered another day")
+fn fill_in_offer(team: Team, day: Int) -> BrowserTab {
+  tab = choose_answer(team.bo, "They offered another day", note)
   tab.type("Offered day", "{march(day)}")
-  tab.type("Note", note)
   tab
 }
 
@@ -29,7 +20,7 @@ test "an offer moves the work at once, and is in its history and on the Requests
   play(() => {
     team = new_team()
     trenching = team.ask_for_trenching()
-    tab = fill_in(team, 11)
+    tab = fill_in_offer(team, 11)
     tab.click("Save answer")
     expect is_done(tab) and tab.is_visible("There's nobody to call right now.")
     expect team.item(trenching).plan == team.plan("Trenching", 11, 40, earlier: 4, later: 1)
@@ -56,7 +47,7 @@ test "the form shows the load that the chosen day would have, which may be over 
   play(() => {
     team = new_team()
     _ = (team.ask_for_trenching(), team.enter("Dredging", 12, 70))
-    tab = fill_in(team, 11)
+    tab = fill_in_offer(team, 11)
     expect shown_load(tab) == ["40 of 100 points"]
     tab.type("Offered day", "2027-03-12")
     expect tab.texts(css(".offered-load"))
@@ -64,7 +55,7 @@ test "the form shows the load that the chosen day would have, which may be over 
 
     tab.click("Save answer")
     expect is_done(tab) and team.day(9).summary.standing is :within
-    expect team.day(12).summary.standing is :to_ask and to_ask(team) == ["Trenching to 11"]
+    expect team.day(12).summary.standing is :to_ask and team.to_ask() == ["Trenching to 11"]
   })
 }
 
@@ -72,7 +63,7 @@ test "that load counts the work once, and follows what other people do" {
   play(() => {
     team = new_team()
     trenching = team.ask_for_trenching()
-    tab = fill_in(team, 9)
+    tab = fill_in_offer(team, 9)
     expect shown_load(tab) == ["110 of 100 points, 10 over"]
     tab.type("Offered day", "2027-03-10")
     expect shown_load(tab) == ["40 of 100 points"]
@@ -80,7 +71,7 @@ test "that load counts the work once, and follows what other people do" {
     expect shown_load(tab) == []
 
     tab.type("Offered day", "2027-03-11")
-    _ = hold_the_11th(team)
+    _ = team.hold_room_on(11, "Piling", team.northwind)
     wait(15s)
     expect shown_load(tab) == ["110 of 100 points, 10 over"]
     team.close(trenching, :agreed)
@@ -93,7 +84,7 @@ test "a day that can't be offered is refused with the reason, and the form keeps
   play(() => {
     team = new_team()
     trenching = team.ask_for_trenching()
-    tab = fill_in(team, 11)
+    tab = fill_in_offer(team, 11)
     for (day, reason) in [
       ("2027-03-06", "This work can't move as far as Sat 6 Mar 2027."),
       (
@@ -125,8 +116,7 @@ test "an offer saves nothing if someone else has answered first" {
   play(() => {
     team = new_team()
     trenching = team.ask_for_trenching()
-    (anns, bos) = (open_form(team.ann), fill_in(team, 11))
-    anns.click("They agreed")
+    (anns, bos) = (choose_answer(team.ann, "They agreed"), fill_in_offer(team, 11))
     anns.click("Save answer")
     wait(each(0s, 15s))
     bos.click("Save answer")
@@ -139,7 +129,7 @@ test "a day that was chosen is left out if the answer is then changed" {
   play(() => {
     team = new_team()
     trenching = team.ask_for_trenching()
-    tab = fill_in(team, 11)
+    tab = fill_in_offer(team, 11)
     if each(false, true) { tab.type("Offered day", "") }
     tab.click("They refused this day")
     expect not tab.is_visible("Offered day")
@@ -152,8 +142,8 @@ test "a day that was chosen is left out if the answer is then changed" {
 test "an offer that takes held room gets the warning, and going back keeps the form" {
   play(() => {
     team = new_team()
-    _ = (team.ask_for_trenching(), hold_the_11th(team))
-    tab = fill_in(team, 11)
+    _ = (team.ask_for_trenching(), team.hold_room_on(11, "Piling", team.northwind))
+    tab = fill_in_offer(team, 11)
     tab.click("Save answer")
     expect warnings(tab) == [
       "Dogger Bank on Thu 11 Mar 2027 would have 110 of 100 points, 10 over. Room there is held for:",
@@ -173,7 +163,7 @@ test "an offer is saved once, whatever the network does" {
   play(() => {
     team = new_team()
     trenching = team.ask_for_trenching()
-    tab = fill_in(team, 11)
+    tab = fill_in_offer(team, 11)
     tab.set_network(each(:lost_request(1), :lost_reply(1), :repeat(5s)))
     tab.click("Save answer")
     wait(45s)

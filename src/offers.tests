@@ -4,7 +4,6 @@ import calls { Seen }
 import tasks
 import test_tabs { css }
 import server/scenarios { wait }
-import ./call_list
 import ./held_room
 import ./helpers/screens { open_day }
 import ./helpers/team { Team, add_area, add_operator, march, new_team }
@@ -14,20 +13,6 @@ import ./work { Outcome, Plan }
 
 with scenarios
 
-// Has Ann ask for 70 points of Piling to move to 11 March, and returns its id.
-pub fn hold_the_11th(team: Team) -> Text {
-  _ = team.enter("Drilling", 13, 70)
-  piling = team.enter("Piling", 13, 70, earlier: 2)
-  team.ask(piling, 11)
-  piling
-}
-
-// Each move that's to be asked for, as its work's title and its new day.
-pub fn to_ask(team: Team) -> List<Text> {
-  team.bo.send(Server.call_list.get()).calls
-    .flat_map(call => call.to_ask.map(it => "{it.item.plan.title} to {it.to.day}"))
-}
-
 test "the day that was asked for counts as refused, and the old day doesn't" with test_tabs {
   play(() => {
     team = new_team()
@@ -35,7 +20,7 @@ test "the day that was asked for counts as refused, and the old day doesn't" wit
     team.offer(trenching, 11)
     _ = team.enter("Dredging", 11, 70)
     expect team.day(11).suggestions.map(it => Int(it.to.day)) == [12, 8, 7]
-    expect to_ask(team) == ["Trenching to 12"]
+    expect team.to_ask() == ["Trenching to 12"]
     expect open_day(team, team.bo, 11).texts(css(".blocked"))
       == ["No room on Tue 9 Mar.", "Northwind refused Wed 10 Mar."]
     expect team.ask(trenching, 10) fails e
@@ -94,7 +79,8 @@ test "a piece can't go to a day that its campaign occupies, in any area or by a 
 test "an offer takes another request's room only once that's confirmed" {
   play(() => {
     team = new_team()
-    (trenching, piling) = (team.ask_for_trenching(), hold_the_11th(team))
+    (trenching, piling) =
+      (team.ask_for_trenching(), team.hold_room_on(11, "Piling", team.northwind))
     expect team.offer(trenching, 11) fails e and e.code == "takes_held_room"
     expect team.totals([9, 10, 11]) == [110, 40, 70] and team.history(trenching).size == 2
 
@@ -125,7 +111,8 @@ test "of an offer and another answer at the same moment, just one is saved" {
 test "the Requests screen's filter has one choice for all offers" with test_tabs {
   play(() => {
     team = new_team()
-    (trenching, piling) = (team.ask_for_trenching(), hold_the_11th(team))
+    (trenching, piling) =
+      (team.ask_for_trenching(), team.hold_room_on(11, "Piling", team.northwind))
     team.offer(piling, 12)
     team.offer(trenching, 11)
     _ = team.enter("Dredging", 11, 70)

@@ -4,7 +4,6 @@ import calls { Edit, Seen }
 import tasks
 import test_tabs { css }
 import server/scenarios { wait }
-import ./call_list
 import ./campaigns
 import ./held_room
 import ./helpers/screens { open_day }
@@ -20,17 +19,13 @@ fn offered(team: Team, day: Int) -> List<Int> {
   team.day(day).suggestions.map(it => Int(it.to.day)).sorted()
 }
 
-fn to_ask(team: Team) -> List<Int> {
-  team.bo.send(Server.call_list.get()).calls.flat_map(call => call.to_ask.map(it => Int(it.to.day)))
-}
-
 test "a piece isn't offered a day on which its campaign is already working" with test_tabs {
   play(() => {
     team = new_team()
     survey = team.enter_survey()
     (ninth, tenth) = (team.piece(survey, 9), team.piece(survey, 10))
     _ = team.enter("Blasting", 9, 70)
-    expect offered(team, 9) == [11] and to_ask(team) == [11]
+    expect offered(team, 9) == [11] and team.to_ask() == ["Survey to 11"]
     expect open_day(team, team.bo, 9).texts(css(".blocked"))
       == ["Survey is already working on Mon 8 Mar, Wed 10 Mar."]
     expect team.ask(ninth, 10) fails e
@@ -38,7 +33,7 @@ test "a piece isn't offered a day on which its campaign is already working" with
 
     team.ask(ninth, 11)
     team.close(ninth, :refused)
-    expect team.day(9).summary.standing is :stuck and to_ask(team) == []
+    expect team.day(9).summary.standing is :stuck and team.to_ask() == []
     team.set_canceled(tenth, true)
     expect team.day(9).summary.standing is :to_ask and offered(team, 9) == [10]
 

@@ -2,7 +2,7 @@ import calls { Seen }
 import test_tabs { css }
 import server/scenarios { wait }
 import ./helpers/sample { busy_team }
-import ./helpers/screens { open_day }
+import ./helpers/screens { open_day, shown }
 import ./helpers/team { Team, march, new_team }
 import ./main { play }
 import ./requests
@@ -129,21 +129,15 @@ test "a flagged request says what's wrong" with test_tabs {
     team = new_team()
     team.ask(team.overload_the_5th(), 6)
     _ = team.enter_anyway("Survey", 6, 41)
-    expect flags(team) == ["The new day has become overloaded since this was asked."]
+    expect shown(team, "/call-list", ".concern")
+      == ["The new day has become overloaded since this was asked."]
     team.set_allowance(130)
-    expect flags(team)
+    expect shown(team, "/call-list", ".concern")
       == ["The old day is now within its allowance, so this may no longer be needed."]
     wait(120h)
-    expect flags(team)
+    expect shown(team, "/call-list", ".concern")
       == ["One of these days has passed. Record what happened, or withdraw the request."]
   })
-}
-
-fn flags(team: Team) -> List<Text> {
-  tab = team.bo.open_tab("/call-list")
-  shown = tab.texts(css(".concern"))
-  tab.close()
-  shown
 }
 
 test "a liaison withdraws a request from the work's screen, and can then edit it" with test_tabs {

@@ -7,6 +7,15 @@ pub fn open_day(team: Team, person: TestClient, day: Int) -> BrowserTab {
   person.open_tab("/days/{team.dogger}/{march(day)}")
 }
 
+// The form for the answer about Trenching, with `answer` chosen, which they have yet to send.
+pub fn choose_answer(person: TestClient, answer: Str, note: Str = "") -> BrowserTab {
+  tab = person.open_tab("/call-list")
+  tab.click("Record the answer for Trenching")
+  tab.click(answer)
+  tab.type("Note", note)
+  tab
+}
+
 // What Bo sees on one screen, whose tab is then closed so that days can pass.
 pub fn shown(team: Team, address: Str, selector: Str) -> List<Text> {
   tab = team.bo.open_tab(address)

@@ -5,6 +5,7 @@ import email { Email }
 import time { Date }
 import server/scenarios { TestClient }
 import ../areas { AreaDetails }
+import ../call_list
 import ../campaigns { NewCampaign }
 import ../days { DayDetail }
 import ../held_room
@@ -83,6 +84,7 @@ pub fn Team.enter_anyway(self, title: Name, day: Int, points: Points) -> Text {
 }
 
 pub fn Team.item(self, id: Str) -> WorkItem { @ann.send(Server.plans.one(id)) }
+pub fn Team.history(self, id: Str) -> List<HistoryLine> { @ann.send(Server.plans.history(id)) }
 
 pub fn Team.replan(self, id: Str, plan: Plan) {
   _ = @ann.send(Server.plans.update(id, Edit.of(@item(id).plan, plan)))
@@ -110,6 +112,18 @@ pub fn Team.offer(self, id: Str, day: Int, note: Note = "") {
 pub fn Team.day(self, day: Int) -> DayDetail { @ann.send(Server.days.one(@dogger, march(day))) }
 pub fn Team.total(self, day: Int) -> Int { @day(day).summary.load.total() }
 pub fn Team.totals(self, days: [Int]) -> List<Int> { days.map(day => @total(day)) }
+
+// Each move that the call list says to ask for, as its work's title and its new day.
+pub fn Team.to_ask(self) -> List<Text> {
+  @bo.send(Server.call_list.get()).calls
+    .flat_map(call => call.to_ask.map(it => "{it.item.plan.title} to {it.to.day}"))
+}
+
+// The overview's unresolved days.
+pub fn Team.unresolved(self) -> List<Text> {
+  found = @cora.send(Server.days.overview(none)).unresolved
+  found.map(it => "{it.area} {it.day}: {it.load.excess()} over, {it.standing.name}")
+}
 
 pub fn Team.set_allowance(self, allowance: Allowance) {
   was = copy @cora.send(Server.areas.list())[0].details
@@ -144,15 +158,7 @@ pub fn Team.piece(self, campaign_id: Str, day: Int) -> Text {
   @pieces(campaign_id).first_where(it => it.plan.day == march(day))?.id else panic("there's none")
 }
 
-// Overloads 15 March, and has Ann ask for 70 points of Tern Cables' Trenching to move to 13 March.
-pub fn Team.hold_the_13th(self) {
-  _ = @enter("Blasting", 15, 70)
-  tern = add_operator(@ann, "Tern Cables")
-  trenching = Plan { ..@plan("Trenching", 15, 70, earlier: 2), operator_id: tern }
-  @ask(@ann.send(Server.plans.add(trenching)), 13)
-}
-
-pub fn Team.history(self, id: Str) -> List<HistoryLine> { @ann.send(Server.plans.history(id)) }
+// ## Scenes that several tests start from
 
 // Overloads 5 March by 30 points, and returns the id of Piling, which could be done by 7 March.
 pub fn Team.overload_the_5th(self, earlier: Reach = 2) -> Text {
@@ -168,4 +174,13 @@ pub fn Team.ask_for_trenching(self) -> Text {
   trenching = @enter("Trenching", 9, 40, earlier: 2, later: 3)
   @ask(trenching, 10)
   trenching
+}
+
+// Overloads the day that's two after `day`, and has Ann ask for 70 points of that operator's work
+// to move from there to `day`. Returns its id.
+pub fn Team.hold_room_on(self, day: Int, title: Name, operator_id: Str) -> Text {
+  _ = @enter("Blasting", day + 2, 70)
+  id = @ann.send(Server.plans.add(Plan { ..@plan(title, day + 2, 70, earlier: 2), operator_id }))
+  @ask(id, day)
+  id
 }
