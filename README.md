@@ -87,7 +87,7 @@ These aren't proved, but a change that breaks one saves nothing:
 - That two operators don't have the same name, and that fair names are accepted.
 - That names from an earlier release stay, and stop no other change. test/old_names.py runs the built server on such data.
 
-src/work.tests plays generated steps against the server and a plain model, with two areas, two operators, three people, edits, offers, late agreements, campaigns and passing days. After each step it compares the plans, each day's load, standing and order of moves, the unresolved days, the call list, the request log and each campaign's pieces, and it checks each preview, each warning, each offered day's load and who gave each refusal. src/state.tests breaks each rule on purpose, since a rule that allowed too much would still be proved. Other tests try races between liaisons, stale screens, lost replies, crashes and restarts, and run 6,000 pieces of work, a campaign of 1,000 pieces, and a plan and an offer that take the room of 1,000 requests, through the built server.
+src/model.tests plays generated steps against the server and a plain model, with two areas, two operators, three people, edits, offers, late agreements, campaigns and passing days. After each step it compares the plans, each day's load, standing and order of moves, the unresolved days, the call list, the request log and each campaign's pieces, and it checks each preview, each warning, each offered day's load and who gave each refusal. src/state.tests breaks each rule on purpose, since a rule that allowed too much would still be proved. Other tests try races between liaisons, stale screens, lost replies, crashes and restarts, and run 6,000 pieces of work, a campaign of 1,000 pieces, and a plan and an offer that take the room of 1,000 requests, through the built server.
 
 ## Limits that a team should know
 - Each move on the call list is the best for its own day, so two can compete for the same room, or for one campaign's free day. Recording one takes the other away, so following the list can strand a day that other moves would have settled.

@@ -7,8 +7,9 @@ import ./campaign_changes { CampaignChange }
 import ./campaigns { NewCampaign }
 import ./days
 import ./held_room
-import ./helpers/team { add_area, add_operator, march }
+import ./helpers/team { add_area, add_operator, march, new_team }
 import ./main { play }
+import ./operators
 import ./people { invited }
 import ./plans
 import ./requests
@@ -65,6 +66,18 @@ test "only a coordinator can tell what a member's email address is" with scenari
     bo.send(Server.requests.follow_up(waiting, ""))
     _ = bo.send(Server.requests.load_if_offered(id, march(11)))
     bo.send(Server.requests.close(waiting, :offered(march(11)), ""))
+  })
+}
+
+test "a stranger who knows the ids can't see or answer a request" with scenarios {
+  play(() => {
+    team = new_team()
+    piling = team.overload_the_5th()
+    team.ask(piling, 6)
+    agree = Server.requests.close(Seen.of(team.item(piling)), :agreed, "")
+    expect anonymous().send(agree) fails e and e.kind is :signed_out
+    expect anonymous().send(Server.plans.one(piling)) fails e and e.kind is :signed_out
+    expect anonymous().send(Server.operators.one(team.northwind)) fails e and e.kind is :signed_out
   })
 }
 

@@ -1,9 +1,11 @@
-// Answering a request whose new day has passed.
+// A request whose new day has passed: answering it, and what it does to its old day.
+import calls { Seen }
 import test_tabs { BrowserTab, css }
 import server/scenarios { wait }
-import ./helpers/screens { choose_answer, is_done }
+import ./helpers/screens { choose_answer, is_done, shown }
 import ./helpers/team { Team, march, new_team }
 import ./main { play }
+import ./requests
 
 with scenarios, test_tabs
 
@@ -91,5 +93,70 @@ test "nor does an agreement whose old day has passed, if its new day hasn't" {
     expect not says_it_has_passed(tab)
     tab.click("Save answer")
     expect is_done(tab) and (team.total(13), team.total(15)) == (70, 40)
+  })
+}
+
+// ## The old day, while such a request is waiting
+
+// Piling was to come forward from 20 to 18 March, which is today. Returns its id.
+fn ask_for_piling_today(team: Team) -> Text {
+  piling = team.enter("Piling", 20, 60, earlier: 2)
+  team.ask(piling, 18)
+  wait(24h * 17)
+  piling
+}
+
+test "a day needs a request again once the day that its work was asked to move to has passed" {
+  play(() => {
+    team = new_team()
+    _ = team.enter("Survey", 20, 50, later: 2)
+    piling = ask_for_piling_today(team)
+    expect shown(team, "/", ".unresolved .badge") == ["Waiting for answers"]
+    expect shown(team, "/call-list", ".suggestion") == []
+
+    wait(24h)
+    expect shown(team, "/", ".unresolved .badge, .unresolved small")
+      == ["Tomorrow · 110 of 100 points, 10 over · 60 asked to move", "Needs a request"]
+    tab = team.ann.open_tab("/call-list")
+    expect tab.texts(css(".suggestion :is(.title, .move a, .effect)")) == [
+      "Survey",
+      "Sat 20 Mar 2027",
+      "Sun 21 Mar 2027",
+      "Sat 20 Mar is 10 over. Moving it would settle the day.",
+    ]
+    expect tab.texts(css(".request :is(.title, .concern)"))
+      == ["Piling", "One of these days has passed. Record what happened, or withdraw the request."]
+    expect (team.total(20), team.total(18)) == (110, 60)
+
+    team.cora.send(Server.requests.close(Seen.of(team.item(piling)), :agreed, "", was_done: true))
+    expect (team.total(20), team.total(18)) == (50, 60)
+  })
+}
+
+test "if nothing else can move, no move helps until that request is withdrawn" {
+  play(() => {
+    team = new_team()
+    _ = team.enter("Survey", 20, 50)
+    piling = ask_for_piling_today(team)
+    wait(24h)
+    expect shown(team, "/", ".unresolved .badge") == ["No move helps"]
+
+    team.close(piling, :withdrawn)
+    expect shown(team, "/", ".unresolved .badge") == ["Needs a request"]
+    expect shown(team, "/call-list", ".suggestion :is(.title, .move a)")
+      == ["Piling", "Sat 20 Mar 2027", "Fri 19 Mar 2027"]
+  })
+}
+
+test "what another move would leave over doesn't count on that request either" {
+  play(() => {
+    team = new_team()
+    _ = (team.enter("Blasting", 20, 70), team.enter("Survey", 20, 20, later: 2))
+    _ = ask_for_piling_today(team)
+    address: Text = "/days/{team.dogger}/{march(20)}"
+    expect shown(team, address, ".effect")
+      == ["With what's been asked, moving it would settle the day. Ask for"]
+    wait(24h)
+    expect shown(team, address, ".effect") == ["Moving it would leave the day 30 over. Ask for"]
   })
 }

@@ -164,7 +164,7 @@ test "the history names each part of a plan that an edit changed" with test_tabs
   })
 }
 
-test "a campaign is entered by repeating work on the next day" with test_tabs {
+test "repeating work enters the same plan on the next day, in no campaign" with test_tabs {
   play(() => {
     team = new_team()
     tab = team.ann.open_tab("/work/{team.enter("Piling", 5, 60, later: 2)}")

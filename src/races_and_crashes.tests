@@ -2,11 +2,12 @@
 import calls { Seen }
 import tasks
 import test_tabs
-import server/scenarios { anonymous, kill, start, wait }
+import server/scenarios { kill, start, wait }
 import ./helpers/screens { open_day }
 import ./helpers/team { march, new_team }
 import ./main { play }
 import ./plans
+import ./requests
 
 with scenarios
 
@@ -88,17 +89,5 @@ test "held room and refusals last through a restart" {
     start([])
     expect team.ask(survey, 6) fails e and e.message.contains("now has room for 40 points")
     expect team.ask(survey, 7) fails e and e.message.contains("already refused")
-  })
-}
-
-test "a stranger who knows the ids can't see or answer a request" {
-  play(() => {
-    team = new_team()
-    piling = team.overload_the_5th()
-    team.ask(piling, 6)
-    agree = Server.requests.close(Seen.of(team.item(piling)), :agreed, "")
-    expect anonymous().send(agree) fails e and e.kind is :signed_out
-    expect anonymous().send(Server.plans.one(piling)) fails e and e.kind is :signed_out
-    expect anonymous().send(Server.operators.one(team.northwind)) fails e and e.kind is :signed_out
   })
 }

@@ -17,7 +17,9 @@ import ./outlook { DaySummary, Standing, Suggestion }
 import ./plans { WorkItem }
 import ./request_log
 import ./requests
+import ./texts { Name }
 import ./tracking { Concern, WaitingRequest }
+import ./work { Move, Outcome, Plan }
 
 const last_day = 6
 const last_slipped_day = 10  // A slip is only played if it keeps all of a piece's reach by then.

@@ -3,11 +3,10 @@ import calls { Seen }
 import test_tabs { css }
 import server/scenarios { becomes_true, wait }
 import ./helpers/sample { busy_team }
-import ./helpers/screens { open_day, shown }
+import ./helpers/screens { open_day }
 import ./helpers/team { Team, add_operator, march, new_team }
 import ./main { play }
 import ./operators
-import ./requests
 import ./work { Plan }
 
 with scenarios, test_tabs
@@ -169,70 +168,5 @@ test "each operator's refusals are listed together, even once they've been remov
     team.ann.send(Server.operators.remove(Seen.of(team.ann.send(Server.operators.one(tern)))))
     expect open_day(team, team.bo, 5).texts(css(".blocked"))
       == ["(removed) refused Sat 6 Mar, Mon 8 Mar.", "Northwind refused Sun 7 Mar."]
-  })
-}
-
-// ## A request whose new day has passed
-
-// Piling was to come forward from 20 to 18 March, which is today. Returns its id.
-fn ask_for_piling_today(team: Team) -> Text {
-  piling = team.enter("Piling", 20, 60, earlier: 2)
-  team.ask(piling, 18)
-  wait(24h * 17)
-  piling
-}
-
-test "a day needs a request again once the day that its work was asked to move to has passed" {
-  play(() => {
-    team = new_team()
-    _ = team.enter("Survey", 20, 50, later: 2)
-    piling = ask_for_piling_today(team)
-    expect shown(team, "/", ".unresolved .badge") == ["Waiting for answers"]
-    expect shown(team, "/call-list", ".suggestion") == []
-
-    wait(24h)
-    expect shown(team, "/", ".unresolved .badge, .unresolved small")
-      == ["Tomorrow · 110 of 100 points, 10 over · 60 asked to move", "Needs a request"]
-    tab = team.ann.open_tab("/call-list")
-    expect tab.texts(css(".suggestion :is(.title, .move a, .effect)")) == [
-      "Survey",
-      "Sat 20 Mar 2027",
-      "Sun 21 Mar 2027",
-      "Sat 20 Mar is 10 over. Moving it would settle the day.",
-    ]
-    expect tab.texts(css(".request :is(.title, .concern)"))
-      == ["Piling", "One of these days has passed. Record what happened, or withdraw the request."]
-    expect (team.total(20), team.total(18)) == (110, 60)
-
-    team.cora.send(Server.requests.close(Seen.of(team.item(piling)), :agreed, "", was_done: true))
-    expect (team.total(20), team.total(18)) == (50, 60)
-  })
-}
-
-test "if nothing else can move, no move helps until that request is withdrawn" {
-  play(() => {
-    team = new_team()
-    _ = team.enter("Survey", 20, 50)
-    piling = ask_for_piling_today(team)
-    wait(24h)
-    expect shown(team, "/", ".unresolved .badge") == ["No move helps"]
-
-    team.close(piling, :withdrawn)
-    expect shown(team, "/", ".unresolved .badge") == ["Needs a request"]
-    expect shown(team, "/call-list", ".suggestion :is(.title, .move a)")
-      == ["Piling", "Sat 20 Mar 2027", "Fri 19 Mar 2027"]
-  })
-}
-
-test "what another move would leave over doesn't count on that request either" {
-  play(() => {
-    team = new_team()
-    _ = (team.enter("Blasting", 20, 70), team.enter("Survey", 20, 20, later: 2))
-    _ = ask_for_piling_today(team)
-    address: Text = "/days/{team.dogger}/{march(20)}"
-    expect shown(team, address, ".effect")
-      == ["With what's been asked, moving it would settle the day. Ask for"]
-    wait(24h)
-    expect shown(team, address, ".effect") == ["Moving it would leave the day 30 over. Ask for"]
   })
 }
