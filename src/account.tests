@@ -2,7 +2,7 @@
 import tasks
 import test_tabs { BrowserTab, open_tab }
 import server/scenarios {
-  Checkpoint, Reply, TestClient, anonymous, as_user, becomes_true, checkpoint, last_as_reply,
+  Checkpoint, Reply, TestClient, anonymous, as_user, becomes_true, checkpoint, last_as_reply, wait,
 }
 import ./main { play }
 import ./people { invited }
@@ -79,6 +79,22 @@ test "nobody joins without the code that was mailed to their address" with scena
     refusal = if anyone_may_join { "That code is wrong" } else { "You need an invitation" }
     expect post_join("bo", code).contains(refusal)
     expect anonymous().send(Server.account.sign_in("bo@example.com", "a-password")) fails _
+  })
+}
+
+test "a stranger who calls to join is refused, and gets no mail and no account" with scenarios {
+  play(() => {
+    since = checkpoint()
+    for code in [none, some(""), some("123456")] {
+      joining = Server.account.join("Eve", "eve@example.com", "a-password", code)
+      expect anonymous().send(joining) fails e
+        and e.kind is :forbidden
+        and e.message == "You need an invitation to join."
+    }
+
+    wait(1m)
+    expect since.outgoing_calls("MAIL").is_empty()
+    expect anonymous().send(Server.account.sign_in("eve@example.com", "a-password")) fails _
   })
 }
 

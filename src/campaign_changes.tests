@@ -1,4 +1,4 @@
-// Slipping a campaign and calling it off. Each scene starts with Survey on 8, 9, 10 and 12 March.
+// Slipping a campaign and calling it off. Most scenes start with Survey on 8, 9, 10 and 12 March.
 import tasks
 import test_tabs { BrowserTab, css }
 import server/scenarios { TestClient, wait }
@@ -336,6 +336,31 @@ test "a slip warns of held room only on a day whose load it raises" with test_ta
     expect previewed(tab)[1..] == ["Dogger Bank on Mon 15 Mar 2027: 140 → 180 of 100"]
     tab.click("Slip 4 pieces")
     expect is_done(tab) and working_days(team, survey) == [11, 12, 13, 15] and team.total(13) == 110
+  })
+}
+
+test "a slip's warning leaves out an overloaded day on which no room is held" with test_tabs {
+  play(() => {
+    team = new_team()
+    team.ask(team.overload_the_5th(earlier: 0), 6)
+    entered = NewCampaign { ..team.survey(), first_day: march(6), last_day: march(7) }
+    survey = team.ann.send(Server.campaigns.add(entered))
+    seventh = team.piece(survey, 7)
+    team.replan(seventh, Plan { ..team.item(seventh).plan, points: 45 })
+
+    tab = team.bo.open_tab("/campaigns/{survey}")
+    preview_slip(tab, 1, 1, "Earlier")
+    expect previewed(tab)[1..] == [
+      "Dogger Bank on Fri 5 Mar 2027: 130 → 170 of 100",
+      "Dogger Bank on Sat 6 Mar 2027: 100 → 105 of 100",
+    ]
+    tab.click("Slip 2 pieces")
+    expect warnings(tab) == [
+      "Dogger Bank on Sat 6 Mar 2027 would have 105 of 100 points, 5 over. Room there is held for:",
+      "Piling (Northwind, asked by ann)",
+    ]
+    tab.click("Save anyway")
+    expect is_done(tab) and team.totals([5, 6, 7]) == [170, 105, 0]
   })
 }
 

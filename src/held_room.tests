@@ -3,8 +3,9 @@ import calls { Seen }
 import tasks
 import test_tabs { BrowserTab, css }
 import server/scenarios { wait }
+import ./days
 import ./helpers/screens { is_done, warnings }
-import ./helpers/team { Team, add_operator, march, new_team }
+import ./helpers/team { Team, add_area, add_operator, march, new_team }
 import ./main { play }
 import ./plans
 import ./requests
@@ -67,6 +68,22 @@ test "an edit that takes held room is only saved once it's confirmed" {
     expect team.item(survey).plan == team.plan("Route survey", 6, 45)
     edit_field(tab, "Noise points", "55")
     expect warnings(tab) == warning_of(115) and team.total(6) == 105
+  })
+}
+
+test "so is an edit that only changes the area" {
+  play(() => {
+    team = team_with_request()
+    moray = add_area(team.cora, "Moray Firth", 100)
+    plan = Plan { ..team.plan("Drilling", 6, 50), area_id: moray }
+    tab = team.bo.open_tab("/work/{team.ann.send(Server.plans.add(plan))}")
+    in_moray = Server.days.summary(moray, march(6))
+    edit_field(tab, "Sea area", "Dogger Bank")
+    expect warnings(tab) == warning_of(110)
+    expect (team.total(6), team.ann.send(in_moray).load.total()) == (60, 50)
+
+    tab.click("Save anyway")
+    expect is_done(tab) and (team.total(6), team.ann.send(in_moray).load.total()) == (110, 0)
   })
 }
 

@@ -12,6 +12,9 @@ with scenarios, test_tabs
 const note = "Rang at nine"
 const confirmation = "The work was done on Mon 15 Mar 2027"
 
+const asks_to_confirm =
+  "Confirm that the work was done on Mon 15 Mar 2027. Until then, the request goes on waiting."
+
 // 17 March has 110 of 100, and Ann asks for 40 to move to 15 March. This returns Trenching's id.
 fn ask_for_the_15th(team: Team) -> Text {
   _ = team.enter("Blasting", 17, 70)
@@ -39,9 +42,7 @@ test "an agreement to a day that has passed waits until the work is confirmed as
     expect team.unresolved() == ["Dogger Bank 2027-03-17: 10 over, stuck"]
     expect team.item(trenching).request?.to == march(15)
     expect is_told_first and tab.value("Note") == note
-    expect tab.texts(css(".form-error")) == [
-      "Confirm that the work was done on Mon 15 Mar 2027. Until then, the request goes on waiting.",
-    ]
+    expect tab.texts(css(".form-error")) == [asks_to_confirm]
 
     tab.click(confirmation)
     tab.click("Save answer")
@@ -93,6 +94,38 @@ test "nor does an agreement whose old day has passed, if its new day hasn't" {
     expect not says_it_has_passed(tab)
     tab.click("Save answer")
     expect is_done(tab) and (team.total(13), team.total(15)) == (70, 40)
+  })
+}
+
+test "a tick that the work was done is left out if the answer is then changed" {
+  play(() => {
+    team = new_team()
+    trenching = ask_for_the_15th(team)
+    wait_until(16)
+    tab = choose_answer(team.bo, "They agreed")
+    tab.click(confirmation)
+    tab.click("They refused this day")
+    tab.click("Save answer")
+    expect is_done(tab) and team.item(trenching).request is none
+    expect team.totals([15, 17]) == [0, 110]
+  })
+}
+
+test "an offer that was typed doesn't confirm a late agreement, and can still be saved" {
+  play(() => {
+    team = new_team()
+    _ = ask_for_the_15th(team)
+    wait_until(16)
+    tab = choose_answer(team.bo, "They offered another day")
+    tab.type("Offered day", "2027-03-16")
+    tab.click("They agreed")
+    tab.click("Save answer")
+    expect tab.texts(css(".form-error")) == [asks_to_confirm]
+    expect team.totals([15, 16, 17]) == [40, 0, 110]
+
+    tab.click("They offered another day")
+    tab.click("Save answer")
+    expect is_done(tab) and team.totals([15, 16, 17]) == [0, 40, 70]
   })
 }
 

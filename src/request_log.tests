@@ -41,6 +41,25 @@ test "the log has each request with its own answer, newest first" with test_tabs
   })
 }
 
+test "the Move column sorts by date, and not by how the day is written" with test_tabs {
+  set_time_limit(2m)
+  play(() => {
+    team = new_team()
+    for day in [16, 24, 19] {
+      _ = team.enter("Blasting", day, 70)
+      team.ask(team.enter("Piling", day, 60, later: 1), day + 1)
+    }
+
+    tab = team.bo.open_tab("/requests")
+    tab.click(css("thead button", text: "Move"))
+    expect tab.texts(css("tbody td:nth-child(4)")) == [
+      "Tue 16 Mar 2027 → Wed 17 Mar 2027",
+      "Fri 19 Mar 2027 → Sat 20 Mar 2027",
+      "Wed 24 Mar 2027 → Thu 25 Mar 2027",
+    ]
+  })
+}
+
 test "the log has the last thing that was written about a request" {
   play(() => {
     team = new_team()

@@ -163,3 +163,41 @@ test "a name with any direction mark is refused, wherever it's given or changed"
     }
   })
 }
+
+test "a name that's marked and also taken is refused for its mark" with scenarios {
+  play(() => {
+    team = new_team()
+    _ = team.enter_survey()
+    expect change_name(team, :member, "Cora\u{202c}") fails e and e.message == has_mark
+    for (kind, name) in [
+      (Named.member, "Cora"),
+      (:area, "Dogger Bank"),
+      (:operator, "Northwind"),
+      (:campaign, "Survey"),
+    ] {
+      expect give_name(team, kind, Name("{name}\u{202c}"), "al") fails e and e.message == has_mark
+    }
+  })
+}
+
+test "a blank counts as a space, even in the middle of a word" with scenarios {
+  play(() => {
+    team = new_team()
+    change_name(team, :member, "Co\u{2800}ra")
+    expect team.ann.send(Server.account.rename(Edit.of("ann", "Co ra"))) fails e
+      and e.message == "Someone on the team already has that name."
+  })
+}
+
+test "a refusal points at the field for the name, unless it's a member's" with scenarios {
+  play(() => {
+    team = new_team()
+    for kind in Named.all {
+      give_name(team, kind, "Skua", "al")
+      for name in ["skua", "Tern\u{202c}", "\u{2800}"] {
+        expect give_name(team, kind, Name(name), "bea") fails e
+          and e.field == if kind is :member { none } else { some("name") }
+      }
+    }
+  })
+}
