@@ -2,15 +2,15 @@ import calls { Seen }
 import server/access_test { Customer }
 import server/scenarios { anonymous }
 import server/two_worlds
-import ./account { joined, signed_in }
 import ./campaign_changes { CampaignChange }
 import ./campaigns { NewCampaign }
 import ./days
 import ./held_room
+import ./helpers/logins { id_of, invited, signed_in }
 import ./helpers/team { add_area, add_operator, march, new_team }
 import ./main { play }
 import ./operators
-import ./people { invited }
+import ./people
 import ./plans
 import ./requests
 import ./work { Plan }
@@ -27,7 +27,7 @@ test "each route refuses those who may not use it" with scenarios {
 test "only a coordinator can tell what a member's email address is" with scenarios {
   set_time_limit(5m)
   two_worlds.run(play, worlds => {
-    (admin, (bo, _)) = (signed_in("admin"), invited("bo"))
+    (admin, bo) = (signed_in("admin"), invited("bo"))
     _ = worlds.secretly_either(
       owner: admin,
       outsiders: [bo, anonymous()],
@@ -94,11 +94,11 @@ const only_for_the_team = """
 
 // This is called for each of two users, on one server.
 fn set_up_users(name: Str) -> Customer {
-  (user, signed_out, admin) = (joined(name), joined("old-{name}"), signed_in("admin"))
+  (user, signed_out, admin) = (invited(name), invited("old-{name}"), signed_in("admin"))
   expect signed_out.post("/_calls/sign_out", "").status() == 204
-  (coordinator, _) = invited("lead-{name}", :coordinator)
-  (leaver, leaver_id) = invited("left-{name}", :coordinator)
-  admin.send(Server.people.set_disabled(leaver_id, true))
+  (coordinator, leaver) =
+    (invited("lead-{name}", :coordinator), invited("left-{name}", :coordinator))
+  admin.send(Server.people.set_disabled(id_of("left-{name}"), true))
 
   // The test can't find a way to ask about a change to saved work by itself.
   plan = Plan {

@@ -1,9 +1,6 @@
-// Joining, signing in, and a user's own account.
+// Signing in, and a user's own account.
 import calls { Edit }
-import error
 import server/backend { Password, Session, Tx, User }
-import ../share/joining { anyone_may_join }
-import ./account_mail
 import ./roles { Role }
 import ./state { database, State }
 import ./texts
@@ -43,29 +40,12 @@ pub fn is_name_taken(db: State, user_id: Str, name: Str) -> Bool {
 export query is_coordinator(user: User) -> Bool { user.role >= Role.coordinator.rank() }
 export query is_admin(user: User) -> Bool { user.role >= Role.admin.rank() }
 
-// The page calls this twice: the first call mails a code, and the second brings it. Without that, a
-// stranger could take someone's address, and be given their records by staff who go by it. The
-// function that's passed last runs in the transaction that adds the user. It can refuse them or
-// save rows.
-export mutation join(
-  edit session: Session,
-  name: UserName,
-  email: Text,
-  password: Password,
-  code: Text?,
-) by anyone {
-  safe to repeat
-
-  if not anyone_may_join { fail calls.forbidden("You need an invitation to join.") }
-  account_mail.check_can_send()
-  backend.sign_up_with_code(edit session, email, password, code, database, (draft, user) => {
-    if texts.new_name_problem(name) is not none {
-      fail error.bad_request("That name is blank, or has a mark that sets the direction of text.")
-    }
-
-    if is_name_taken(draft.state, user.id, name) { fail error.conflict("That name is taken.") }
-    draft.state.names.insert(user.id, name)
-  })
+// People only get in by invitation. The page never calls this, which is here to tell that to anyone
+// who does.
+export mutation join(name: UserName, email: Text, password: Password, code: Text?) by anyone {
+  // If it didn't take these, a call that has them would be refused as out of date instead.
+  _ = (name, email, password, code)
+  fail calls.forbidden("You need an invitation to join.")
 }
 
 export mutation sign_in(edit session: Session, email: Text, password: Password) by anyone {

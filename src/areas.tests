@@ -1,6 +1,6 @@
 import test_tabs { css, open_tab }
 import server/scenarios { anonymous }
-import ./account { join_by_form, joined, signed_in }
+import ./helpers/logins { invited, sign_in_by_form, signed_in }
 import ./helpers/team { add_area }
 import ./main { play }
 
@@ -8,7 +8,7 @@ with scenarios
 
 test "a new server has no areas, and a visitor can't ask for them" {
   play(() => {
-    expect joined("ann").send(Server.areas.list()).is_empty()
+    expect invited("ann").send(Server.areas.list()).is_empty()
     expect anonymous().send(Server.areas.list()) fails e and e.kind is :signed_out
   })
 }
@@ -16,7 +16,8 @@ test "a new server has no areas, and a visitor can't ask for them" {
 test "the page says that there are no areas, and a sign-out clears every tab" with test_tabs {
   play(() => {
     tab = open_tab("/areas")
-    join_by_form(tab, "ann")
+    _ = invited("ann")
+    sign_in_by_form(tab, "ann", "a-password")
     expect tab.is_visible("There are no sea areas yet.")
     open_tab("/").click("Sign out")
     expect tab.is_visible("Sign in") and not tab.is_visible("There are no sea areas yet.")
@@ -50,7 +51,7 @@ test "a coordinator adds an area, changes its allowance and removes it" with tes
 
 test "an address that leads nowhere says why" with test_tabs {
   play(() => {
-    tab = joined("ann").open_tab("/days/gone/2027-03-04")
+    tab = invited("ann").open_tab("/days/gone/2027-03-04")
     expect tab.is_visible("That sea area has been removed.") and tab.count(css("main")) == 1
   })
 }
@@ -66,7 +67,7 @@ test "two areas can't have the same name, however it's typed" {
 
 test "a liaison isn't offered changes to an area, and is refused them" with test_tabs {
   play(() => {
-    (ann, id) = (joined("ann"), add_area(signed_in("admin"), "Dogger Bank", 100))
+    (ann, id) = (invited("ann"), add_area(signed_in("admin"), "Dogger Bank", 100))
     tab = ann.open_tab("/areas")
     expect tab.is_visible("100 points a day") and tab.count(css("main button")) == 0
 

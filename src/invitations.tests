@@ -1,9 +1,9 @@
 // Plays generated steps with the team's accounts, and checks after each which invitations are left.
 import tasks
 import server/scenarios { TestClient, kill, start }
-import ./account { signed_in }
+import ./helpers/logins { accepts, id_of, invited, send_invitation, signed_in }
 import ./main { play }
-import ./people { accepts, invited, send_invitation }
+import ./people
 import ./roles { Role }
 
 with scenarios
@@ -82,10 +82,11 @@ fn Model.invite(edit self, sender: Sender, guest: Guest, is_as_equal: Bool) {
 fn play_steps(steps: [Step]) {
   play(() => {
     admin = signed_in("admin")
+    _ = (invited("dee", :admin), invited("eli", :coordinator))
     var model = Model {
       senders: [
-        Account { id: invited("dee", :admin).1, role: :admin },
-        Account { id: invited("eli", :coordinator).1, role: :coordinator },
+        Account { id: id_of("dee"), role: :admin },
+        Account { id: id_of("eli"), role: :coordinator },
       ],
     }
 
@@ -126,7 +127,7 @@ test "a promotion ends nothing, and going back to the earlier role does" {
 
 test "an invitation that races with its sender's removal doesn't outlive it" {
   play(() => {
-    (admin, (dee, dee_id)) = (signed_in("admin"), invited("dee", :admin))
+    (admin, dee, dee_id) = (signed_in("admin"), invited("dee", :admin), id_of("dee"))
     is_demotion = each(false, true)
     simulate(only: [], () => {
       _ = tasks.map_index(2, i => {

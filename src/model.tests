@@ -4,13 +4,13 @@
 import calls { CallError, Edit, Seen }
 import server/scenarios { TestClient, wait }
 import ../share/load { Load }
-import ./account { signed_in }
 import ./areas { AreaDetails }
 import ./call_list
 import ./campaign_changes { Action, CampaignChange, Shift }
 import ./campaigns { NewCampaign }
 import ./days { DayDetail, Refusal }
 import ./held_room { HeldRequest, Hold, Warning }
+import ./helpers/logins { signed_in }
 import ./helpers/team { Team, add_area, add_operator, march, new_team }
 import ./main { play }
 import ./outlook { DaySummary, Standing, Suggestion }

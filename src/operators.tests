@@ -1,6 +1,6 @@
 import test_tabs { css }
 import server/scenarios
-import ./account { joined }
+import ./helpers/logins { invited }
 import ./helpers/team { add_operator }
 import ./main { play }
 
@@ -8,7 +8,7 @@ with scenarios
 
 test "a liaison adds an operator, whom the rest of the team can then call" with test_tabs {
   play(() => {
-    tab = joined("ann").open_tab("/operators")
+    tab = invited("ann").open_tab("/operators")
     expect tab.is_visible("There are no operators yet.")
     tab.click("Add operator")
     tab.type("Company", "Northwind")
@@ -19,7 +19,7 @@ test "a liaison adds an operator, whom the rest of the team can then call" with 
     expect tab.texts(css(".contact span"))
       == ["Ingrid", "+44 (0)1632 960 123", "ingrid@example.com"]
 
-    other = joined("bo").open_tab("/operators")
+    other = invited("bo").open_tab("/operators")
     expect other.texts(css("tbody a")) == ["Northwind", "+44 (0)1632 960 123", "ingrid@example.com"]
     expect other.attribute("+44 (0)1632 960 123", "href") == "tel:+441632960123"
     expect other.attribute("ingrid@example.com", "href") == "mailto:ingrid@example.com"
@@ -28,7 +28,7 @@ test "a liaison adds an operator, whom the rest of the team can then call" with 
 
 test "one liaison's edit doesn't silently undo another's" with test_tabs {
   play(() => {
-    (ann, bo) = (joined("ann"), joined("bo"))
+    (ann, bo) = (invited("ann"), invited("bo"))
     id = add_operator(ann, "Northwind")
     (anns, bos) = (ann.open_tab("/operators/{id}"), bo.open_tab("/operators/{id}"))
     anns.click("Edit contact")
@@ -44,7 +44,7 @@ test "one liaison's edit doesn't silently undo another's" with test_tabs {
 
 test "an operator is listed once, and can be removed" with test_tabs {
   play(() => {
-    ann = joined("ann")
+    ann = invited("ann")
     id = add_operator(ann, "Northwind")
     expect add_operator(ann, "NORTHWIND") fails e
       and e.message == "There's already an operator with that name."
@@ -58,7 +58,7 @@ test "an operator is listed once, and can be removed" with test_tabs {
 
 test "an operator can't be renamed as another, but their own name can be respelled" {
   play(() => {
-    ann = joined("ann")
+    ann = invited("ann")
     (_, id) = (add_operator(ann, "Northwind"), add_operator(ann, "Tern Cables"))
     was = ann.send(Server.operators.one(id)).details
     as_another = Edit.of(was, OperatorDetails { ..was, name: "Northwind" })

@@ -1,7 +1,7 @@
 // The overview, read back from the page.
 import test_tabs { BrowserTab, css }
 import server/scenarios { becomes_true, wait }
-import ./account { signed_in }
+import ./helpers/logins { signed_in }
 import ./helpers/sample { busy_team }
 import ./helpers/team { new_team }
 import ./main { play }

@@ -1,24 +1,10 @@
 import calls { Edit }
 import test_tabs { open_tab }
-import server/scenarios { TestClient, anonymous, checkpoint, start }
-import ./account { mailed_code, signed_in }
+import server/scenarios { anonymous, checkpoint, start }
+import ./helpers/logins { accepts, id_of, invited, mailed_code, send_invitation, signed_in }
 import ./main { play }
 import ./people
 import ./reset
-import ./roles { Role }
-
-// Returns someone whom the admin has invited, and their account's id.
-pub fn invited(name: Str, role: Role = :liaison) -> (TestClient, Text) {
-  (admin, since) = (signed_in("admin"), checkpoint())
-  admin.send(Server.people.invite(name, "{name}@example.com", role))
-  anonymous().send(Server.reset.set_password(mailed_code(name, since), "a-password"))
-  (signed_in(name), id_of(admin, name))
-}
-
-fn id_of(staff: TestClient, name: Str) -> Text {
-  everyone = staff.send(Server.people.list())
-  copy (everyone.first_where(it => it.email == "{name}@example.com") else panic("not listed")).id
-}
 
 test "an admin invites a coordinator, demotes them, and disables them" with scenarios, test_tabs {
   play(() => {
@@ -41,7 +27,7 @@ test "an admin invites a coordinator, demotes them, and disables them" with scen
 
 test "a coordinator can't give a role, or change their equals or an admin" with scenarios {
   play(() => {
-    ((ann, _), _) = (invited("ann", :coordinator), invited("bo", :coordinator))
+    (ann, _) = (invited("ann", :coordinator), invited("bo", :coordinator))
     inviting = Server.people.invite("cy", "cy@example.com", :coordinator)
     expect ann.send(inviting) fails e and e.kind is :forbidden
     for person in ann.send(Server.people.list()) {
@@ -52,8 +38,8 @@ test "a coordinator can't give a role, or change their equals or an admin" with 
 
 test "an admin can disable another, even the first, but not themselves" with scenarios {
   play(() => {
-    ((ann, ann_id), first) = (invited("ann", :admin), signed_in("admin"))
-    ann.send(Server.people.set_disabled(id_of(ann, "admin"), true))
+    (ann, ann_id, first) = (invited("ann", :admin), id_of("ann"), signed_in("admin"))
+    ann.send(Server.people.set_disabled(id_of("admin"), true))
     expect first.send(Server.people.list()) fails e and e.kind is :signed_out
     expect ann.send(Server.people.set_disabled(ann_id, true)) fails e and e.kind is :forbidden
   })
@@ -61,7 +47,7 @@ test "an admin can disable another, even the first, but not themselves" with sce
 
 test "a liaison isn't offered the team's accounts, and is refused them" with scenarios, test_tabs {
   play(() => {
-    (ann, _) = invited("ann")
+    ann = invited("ann")
     expect not ann.open_tab("/").is_visible("Team")
     expect ann.send(Server.people.list()) fails e and e.kind is :forbidden
     inviting = Server.people.invite("cy", "cy@example.com", :liaison)
@@ -71,8 +57,8 @@ test "a liaison isn't offered the team's accounts, and is refused them" with sce
 
 test "an invitation needs a name that nobody else has or had" with scenarios, test_tabs {
   play(() => {
-    (admin, (_, ann_id)) = (signed_in("admin"), invited("ann"))
-    admin.send(Server.people.set_disabled(ann_id, true))
+    (admin, _) = (signed_in("admin"), invited("ann"))
+    admin.send(Server.people.set_disabled(id_of("ann"), true))
     office = admin.open_tab("/team")
     office.type("Their name", "Ann")
     office.type("Their email", "ann.berg@example.com")
@@ -91,7 +77,7 @@ test "an invitation needs a name that nobody else has or had" with scenarios, te
 
 test "an admin who is added by the settings gets a name that's free" with scenarios {
   play(() => {
-    _ = invited("ann").0.send(Server.account.rename(Edit.of("ann", "admin 2")))
+    _ = invited("ann").send(Server.account.rename(Edit.of("ann", "admin 2")))
     start(["ADMIN_EMAIL=rescue@example.com"])
     expect signed_in("rescue").send(Server.account.my_name()) == "Admin 3"
   })
@@ -99,25 +85,9 @@ test "an admin who is added by the settings gets a name that's free" with scenar
 
 // ## Invitations
 
-// Has `sender` invite someone, and returns the code in their link.
-pub fn send_invitation(sender: TestClient, name: Str, role: Role) -> Text {
-  since = checkpoint()
-  sender.send(Server.people.invite(name, "{name}@example.com", role))
-  mailed_code(name, since)
-}
-
-pub fn accepts(code: Str) -> Bool {
-  anonymous().send(Server.reset.set_password(code, "a-password")) catch e {
-    expect e.kind is :forbidden | :invalid
-    return false
-  }
-
-  true
-}
-
 test "an admin who is removed can't come back by their own invitation" with scenarios, test_tabs {
   play(() => {
-    ((dee, _), (cora, _)) = (invited("dee", :admin), invited("cora", :coordinator))
+    (dee, cora) = (invited("dee", :admin), invited("cora", :coordinator))
     expect accepts(send_invitation(dee, "eve", :liaison))
     (own_code, coras_code) =
       (send_invitation(dee, "dee2", :admin), send_invitation(cora, "finn", :liaison))

@@ -1,9 +1,9 @@
 import calls { Edit, Seen }
 import test_tabs { BrowserTab, css }
 import server/scenarios { wait }
-import ./account { signed_in }
 import ./areas
 import ./campaigns { NewCampaign }
+import ./helpers/logins { signed_in }
 import ./helpers/sample { busy_team }
 import ./helpers/team { Team, add_area, add_operator, march, new_team }
 import ./main { play }

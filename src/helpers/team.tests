@@ -10,12 +10,12 @@ import ../campaigns { NewCampaign }
 import ../days { DayDetail }
 import ../held_room
 import ../operators { OperatorDetails }
-import ../people { invited }
 import ../plans { HistoryLine, WorkItem }
 import ../requests
 import ../state { Allowance }
 import ../texts { Name, Note }
 import ../work { Outcome, Plan, Points, Reach }
+import ./logins { invited }
 
 pub fn march(day: Int) -> Date { Date.of(2027, 3, day) else panic("March has no such day") }
 
@@ -40,7 +40,7 @@ pub fn add_operator(liaison: TestClient, name: Name) -> Text {
 pub data Team { cora: TestClient, ann: TestClient, bo: TestClient, northwind: Text, dogger: Text }
 
 pub fn new_team() -> Team {
-  (cora, ann, bo) = (invited("cora", :coordinator).0, invited("ann").0, invited("bo").0)
+  (cora, ann, bo) = (invited("cora", :coordinator), invited("ann"), invited("bo"))
   (northwind, dogger) = (add_operator(ann, "Northwind"), add_area(cora, "Dogger Bank", 100))
   Team { cora, ann, bo, northwind, dogger }
 }
