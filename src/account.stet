@@ -21,20 +21,14 @@ export mutation rename(edit db: State, edit tx: Tx, change: Edit<UserName>) -> U
   name
 }
 
-// Someone who has been disabled keeps their name, since the history still shows it. Only a new name
-// is checked, so that whatever someone is already called, their invitation can be sent again.
 pub fn save_name(edit db: State, user_id: Str, name: UserName) {
-  if db.names.get(user_id) == name { return }
-  if texts.new_name_problem(name) is some(problem) { fail calls.invalid(problem) }
-  if is_name_taken(db, user_id, name) {
-    fail calls.invalid("Someone on the team already has that name.")
-  }
-
+  texts.check_name(:member, name, db.names.get(user_id), () => other_names(db, user_id))
   db.names.put(user_id, name)
 }
 
-pub fn is_name_taken(db: State, user_id: Str, name: Str) -> Bool {
-  db.names.all().to_list().any(((id, other)) => id != user_id and texts.are_alike(other, name))
+// Someone who has been disabled keeps their name, since the history still shows it.
+pub fn other_names(db: State, user_id: Str) -> List<UserName> {
+  db.names.all().to_list().filter_map(((id, name)) => if id != user_id { name } else { none })
 }
 
 export query is_coordinator(user: User) -> Bool { user.role >= Role.coordinator.rank() }

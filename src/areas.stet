@@ -49,20 +49,12 @@ export mutation remove(staff: Staff, edit db: State, seen: Seen<ListedArea>) {
   db.areas.remove(id)
 }
 
-// Only a new name is checked, so that whatever an area is already called, it can be given an
-// allowance.
 fn save(edit db: State, id: Str, details: AreaDetails) {
-  is_new_name = db.areas.get(id)?.name != details.name
-  if is_new_name and texts.new_name_problem(details.name) is some(problem) {
-    fail calls.invalid(problem, field: "name")
-  }
-
-  is_taken = db.areas.all()
-    .to_list()
-    .any(((other_id, other)) => other_id != id and texts.are_alike(other.name, details.name))
-  if is_new_name and is_taken {
-    fail calls.invalid("There's already an area with that name.", field: "name")
-  }
-
+  texts.check_name(:area, details.name, db.areas.get(id)?.name, () => other_names(db, id))
   db.areas.put(id, Area { name: details.name, allowance: details.allowance })
+}
+
+fn other_names(db: State, id: Str) -> List<Name> {
+  areas = db.areas.all().to_list()
+  areas.filter_map(((other_id, it)) => if other_id != id { it.name } else { none })
 }

@@ -213,24 +213,24 @@ export mutation rename(user: User, edit db: State, id: Text, change: Edit<Name>)
 
   was = access.campaign(db, user, id)
   name = change.over(was.name)
-  if name != was.name { save(edit db, id, Campaign { ..was, name }) }
+  save(edit db, id, Campaign { ..was, name })
   name
 }
 
 fn save(edit db: State, id: Str, take campaign: Campaign) {
-  if texts.new_name_problem(campaign.name) is some(problem) {
-    fail calls.invalid(problem, field: "name")
+  // The proof of `State.rules` needs this.
+  claim if succeeds and (old db).campaigns.row(id)?.name != campaign.name {
+    rules.is_only_campaign_named(db, id, campaign)
   }
 
-  is_taken = db.campaigns.all().to_list().any(((other_id, other)) => {
-    other_id != id
-      and other.operator_id == campaign.operator_id
-      and texts.are_alike(other.name, campaign.name)
-  })
-
-  if is_taken {
-    fail calls.invalid("This operator already has a campaign with that name.", field: "name")
-  }
-
+  was = db.campaigns.get(id)?.name
+  texts.check_name(:campaign, campaign.name, was, () => other_names(db, id, campaign.operator_id))
   db.campaigns.put(id, campaign)
+}
+
+// Two operators can each have a campaign with the same name.
+fn other_names(db: State, id: Str, operator_id: Str) -> List<Name> {
+  db.campaigns.all().to_list().filter_map(((other_id, it)) => {
+    if other_id != id and it.operator_id == operator_id { it.name } else { none }
+  })
 }

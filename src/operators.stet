@@ -75,7 +75,7 @@ fn remove_campaigns(edit db: State, operator_id: Str) {
 }
 
 // An operator who was listed twice could be called twice, by liaisons who didn't know of each
-// other. Only a new name is checked, so that whatever one is already called, they can be edited.
+// other.
 fn save(edit db: State, user: User, id: Str, details: OperatorDetails) {
   // `State.rules` says this of the other names, and can't look inside an operator.
   claim if succeeds and texts.has_direction_mark(details.name) {
@@ -83,16 +83,12 @@ fn save(edit db: State, user: User, id: Str, details: OperatorDetails) {
   }
 
   OperatorDetails { name, contact, phone, email, notes } = details
-  is_taken = access.operators(db, user)
-    .any(((other_id, other)) => other_id != id and texts.are_alike(other.name, name))
-  is_new_name = access.former_operator(db, user, id)?.name != name
-  if is_new_name and texts.new_name_problem(name) is some(problem) {
-    fail calls.invalid(problem, field: "name")
-  }
-
-  if is_new_name and is_taken {
-    fail calls.invalid("There's already an operator with that name.", field: "name")
-  }
-
+  saved_name = access.former_operator(db, user, id)?.name
+  texts.check_name(:operator, name, saved_name, () => other_names(db, user, id))
   db.operators.put(id, access.for_the_team(Operator { name, contact, phone, email, notes }))
+}
+
+fn other_names(db: State, user: User, id: Str) -> List<Name> {
+  operators = access.operators(db, user)
+  operators.filter_map(((other_id, it)) => if other_id != id { it.name } else { none })
 }

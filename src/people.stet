@@ -13,6 +13,7 @@ import ./account_mail
 import ./roles
 import ./roles { Role }
 import ./state { database, State }
+import ./texts
 
 // If the role went to whoever joined first, a stranger could take over a new server. If no admin
 // can sign in, a new ADMIN_EMAIL adds another, who can then disable the old ones.
@@ -29,7 +30,7 @@ pub fn add_first_admin() {
 // A name that's in use mustn't keep a new admin out.
 fn name_admin(edit db: State, id: Str) {
   var name: UserName = "Admin", number = 1
-  while account.is_name_taken(db, id, name) {
+  while texts.is_taken(name, account.other_names(db, id)) {
     number += 1
     name = "Admin {number}"
   }
