@@ -1,5 +1,6 @@
 // Room that's held for a request has been promised to an operator. A plan can still take it, but
-// only once its author has been warned.
+// only once its author has been warned. A change to one piece of work or to many is first turned
+// into `LoadChange`s, and then `at_stake` decides both what's refused and what the warning says.
 import calls
 import time { Date }
 import server/backend { Now, User }
@@ -7,36 +8,39 @@ import ../share/load { Load }
 import ../share/refusals
 import ./access
 import ./account
-import ./load_changes { LoadChange }
+import ./load_changes { LoadChange, Replacement }
 import ./moves
 import ./state { State }
-import ./work { Plan, Request, Work }
+import ./work { Plan, Request }
 
 // One waiting request. If it's withdrawn and made again, that's another.
 pub data Hold { work_id: Text, request: Request }
 
 pub data HeldRequest { hold: Hold, title: Text, operator: Text, asker: Text }
 
-// `load` is what the day would have, with the plan on it.
+// `load` is what the day would have after the change.
 pub data Warning { area: Text, day: Date, load: Load, requests: List<HeldRequest> }
 
-// What to tell someone who wants `plan` to count, as new work or else in place of the work `id`.
+// What to tell someone who wants `plan` to count, as new work or else in place of the work `id`. A
+// plan only raises its own day, so there's one warning at most.
 export query warning(user: User, db: State, now: Now, id: Text?, plan: Plan) -> Warning? {
-  area = access.area(db, user, plan.area_id).name
-  was = if id is some(work_id) { some(access.work(db, user, work_id)) } else { none }
-  load = load_with(db, was, plan)
-  holds = at_stake(db, user, plan.area_id, plan.day, load, time.date(now))
-  if holds.is_empty() { return none }
-  Warning { area, day: plan.day, load, requests: describe(db, user, holds) }
+  _ = access.area(db, user, plan.area_id)  // An unknown area is refused before unknown work.
+  was = if id is some(work_id) { access.work(db, user, work_id).counted_plan() } else { none }
+  changes = load_changes.of(db, user, [Replacement { was, now: plan }])
+  warnings_for(db, user, changes, time.date(now)).pop()
 }
 
-// The same for a change to many pieces, with one for each day concerned.
+// A warning for each day on which `changes` take held room.
 pub fn warnings_for(db: State, user: User, changes: [LoadChange], today: Date) -> List<Warning> {
   changes.filter_map(change => {
-    LoadChange { area_id, area, day, after, .. } = change
-    holds = at_stake(db, user, area_id, day, after, today)
+    holds = at_stake(db, user, change, today)
     if holds.is_empty() { return none }
-    Warning { area, day, load: after, requests: describe(db, user, holds) }
+    Warning {
+      area: change.area,
+      day: change.day,
+      load: change.after,
+      requests: describe(db, user, holds),
+    }
   })
 }
 
@@ -52,35 +56,25 @@ fn describe(db: State, user: User, holds: [Hold]) -> List<HeldRequest> {
   })
 }
 
-// Refuses to put `work` in place of `was` unless each request whose room it takes is `confirmed`.
-pub fn check(db: State, user: User, was: Work?, work: Work, today: Date, confirmed: [Hold]) {
-  if work.is_canceled { return }
-  plan = work.plan
-  load = load_with(db, was, plan)
-  check_confirmed(at_stake(db, user, plan.area_id, plan.day, load, today), confirmed)
-}
-
-// The same for a change to many pieces.
-pub fn check_all(db: State, user: User, changes: [LoadChange], today: Date, confirmed: [Hold]) {
+// Refuses `changes` unless each request that their warnings would name is `confirmed`.
+pub fn check(db: State, user: User, changes: [LoadChange], today: Date, confirmed: [Hold]) {
   claim succeeds == every change in changes { is_confirmed(db, change, today, confirmed) }
 
   for done, change in changes {
     invariant every earlier in changes[..done] { is_confirmed(db, earlier, today, confirmed) }
 
-    check_confirmed(at_stake(db, user, change.area_id, change.day, change.after, today), confirmed)
+    if not at_stake(db, user, change, today).all(hold => confirmed.has(hold)) {
+      fail calls.invalid("This would take room that's held for a request.")
+        .with_code(refusals.takes_held_room)
+    }
   }
 }
 
-fn check_confirmed(holds: [Hold], confirmed: [Hold]) {
-  if holds.all(hold => confirmed.has(hold)) { return }
-  fail calls.invalid("This would take room that's held for a request.")
-    .with_code(refusals.takes_held_room)
-}
-
-// The requests whose room is taken if the day's load becomes `load`.
-fn at_stake(db: State, user: User, area_id: Str, day: Date, load: Load, today: Date) -> List<Hold> {
-  is_raised = load.total() > db.load(area_id, day).total()
-  if day < today or not is_raised or not load.is_over() { return [] }
+// The requests whose room is taken on that day.
+fn at_stake(db: State, user: User, change: LoadChange, today: Date) -> List<Hold> {
+  LoadChange { area_id, day, after, .. } = change
+  is_raised = after.total() > db.load(area_id, day).total()
+  if day < today or not is_raised or not after.is_over() { return [] }
 
   holds_on(db, user, area_id, day)
 }
@@ -100,20 +94,7 @@ fn holds_on(db: State, user: User, area_id: Str, day: Date) -> List<Hold> {
   })
 }
 
-// The load of the plan's day, with it in place of `was`.
-fn load_with(db: State, was: Work?, plan: Plan) -> Load {
-  var load = db.load(plan.area_id, plan.day)
-  load.planned += plan.points
-  if was is some(work) and not work.is_canceled {
-    if work.plan.area_id == plan.area_id and work.plan.day == plan.day {
-      load.planned -= work.plan.points
-    }
-  }
-
-  load
-}
-
-// ## What the claims in plans.stet say
+// ## What the claims say
 
 // Rule 15 in NOTES.md, from the loads before and after a change, whatever that was.
 pub spec fn takes_only(before: State, after: State, today: Date, confirmed: [Hold]) -> Bool {

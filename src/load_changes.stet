@@ -1,4 +1,4 @@
-// What a change to many pieces of work would do to each day, taken as a whole.
+// What a change to one or more pieces of work would do to each day, taken as a whole.
 import time { Date }
 import server/backend { User }
 import ../share/load { Load }
@@ -39,6 +39,10 @@ pub fn of(db: State, user: User, replacements: [Replacement]) -> List<LoadChange
     every key: (Text, Date) {
       (gain(replacements, key) != 0) == any change in result { (change.area_id, change.day) == key }
     }
+  }
+
+  claim if fails {
+    any key: (Text, Date) { gain(replacements, key) != 0 and db.areas.row(key.0) is none }
   }
 
   var changes = List<LoadChange>()

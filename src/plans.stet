@@ -184,7 +184,8 @@ pub fn save(edit db: State, user: User, id: Str, take work: Work, today: Date, c
   claim if succeeds { held_room.takes_only(old db, db, today, confirmed) }
 
   if not work.is_canceled { check_unoccupied(db, user, id, work.plan) }
-  held_room.check(db, user, db.work.get(id), work, today, confirmed)
+  changes = load_changes.of(db, user, [replacement(db, id, work)])
+  held_room.check(db, user, changes, today, confirmed)
   db.save_work(id, work)
 }
 
@@ -212,12 +213,8 @@ pub fn save_all(
     identical(db.work.row(id), (old db).work.row(id)) or any piece in pieces { piece.0 == id }
   }
 
-  replacements = pieces.map(((id, work)) => Replacement {
-    was: db.work.get(id)?.counted_plan(),
-    now: work.counted_plan(),
-  })
-
-  held_room.check_all(db, user, load_changes.of(db, user, replacements), today, confirmed)
+  replacements = pieces.map(((id, work)) => replacement(db, id, work))
+  held_room.check(db, user, load_changes.of(db, user, replacements), today, confirmed)
   before = copy db
   for done, (id, work) in pieces {
     invariant every (saved_id, saved) in pieces[..done] {
@@ -243,6 +240,10 @@ pub fn save_all(
   // `totals_follow` says that this can't happen, but the prover can't get from that to the store's
   // own test, which `State.invariants` needs.
   if not db.adds_up(before) { panic("the days' totals follow the work") }
+}
+
+fn replacement(db: State, id: Str, work: Work) -> Replacement {
+  Replacement { was: db.work.get(id)?.counted_plan(), now: work.counted_plan() }
 }
 
 fn check_unoccupied(db: State, user: User, id: Str, plan: Plan) {
