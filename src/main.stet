@@ -30,7 +30,7 @@ claim never uses private_rows.read_as except [access.operator]
 claim never uses access.for_the_team except [operators.save]
 
 // So that a route that's added later saves a plan by plans.save or save_all, which check for held
-// room.
+// room. requests.close checks an offer itself.
 claim never uses state.State.save_work except [
   plans.save,
   plans.save_all,

@@ -7,8 +7,8 @@ import ./work { Plan, Work }
 pub type Obstacle =
   | canceled
   | waiting
-  | work_has_passed
-  | day_has_passed
+  | old_day_has_passed
+  | new_day_has_passed
   | out_of_reach
   | refused
   | not_overloaded
@@ -65,8 +65,8 @@ pub fn obstacle(db: State, work: Work, to: Date, today: Date) -> Obstacle? {
   plan = work.plan
   if work.is_canceled { return :canceled }
   if work.request is not none { return :waiting }
-  if plan.day < today { return :work_has_passed }
-  if to < today { return :day_has_passed }
+  if plan.day < today { return :old_day_has_passed }
+  if to < today { return :new_day_has_passed }
   if not plan.reaches(to) { return :out_of_reach }
   if work.was_refused(to) { return :refused }
   if not db.load(plan.area_id, plan.day).is_over() { return :not_overloaded }

@@ -179,7 +179,7 @@ export mutation set_canceled(
 }
 
 // This checks and saves in one transaction, so a request that came while a form was open counts.
-pub fn save(edit db: State, user: User, id: Str, take work: Work, today: Date, confirmed: [Hold]) {
+fn save(edit db: State, user: User, id: Str, take work: Work, today: Date, confirmed: [Hold]) {
   proved require work.request is none
   claim if succeeds { held_room.takes_only(old db, db, today, confirmed) }
 

@@ -9,6 +9,7 @@ import ../share/refusals
 import ../share/words
 import ./access
 import ./held_room { Hold }
+import ./load_changes { Replacement }
 import ./moves { Obstacle }
 import ./plans { WorkItem }
 import ./request_log
@@ -80,8 +81,8 @@ fn explain(db: State, user: User, saved: Work, to: Date, obstacle: Obstacle) -> 
   match obstacle {
     :canceled => "This work has been canceled."
     :waiting => "This work has already been asked to move, and is waiting for an answer."
-    :work_has_passed => "This work was on {old_day}, which has passed."
-    :day_has_passed => "{new_day} has already passed."
+    :old_day_has_passed => "This work was on {old_day}, which has passed."
+    :new_day_has_passed => "{new_day} has already passed."
     :out_of_reach => "This work can't move as far as {new_day}."
     :refused => {
       operator = request_log.refused_by(db, user, saved, to)
@@ -124,10 +125,7 @@ export mutation follow_up(
   db.save_work(seen.value.id, saved)
 }
 
-// An answer is never turned away for lack of room, since the room was held for it. But no room was
-// held for a day that's offered, so if it takes another request's, that has to be `confirmed`, as
-// it does for an edit. A late answer may have been given on the phone in good time, so it's
-// accepted too, but an agreement to a day that has passed has to say that the work `was_done` then.
+// Ends a request. `confirmed` is only for an offer, and `was_done` for an agreement.
 export mutation close(
   user: User,
   edit db: State,
@@ -184,29 +182,50 @@ export mutation close(
   }
 
   var saved = waiting_work(db, user, seen)
-  if outcome is :withdrawn and not access.may_withdraw(tx.user_id, tx.role, saved) {
+  today = time.date(tx.now)
+  match outcome {
+    :agreed => check_agreement(saved, today, was_done)
+    :offered(day) => check_offer(db, user, saved, day, today, confirmed)
+    :withdrawn => check_withdrawal(saved, tx)
+    :refused | :cannot_move => {}
+  }
+
+  saved.close_request(outcome, access.stamp(tx), note)
+  db.save_work(seen.value.id, saved)
+}
+
+// An agreement is never turned away for lack of room, since the room was held for it. A late one
+// may have been given on the phone in good time, so it only has to say that the work `was_done`.
+fn check_agreement(saved: Work, today: Date, was_done: Bool) {
+  if saved.request?.to is some(to) and to < today and not was_done {
+    fail calls.invalid(
+      "Confirm that the work was done on {words.day_with_year(to)}. Until then, the request goes on waiting."
+    ).with_code(refusals.new_day_has_passed)
+  }
+}
+
+fn check_withdrawal(saved: Work, tx: Tx) {
+  if not access.may_withdraw(tx.user_id, tx.role, saved) {
     fail calls.forbidden(
       "Only the person who recorded this request, or a coordinator, can withdraw it."
     )
   }
+}
 
-  today = time.date(tx.now)
-  if outcome is :agreed and not was_done and saved.request?.to is some(to) and to < today {
-    fail calls.invalid(
-      "Confirm that the work was done on {words.day_with_year(to)}. Until then, the request goes on waiting."
-    ).with_code(refusals.day_has_passed)
-  }
+// No room was held for a day that's offered, so taking another request's has to be `confirmed`, as
+// it does for an edit.
+fn check_offer(db: State, user: User, saved: Work, day: Date, today: Date, confirmed: [Hold]) {
+  proved require db.areas.row(saved.plan.area_id) is not none
+  claim succeeds
+    == (is_fair_offer(db, saved.plan, saved.request, day, today)
+      and not held_room.needs_warning(db, Plan { ..saved.plan, day }, confirmed))
 
-  if outcome is :offered(day) and offer_problem(db, user, saved, day, today) is some(problem) {
+  if offer_problem(db, user, saved, day, today) is some(problem) {
     fail calls.invalid(problem, field: "outcome.offered")
   }
 
-  saved.close_request(outcome, access.stamp(tx), note)
-  if outcome is :offered(_) {
-    plans.save(edit db, user, seen.value.id, saved, today, confirmed)
-  } else {
-    db.save_work(seen.value.id, saved)
-  }
+  moved = Replacement { was: saved.plan, now: Plan { ..saved.plan, day } }
+  held_room.check(db, user, load_changes.of(db, user, [moved]), today, confirmed)
 }
 
 // Why the work can't go to the day that was offered. That's the operator's own choice, so neither

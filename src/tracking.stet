@@ -10,7 +10,11 @@ import ./state { State }
 import ./work { Move, Work }
 
 // Why a request needs someone to look at it.
-pub type Concern = day_has_passed | not_needed | new_day_overloaded | time_to_chase
+pub type Concern =
+  | day_has_passed  // either of its two days
+  | not_needed
+  | new_day_overloaded
+  | time_to_chase
 
 // `latest` is the request itself, or else its newest follow-up.
 pub data WaitingRequest {

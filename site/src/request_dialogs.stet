@@ -49,7 +49,7 @@ view AnswerForm(request: WaitingRequest, on.close) {
       confirmed = holds_in(@warning.take())
       await Server.requests.close(@decision.seen, form, confirmed: confirmed) catch e {
         // Midnight may have come while the form was open.
-        if e.code == refusals.day_has_passed { @has_new_day_passed = true }
+        if e.code == refusals.new_day_has_passed { @has_new_day_passed = true }
         day = @offered_day else fail e
         @warning = await warning_after(e, request.item.id, Plan { ..request.item.plan, day })
         return
