@@ -1,14 +1,12 @@
 // Slipping a campaign or calling it off: first choose the change, and then see it and save it.
-import calls { CallError, Seen }
+import calls { Seen }
 import time { Date }
 import widgets/toasts
-import ../../share/refusals
 import ../../share/words
 import ../../src/campaign_changes { CampaignChange, Preview, Shift }
 import ../../src/campaigns { ListedCampaign }
-import ../../src/held_room { Warning }
 import ./forms { Field, FormButtons, FormDialog }
-import ./room_warning { WarningDialog, has_just_changed, holds_in }
+import ./room_warning { RoomForm, room_check }
 import ./wording
 
 pub table ChangeKind | verb: Str {
@@ -25,7 +23,7 @@ data Shown { change: CampaignChange, preview: Preview, is_afresh: Bool }
 
 pub view CampaignChangeDialog(campaign: ListedCampaign, kind: ChangeKind, today: Date, on.close) {
   var shown: Shown? = none
-  var warning: List<Warning>? = none
+  live room = room_check()
 
   fn show(change: CampaignChange, is_afresh: Bool = false) {
     preview = await Server.campaign_changes.preview(change) catch e {
@@ -47,25 +45,25 @@ pub view CampaignChangeDialog(campaign: ListedCampaign, kind: ChangeKind, today:
   }
 
   fn save(change: CampaignChange, preview: Preview) {
-    confirmed = holds_in(@warning.take())
-
-    // allow(unchecked-edit): the preview is a copy of what was shown, which no refresh changes
-    await Server.campaign_changes.save(change, Seen.of(preview.pieces), confirmed) catch e {
-      if e.code == "changed_elsewhere" {
-        await show(change, is_afresh: true)
-      } else {
-        @warning = await warning_after(e, change)
-      }
-
-      return
+    saved = await @room.save(
+      confirmed => {
+        // allow(unchecked-edit): the preview is a copy of what was shown, which no refresh changes
+        await Server.campaign_changes.save(change, Seen.of(preview.pieces), confirmed)
+      },
+      () => (await Server.campaign_changes.preview(change)).warning,
+    ) catch e {
+      if e.code != "changed_elsewhere" { fail e }
+      return await show(change, is_afresh: true)
     }
 
+    if saved is none { return }
     toasts.show("{pieces(preview)} changed.", kind: :success)
     await on.close()
   }
 
   <FormDialog title="{kind.verb} {campaign.name}" on.close={on.close()}>
-    <form
+    <RoomForm
+      room={@room}
       key={(campaign.id, kind)}
       on.submit={
         if @shown is some(it) { return await save(it.change, it.preview) }
@@ -101,18 +99,8 @@ pub view CampaignChangeDialog(campaign: ListedCampaign, kind: ChangeKind, today:
       } else {
         <FormButtons submit="Preview" on.cancel={on.close()}/>
       }
-      if @warning is some(days) {
-        <WarningDialog warning={days} on.close={@warning = none}/>
-      }
-    </form>
+    </RoomForm>
   </FormDialog>
-}
-
-fn warning_after(error: CallError, change: CampaignChange) -> List<Warning> {
-  if error.code != refusals.takes_held_room { fail error }
-  preview = await Server.campaign_changes.preview(change)
-  if preview.warning.is_empty() { fail has_just_changed() }
-  preview.warning
 }
 
 fn pieces(preview: Preview) -> Text { preview.pieces.size.with_noun("piece", "pieces") }

@@ -1,36 +1,29 @@
 // The dialogs for entering a campaign and renaming one.
-import calls { CallError }
 import editing { Draft }
 import router
 import time { Date }
 import ../../share/campaign_days
-import ../../share/refusals
 import ../../share/words
 import ../../src/campaigns { ListedCampaign, NewCampaign }
-import ../../src/held_room { Warning }
 import ./forms { Field, FormButtons, FormDialog }
-import ./room_warning { WarningDialog, has_just_changed, holds_in }
+import ./room_warning { RoomForm, room_check }
 import ./work_forms { OperatorAndArea, ReachFields }
 
 // An operator's own screen passes their id, so that they're already chosen.
 pub view NewCampaignDialog(operator_id: Str = "", on.close) {
   var draft = Draft<NewCampaign>.blank().preset((edit new) => new.operator_id.set(operator_id))
-  var warning: List<Warning>? = none
+  live room = room_check()
+
+  fn add(entered: NewCampaign) {
+    saved = await @room.save(
+      confirmed => await Server.campaigns.add(entered, confirmed),
+      () => await Server.campaigns.warnings(entered),
+    )
+    if saved is some(id) { router.push("/campaigns/{id}") }
+  }
 
   <FormDialog title="Enter a campaign" on.close={on.close()}>
-    <form
-      edits={edit @draft}
-      key="new campaign"
-      on.submit={
-        confirmed = holds_in(@warning.take())
-        id = await Server.campaigns.add(form, confirmed: confirmed) catch e {
-          @warning = await warning_after(e, form)
-          return
-        }
-
-        router.push("/campaigns/{id}")
-      }
-    >
+    <RoomForm room={@room} edits={edit @draft} key="new campaign" on.submit={await add(form)}>
       <Field
         label="Name"
         placeholder="Piling, phase 2"
@@ -57,18 +50,8 @@ pub view NewCampaignDialog(operator_id: Str = "", on.close) {
       />
       <ReachFields earlier={edit @draft.days_earlier} later={edit @draft.days_later}/>
       <FormButtons submit="Add" on.cancel={on.close()}/>
-      if @warning is some(shown) {
-        <WarningDialog warning={shown} on.close={@warning = none}/>
-      }
-    </form>
+    </RoomForm>
   </FormDialog>
-}
-
-fn warning_after(error: CallError, entered: NewCampaign) -> List<Warning> {
-  if error.code != refusals.takes_held_room { fail error }
-  warning = await Server.campaigns.warnings(entered)
-  if warning.is_empty() { fail has_just_changed() }
-  warning
 }
 
 // A calendar, with a column for each day of the week.

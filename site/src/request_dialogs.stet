@@ -1,16 +1,16 @@
 // The dialogs that take a waiting request further.
-import calls
+import calls { Seen }
 import time { Date }
 import widgets/toasts
 import ../../share/refusals
 import ../../share/words
-import ../../src/held_room { Warning }
 import ../../src/plans { WorkItem }
 import ../../src/requests
+import ../../src/texts { Note }
 import ../../src/tracking { WaitingRequest }
-import ../../src/work { Plan }
+import ../../src/work { Outcome, Plan }
 import ./forms { Field, FormButtons, FormDialog, NoteField }
-import ./room_warning { WarningDialog, holds_in, warning_after }
+import ./room_warning { RoomForm, plan_warning, room_check }
 import ./wording
 
 pub table Step | title: Str {
@@ -41,24 +41,37 @@ view AnswerForm(request: WaitingRequest, on.close) {
   var chosen = ""
   var has_new_day_passed = request.has_new_day_passed
   var offered_day: Date? = none
-  var warning: List<Warning>? = none
+  live room = room_check()
 
-  <form
-    key={form_key(request)}
-    on.submit={
-      confirmed = holds_in(@warning.take())
-      await Server.requests.close(@decision.seen, form, confirmed: confirmed) catch e {
-        // Midnight may have come while the form was open.
-        if e.code == refusals.new_day_has_passed { @has_new_day_passed = true }
-        day = @offered_day else fail e
-        @warning = await warning_after(e, request.item.id, Plan { ..request.item.plan, day })
-        return
-      }
-
-      toasts.show("The answer has been recorded.", kind: :success)
-      on.close()
+  fn save(seen: Seen<WorkItem>, outcome: Outcome, note: Note, was_done: Bool = false) {
+    match outcome {
+      :agreed => await save_agreement(seen, note, was_done)
+      :offered(day) => if not await save_offer(seen, day, note) { return }
+      else => await Server.requests.close(seen, outcome, note)
     }
-  >
+
+    toasts.show("The answer has been recorded.", kind: :success)
+    on.close()
+  }
+
+  fn save_agreement(seen: Seen<WorkItem>, note: Note, was_done: Bool) {
+    await Server.requests.close(seen, :agreed, note, was_done: was_done) catch e {
+      // Midnight may have come while the form was open.
+      if e.code == refusals.new_day_has_passed { @has_new_day_passed = true }
+      fail e
+    }
+  }
+
+  // Returns false if it's waiting for a warning to be confirmed.
+  fn save_offer(seen: Seen<WorkItem>, day: Date, note: Note) -> Bool {
+    saved = await @room.save(
+      confirmed => await Server.requests.close(seen, :offered(day), note, confirmed),
+      () => await plan_warning(request.item.id, Plan { ..request.item.plan, day }),
+    )
+    saved is not none
+  }
+
+  <RoomForm room={@room} key={form_key(request)} on.submit={await save(@decision.seen, form)}>
     <fieldset class="answers">
       <legend>"What did they say?"</legend>
       <Answer
@@ -90,10 +103,7 @@ view AnswerForm(request: WaitingRequest, on.close) {
     if @chosen == "offered" { <OfferedDay request={request} day={edit @offered_day}/> }
     <NoteField placeholder="Who answered, and any reason that they gave"/>
     <FormButtons submit="Save answer" on.cancel={on.close()}/>
-    if @warning is some(shown) {
-      <WarningDialog warning={shown} on.close={@warning = none}/>
-    }
-  </form>
+  </RoomForm>
 }
 
 // `outcome` is the name of one of Outcome's cases.

@@ -1,14 +1,15 @@
 // The dialogs for entering planned work and changing it.
+import calls { Edit }
 import editing { Draft }
+import form_state
 import router
 import ../../src/areas
 import ../../src/campaigns
-import ../../src/held_room { Warning }
 import ../../src/operators
 import ../../src/plans { WorkItem }
 import ../../src/work { Plan, Reach }
 import ./forms { Field, FormButtons, FormDialog }
-import ./room_warning { WarningDialog, holds_in, warning_after }
+import ./room_warning { RoomForm, plan_warning, room_check }
 
 // An operator's own screen passes their id, so that they're already chosen. To repeat some work on
 // another day, `like` fills in the whole form.
@@ -17,59 +18,44 @@ pub view NewWorkDialog(operator_id: Str = "", like: Plan? = none, on.close) {
     if like is some(plan) { new.set(plan) } else { new.operator_id.set(operator_id) }
   })
 
-  var warning: List<Warning>? = none
+  live room = room_check()
+
+  fn add(plan: Plan) {
+    saved = await @room.save(
+      confirmed => await Server.plans.add(plan, confirmed),
+      () => await plan_warning(none, plan),
+    )
+    if saved is some(id) { router.push("/work/{id}") }
+  }
 
   <FormDialog title="Enter planned work" on.close={on.close()}>
-    <form
-      edits={edit @draft}
-      key="new"
-      on.submit={
-        confirmed = holds_in(@warning.take())
-        id = await Server.plans.add(form, confirmed: confirmed) catch e {
-          @warning = await warning_after(e, none, form)
-          return
-        }
-
-        router.push("/work/{id}")
-      }
-    >
+    <RoomForm room={@room} edits={edit @draft} key="new" on.submit={await add(form)}>
       <PlanFields plan={edit @draft}/>
       <FormButtons submit="Add" on.cancel={on.close()}/>
-      if @warning is some(shown) {
-        <WarningDialog warning={shown} on.close={@warning = none}/>
-      }
-    </form>
+    </RoomForm>
   </FormDialog>
 }
 
 pub view EditWorkDialog(item: WorkItem, on.close) {
   var draft = Draft.of(item.plan)
-  var warning: List<Warning>? = none
+  live room = room_check()
+
+  fn save(change: Edit<Plan>) {
+    saved = await @room.save(
+      confirmed => await Server.plans.update(item.id, change, confirmed),
+      () => await plan_warning(item.id, form_state.typed(change)),
+    )
+    if saved is not none { on.close() }
+  }
 
   <FormDialog title="Edit the plan" on.close={on.close()}>
     <p class="muted">
       "This is for corrections, and for changes that the operator has made by themselves. To ask them to move, record a request."
     </p>
-    <form
-      edits={edit @draft}
-      key={item.id}
-      on.submit={
-        confirmed = holds_in(@warning.take())
-        await Server.plans.update(item.id, form, confirmed: confirmed) catch e {
-          // allow(unchecked-edit): this only asks about the plan, and saves nothing
-          @warning = await warning_after(e, item.id, form)
-          return
-        }
-
-        on.close()
-      }
-    >
+    <RoomForm room={@room} edits={edit @draft} key={item.id} on.submit={await save(form)}>
       <PlanFields plan={edit @draft}/>
       <FormButtons submit="Save" on.cancel={on.close()}/>
-      if @warning is some(shown) {
-        <WarningDialog warning={shown} on.close={@warning = none}/>
-      }
-    </form>
+    </RoomForm>
   </FormDialog>
 }
 

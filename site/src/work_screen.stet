@@ -3,13 +3,12 @@ import calls
 import widgets/dialog
 import ../../share/words
 import ../../src/days
-import ../../src/held_room { Warning }
 import ../../src/plans { HistoryLine, WorkItem }
 import ../../src/tracking
 import ../../src/work { Plan }
 import ./layout { Heading, Shell }
 import ./request_list { RequestList }
-import ./room_warning { WarningDialog, holds_in, warning_after }
+import ./room_warning { WarningDialog, plan_warning, room_check }
 import ./wording
 import ./work_forms { EditWorkDialog, NewWorkDialog }
 
@@ -70,18 +69,17 @@ view WorkScreen(id: Text) at "/work/{id}" in Shell {
 
 view CancelButton(item: WorkItem) {
   live decision = calls.deciding_on(item)
-  var warning: List<Warning>? = none
+  live room = room_check()
 
   fn reinstate() {
-    confirmed = holds_in(@warning.take())
-    await Server.plans.set_canceled(@decision.seen, false, confirmed) catch e {
-      @warning = await warning_after(e, item.id, item.plan)
-    }
+    @room.press()
+    _ = await @room.save(
+      confirmed => await Server.plans.set_canceled(@decision.seen, false, confirmed),
+      () => await plan_warning(item.id, item.plan),
+    )
   }
 
-  if @warning is some(shown) {
-    <WarningDialog warning={shown} on.close={@warning = none} on.click={await reinstate()}/>
-  }
+  <WarningDialog room={@room} on.click={await reinstate()}/>
   if item.is_canceled {
     <button on.click={await reinstate()}>"Reinstate"</button>
   } else {
