@@ -178,9 +178,7 @@ pub State is saved_state.Stored {
     proved require kept_need
 
     // Each route keeps this by itself, without the help of the guard in `invariants`.
-    if not tx.skips_proof {
-      proved require if rules.has_one_piece_a_day(before) { rules.has_one_piece_a_day(after) }
-    }
+    proved require if rules.has_one_piece_a_day(before) { rules.has_one_piece_a_day(after) }
   }
 
   // A release also tests these on the rows that it starts with.

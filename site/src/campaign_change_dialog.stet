@@ -34,6 +34,8 @@ pub view CampaignChangeDialog(campaign: ListedCampaign, kind: ChangeKind, today:
     @shown = Shown { change, preview, is_afresh }
   }
 
+  // `days` is optional only so that a blank gets the same reason as 0 or 61. Otherwise the form
+  // would stop it first, with "This is required."
   fn show_slip(start: Date, days: Distance?, direction: Direction) {
     count = days else fail calls.invalid("Enter a number of days from 1 to 60.", field: "days")
     shift = Shift(if direction is :earlier { -count } else { count })
@@ -107,6 +109,7 @@ fn pieces(preview: Preview) -> Text { preview.pieces.size.with_noun("piece", "pi
 
 view SlipFields() {
   <div class="pair">
+    // `required` would keep a blank from show_slip, so this only tells a screen reader.
     <Field label="Days" name="days" inputmode="numeric" aria-required="true"/>
     <label>
       "Direction"

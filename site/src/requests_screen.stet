@@ -18,7 +18,9 @@ data Row {
   to: Date,
   asked_at: Moment,
 
-  // The columns sort by the dates, and a search has to find their words too.
+  // The columns sort by the dates, and a search has to find their words too. It looks in fields,
+  // and not in what's drawn. So these have the arrow, the comma and "by", or a cell's text that was
+  // pasted into the search would find nothing.
   written_from: Text,
   written_to: Text,
   written_asked_at: Text,
@@ -83,6 +85,9 @@ view RequestsScreen() at "/requests" in Shell {
     title="Requests"
     detail="What was asked and what was said, for work from 90 days ago on."
   />
+
+  // `in-pane` is data_table's own class, which turns the rows into cards whenever the table is
+  // narrow, as it is beside the menu in a small window. Without it, only a phone gets cards.
   <data_table.DataTable
     table={@table}
     label="Requests"
