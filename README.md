@@ -1,93 +1,28 @@
 # Asking for a Quiet Day
 
-A web app for a North Sea noise team. It finds the days on which planned offshore work is over a sea area's noise allowance, says which operators to ask to move, and follows each request to an answer. It never contacts an operator itself.
+This is a web app for a team that keeps underwater construction noise in the North Sea within a daily allowance for each sea area. Liaisons enter the work that offshore operators plan, with its noise points and how far it could move. The app finds the days that are overloaded, suggests whom to ask to move, and follows each request to an answer. It never contacts an operator itself.
 
-    ADMIN_EMAIL=you@example.com ADMIN_PASSWORD=… stet run --watch
+A request *holds room* on its new day. The work counts on both days until the operator answers, so two liaisons can't promise the same room.
 
-Open http://127.0.0.1:8081 and sign in as that admin. Add the sea areas, and invite the others under Team. `stet run` prints each invitation's link in place of mailing it. It and the tests need Node 22.15 or later, and a few tests need Chromium.
+## Running it
+You need Stet, and Node 22.15 or later. Run this in the project's folder, which starts an empty server the first time:
 
-| Screen | What it's for |
-|-|-|
-| Overview | Two weeks of each area against its allowance, and every unresolved day |
-| A day | Its work, every move that would help, and why the other days aren't offered |
-| Call list | Whom to contact next: one move for each overloaded day, and the requests that are waiting |
-| Requests | What was asked, and what was said |
-| Work, Operators | The plans with their history, and the contact list |
-| A campaign | One vessel's pieces by day, to slip or call off together. It's reached from its operator or a piece |
-| Areas, Team | The coordinator's allowances and invitations |
+    ADMIN_EMAIL=admin@example.com ADMIN_PASSWORD=a-quiet-day-at-sea stet run --watch
 
-NOTES.md has the rules. In the code, start with src/work.stet, src/moves.stet and src/state.stet. Campaigns are in src/campaigns.stet and src/campaign_changes.stet. The page is in site/src/.
+Then open http://127.0.0.1:8081, and sign in with that address and password. They're only for trying it on your own machine.
 
-## What's proved
-These are proved of the server, and not of the page. A change *takes held room* if it raises a day's load, from today on, and leaves it overloaded while a request holds room there.
+## Settling an overloaded day
+1. Open **Areas**, and press **Add area**. Enter the name Dogger Bank and a daily allowance of 100, and press **Add**.
+2. Open **Operators**, and press **Add operator**. Enter the company Northwind, and press **Add**.
+3. Open **Work**, and press **Enter work**. Call it Blasting, choose Northwind and Dogger Bank, and give it the day 5 March 2035 and 70 noise points. Press **Add**.
+4. Enter Piling in the same way, on the same day. Give it 60 points, and 2 days that it could move later. Its screen says "Dogger Bank on Mon 5 Mar has 130 of 100 points, 30 over."
+5. Open the **Call list**. It suggests moving Piling to Tue 6 Mar 2035, and says "Mon 5 Mar is 30 over. Moving it would settle the day." Press **Ask to move**, and then **Record request**. Piling now counts on both days, and this is when you'd call Northwind.
+6. Suppose that they agree. Press **Record answer**, choose **They agreed**, and press **Save answer**.
+7. Open the **Overview**, which says "All quiet. Every day from today on is within its allowance." 5 March now has 70 points, and 6 March has 60.
 
-**For every change that the server can save,** including by a route that's added later (src/state.stet and src/rules.stet). Each change is checked against these as it's saved, too.
-- Work counts on its planned day unless it's canceled, and also on the day that it has been asked to move to.
-- A request is only made for an overloaded day, when neither day has passed. It has to fit its new day, counting the room that other requests hold. That day can still be overloaded later, by a plan, an offer or a lower allowance.
-- While a request is waiting, its plan can't change.
-- Agreement moves the work to the new day, and an offer moves it to the offered day, which is neither of the request's two. Both keep its first and last possible days.
-- "Can't move at all" fixes the work on the old day, and a refusal or a withdrawal leaves the plan as it was. No outcome changes the title, operator, area or points.
-- A piece of work is never again asked to move to a day that was refused for it, including by an offer of another day. Other pieces of its campaign still can be.
-- Each change to work adds one line to its history, and leaves the earlier lines alone. The saved line has the account that made the change, the time, and what really happened.
-- Only a coordinator changes the areas, and only the asker or a coordinator withdraws a request.
-- Two pieces of one campaign never count on the same day, planned or asked for, in any area. A campaign's pieces always have its operator.
-- No member or area is given a name that another has, and an operator's campaigns have different names. Which spellings count as the same name is only tested.
-- No member, area or campaign is given a name with a mark that sets the direction of text. Which characters those are is only tested.
-- Work's area, operator and campaign always exist, and work is never deleted.
+An operator may instead refuse the day, say that the work can't move at all, or offer another day. If a change would overload a day on which a request holds room, the app warns you before it saves it.
 
-**Of what the server accepts** (src/requests.stet and src/plans.stet). Each of these saves the day, outcome, plan or cancellation that it was given, and changes no other work.
-- A request is accepted if rule 10 in NOTES.md allows it, and only then.
-- A follow-up, an agreement or either kind of refusal is accepted for any waiting request, however late it is and however full the new day has become. So is a withdrawal by the asker or a coordinator. But if the new day has passed, an agreement is accepted only with a confirmation that the work was done then. No other answer moves work to a day that has passed.
-- An offer is accepted, however late, exactly when its day is within the work's reach, hasn't passed, is neither of the request's two, isn't occupied by the work's campaign, and takes no held room without a confirmation. The work then counts on that day and on no other, and the rest of each day's load is as it was.
-- All of those are refused if the work's plan or request is no longer the one that the person saw. They may also be refused if its operator, area or campaign has been renamed since.
-- New work is accepted exactly when its operator and area exist, its day hasn't passed, any campaign that it names is its operator's and doesn't occupy that day, and it takes no held room without a confirmation.
-- An edit never moves work to a day that has passed.
-- Entering, editing or reinstating work, or recording an answer, only takes held room if every request that holds room there was confirmed. Lowering an allowance needs no confirmation.
-
-**Of operators** (src/operators.stet). The function that saves one never gives it a new name with a direction mark.
-
-**Of a whole campaign** (src/campaigns.stet and src/campaign_changes.stet).
-- Entering one adds a piece, as it was typed, for each day that isn't left out, and adds or changes no other work. It's refused if it spans over 180 days, has no day left, or has one that has passed. Renaming one changes no work.
-- A slip moves each of its uncanceled pieces from the starting day on by the days that were given, and calling off cancels them. Each gets one line of history. Nothing else about them changes, and no other work does.
-- Entering or slipping one only takes held room if every request that holds room there was confirmed.
-- The check before a slip or a call-off refuses it in each of these cases. That saving always makes this check, with the right preview and today's date, is only tested.
-  - It would change nothing, or change a piece that's waiting for an answer.
-  - One of its pieces has come, gone or changed since the preview.
-  - It would put a piece on a day that has passed, or on one that's occupied by a piece that isn't moving.
-
-**Of what the screens are sent** (src/screen_specs.stet, src/moves.stet, src/requests.stet and src/campaigns.stet).
-- A day's screen gets every move that rule 10 allows and no other, with the best first, and with the right loads and the right amount left over.
-- Each day on the overview, a day's screen or a campaign's has the right load and standing. It's "No move helps" exactly when it's overloaded, hasn't passed, needs more than its requests could still free, and no move would help it.
-- A request whose new day has passed never makes a day "Waiting for answers". Nor does it count toward what a move would leave over, or which is best.
-- The unresolved days are all of the overloaded days from today on, each once, with the soonest first.
-- The call list has one move for each day that needs a request, and for no other. No move for that day is better, and it's under the work's own operator. The count of days that no move helps is right.
-- Every waiting request is on the call list, under its operator and with its own two days.
-- The load for an offered day is the other work's, planned or asked for, plus this work's points once, with the area's allowance.
-- A campaign's screen gets all of its pieces and no other work.
-
-**Where the proofs stop.**
-- What the page sends and draws is only tested. That includes sending the change that the person meant, such as a slip and not a call-off, confirming only the requests that a warning showed, and saying that work was done only if that was ticked.
-- The rest of what the screens are sent is only tested, such as the lists of work, a piece's history, the Requests screen, and the days and loads in a warning or a preview.
-- It's only tested that a fair edit, cancellation, reinstatement, campaign, slip or call-off is accepted, with no needless warning.
-- They say nothing of a call that panics, or of a screen or a piece of work that fails to load. That those load at all is only tested.
-- They trust Stet's store to save a change whole or not at all, and to say who is calling, their role and the time.
-- They cover this release's changes. Rows that another release saved are checked at the start for their totals, areas, operators and campaigns, including one piece a day, and for nothing else.
-
-## What's checked as it runs
-These aren't proved, but a change that breaks one saves nothing:
-- Only a coordinator sets someone else's name.
-- Numbers and texts are within their limits, and work that's waiting isn't canceled or asked to go beyond its reach.
-
-## What's only tested
-`stet test --scripts` covers the rest:
-- Everything on the page, including the words for each standing, outcome and flag, what Slip does with its Days, what a table's search finds, and that the tables fit the window.
-- The names and contact details in a reply, which days and areas the overview shows, that no move is listed twice, why a day isn't suggested and who refused it, the reason that's given for refusing an offer, the order of the calls, of their moves, of waiting requests and of a campaign's pieces, which campaigns a history names, the flags, what a warning says, and the Requests screen.
-- That visitors and people who've been disabled are kept out, who may invite people and give roles, and that a liaison can't learn a member's email address.
-- That an invitation ends when its sender is disabled or demoted. src/invitations.tests plays generated steps for that.
-- That two operators don't have the same name, and that fair names are accepted.
-- That names from an earlier release stay, and stop no other change. test/old_names.py runs the built server on such data.
-
-src/model.tests plays generated steps against the server and a plain model, with two areas, two operators, three people, edits, offers, late agreements, campaigns and passing days. After each step it compares the plans, each day's load, standing and order of moves, the unresolved days, the call list, the request log and each campaign's pieces, and it checks each preview, each warning, each offered day's load and who gave each refusal. src/state.tests breaks each rule on purpose, since a rule that allowed too much would still be proved. Other tests try races between liaisons, stale screens, lost replies, crashes and restarts, and run 6,000 pieces of work, a campaign of 1,000 pieces, and a plan and an offer that take the room of 1,000 requests, through the built server.
+Each day has a screen of its own, with every move that would help and why the other days aren't offered. **Requests** lists what was asked and what was said. A *campaign* is one vessel's work over many days, which you enter under **Work**, and can then slip or call off together. A coordinator invites the others under **Team**, and `stet run` prints each invitation's link in place of mailing it. NOTES.md has the exact rules.
 
 ## Limits that a team should know
 - Each move on the call list is the best for its own day, so two can compete for the same room, or for one campaign's free day. Recording one takes the other away, so following the list can strand a day that other moves would have settled.
@@ -100,6 +35,41 @@ src/model.tests plays generated steps against the server and a plain model, with
 - The Team screen doesn't show that an invitation couldn't be delivered or has run out. If an admin raises the role on someone else's invitation, that stands even once the admin has been removed.
 - Letters that only look alike, such as a Cyrillic o and a Latin one, make a different name. So a member who uses them can pass for another in the history.
 - Nothing limits how much a member enters. With 5,000 pieces of movable work on one day, that day's screen and the call list can both fail for lack of memory.
+
+## What's proved
+`stet prove --thorough` proves these of the server, for every input. Nothing is proved of the page.
+
+These hold for every change that the server can save, even by a route that's added later:
+- Work counts on its planned day unless it's canceled, and also on the day that it has been asked to move to.
+- A request is only made for an overloaded day, when neither day has passed. It fits its new day when it's made, counting the room that others hold, and it never repeats a move that was refused for that work.
+- A plan can't change while its request is waiting. Only an agreement or an offer then moves it, and that doesn't stretch how far it can move.
+- Each change to work adds one true line to its history, with who made it and when. Work is never deleted, and its area, operator and campaign always exist.
+- Only a coordinator changes the areas, and only its asker or a coordinator withdraws a request.
+- A campaign's pieces have its operator, and no two of them count on the same day.
+- No member or area is given a name that another has, and nor are two campaigns of one operator. None of those is given a name with a mark that sets the direction of text.
+
+These hold for the calls that the server has now:
+- A request is accepted exactly when it would help, as rule 10 in NOTES.md defines that. New work and answers are also accepted exactly when their rules allow. The exception is a stale screen: a request or an answer is refused if the work's plan or request has changed since the person saw it, and may be if a name has.
+- An answer never moves work to a day that has passed, unless it's an agreement that confirms that the work was done. An edit never moves it to such a day.
+- No plan, offer or change to a campaign takes held room unless each request that holds it was confirmed.
+- A change to one piece of work touches no other. Entering, slipping or calling off a campaign changes just the pieces that it should.
+- No operator is given a new name with a direction mark.
+- The overview, a day's screen and a campaign's are sent each day's right load and standing, and the overview gets every overloaded day from today on. A day's screen gets every move that would help and no other, with the best first. The call list gets a best move for each day that needs one, and every waiting request, under the right operator.
+
+The proofs say nothing of a call that panics, or of a screen that fails to load. They trust Stet's store to save a change whole or not at all, and to say who is calling and when. Rows that another release saved are only checked at the start, and only for their totals, areas, operators and campaigns.
+
+## What's only tested
+`stet test --thorough --scripts` tests the rest, and a few of its tests need Chromium.
+- Everything on the page is only tested. That includes sending the change that the person meant, and confirming only the requests that a warning showed.
+- So are the other things that the screens are sent, such as what a warning or a preview says, the reasons for a refusal, the flags, the histories, the Requests screen and the order of the call list.
+- It's only tested that a fair edit, cancellation, reinstatement, campaign, slip or call-off is accepted, with no needless warning.
+- The check that refuses a slip or a call-off is proved, but it's only tested that saving always makes it, with the right preview and date.
+- Keeping out visitors and disabled members, who may invite and give roles, when an invitation ends, and that a liaison can't learn a member's email address are only tested.
+- So are which spellings count as one name, which characters are direction marks, that operators' names differ, and that fair names and older ones are accepted.
+
+A few more rules aren't proved, but are checked on every change, which saves nothing if it breaks one. Only a coordinator sets someone else's name, numbers and texts stay within their limits, and waiting work is never canceled or asked to go beyond its reach.
+
+The tests compare the server with a plain model over generated steps, and try races, lost replies, crashes and restarts. They also run 6,000 pieces of work through the built server, and follow the example above. AGENTS.md says where the code and the tests are.
 
 ## Stet's parts
 The page uses the look, data_table, dialog, toasts, tooltips, relative_time, avatar and icons. It leaves out combobox, since a team's operators and areas, and an operator's campaigns, fit in a plain select, and tabs and menus, since each screen has its own address and only a few buttons. Areas, Team, an operator's campaigns and the days in a preview are short lists and not tables. The days to leave out of a campaign are plain checkboxes, laid out as a calendar. The warning about held room is an AlertDialog and not `dialog.confirm`, so that its button can send the form again. The bars are drawn by hand, as there's no part for charts.
